@@ -1,0 +1,9 @@
+// The units that work is counted in.
+
+pub type Count = Int where it >= 0
+
+// What one operation or conversion costs. A move puts an item in, takes it out or shifts it to
+// another slot. A lookup reaches a slot, or reads one piece of bookkeeping on the way to it.
+pub data Cost { moves: Count = 0, lookups: Count = 0 }
+
+pub fn Cost.total(self) -> Count { @moves + @lookups }
