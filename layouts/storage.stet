@@ -132,7 +132,7 @@ pub fn Storage.remove(edit self, index: Size, edit cost: Cost) -> T {
 
 // Reaching a slot is one lookup, after one more to see where a ring starts or where a gap is. A
 // tree counts its own search for the chunk.
-table slot_lookups(layout: Layout) -> Size {
+pub table slot_lookups(layout: Layout) -> Size {
   :array or :tree      => 1
   :ring or :gap_buffer => 2
 }

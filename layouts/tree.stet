@@ -4,8 +4,8 @@
 import ../costs { Cost }
 
 // How wide a newly built node is. A node splits at twice that, and joins a neighbor below half.
-const chunk_width = 64
-const branch_width = 8
+pub const chunk_width = 64
+pub const branch_width = 8
 
 pub type Tree<T: Owned> { root: Node<T> }
 

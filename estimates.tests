@@ -1,0 +1,53 @@
+import ./layouts/storage { Storage }
+
+fn built(layout: Layout, shape: Shape) -> Storage<u8> {
+  var cost = Cost {}
+  Storage.of(List.filled(shape.size, u8(0)), layout, shape.gap, edit cost)
+}
+
+fn measured(edit stored: Storage<u8>, operation: Operation) -> Cost {
+  var cost = Cost {}
+  match operation.action {
+    :get => _ = stored.get(operation.index, edit cost)
+    :set => _ = stored.set(operation.index, 1, edit cost)
+    :insert => stored.insert(operation.index, 1, edit cost)
+    :remove => _ = stored.remove(operation.index, edit cost)
+  }
+
+  cost
+}
+
+test "estimates match the real work of an array, a ring or a gap buffer" (steps: [(Action, u8)]) {
+  for layout in [Layout.array, :ring, :gap_buffer] {
+    var shape = Shape { size: 5, gap: 5 }
+    var stored = built(layout, shape)
+    for (action, pick) in steps {
+      choices = if action == :insert { shape.size + 1 } else { shape.size }
+      if choices == 0 { continue }
+      operation = Operation { action, index: Int(pick) % choices }
+      expect operation_cost(layout, shape, operation) == measured(edit stored, operation)
+      shape = shape.after(operation)
+    }
+  }
+}
+
+test "estimates match the real work of a newly built tree" {
+  shape = Shape { size: each(1, 64, 126, 128, 1000, 1024, 9000, 70_000), gap: 0 }
+  action = each(Action.all)
+  last = if action == :insert { shape.size } else { shape.size - 1 }
+  for step in 0..=23 {
+    operation = Operation { action, index: last * step / 23 }
+    var stored = built(:tree, shape)
+    expect operation_cost(:tree, shape, operation) == measured(edit stored, operation)
+  }
+}
+
+test "a conversion moves as many items as was estimated" {
+  size = each(0, 10, 500)
+  shape = Shape { size, gap: each(0, size / 3, size) }
+  source = each(Layout.all)
+  target = each(Layout.all)
+  var stored = built(source, shape), cost = Cost {}
+  stored.convert(target, shape.gap, edit cost)
+  expect cost == Cost { moves: conversion_moves(source, target, shape) }
+}
