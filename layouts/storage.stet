@@ -70,28 +70,21 @@ pub fn Storage.size(self) -> Size {
   }
 }
 
-pub fn Storage.get(self, index: Size, edit cost: Cost) -> read T {
-  require index < @size()
-
+pub fn Storage.at(self, index: Size, edit cost: Cost) -> edit T {
   cost.lookups += slot_lookups(@layout())
-  match self {
+  match edit self {
     :array(items) => items[index]
     :ring(ring) => ring[index]
     :gap_buffer(buffer) => buffer.at(index)
-    :tree(tree) => tree.chunk_from(index, edit cost)[0]
+    :tree(tree) => tree.at(index, edit cost)
   }
 }
 
 pub fn Storage.set(edit self, index: Size, take item: T, edit cost: Cost) -> T {
   require index < @size()
 
-  count_edit(@layout(), edit cost)
-  match edit self {
-    :array(items) => replace(edit items[index], item)
-    :ring(ring) => replace(edit ring[index], item)
-    :gap_buffer(buffer) => replace(edit buffer.at(index), item)
-    :tree(tree) => tree.set(index, item, edit cost)
-  }
+  cost.moves += 1
+  replace(edit @at(index, edit cost), item)
 }
 
 pub fn Storage.insert(edit self, index: Size, take item: T, edit cost: Cost) {

@@ -7,23 +7,28 @@ import ../costs { Cost }
 pub const chunk_width = 64
 pub const branch_width = 8
 
-pub type Tree<T: Owned> { root: Node<T> }
+// The chunks are kept beside the nodes and not inside them, so that `at` can lend an item to its
+// caller, which a recursive search can't do.
+pub type Tree<T: Owned> { root: Node, chunks: Chunks<T> }
 
 // The size counts all the items under the node.
-type Node<T: Owned> { size: Size, content: Content<T> }
-type Content<T: Owned> = chunk(List<T>) | branch(List<Node<T>>)
+type Node { size: Size, content: Content }
+type Content = chunk(ChunkId) | branch(List<Node>)
+
+type ChunkId = Size
+type Chunks<T: Owned> { slots: List<List<T>>, vacant: List<ChunkId> }
 
 pub fn Tree.of(take items: List<T>, edit cost: Cost) -> Tree<T> {
   cost.moves += items.size
 
-  var nodes = List<Node<T>>()
-  for group in take into_groups(items, chunk_width) { nodes.push(Node.chunk(group)) }
+  var chunks = Chunks<T> { slots: [], vacant: [] }, nodes = List<Node>()
+  for group in take into_groups(items, chunk_width) { nodes.push(chunks.add(group)) }
 
   while nodes.size > 1 {
     for group in take into_groups(nodes.take(), branch_width) { nodes.push(Node.branch(group)) }
   }
 
-  Tree { root: nodes.remove(0) }
+  Tree { root: nodes.remove(0), chunks }
 }
 
 // The last group takes the remainder too, so only a lone group can be narrower than `width`.
@@ -41,32 +46,24 @@ pub fn Tree.into_list(take self, edit cost: Cost) -> List<T> {
 
   var items = List<T>()
   items.reserve(@size())
-  (take @root).drain_into(edit items)
+  @root.drain(edit @chunks, edit items)
   items
 }
 
 pub fn Tree.size(self) -> Size { @root.size }
 
-// Returns the item at an index, followed by the rest of its chunk.
-pub fn Tree.chunk_from(self, index: Size, edit cost: Cost) -> [T] {
-  require index < @size()
-
-  @root.chunk_from(index, edit cost)
-}
-
-pub fn Tree.set(edit self, index: Size, take item: T, edit cost: Cost) -> T {
-  require index < @size()
-
-  @root.set(index, item, edit cost)
+pub fn Tree.at(self, index: Size, edit cost: Cost) -> edit T {
+  (id, offset) = @root.find(index, edit cost)
+  @chunks.slots[id][offset]
 }
 
 pub fn Tree.insert(edit self, index: Size, take item: T, edit cost: Cost) {
   require index <= @size()
 
-  @root.insert(index, item, edit cost)
+  @root.insert(edit @chunks, index, item, edit cost)
   if @root.is_overfull() {
-    var left = replace(edit @root, Node<T>.chunk([]))
-    right = left.split(edit cost)
+    right = @root.split(edit @chunks, edit cost)
+    left = replace(edit @root, Node.branch([]))
     @root = Node.branch([left, right])
   }
 }
@@ -74,7 +71,7 @@ pub fn Tree.insert(edit self, index: Size, take item: T, edit cost: Cost) {
 pub fn Tree.remove(edit self, index: Size, edit cost: Cost) -> T {
   require index < @size()
 
-  item = @root.remove(index, edit cost)
+  item = @root.remove(edit @chunks, index, edit cost)
   if edit @root.content is :branch(children) and children.size == 1 {
     only_child = children.remove(0)
     @root = only_child
@@ -83,50 +80,58 @@ pub fn Tree.remove(edit self, index: Size, edit cost: Cost) -> T {
   item
 }
 
-fn Node.chunk(take items: List<T>) -> Node<T> { Node { size: items.size, content: :chunk(items) } }
+// Stores a chunk, and returns the leaf that refers to it.
+fn Chunks.add(edit self, take items: List<T>) -> Node {
+  id = @vacant.pop() else @slots.size
+  leaf = Node { size: items.size, content: :chunk(id) }
+  if id == @slots.size { @slots.push(items) } else { @slots[id] = items }
+  leaf
+}
 
-fn Node.branch(take children: List<Node<T>>) -> Node<T> {
+fn Chunks.remove(edit self, id: ChunkId) -> List<T> {
+  @vacant.push(id)
+  @slots[id].take()
+}
+
+fn Node.branch(take children: List<Node>) -> Node {
   Node { size: children.sum(child => child.size), content: :branch(children) }
 }
 
-fn Node.drain_into(take self, edit out: List<T>) {
-  match take @content {
-    :chunk(items) => out.append(items)
-    :branch(children) => for child in take children { child.drain_into(edit out) }
-  }
-}
-
-fn Node.chunk_from(self, index: Size, edit cost: Cost) -> [T] {
+fn Node.drain<T: Owned>(self, edit chunks: Chunks<T>, edit out: List<T>) {
   match @content {
-    :chunk(items) => items[index..]
-    :branch(children) => {
-      (at, offset) = find_child(children, index, edit cost)
-      children[at].chunk_from(offset, edit cost)
-    }
+    :chunk(id) => out.append(chunks.slots[id].take())
+    :branch(children) => for child in children { child.drain(edit chunks, edit out) }
   }
 }
 
-fn Node.set(edit self, index: Size, take item: T, edit cost: Cost) -> T {
-  match edit @content {
-    :chunk(items) => replace(edit items[index], item)
+// Returns which chunk holds an index, and the index within that chunk.
+fn Node.find(self, index: Size, edit cost: Cost) -> (ChunkId, Size) {
+  match @content {
+    :chunk(id) => (id, index)
     :branch(children) => {
       (at, offset) = find_child(children, index, edit cost)
-      children[at].set(offset, item, edit cost)
+      children[at].find(offset, edit cost)
     }
   }
 }
 
 // This may leave the node overfull, for its parent to split.
-fn Node.insert(edit self, index: Size, take item: T, edit cost: Cost) {
+fn Node.insert<T: Owned>(
+  edit self,
+  edit chunks: Chunks<T>,
+  index: Size,
+  take item: T,
+  edit cost: Cost,
+) {
   match edit @content {
-    :chunk(items) => {
-      cost.moves += items.size - index
-      items.insert(index, item)
+    :chunk(id) => {
+      cost.moves += @size - index
+      chunks.slots[id].insert(index, item)
     }
     :branch(children) => {
       (at, offset) = find_child(children, index, edit cost)
-      children[at].insert(offset, item, edit cost)
-      split_if_overfull(edit children, at, edit cost)
+      children[at].insert(edit chunks, offset, item, edit cost)
+      split_if_overfull(edit children, at, edit chunks, edit cost)
     }
   }
 
@@ -134,16 +139,16 @@ fn Node.insert(edit self, index: Size, take item: T, edit cost: Cost) {
 }
 
 // This may leave the node sparse, for its parent to join to a neighbor.
-fn Node.remove(edit self, index: Size, edit cost: Cost) -> T {
+fn Node.remove<T: Owned>(edit self, edit chunks: Chunks<T>, index: Size, edit cost: Cost) -> T {
   item = match edit @content {
-    :chunk(items) => {
-      cost.moves += items.size - index - 1
-      items.remove(index)
+    :chunk(id) => {
+      cost.moves += @size - index - 1
+      chunks.slots[id].remove(index)
     }
     :branch(children) => {
       (at, offset) = find_child(children, index, edit cost)
-      removed = children[at].remove(offset, edit cost)
-      join_if_sparse(edit children, at, edit cost)
+      removed = children[at].remove(edit chunks, offset, edit cost)
+      join_if_sparse(edit children, at, edit chunks, edit cost)
       removed
     }
   }
@@ -153,7 +158,7 @@ fn Node.remove(edit self, index: Size, edit cost: Cost) -> T {
 }
 
 // Returns which child holds an index, and the index within that child. The end belongs to the last.
-fn find_child<T: Owned>(children: [Node<T>], index: Size, edit cost: Cost) -> (Size, Size) {
+fn find_child(children: [Node], index: Size, edit cost: Cost) -> (Size, Size) {
   var at: Size = 0, offset = index
   while at < children.size - 1 and offset >= children[at].size {
     offset -= children[at].size
@@ -164,41 +169,51 @@ fn find_child<T: Owned>(children: [Node<T>], index: Size, edit cost: Cost) -> (S
   (at, offset)
 }
 
-fn split_if_overfull<T: Owned>(edit children: List<Node<T>>, at: Size, edit cost: Cost) {
+fn split_if_overfull<T: Owned>(
+  edit children: List<Node>,
+  at: Size,
+  edit chunks: Chunks<T>,
+  edit cost: Cost,
+) {
   if not children[at].is_overfull() { return }
-  right = children[at].split(edit cost)
+  right = children[at].split(edit chunks, edit cost)
   children.insert(at + 1, right)
 }
 
-fn join_if_sparse<T: Owned>(edit children: List<Node<T>>, at: Size, edit cost: Cost) {
+fn join_if_sparse<T: Owned>(
+  edit children: List<Node>,
+  at: Size,
+  edit chunks: Chunks<T>,
+  edit cost: Cost,
+) {
   if not children[at].is_sparse() { return }
   left_at = if at == 0 { 0 } else { at - 1 }
   right = children.remove(left_at + 1)
-  children[left_at].append(right, edit cost)
-  split_if_overfull(edit children, left_at, edit cost)
+  children[left_at].append(right, edit chunks, edit cost)
+  split_if_overfull(edit children, left_at, edit chunks, edit cost)
 }
 
 fn Node.is_overfull(self) -> Bool {
   match @content {
-    :chunk(items) => items.size >= 2 * chunk_width
+    :chunk(_) => @size >= 2 * chunk_width
     :branch(children) => children.size >= 2 * branch_width
   }
 }
 
 fn Node.is_sparse(self) -> Bool {
   match @content {
-    :chunk(items) => items.size < chunk_width / 2
+    :chunk(_) => @size < chunk_width / 2
     :branch(children) => children.size < branch_width / 2
   }
 }
 
 // Moves the second half into a new node.
-fn Node.split(edit self, edit cost: Cost) -> Node<T> {
+fn Node.split<T: Owned>(edit self, edit chunks: Chunks<T>, edit cost: Cost) -> Node {
   right = match edit @content {
-    :chunk(items) => {
-      half = items.split_off(items.size / 2)
+    :chunk(id) => {
+      half = chunks.slots[id].split_off(@size / 2)
       cost.moves += half.size
-      Node.chunk(half)
+      chunks.add(half)
     }
     :branch(children) => Node.branch(children.split_off(children.size / 2))
   }
@@ -207,13 +222,14 @@ fn Node.split(edit self, edit cost: Cost) -> Node<T> {
   right
 }
 
-fn Node.append(edit self, take right: Node<T>, edit cost: Cost) {
+fn Node.append<T: Owned>(edit self, take right: Node, edit chunks: Chunks<T>, edit cost: Cost) {
   Node { size, content } = take right
   match edit @content {
-    :chunk(items) => {
-      :chunk(more) = take content else panic("a chunk's neighbors are chunks")
+    :chunk(id) => {
+      :chunk(right_id) = content else panic("a chunk's neighbors are chunks")
+      more = chunks.remove(right_id)
       cost.moves += more.size
-      items.append(more)
+      chunks.slots[id].append(more)
     }
     :branch(children) => {
       :branch(more) = take content else panic("a branch's neighbors are branches")

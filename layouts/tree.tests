@@ -1,9 +1,10 @@
 import random
 
 // Checks the sizes, widths and depths under a node, and returns its height.
-fn checked_height(node: Node<Int>, is_root: Bool = true) -> Int {
+fn checked_height(node: Node, chunks: Chunks<Int>, is_root: Bool = true) -> Int {
   match node.content {
-    :chunk(items) => {
+    :chunk(id) => {
+      items = chunks.slots[id]
       expect node.size == items.size
       expect (if is_root { 0 } else { 32 }) <= items.size < 128
       1
@@ -11,7 +12,7 @@ fn checked_height(node: Node<Int>, is_root: Bool = true) -> Int {
     :branch(children) => {
       expect node.size == children.sum(child => child.size)
       expect (if is_root { 2 } else { 4 }) <= children.size < 16
-      heights = children.map(child => checked_height(child, is_root: false))
+      heights = children.map(child => checked_height(child, chunks, is_root: false))
       expect heights.min() == heights.max()
       heights[0] + 1
     }
@@ -19,7 +20,7 @@ fn checked_height(node: Node<Int>, is_root: Bool = true) -> Int {
 }
 
 fn expect_holds(tree: Tree<Int>, plain: [Int]) {
-  _ = checked_height(tree.root)
+  _ = checked_height(tree.root, tree.chunks)
   var cost = Cost {}
   expect tree.into_list(edit cost) == plain
 }
@@ -29,7 +30,7 @@ test "a new tree is balanced, and finds every item" {
   var cost = Cost {}
   tree = Tree.of(plain, edit cost)
   expect_holds(tree, plain)
-  for item in plain { expect tree.chunk_from(item, edit cost)[0] == item }
+  for item in plain { expect tree.at(item, edit cost) == item }
 }
 
 type Spot = front | back | anywhere
@@ -54,11 +55,11 @@ test "it stays balanced and in order as it grows to four levels and empties agai
     if plain.size % 1000 == 0 { expect_holds(tree, plain) }
   }
 
-  expect checked_height(tree.root) == 4
+  expect checked_height(tree.root, tree.chunks) == 4
 
   while not plain.is_empty() {
     changed = rng.below(plain.size)
-    expect tree.set(changed, -plain.size, edit cost) == plain[changed]
+    expect replace(edit tree.at(changed, edit cost), -plain.size) == plain[changed]
     plain[changed] = -plain.size
 
     index = removals.index(plain.size, edit rng)
@@ -66,7 +67,8 @@ test "it stays balanced and in order as it grows to four levels and empties agai
     if plain.size % 1000 == 0 { expect_holds(tree, plain) }
   }
 
-  expect checked_height(tree.root) == 1
+  expect checked_height(tree.root, tree.chunks) == 1
+  expect tree.chunks.vacant.size == tree.chunks.slots.size - 1
 }
 
 test "the items that a split or a join moves are counted" {
