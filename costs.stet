@@ -7,3 +7,14 @@ pub type Count = Int where it >= 0
 pub data Cost { moves: Count = 0, lookups: Count = 0 }
 
 pub fn Cost.total(self) -> Count { @moves + @lookups }
+
+// The costs of many operations. Estimates add up far faster than real work can, and those for a
+// large, busy queue would overflow an Int within days.
+pub data Tally { moves: i128 = 0, lookups: i128 = 0 }
+
+pub fn Tally.total(self) -> i128 { @moves + @lookups }
+
+pub fn Cost.add_to(self, edit tally: Tally) {
+  tally.moves += @moves
+  tally.lookups += @lookups
+}
