@@ -3,14 +3,21 @@
 import ./costs { Cost, Count, Tally }
 import ./estimates { Operation, Shape, operation_cost }
 import ./layouts/storage { Layout }
+import ./switches { Switch }
 
 const layout_count = 4
+
+// What a conversion costs besides the items that it moves. This stands for allocating the new
+// layout, and keeps a short list from switching for the sake of a few moves.
+pub const conversion_overhead = 256
 
 // A list's running costs, since it was made.
 pub type Costs {
   pub readonly operations: Count = 0,
   // The work that those operations really did.
   pub readonly spent: Tally = Tally {},
+  // What the conversions that `lock` asked for have cost.
+  pub readonly locking: Count = 0,
   estimates: [Tally; layout_count] = [Tally {}; layout_count],
 }
 
@@ -21,6 +28,8 @@ pub type Tuner {
   pub readonly layout: Layout,
   pub readonly shape: Shape,
   pub readonly costs: Costs = Costs {},
+  pub readonly is_locked: Bool = false,
+  pub readonly switches: List<Switch> = [],
 }
 
 pub fn Tuner.new(size: Size) -> Tuner { Tuner { layout: :array, shape: Shape { size, gap: size } } }
@@ -35,3 +44,22 @@ pub fn Tuner.record(edit self, operation: Operation, cost: Cost) {
 
   @shape = @shape.after(operation)
 }
+
+pub fn Tuner.record_switch(edit self, target: Layout, moves: Count) {
+  conversion_cost = conversion_overhead + moves
+  @costs.locking += conversion_cost
+  @switches.push(Switch {
+    after_operations: @costs.operations,
+    size: @shape.size,
+    source: @layout,
+    target,
+    conversion_cost,
+    reason: :locked,
+  })
+
+  @layout = target
+}
+
+pub fn Tuner.set_locked(edit self, is_locked: Bool) { @is_locked = is_locked }
+
+pub fn Tuner.take_switches(edit self) -> List<Switch> { @switches.take() }

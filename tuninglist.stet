@@ -7,6 +7,7 @@ pub module
 import ./costs { Cost }
 import ./estimates { Action, Operation }
 import ./layouts/storage { Storage }
+import ./switches
 import ./tuner { Tuner }
 
 // One of `:array`, `:ring`, `:gap_buffer` and `:tree`.
@@ -15,6 +16,8 @@ pub type Layout = storage.Layout
 pub type Costs = tuner.Costs
 pub type Count = costs.Count
 pub type Tally = costs.Tally
+pub type Switch = switches.Switch
+pub type Reason = switches.Reason
 
 pub type TuningList<T: Owned> { storage: Storage<T>, tuner: Tuner }
 
@@ -87,6 +90,28 @@ pub fn TuningList.pop_front(edit self) -> ignorable T? {
 pub fn TuningList.layout(self) -> Layout { @storage.layout() }
 
 pub fn TuningList.costs(self) -> Costs { @tuner.costs }
+
+// The switches so far, oldest first. Each one prints as a sentence that says why it happened.
+pub fn TuningList.switches(self) -> [Switch] { @tuner.switches }
+
+// Returns the switches and forgets them, so that a long-lived list's history needn't keep growing.
+pub fn TuningList.take_switches(edit self) -> List<Switch> { @tuner.take_switches() }
+
+// Converts the list now, unless it has that layout already, and keeps it so until `unlock`.
+pub fn TuningList.lock(edit self, layout: Layout) {
+  @tuner.set_locked(true)
+  if layout != @layout() { @switch_to(layout) }
+}
+
+pub fn TuningList.unlock(edit self) { @tuner.set_locked(false) }
+
+pub fn TuningList.is_locked(self) -> Bool { @tuner.is_locked }
+
+fn TuningList.switch_to(edit self, layout: Layout) {
+  var cost = Cost {}
+  @storage.convert(layout, @tuner.shape.gap, edit cost)
+  @tuner.record_switch(layout, cost.moves)
+}
 
 fn TuningList.record(edit self, action: Action, index: Size, cost: Cost) {
   @tuner.record(Operation { action, index }, cost)

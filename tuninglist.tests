@@ -35,3 +35,27 @@ test "the running costs have the real work, and an estimate for each layout" {
   expect running.estimated(:gap_buffer) == Tally { moves: 91, lookups: 4 }
   expect running.estimated(:tree) == Tally { moves: 91, lookups: 2 }
 }
+
+test "an item can be changed in place in every layout" {
+  var words = TuningList<Text>.of(["a", "b"])
+  words.lock(each(Layout.all))
+  if edit words.get(1) is some(word) { word.add("!") }
+  expect words.into_list() == ["a", "b!"]
+}
+
+test "locking another layout converts the list, and the history says why" {
+  var list = numbers(1000)
+  list.lock(:array)
+  expect list.is_locked() and list.switches().is_empty()
+
+  list.push(0)
+  list.lock(:ring)
+  expect list.layout() == :ring
+  expect list.costs().locking == 256 + 1001
+  expect list.take_switches().map(switch => "{switch}") == [
+    "After 1 operation: flat array to ring for a cost of 1,257, because that layout was locked.",
+  ]
+
+  list.unlock()
+  expect not list.is_locked() and list.layout() == :ring and list.switches().is_empty()
+}
