@@ -1,9 +1,14 @@
-// The record of a change of layout.
+// The record of a change of layout, and the savings that justify one.
 
 import ./costs { Count }
 import ./layouts/storage { Layout }
 
-pub type Reason = locked
+// What the latest few operations really cost, and what they would have cost in another layout.
+pub data Savings { operations: Count = 0, spent: Count = 0, estimated: Count = 0 }
+
+pub fn Savings.amount(self) -> Int { @spent - @estimated }
+
+pub type Reason = savings(Savings) | locked
 
 pub data Switch {
   // How many operations the list had done, and how many items it held.
@@ -20,6 +25,11 @@ Switch is Shown {
     when = @after_operations.with_noun("operation", "operations")
     what = "{@source.title} to {@target.title} for a cost of {@conversion_cost.with_commas()}"
     why = match @reason {
+      :savings(savings) => {
+        latest = savings.operations.with_noun("operation", "operations")
+        estimated = savings.estimated.with_commas()
+        "the last {latest} would have cost {estimated} instead of {savings.spent.with_commas()}"
+      }
       :locked => "that layout was locked"
     }
 

@@ -1,6 +1,7 @@
 // A list that changes its layout to suit how it's being used.
 //
 // It counts the item moves and lookups of each operation, and estimates them for its other layouts.
+// When one of those would have saved more than it costs to convert, the list converts itself.
 
 pub module
 
@@ -18,6 +19,7 @@ pub type Count = costs.Count
 pub type Tally = costs.Tally
 pub type Switch = switches.Switch
 pub type Reason = switches.Reason
+pub type Savings = switches.Savings
 
 pub type TuningList<T: Owned> { storage: Storage<T>, tuner: Tuner }
 
@@ -45,7 +47,11 @@ pub fn TuningList.get(edit self, index: Int) -> edit T? {
   var cost = Cost {}
   edit item = @storage.at(index, edit cost)
   @tuner.record(Operation { action: :get, index }, cost)
-  item
+  target = @tuner.better_layout() else return item
+
+  // The switch moves the item, so it has to be found again.
+  @switch_to(target)
+  @storage.at(index, edit cost)
 }
 
 // Replaces an item, and returns the old one.
@@ -91,6 +97,12 @@ pub fn TuningList.layout(self) -> Layout { @storage.layout() }
 
 pub fn TuningList.costs(self) -> Costs { @tuner.costs }
 
+// What a layout would have saved lately. This starts again at each switch, and is never negative.
+pub fn TuningList.savings(self, layout: Layout) -> Savings { @tuner.savings(layout) }
+
+// What converting would cost now, which is the amount that a layout's savings have to exceed.
+pub fn TuningList.conversion_cost(self, layout: Layout) -> Count { @tuner.conversion_cost(layout) }
+
 // The switches so far, oldest first. Each one prints as a sentence that says why it happened.
 pub fn TuningList.switches(self) -> [Switch] { @tuner.switches }
 
@@ -115,4 +127,5 @@ fn TuningList.switch_to(edit self, layout: Layout) {
 
 fn TuningList.record(edit self, action: Action, index: Size, cost: Cost) {
   @tuner.record(Operation { action, index }, cost)
+  if @tuner.better_layout() is some(target) { @switch_to(target) }
 }

@@ -1,3 +1,5 @@
+import random
+
 fn numbers(size: Size) -> TuningList<Int> { TuningList.of(List.filled_by(size, index => index)) }
 
 test "it works as a list" {
@@ -58,4 +60,106 @@ test "locking another layout converts the list, and the history says why" {
 
   list.unlock()
   expect not list.is_locked() and list.layout() == :ring and list.switches().is_empty()
+}
+
+test "savings that only equal the conversion cost aren't enough" {
+  // An array saves one lookup on each read of a ring, and converting costs 256 + 100.
+  var list = numbers(100)
+  list.lock(:ring)
+  list.unlock()
+  for _ in 0..356 { _ = list.get(0) }
+  expect list.savings(:array).amount() == 356 and list.conversion_cost(:array) == 356
+  expect list.layout() == :ring
+
+  _ = list.get(0)
+  expect list.layout() == :array
+  expect Layout.all.all(layout => list.savings(layout).amount() == 0)
+}
+
+type Workload = queue | typing | scattered | reading
+
+table best_layout(workload: Workload) -> Layout {
+  :queue     => :ring
+  :typing    => :gap_buffer
+  :scattered => :tree
+  :reading   => :array
+}
+
+// Each workload leaves the size as it was.
+fn run(edit list: TuningList<Int>, workload: Workload, rounds: Int) {
+  var rng = random.new(7)
+  for round in 0..rounds {
+    match workload {
+      :queue => {
+        list.push(round)
+        list.pop_front()
+      }
+      :typing => {
+        cursor = list.size() / 3 + round % 2
+        list.insert(cursor, round)
+        list.remove(cursor + 1)
+      }
+      :scattered => {
+        list.insert(rng.below(list.size()), round)
+        list.remove(rng.below(list.size()))
+      }
+      :reading => _ = list.get(rng.below(list.size()))
+    }
+  }
+}
+
+test "it follows a change of use, however long the last one went on, and then stays put" {
+  var list = numbers(3000)
+  run(edit list, each(Workload.all), rounds: 30_000)
+
+  workload = each(Workload.all)
+  run(edit list, workload, rounds: 4000)
+  expect list.layout() == best_layout(workload)
+
+  switches_so_far = list.switches().size
+  run(edit list, workload, rounds: 10_000)
+  expect list.switches().size == switches_so_far
+}
+
+test "a switch says what led to it" {
+  var list = numbers(1000)
+  run(edit list, :queue, rounds: 5)
+  expect list.costs().switching == 1256
+  expect list.switches().map(switch => "{switch}") == [
+    "After 4 operations: flat array to ring for a cost of 1,256, because the last 3 operations "
+      + "would have cost 9 instead of 2,006.",
+  ]
+}
+
+test "the read that causes a switch still lends the right item" {
+  var list = numbers(500)
+  list.lock(each(Layout.ring, Layout.gap_buffer, Layout.tree))
+  list.unlock()
+  for index in 0..1000 {
+    edit item = list.get(index % 500) else panic("the index is in range")
+    item += 1
+  }
+
+  expect list.layout() == :array
+  expect list.into_list() == List.filled_by(500, index => index + 2)
+}
+
+test "a locked list keeps counting, and only switches once it's unlocked" {
+  var list = numbers(1000)
+  list.lock(:array)
+  run(edit list, :queue, rounds: 100)
+  expect list.layout() == :array
+  expect list.savings(:ring).amount() > list.conversion_cost(:ring)
+
+  list.unlock()
+  expect list.layout() == :array
+  list.push(0)
+  expect list.layout() == :ring
+}
+
+test "a stack stays a flat array" {
+  var list = numbers(0)
+  for item in 0..5000 { list.push(item) }
+  for item in reverse 0..5000 { expect list.pop() == item }
+  expect list.switches().is_empty()
 }
