@@ -103,6 +103,8 @@ pub fn Tuner.record_switch(edit self, target: Layout, moves: Count) {
   @savings_by_layout = no_savings
 }
 
+pub fn Tuner.record_clear(edit self) { @shape = Shape { size: 0, gap: 0 } }
+
 pub fn Tuner.set_locked(edit self, is_locked: Bool) { @is_locked = is_locked }
 
 pub fn Tuner.take_switches(edit self) -> List<Switch> { @switches.take() }

@@ -7,6 +7,7 @@ pub module
 
 import ./costs { Cost }
 import ./estimates { Action, Operation }
+import ./layouts/iteration
 import ./layouts/storage { Storage }
 import ./switches
 import ./tuner { Tuner }
@@ -20,8 +21,17 @@ pub type Tally = costs.Tally
 pub type Switch = switches.Switch
 pub type Reason = switches.Reason
 pub type Savings = switches.Savings
+pub type Items<T: Owned> = iteration.Items<T>
 
 pub type TuningList<T: Owned> { storage: Storage<T>, tuner: Tuner }
+
+// Two lists are equal if their items are, whatever their layouts and costs.
+TuningList<T: Equal + Owned> is Equal {
+  fn equals(self, other: Self) -> Bool {
+    var others = other.iter()
+    @size() == other.size() and @iter().all(item => others.next() is some(next) and next == item)
+  }
+}
 
 pub fn TuningList.new() -> TuningList<T> { TuningList<T>.of([]) }
 
@@ -33,6 +43,13 @@ pub fn TuningList.of(take items: List<T>) -> TuningList<T> {
 pub fn TuningList.into_list(take self) -> List<T> {
   var uncounted = Cost {}
   (take @storage).into_list(edit uncounted)
+}
+
+// Copies the items, and leaves the list as it is.
+pub fn TuningList.to_list<T: Owned + Copy>(self) -> List<T> {
+  var items = List<T>()
+  for item in @iter() { items.push(item) }
+  items
 }
 
 pub fn TuningList.size(self) -> Size { @storage.size() }
@@ -53,6 +70,14 @@ pub fn TuningList.get(edit self, index: Int) -> edit T? {
   @switch_to(target)
   @storage.at(index, edit cost)
 }
+
+// Reads an item without counting it, so this works on a read-only list and never causes a switch.
+pub fn TuningList.peek(self, index: Int) -> read T? {
+  if 0 <= index < @size() { some(@storage.peek(index)) } else { none }
+}
+
+// Goes through the items in order. Like `peek`, it isn't counted.
+pub fn TuningList.iter(self) -> Items<T> { iteration.items_of(@storage) }
 
 // Replaces an item, and returns the old one.
 pub fn TuningList.set(edit self, index: Int, take item: T) -> ignorable T {
@@ -91,6 +116,13 @@ pub fn TuningList.pop(edit self) -> ignorable T? {
 
 pub fn TuningList.pop_front(edit self) -> ignorable T? {
   if @is_empty() { none } else { some(@remove(0)) }
+}
+
+// Removes all the items. That shifts nothing and isn't counted, so the layout and the costs stay.
+pub fn TuningList.clear(edit self) {
+  var uncounted = Cost {}
+  @storage = Storage<T>.of([], @layout(), 0, edit uncounted)
+  @tuner.record_clear()
 }
 
 pub fn TuningList.layout(self) -> Layout { @storage.layout() }

@@ -163,3 +163,53 @@ test "a stack stays a flat array" {
   for item in reverse 0..5000 { expect list.pop() == item }
   expect list.switches().is_empty()
 }
+
+test "peek and to_list see the items in order in every layout, and count nothing" {
+  var plain = List.filled_by(each(0, 1, 1100), index => index)
+  var list = TuningList.of(plain)
+  list.lock(each(Layout.all))
+  list.insert(plain.size / 2, -1)
+  plain.insert(plain.size / 2, -1)
+
+  expect list.to_list() == plain
+  for index in -1..=plain.size { expect list.peek(index) == plain.get(index) }
+  expect list.costs().operations == 1
+}
+
+test "lists are equal when their items are, whatever their layouts" {
+  var list = numbers(200)
+  list.lock(each(Layout.all))
+  expect list == numbers(200)
+  expect list != numbers(199) and list != numbers(201)
+
+  list.set(199, 0)
+  expect list != numbers(200)
+}
+
+test "clearing a list keeps its layout, its lock and its costs" {
+  layout = each(Layout.all)
+  var list = numbers(200)
+  list.lock(layout)
+  list.push(1)
+  list.clear()
+  expect list.is_empty() and list.layout() == layout and list.is_locked()
+
+  list.push(2)
+  expect list.costs().operations == 2
+  expect list.into_list() == [2]
+}
+
+unique type Ticket { number: Int }
+
+test "items may be optional, or impossible to copy" {
+  var optionals = TuningList<Int?>.of([none])
+  optionals.lock(each(Layout.all))
+  expect optionals.get(0) is some(none) and optionals.peek(0) is some(none)
+  expect optionals.iter().count() == 1
+  expect optionals.pop() is some(none) and optionals.pop() is none
+
+  var tickets = TuningList<Ticket>.new()
+  for number in 0..500 { tickets.push_front(Ticket { number }) }
+  tickets.lock(optionals.layout())
+  expect tickets.get(0)?.number == 499 and tickets.pop()?.number == 0
+}

@@ -80,6 +80,13 @@ pub fn Storage.at(self, index: Size, edit cost: Cost) -> edit T {
   }
 }
 
+pub fn Storage.peek(self, index: Size) -> read T {
+  require index < @size()
+
+  var uncounted = Cost {}
+  @at(index, edit uncounted)
+}
+
 pub fn Storage.set(edit self, index: Size, take item: T, edit cost: Cost) -> T {
   require index < @size()
 

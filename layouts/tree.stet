@@ -57,6 +57,13 @@ pub fn Tree.at(self, index: Size, edit cost: Cost) -> edit T {
   @chunks.slots[id][offset]
 }
 
+// Returns the item at an index, followed by the rest of its chunk.
+pub fn Tree.chunk_from(self, index: Size) -> [T] {
+  var uncounted = Cost {}
+  (id, offset) = @root.find(index, edit uncounted)
+  @chunks.slots[id][offset..]
+}
+
 pub fn Tree.insert(edit self, index: Size, take item: T, edit cost: Cost) {
   require index <= @size()
 
