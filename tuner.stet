@@ -23,6 +23,8 @@ pub type Costs {
   estimates: [Tally; layout_count] = [Tally {}; layout_count],
 }
 
+Costs is Equal
+
 // What all the operations would have cost if the list had always had one layout.
 pub fn Costs.estimated(self, layout: Layout) -> Tally { @estimates[Int(layout)] }
 
