@@ -8,7 +8,7 @@ fn built(layout: Layout, shape: Shape) -> Storage<u8> {
 fn measured(edit stored: Storage<u8>, operation: Operation) -> Cost {
   var cost = Cost {}
   match operation.action {
-    :get => _ = stored.at(operation.index, edit cost)
+    :get => _ = stored.find(operation.index, edit cost)
     :set => _ = stored.set(operation.index, 1, edit cost)
     :insert => stored.insert(operation.index, 1, edit cost)
     :remove => _ = stored.remove(operation.index, edit cost)

@@ -20,6 +20,13 @@ pub data Switch {
   reason: Reason,
 }
 
+pub spec fn Switch.is_justified(self) -> Bool {
+  @source != @target and match @reason {
+    :savings(savings) => savings.spent - savings.estimated > @conversion_cost
+    :locked => true
+  }
+}
+
 Switch is Shown {
   fn text(self) -> Text {
     when = @after_operations.with_noun("operation", "operations")

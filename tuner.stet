@@ -36,6 +36,13 @@ pub type Tuner {
   pub readonly switches: List<Switch> = [],
   savings_by_layout: [Savings; layout_count] = no_savings,
 }
+  claim every switch in @switches { switch.is_justified() }
+  claim @savings(@layout).amount() == 0
+
+  // Switching never costs more than the operations did, and no work pays for two switches.
+  claim every layout: Layout {
+    @costs.switching + @savings(layout).spent <= @costs.spent.moves + @costs.spent.lookups
+  }
 
 pub fn Tuner.new(size: Size) -> Tuner { Tuner { layout: :array, shape: Shape { size, gap: size } } }
 
@@ -49,9 +56,18 @@ pub fn Tuner.conversion_cost(self, target: Layout) -> Count {
   }
 }
 
+pub spec fn Tuner.pays_to_switch(self, layout: Layout) -> Bool {
+  @savings(layout).amount() > @conversion_cost(layout)
+}
+
 // Returns the layout whose savings exceed its conversion cost by the most, if there is one and the
 // list is free to switch. A tie goes to the earlier, simpler layout.
 pub fn Tuner.better_layout(self) -> Layout? {
+  claim if result is some(layout) { not @is_locked and @pays_to_switch(layout) }
+  claim if result is none and not @is_locked {
+    every layout: Layout { not @pays_to_switch(layout) }
+  }
+
   if @is_locked { return none }
 
   var best: Layout? = none, best_gain = 0
@@ -67,6 +83,18 @@ pub fn Tuner.better_layout(self) -> Layout? {
 }
 
 pub fn Tuner.record(edit self, operation: Operation, cost: Cost) {
+  // Apart from a tree's, the work that a layout counts is just what would have been estimated for
+  // it.
+  proved require @layout == :tree or cost == operation_cost(@layout, @shape, operation)
+
+  // Savings change by the difference between the real and the estimated running costs.
+  claim @costs.spent.total() == old @costs.spent.total() + cost.total()
+  claim every layout: Layout {
+    estimate = @costs.estimated(layout).total() - (old @costs).estimated(layout).total()
+    @savings(layout).amount()
+      == max((old self).savings(layout).amount() + cost.total() - estimate, 0)
+  }
+
   @costs.operations += 1
   cost.add_to(edit @costs.spent)
   for layout in Layout.all {
@@ -80,6 +108,8 @@ pub fn Tuner.record(edit self, operation: Operation, cost: Cost) {
 
 // Savings that are used up start again from nothing. A debt would let old use outweigh recent use.
 fn savings_after(savings: Savings, cost: Cost, estimate: Cost) -> Savings {
+  claim result.amount() == max(savings.amount() + cost.total() - estimate.total(), 0)
+
   spent = savings.spent + cost.total()
   estimated = savings.estimated + estimate.total()
   if spent <= estimated { return Savings {} }
@@ -87,11 +117,15 @@ fn savings_after(savings: Savings, cost: Cost, estimate: Cost) -> Savings {
 }
 
 pub fn Tuner.record_switch(edit self, target: Layout, moves: Count) {
+  proved require target != @layout and conversion_overhead + moves == @conversion_cost(target)
+  proved require @is_locked or @pays_to_switch(target)
+  claim every layout: Layout { @savings(layout) == Savings {} }
+
+  reason: Reason = if @is_locked { :locked } else { :savings(@savings(target)) }
   conversion_cost = conversion_overhead + moves
   edit total = if @is_locked { @costs.locking } else { @costs.switching }
   total += conversion_cost
 
-  reason: Reason = if @is_locked { :locked } else { :savings(@savings(target)) }
   @switches.push(Switch {
     after_operations: @costs.operations,
     size: @shape.size,

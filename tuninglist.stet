@@ -6,9 +6,10 @@
 pub module
 
 import ./costs { Cost }
-import ./estimates { Action, Operation }
+import ./estimates { Operation }
 import ./layouts/iteration
 import ./layouts/storage { Storage }
+import ./layouts/tree { Slot }
 import ./switches
 import ./tuner { Tuner }
 
@@ -24,6 +25,27 @@ pub type Savings = switches.Savings
 pub type Items<T: Owned> = iteration.Items<T>
 
 pub type TuningList<T: Owned> { storage: Storage<T>, tuner: Tuner }
+  claim @tuner.layout == @storage.layout() and @tuner.shape.size == @storage.size()
+  claim @storage.has_any_gap_at(@tuner.shape.gap)
+  claim every pub method except [get, lock, unlock, take_switches] { @follows_from(old self) }
+
+// The items in order, whatever the layout.
+pub spec fn TuningList.items(self) -> List<T> { @storage.items() }
+
+// An operation leaves the layout alone, unless the list is unlocked and its history gains a switch
+// whose savings exceed the cost of converting.
+pub spec fn TuningList.follows_from(self, earlier: TuningList<T>) -> Bool {
+  if @is_locked() != earlier.is_locked() { return false }
+  if @layout() == earlier.layout() { return @switches() == earlier.switches() }
+
+  switch = @switches().last() else return false
+  not @is_locked()
+    and @switches() == earlier.switches() + [switch]
+    and switch.source == earlier.layout()
+    and switch.target == @layout()
+    and switch.reason is :savings(_)
+    and switch.is_justified()
+}
 
 // Two lists are equal if their items are, whatever their layouts and costs.
 TuningList<T: Equal + Owned> is Equal {
@@ -37,10 +59,14 @@ pub fn TuningList.new() -> TuningList<T> { TuningList<T>.of([]) }
 
 // The list starts as a flat array, with nothing counted.
 pub fn TuningList.of(take items: List<T>) -> TuningList<T> {
+  claim identical(result.items(), old items)
+
   TuningList { tuner: Tuner.new(items.size), storage: :array(items) }
 }
 
 pub fn TuningList.into_list(take self) -> List<T> {
+  claim identical(result, old @items())
+
   var uncounted = Cost {}
   (take @storage).into_list(edit uncounted)
 }
@@ -52,7 +78,11 @@ pub fn TuningList.to_list<T: Owned + Copy>(self) -> List<T> {
   items
 }
 
-pub fn TuningList.size(self) -> Size { @storage.size() }
+pub fn TuningList.size(self) -> Size {
+  claim result == @items().size
+
+  @storage.size()
+}
 
 pub fn TuningList.is_empty(self) -> Bool { @size() == 0 }
 
@@ -60,19 +90,14 @@ pub fn TuningList.is_empty(self) -> Bool { @size() == 0 }
 // read is counted like any other operation, so it edits the list.
 pub fn TuningList.get(edit self, index: Int) -> edit T? {
   if not (0 <= index < @size()) { return none }
-
-  var cost = Cost {}
-  edit item = @storage.at(index, edit cost)
-  @tuner.record(Operation { action: :get, index }, cost)
-  target = @tuner.better_layout() else return item
-
-  // The switch moves the item, so it has to be found again.
-  @switch_to(target)
-  @storage.at(index, edit cost)
+  slot = @find_and_count(index)
+  @storage.at(slot)
 }
 
 // Reads an item without counting it, so this works on a read-only list and never causes a switch.
 pub fn TuningList.peek(self, index: Int) -> read T? {
+  claim identical(result, @items().get(index))
+
   if 0 <= index < @size() { some(@storage.peek(index)) } else { none }
 }
 
@@ -82,44 +107,68 @@ pub fn TuningList.iter(self) -> Items<T> { iteration.items_of(@storage) }
 // Replaces an item, and returns the old one.
 pub fn TuningList.set(edit self, index: Int, take item: T) -> ignorable T {
   require 0 <= index < @size()
+  claim identical(result, (old @items())[index])
+  claim identical(@items(), (old @items()).with_item_at(index, old item))
 
   var cost = Cost {}
   replaced = @storage.set(index, item, edit cost)
-  @record(:set, index, cost)
+  @tuner.record(Operation { action: :set, index }, cost)
+  @tune()
   replaced
 }
 
 pub fn TuningList.insert(edit self, index: Int, take item: T) {
   require 0 <= index <= @size()
+  claim identical(@items(), (old @items())[..index] + [old item] + (old @items())[index..])
 
   var cost = Cost {}
   @storage.insert(index, item, edit cost)
-  @record(:insert, index, cost)
+  @tuner.record(Operation { action: :insert, index }, cost)
+  @tune()
 }
 
 pub fn TuningList.remove(edit self, index: Int) -> ignorable T {
   require 0 <= index < @size()
+  claim identical(result, (old @items())[index])
+  claim identical(@items(), (old @items()).without(index))
 
   var cost = Cost {}
   item = @storage.remove(index, edit cost)
-  @record(:remove, index, cost)
+  @tuner.record(Operation { action: :remove, index }, cost)
+  @tune()
   item
 }
 
-pub fn TuningList.push(edit self, take item: T) { @insert(@size(), item) }
+pub fn TuningList.push(edit self, take item: T) {
+  claim identical(@items(), old @items() + [old item])
 
-pub fn TuningList.push_front(edit self, take item: T) { @insert(0, item) }
+  @insert(@size(), item)
+}
+
+pub fn TuningList.push_front(edit self, take item: T) {
+  claim identical(@items(), [old item] + old @items())
+
+  @insert(0, item)
+}
 
 pub fn TuningList.pop(edit self) -> ignorable T? {
+  claim (result is none) == (old self).is_empty()
+  claim identical(old @items(), if result is some(item) { @items() + [item] } else { @items() })
+
   if @is_empty() { none } else { some(@remove(@size() - 1)) }
 }
 
 pub fn TuningList.pop_front(edit self) -> ignorable T? {
+  claim (result is none) == (old self).is_empty()
+  claim identical(old @items(), if result is some(item) { [item] + @items() } else { @items() })
+
   if @is_empty() { none } else { some(@remove(0)) }
 }
 
 // Removes all the items. That shifts nothing and isn't counted, so the layout and the costs stay.
 pub fn TuningList.clear(edit self) {
+  claim @items().size == 0
+
   var uncounted = Cost {}
   @storage = Storage<T>.of([], @layout(), 0, edit uncounted)
   @tuner.record_clear()
@@ -143,6 +192,8 @@ pub fn TuningList.take_switches(edit self) -> List<Switch> { @tuner.take_switche
 
 // Converts the list now, unless it has that layout already, and keeps it so until `unlock`.
 pub fn TuningList.lock(edit self, layout: Layout) {
+  claim @is_locked() and @layout() == layout and identical(@items(), old @items())
+
   @tuner.set_locked(true)
   if layout != @layout() { @switch_to(layout) }
 }
@@ -151,13 +202,31 @@ pub fn TuningList.unlock(edit self) { @tuner.set_locked(false) }
 
 pub fn TuningList.is_locked(self) -> Bool { @tuner.is_locked }
 
+fn TuningList.find_and_count(edit self, index: Size) -> Slot {
+  require index < @size()
+
+  var cost = Cost {}
+  slot = @storage.find(index, edit cost)
+  @tuner.record(Operation { action: :get, index }, cost)
+  target = @tuner.better_layout() else return slot
+
+  // The switch moves the item, so it has to be found again.
+  @switch_to(target)
+  var uncounted = Cost {}
+  @storage.find(index, edit uncounted)
+}
+
 fn TuningList.switch_to(edit self, layout: Layout) {
+  proved require layout != @layout() and (@is_locked() or @tuner.pays_to_switch(layout))
+  claim identical(@items(), old @items())
+
   var cost = Cost {}
   @storage.convert(layout, @tuner.shape.gap, edit cost)
   @tuner.record_switch(layout, cost.moves)
 }
 
-fn TuningList.record(edit self, action: Action, index: Size, cost: Cost) {
-  @tuner.record(Operation { action, index }, cost)
+fn TuningList.tune(edit self) {
+  claim identical(@items(), old @items()) and @follows_from(old self)
+
   if @tuner.better_layout() is some(target) { @switch_to(target) }
 }

@@ -59,6 +59,7 @@ pub fn GapBuffer.remove(edit self, index: Size, edit cost: Cost) -> T {
 fn GapBuffer.move_gap(edit self, gap: Size, edit cost: Cost) {
   require gap <= @size()
   claim identical(@items(), old @items()) and @gap() == gap
+  claim cost.moves == old cost.moves + (gap - old @gap()).abs()
 
   while @before.size > gap {
     @after.push(pop_top(edit @before))

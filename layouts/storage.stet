@@ -2,7 +2,7 @@
 
 import ../costs { Cost }
 import ./gap_buffer { GapBuffer }
-import ./tree { Tree }
+import ./tree { Slot, Tree }
 
 pub table Layout | title: Str {
   array          | "flat array"
@@ -17,9 +17,26 @@ pub type Storage<T: Owned> =
   | gap_buffer(GapBuffer<T>)
   | tree(Tree<T>)
 
+pub spec fn Storage.items(self) -> List<T> {
+  claim result.size == @size()
+
+  match self {
+    :array(items) => items
+    :ring(ring) => ring.items()
+    :gap_buffer(buffer) => buffer.items()
+    :tree(tree) => tree.items()
+  }
+}
+
+pub spec fn Storage.has_any_gap_at(self, gap: Int) -> Bool {
+  if self is :gap_buffer(buffer) { buffer.gap() == gap } else { true }
+}
+
 // The gap only matters to a gap buffer.
 pub fn Storage.of(take items: List<T>, layout: Layout, gap: Size, edit cost: Cost) -> Storage<T> {
   require gap <= items.size
+  claim identical(result.items(), old items)
+  claim result.layout() == layout and result.has_any_gap_at(gap)
 
   match layout {
     :array => :array(items)
@@ -33,6 +50,8 @@ pub fn Storage.of(take items: List<T>, layout: Layout, gap: Size, edit cost: Cos
 }
 
 pub fn Storage.into_list(take self, edit cost: Cost) -> List<T> {
+  claim identical(result, old @items())
+
   match take self {
     :array(items) => items
     :ring(ring) => {
@@ -47,6 +66,8 @@ pub fn Storage.into_list(take self, edit cost: Cost) -> List<T> {
 // Every conversion goes by way of a flat array.
 pub fn Storage.convert(edit self, layout: Layout, gap: Size, edit cost: Cost) {
   require gap <= @size()
+  claim identical(@items(), old @items())
+  claim @layout() == layout and @has_any_gap_at(gap)
 
   items = replace(edit self, :array([])).into_list(edit cost)
   self = Storage.of(items, layout, gap, edit cost)
@@ -70,32 +91,44 @@ pub fn Storage.size(self) -> Size {
   }
 }
 
-pub fn Storage.at(self, index: Size, edit cost: Cost) -> edit T {
+// Any layout but a tree counts as a single chunk.
+pub fn Storage.find(self, index: Size, edit cost: Cost) -> Slot {
+  require index < @size()
+
   cost.lookups += slot_lookups(@layout())
+  if self is :tree(tree) { tree.find(index, edit cost) } else { Slot { chunk: 0, offset: index } }
+}
+
+pub fn Storage.at(self, slot: Slot) -> edit T {
   match edit self {
-    :array(items) => items[index]
-    :ring(ring) => ring[index]
-    :gap_buffer(buffer) => buffer.at(index)
-    :tree(tree) => tree.at(index, edit cost)
+    :array(items) => items[slot.offset]
+    :ring(ring) => ring[slot.offset]
+    :gap_buffer(buffer) => buffer.at(slot.offset)
+    :tree(tree) => tree.at(slot)
   }
 }
 
 pub fn Storage.peek(self, index: Size) -> read T {
   require index < @size()
+  claim identical(result, @items()[index])
 
   var uncounted = Cost {}
-  @at(index, edit uncounted)
+  @at(@find(index, edit uncounted))
 }
 
 pub fn Storage.set(edit self, index: Size, take item: T, edit cost: Cost) -> T {
   require index < @size()
+  claim identical(result, (old @items())[index])
+  claim identical(@items(), (old @items()).with_item_at(index, old item))
 
   cost.moves += 1
-  replace(edit @at(index, edit cost), item)
+  slot = @find(index, edit cost)
+  replace(edit @at(slot), item)
 }
 
 pub fn Storage.insert(edit self, index: Size, take item: T, edit cost: Cost) {
   require index <= @size()
+  claim identical(@items(), (old @items())[..index] + [old item] + (old @items())[index..])
 
   count_edit(@layout(), edit cost)
   match edit self {
@@ -114,6 +147,8 @@ pub fn Storage.insert(edit self, index: Size, take item: T, edit cost: Cost) {
 
 pub fn Storage.remove(edit self, index: Size, edit cost: Cost) -> T {
   require index < @size()
+  claim identical(result, (old @items())[index])
+  claim identical(@items(), (old @items()).without(index))
 
   count_edit(@layout(), edit cost)
   match edit self {

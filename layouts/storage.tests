@@ -23,7 +23,7 @@ test "every layout edits as a list does" {
   expect storage.remove(removed, edit cost) == plain.remove(removed)
   expect storage.set(150, -2, edit cost) == replace(edit plain[150], -2)
   expect storage.size() == plain.size
-  for index, item in plain { expect storage.at(index, edit cost) == item }
+  for index, item in plain { expect storage.peek(index) == item }
 }
 
 // The tree's chunks start at 0, 64, 128 and 192.

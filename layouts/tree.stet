@@ -22,8 +22,11 @@ type Content = chunk(ChunkId) | branch(List<Node>)
 
 type ChunkId = Size
 
-type Chunks<T: Owned> { slots: List<List<T>>, vacant: List<ChunkId> }
-  claim every id in @vacant { id < @slots.size and @vacant.count_of(id) == 1 }
+type Chunks<T: Owned> { lists: List<List<T>>, vacant: List<ChunkId> }
+  claim every id in @vacant { id < @lists.size and @vacant.count_of(id) == 1 }
+
+// Where an item is stored, until the next insert or removal.
+pub data Slot { chunk: Size, offset: Size }
 
 pub spec fn Tree.items(self) -> List<T> {
   claim result.size == @size() by {
@@ -36,12 +39,13 @@ pub spec fn Tree.items(self) -> List<T> {
 
 pub fn Tree.of(take items: List<T>, edit cost: Cost) -> Tree<T> {
   claim identical(result.items(), old items)
+  claim cost.moves == old cost.moves + old items.size
 
   cost.moves += items.size
   groups = into_groups(items, chunk_width)
   spec all_groups = groups
 
-  var chunks = Chunks<T> { slots: [], vacant: [] }, nodes = List<Node>()
+  var chunks = Chunks<T> { lists: [], vacant: [] }, nodes = List<Node>()
   for at, group in take groups {
     invariant chunks.holds(leaves_of(nodes))
     invariant identical(chunks.items(leaves_of(nodes)), all_groups[..at].flat_map(each => each))
@@ -97,6 +101,7 @@ fn into_groups<T: Owned>(take items: List<T>, width: Size) -> List<List<T>> {
 
 pub fn Tree.into_list(take self, edit cost: Cost) -> List<T> {
   claim identical(result, old @items())
+  claim cost.moves == old cost.moves + old @size()
 
   cost.moves += @size()
   Tree { root, chunks } = take self
@@ -108,16 +113,34 @@ pub fn Tree.into_list(take self, edit cost: Cost) -> List<T> {
 
 pub fn Tree.size(self) -> Size { @root.size }
 
-pub fn Tree.at(self, index: Size, edit cost: Cost) -> edit T {
-  (id, offset) = @find(index, edit cost)
-  @chunks.slots[id][offset]
+pub fn Tree.find(self, index: Size, edit cost: Cost) -> Slot {
+  require index < @size()
+  claim identical(@chunks.list(result.chunk)[result.offset], @items()[index])
+
+  // Changing what's in that slot changes this item and no other.
+  claim every edited: Chunks<T> {
+    if differ_only_at(@chunks, edited, result.chunk, result.offset) {
+      identical(
+        edited.items(@root.leaves()),
+        @items().with_item_at(index, edited.list(result.chunk)[result.offset]),
+      )
+    }
+  } by {
+    item_edited(@chunks, edited, @root.leaves(), index, result.chunk, result.offset)
+  }
+
+  (id, offset) = @root.find(index, edit cost)
+  proof item_found(@chunks, @root.leaves(), index, id, offset)
+  Slot { chunk: id, offset }
 }
+
+pub fn Tree.at(self, slot: Slot) -> edit T { @chunks.lists[slot.chunk][slot.offset] }
 
 // Returns the item at an index, followed by the rest of its chunk.
 pub fn Tree.chunk_from(self, index: Size) -> [T] {
   var uncounted = Cost {}
-  (id, offset) = @find(index, edit uncounted)
-  @chunks.slots[id][offset..]
+  slot = @find(index, edit uncounted)
+  @chunks.lists[slot.chunk][slot.offset..]
 }
 
 pub fn Tree.insert(edit self, index: Size, take item: T, edit cost: Cost) {
@@ -146,32 +169,11 @@ pub fn Tree.remove(edit self, index: Size, edit cost: Cost) -> T {
   item
 }
 
-fn Tree.find(self, index: Size, edit cost: Cost) -> (ChunkId, Size) {
-  require index < @size()
-  claim identical(@chunks.slot(result.0)[result.1], @items()[index])
-
-  // Changing what's in that slot changes this item and no other.
-  claim every edited: Chunks<T> {
-    if differ_only_at(@chunks, edited, result.0, result.1) {
-      identical(
-        edited.items(@root.leaves()),
-        @items().with_item_at(index, edited.slot(result.0)[result.1]),
-      )
-    }
-  } by {
-    item_edited(@chunks, edited, @root.leaves(), index, result.0, result.1)
-  }
-
-  (id, offset) = @root.find(index, edit cost)
-  proof item_found(@chunks, @root.leaves(), index, id, offset)
-  (id, offset)
-}
-
 // Stores a chunk, and returns the leaf that refers to it.
 fn Chunks.add(edit self, take items: List<T>) -> Node {
-  id = @vacant.pop() else @slots.size
+  id = @vacant.pop() else @lists.size
   leaf = Node { size: items.size, content: :chunk(id) }
-  if id == @slots.size { @slots.push(items) } else { @slots[id] = items }
+  if id == @lists.size { @lists.push(items) } else { @lists[id] = items }
   leaf
 }
 
@@ -179,7 +181,7 @@ fn Chunks.remove(edit self, id: ChunkId) -> List<T> {
   proved require @is_used(id)
 
   @vacant.push(id)
-  @slots[id].take()
+  @lists[id].take()
 }
 
 fn Node.branch(take children: List<Node>) -> Node {
@@ -239,7 +241,7 @@ fn Node.insert<T: Owned>(
   match edit @content {
     :chunk(id) => {
       cost.moves += @size - index
-      chunks.slots[id].insert(index, item)
+      chunks.lists[id].insert(index, item)
     }
     :branch(children) => {
       (at, offset) = find_child(children, index, edit cost)
@@ -263,7 +265,7 @@ fn Node.remove<T: Owned>(edit self, edit chunks: Chunks<T>, index: Size, edit co
   item = match edit @content {
     :chunk(id) => {
       cost.moves += @size - index - 1
-      chunks.slots[id].remove(index)
+      chunks.lists[id].remove(index)
     }
     :branch(children) => {
       (at, offset) = find_child(children, index, edit cost)
@@ -363,7 +365,7 @@ fn Node.split<T: Owned>(edit self, edit chunks: Chunks<T>, edit cost: Cost) -> N
 
   right = match edit @content {
     :chunk(id) => {
-      half = chunks.slots[id].split_off(@size / 2)
+      half = chunks.lists[id].split_off(@size / 2)
       cost.moves += half.size
       chunks.add(half)
     }
@@ -384,7 +386,7 @@ fn Node.append<T: Owned>(edit self, take right: Node, edit chunks: Chunks<T>, ed
       :chunk(right_id) = content else panic("a chunk's neighbors are chunks")
       more = chunks.remove(right_id)
       cost.moves += more.size
-      chunks.slots[id].append(more)
+      chunks.lists[id].append(more)
     }
     :branch(children) => {
       :branch(more) = take content else panic("a branch's neighbors are branches")

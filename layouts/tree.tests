@@ -4,7 +4,7 @@ import random
 fn checked_height(node: Node, chunks: Chunks<Int>, is_root: Bool = true) -> Int {
   match node.content {
     :chunk(id) => {
-      items = chunks.slots[id]
+      items = chunks.lists[id]
       expect node.size == items.size
       expect (if is_root { 0 } else { 32 }) <= items.size < 128
       1
@@ -30,7 +30,7 @@ test "a new tree is balanced, and finds every item" {
   var cost = Cost {}
   tree = Tree.of(plain, edit cost)
   expect_holds(tree, plain)
-  for item in plain { expect tree.at(item, edit cost) == item }
+  for item in plain { expect tree.at(tree.find(item, edit cost)) == item }
 }
 
 type Spot = front | back | anywhere
@@ -59,7 +59,8 @@ test "it stays balanced and in order as it grows to four levels and empties agai
 
   while not plain.is_empty() {
     changed = rng.below(plain.size)
-    expect replace(edit tree.at(changed, edit cost), -plain.size) == plain[changed]
+    slot = tree.find(changed, edit cost)
+    expect replace(edit tree.at(slot), -plain.size) == plain[changed]
     plain[changed] = -plain.size
 
     index = removals.index(plain.size, edit rng)
@@ -68,7 +69,7 @@ test "it stays balanced and in order as it grows to four levels and empties agai
   }
 
   expect checked_height(tree.root, tree.chunks) == 1
-  expect tree.chunks.vacant.size == tree.chunks.slots.size - 1
+  expect tree.chunks.vacant.size == tree.chunks.lists.size - 1
 }
 
 test "the items that a split or a join moves are counted" {

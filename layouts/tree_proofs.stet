@@ -16,19 +16,19 @@ spec fn leaves_of(nodes: [Node]) -> List<Leaf> { nodes.flat_map(child => child.l
 
 spec fn size_of(leaves: [Leaf]) -> Int { leaves.sum(leaf => leaf.size) }
 
-spec fn Chunks.slot(self, id: Int) -> List<T> {
-  if 0 <= id < @slots.size { @slots[id] } else { [] }
+spec fn Chunks.list(self, id: Int) -> List<T> {
+  if 0 <= id < @lists.size { @lists[id] } else { [] }
 }
 
-spec fn Chunks.items(self, leaves: [Leaf]) -> List<T> { leaves.flat_map(leaf => @slot(leaf.id)) }
+spec fn Chunks.items(self, leaves: [Leaf]) -> List<T> { leaves.flat_map(leaf => @list(leaf.id)) }
 
 spec fn Chunks.is_used(self, id: Int) -> Bool {
-  0 <= id < @slots.size and every free in @vacant { free != id }
+  0 <= id < @lists.size and every free in @vacant { free != id }
 }
 
 // Each leaf has a chunk of the right size, all to itself.
 spec fn Chunks.holds(self, leaves: [Leaf]) -> Bool {
-  (every leaf in leaves { @is_used(leaf.id) and @slot(leaf.id).size == leaf.size })
+  (every leaf in leaves { @is_used(leaf.id) and @list(leaf.id).size == leaf.size })
     and every i in 0..leaves.size {
       every j in 0..i { leaves[i].id != leaves[j].id }
     }
@@ -45,9 +45,9 @@ spec fn is_local_edit<T: Owned>(
   after: Chunks<T>,
   now: [Leaf],
 ) -> Bool {
-  after.holds(now) and every id in 0..before.slots.size {
+  after.holds(now) and every id in 0..before.lists.size {
     if before.is_used(id) and lacks(was, id) {
-      after.is_used(id) and lacks(now, id) and identical(after.slot(id), before.slot(id))
+      after.is_used(id) and lacks(now, id) and identical(after.list(id), before.list(id))
     }
   }
 }
@@ -88,7 +88,7 @@ proof fn sizes_count_leaves(nodes: [Node]) {
 }
 
 proof fn leaves_count_items<T: Owned>(chunks: Chunks<T>, leaves: [Leaf]) {
-  require every leaf in leaves { chunks.slot(leaf.id).size == leaf.size }
+  require every leaf in leaves { chunks.list(leaf.id).size == leaf.size }
   claim chunks.items(leaves).size == size_of(leaves)
 }
 
@@ -300,7 +300,7 @@ proof fn items_around<T: Owned>(chunks: Chunks<T>, leaves: [Leaf], at: Int) {
   require 0 <= at < leaves.size
   claim identical(
     chunks.items(leaves),
-    chunks.items(leaves[..at]) + chunks.slot(leaves[at].id) + chunks.items(leaves[at + 1..]),
+    chunks.items(leaves[..at]) + chunks.list(leaves[at].id) + chunks.items(leaves[at + 1..]),
   )
 
   prove leaves == leaves[..at] + [leaves[at]] + leaves[at + 1..]
@@ -311,9 +311,9 @@ proof fn items_around<T: Owned>(chunks: Chunks<T>, leaves: [Leaf], at: Int) {
 proof fn item_found<T: Owned>(chunks: Chunks<T>, leaves: [Leaf], index: Int, id: Int, offset: Int) {
   require chunks.holds(leaves), leads_to(leaves, index, id, offset)
 
-  spec is_found = 0 <= offset < chunks.slot(id).size
+  spec is_found = 0 <= offset < chunks.list(id).size
     and 0 <= index < chunks.items(leaves).size
-    and identical(chunks.slot(id)[offset], chunks.items(leaves)[index])
+    and identical(chunks.list(id)[offset], chunks.items(leaves)[index])
 
   claim is_found
 
@@ -331,11 +331,11 @@ spec fn differ_only_at<T: Owned>(
   id: Int,
   offset: Int,
 ) -> Bool {
-  0 <= offset < before.slot(id).size
-    and offset < after.slot(id).size
+  0 <= offset < before.list(id).size
+    and offset < after.list(id).size
     and identical(
-      after.slots,
-      before.slots.with_item_at(id, before.slot(id).with_item_at(offset, after.slot(id)[offset])),
+      after.lists,
+      before.lists.with_item_at(id, before.list(id).with_item_at(offset, after.list(id)[offset])),
     )
 }
 
@@ -354,7 +354,7 @@ proof fn item_edited<T: Owned>(
   spec is_edited = 0 <= index < before.items(leaves).size
     and identical(
       after.items(leaves),
-      before.items(leaves).with_item_at(index, after.slot(id)[offset]),
+      before.items(leaves).with_item_at(index, after.list(id)[offset]),
     )
 
   claim is_edited
@@ -371,6 +371,6 @@ proof fn item_edited<T: Owned>(
 }
 
 proof fn same_chunks<T: Owned>(before: Chunks<T>, after: Chunks<T>, leaves: [Leaf]) {
-  require every leaf in leaves { identical(after.slot(leaf.id), before.slot(leaf.id)) }
+  require every leaf in leaves { identical(after.list(leaf.id), before.list(leaf.id)) }
   claim identical(after.items(leaves), before.items(leaves))
 }
