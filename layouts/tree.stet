@@ -213,10 +213,7 @@ fn Node.find(self, index: Size, edit cost: Cost) -> (ChunkId, Size) {
   claim if index < @size { leads_to(@leaves(), index, result.0, result.1) }
 
   match @content {
-    :chunk(id) => {
-      prove is_in_leaf(@leaves(), 0, index, id, index) or index >= @size
-      (id, index)
-    }
+    :chunk(id) => (id, index)
     :branch(children) => {
       (at, offset) = find_child(children, index, edit cost)
       found = children[at].find(offset, edit cost)
@@ -290,8 +287,6 @@ fn find_child(children: [Node], index: Size, edit cost: Cost) -> (Size, Size) {
 
   var at: Size = 0, offset = index
   while at < children.size - 1 and offset >= children[at].size {
-    invariant at <= children.size and children[..at].sum(child => child.size) + offset == index
-
     offset -= children[at].size
     at += 1
   }

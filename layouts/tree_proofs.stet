@@ -92,20 +92,6 @@ proof fn leaves_count_items<T: Owned>(chunks: Chunks<T>, leaves: [Leaf]) {
   claim chunks.items(leaves).size == size_of(leaves)
 }
 
-proof fn parts_hold<T: Owned>(chunks: Chunks<T>, left: [Leaf], middle: [Leaf], right: [Leaf]) {
-  require chunks.holds(left + middle + right)
-  claim chunks.holds(left) and chunks.holds(middle) and chunks.holds(right)
-  claim every leaf in left { lacks(middle, leaf.id) and lacks(right, leaf.id) }
-  claim every leaf in right { lacks(middle, leaf.id) }
-}
-
-proof fn items_join<T: Owned>(chunks: Chunks<T>, left: [Leaf], middle: [Leaf], right: [Leaf]) {
-  claim identical(
-    chunks.items(left + middle + right),
-    chunks.items(left) + chunks.items(middle) + chunks.items(right),
-  )
-}
-
 proof fn edit_between<T: Owned>(
   before: Chunks<T>,
   after: Chunks<T>,
@@ -121,10 +107,8 @@ proof fn edit_between<T: Owned>(
     before.items(left) + after.items(now) + before.items(right),
   )
 
-  parts_hold(before, left, was, right)
   untouched(before, after, was, now, left)
   untouched(before, after, was, now, right)
-  items_join(after, left, now, right)
 }
 
 proof fn untouched<T: Owned>(
@@ -158,14 +142,8 @@ proof fn focus<T: Owned>(chunks: Chunks<T>, nodes: [Node], start: Int, end: Int)
   claim chunks.items(left).size == nodes[..start].sum(child => child.size)
   claim chunks.items(middle).size == nodes[start..end].sum(child => child.size)
 
-  prove identical(nodes, nodes[..start] + nodes[start..end] + nodes[end..])
-  prove leaves_of(nodes) == left + middle + right
-  parts_hold(chunks, left, middle, right)
-  items_join(chunks, left, middle, right)
   leaves_count_items(chunks, left)
-  leaves_count_items(chunks, middle)
   sizes_count_leaves(nodes[..start])
-  sizes_count_leaves(nodes[start..end])
 }
 
 // A local edit of a run of nodes is also one of all their siblings.
@@ -191,7 +169,6 @@ proof fn splice<T: Owned>(
   )
 
   focus(before, nodes, start, end)
-  prove now == left + leaves_of(run) + right
   edit_between(before, after, left, leaves_of(nodes[start..end]), leaves_of(run), right)
 }
 
@@ -244,7 +221,6 @@ proof fn child_edited<T: Owned>(
   splice(before, was, at, at + 1, after, [now[at]])
   left = before.items(leaves_of(was[..at]))
   right = before.items(leaves_of(was[at + 1..]))
-  insertion_between(left, child_before, offset, item, child_after, right)
   insertion_between(left, child_after, offset, item, child_before, right)
 }
 
@@ -271,15 +247,6 @@ proof fn found_between(
   spec all = left + middle + right
 
   claim if leads_to(middle, index, id, offset) { leads_to(all, size_of(left) + index, id, offset) }
-
-  prove every at in 0..middle.size {
-    if is_in_leaf(middle, at, index, id, offset) {
-      leads_to(all, size_of(left) + index, id, offset)
-    }
-  } by {
-    prove all[..left.size + at] == left + middle[..at]
-    prove is_in_leaf(all, left.size + at, size_of(left) + index, id, offset)
-  }
 }
 
 proof fn found_in_child(nodes: [Node], at: Int, index: Int, id: Int, offset: Int) {
@@ -290,22 +257,8 @@ proof fn found_in_child(nodes: [Node], at: Int, index: Int, id: Int, offset: Int
 
   left = leaves_of(nodes[..at])
   right = leaves_of(nodes[at + 1..])
-  prove identical(nodes, nodes[..at] + [nodes[at]] + nodes[at + 1..])
-  prove leaves_of(nodes) == left + nodes[at].leaves() + right
   sizes_count_leaves(nodes[..at])
   found_between(left, nodes[at].leaves(), right, index, id, offset)
-}
-
-proof fn items_around<T: Owned>(chunks: Chunks<T>, leaves: [Leaf], at: Int) {
-  require 0 <= at < leaves.size
-  claim identical(
-    chunks.items(leaves),
-    chunks.items(leaves[..at]) + chunks.list(leaves[at].id) + chunks.items(leaves[at + 1..]),
-  )
-
-  prove leaves == leaves[..at] + [leaves[at]] + leaves[at + 1..]
-
-  items_join(chunks, leaves[..at], [leaves[at]], leaves[at + 1..])
 }
 
 proof fn item_found<T: Owned>(chunks: Chunks<T>, leaves: [Leaf], index: Int, id: Int, offset: Int) {
@@ -320,7 +273,6 @@ proof fn item_found<T: Owned>(chunks: Chunks<T>, leaves: [Leaf], index: Int, id:
   prove every at in 0..leaves.size {
     if is_in_leaf(leaves, at, index, id, offset) { is_found }
   } by {
-    items_around(chunks, leaves, at)
     leaves_count_items(chunks, leaves[..at])
   }
 }
@@ -362,8 +314,6 @@ proof fn item_edited<T: Owned>(
   prove every at in 0..leaves.size {
     if is_in_leaf(leaves, at, index, id, offset) { is_edited }
   } by {
-    items_around(before, leaves, at)
-    items_around(after, leaves, at)
     leaves_count_items(before, leaves[..at])
     same_chunks(before, after, leaves[..at])
     same_chunks(before, after, leaves[at + 1..])
