@@ -83,8 +83,7 @@ pub fn Tuner.better_layout(self) -> Layout? {
 }
 
 pub fn Tuner.record(edit self, operation: Operation, cost: Cost) {
-  // Apart from a tree's, the work that a layout counts is just what would have been estimated for
-  // it.
+  // Every layout but the tree counts just the work that would have been estimated for it.
   proved require @layout == :tree or cost == operation_cost(@layout, @shape, operation)
 
   // Savings change by the difference between the real and the estimated running costs.
@@ -120,6 +119,7 @@ pub fn Tuner.record_switch(edit self, target: Layout, moves: Count) {
   proved require target != @layout and conversion_overhead + moves == @conversion_cost(target)
   proved require @is_locked or @pays_to_switch(target)
   claim every layout: Layout { @savings(layout) == Savings {} }
+  claim @is_locked or @costs.switching == old @costs.switching + (old self).conversion_cost(target)
 
   reason: Reason = if @is_locked { :locked } else { :savings(@savings(target)) }
   conversion_cost = conversion_overhead + moves

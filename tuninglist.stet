@@ -55,7 +55,11 @@ TuningList<T: Equal + Owned> is Equal {
   }
 }
 
-pub fn TuningList.new() -> TuningList<T> { TuningList<T>.of([]) }
+pub fn TuningList.new() -> TuningList<T> {
+  claim result.items().size == 0
+
+  TuningList<T>.of([])
+}
 
 // The list starts as a flat array, with nothing counted.
 pub fn TuningList.of(take items: List<T>) -> TuningList<T> {
@@ -188,7 +192,12 @@ pub fn TuningList.conversion_cost(self, layout: Layout) -> Count { @tuner.conver
 pub fn TuningList.switches(self) -> [Switch] { @tuner.switches }
 
 // Returns the switches and forgets them, so that a long-lived list's history needn't keep growing.
-pub fn TuningList.take_switches(edit self) -> List<Switch> { @tuner.take_switches() }
+pub fn TuningList.take_switches(edit self) -> List<Switch> {
+  claim result == (old self).switches() and @switches().is_empty()
+  claim identical(@storage, old @storage) and @is_locked() == (old self).is_locked()
+
+  @tuner.take_switches()
+}
 
 // Converts the list now, unless it has that layout already, and keeps it so until `unlock`.
 pub fn TuningList.lock(edit self, layout: Layout) {
@@ -198,7 +207,11 @@ pub fn TuningList.lock(edit self, layout: Layout) {
   if layout != @layout() { @switch_to(layout) }
 }
 
-pub fn TuningList.unlock(edit self) { @tuner.set_locked(false) }
+pub fn TuningList.unlock(edit self) {
+  claim identical(@storage, old @storage) and not @is_locked()
+
+  @tuner.set_locked(false)
+}
 
 pub fn TuningList.is_locked(self) -> Bool { @tuner.is_locked }
 
