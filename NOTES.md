@@ -18,3 +18,12 @@
 5. The same operations always give the same switches and the same counts.
 6. Every switch is in the history, with the numbers that led to it.
 7. When my use changes for long enough, the list follows it, whatever came before.
+
+## Other rules
+- If several layouts qualify at once, the one whose savings exceed its conversion cost by the most
+  wins. A tie goes to the first of array, ring, gap buffer and tree.
+- A locked list goes on building savings, so it may switch on the first operation after `unlock`.
+- Locking the current layout isn't a switch, and leaves the savings alone.
+- A `get` that's out of range, or a pop from an empty list, isn't counted.
+- `clear` keeps the layout, the lock, the costs, the savings and the history.
+- The gap is where the last insert or removal was, in any layout. Reads and `set` don't move it.
