@@ -1,0 +1,141 @@
+// Makes the same calls on a list and on its plain version, and panics if any answer differs.
+
+import random { Rng }
+import tuninglist { Layout, TuningList }
+import ./plain/plain_list { PlainList }
+
+pub type Spot = front | back | ends | cursor | anywhere
+pub type Calls = gets | sets | inserts | removals | edits | mixed
+pub type Step = burst(Calls, Spot, u8) | lock(Layout) | unlock | start_from(Layout) | clear
+
+type Call = get | set | insert | remove
+
+pub type Pair {
+  pub readonly tuned: TuningList<Int>,
+  plain: PlainList<Int>,
+  rng: Rng,
+  cursor: Int = 0,
+}
+
+pub fn Pair.new(size: Size) -> Pair {
+  items = List.filled_by(size, index => index)
+  Pair { tuned: TuningList.of(items), plain: PlainList.of(items), rng: random.new(size) }
+}
+
+// Compares the accounts after every call.
+pub fn Pair.take_step(edit self, step: Step) {
+  match step {
+    :burst(calls, spot, repeats) => for _ in 0..=Int(repeats) { @run(calls, spot, 1) }
+    :lock(layout) => {
+      @tuned.lock(layout)
+      @plain.lock(layout)
+    }
+    :unlock => {
+      @tuned.unlock()
+      @plain.unlock()
+    }
+    :start_from(layout) => {
+      @take_step(:lock(layout))
+      @take_step(:unlock)
+    }
+    :clear => {
+      @tuned.clear()
+      @plain.clear()
+    }
+  }
+
+  @compare_accounts()
+}
+
+// Only compares the accounts at the end.
+pub fn Pair.run(edit self, calls: Calls, spot: Spot, count: Int) {
+  for _ in 0..count {
+    call: Call = match calls {
+      :gets => :get
+      :sets => :set
+      :inserts => :insert
+      :removals => :remove
+      :edits => if @rng.below(2) == 0 { :insert } else { :remove }
+      :mixed => Call.all[@rng.below(Call.all.size)]
+    }
+
+    choices = @plain.size() + Int(call == :insert)
+    if choices > 0 { @make_call(call, @pick_index(spot, choices)) }
+  }
+
+  @compare_accounts()
+}
+
+fn Pair.pick_index(edit self, spot: Spot, choices: Int) -> Int {
+  match spot {
+    :front => 0
+    :back => choices - 1
+    :ends => @rng.below(2) * (choices - 1)
+    :anywhere => @rng.below(choices)
+    :cursor => {
+      @cursor = if @rng.below(200) == 0 { @rng.below(choices) } else { @cursor + @rng.below(3) - 1 }
+      @cursor.floor_mod(choices)
+    }
+  }
+}
+
+fn Pair.make_call(edit self, call: Call, index: Int) {
+  item = -@rng.below(1_000_000)
+  size = @plain.size()
+  match call {
+    :get => same("get", @tuned.get(index) == @plain.get(index))
+    :set => same("set", @tuned.set(index, item) == @plain.set(index, item))
+    :insert => {
+      @plain.insert(index, item)
+      if index == size and item % 4 != 0 {
+        @tuned.push(item)
+      } else if index == 0 and item % 4 != 0 {
+        @tuned.push_front(item)
+      } else {
+        @tuned.insert(index, item)
+      }
+    }
+    :remove => {
+      removed = if index == size - 1 and item % 4 != 0 {
+        @tuned.pop()
+      } else if index == 0 and item % 4 != 0 {
+        @tuned.pop_front()
+      } else {
+        some(@tuned.remove(index))
+      }
+
+      same("remove", removed == @plain.remove(index))
+    }
+  }
+
+  nearby = index + @rng.below(300) - 150
+  same("peek", @tuned.peek(nearby) == @plain.peek(nearby))
+}
+
+fn Pair.compare_accounts(edit self) {
+  same("size", @tuned.size() == @plain.size())
+  same("layout", @tuned.layout() == @plain.layout())
+  same("is_locked", @tuned.is_locked() == @plain.is_locked())
+  same("take_switches", @tuned.take_switches() == @plain.take_switches())
+
+  costs = @tuned.costs()
+  plain_costs = @plain.costs()
+  same("operations", costs.operations == plain_costs.operations)
+  same("spent", costs.spent == plain_costs.spent)
+  same("switching", costs.switching == plain_costs.switching)
+  same("locking", costs.locking == plain_costs.locking)
+  for layout in Layout.all {
+    same("estimated", costs.estimated(layout) == plain_costs.estimated(layout))
+    same("savings", @tuned.savings(layout) == @plain.savings(layout))
+    same("conversion_cost", @tuned.conversion_cost(layout) == @plain.conversion_cost(layout))
+  }
+}
+
+pub fn Pair.has_same_items(self) -> Bool {
+  items = (copy @plain).into_list()
+  @tuned.to_list() == items and (copy @tuned).into_list() == items
+}
+
+fn same(name: Str, is_same: Bool) {
+  if not is_same { panic("`{name}` differs from the plain version's") }
+}

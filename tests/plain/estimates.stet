@@ -1,0 +1,81 @@
+// Works out what an operation or a conversion would cost in a layout, without building it.
+
+import tuninglist { Layout }
+import ./costs { Cost }
+import ./storage { slot_lookups }
+import ./tree { branch_width, chunk_width }
+
+pub type Action = get | set | insert | remove
+pub data Operation { action: Action, index: Size }
+
+// All that an estimate needs to know about a list. The gap is where the last insert or removal was,
+// which is where a gap buffer would have its gap.
+pub data Shape { size: Size, gap: Size } where gap <= size
+
+pub fn Shape.after(self, operation: Operation) -> Shape {
+  match operation.action {
+    :get | :set => self
+    :insert => Shape { size: @size + 1, gap: operation.index + 1 }
+    :remove => Shape { size: @size - 1, gap: operation.index }
+  }
+}
+
+// This is exact, except that a tree is taken to be newly built.
+pub fn operation_cost(layout: Layout, shape: Shape, operation: Operation) -> Cost {
+  // An edit leaves the items before `start`, and those from `end` on.
+  start = operation.index
+  end = if operation.action == :remove { start + 1 } else { start }
+
+  var lookups = slot_lookups(layout)
+  shifted = match layout {
+    :array => shape.size - end
+    :ring => min(start, shape.size - end)
+    :gap_buffer => max(start - shape.gap, shape.gap - end)
+    :tree => {
+      search = search_new_tree(shape.size, start)
+      lookups += search.lookups
+      search.chunk_end - end
+    }
+  }
+
+  moves = match operation.action {
+    :get => 0
+    :set => 1
+    :insert | :remove => 1 + shifted
+  }
+
+  Cost { moves, lookups }
+}
+
+data Search { lookups: Size, chunk_end: Size }
+
+// Follows the path from an index's chunk up to the root. A search reads the size of each node on
+// that path, and of the siblings before it.
+fn search_new_tree(size: Size, index: Size) -> Search {
+  var nodes = max(size / chunk_width, 1)
+  var node = min(index / chunk_width, nodes - 1)
+  chunk_end = if node == nodes - 1 { size } else { (node + 1) * chunk_width }
+
+  var lookups = 0
+  while nodes > 1 {
+    nodes = max(nodes / branch_width, 1)
+    parent = min(node / branch_width, nodes - 1)
+    lookups += node - parent * branch_width + 1
+    node = parent
+  }
+
+  Search { lookups, chunk_end }
+}
+
+// The items that are moved to convert one layout to another, by way of a flat array.
+pub fn conversion_moves(source: Layout, target: Layout, shape: Shape) -> Int {
+  moves_to_or_from_array(source, shape) + moves_to_or_from_array(target, shape)
+}
+
+fn moves_to_or_from_array(layout: Layout, shape: Shape) -> Size {
+  match layout {
+    :array => 0
+    :gap_buffer => shape.size - shape.gap
+    :ring | :tree => shape.size
+  }
+}

@@ -1,0 +1,38 @@
+// Every item, count and switch is what the plain version gives.
+
+import tuninglist { Layout }
+import ./pair { Calls, Pair, Spot, Step }
+
+type Steps = List<Step> where it.size <= 24
+
+test "generated steps on a short list" (size: u8, steps: Steps) { compare(size, steps) }
+
+test "generated steps on a longer list" (size: u8, steps: Steps) { compare(41 * Int(size), steps) }
+
+fn compare(size: Size, steps: [Step]) {
+  var lists = Pair.new(size)
+  for step in steps {
+    lists.take_step(step)
+    expect lists.has_same_items()
+  }
+}
+
+test "long phases of every kind of use" {
+  var lists = Pair.new(each(0, 100, 1024, 10_000))
+  for spot in Spot.all {
+    for calls in [Calls.edits, :gets, :inserts, :mixed, :removals, :sets] {
+      lists.run(calls, spot, 1500)
+      expect lists.has_same_items()
+    }
+  }
+}
+
+test "a locked list that grows and empties again" {
+  var lists = Pair.new(0)
+  lists.take_step(:lock(each(Layout.all)))
+  spot = each(Spot.all)
+  for calls in [Calls.inserts, :mixed, :removals] {
+    lists.run(calls, spot, 2500)
+    expect lists.has_same_items()
+  }
+}
