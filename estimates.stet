@@ -2,7 +2,7 @@
 
 import ./costs { Cost }
 import ./layouts/storage { Layout, slot_lookups }
-import ./layouts/tree { branch_width, chunk_width }
+import ./layouts/new_tree
 
 pub type Action = get | set | insert | remove
 pub data Operation { action: Action, index: Size }
@@ -31,9 +31,8 @@ pub fn operation_cost(layout: Layout, shape: Shape, operation: Operation) -> Cos
     :ring => min(start, shape.size - end)
     :gap_buffer => max(start - shape.gap, shape.gap - end)
     :tree => {
-      search = search_new_tree(shape.size, start)
-      lookups += search.lookups
-      search.chunk_end - end
+      lookups += new_tree.search_lookups(shape.size, start)
+      new_tree.chunk_end(shape.size, start) - end
     }
   }
 
@@ -44,26 +43,6 @@ pub fn operation_cost(layout: Layout, shape: Shape, operation: Operation) -> Cos
   }
 
   Cost { moves, lookups }
-}
-
-data Search { lookups: Size, chunk_end: Size }
-
-// Follows the path from an index's chunk up to the root. A search reads the size of each node on
-// that path, and of the siblings before it.
-fn search_new_tree(size: Size, index: Size) -> Search {
-  var nodes = max(size / chunk_width, 1)
-  var node = min(index / chunk_width, nodes - 1)
-  chunk_end = if node == nodes - 1 { size } else { (node + 1) * chunk_width }
-
-  var lookups = 0
-  while nodes > 1 {
-    nodes = max(nodes / branch_width, 1)
-    parent = min(node / branch_width, nodes - 1)
-    lookups += node - parent * branch_width + 1
-    node = parent
-  }
-
-  Search { lookups, chunk_end }
 }
 
 // The items that are moved to convert one layout to another, by way of a flat array.

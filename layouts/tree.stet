@@ -4,10 +4,7 @@
 part tree_proofs
 
 import ../costs { Cost }
-
-// How wide a newly built node is. A node splits at twice that, and joins a neighbor below half.
-pub const chunk_width = 64
-pub const branch_width = 8
+import ./new_tree { branch_width, chunk_width }
 
 // The chunks are kept beside the nodes and not inside them, so that `at` can lend an item to its
 // caller, which a recursive search can't do.

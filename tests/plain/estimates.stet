@@ -47,11 +47,11 @@ pub fn operation_cost(layout: Layout, shape: Shape, operation: Operation) -> Cos
   Cost { moves, lookups }
 }
 
-data Search { lookups: Size, chunk_end: Size }
+pub data Search { lookups: Size, chunk_end: Size }
 
 // Follows the path from an index's chunk up to the root. A search reads the size of each node on
 // that path, and of the siblings before it.
-fn search_new_tree(size: Size, index: Size) -> Search {
+pub fn search_new_tree(size: Size, index: Size) -> Search {
   var nodes = max(size / chunk_width, 1)
   var node = min(index / chunk_width, nodes - 1)
   chunk_end = if node == nodes - 1 { size } else { (node + 1) * chunk_width }
