@@ -13,8 +13,3 @@ pub fn Cost.total(self) -> Count { @moves + @lookups }
 pub data Tally { moves: i128 = 0, lookups: i128 = 0 }
 
 pub fn Tally.total(self) -> i128 { @moves + @lookups }
-
-pub fn Cost.add_to(self, edit tally: Tally) {
-  tally.moves += @moves
-  tally.lookups += @lookups
-}

@@ -1,8 +1,8 @@
 // Works out what an operation or a conversion would cost in a layout, without building it.
 
 import ./costs { Cost }
-import ./layouts/storage { Layout, slot_lookups }
 import ./layouts/new_tree
+import ./layouts/storage { Layout, slot_lookups }
 
 pub type Action = get | set | insert | remove
 pub data Operation { action: Action, index: Size }
@@ -11,7 +11,7 @@ pub data Operation { action: Action, index: Size }
 // which is where a gap buffer would have its gap.
 pub data Shape { size: Size, gap: Size } where gap <= size
 
-pub fn Shape.after(self, operation: Operation) -> Shape {
+pub inline fn Shape.after(self, operation: Operation) -> Shape {
   match operation.action {
     :get | :set => self
     :insert => Shape { size: @size + 1, gap: operation.index + 1 }
@@ -20,7 +20,7 @@ pub fn Shape.after(self, operation: Operation) -> Shape {
 }
 
 // This is exact, except that a tree is taken to be newly built.
-pub fn operation_cost(layout: Layout, shape: Shape, operation: Operation) -> Cost {
+pub inline fn operation_cost(layout: Layout, shape: Shape, operation: Operation) -> Cost {
   // An edit leaves the items before `start`, and those from `end` on.
   start = operation.index
   end = if operation.action == :remove { start + 1 } else { start }
@@ -46,11 +46,11 @@ pub fn operation_cost(layout: Layout, shape: Shape, operation: Operation) -> Cos
 }
 
 // The items that are moved to convert one layout to another, by way of a flat array.
-pub fn conversion_moves(source: Layout, target: Layout, shape: Shape) -> Int {
+pub inline fn conversion_moves(source: Layout, target: Layout, shape: Shape) -> Int {
   moves_to_or_from_array(source, shape) + moves_to_or_from_array(target, shape)
 }
 
-fn moves_to_or_from_array(layout: Layout, shape: Shape) -> Size {
+inline fn moves_to_or_from_array(layout: Layout, shape: Shape) -> Size {
   match layout {
     :array => 0
     :gap_buffer => shape.size - shape.gap

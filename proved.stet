@@ -3,15 +3,15 @@
 import ./tuninglist { TuningList }
 
 pub fn read_through_get(edit list: TuningList<Int>, index: Int) -> Int? {
-  claim result == (old list).items().get(index)
-  claim list.items() == (old list).items() and list.follows_from(old list)
+  tested claim result == (old list).items().get(index)
+  tested claim list.items() == (old list).items() and list.follows_from(old list)
 
   list.get(index)
 }
 
 pub fn write_through_get(edit list: TuningList<Int>, index: Int, new_item: Int) {
   require 0 <= index < list.size()
-  claim list.items() == (old list).items().with_item_at(index, new_item)
+  tested claim list.items() == (old list).items().with_item_at(index, new_item)
 
   if edit list.get(index) is some(item) { item = new_item }
 }

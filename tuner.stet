@@ -1,58 +1,70 @@
 // Keeps a list's accounts, and decides when it should switch. It never sees the items.
+//
+// The functions that run on every operation are inline and take their layouts as literals, so that
+// each call and layout gets straight-line code of its own.
 
-import ./costs { Cost, Count, Tally }
+import hint
+import ./costs { Cost, Count }
 import ./estimates { Operation, Shape, conversion_moves, operation_cost }
-import ./layouts/storage { Layout }
+import ./layouts/storage { Layout, slot_lookups }
+import ./layouts/tree { max_search_lookups }
+import ./ledger { Costs, Ledger }
 import ./switches { Reason, Savings, Switch }
-
-const layout_count = 4
-const no_savings: [Savings; layout_count] = [Savings {}; layout_count]
 
 // What a conversion costs besides the items that it moves. This stands for allocating the new
 // layout, and keeps a short list from switching for the sake of a few moves.
 pub const conversion_overhead = 256
 
-// A list's running costs, since it was made.
-pub type Costs {
-  pub readonly operations: Count = 0,
-  // The work that those operations really did.
-  pub readonly spent: Tally = Tally {},
-  // What conversions have cost: those that the list chose, and those that `lock` asked for.
-  pub readonly switching: Count = 0,
-  pub readonly locking: Count = 0,
-  estimates: [Tally; layout_count] = [Tally {}; layout_count],
-}
+// A run of reads that isn't in the ledger or the savings yet. During one, each layout's savings
+// only rise or only fall, so entering it as a whole gives the same numbers as entering each read.
+// `allowed` is how long it can get with no switch falling due.
+data Reads { count: u32 = 0, allowed: u32 = 0, search_lookups: u32 = 0 }
 
-Costs is Equal
-
-// What all the operations would have cost if the list had always had one layout.
-pub fn Costs.estimated(self, layout: Layout) -> Tally { @estimates[Int(layout)] }
+// A longer run is entered in parts, so that its lookups fit in a u32.
+const longest_run = 1 << 20
 
 pub type Tuner {
-  pub readonly layout: Layout,
   pub readonly shape: Shape,
-  pub readonly costs: Costs = Costs {},
+  reads: Reads = Reads {},
+  pub readonly layout: Layout = :array,
   pub readonly is_locked: Bool = false,
+  ledger: Ledger = Ledger.new(),
   pub readonly switches: List<Switch> = [],
-  savings_by_layout: [Savings; layout_count] = no_savings,
 }
   claim every switch in @switches { switch.is_justified() }
   claim @savings(@layout).amount() == 0
 
+  // Deferring a read never delays a switch.
+  claim @reads.count <= @reads.allowed
+  claim @reads.search_lookups <= Int(@reads.count) * max_search_lookups
+  claim @reads.count == 0 or @is_locked or every layout: Layout { not @pays_to_switch(layout) }
+
   // Switching never costs more than the operations did, and no work pays for two switches.
   claim every layout: Layout {
-    @costs.switching + @savings(layout).spent <= @costs.spent.moves + @costs.spent.lookups
+    @costs().switching + @savings(layout).spent <= @costs().spent.total()
   }
 
-pub fn Tuner.new(size: Size) -> Tuner { Tuner { layout: :array, shape: Shape { size, gap: size } } }
+pub fn Tuner.new(size: Size) -> Tuner { Tuner { shape: Shape { size, gap: size } } }
 
-pub fn Tuner.savings(self, layout: Layout) -> Savings { @savings_by_layout[Int(layout)] }
+pub fn Tuner.costs(self) -> Costs { @full_ledger().costs(@layout) }
+
+pub fn Tuner.savings(self, layout: Layout) -> Savings { @full_ledger().savings(layout) }
+
+inline fn Tuner.full_ledger(self) -> Ledger {
+  var ledger = copy @ledger
+  @reads.add_to(edit ledger, @layout)
+  ledger
+}
 
 pub fn Tuner.conversion_cost(self, target: Layout) -> Count {
-  if target == @layout {
+  cost_to_convert(@layout, target, @shape)
+}
+
+inline fn cost_to_convert(source: Layout, target: Layout, shape: Shape) -> Count {
+  if target == source {
     0
   } else {
-    conversion_overhead + conversion_moves(@layout, target, @shape)
+    conversion_overhead + conversion_moves(source, target, shape)
   }
 }
 
@@ -72,7 +84,7 @@ pub fn Tuner.better_layout(self) -> Layout? {
 
   var best: Layout? = none, best_gain = 0
   for layout in Layout.all {
-    gain = @savings(layout).amount() - @conversion_cost(layout)
+    gain = @ledger.saved(layout) - @conversion_cost(layout)
     if gain > best_gain {
       best = layout
       best_gain = gain
@@ -82,65 +94,154 @@ pub fn Tuner.better_layout(self) -> Layout? {
   best
 }
 
-pub fn Tuner.record(edit self, operation: Operation, cost: Cost) {
-  // Every layout but the tree counts just the work that would have been estimated for it.
-  proved require @layout == :tree or cost == operation_cost(@layout, @shape, operation)
+// Returns whether some layout's savings now exceed its conversion cost. `tree_cost` is only used if
+// the list is a tree, since the other layouts' estimates are exact.
+pub inline fn Tuner.record(edit self, operation: Operation, tree_cost: Cost) -> Bool {
+  claim result == Layout.all.any(layout => @pays_to_switch(layout))
 
   // Savings change by the difference between the real and the estimated running costs.
-  claim @costs.spent.total() == old @costs.spent.total() + cost.total()
+  spec cost = if old @layout == :tree {
+    tree_cost
+  } else {
+    operation_cost(old @layout, old @shape, operation)
+  }
+
+  claim @costs().spent.total() == (old self).costs().spent.total() + cost.total()
   claim every layout: Layout {
-    estimate = @costs.estimated(layout).total() - (old @costs).estimated(layout).total()
+    estimate = @costs().estimated(layout).total() - (old self).costs().estimated(layout).total()
     @savings(layout).amount()
       == max((old self).savings(layout).amount() + cost.total() - estimate, 0)
   }
 
-  @costs.operations += 1
-  cost.add_to(edit @costs.spent)
-  for layout in Layout.all {
-    estimate = if layout == @layout { cost } else { operation_cost(layout, @shape, operation) }
-    estimate.add_to(edit @costs.estimates[Int(layout)])
-    @savings_by_layout[Int(layout)] = savings_after(@savings(layout), cost, estimate)
+  @end_reads()
+  shape = @shape
+  @shape = shape.after(operation)
+  match @layout {
+    :array => enter(edit @ledger, :array, shape, operation, tree_cost)
+    :ring => enter(edit @ledger, :ring, shape, operation, tree_cost)
+    :gap_buffer => enter(edit @ledger, :gap_buffer, shape, operation, tree_cost)
+    :tree => enter(edit @ledger, :tree, shape, operation, tree_cost)
+  }
+}
+
+inline fn enter(
+  edit ledger: Ledger,
+  current: Layout,
+  shape: Shape,
+  operation: Operation,
+  tree_cost: Cost,
+) -> Bool {
+  array = operation_cost(:array, shape, operation).total()
+  ring = operation_cost(:ring, shape, operation).total()
+  gap_buffer = operation_cost(:gap_buffer, shape, operation).total()
+  tree = if current == :tree { tree_cost } else { operation_cost(:tree, shape, operation) }
+  spent = match current {
+    :array => array
+    :ring => ring
+    :gap_buffer => gap_buffer
+    :tree => tree.total()
   }
 
-  @shape = @shape.after(operation)
+  after = shape.after(operation)
+  ledger.add_work(1, spent, tree.lookups - slot_lookups(:tree))
+  add_saving(edit ledger, current, :array, spent - array, after)
+    | add_saving(edit ledger, current, :ring, spent - ring, after)
+    | add_saving(edit ledger, current, :gap_buffer, spent - gap_buffer, after)
+    | add_saving(edit ledger, current, :tree, spent - tree.total(), after)
 }
 
-// Savings that are used up start again from nothing. A debt would let old use outweigh recent use.
-fn savings_after(savings: Savings, cost: Cost, estimate: Cost) -> Savings {
-  claim result.amount() == max(savings.amount() + cost.total() - estimate.total(), 0)
-
-  spent = savings.spent + cost.total()
-  estimated = savings.estimated + estimate.total()
-  if spent <= estimated { return Savings {} }
-  Savings { operations: savings.operations + 1, spent, estimated }
+// Returns whether it would now pay to switch to the other layout.
+inline fn add_saving(
+  edit ledger: Ledger,
+  current: Layout,
+  other: Layout,
+  saving: Int,
+  shape: Shape,
+) -> Bool {
+  other != current and ledger.add_saving(other, saving, cost_to_convert(current, other, shape))
 }
 
-pub fn Tuner.record_switch(edit self, target: Layout, moves: Count) {
-  proved require target != @layout and conversion_overhead + moves == @conversion_cost(target)
-  proved require @is_locked or @pays_to_switch(target)
+pub inline fn Tuner.can_defer_read(self) -> Bool { @reads.count < @reads.allowed }
+
+// Counts a read that can't cause a switch. The lookups are those of a tree's search for its chunk.
+pub inline fn Tuner.defer_read(edit self, search_lookups: Count) {
+  @reads.count += 1
+  @reads.search_lookups += u32(search_lookups)
+}
+
+// Works out how many reads can be deferred from here on.
+pub fn Tuner.begin_reads(edit self) {
+  // Against a tree, these two save on some reads and tie on others, so it matters which read starts
+  // their savings.
+  if @layout == :tree and min(@ledger.saved(:ring), @ledger.saved(:gap_buffer)) == 0 { return }
+
+  var room = longest_run
+
+  // No layout reads faster than an array.
+  if not @is_locked and @layout != :array {
+    for layout in Layout.all {
+      if layout == @layout { continue }
+      room = min(room, @conversion_cost(layout) - @ledger.saved(layout))
+    }
+
+    // On one read, another layout saves at most a tree's search, or else one lookup.
+    if @layout == :tree { room /= max_search_lookups }
+  }
+
+  @reads.allowed = u32(room)
+}
+
+pub inline fn Tuner.end_reads(edit self) {
+  if @reads.count != 0 { @enter_reads() }
+  @reads.allowed = 0
+}
+
+fn Tuner.enter_reads(edit self) {
+  hint.no_inline()
+  @reads.add_to(edit @ledger, @layout)
+  @reads = Reads {}
+}
+
+inline fn Reads.cost(self, layout: Layout) -> Count {
+  searches: Int = if layout == :tree { @search_lookups } else { 0 }
+  Int(@count) * slot_lookups(layout) + searches
+}
+
+inline fn Reads.add_to(self, edit ledger: Ledger, current: Layout) {
+  spent = @cost(current)
+  ledger.add_work(@count, spent, @search_lookups)
+  for layout in Layout.all { _ = ledger.add_saving(layout, spent - @cost(layout), 0) }
+}
+
+pub fn Tuner.record_switch(edit self, target: Layout) {
+  proved require target != @layout and (@is_locked or @pays_to_switch(target))
   claim every layout: Layout { @savings(layout) == Savings {} }
-  claim @is_locked or @costs.switching == old @costs.switching + (old self).conversion_cost(target)
+  claim @is_locked
+    or @costs().switching == (old self).costs().switching + (old self).conversion_cost(target)
 
-  reason: Reason = if @is_locked { :locked } else { :savings(@savings(target)) }
-  conversion_cost = conversion_overhead + moves
-  edit total = if @is_locked { @costs.locking } else { @costs.switching }
-  total += conversion_cost
-
+  @end_reads()
+  conversion_cost = @conversion_cost(target)
   @switches.push(Switch {
-    after_operations: @costs.operations,
+    after_operations: @ledger.operations,
     size: @shape.size,
     source: @layout,
     target,
     conversion_cost,
-    reason,
+    reason: if @is_locked { :locked } else { :savings(@savings(target)) },
   })
 
+  @ledger.add_switch(@layout, target, conversion_cost, @is_locked)
   @layout = target
-  @savings_by_layout = no_savings
 }
 
-pub fn Tuner.record_clear(edit self) { @shape = Shape { size: 0, gap: 0 } }
+pub fn Tuner.record_clear(edit self) {
+  @end_reads()
+  @shape = Shape { size: 0, gap: 0 }
+}
 
-pub fn Tuner.set_locked(edit self, is_locked: Bool) { @is_locked = is_locked }
+pub fn Tuner.set_locked(edit self, is_locked: Bool) {
+  @end_reads()
+  @is_locked = is_locked
+}
 
 pub fn Tuner.take_switches(edit self) -> List<Switch> { @switches.take() }

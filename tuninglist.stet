@@ -5,18 +5,21 @@
 
 pub module
 
+import hint
 import ./costs { Cost }
 import ./estimates { Operation }
 import ./layouts/iteration
 import ./layouts/storage { Storage }
 import ./layouts/tree { Slot }
+import ./layouts/new_tree
+import ./ledger
 import ./switches
 import ./tuner { Tuner }
 
 // One of `:array`, `:ring`, `:gap_buffer` and `:tree`.
 pub type Layout = storage.Layout
 
-pub type Costs = tuner.Costs
+pub type Costs = ledger.Costs
 pub type Count = costs.Count
 pub type Tally = costs.Tally
 pub type Switch = switches.Switch
@@ -56,20 +59,20 @@ TuningList<T: Equal + Owned> is Equal {
 }
 
 pub fn TuningList.new() -> TuningList<T> {
-  claim result.items().size == 0
+  tested claim result.items().size == 0
 
   TuningList<T>.of([])
 }
 
 // The list starts as a flat array, with nothing counted.
 pub fn TuningList.of(take items: List<T>) -> TuningList<T> {
-  claim identical(result.items(), old items)
+  tested claim identical(result.items(), old items)
 
   TuningList { tuner: Tuner.new(items.size), storage: :array(items) }
 }
 
 pub fn TuningList.into_list(take self) -> List<T> {
-  claim identical(result, old @items())
+  tested claim identical(result, old @items())
 
   var uncounted = Cost {}
   (take @storage).into_list(edit uncounted)
@@ -83,9 +86,9 @@ pub fn TuningList.to_list<T: Owned + Copy>(self) -> List<T> {
 }
 
 pub fn TuningList.size(self) -> Size {
-  claim result == @items().size
+  tested claim result == @items().size
 
-  @storage.size()
+  @tuner.shape.size
 }
 
 pub fn TuningList.is_empty(self) -> Bool { @size() == 0 }
@@ -100,7 +103,7 @@ pub fn TuningList.get(edit self, index: Int) -> edit T? {
 
 // Reads an item without counting it, so this works on a read-only list and never causes a switch.
 pub fn TuningList.peek(self, index: Int) -> read T? {
-  claim identical(result, @items().get(index))
+  tested claim identical(result, @items().get(index))
 
   if 0 <= index < @size() { some(@storage.peek(index)) } else { none }
 }
@@ -111,67 +114,70 @@ pub fn TuningList.iter(self) -> Items<T> { iteration.items_of(@storage) }
 // Replaces an item, and returns the old one.
 pub fn TuningList.set(edit self, index: Int, take item: T) -> ignorable T {
   require 0 <= index < @size()
-  claim identical(result, (old @items())[index])
-  claim identical(@items(), (old @items()).with_item_at(index, old item))
+  tested claim identical(result, (old @items())[index])
+  tested claim identical(@items(), (old @items()).with_item_at(index, old item))
 
   var cost = Cost {}
   replaced = @storage.set(index, item, edit cost)
-  @tuner.record(Operation { action: :set, index }, cost)
-  @tune()
+  if @tuner.record(Operation { action: :set, index }, cost) { @tune() }
   replaced
 }
 
 pub fn TuningList.insert(edit self, index: Int, take item: T) {
   require 0 <= index <= @size()
-  claim identical(@items(), (old @items())[..index] + [old item] + (old @items())[index..])
+  tested claim identical(@items(), (old @items())[..index] + [old item] + (old @items())[index..])
 
   var cost = Cost {}
   @storage.insert(index, item, edit cost)
-  @tuner.record(Operation { action: :insert, index }, cost)
-  @tune()
+  if @tuner.record(Operation { action: :insert, index }, cost) { @tune() }
 }
 
 pub fn TuningList.remove(edit self, index: Int) -> ignorable T {
   require 0 <= index < @size()
-  claim identical(result, (old @items())[index])
-  claim identical(@items(), (old @items()).without(index))
+  tested claim identical(result, (old @items())[index])
+  tested claim identical(@items(), (old @items()).without(index))
 
   var cost = Cost {}
   item = @storage.remove(index, edit cost)
-  @tuner.record(Operation { action: :remove, index }, cost)
-  @tune()
+  if @tuner.record(Operation { action: :remove, index }, cost) { @tune() }
   item
 }
 
 pub fn TuningList.push(edit self, take item: T) {
-  claim identical(@items(), old @items() + [old item])
+  tested claim identical(@items(), old @items() + [old item])
 
   @insert(@size(), item)
 }
 
 pub fn TuningList.push_front(edit self, take item: T) {
-  claim identical(@items(), [old item] + old @items())
+  tested claim identical(@items(), [old item] + old @items())
 
   @insert(0, item)
 }
 
 pub fn TuningList.pop(edit self) -> ignorable T? {
-  claim (result is none) == (old self).is_empty()
-  claim identical(old @items(), if result is some(item) { @items() + [item] } else { @items() })
+  tested claim (result is none) == (old self).is_empty()
+  tested claim identical(
+    old @items(),
+    if result is some(item) { @items() + [item] } else { @items() },
+  )
 
   if @is_empty() { none } else { some(@remove(@size() - 1)) }
 }
 
 pub fn TuningList.pop_front(edit self) -> ignorable T? {
-  claim (result is none) == (old self).is_empty()
-  claim identical(old @items(), if result is some(item) { [item] + @items() } else { @items() })
+  tested claim (result is none) == (old self).is_empty()
+  tested claim identical(
+    old @items(),
+    if result is some(item) { [item] + @items() } else { @items() },
+  )
 
   if @is_empty() { none } else { some(@remove(0)) }
 }
 
 // Removes all the items. That shifts nothing and isn't counted, so the layout and the costs stay.
 pub fn TuningList.clear(edit self) {
-  claim @items().size == 0
+  tested claim @items().size == 0
 
   var uncounted = Cost {}
   @storage = Storage<T>.of([], @layout(), 0, edit uncounted)
@@ -180,7 +186,7 @@ pub fn TuningList.clear(edit self) {
 
 pub fn TuningList.layout(self) -> Layout { @storage.layout() }
 
-pub fn TuningList.costs(self) -> Costs { @tuner.costs }
+pub fn TuningList.costs(self) -> Costs { @tuner.costs() }
 
 // What a layout would have saved lately. This starts again at each switch, and is never negative.
 pub fn TuningList.savings(self, layout: Layout) -> Savings { @tuner.savings(layout) }
@@ -193,53 +199,67 @@ pub fn TuningList.switches(self) -> [Switch] { @tuner.switches }
 
 // Returns the switches and forgets them, so that a long-lived list's history needn't keep growing.
 pub fn TuningList.take_switches(edit self) -> List<Switch> {
-  claim result == (old self).switches() and @switches().is_empty()
-  claim identical(@storage, old @storage) and @is_locked() == (old self).is_locked()
+  tested claim result == (old self).switches() and @switches().is_empty()
+  tested claim identical(@storage, old @storage) and @is_locked() == (old self).is_locked()
 
   @tuner.take_switches()
 }
 
 // Converts the list now, unless it has that layout already, and keeps it so until `unlock`.
 pub fn TuningList.lock(edit self, layout: Layout) {
-  claim @is_locked() and @layout() == layout and identical(@items(), old @items())
+  tested claim @is_locked() and @layout() == layout and identical(@items(), old @items())
 
   @tuner.set_locked(true)
   if layout != @layout() { @switch_to(layout) }
 }
 
 pub fn TuningList.unlock(edit self) {
-  claim identical(@storage, old @storage) and not @is_locked()
+  tested claim identical(@storage, old @storage) and not @is_locked()
 
   @tuner.set_locked(false)
 }
 
 pub fn TuningList.is_locked(self) -> Bool { @tuner.is_locked }
 
-fn TuningList.find_and_count(edit self, index: Size) -> Slot {
-  require index < @size()
+inline fn TuningList.find_and_count(edit self, index: Size) -> Slot {
+  if not @tuner.can_defer_read() { return @find_and_record(index) }
+  if @storage is :tree(tree) {
+    var cost = Cost {}
+    slot = tree.find(index, edit cost)
+    @tuner.defer_read(cost.lookups)
+    return slot
+  }
 
+  @tuner.defer_read(new_tree.search_lookups(@size(), index))
+  Slot { chunk: 0, offset: index }
+}
+
+fn TuningList.find_and_record(edit self, index: Size) -> Slot {
+  hint.no_inline()
   var cost = Cost {}
-  slot = @storage.find(index, edit cost)
-  @tuner.record(Operation { action: :get, index }, cost)
-  target = @tuner.better_layout() else return slot
+  var slot = @storage.find(index, edit cost)
+  if @tuner.record(Operation { action: :get, index }, cost) {
+    // A switch moves the item, so it has to be found again.
+    @tune()
+    slot = @storage.find(index, edit cost)
+  }
 
-  // The switch moves the item, so it has to be found again.
-  @switch_to(target)
-  var uncounted = Cost {}
-  @storage.find(index, edit uncounted)
+  @tuner.begin_reads()
+  slot
 }
 
 fn TuningList.switch_to(edit self, layout: Layout) {
   proved require layout != @layout() and (@is_locked() or @tuner.pays_to_switch(layout))
-  claim identical(@items(), old @items())
+  tested claim identical(@items(), old @items())
 
   var cost = Cost {}
   @storage.convert(layout, @tuner.shape.gap, edit cost)
-  @tuner.record_switch(layout, cost.moves)
+  @tuner.record_switch(layout)
 }
 
 fn TuningList.tune(edit self) {
-  claim identical(@items(), old @items()) and @follows_from(old self)
+  tested claim identical(@items(), old @items()) and @follows_from(old self)
 
+  hint.no_inline()
   if @tuner.better_layout() is some(target) { @switch_to(target) }
 }

@@ -8,13 +8,15 @@
 // index's leading digits are the same as the size's.
 
 import arrays
-import hint
 
 pub const chunk_width = 64
 pub const branch_width = 8
 
 const chunk_bits = 6
 const branch_bits = 3
+const group_levels = 4
+const group_bits = group_levels * branch_bits
+const group_size = 1 << group_bits
 
 // Returns where the chunk that holds an index ends.
 pub inline fn chunk_end(size: Size, index: Size) -> Size {
@@ -22,40 +24,50 @@ pub inline fn chunk_end(size: Size, index: Size) -> Size {
   if end + chunk_width > size { size } else { end }
 }
 
-// Returns how many sizes are read on the way to an index's chunk.
-pub inline fn search_lookups(size: Size, index: Size) -> Int {
+// Returns how many sizes are read on the way to an index's chunk. This takes four levels at a time.
+pub inline fn search_lookups(size: Size, index: Size) -> u16 {
   if size < 2 * chunk_width { return 0 }
-  digit_sum(index >> chunk_bits)
-    + lookups_if_all_digits_match[top_bit(size)]
-    - lookups_off_for_unmatched_digits[top_bit(index ^ size)]
-}
 
-inline fn top_bit(number: Int) -> Int { 63 - (number | 1).leading_zeros() }
-
-const lookups_if_all_digits_match: [u8; 64] = arrays.filled_by(bit => {
-  levels = max(bit - chunk_bits, 0).ceil_div(branch_bits)
-  u8(levels + (branch_width - 1) * digits_up_to(bit))
-})
-
-// The items left over after the last full chunk are in that chunk, and not in the one after it.
-const lookups_off_for_unmatched_digits: [u8; 64] = arrays.filled_by(bit => {
-  u8(if bit < chunk_bits { branch_width } else { (branch_width - 1) * digits_up_to(bit) })
-})
-
-// How many octal digits a chunk's number has, if this is the top bit of its index.
-fn digits_up_to(bit: Int) -> Int { max(bit + 1 - chunk_bits, 0).ceil_div(branch_bits) }
-
-const four_digit_sums: [u8; 4096] = arrays.filled_by(number => {
-  u8(number % 8 + number / 8 % 8 + number / 64 % 8 + number / 512)
-})
-
-inline fn digit_sum(number: Size) -> Int {
-  var sum: Int = four_digit_sums[number & 4095], rest = number >> 12
-  while rest >= 4096 {
-    hint.cold_path()
-    sum += four_digit_sums[rest & 4095]
-    rest >>= 12
+  var chunks = size >> chunk_bits, chunk = index >> chunk_bits, lookups = 0
+  while chunks >= group_size {
+    lookups += tables.digit_sums[chunk & (group_size - 1)]
+    lookups += tables.for_lower_group[min(chunk ^ chunks, group_size)]
+    chunks >>= group_bits
+    chunk >>= group_bits
   }
 
-  sum + four_digit_sums[rest]
+  u16(
+    lookups
+      + tables.digit_sums[chunk]
+      + tables.if_all_match[chunks]
+      - tables.off_for_unmatched[chunk ^ chunks]
+  )
 }
+
+// The last two are indexed by the bits in which a chunk's number differs from the number of chunks.
+data Tables {
+  digit_sums: [u8; group_size],
+  if_all_match: [u8; group_size],
+  off_for_unmatched: [u8; group_size],
+  for_lower_group: [u8; group_size + 1],
+}
+
+const tables = Tables {
+  digit_sums: arrays.filled_by(n => u8(n % 8 + n / 8 % 8 + n / 64 % 8 + n / 512)),
+  if_all_match: arrays.filled_by(chunks => u8(digit_count(chunks / 2) + 7 * digit_count(chunks))),
+  off_for_unmatched: arrays.filled_by(bits => u8(off_for_unmatched(bits))),
+  for_lower_group: arrays.filled_by(bits => u8(for_lower_group(bits))),
+}
+
+// The items left over after the last full chunk are in that chunk, and not in one after it.
+fn off_for_unmatched(bits: Int) -> Int {
+  if bits == 0 { 8 } else { 7 * digit_count(bits) }
+}
+
+// If all the higher digits match, this gives back what their group took off.
+fn for_lower_group(bits: Int) -> Int {
+  if bits == group_size { return group_levels }
+  group_levels + 7 * group_levels + off_for_unmatched(0) - off_for_unmatched(bits)
+}
+
+fn digit_count(number: Int) -> Int { number.bit_width().ceil_div(branch_bits) }

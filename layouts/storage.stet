@@ -11,6 +11,8 @@ pub table Layout | title: Str {
   tree           | "chunked tree"
 }
 
+pub const layout_count = 4
+
 pub type Storage<T: Owned> =
   | array(List<T>)
   | ring(Deque<T>)

@@ -6,6 +6,10 @@ part tree_proofs
 import ../costs { Cost }
 import ./new_tree { branch_width, chunk_width }
 
+// No search reads more sizes than this. A branch has from 4 to 15 children, so even the longest
+// list would have under 32 levels.
+pub const max_search_lookups = 16 * 32
+
 // The chunks are kept beside the nodes and not inside them, so that `at` can lend an item to its
 // caller, which a recursive search can't do.
 pub type Tree<T: Owned> { root: Node, chunks: Chunks<T> }

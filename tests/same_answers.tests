@@ -36,3 +36,12 @@ test "a locked list that grows and empties again" {
     expect lists.has_same_items()
   }
 }
+
+// A ring saves nothing on a read of a low tree's first chunk, so its savings begin in mid-run.
+test "reads at the front and then all over" {
+  var lists = Pair.new(each(50, 300, 2000))
+  lists.take_step(:lock(each(Layout.all)))
+  if each(true, false) { lists.take_step(:unlock) }
+  for spot in [Spot.front, :anywhere] { lists.take_step(:burst(:gets, spot, 20)) }
+  expect lists.has_same_items()
+}

@@ -1,0 +1,20 @@
+test "sums that outgrow an Int stay exact" {
+  large = 1 << 56
+  var ledger = Ledger.new()
+  for count in 1..=1000 {
+    // The ring always loses, and the gap buffer starts saving again after every tenth operation.
+    ledger.add_work(1, large, large)
+    _ = ledger.add_saving(:ring, -large, 0)
+    _ = ledger.add_saving(:gap_buffer, if count % 10 == 0 { -9 } else { 1 }, 0)
+
+    running = ledger.costs(:array)
+    total = i128(large) * count
+    expect running.spent == Tally { moves: total - count, lookups: count }
+    expect running.estimated(:ring).total() == 2 * total
+    expect running.estimated(:tree).lookups == total + count
+
+    run = count % 10
+    expect ledger.savings(:gap_buffer)
+      == Savings { operations: run, spent: run * large, estimated: run * (large - 1) }
+  }
+}
