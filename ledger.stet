@@ -80,6 +80,11 @@ pub fn Ledger.add_switch(edit self, source: Layout, target: Layout, cost: Count,
   }
 }
 
+// A layout with no savings is marked as beginning them with the next operation.
+pub spec fn Ledger.is_marked(self, layout: Layout) -> Bool {
+  @saved(layout) > 0 or @leads[Int(layout)].spent_before == @sums[work_done]
+}
+
 pub inline fn Ledger.saved(self, layout: Layout) -> Count { @leads[Int(layout)].amount }
 
 pub fn Ledger.savings(self, layout: Layout) -> Savings {

@@ -33,6 +33,7 @@ pub type Tuner {
 }
   claim every switch in @switches { switch.is_justified() }
   claim @savings(@layout).amount() == 0
+  claim every layout: Layout { layout == @layout or @ledger.is_marked(layout) }
 
   // Deferring a read never delays a switch.
   claim @reads.count <= @reads.allowed

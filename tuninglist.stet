@@ -74,8 +74,7 @@ pub fn TuningList.of(take items: List<T>) -> TuningList<T> {
 pub fn TuningList.into_list(take self) -> List<T> {
   tested claim identical(result, old @items())
 
-  var uncounted = Cost {}
-  (take @storage).into_list(edit uncounted)
+  (take @storage).into_list()
 }
 
 // Copies the items, and leaves the list as it is.
@@ -179,8 +178,7 @@ pub fn TuningList.pop_front(edit self) -> ignorable T? {
 pub fn TuningList.clear(edit self) {
   tested claim @items().size == 0
 
-  var uncounted = Cost {}
-  @storage = Storage<T>.of([], @layout(), 0, edit uncounted)
+  @storage = Storage<T>.of([], @layout(), 0)
   @tuner.record_clear()
 }
 
@@ -252,8 +250,7 @@ fn TuningList.switch_to(edit self, layout: Layout) {
   proved require layout != @layout() and (@is_locked() or @tuner.pays_to_switch(layout))
   tested claim identical(@items(), old @items())
 
-  var cost = Cost {}
-  @storage.convert(layout, @tuner.shape.gap, edit cost)
+  @storage.convert(layout, @tuner.shape.gap)
   @tuner.record_switch(layout)
 }
 

@@ -1,77 +1,86 @@
 // A gap buffer keeps its free space where the last edit was, so edits near that spot are cheap.
 
-import ../costs { Cost }
+import hint
+import ./slots { Packed, growth_for, insert_empty }
 
-// The two sides are stacks whose tops face the gap, so `after` is in reverse order.
-pub type GapBuffer<T: Owned> { before: List<T>, after: List<T> }
+// Items shift about this many times faster as a block, after a start-up that's worth this many.
+const block_speedup = 5
+const block_overhead = 100
 
-pub spec fn GapBuffer.items(self) -> List<T> { @before + @after.reversed() }
+// `gap` is the number of items before the gap.
+pub type GapBuffer<T: Owned> {
+  pub readonly slots: List<T?>,
+  pub readonly gap: Size,
+  pub readonly gap_size: Size,
+}
+  claim @slots.size > 0 and @gap + @gap_size <= @slots.size
+  claim every at in 0..@slots.size { (@slots[at] is none) == (@gap <= at < @gap + @gap_size) }
 
-pub fn GapBuffer.of(take items: List<T>, gap: Size, edit cost: Cost) -> GapBuffer<T> {
-  require gap <= items.size
-  claim identical(result.items(), old items) and result.gap() == gap
+pub spec fn GapBuffer.items(self) -> List<T> { @slots.filter_map(slot => slot) }
 
-  var buffer = GapBuffer<T> { before: items, after: [] }
-  buffer.move_gap(gap, edit cost)
+pub fn GapBuffer.of(take packed: Packed<T>, gap: Size) -> GapBuffer<T> {
+  Packed { slots, size } = take packed
+  var buffer = GapBuffer<T> { gap: size, gap_size: slots.size - size, slots }
+  buffer.move_gap(gap)
   buffer
 }
 
-pub fn GapBuffer.into_list(take self, edit cost: Cost) -> List<T> {
-  claim identical(result, old @items())
-
-  @move_gap(@size(), edit cost)
-  take @before
+pub fn GapBuffer.into_packed(take self) -> Packed<T> {
+  @move_gap(@size())
+  Packed { size: @gap, slots: take @slots }
 }
 
-pub fn GapBuffer.size(self) -> Size { @before.size + @after.size }
+pub fn GapBuffer.size(self) -> Size { @slots.size - @gap_size }
 
-// The number of items before the gap.
-pub fn GapBuffer.gap(self) -> Size { @before.size }
+pub inline fn GapBuffer.slot_of(self, index: Size) -> Int { index + Int(index >= @gap) * @gap_size }
 
-pub fn GapBuffer.at(self, index: Size) -> edit T {
-  if index < @before.size { @before[index] } else { @after[@size() - 1 - index] }
+pub inline fn GapBuffer.at(self, index: Size) -> edit T {
+  @slots[@slot_of(index)] else panic("only the gap is empty")
 }
 
-pub fn GapBuffer.insert(edit self, index: Size, take item: T, edit cost: Cost) {
-  require index <= @size()
-  claim identical(@items(), (old @items())[..index] + [old item] + (old @items())[index..])
-  claim @gap() == index + 1
-
-  @move_gap(index, edit cost)
-  @before.push(item)
+pub inline fn GapBuffer.insert(edit self, index: Size, take item: T) {
+  if @gap_size == 0 { @make_room() }
+  if index != @gap { @move_gap(index) }
+  @slots[index] = some(item)
+  @gap = index + 1
+  @gap_size -= 1
 }
 
-pub fn GapBuffer.remove(edit self, index: Size, edit cost: Cost) -> T {
-  require index < @size()
-  claim identical(result, (old @items())[index])
-  claim identical(@items(), (old @items()).without(index))
-  claim @gap() == index
-
-  if index < @gap() {
-    @move_gap(index + 1, edit cost)
-    pop_top(edit @before)
-  } else {
-    @move_gap(index, edit cost)
-    pop_top(edit @after)
-  }
+pub inline fn GapBuffer.remove(edit self, index: Size) -> T {
+  nearer_side = index + Int(index < @gap)
+  if nearer_side != @gap { @move_gap(nearer_side) }
+  slot = @slots[@slot_of(index)].take()
+  @gap = index
+  @gap_size += 1
+  slot else panic("only the gap is empty")
 }
 
-fn GapBuffer.move_gap(edit self, gap: Size, edit cost: Cost) {
+fn GapBuffer.make_room(edit self) {
+  require @gap_size == 0
+
+  hint.no_inline()
+  @gap_size = growth_for(@slots.size)
+  insert_empty(edit @slots, @gap, @gap_size)
+}
+
+fn GapBuffer.move_gap(edit self, gap: Size) {
   require gap <= @size()
-  claim identical(@items(), old @items()) and @gap() == gap
-  claim cost.moves == old cost.moves + (gap - old @gap()).abs()
 
-  while @before.size > gap {
-    @after.push(pop_top(edit @before))
-    cost.moves += 1
+  hint.no_inline()
+  width = @gap_size
+
+  // Closing the gap and opening another shifts more items, but as two blocks.
+  in_blocks = 2 * @size() - gap - @gap
+  if in_blocks < block_speedup * ((gap - @gap).abs() - width - block_overhead) {
+    @slots.remove_range(@gap, @gap + width)
+    insert_empty(edit @slots, gap, width)
+  } else if gap < @gap {
+    edit between = @slots[gap..@gap + width]
+    for at in reverse 0..between.size - width { between.swap(at, at + width) }
+  } else {
+    edit between = @slots[@gap..gap + width]
+    for at in 0..between.size - width { between.swap(at, at + width) }
   }
 
-  while @before.size < gap {
-    @before.push(pop_top(edit @after))
-    cost.moves += 1
-  }
-}
-
-fn pop_top<T: Owned>(edit side: List<T>) -> T {
-  side.pop() else panic("the gap never moves past an end")
+  @gap = gap
 }

@@ -1,26 +1,26 @@
-test "an edit moves just the items between it and the gap" {
-  var cost = Cost {}
-  var buffer = GapBuffer<Int>.of([0, 1, 2, 3, 4], 5, edit cost)
-  buffer.insert(2, 9, edit cost)
-  expect cost.moves == 3
-
-  // Deleting on either side of the gap moves nothing more.
-  expect buffer.remove(3, edit cost) == 2
-  expect buffer.remove(2, edit cost) == 9
-  expect cost.moves == 3
-  expect buffer.into_list(edit cost) == [0, 1, 3, 4]
-}
-
 test "it agrees with a list wherever the gap and the edits are" {
-  var plain: List<Text> = ["a", "b", "c", "d"], cost = Cost {}
-  var buffer = GapBuffer<Text>.of(plain, each(0..=4), edit cost)
+  var plain: List<Text> = ["a", "b", "c", "d"]
+  var buffer = GapBuffer<Text>.of(Packed.of(plain), each(0..=4))
 
+  // Eight fill the gap, and nine make it grow.
   added = each(0..=4)
-  buffer.insert(added, "new", edit cost)
-  plain.insert(added, "new")
+  for count in 0..each(1, 8, 9) {
+    buffer.insert(added, "new {count}")
+    plain.insert(added, "new {count}")
+    expect buffer.gap == added + 1
+  }
+
   for index, item in plain { expect buffer.at(index) == item }
 
-  removed = each(0..=4)
-  expect buffer.remove(removed, edit cost) == plain.remove(removed)
-  expect buffer.into_list(edit cost) == plain
+  removed = each(0..plain.size)
+  expect buffer.remove(removed) == plain.remove(removed)
+  expect buffer.gap == removed
+  expect buffer.into_packed().into_list() == plain
+}
+
+test "the gap can jump far, in either direction" {
+  plain = List.filled_by(1000, index => index)
+  var buffer = GapBuffer.of(Packed.of(plain), each(0, 10, 500, 990, 1000))
+  buffer.move_gap(each(0, 10, 500, 990, 1000))
+  for item in plain { expect buffer.at(item) == item }
 }

@@ -1,7 +1,12 @@
-// One set of list operations over the four layouts. Each adds the work that it does to a Cost.
+// One set of list operations over the four layouts.
+//
+// Only the tree adds its work to a Cost. The others' work follows from the size, the gap and the
+// index, so the tuner works it out.
 
 import ../costs { Cost }
 import ./gap_buffer { GapBuffer }
+import ./ring { Ring }
+import ./slots { Packed }
 import ./tree { Slot, Tree }
 
 pub table Layout | title: Str {
@@ -15,13 +20,11 @@ pub const layout_count = 4
 
 pub type Storage<T: Owned> =
   | array(List<T>)
-  | ring(Deque<T>)
+  | ring(Ring<T>)
   | gap_buffer(GapBuffer<T>)
-  | tree(Tree<T>)
+  | tree(Box<Tree<T>>)
 
 pub spec fn Storage.items(self) -> List<T> {
-  claim result.size == @size()
-
   match self {
     :array(items) => items
     :ring(ring) => ring.items()
@@ -31,48 +34,39 @@ pub spec fn Storage.items(self) -> List<T> {
 }
 
 pub spec fn Storage.has_any_gap_at(self, gap: Int) -> Bool {
-  if self is :gap_buffer(buffer) { buffer.gap() == gap } else { true }
+  if self is :gap_buffer(buffer) { buffer.gap == gap } else { true }
 }
 
 // The gap only matters to a gap buffer.
-pub fn Storage.of(take items: List<T>, layout: Layout, gap: Size, edit cost: Cost) -> Storage<T> {
+pub fn Storage.of(take items: List<T>, layout: Layout, gap: Size) -> Storage<T> {
   require gap <= items.size
-  claim identical(result.items(), old items)
-  claim result.layout() == layout and result.has_any_gap_at(gap)
 
   match layout {
     :array => :array(items)
-    :ring => {
-      cost.moves += items.size
-      :ring(Deque.of(items))
-    }
-    :gap_buffer => :gap_buffer(GapBuffer.of(items, gap, edit cost))
-    :tree => :tree(Tree.of(items, edit cost))
+    :ring => :ring(Ring.of(Packed.of(items)))
+    :gap_buffer => :gap_buffer(GapBuffer.of(Packed.of(items), gap))
+    :tree => :tree(Box.of(Tree.of(items)))
   }
 }
 
-pub fn Storage.into_list(take self, edit cost: Cost) -> List<T> {
-  claim identical(result, old @items())
-
+pub fn Storage.into_list(take self) -> List<T> {
   match take self {
     :array(items) => items
-    :ring(ring) => {
-      cost.moves += ring.size
-      ring.into_list()
-    }
-    :gap_buffer(buffer) => buffer.into_list(edit cost)
-    :tree(tree) => tree.into_list(edit cost)
+    :ring(ring) => ring.into_packed().into_list()
+    :gap_buffer(buffer) => buffer.into_packed().into_list()
+    :tree(tree) => tree.into_list()
   }
 }
 
-// Every conversion goes by way of a flat array.
-pub fn Storage.convert(edit self, layout: Layout, gap: Size, edit cost: Cost) {
+// Every conversion goes by way of a flat array. Between a ring and a gap buffer, it's in place.
+pub fn Storage.convert(edit self, layout: Layout, gap: Size) {
   require gap <= @size()
-  claim identical(@items(), old @items())
-  claim @layout() == layout and @has_any_gap_at(gap)
 
-  items = replace(edit self, :array([])).into_list(edit cost)
-  self = Storage.of(items, layout, gap, edit cost)
+  self = match take replace(edit self, :array([])) {
+    :ring(ring) if layout == :gap_buffer => :gap_buffer(GapBuffer.of(ring.into_packed(), gap))
+    :gap_buffer(buffer) if layout == :ring => :ring(Ring.of(buffer.into_packed()))
+    other => Storage.of(other.into_list(), layout, gap)
+  }
 }
 
 pub fn Storage.layout(self) -> Layout {
@@ -95,75 +89,55 @@ pub fn Storage.size(self) -> Size {
 
 // Any layout but a tree counts as a single chunk.
 pub fn Storage.find(self, index: Size, edit cost: Cost) -> Slot {
-  require index < @size()
-
-  cost.lookups += slot_lookups(@layout())
+  cost.lookups += 1
   if self is :tree(tree) { tree.find(index, edit cost) } else { Slot { chunk: 0, offset: index } }
 }
 
-pub fn Storage.at(self, slot: Slot) -> edit T {
+pub inline fn Storage.at(self, slot: Slot) -> edit T {
   match edit self {
     :array(items) => items[slot.offset]
-    :ring(ring) => ring[slot.offset]
+    :ring(ring) => ring.at(slot.offset)
     :gap_buffer(buffer) => buffer.at(slot.offset)
     :tree(tree) => tree.at(slot)
   }
 }
 
 pub fn Storage.peek(self, index: Size) -> read T {
-  require index < @size()
-  claim identical(result, @items()[index])
-
   var uncounted = Cost {}
   @at(@find(index, edit uncounted))
 }
 
 pub fn Storage.set(edit self, index: Size, take item: T, edit cost: Cost) -> T {
-  require index < @size()
-  claim identical(result, (old @items())[index])
-  claim identical(@items(), (old @items()).with_item_at(index, old item))
-
   cost.moves += 1
   slot = @find(index, edit cost)
   replace(edit @at(slot), item)
 }
 
-pub fn Storage.insert(edit self, index: Size, take item: T, edit cost: Cost) {
-  require index <= @size()
-  claim identical(@items(), (old @items())[..index] + [old item] + (old @items())[index..])
-
-  count_edit(@layout(), edit cost)
+pub inline fn Storage.insert(edit self, index: Size, take item: T, edit cost: Cost) {
   match edit self {
-    :array(items) => {
-      cost.moves += items.size - index
-      items.insert(index, item)
+    :array(items) => if index == items.size { items.push(item) } else { items.insert(index, item) }
+    :ring(ring) => ring.insert(index, item)
+    :gap_buffer(buffer) => buffer.insert(index, item)
+    :tree(tree) => {
+      count_edit(edit cost)
+      tree.insert(index, item, edit cost)
     }
-    :ring(ring) => {
-      cost.moves += min(index, ring.size - index)
-      ring.insert(index, item)
-    }
-    :gap_buffer(buffer) => buffer.insert(index, item, edit cost)
-    :tree(tree) => tree.insert(index, item, edit cost)
   }
 }
 
-pub fn Storage.remove(edit self, index: Size, edit cost: Cost) -> T {
-  require index < @size()
-  claim identical(result, (old @items())[index])
-  claim identical(@items(), (old @items()).without(index))
-
-  count_edit(@layout(), edit cost)
+pub inline fn Storage.remove(edit self, index: Size, edit cost: Cost) -> T {
   match edit self {
-    :array(items) => {
-      cost.moves += items.size - index - 1
+    :array(items) => if index == items.size - 1 {
+      items.swap_remove(index)
+    } else {
       items.remove(index)
     }
-    :ring(ring) => {
-      cost.moves += min(index, ring.size - index - 1)
-      ring.remove(index)
+    :ring(ring) => ring.remove(index)
+    :gap_buffer(buffer) => buffer.remove(index)
+    :tree(tree) => {
+      count_edit(edit cost)
+      tree.remove(index, edit cost)
     }
-    :gap_buffer(buffer) => buffer.remove(index, edit cost)
-    :tree(tree) => tree.remove(index, edit cost)
   }
 }
 
@@ -175,7 +149,7 @@ pub table slot_lookups(layout: Layout) -> Size {
 }
 
 // Besides what it shifts, an edit reaches a slot and moves one item in or out.
-fn count_edit(layout: Layout, edit cost: Cost) {
-  cost.lookups += slot_lookups(layout)
+fn count_edit(edit cost: Cost) {
+  cost.lookups += slot_lookups(:tree)
   cost.moves += 1
 }

@@ -38,11 +38,9 @@ pub spec fn Tree.items(self) -> List<T> {
   @chunks.items(@root.leaves())
 }
 
-pub fn Tree.of(take items: List<T>, edit cost: Cost) -> Tree<T> {
+pub fn Tree.of(take items: List<T>) -> Tree<T> {
   claim identical(result.items(), old items)
-  claim cost.moves == old cost.moves + old items.size
 
-  cost.moves += items.size
   groups = into_groups(items, chunk_width)
   spec all_groups = groups
 
@@ -100,11 +98,9 @@ fn into_groups<T: Owned>(take items: List<T>, width: Size) -> List<List<T>> {
   groups
 }
 
-pub fn Tree.into_list(take self, edit cost: Cost) -> List<T> {
+pub fn Tree.into_list(take self) -> List<T> {
   claim identical(result, old @items())
-  claim cost.moves == old cost.moves + old @size()
 
-  cost.moves += @size()
   Tree { root, chunks } = take self
   var left = take chunks, items = List<T>()
   items.reserve(root.size)

@@ -21,14 +21,13 @@ fn checked_height(node: Node, chunks: Chunks<Int>, is_root: Bool = true) -> Int 
 
 fn expect_holds(tree: Tree<Int>, plain: [Int]) {
   _ = checked_height(tree.root, tree.chunks)
-  var cost = Cost {}
-  expect tree.into_list(edit cost) == plain
+  expect tree.into_list() == plain
 }
 
 test "a new tree is balanced, and finds every item" {
   plain = List.filled_by(each(0, 1, 63, 64, 127, 128, 129, 1023, 1024, 8191, 8192), index => index)
   var cost = Cost {}
-  tree = Tree.of(plain, edit cost)
+  tree = Tree.of(plain)
   expect_holds(tree, plain)
   for item in plain { expect tree.at(tree.find(item, edit cost)) == item }
 }
@@ -47,7 +46,7 @@ test "it stays balanced and in order as it grows to four levels and empties agai
   inserts = each(Spot.all)
   removals = each(Spot.all)
   var rng = random.new(1), cost = Cost {}, plain = List<Int>()
-  var tree = Tree<Int>.of([], edit cost)
+  var tree = Tree<Int>.of([])
   for item in 0..20_000 {
     index = inserts.index(plain.size + 1, edit rng)
     tree.insert(index, item, edit cost)
@@ -74,9 +73,7 @@ test "it stays balanced and in order as it grows to four levels and empties agai
 
 test "the items that a split or a join moves are counted" {
   var cost = Cost {}
-  var tree = Tree.of(List.filled(127, 0), edit cost)
-
-  cost = Cost {}
+  var tree = Tree.of(List.filled(127, 0))
   tree.insert(127, 0, edit cost)
   expect cost == Cost { moves: 64 }
 

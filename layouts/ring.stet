@@ -1,0 +1,139 @@
+// A ring's items wrap around the end of its slots, so an edit only shifts those on its shorter
+// side.
+
+import hint
+import ./slots { Packed, growth_for, insert_empty }
+
+pub type Ring<T: Owned> {
+  pub readonly slots: List<T?>,
+  pub readonly start: Size,
+  pub readonly size: Size,
+}
+  claim @start < @slots.size and @size <= @slots.size
+  claim every at in 0..@slots.size {
+    (@slots[at] is not none) == (@start <= at < @start + @size or at < @start + @size - @slots.size)
+  }
+
+pub spec fn Ring.items(self) -> List<T> {
+  (@slots[@start..] + @slots[..@start]).filter_map(slot => slot)
+}
+
+pub fn Ring.of(take packed: Packed<T>) -> Ring<T> {
+  Packed { slots, size } = take packed
+  Ring { slots, start: 0, size }
+}
+
+pub fn Ring.into_packed(take self) -> Packed<T> {
+  @slots.rotate_left(@start)
+  Packed { size: @size, slots: take @slots }
+}
+
+pub inline fn Ring.slot_of(self, index: Size) -> Size {
+  at = @start + index
+  at - Int(at >= @slots.size) * @slots.size
+}
+
+pub inline fn Ring.at(self, index: Size) -> edit T {
+  @slots[@slot_of(index)] else panic("an item's slot is never empty")
+}
+
+pub inline fn Ring.insert(edit self, index: Size, take item: T) {
+  require index <= @size
+
+  if @size == @slots.size { @make_room() }
+  if index == @size {
+    @slots[@slot_of(index)] = some(item)
+  } else if index == 0 {
+    start = @slot_of(@slots.size - 1)
+    @slots[start] = some(item)
+    @start = start
+  } else {
+    @insert_inside(index, item)
+    return
+  }
+
+  @size += 1
+}
+
+pub inline fn Ring.remove(edit self, index: Size) -> T {
+  require index < @size
+
+  var at = @start
+  if index == 0 {
+    @start = @slot_of(1)
+  } else if index == @size - 1 {
+    at = @slot_of(index)
+  } else {
+    return @remove_inside(index)
+  }
+
+  @size -= 1
+  @slots[at].take() else panic("an item's slot is never empty")
+}
+
+fn Ring.make_room(edit self) {
+  require @size == @slots.size
+
+  hint.no_inline()
+  added = growth_for(@size)
+  insert_empty(edit @slots, @start, added)
+  @start += added
+}
+
+fn Ring.insert_inside(edit self, index: Size, take item: T) {
+  require 0 < index < @size < @slots.size
+
+  hint.no_inline()
+  if index < @size - index {
+    (start, at) = (@slot_of(@slots.size - 1), @slot_of(index - 1))
+    _ = shift_down(edit @slots, start, at, some(item))
+    @start = start
+  } else {
+    (at, end) = (@slot_of(index), @slot_of(@size))
+    _ = shift_up(edit @slots, at, end, some(item))
+  }
+
+  @size += 1
+}
+
+fn Ring.remove_inside(edit self, index: Size) -> T {
+  require index < @size
+
+  hint.no_inline()
+  at = @slot_of(index)
+  slot = if index < @size - 1 - index {
+    second = @slot_of(1)
+    shift_up(edit @slots, replace(edit @start, second), at, none)
+  } else {
+    last = @slot_of(@size - 1)
+    shift_down(edit @slots, at, last, none)
+  }
+
+  @size -= 1
+  slot else panic("an item's slot is never empty")
+}
+
+// Shifts the slots from `first` round to `last` up by one, puts `added` before them, and returns
+// the one that's pushed out.
+inline fn shift_up<T: Owned>(edit slots: [T?], first: Size, last: Size, take added: T?) -> T? {
+  var start = first, carried = added
+  if first > last {
+    for edit slot in slots[first..] { swap(edit slot, edit carried) }
+    start = 0
+  }
+
+  for edit slot in slots[start..last + 1] { swap(edit slot, edit carried) }
+  carried
+}
+
+// Shifts the same slots down by one, and puts `added` after them.
+inline fn shift_down<T: Owned>(edit slots: [T?], first: Size, last: Size, take added: T?) -> T? {
+  var end = last + 1, carried = added
+  if first > last {
+    for edit slot in reverse slots[..end] { swap(edit slot, edit carried) }
+    end = slots.size
+  }
+
+  for edit slot in reverse slots[first..end] { swap(edit slot, edit carried) }
+  carried
+}

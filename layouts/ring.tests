@@ -1,0 +1,22 @@
+test "it agrees with a list wherever it starts and the edits are" {
+  var plain: List<Text> = ["a", "b", "c", "d", "e", "f"]
+  var ring = Ring<Text>.of(Packed.of(plain))
+  for _ in 0..each(0..14) {
+    first = ring.remove(0)
+    ring.insert(5, first)
+    plain.rotate_left(1)
+  }
+
+  // Eight fill the slots, and nine make them grow.
+  added = each(0..=6)
+  for count in 0..each(1, 8, 9) {
+    ring.insert(added, "new {count}")
+    plain.insert(added, "new {count}")
+  }
+
+  for index, item in plain { expect ring.at(index) == item }
+
+  removed = each(0..plain.size)
+  expect ring.remove(removed) == plain.remove(removed)
+  expect ring.into_packed().into_list() == plain
+}
