@@ -25,24 +25,27 @@ pub inline fn operation_cost(layout: Layout, shape: Shape, operation: Operation)
   start = operation.index
   end = if operation.action == :remove { start + 1 } else { start }
 
-  var lookups = slot_lookups(layout)
   shifted = match layout {
     :array => shape.size - end
     :ring => min(start, shape.size - end)
     :gap_buffer => max(start - shape.gap, shape.gap - end)
-    :tree => {
-      lookups += new_tree.search_lookups(shape.size, start)
-      new_tree.chunk_end(shape.size, start) - end
-    }
+    :tree => new_tree.chunk_end(shape.size, start) - end
   }
 
-  moves = match operation.action {
+  lookups = if layout == :tree { new_tree.search_lookups(shape.size, start) } else { 0 }
+  with_base_cost(layout, operation.action, Cost { moves: shifted, lookups })
+}
+
+// Besides a search and an edit's shifts, an operation reaches a slot, and may move an item in or
+// out.
+pub inline fn with_base_cost(layout: Layout, action: Action, cost: Cost) -> Cost {
+  moves = match action {
     :get => 0
     :set => 1
-    :insert | :remove => 1 + shifted
+    :insert | :remove => 1 + cost.moves
   }
 
-  Cost { moves, lookups }
+  Cost { moves, lookups: slot_lookups(layout) + cost.lookups }
 }
 
 // The items that are moved to convert one layout to another, by way of a flat array.

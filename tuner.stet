@@ -5,7 +5,7 @@
 
 import hint
 import ./costs { Cost, Count }
-import ./estimates { Operation, Shape, conversion_moves, operation_cost }
+import ./estimates { Operation, Shape, conversion_moves, operation_cost, with_base_cost }
 import ./layouts/storage { Layout, slot_lookups }
 import ./layouts/tree { max_search_lookups }
 import ./ledger { Costs, Ledger }
@@ -102,7 +102,7 @@ pub inline fn Tuner.record(edit self, operation: Operation, tree_cost: Cost) -> 
 
   // Savings change by the difference between the real and the estimated running costs.
   spec cost = if old @layout == :tree {
-    tree_cost
+    with_base_cost(:tree, operation.action, tree_cost)
   } else {
     operation_cost(old @layout, old @shape, operation)
   }
@@ -135,7 +135,12 @@ inline fn enter(
   array = operation_cost(:array, shape, operation).total()
   ring = operation_cost(:ring, shape, operation).total()
   gap_buffer = operation_cost(:gap_buffer, shape, operation).total()
-  tree = if current == :tree { tree_cost } else { operation_cost(:tree, shape, operation) }
+  tree = if current == :tree {
+    with_base_cost(:tree, operation.action, tree_cost)
+  } else {
+    operation_cost(:tree, shape, operation)
+  }
+
   spent = match current {
     :array => array
     :ring => ring
@@ -165,9 +170,9 @@ inline fn add_saving(
 pub inline fn Tuner.can_defer_read(self) -> Bool { @reads.count < @reads.allowed }
 
 // Counts a read that can't cause a switch. The lookups are those of a tree's search for its chunk.
-pub inline fn Tuner.defer_read(edit self, search_lookups: Count) {
+pub inline fn Tuner.defer_read(edit self, search_lookups: u16) {
   @reads.count += 1
-  @reads.search_lookups += u32(search_lookups)
+  @reads.search_lookups += search_lookups
 }
 
 // Works out how many reads can be deferred from here on.

@@ -6,11 +6,10 @@
 pub module
 
 import hint
-import ./costs { Cost }
+import ./costs
 import ./estimates { Operation }
 import ./layouts/iteration
 import ./layouts/storage { Storage }
-import ./layouts/tree { Slot }
 import ./layouts/new_tree
 import ./ledger
 import ./switches
@@ -30,6 +29,7 @@ pub type Items<T: Owned> = iteration.Items<T>
 pub type TuningList<T: Owned> { storage: Storage<T>, tuner: Tuner }
   claim @tuner.layout == @storage.layout() and @tuner.shape.size == @storage.size()
   claim @storage.has_any_gap_at(@tuner.shape.gap)
+  tested claim @storage.is_valid()
   claim every pub method except [get, lock, unlock, take_switches] { @follows_from(old self) }
 
 // The items in order, whatever the layout.
@@ -96,8 +96,8 @@ pub fn TuningList.is_empty(self) -> Bool { @size() == 0 }
 // read is counted like any other operation, so it edits the list.
 pub fn TuningList.get(edit self, index: Int) -> edit T? {
   if not (0 <= index < @size()) { return none }
-  slot = @find_and_count(index)
-  @storage.at(slot)
+  @find_and_count(index)
+  @storage.at(index)
 }
 
 // Reads an item without counting it, so this works on a read-only list and never causes a switch.
@@ -116,8 +116,8 @@ pub fn TuningList.set(edit self, index: Int, take item: T) -> ignorable T {
   tested claim identical(result, (old @items())[index])
   tested claim identical(@items(), (old @items()).with_item_at(index, old item))
 
-  var cost = Cost {}
-  replaced = @storage.set(index, item, edit cost)
+  cost = @storage.find(index)
+  replaced = replace(edit @storage.at(index), item)
   if @tuner.record(Operation { action: :set, index }, cost) { @tune() }
   replaced
 }
@@ -126,8 +126,7 @@ pub fn TuningList.insert(edit self, index: Int, take item: T) {
   require 0 <= index <= @size()
   tested claim identical(@items(), (old @items())[..index] + [old item] + (old @items())[index..])
 
-  var cost = Cost {}
-  @storage.insert(index, item, edit cost)
+  cost = @storage.insert(index, item)
   if @tuner.record(Operation { action: :insert, index }, cost) { @tune() }
 }
 
@@ -136,8 +135,7 @@ pub fn TuningList.remove(edit self, index: Int) -> ignorable T {
   tested claim identical(result, (old @items())[index])
   tested claim identical(@items(), (old @items()).without(index))
 
-  var cost = Cost {}
-  item = @storage.remove(index, edit cost)
+  (item, cost) = @storage.remove(index)
   if @tuner.record(Operation { action: :remove, index }, cost) { @tune() }
   item
 }
@@ -219,31 +217,27 @@ pub fn TuningList.unlock(edit self) {
 
 pub fn TuningList.is_locked(self) -> Bool { @tuner.is_locked }
 
-inline fn TuningList.find_and_count(edit self, index: Size) -> Slot {
-  if not @tuner.can_defer_read() { return @find_and_record(index) }
-  if @storage is :tree(tree) {
-    var cost = Cost {}
-    slot = tree.find(index, edit cost)
-    @tuner.defer_read(cost.lookups)
-    return slot
+inline fn TuningList.find_and_count(edit self, index: Size) {
+  if not @tuner.can_defer_read() {
+    @find_and_record(index)
+  } else if edit @storage is :tree(tree) {
+    @tuner.defer_read(tree.find(index))
+  } else {
+    @tuner.defer_read(new_tree.search_lookups(@size(), index))
   }
-
-  @tuner.defer_read(new_tree.search_lookups(@size(), index))
-  Slot { chunk: 0, offset: index }
 }
 
-fn TuningList.find_and_record(edit self, index: Size) -> Slot {
+fn TuningList.find_and_record(edit self, index: Size) {
+  require index < @size()
+
   hint.no_inline()
-  var cost = Cost {}
-  var slot = @storage.find(index, edit cost)
-  if @tuner.record(Operation { action: :get, index }, cost) {
+  if @tuner.record(Operation { action: :get, index }, @storage.find(index)) {
     // A switch moves the item, so it has to be found again.
     @tune()
-    slot = @storage.find(index, edit cost)
+    _ = @storage.find(index)
   }
 
   @tuner.begin_reads()
-  slot
 }
 
 fn TuningList.switch_to(edit self, layout: Layout) {

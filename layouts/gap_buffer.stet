@@ -1,6 +1,7 @@
 // A gap buffer keeps its free space where the last edit was, so edits near that spot are cheap.
 
 import hint
+import ./chunks
 import ./slots { Packed, growth_for, insert_empty }
 
 // Items shift about this many times faster as a block, after a start-up that's worth this many.
@@ -28,6 +29,15 @@ pub fn GapBuffer.of(take packed: Packed<T>, gap: Size) -> GapBuffer<T> {
 pub fn GapBuffer.into_packed(take self) -> Packed<T> {
   @move_gap(@size())
   Packed { size: @gap, slots: take @slots }
+}
+
+pub fn GapBuffer.into_chunks(take self) -> List<List<T>> {
+  GapBuffer { slots, gap, gap_size } = take self
+  var left = take slots
+  chunks.filled_by(left.size - gap_size, index => {
+    left[if index < gap { index } else { index + gap_size }].take()
+      else panic("only the gap is empty")
+  })
 }
 
 pub fn GapBuffer.size(self) -> Size { @slots.size - @gap_size }

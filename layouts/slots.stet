@@ -5,12 +5,17 @@ pub data Packed<T: Owned> { slots: List<T?>, size: Size }
 
 const fewest_spare = 8
 
-pub fn Packed.of(take items: List<T>) -> Packed<T> {
-  size = items.size
+pub fn Packed.of(take items: List<T>) -> Packed<T> { Packed.of_chunks([items]) }
+
+pub fn Packed.of_chunks(take chunks: List<List<T>>) -> Packed<T> {
+  size = chunks.sum(chunk => chunk.size)
   spare = max(size / 16, fewest_spare)
   var slots = List<T?>()
   slots.reserve_exact(size + spare)
-  for item in take items { slots.push(some(item)) }
+  for chunk in take chunks {
+    for item in take chunk { slots.push(some(item)) }
+  }
+
   insert_empty(edit slots, size, spare)
   Packed { slots, size }
 }

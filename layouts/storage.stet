@@ -1,13 +1,14 @@
 // One set of list operations over the four layouts.
 //
-// Only the tree adds its work to a Cost. The others' work follows from the size, the gap and the
-// index, so the tuner works it out.
+// The costs that they return are just a tree's search and shifts. The other layouts' work follows
+// from the size, the gap and the index, so the tuner works it out.
 
 import ../costs { Cost }
+import ./chunks
 import ./gap_buffer { GapBuffer }
 import ./ring { Ring }
 import ./slots { Packed }
-import ./tree { Slot, Tree }
+import ./tree { Tree }
 
 pub table Layout | title: Str {
   array          | "flat array"
@@ -33,6 +34,10 @@ pub spec fn Storage.items(self) -> List<T> {
   }
 }
 
+pub spec fn Storage.is_valid(self) -> Bool {
+  if self is :tree(tree) { tree.is_valid() } else { true }
+}
+
 pub spec fn Storage.has_any_gap_at(self, gap: Int) -> Bool {
   if self is :gap_buffer(buffer) { buffer.gap == gap } else { true }
 }
@@ -45,7 +50,7 @@ pub fn Storage.of(take items: List<T>, layout: Layout, gap: Size) -> Storage<T> 
     :array => :array(items)
     :ring => :ring(Ring.of(Packed.of(items)))
     :gap_buffer => :gap_buffer(GapBuffer.of(Packed.of(items), gap))
-    :tree => :tree(Box.of(Tree.of(items)))
+    :tree => :tree(Box.of(Tree.of(chunks.from_list(items))))
   }
 }
 
@@ -54,17 +59,21 @@ pub fn Storage.into_list(take self) -> List<T> {
     :array(items) => items
     :ring(ring) => ring.into_packed().into_list()
     :gap_buffer(buffer) => buffer.into_packed().into_list()
-    :tree(tree) => tree.into_list()
+    :tree(tree) => chunks.into_list(tree.into_chunks())
   }
 }
 
-// Every conversion goes by way of a flat array. Between a ring and a gap buffer, it's in place.
+// Every conversion is counted as going by way of a flat array, though some take a short cut.
 pub fn Storage.convert(edit self, layout: Layout, gap: Size) {
   require gap <= @size()
 
   self = match take replace(edit self, :array([])) {
     :ring(ring) if layout == :gap_buffer => :gap_buffer(GapBuffer.of(ring.into_packed(), gap))
     :gap_buffer(buffer) if layout == :ring => :ring(Ring.of(buffer.into_packed()))
+    :gap_buffer(buffer) if layout == :tree => :tree(Box.of(Tree.of(buffer.into_chunks())))
+    :tree(tree) if layout == :ring => :ring(Ring.of(Packed.of_chunks(tree.into_chunks())))
+    :tree(tree) if layout == :gap_buffer =>
+      :gap_buffer(GapBuffer.of(Packed.of_chunks(tree.into_chunks()), gap))
     other => Storage.of(other.into_list(), layout, gap)
   }
 }
@@ -83,50 +92,42 @@ pub fn Storage.size(self) -> Size {
     :array(items) => items.size
     :ring(ring) => ring.size
     :gap_buffer(buffer) => buffer.size()
-    :tree(tree) => tree.size()
+    :tree(tree) => tree.size
   }
 }
 
-// Any layout but a tree counts as a single chunk.
-pub fn Storage.find(self, index: Size, edit cost: Cost) -> Slot {
-  cost.lookups += 1
-  if self is :tree(tree) { tree.find(index, edit cost) } else { Slot { chunk: 0, offset: index } }
-}
-
-pub inline fn Storage.at(self, slot: Slot) -> edit T {
+// In a tree, the index has to be the one that was just found.
+pub inline fn Storage.at(self, index: Size) -> edit T {
   match edit self {
-    :array(items) => items[slot.offset]
-    :ring(ring) => ring.at(slot.offset)
-    :gap_buffer(buffer) => buffer.at(slot.offset)
-    :tree(tree) => tree.at(slot)
+    :array(items) => items[index]
+    :ring(ring) => ring.at(index)
+    :gap_buffer(buffer) => buffer.at(index)
+    :tree(tree) => tree.at(index)
   }
+}
+
+// This has to come before `at`.
+pub inline fn Storage.find(edit self, index: Size) -> Cost {
+  if edit self is :tree(tree) { Cost { lookups: tree.find(index) } } else { Cost {} }
 }
 
 pub fn Storage.peek(self, index: Size) -> read T {
-  var uncounted = Cost {}
-  @at(@find(index, edit uncounted))
+  if self is :tree(tree) { tree.chunk_from(index)[0] } else { @at(index) }
 }
 
-pub fn Storage.set(edit self, index: Size, take item: T, edit cost: Cost) -> T {
-  cost.moves += 1
-  slot = @find(index, edit cost)
-  replace(edit @at(slot), item)
-}
-
-pub inline fn Storage.insert(edit self, index: Size, take item: T, edit cost: Cost) {
+pub inline fn Storage.insert(edit self, index: Size, take item: T) -> Cost {
   match edit self {
     :array(items) => if index == items.size { items.push(item) } else { items.insert(index, item) }
     :ring(ring) => ring.insert(index, item)
     :gap_buffer(buffer) => buffer.insert(index, item)
-    :tree(tree) => {
-      count_edit(edit cost)
-      tree.insert(index, item, edit cost)
-    }
+    :tree(tree) => return tree.insert(index, item)
   }
+
+  Cost {}
 }
 
-pub inline fn Storage.remove(edit self, index: Size, edit cost: Cost) -> T {
-  match edit self {
+pub inline fn Storage.remove(edit self, index: Size) -> (T, Cost) {
+  item = match edit self {
     :array(items) => if index == items.size - 1 {
       items.swap_remove(index)
     } else {
@@ -134,11 +135,10 @@ pub inline fn Storage.remove(edit self, index: Size, edit cost: Cost) -> T {
     }
     :ring(ring) => ring.remove(index)
     :gap_buffer(buffer) => buffer.remove(index)
-    :tree(tree) => {
-      count_edit(edit cost)
-      tree.remove(index, edit cost)
-    }
+    :tree(tree) => return tree.remove(index)
   }
+
+  (item, Cost {})
 }
 
 // Reaching a slot is one lookup, after one more to see where a ring starts or where a gap is. A
@@ -146,10 +146,4 @@ pub inline fn Storage.remove(edit self, index: Size, edit cost: Cost) -> T {
 pub table slot_lookups(layout: Layout) -> Size {
   :array or :tree      => 1
   :ring or :gap_buffer => 2
-}
-
-// Besides what it shifts, an edit reaches a slot and moves one item in or out.
-fn count_edit(edit cost: Cost) {
-  cost.lookups += slot_lookups(:tree)
-  cost.moves += 1
 }

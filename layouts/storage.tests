@@ -12,15 +12,16 @@ test "any layout converts to any other with its items in order" {
 }
 
 test "every layout edits as a list does" {
-  var storage = numbers(200, each(Layout.all), 100), cost = Cost {}
+  var storage = numbers(200, each(Layout.all), 100)
   var plain = List.filled_by(200, index => index)
   added = each(0, 64, 100, 200)
-  storage.insert(added, -1, edit cost)
+  _ = storage.insert(added, -1)
   plain.insert(added, -1)
 
   removed = each(0, 65, 200)
-  expect storage.remove(removed, edit cost) == plain.remove(removed)
-  expect storage.set(150, -2, edit cost) == replace(edit plain[150], -2)
+  expect storage.remove(removed).0 == plain.remove(removed)
+  _ = storage.find(150)
+  expect replace(edit storage.at(150), -2) == replace(edit plain[150], -2)
   expect storage.size() == plain.size
   for index, item in plain { expect storage.peek(index) == item }
 }

@@ -1,390 +1,270 @@
 // A chunked tree is a B-tree that's searched by position. Its leaves are short arrays of items, all
-// at one depth, so an edit anywhere shifts only part of one chunk.
+// at one depth, so an edit anywhere shifts only part of one chunk. A chunk or a node splits at
+// twice the width that it's built with, and joins a neighbor below half.
 
-part tree_proofs
+part tree_specs
 
+import hint
 import ../costs { Cost }
 import ./new_tree { branch_width, chunk_width }
+import ./nodes { Change, Child, NodeId, Pool }
 
-// No search reads more sizes than this. A branch has from 4 to 15 children, so even the longest
-// list would have under 32 levels.
+// No search reads more sizes than this. A node has from 4 to 15 children, so even the longest list
+// would have under 32 levels.
 pub const max_search_lookups = 16 * 32
 
-// The chunks are kept beside the nodes and not inside them, so that `at` can lend an item to its
-// caller, which a recursive search can't do.
-pub type Tree<T: Owned> { root: Node, chunks: Chunks<T> }
-  claim @chunks.holds(@root.leaves())
+// A chunk's memory grows by this many items at a time.
+pub const chunk_step = 16
 
-// The size counts all the items under the node.
-type Node { size: Size, content: Content }
-  claim if @content is :branch(children) { @size == children.sum(child => child.size) }
-
-type Content = chunk(ChunkId) | branch(List<Node>)
-
-type ChunkId = Size
-
-type Chunks<T: Owned> { lists: List<List<T>>, vacant: List<ChunkId> }
-  claim every id in @vacant { id < @lists.size and @vacant.count_of(id) == 1 }
-
-// Where an item is stored, until the next insert or removal.
-pub data Slot { chunk: Size, offset: Size }
-
-pub spec fn Tree.items(self) -> List<T> {
-  claim result.size == @size() by {
-    size_counts_leaves(@root)
-    leaves_count_items(@chunks, @root.leaves())
-  }
-
-  @chunks.items(@root.leaves())
+// Twigs are the nodes that hold chunks. `height` is the number of levels of branches above them.
+pub type Tree<T: Owned> {
+  finger: Finger,
+  pub readonly size: Size,
+  root: NodeId,
+  height: Size,
+  twigs: Pool<List<T>>,
+  branches: Pool<NodeId>,
 }
 
-pub fn Tree.of(take items: List<T>) -> Tree<T> {
-  claim identical(result.items(), old items)
+// A chunk, the index of its first item, and how many sizes a search for it reads.
+data Place { twig: NodeId, at: u8, start: Size, lookups: u16 }
 
-  groups = into_groups(items, chunk_width)
-  spec all_groups = groups
+// The chunk that was used last, so that using it again needs no search. The nodes above it only
+// learn of its `growth` since that search when the finger leaves. One that's lifted has no size.
+data Finger { place: Place, size: u8 = 0, growth: Change = 0 }
 
-  var chunks = Chunks<T> { lists: [], vacant: [] }, nodes = List<Node>()
-  for at, group in take groups {
-    invariant chunks.holds(leaves_of(nodes))
-    invariant identical(chunks.items(leaves_of(nodes)), all_groups[..at].flat_map(each => each))
+// There has to be at least one chunk, and each has to be as wide as in a newly built tree.
+pub fn Tree.of(take chunks: List<List<T>>) -> Tree<T> {
+  var twigs = Pool<List<T>>(chunks.size / branch_width + 1)
+  var branches = Pool<NodeId>(chunks.size / (branch_width * (branch_width - 1)))
+  var leaves = List<Child<List<T>>>()
+  for chunk in take chunks { leaves.push(Child { size: chunk.size, value: chunk }) }
 
-    spec before = chunks
-    leaf = chunks.add(group)
-    proof splice(before, nodes, nodes.size, nodes.size, chunks, [leaf])
-    nodes.push(leaf)
+  var level = twigs.add_level(leaves), height = 0
+  while level.size > 1 {
+    level = branches.add_level(level)
+    height += 1
   }
 
-  while nodes.size > 1 {
-    invariant chunks.holds(leaves_of(nodes))
-      and identical(chunks.items(leaves_of(nodes)), old items)
-
-    nodes = parents_of(nodes)
-  }
-
-  Tree { root: nodes.remove(0), chunks }
+  root = level[0]
+  finger = Finger { place: Place { twig: root.value, at: 0, start: 0, lookups: 0 } }
+  Tree { finger, size: root.size, root: root.value, height, twigs, branches }
 }
 
-fn parents_of(take nodes: List<Node>) -> List<Node> {
-  claim leaves_of(result) == leaves_of(old nodes)
-
-  groups = into_groups(nodes, branch_width)
-  spec all_groups = groups
-
-  var parents = List<Node>()
-  for at, group in take groups {
-    invariant leaves_of(parents) == leaves_of(all_groups[..at].flat_map(each => each))
-
-    parents.push(Node.branch(group))
-  }
-
-  parents
-}
-
-// The last group takes the remainder too, so only a lone group can be narrower than `width`.
-fn into_groups<T: Owned>(take items: List<T>, width: Size) -> List<List<T>> {
-  require width > 0
-  claim identical(result.flat_map(group => group), old items)
-
-  var groups = List<List<T>>()
-  for at in reverse 0..max(items.size / width, 1) {
-    invariant identical(items + groups.reversed().flat_map(group => group), old items)
-    invariant at > 0 or items.is_empty()
-
-    groups.push(items.split_off(at * width))
-  }
-
-  groups.reverse()
-  groups
-}
-
-pub fn Tree.into_list(take self) -> List<T> {
-  claim identical(result, old @items())
-
-  Tree { root, chunks } = take self
-  var left = take chunks, items = List<T>()
-  items.reserve(root.size)
-  root.drain(edit left, edit items)
-  items
-}
-
-pub fn Tree.size(self) -> Size { @root.size }
-
-pub fn Tree.find(self, index: Size, edit cost: Cost) -> Slot {
-  require index < @size()
-  claim identical(@chunks.list(result.chunk)[result.offset], @items()[index])
-
-  // Changing what's in that slot changes this item and no other.
-  claim every edited: Chunks<T> {
-    if differ_only_at(@chunks, edited, result.chunk, result.offset) {
-      identical(
-        edited.items(@root.leaves()),
-        @items().with_item_at(index, edited.list(result.chunk)[result.offset]),
-      )
+pub fn Tree.into_chunks(take self) -> List<List<T>> {
+  @lift_finger()
+  var chunks = List<List<T>>(), index = 0
+  while index < @size {
+    edit twig = @twigs.at(@search(index).twig)
+    for at in 0..twig.count {
+      index += twig.children[at].size
+      chunks.push(twig.children[at].take())
     }
-  } by {
-    item_edited(@chunks, edited, @root.leaves(), index, result.chunk, result.offset)
   }
 
-  (id, offset) = @root.find(index, edit cost)
-  proof item_found(@chunks, @root.leaves(), index, id, offset)
-  Slot { chunk: id, offset }
+  chunks
 }
-
-pub fn Tree.at(self, slot: Slot) -> edit T { @chunks.lists[slot.chunk][slot.offset] }
 
 // Returns the item at an index, followed by the rest of its chunk.
-pub fn Tree.chunk_from(self, index: Size) -> [T] {
-  var uncounted = Cost {}
-  slot = @find(index, edit uncounted)
-  @chunks.lists[slot.chunk][slot.offset..]
+pub simd fn Tree.chunk_from(self, index: Size) -> [T] {
+  if @has_finger_on(index) { return @chunk(@finger.place)[index - @finger.place.start..] }
+  known_index = if index < @finger.place.start { index } else { index - @finger.growth }
+  place = @search(known_index)
+  @chunk(place)[known_index - place.start..]
 }
 
-pub fn Tree.insert(edit self, index: Size, take item: T, edit cost: Cost) {
-  require index <= @size()
-  claim identical(@items(), (old @items())[..index] + [old item] + (old @items())[index..])
+// Returns how many sizes are read on the way to an index's chunk.
+pub inline fn Tree.find(edit self, index: Size) -> u16 {
+  if not @has_finger_on(index) { @move_finger(index, 0) }
+  @finger.place.lookups
+}
 
-  @root.insert(edit @chunks, index, item, edit cost)
-  if @root.is_overfull() {
-    right = @root.split(edit @chunks, edit cost)
-    left = replace(edit @root, Node.branch([]))
-    @root = Node.branch([left, right])
+// The index has to be the one that was just found.
+pub inline fn Tree.at(self, index: Size) -> edit T {
+  @chunk(@finger.place)[index - @finger.place.start]
+}
+
+// The cost is of the search, and of the items that are shifted.
+pub inline fn Tree.insert(edit self, index: Size, take item: T) -> Cost {
+  require index <= @size
+
+  @resize_chunk(min(index, @size - 1), 1)
+  place = @finger.place
+  edit chunk = @chunk(place)
+  size = chunk.size
+  offset = index - place.start
+  chunk.reserve_exact(chunk_step - size % chunk_step)
+  chunk.insert(offset, item)
+
+  split_moves = if size + 1 == 2 * chunk_width { @mend() } else { 0 }
+  Cost { moves: size - offset + split_moves, lookups: place.lookups }
+}
+
+pub inline fn Tree.remove(edit self, index: Size) -> (T, Cost) {
+  require index < @size
+
+  @resize_chunk(index, -1)
+  place = @finger.place
+  edit chunk = @chunk(place)
+  offset = index - place.start
+  item = chunk.remove(offset)
+  size = chunk.size
+
+  join_moves = if size < chunk_width / 2 and size < @size { @mend() } else { 0 }
+  (item, Cost { moves: size - offset + join_moves, lookups: place.lookups })
+}
+
+inline fn Tree.chunk(self, place: Place) -> edit List<T> {
+  @twigs.at(place.twig).children[place.at]
+}
+
+inline fn Tree.has_finger_on(self, index: Int) -> Bool {
+  offset = index - @finger.place.start
+  (offset >= 0) & (offset < @finger.size)
+}
+
+// Puts the finger on an item's chunk, and notes that its size is about to change.
+inline fn Tree.resize_chunk(edit self, index: Int, change: Change) {
+  if @has_finger_on(index) { @finger.growth += change } else { @move_finger(max(index, 0), change) }
+  @finger.size = u8(Int(@finger.size) + change)
+  @size += change
+}
+
+simd fn Tree.move_finger(edit self, index: Size, change: Change) {
+  if @finger.growth != 0 { @lift_finger() }
+  place = @search_and_resize(index, change)
+  @finger = Finger { place, size: u8(@chunk(place).size) }
+}
+
+simd fn Tree.lift_finger(edit self) {
+  hint.no_inline()
+  _ = @search_and_resize(@finger.place.start, @finger.growth)
+  @finger = Finger { place: @finger.place }
+}
+
+inline fn Tree.search(self, index: Size) -> Place {
+  var id = @root, offset = index, lookups = 0
+  for _ in 0..@height {
+    branch = @branches.at(id)
+    (at, within) = branch.find(offset)
+    (id, offset, lookups) = (branch.children[at], within, lookups + at + 1)
+  }
+
+  @place_in(id, index, offset, lookups)
+}
+
+inline fn Tree.search_and_resize(edit self, index: Size, change: Change) -> Place {
+  var id = @root, offset = index, lookups = 0
+  for _ in 0..@height {
+    edit branch = @branches.at(id)
+    (at, within) = branch.find(offset)
+    branch.resize(offset, change)
+    (id, offset, lookups) = (branch.children[at], within, lookups + at + 1)
+  }
+
+  place = @place_in(id, index, offset, lookups)
+  @twigs.at(id).resize(offset, change)
+  place
+}
+
+// Ends a search, which has come to an offset within a twig. A lone chunk counts as the root.
+inline fn Tree.place_in(self, id: NodeId, index: Size, offset: Size, lookups: Int) -> Place {
+  twig = @twigs.at(id)
+  (at, within) = twig.find(offset)
+  is_lone = @height == 0 and twig.count == 1
+  Place {
+    twig: id,
+    at: u8(at),
+    start: index - within,
+    lookups: if is_lone { 0 } else { u16(lookups + at + 1) },
   }
 }
 
-pub fn Tree.remove(edit self, index: Size, edit cost: Cost) -> T {
-  require index < @size()
-  claim identical(result, (old @items())[index])
-  claim identical(@items(), (old @items()).without(index))
+// Splits or joins the finger's chunk, and then any nodes above it that need it. Returns how many
+// items were moved.
+fn Tree.mend(edit self) -> u8 {
+  hint.no_inline()
+  @lift_finger()
+  moves = @mend_under(@root, @height, @finger.place.start)
 
-  item = @root.remove(edit @chunks, index, edit cost)
-  if edit @root.content is :branch(children) and children.size == 1 {
-    only_child = children.remove(0)
-    @root = only_child
+  if @is_overfull(@root, @height) {
+    below = replace(edit @root, @branches.add())
+    @branches.at(@root).insert(0, 0, below)
+    @split_child(@root, 0, @height)
+    @height += 1
+  } else if @height > 0 and @branches.at(@root).count == 1 {
+    only_child = @branches.at(@root).remove(0)
+    @branches.free(replace(edit @root, only_child))
+    @height -= 1
   }
 
-  item
+  u8(moves)
 }
 
-// Stores a chunk, and returns the leaf that refers to it.
-fn Chunks.add(edit self, take items: List<T>) -> Node {
-  id = @vacant.pop() else @lists.size
-  leaf = Node { size: items.size, content: :chunk(id) }
-  if id == @lists.size { @lists.push(items) } else { @lists[id] = items }
-  leaf
-}
+fn Tree.mend_under(edit self, id: NodeId, height: Size, index: Size) -> Int {
+  if height == 0 { return mend_chunk(edit @twigs.at(id), @finger.place.at) }
 
-fn Chunks.remove(edit self, id: ChunkId) -> List<T> {
-  proved require @is_used(id)
-
-  @vacant.push(id)
-  @lists[id].take()
-}
-
-fn Node.branch(take children: List<Node>) -> Node {
-  Node { size: children.sum(child => child.size), content: :branch(children) }
-}
-
-fn Node.drain<T: Owned>(self, edit chunks: Chunks<T>, edit out: List<T>) {
-  proved require chunks.holds(@leaves())
-  spec all = old out + (old chunks).items(@leaves())
-
-  claim is_local_edit(old chunks, @leaves(), chunks, []) and identical(out, all)
-
-  match @content {
-    :chunk(id) => out.append(chunks.remove(id))
-    :branch(children) => for at, child in children {
-      invariant is_local_edit(old chunks, @leaves(), chunks, leaves_of(children[at..]))
-      invariant identical(out + chunks.items(leaves_of(children[at..])), all)
-
-      spec before = chunks
-      proof focus(before, children[at..], 0, 1)
-      child.drain(edit chunks, edit out)
-      proof splice(before, children[at..], 0, 1, chunks, [])
-    }
-  }
-}
-
-// Returns which chunk holds an index, and the index within that chunk.
-fn Node.find(self, index: Size, edit cost: Cost) -> (ChunkId, Size) {
-  claim if index < @size { leads_to(@leaves(), index, result.0, result.1) }
-
-  match @content {
-    :chunk(id) => (id, index)
-    :branch(children) => {
-      (at, offset) = find_child(children, index, edit cost)
-      found = children[at].find(offset, edit cost)
-      proof found_in_child(children, at, offset, found.0, found.1)
-      found
-    }
-  }
-}
-
-// This may leave the node overfull, for its parent to split.
-fn Node.insert<T: Owned>(
-  edit self,
-  edit chunks: Chunks<T>,
-  index: Size,
-  take item: T,
-  edit cost: Cost,
-) {
-  proved require chunks.holds(@leaves()) and index <= @size
-  claim is_local_edit(old chunks, old @leaves(), chunks, @leaves()) and @size == old @size + 1
-  claim is_insertion((old chunks).items(old @leaves()), index, old item, chunks.items(@leaves()))
-
-  match edit @content {
-    :chunk(id) => {
-      cost.moves += @size - index
-      chunks.lists[id].insert(index, item)
-    }
-    :branch(children) => {
-      (at, offset) = find_child(children, index, edit cost)
-      spec was = children
-      proof if at < was.size { focus(chunks, was, at, at + 1) }
-      children[at].insert(edit chunks, offset, item, edit cost)
-      proof child_edited(old chunks, was, at, chunks, children, offset, old item)
-      split_if_overfull(edit children, at, edit chunks, edit cost)
-    }
+  (at, offset) = @branches.at(id).find(index)
+  child = @branches.at(id).children[at]
+  moves = @mend_under(child, height - 1, offset)
+  if @is_overfull(child, height - 1) {
+    @split_child(id, at, height - 1)
+  } else if @is_sparse(child, height - 1) {
+    @join_children(id, max(at, 1), height - 1)
   }
 
-  @size += 1
+  moves
 }
 
-// This may leave the node sparse, for its parent to join to a neighbor.
-fn Node.remove<T: Owned>(edit self, edit chunks: Chunks<T>, index: Size, edit cost: Cost) -> T {
-  proved require chunks.holds(@leaves()) and index < @size
-  claim is_local_edit(old chunks, old @leaves(), chunks, @leaves()) and @size == old @size - 1
-  claim is_insertion(chunks.items(@leaves()), index, result, (old chunks).items(old @leaves()))
+fn Tree.is_overfull(self, id: NodeId, height: Size) -> Bool {
+  if height == 0 { @twigs.at(id).is_overfull() } else { @branches.at(id).is_overfull() }
+}
 
-  item = match edit @content {
-    :chunk(id) => {
-      cost.moves += @size - index - 1
-      chunks.lists[id].remove(index)
-    }
-    :branch(children) => {
-      (at, offset) = find_child(children, index, edit cost)
-      spec was = children
-      proof if at < was.size { focus(chunks, was, at, at + 1) }
-      removed = children[at].remove(edit chunks, offset, edit cost)
-      proof child_edited(old chunks, was, at, chunks, children, offset, removed)
-      join_if_sparse(edit children, at, edit chunks, edit cost)
-      removed
-    }
+fn Tree.is_sparse(self, id: NodeId, height: Size) -> Bool {
+  if height == 0 { @twigs.at(id).is_sparse() } else { @branches.at(id).is_sparse() }
+}
+
+fn Tree.split_child(edit self, id: NodeId, at: Size, child_height: Size) {
+  child = @branches.at(id).children[at]
+  (boundary, right) = if child_height == 0 { @twigs.split(child) } else { @branches.split(child) }
+  edit branch = @branches.at(id)
+  branch.insert(at + 1, branch.start_of(at) + boundary, right)
+}
+
+// Joins a child to the one before it.
+fn Tree.join_children(edit self, id: NodeId, at: Size, child_height: Size) {
+  parent = @branches.at(id)
+  (left, right) = (parent.children[at - 1], parent.children[at])
+  start = parent.start_of(at - 1)
+  boundary = parent.start_of(at) - start
+  new_boundary = if child_height == 0 {
+    @twigs.join(left, right, boundary)
+  } else {
+    @branches.join(left, right, boundary)
   }
 
-  @size -= 1
-  item
+  edit branch = @branches.at(id)
+  _ = branch.remove(at)
+  if new_boundary is some(size) { branch.insert(at, start + size, right) }
 }
 
-// Returns which child holds an index, and the index within that child. The end belongs to the last.
-fn find_child(children: [Node], index: Size, edit cost: Cost) -> (Size, Size) {
-  claim result.0 <= children.size
-    and children[..result.0].sum(child => child.size) + result.1 == index
-  claim result.0 >= children.size - 1 or result.1 < children[result.0].size
-
-  var at: Size = 0, offset = index
-  while at < children.size - 1 and offset >= children[at].size {
-    offset -= children[at].size
-    at += 1
+// Returns how many items were moved.
+fn mend_chunk<T: Owned>(edit twig: nodes.Node<List<T>>, changed: Size) -> Int {
+  var at = changed, moves = 0
+  if twig.children[at].size < chunk_width / 2 {
+    at = max(at - 1, 0)
+    right = twig.remove(at + 1)
+    moves += right.size
+    twig.children[at].reserve_exact(right.size)
+    twig.children[at].append(right)
   }
 
-  cost.lookups += at + 1
-  (at, offset)
-}
-
-fn split_if_overfull<T: Owned>(
-  edit children: List<Node>,
-  at: Size,
-  edit chunks: Chunks<T>,
-  edit cost: Cost,
-) {
-  proved require chunks.holds(leaves_of(children))
-  claim is_regrouping(old chunks, leaves_of(old children), chunks, leaves_of(children))
-  claim children.sum(child => child.size) == (old children).sum(child => child.size)
-
-  if not children[at].is_overfull() { return }
-  proof focus(chunks, children, at, at + 1)
-  right = children[at].split(edit chunks, edit cost)
-  spec halves: List<Node> = [children[at], right]
-  children.insert(at + 1, right)
-  prove identical(children, (old children)[..at] + halves + (old children)[at + 1..])
-  proof splice(old chunks, old children, at, at + 1, chunks, halves)
-}
-
-fn join_if_sparse<T: Owned>(
-  edit children: List<Node>,
-  at: Size,
-  edit chunks: Chunks<T>,
-  edit cost: Cost,
-) {
-  proved require chunks.holds(leaves_of(children))
-  claim is_regrouping(old chunks, leaves_of(old children), chunks, leaves_of(children))
-  claim children.sum(child => child.size) == (old children).sum(child => child.size)
-
-  if not children[at].is_sparse() { return }
-  left_at = if at == 0 { 0 } else { at - 1 }
-  right = children.remove(left_at + 1)
-  proof focus(chunks, old children, left_at, left_at + 2)
-  prove leaves_of((old children)[left_at..left_at + 2])
-    == children[left_at].leaves() + right.leaves()
-  children[left_at].append(right, edit chunks, edit cost)
-  prove identical(
-    children,
-    (old children)[..left_at] + [children[left_at]] + (old children)[left_at + 2..],
-  )
-  proof splice(old chunks, old children, left_at, left_at + 2, chunks, [children[left_at]])
-  split_if_overfull(edit children, left_at, edit chunks, edit cost)
-}
-
-fn Node.is_overfull(self) -> Bool {
-  match @content {
-    :chunk(_) => @size >= 2 * chunk_width
-    :branch(children) => children.size >= 2 * branch_width
-  }
-}
-
-fn Node.is_sparse(self) -> Bool {
-  match @content {
-    :chunk(_) => @size < chunk_width / 2
-    :branch(children) => children.size < branch_width / 2
-  }
-}
-
-// Moves the second half into a new node.
-fn Node.split<T: Owned>(edit self, edit chunks: Chunks<T>, edit cost: Cost) -> Node {
-  proved require chunks.holds(@leaves())
-  claim is_regrouping(old chunks, old @leaves(), chunks, @leaves() + result.leaves())
-
-  right = match edit @content {
-    :chunk(id) => {
-      half = chunks.lists[id].split_off(@size / 2)
-      cost.moves += half.size
-      chunks.add(half)
-    }
-    :branch(children) => Node.branch(children.split_off(children.size / 2))
+  size = twig.children[at].size
+  if size >= 2 * chunk_width {
+    half = twig.children[at].split_off(size / 2)
+    moves += half.size
+    twig.insert(at + 1, twig.start_of(at) + size / 2, half)
   }
 
-  @size -= right.size
-  right
-}
-
-fn Node.append<T: Owned>(edit self, take right: Node, edit chunks: Chunks<T>, edit cost: Cost) {
-  proved require chunks.holds(@leaves() + right.leaves())
-  claim is_regrouping(old chunks, old @leaves() + (old right).leaves(), chunks, @leaves())
-
-  Node { size, content } = take right
-  match edit @content {
-    :chunk(id) => {
-      :chunk(right_id) = content else panic("a chunk's neighbors are chunks")
-      more = chunks.remove(right_id)
-      cost.moves += more.size
-      chunks.lists[id].append(more)
-    }
-    :branch(children) => {
-      :branch(more) = take content else panic("a branch's neighbors are branches")
-      children.append(more)
-    }
-  }
-
-  @size += size
+  moves
 }

@@ -1,35 +1,46 @@
 import random
+import ./chunks
 
-// Checks the sizes, widths and depths under a node, and returns its height.
-fn checked_height(node: Node, chunks: Chunks<Int>, is_root: Bool = true) -> Int {
-  match node.content {
-    :chunk(id) => {
-      items = chunks.lists[id]
-      expect node.size == items.size
-      expect (if is_root { 0 } else { 32 }) <= items.size < 128
-      1
+// Checks the starts and widths under a node, and returns how many items it has.
+fn checked_size(tree: Tree<Int>, id: NodeId, height: Size) -> Int {
+  is_root = height == tree.height
+  var size = 0
+  if height == 0 {
+    twig = tree.twigs.at(id)
+    expect (if is_root { 1 } else { 4 }) <= twig.count < 16
+    for at, items in twig.children[..twig.count] {
+      expect (if twig.count == 1 { 0 } else { 32 }) <= items.size < 128
+      expect twig.start_of(at) == size
+      size += items.size
     }
-    :branch(children) => {
-      expect node.size == children.sum(child => child.size)
-      expect (if is_root { 2 } else { 4 }) <= children.size < 16
-      heights = children.map(child => checked_height(child, chunks, is_root: false))
-      expect heights.min() == heights.max()
-      heights[0] + 1
+  } else {
+    branch = tree.branches.at(id)
+    expect (if is_root { 2 } else { 4 }) <= branch.count < 16
+    for at, child in branch.children[..branch.count] {
+      expect branch.start_of(at) == size
+      size += checked_size(tree, child, height - 1)
     }
   }
+
+  size
 }
 
-fn expect_holds(tree: Tree<Int>, plain: [Int]) {
-  _ = checked_height(tree.root, tree.chunks)
-  expect tree.into_list() == plain
+fn expect_holds(take tree: Tree<Int>, plain: [Int]) {
+  tree.lift_finger()
+  expect checked_size(tree, tree.root, tree.height) == tree.size
+  expect chunks.into_list(tree.into_chunks()) == plain
 }
+
+fn tree_of(take items: List<Int>) -> Tree<Int> { Tree.of(chunks.from_list(items)) }
 
 test "a new tree is balanced, and finds every item" {
   plain = List.filled_by(each(0, 1, 63, 64, 127, 128, 129, 1023, 1024, 8191, 8192), index => index)
-  var cost = Cost {}
-  tree = Tree.of(plain)
+  var tree = tree_of(plain)
   expect_holds(tree, plain)
-  for item in plain { expect tree.at(tree.find(item, edit cost)) == item }
+  for item in plain {
+    expect tree.find(item) == new_tree.search_lookups(plain.size, item)
+    expect tree.at(item) == item
+  }
 }
 
 type Spot = front | back | anywhere
@@ -45,40 +56,38 @@ fn Spot.index(self, choices: Int, edit rng: random.Rng) -> Int {
 test "it stays balanced and in order as it grows to four levels and empties again" {
   inserts = each(Spot.all)
   removals = each(Spot.all)
-  var rng = random.new(1), cost = Cost {}, plain = List<Int>()
-  var tree = Tree<Int>.of([])
+  var rng = random.new(1), plain = List<Int>()
+  var tree = tree_of([])
   for item in 0..20_000 {
     index = inserts.index(plain.size + 1, edit rng)
-    tree.insert(index, item, edit cost)
+    _ = tree.insert(index, item)
     plain.insert(index, item)
     if plain.size % 1000 == 0 { expect_holds(tree, plain) }
   }
 
-  expect checked_height(tree.root, tree.chunks) == 4
+  // The other two levels are the twigs and the chunks.
+  expect tree.height == 2
 
   while not plain.is_empty() {
     changed = rng.below(plain.size)
-    slot = tree.find(changed, edit cost)
-    expect replace(edit tree.at(slot), -plain.size) == plain[changed]
+    _ = tree.find(changed)
+    expect replace(edit tree.at(changed), -plain.size) == plain[changed]
     plain[changed] = -plain.size
 
     index = removals.index(plain.size, edit rng)
-    expect tree.remove(index, edit cost) == plain.remove(index)
+    expect tree.remove(index).0 == plain.remove(index)
     if plain.size % 1000 == 0 { expect_holds(tree, plain) }
   }
 
-  expect checked_height(tree.root, tree.chunks) == 1
-  expect tree.chunks.vacant.size == tree.chunks.lists.size - 1
+  expect tree.height == 0 and tree.twigs.at(tree.root).count == 1
+  expect tree.twigs.used() == 1 and tree.branches.used() == 0
 }
 
 test "the items that a split or a join moves are counted" {
-  var cost = Cost {}
-  var tree = Tree.of(List.filled(127, 0))
-  tree.insert(127, 0, edit cost)
-  expect cost == Cost { moves: 64 }
+  var tree = tree_of(List.filled(127, 0))
+  expect tree.insert(127, 0) == Cost { moves: 64 }
 
   // The second chunk shrinks from its end until it joins the first. Each search reads both.
-  cost = Cost {}
-  for _ in 0..33 { _ = tree.remove(tree.size() - 1, edit cost) }
-  expect cost == Cost { moves: 31, lookups: 33 * 2 }
+  for _ in 0..32 { expect tree.remove(tree.size - 1).1 == Cost { lookups: 2 } }
+  expect tree.remove(tree.size - 1).1 == Cost { moves: 31, lookups: 2 }
 }
