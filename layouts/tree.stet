@@ -5,6 +5,7 @@
 part tree_specs
 
 import hint
+import cpu/simd512
 import ../costs { Cost }
 import ./new_tree { branch_width, chunk_width }
 import ./nodes { Change, Child, NodeId, Pool }
@@ -16,9 +17,16 @@ pub const max_search_lookups = 16 * 32
 // A chunk's memory grows by this many items at a time.
 pub const chunk_step = 16
 
+// A tree of fewer items is likely to be in the cache already.
+const large_size = 1 << 14
+
 // Twigs are the nodes that hold chunks. `height` is the number of levels of branches above them.
 pub type Tree<T: Owned> {
   finger: Finger,
+  // An item that belongs at `held_offset` in the finger's chunk, or nothing. It's put there by the
+  // next operation, which gives the chunk time to reach the cache.
+  held: List<T> = [],
+  held_offset: Size = 0,
   pub readonly size: Size,
   root: NodeId,
   height: Size,
@@ -65,9 +73,15 @@ pub fn Tree.into_chunks(take self) -> List<List<T>> {
   chunks
 }
 
-// Returns the item at an index, followed by the rest of its chunk.
+// Returns the item at an index, and those that are stored right after it.
 pub simd fn Tree.chunk_from(self, index: Size) -> [T] {
-  if @has_finger_on(index) { return @chunk(@finger.place)[index - @finger.place.start..] }
+  if @has_finger_on(index) {
+    (chunk, offset) = (@chunk(@finger.place)[..], index - @finger.place.start)
+    if @held.is_empty() { return chunk[offset..] }
+    if offset < @held_offset { return chunk[offset..@held_offset] }
+    return if offset == @held_offset { @held[..] } else { chunk[offset - 1..] }
+  }
+
   known_index = if index < @finger.place.start { index } else { index - @finger.growth }
   place = @search(known_index)
   @chunk(place)[known_index - place.start..]
@@ -75,7 +89,7 @@ pub simd fn Tree.chunk_from(self, index: Size) -> [T] {
 
 // Returns how many sizes are read on the way to an index's chunk.
 pub inline fn Tree.find(edit self, index: Size) -> u16 {
-  if not @has_finger_on(index) { @move_finger(index, 0) }
+  if @has_finger_on(index) { @put_down_held() } else { @move_finger(index, 0) }
   @finger.place.lookups
 }
 
@@ -88,13 +102,17 @@ pub inline fn Tree.at(self, index: Size) -> edit T {
 pub inline fn Tree.insert(edit self, index: Size, take item: T) -> Cost {
   require index <= @size
 
-  @resize_chunk(min(index, @size - 1), 1)
+  is_fetching = @resize_chunk(min(index, @size - 1), 1)
   place = @finger.place
-  edit chunk = @chunk(place)
+  edit chunk = @twigs.at(place.twig).children[place.at]
   size = chunk.size
   offset = index - place.start
-  chunk.reserve_exact(chunk_step - size % chunk_step)
-  chunk.insert(offset, item)
+  if is_fetching {
+    @held.push(item)
+    @held_offset = offset
+  } else {
+    insert_in_chunk(edit chunk, offset, item)
+  }
 
   split_moves = if size + 1 == 2 * chunk_width { @mend() } else { 0 }
   Cost { moves: size - offset + split_moves, lookups: place.lookups }
@@ -103,7 +121,7 @@ pub inline fn Tree.insert(edit self, index: Size, take item: T) -> Cost {
 pub inline fn Tree.remove(edit self, index: Size) -> (T, Cost) {
   require index < @size
 
-  @resize_chunk(index, -1)
+  _ = @resize_chunk(index, -1)
   place = @finger.place
   edit chunk = @chunk(place)
   offset = index - place.start
@@ -123,21 +141,51 @@ inline fn Tree.has_finger_on(self, index: Int) -> Bool {
   (offset >= 0) & (offset < @finger.size)
 }
 
-// Puts the finger on an item's chunk, and notes that its size is about to change.
-inline fn Tree.resize_chunk(edit self, index: Int, change: Change) {
-  if @has_finger_on(index) { @finger.growth += change } else { @move_finger(max(index, 0), change) }
+// Puts the finger on an item's chunk, and notes that its size is about to change. Returns whether
+// the chunk is still on its way to the cache.
+inline fn Tree.resize_chunk(edit self, index: Int, change: Change) -> Bool {
+  is_there = @has_finger_on(index)
+  if is_there {
+    @put_down_held()
+    @finger.growth += change
+  } else {
+    @move_finger(max(index, 0), change)
+  }
+
   @finger.size = u8(Int(@finger.size) + change)
   @size += change
+  not is_there and @size >= large_size
 }
 
 simd fn Tree.move_finger(edit self, index: Size, change: Change) {
+  simd512.enable()
   if @finger.growth != 0 { @lift_finger() }
   place = @search_and_resize(index, change)
+  if @size >= large_size and change != 0 { prefetch_from(@chunk(place), index - place.start) }
+  @put_down_held()
   @finger = Finger { place, size: u8(@chunk(place).size) }
+}
+
+inline fn prefetch_from<T: Owned>(chunk: [T], offset: Int) {
+  step = (chunk.size - offset + 7) >> 3
+  for eighth in 0..=8 { chunk.prefetch(offset + eighth * step) }
+}
+
+inline fn Tree.put_down_held(edit self) {
+  if take @held.pop() is some(item) {
+    (place, offset) = (@finger.place, @held_offset)
+    insert_in_chunk(edit @chunk(place), offset, item)
+  }
+}
+
+inline fn insert_in_chunk<T: Owned>(edit chunk: List<T>, offset: Int, take item: T) {
+  chunk.reserve_exact(chunk_step - chunk.size % chunk_step)
+  chunk.insert(offset, item)
 }
 
 simd fn Tree.lift_finger(edit self) {
   hint.no_inline()
+  @put_down_held()
   _ = @search_and_resize(@finger.place.start, @finger.growth)
   @finger = Finger { place: @finger.place }
 }
@@ -161,6 +209,9 @@ inline fn Tree.search_and_resize(edit self, index: Size, change: Change) -> Plac
     branch.resize(offset, change)
     (id, offset, lookups) = (branch.children[at], within, lookups + at + 1)
   }
+
+  // These would otherwise only be asked for once the twig's starts had arrived.
+  for at in 0..=branch_width by 2 { @twigs.at(id).children.prefetch(at) }
 
   place = @place_in(id, index, offset, lookups)
   @twigs.at(id).resize(offset, change)

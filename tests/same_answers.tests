@@ -18,7 +18,7 @@ fn compare(size: Size, steps: [Step]) {
 }
 
 test "long phases of every kind of use" {
-  var lists = Pair.new(each(0, 100, 1024, 10_000))
+  var lists = Pair.new(each(0, 100, 1024, 10_000, 20_000))
   for spot in Spot.all {
     for calls in [Calls.edits, :gets, :inserts, :mixed, :removals, :sets] {
       lists.run(calls, spot, 1500)
