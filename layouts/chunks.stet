@@ -13,14 +13,6 @@ pub fn from_list<T: Owned>(take items: List<T>) -> List<List<T>> {
   chunks
 }
 
-// `take_item` is called once for each index, in order.
-pub inline fn filled_by<T: Owned>(size: Size, take_item: fn(Size) -> T) -> List<List<T>> {
-  List.filled_by(max(size / chunk_width, 1), at => {
-    start = at * chunk_width
-    List.filled_by(chunk_end(size, start) - start, offset => take_item(start + offset))
-  })
-}
-
 pub fn into_list<T: Owned>(take chunks: List<List<T>>) -> List<T> {
   var items = List<T>()
   items.reserve(chunks.sum(chunk => chunk.size))

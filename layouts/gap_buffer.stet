@@ -1,19 +1,14 @@
 // A gap buffer keeps its free space where the last edit was, so edits near that spot are cheap.
 
 import hint
-import ./chunks
-import ./slots { Packed, growth_for, insert_empty }
+import ./slots { Packed, growth_for, insert_empty, list_by, take_item }
 
 // Items shift about this many times faster as a block, after a start-up that's worth this many.
 const block_speedup = 5
 const block_overhead = 100
 
 // `gap` is the number of items before the gap.
-pub type GapBuffer<T: Owned> {
-  pub readonly slots: List<T?>,
-  pub readonly gap: Size,
-  pub readonly gap_size: Size,
-}
+pub type GapBuffer<T: Owned> { slots: List<T?>, pub readonly gap: Size, gap_size: Size }
   claim @slots.size > 0 and @gap + @gap_size <= @slots.size
   claim every at in 0..@slots.size { (@slots[at] is none) == (@gap <= at < @gap + @gap_size) }
 
@@ -31,21 +26,23 @@ pub fn GapBuffer.into_packed(take self) -> Packed<T> {
   Packed { size: @gap, slots: take @slots }
 }
 
-pub fn GapBuffer.into_chunks(take self) -> List<List<T>> {
-  GapBuffer { slots, gap, gap_size } = take self
-  var left = take slots
-  chunks.filled_by(left.size - gap_size, index => {
-    left[if index < gap { index } else { index + gap_size }].take()
-      else panic("only the gap is empty")
-  })
+pub fn GapBuffer.into_list(take self) -> List<T> {
+  (size, gap, gap_size) = (@size(), @gap, @gap_size)
+  var left = take @slots
+  list_by(size, index => take_item(edit left, if index < gap { index } else { index + gap_size }))
 }
 
 pub fn GapBuffer.size(self) -> Size { @slots.size - @gap_size }
 
-pub inline fn GapBuffer.slot_of(self, index: Size) -> Int { index + Int(index >= @gap) * @gap_size }
+inline fn GapBuffer.slot_of(self, index: Size) -> Int { index + Int(index >= @gap) * @gap_size }
 
 pub inline fn GapBuffer.at(self, index: Size) -> edit T {
   @slots[@slot_of(index)] else panic("only the gap is empty")
+}
+
+// Returns an item's slot, and those of the items that are stored right after it.
+pub fn GapBuffer.run_from(self, index: Size) -> [T?] {
+  if index < @gap { @slots[index..@gap] } else { @slots[index + @gap_size..] }
 }
 
 pub inline fn GapBuffer.insert(edit self, index: Size, take item: T) {

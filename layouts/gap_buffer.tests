@@ -15,7 +15,7 @@ test "it agrees with a list wherever the gap and the edits are" {
   removed = each(0..plain.size)
   expect buffer.remove(removed) == plain.remove(removed)
   expect buffer.gap == removed
-  expect buffer.into_packed().into_list() == plain
+  expect buffer.into_list() == plain
 }
 
 test "the gap can jump far, in either direction" {

@@ -2,13 +2,9 @@
 // side.
 
 import hint
-import ./slots { Packed, growth_for, insert_empty }
+import ./slots { Packed, growth_for, insert_empty, list_by, take_item }
 
-pub type Ring<T: Owned> {
-  pub readonly slots: List<T?>,
-  pub readonly start: Size,
-  pub readonly size: Size,
-}
+pub type Ring<T: Owned> { slots: List<T?>, start: Size, pub readonly size: Size }
   claim @start < @slots.size and @size <= @slots.size
   claim every at in 0..@slots.size {
     (@slots[at] is not none) == (@start <= at < @start + @size or at < @start + @size - @slots.size)
@@ -28,13 +24,25 @@ pub fn Ring.into_packed(take self) -> Packed<T> {
   Packed { size: @size, slots: take @slots }
 }
 
-pub inline fn Ring.slot_of(self, index: Size) -> Size {
-  at = @start + index
-  at - Int(at >= @slots.size) * @slots.size
+pub fn Ring.into_list(take self) -> List<T> {
+  (start, size) = (@start, @size)
+  var left = take @slots
+  list_by(size, index => take_item(edit left, wrapped(start + index, left.size)))
+}
+
+inline fn Ring.slot_of(self, index: Size) -> Int { wrapped(@start + index, @slots.size) }
+
+inline fn wrapped(at: Int, slot_count: Size) -> Int {
+  if at >= slot_count { at - slot_count } else { at }
 }
 
 pub inline fn Ring.at(self, index: Size) -> edit T {
   @slots[@slot_of(index)] else panic("an item's slot is never empty")
+}
+
+// Returns an item's slot, and those of the items that are stored right after it.
+pub fn Ring.run_from(self, index: Size) -> [T?] {
+  @slots[@slot_of(index)..].first_items(@size - index)
 }
 
 pub inline fn Ring.insert(edit self, index: Size, take item: T) {

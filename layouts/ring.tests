@@ -18,5 +18,5 @@ test "it agrees with a list wherever it starts and the edits are" {
 
   removed = each(0..plain.size)
   expect ring.remove(removed) == plain.remove(removed)
-  expect ring.into_packed().into_list() == plain
+  expect ring.into_list() == plain
 }

@@ -5,49 +5,34 @@ pub data Packed<T: Owned> { slots: List<T?>, size: Size }
 
 const fewest_spare = 8
 
-pub fn Packed.of(take items: List<T>) -> Packed<T> { Packed.of_chunks([items]) }
-
-pub fn Packed.of_chunks(take chunks: List<List<T>>) -> Packed<T> {
-  size = chunks.sum(chunk => chunk.size)
-  spare = max(size / 16, fewest_spare)
-  var slots = List<T?>()
-  slots.reserve_exact(size + spare)
-  for chunk in take chunks {
-    for item in take chunk { slots.push(some(item)) }
-  }
-
-  insert_empty(edit slots, size, spare)
+pub fn Packed.of(take items: List<T>) -> Packed<T> {
+  size = items.size
+  var slots = empty_slots<T>(size + spare_for(size))
+  for edit slot in reverse slots[..size] { slot = items.pop() }
   Packed { slots, size }
 }
 
-pub fn Packed.into_list(take self) -> List<T> {
-  var items = List<T>()
-  items.reserve_exact(@slots.size)
-  for slot in take @slots {
-    if take slot is some(item) { items.push(item) }
-  }
+pub inline fn take_item<T: Owned>(edit slots: [T?], at: Int) -> T {
+  slots[at].take() else panic("an item's slot is never empty")
+}
 
+// `item_at` is called once for each index, in order.
+pub inline fn list_by<T: Owned>(size: Size, item_at: fn(Size) -> T) -> List<T> {
+  var items = List<T>()
+  items.reserve_exact(size + spare_for(size))
+  for index in 0..size { items.push(item_at(index)) }
   items
 }
+
+// How much room a conversion leaves for more items.
+fn spare_for(size: Size) -> Size { max(size / 16, fewest_spare) }
 
 // How many slots to add when they're all full.
 pub fn growth_for(size: Size) -> Size { max(size / 2, fewest_spare) }
 
 pub fn insert_empty<T: Owned>(edit slots: List<T?>, at: Size, count: Size) {
   slots.reserve_exact(count)
-  slots.replace_range(at, at, List<T?>.filled_by(count, _ => none))
+  slots.replace_range(at, at, empty_slots<T>(count))
 }
 
-// Shifts the slots up by one to put `first` before them, and returns the one that's pushed out.
-pub inline fn shift_up<T: Owned>(edit slots: [T?], take first: T?) -> T? {
-  var carried = first
-  for edit slot in slots { swap(edit slot, edit carried) }
-  carried
-}
-
-// Shifts the slots down by one to put `last` after them, and returns the one that's pushed out.
-pub inline fn shift_down<T: Owned>(edit slots: [T?], take last: T?) -> T? {
-  var carried = last
-  for at in reverse 0..slots.size { swap(edit slots[at], edit carried) }
-  carried
-}
+fn empty_slots<T: Owned>(count: Size) -> List<T?> { List<T?>.filled_by(count, _ => none) }

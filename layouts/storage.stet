@@ -9,6 +9,7 @@ import ./gap_buffer { GapBuffer }
 import ./ring { Ring }
 import ./slots { Packed }
 import ./tree { Tree }
+import ./two_stacks { TwoStacks }
 
 pub table Layout | title: Str {
   array          | "flat array"
@@ -19,10 +20,15 @@ pub table Layout | title: Str {
 
 pub const layout_count = 4
 
+// A conversion between an array and a gap buffer is charged for the items after the gap and a fixed
+// overhead, so only a list this short can afford to move them all into slots.
+const short_size = 256
+
 pub type Storage<T: Owned> =
   | array(List<T>)
   | ring(Ring<T>)
   | gap_buffer(GapBuffer<T>)
+  | two_stacks(TwoStacks<T>)
   | tree(Box<Tree<T>>)
 
 pub spec fn Storage.items(self) -> List<T> {
@@ -30,6 +36,7 @@ pub spec fn Storage.items(self) -> List<T> {
     :array(items) => items
     :ring(ring) => ring.items()
     :gap_buffer(buffer) => buffer.items()
+    :two_stacks(stacks) => stacks.items()
     :tree(tree) => tree.items()
   }
 }
@@ -39,7 +46,11 @@ pub spec fn Storage.is_valid(self) -> Bool {
 }
 
 pub spec fn Storage.has_any_gap_at(self, gap: Int) -> Bool {
-  if self is :gap_buffer(buffer) { buffer.gap == gap } else { true }
+  match self {
+    :gap_buffer(buffer) => buffer.gap == gap
+    :two_stacks(stacks) => stacks.gap() == gap
+    else => true
+  }
 }
 
 // The gap only matters to a gap buffer.
@@ -49,6 +60,7 @@ pub fn Storage.of(take items: List<T>, layout: Layout, gap: Size) -> Storage<T> 
   match layout {
     :array => :array(items)
     :ring => :ring(Ring.of(Packed.of(items)))
+    :gap_buffer if items.size > short_size => :two_stacks(TwoStacks.of(items, gap))
     :gap_buffer => :gap_buffer(GapBuffer.of(Packed.of(items), gap))
     :tree => :tree(Box.of(Tree.of(chunks.from_list(items))))
   }
@@ -57,8 +69,9 @@ pub fn Storage.of(take items: List<T>, layout: Layout, gap: Size) -> Storage<T> 
 pub fn Storage.into_list(take self) -> List<T> {
   match take self {
     :array(items) => items
-    :ring(ring) => ring.into_packed().into_list()
-    :gap_buffer(buffer) => buffer.into_packed().into_list()
+    :ring(ring) => ring.into_list()
+    :gap_buffer(buffer) => buffer.into_list()
+    :two_stacks(stacks) => stacks.into_list()
     :tree(tree) => chunks.into_list(tree.into_chunks())
   }
 }
@@ -70,10 +83,6 @@ pub fn Storage.convert(edit self, layout: Layout, gap: Size) {
   self = match take replace(edit self, :array([])) {
     :ring(ring) if layout == :gap_buffer => :gap_buffer(GapBuffer.of(ring.into_packed(), gap))
     :gap_buffer(buffer) if layout == :ring => :ring(Ring.of(buffer.into_packed()))
-    :gap_buffer(buffer) if layout == :tree => :tree(Box.of(Tree.of(buffer.into_chunks())))
-    :tree(tree) if layout == :ring => :ring(Ring.of(Packed.of_chunks(tree.into_chunks())))
-    :tree(tree) if layout == :gap_buffer =>
-      :gap_buffer(GapBuffer.of(Packed.of_chunks(tree.into_chunks()), gap))
     other => Storage.of(other.into_list(), layout, gap)
   }
 }
@@ -82,7 +91,7 @@ pub fn Storage.layout(self) -> Layout {
   match self {
     :array(_) => :array
     :ring(_) => :ring
-    :gap_buffer(_) => :gap_buffer
+    :gap_buffer(_) | :two_stacks(_) => :gap_buffer
     :tree(_) => :tree
   }
 }
@@ -92,6 +101,7 @@ pub fn Storage.size(self) -> Size {
     :array(items) => items.size
     :ring(ring) => ring.size
     :gap_buffer(buffer) => buffer.size()
+    :two_stacks(stacks) => stacks.size()
     :tree(tree) => tree.size
   }
 }
@@ -102,6 +112,7 @@ pub inline fn Storage.at(self, index: Size) -> edit T {
     :array(items) => items[index]
     :ring(ring) => ring.at(index)
     :gap_buffer(buffer) => buffer.at(index)
+    :two_stacks(stacks) => stacks.at(index)
     :tree(tree) => tree.at(index)
   }
 }
@@ -112,7 +123,7 @@ pub inline fn Storage.find(edit self, index: Size) -> Cost {
 }
 
 pub fn Storage.peek(self, index: Size) -> read T {
-  if self is :tree(tree) { tree.chunk_from(index)[0] } else { @at(index) }
+  if self is :tree(tree) { tree.run_from(index)[0] } else { @at(index) }
 }
 
 pub inline fn Storage.insert(edit self, index: Size, take item: T) -> Cost {
@@ -120,6 +131,7 @@ pub inline fn Storage.insert(edit self, index: Size, take item: T) -> Cost {
     :array(items) => if index == items.size { items.push(item) } else { items.insert(index, item) }
     :ring(ring) => ring.insert(index, item)
     :gap_buffer(buffer) => buffer.insert(index, item)
+    :two_stacks(stacks) => stacks.insert(index, item)
     :tree(tree) => return tree.insert(index, item)
   }
 
@@ -135,6 +147,7 @@ pub inline fn Storage.remove(edit self, index: Size) -> (T, Cost) {
     }
     :ring(ring) => ring.remove(index)
     :gap_buffer(buffer) => buffer.remove(index)
+    :two_stacks(stacks) => stacks.remove(index)
     :tree(tree) => return tree.remove(index)
   }
 

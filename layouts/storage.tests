@@ -1,3 +1,5 @@
+import sim
+
 fn numbers(size: Size, layout: Layout, gap: Size) -> Storage<Int> {
   Storage.of(List.filled_by(size, index => index), layout, gap)
 }
@@ -24,4 +26,14 @@ test "every layout edits as a list does" {
   expect replace(edit storage.at(150), -2) == replace(edit plain[150], -2)
   expect storage.size() == plain.size
   for index, item in plain { expect storage.peek(index) == item }
+}
+
+test "a long array converts to a gap buffer and back without moving the items before the gap" {
+  var storage = numbers(5000, :array, 0)
+  allocated = sim.bytes_allocated(() => {
+    storage.convert(:gap_buffer, 4990)
+    storage.convert(:array, 4990)
+  })
+
+  expect allocated < 1000
 }

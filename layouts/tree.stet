@@ -15,7 +15,7 @@ import ./nodes { Change, Child, NodeId, Pool }
 pub const max_search_lookups = 16 * 32
 
 // A chunk's memory grows by this many items at a time.
-pub const chunk_step = 16
+const chunk_step = 16
 
 // A tree of fewer items is likely to be in the cache already.
 const large_size = 1 << 14
@@ -74,7 +74,7 @@ pub fn Tree.into_chunks(take self) -> List<List<T>> {
 }
 
 // Returns the item at an index, and those that are stored right after it.
-pub simd fn Tree.chunk_from(self, index: Size) -> [T] {
+pub simd fn Tree.run_from(self, index: Size) -> [T] {
   if @has_finger_on(index) {
     (chunk, offset) = (@chunk(@finger.place)[..], index - @finger.place.start)
     if @held.is_empty() { return chunk[offset..] }

@@ -1,0 +1,15 @@
+test "it agrees with a list wherever the gap and the edits are" {
+  var plain: List<Text> = ["a", "b", "c", "d"]
+  var stacks = TwoStacks<Text>.of(plain, each(0..=4))
+
+  added = each(0..=4)
+  stacks.insert(added, "new")
+  plain.insert(added, "new")
+  expect stacks.gap() == added + 1
+  for index, item in plain { expect stacks.at(index) == item }
+
+  removed = each(0..=4)
+  expect stacks.remove(removed) == plain.remove(removed)
+  expect stacks.gap() == removed
+  expect stacks.into_list() == plain
+}
