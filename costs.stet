@@ -6,7 +6,7 @@ pub type Count = Int where it >= 0
 // another slot. A lookup reaches a slot, or reads one piece of bookkeeping on the way to it.
 pub data Cost { moves: Count = 0, lookups: Count = 0 }
 
-pub fn Cost.total(self) -> Count { @moves + @lookups }
+pub inline fn Cost.total(self) -> Count { @moves + @lookups }
 
 // The costs of many operations. Estimates add up far faster than real work can, and those for a
 // large, busy queue would overflow an Int within days.

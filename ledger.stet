@@ -54,19 +54,19 @@ pub inline fn Ledger.add_work(edit self, operations: Count, cost: Count, search_
 }
 
 // Enters what a layout would have saved on the work that was just added, or lost if it's negative,
-// and returns whether its savings now exceed `limit`. Savings that are used up start again from
+// and returns its savings. Savings that are used up start again from
 // nothing, since a debt would let old use outweigh recent use.
-pub inline fn Ledger.add_saving(edit self, layout: Layout, saving: Int, limit: Count) -> Bool {
+pub inline fn Ledger.add_saving(edit self, layout: Layout, saving: Int) -> ignorable Count {
   at = Int(layout)
   amount = @leads[at].amount + saving
   if amount > 0 {
     @leads[at].amount = amount
-    return amount > limit
+    return amount
   }
 
   @leads[at] = Lead { operations_before: @operations, spent_before: @sums[work_done] }
   @add(at, -amount)
-  false
+  0
 }
 
 pub fn Ledger.add_switch(edit self, source: Layout, target: Layout, cost: Count, is_locked: Bool) {
@@ -130,6 +130,11 @@ inline fn Ledger.add(edit self, at: Size, amount: Count) {
   }
 
   hint.cold_path()
+  @add_with_carry(at, amount)
+}
+
+fn Ledger.add_with_carry(edit self, at: Size, amount: Count) {
+  hint.no_inline()
   @sums[at] += amount - carry_size
   @carries[at] += 1
   if at == work_done {

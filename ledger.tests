@@ -4,8 +4,8 @@ test "sums that outgrow an Int stay exact" {
   for count in 1..=1000 {
     // The ring always loses, and the gap buffer starts saving again after every tenth operation.
     ledger.add_work(1, large, large)
-    _ = ledger.add_saving(:ring, -large, 0)
-    _ = ledger.add_saving(:gap_buffer, if count % 10 == 0 { -9 } else { 1 }, 0)
+    ledger.add_saving(:ring, -large)
+    ledger.add_saving(:gap_buffer, if count % 10 == 0 { -9 } else { 1 })
 
     running = ledger.costs(:array)
     total = i128(large) * count

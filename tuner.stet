@@ -6,6 +6,7 @@
 import hint
 import ./costs { Cost, Count }
 import ./estimates { Operation, Shape, conversion_moves, operation_cost, with_base_cost }
+import ./layouts/new_tree
 import ./layouts/storage { Layout, slot_lookups }
 import ./layouts/tree { max_search_lookups }
 import ./ledger { Costs, Ledger }
@@ -15,17 +16,18 @@ import ./switches { Reason, Savings, Switch }
 // layout, and keeps a short list from switching for the sake of a few moves.
 pub const conversion_overhead = 256
 
-// A run of reads that isn't in the ledger or the savings yet. During one, each layout's savings
-// only rise or only fall, so entering it as a whole gives the same numbers as entering each read.
-// `allowed` is how long it can get with no switch falling due.
-data Reads { count: u32 = 0, allowed: u32 = 0, search_lookups: u32 = 0 }
+// The latest operations, if they aren't in the ledger yet. They're reads, and in an array also
+// edits at the end that would shift nothing in any layout. Over such a run each layout's savings
+// only rise or only fall, so entering it as a whole gives the same numbers as entering each
+// operation. `allowed` is how long it can get with no switch falling due.
+data Run { count: u32 = 0, allowed: u32 = 0, edits: u32 = 0, search_lookups: u32 = 0 }
 
 // A longer run is entered in parts, so that its lookups fit in a u32.
 const longest_run = 1 << 20
 
 pub type Tuner {
   pub readonly shape: Shape,
-  reads: Reads = Reads {},
+  run: Run = Run {},
   pub readonly layout: Layout = :array,
   pub readonly is_locked: Bool = false,
   ledger: Ledger = Ledger.new(),
@@ -36,9 +38,9 @@ pub type Tuner {
   claim every layout: Layout { layout == @layout or @ledger.is_marked(layout) }
 
   // Deferring a read never delays a switch.
-  claim @reads.count <= @reads.allowed
-  claim @reads.search_lookups <= Int(@reads.count) * max_search_lookups
-  claim @reads.count == 0 or @is_locked or every layout: Layout { not @pays_to_switch(layout) }
+  claim @run.edits <= @run.count <= @run.allowed
+  claim @run.search_lookups <= Int(@run.count) * max_search_lookups
+  claim @run.count == 0 or @is_locked or every layout: Layout { not @pays_to_switch(layout) }
 
   // Switching never costs more than the operations did, and no work pays for two switches.
   claim every layout: Layout {
@@ -53,7 +55,7 @@ pub fn Tuner.savings(self, layout: Layout) -> Savings { @full_ledger().savings(l
 
 inline fn Tuner.full_ledger(self) -> Ledger {
   var ledger = copy @ledger
-  @reads.add_to(edit ledger, @layout)
+  if @run.count != 0 { @run.add_to(edit ledger, @layout) }
   ledger
 }
 
@@ -114,7 +116,7 @@ pub inline fn Tuner.record(edit self, operation: Operation, tree_cost: Cost) -> 
       == max((old self).savings(layout).amount() + cost.total() - estimate, 0)
   }
 
-  @end_reads()
+  @end_run()
   shape = @shape
   @shape = shape.after(operation)
   match @layout {
@@ -150,33 +152,54 @@ inline fn enter(
 
   after = shape.after(operation)
   ledger.add_work(1, spent, tree.lookups - slot_lookups(:tree))
-  add_saving(edit ledger, current, :array, spent - array, after)
-    | add_saving(edit ledger, current, :ring, spent - ring, after)
-    | add_saving(edit ledger, current, :gap_buffer, spent - gap_buffer, after)
-    | add_saving(edit ledger, current, :tree, spent - tree.total(), after)
+
+  var is_due = false
+  add_saving(edit ledger, current, :array, spent - array, after, edit is_due)
+  add_saving(edit ledger, current, :ring, spent - ring, after, edit is_due)
+  add_saving(edit ledger, current, :gap_buffer, spent - gap_buffer, after, edit is_due)
+  add_saving(edit ledger, current, :tree, spent - tree.total(), after, edit is_due)
+  is_due
 }
 
-// Returns whether it would now pay to switch to the other layout.
+// Sets `is_due` if it would now pay to switch to the other layout.
 inline fn add_saving(
   edit ledger: Ledger,
   current: Layout,
   other: Layout,
   saving: Int,
   shape: Shape,
-) -> Bool {
-  other != current and ledger.add_saving(other, saving, cost_to_convert(current, other, shape))
+  edit is_due: Bool,
+) {
+  if other != current
+      and ledger.add_saving(other, saving) > conversion_overhead
+      and ledger.saved(other) > cost_to_convert(current, other, shape) {
+    hint.cold_path()
+    is_due = true
+  }
 }
 
-pub inline fn Tuner.can_defer_read(self) -> Bool { @reads.count < @reads.allowed }
+pub inline fn Tuner.can_defer_read(self) -> Bool { @run.count < @run.allowed }
 
 // Counts a read that can't cause a switch. The lookups are those of a tree's search for its chunk.
 pub inline fn Tuner.defer_read(edit self, search_lookups: u16) {
-  @reads.count += 1
-  @reads.search_lookups += search_lookups
+  @run.count += 1
+  @run.search_lookups += search_lookups
 }
 
-// Works out how many reads can be deferred from here on.
-pub fn Tuner.begin_reads(edit self) {
+// This only applies to an array.
+pub inline fn Tuner.can_defer_edit_at_end(self) -> Bool {
+  @can_defer_read() and @shape.gap == @shape.size
+}
+
+// Counts a push or a pop, which leaves the list with this size.
+pub inline fn Tuner.defer_edit_at_end(edit self, size: Size) {
+  @defer_read(new_tree.search_lookups(@shape.size, @shape.size))
+  @run.edits += 1
+  @shape = Shape { size, gap: size }
+}
+
+// Works out how many operations can be deferred from here on.
+pub fn Tuner.begin_run(edit self) {
   // Against a tree, these two save on some reads and tie on others, so it matters which read starts
   // their savings.
   if @layout == :tree and min(@ledger.saved(:ring), @ledger.saved(:gap_buffer)) == 0 { return }
@@ -194,29 +217,29 @@ pub fn Tuner.begin_reads(edit self) {
     if @layout == :tree { room /= max_search_lookups }
   }
 
-  @reads.allowed = u32(room)
+  @run.allowed = u32(room)
 }
 
-pub inline fn Tuner.end_reads(edit self) {
-  if @reads.count != 0 { @enter_reads() }
-  @reads.allowed = 0
+inline fn Tuner.end_run(edit self) {
+  if @run.allowed != 0 {
+    if @run.count != 0 { @run.add_to(edit @ledger, @layout) }
+    @run = Run {}
+  }
 }
 
-fn Tuner.enter_reads(edit self) {
-  hint.no_inline()
-  @reads.add_to(edit @ledger, @layout)
-  @reads = Reads {}
-}
-
-inline fn Reads.cost(self, layout: Layout) -> Count {
+inline fn Run.cost(self, layout: Layout) -> Count {
   searches: Int = if layout == :tree { @search_lookups } else { 0 }
-  Int(@count) * slot_lookups(layout) + searches
+  Int(@count) * slot_lookups(layout) + searches + @edits
 }
 
-inline fn Reads.add_to(self, edit ledger: Ledger, current: Layout) {
+fn Run.add_to(self, edit ledger: Ledger, current: Layout) {
+  hint.no_inline()
   spent = @cost(current)
   ledger.add_work(@count, spent, @search_lookups)
-  for layout in Layout.all { _ = ledger.add_saving(layout, spent - @cost(layout), 0) }
+  ledger.add_saving(:array, spent - @cost(:array))
+  ledger.add_saving(:ring, spent - @cost(:ring))
+  ledger.add_saving(:gap_buffer, spent - @cost(:gap_buffer))
+  ledger.add_saving(:tree, spent - @cost(:tree))
 }
 
 pub fn Tuner.record_switch(edit self, target: Layout) {
@@ -225,7 +248,7 @@ pub fn Tuner.record_switch(edit self, target: Layout) {
   claim @is_locked
     or @costs().switching == (old self).costs().switching + (old self).conversion_cost(target)
 
-  @end_reads()
+  @end_run()
   conversion_cost = @conversion_cost(target)
   @switches.push(Switch {
     after_operations: @ledger.operations,
@@ -241,12 +264,12 @@ pub fn Tuner.record_switch(edit self, target: Layout) {
 }
 
 pub fn Tuner.record_clear(edit self) {
-  @end_reads()
+  @end_run()
   @shape = Shape { size: 0, gap: 0 }
 }
 
 pub fn Tuner.set_locked(edit self, is_locked: Bool) {
-  @end_reads()
+  @end_run()
   @is_locked = is_locked
 }
 

@@ -126,8 +126,7 @@ pub fn TuningList.insert(edit self, index: Int, take item: T) {
   require 0 <= index <= @size()
   tested claim identical(@items(), (old @items())[..index] + [old item] + (old @items())[index..])
 
-  cost = @storage.insert(index, item)
-  if @tuner.record(Operation { action: :insert, index }, cost) { @tune() }
+  @insert_at(index, item)
 }
 
 pub fn TuningList.remove(edit self, index: Int) -> ignorable T {
@@ -135,31 +134,40 @@ pub fn TuningList.remove(edit self, index: Int) -> ignorable T {
   tested claim identical(result, (old @items())[index])
   tested claim identical(@items(), (old @items()).without(index))
 
-  (item, cost) = @storage.remove(index)
-  if @tuner.record(Operation { action: :remove, index }, cost) { @tune() }
-  item
+  @remove_at(index)
 }
 
-pub fn TuningList.push(edit self, take item: T) {
+pub inline fn TuningList.push(edit self, take item: T) {
   tested claim identical(@items(), old @items() + [old item])
 
-  @insert(@size(), item)
+  if edit @storage is :array(items) and @tuner.can_defer_edit_at_end() {
+    items.push(item)
+    @tuner.defer_edit_at_end(items.size)
+  } else {
+    @push_and_record(item)
+  }
 }
 
 pub fn TuningList.push_front(edit self, take item: T) {
   tested claim identical(@items(), [old item] + old @items())
 
-  @insert(0, item)
+  @insert_at(0, item)
 }
 
-pub fn TuningList.pop(edit self) -> ignorable T? {
+pub inline fn TuningList.pop(edit self) -> ignorable T? {
   tested claim (result is none) == (old self).is_empty()
   tested claim identical(
     old @items(),
     if result is some(item) { @items() + [item] } else { @items() },
   )
 
-  if @is_empty() { none } else { some(@remove(@size() - 1)) }
+  if @is_empty() { return none }
+  if edit @storage is :array(items) and @tuner.can_defer_edit_at_end() {
+    @tuner.defer_edit_at_end(items.size - 1)
+    return items.pop()
+  }
+
+  some(@pop_and_record())
 }
 
 pub fn TuningList.pop_front(edit self) -> ignorable T? {
@@ -169,7 +177,7 @@ pub fn TuningList.pop_front(edit self) -> ignorable T? {
     if result is some(item) { [item] + @items() } else { @items() },
   )
 
-  if @is_empty() { none } else { some(@remove(0)) }
+  if @is_empty() { none } else { some(@remove_at(0)) }
 }
 
 // Removes all the items. That shifts nothing and isn't counted, so the layout and the costs stay.
@@ -217,6 +225,35 @@ pub fn TuningList.unlock(edit self) {
 
 pub fn TuningList.is_locked(self) -> Bool { @tuner.is_locked }
 
+fn TuningList.push_and_record(edit self, take item: T) {
+  hint.no_inline()
+  @insert_at(@size(), item)
+  if @storage is :array(_) { @tuner.begin_run() }
+}
+
+fn TuningList.pop_and_record(edit self) -> T {
+  require not @is_empty()
+
+  hint.no_inline()
+  item = @remove_at(@size() - 1)
+  if @storage is :array(_) { @tuner.begin_run() }
+  item
+}
+
+// These two are inline so that the calls at an end get code of their own.
+inline fn TuningList.insert_at(edit self, index: Size, take item: T) {
+  operation = Operation { action: :insert, index }
+  cost = @storage.insert(index, item)
+  if @tuner.record(operation, cost) { @tune() }
+}
+
+inline fn TuningList.remove_at(edit self, index: Size) -> T {
+  operation = Operation { action: :remove, index }
+  (item, cost) = @storage.remove(index)
+  if @tuner.record(operation, cost) { @tune() }
+  item
+}
+
 inline fn TuningList.find_and_count(edit self, index: Size) {
   if not @tuner.can_defer_read() {
     @find_and_record(index)
@@ -237,7 +274,7 @@ fn TuningList.find_and_record(edit self, index: Size) {
     _ = @storage.find(index)
   }
 
-  @tuner.begin_reads()
+  @tuner.begin_run()
 }
 
 fn TuningList.switch_to(edit self, layout: Layout) {

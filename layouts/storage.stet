@@ -141,7 +141,7 @@ pub inline fn Storage.insert(edit self, index: Size, take item: T) -> Cost {
 pub inline fn Storage.remove(edit self, index: Size) -> (T, Cost) {
   item = match edit self {
     :array(items) => if index == items.size - 1 {
-      items.swap_remove(index)
+      items.pop() else panic("the index is in range")
     } else {
       items.remove(index)
     }
