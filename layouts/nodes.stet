@@ -1,24 +1,16 @@
-// The branches of a tree. Each says where its children start, so a search compares them all at
-// once.
+// The nodes of a tree, and how they split and join.
 
-import masks
 import ./new_tree { branch_width }
-
-// A node splits before it has this many children.
-const lanes = 2 * branch_width
-
-// The start of a child that isn't there.
-const nowhere = 1 << 62
+import ./starts { Starts, lanes }
 
 // What fills a node's unused places.
 pub trait Blank { blank() -> Self }
 
 pub data Child<C: Owned> { size: Size, value: C }
 
-// A child's start is the number of items under the children before it.
-pub type Node<C: Owned> { starts: [Int; lanes], pub children: [C; lanes], pub readonly count: Size }
+pub type Node<C: Owned> { pub starts: Starts, pub children: [C; lanes], pub readonly count: Size }
 
-pub fn Node.empty<C: Owned + Blank>() -> Node<C> {
+pub fn Node.empty<C: Owned + Blank>(height: Size) -> Node<C> {
   // An array of values that may not be copied has to be written out.
   children = [
     C.blank(),
@@ -39,31 +31,16 @@ pub fn Node.empty<C: Owned + Blank>() -> Node<C> {
     C.blank(),
   ]
 
-  Node { starts: [nowhere; lanes], children, count: 0 }
+  Node { starts: Starts.new(height), children, count: 0 }
 }
 
-// Returns which child holds an index, and the index within that child. The end belongs to the last.
-pub inline fn Node.find(self, index: Size) -> (Size, Size) {
-  later = masks.bitmask_x16(at => @starts[at] > index)
-  at = later.trailing_zeros() - 1
-  (at, index - @starts[at])
+pub fn Node.start_of(self, at: Size) -> Size {
+  @starts.get(at) else panic("each child has a start")
 }
-
-// Notes a change in the size of the child that holds an index.
-pub inline fn Node.resize(edit self, index: Size, change: Change) {
-  for at in 0..lanes {
-    start = @starts[at]
-    @starts[at] = if (start > index) & (start < nowhere) { start + change } else { start }
-  }
-}
-
-pub type Change = i8
-
-pub fn Node.start_of(self, at: Size) -> Size { @starts[at] }
 
 // The new child's items come out of the child before it, so the later ones start where they did.
 pub fn Node.insert(edit self, at: Size, start: Size, take child: C) {
-  @starts[@count] = start
+  @starts.set(@count, start)
   @children[@count] = child
   for later in reverse at..@count { @swap_with_next(later) }
   @count += 1
@@ -73,19 +50,19 @@ pub fn Node.insert(edit self, at: Size, start: Size, take child: C) {
 pub fn Node.remove<C: Owned + Blank>(edit self, at: Size) -> C {
   @count -= 1
   for later in at..@count { @swap_with_next(later) }
-  @starts[@count] = nowhere
+  @starts.set(@count, none)
   replace(edit @children[@count], C.blank())
 }
 
 fn Node.swap_with_next(edit self, at: Size) {
-  @starts.swap(at, at + 1)
+  @starts.swap_with_next(at)
   @children.swap(at, at + 1)
 }
 
 // The sum of the children's sizes, or none if one is missing or the starts don't follow from them.
 pub spec fn Node.checked_size(self, sizes: [Int?]) -> Int? {
   known = sizes.filter_map(size => size)
-  if known.size == @count and @count.all_below(at => @starts[at] == known[..at].sum()) {
+  if known.size == @count and @count.all_below(at => @starts.get(at) == known[..at].sum()) {
     known.sum()
   } else {
     none
@@ -152,7 +129,8 @@ pub fn Pool.used(self) -> Size { @nodes.size - @vacant.size }
 
 pub spec fn Pool.valid_node(self, id: NodeId) -> Node<C>? {
   node = try @nodes.get(id.number)
-  if 0 < node.count < lanes and node.starts[node.count..].all(start => start == nowhere) {
+  if 0 < node.count < lanes
+      and range_list(node.count, lanes).all(at => node.starts.get(at) is none) {
     node
   } else {
     none
@@ -160,9 +138,13 @@ pub spec fn Pool.valid_node(self, id: NodeId) -> Node<C>? {
 }
 
 // Returns an empty node.
-pub fn Pool.add<C: Owned + Blank>(edit self) -> NodeId {
-  if @vacant.pop() is some(id) { return id }
-  @nodes.push(Node<C>.empty())
+pub fn Pool.add<C: Owned + Blank>(edit self, height: Size) -> NodeId {
+  if @vacant.pop() is some(id) {
+    @at(id).starts = Starts.new(height)
+    return id
+  }
+
+  @nodes.push(Node<C>.empty(height))
   NodeId { number: @nodes.size - 1 }
 }
 
@@ -173,9 +155,10 @@ pub fn Pool.free(edit self, id: NodeId) { @vacant.push(id) }
 pub fn Pool.add_level<C: Owned + Blank>(
   edit self,
   take children: List<Child<C>>,
+  height: Size,
 ) -> List<Child<NodeId>> {
   count = max(children.size / branch_width, 1)
-  var parents = List.filled_by(count, _ => Child { size: 0, value: @add() })
+  var parents = List.filled_by(count, _ => Child { size: 0, value: @add(height) })
   for at, child in take children {
     edit parent = parents[min(at / branch_width, count - 1)]
     edit node = @at(parent.value)
@@ -187,8 +170,8 @@ pub fn Pool.add_level<C: Owned + Blank>(
 }
 
 // Moves a node's second half into a new one. Returns the size of the first half, and the new node.
-pub fn Pool.split<C: Owned + Blank>(edit self, id: NodeId) -> (Size, NodeId) {
-  new = @add()
+pub fn Pool.split<C: Owned + Blank>(edit self, id: NodeId, height: Size) -> (Size, NodeId) {
+  new = @add(height)
   boundary = @nodes.edit_two(
     id.number,
     new.number,

@@ -8,7 +8,8 @@ import hint
 import cpu/simd512
 import ../costs { Cost }
 import ./new_tree { branch_width, chunk_width }
-import ./nodes { Change, Child, NodeId, Pool }
+import ./nodes { Child, NodeId, Pool }
+import ./starts { Change }
 
 // No search reads more sizes than this. A node has from 4 to 15 children, so even the longest list
 // would have under 32 levels.
@@ -17,14 +18,12 @@ pub const max_search_lookups = 16 * 32
 // A chunk's memory grows by this many items at a time.
 const chunk_step = 16
 
-// A tree of fewer items is likely to be in the cache already.
-const large_size = 1 << 14
-
 // Twigs are the nodes that hold chunks. `height` is the number of levels of branches above them.
 pub type Tree<T: Owned> {
   finger: Finger,
   // An item that belongs at `held_offset` in the finger's chunk, or nothing. It's put there by the
-  // next operation, which gives the chunk time to reach the cache.
+  // next operation, so that the chunk has time to reach the cache, and the processor can shift it
+  // alongside the next search.
   held: List<T> = [],
   held_offset: Size = 0,
   pub readonly size: Size,
@@ -48,10 +47,10 @@ pub fn Tree.of(take chunks: List<List<T>>) -> Tree<T> {
   var leaves = List<Child<List<T>>>()
   for chunk in take chunks { leaves.push(Child { size: chunk.size, value: chunk }) }
 
-  var level = twigs.add_level(leaves), height = 0
+  var level = twigs.add_level(leaves, 0), height = 0
   while level.size > 1 {
-    level = branches.add_level(level)
     height += 1
+    level = branches.add_level(level, height)
   }
 
   root = level[0]
@@ -102,12 +101,12 @@ pub inline fn Tree.at(self, index: Size) -> edit T {
 pub inline fn Tree.insert(edit self, index: Size, take item: T) -> Cost {
   require index <= @size
 
-  is_fetching = @resize_chunk(min(index, @size - 1), 1)
+  has_searched = @resize_chunk(min(index, @size - 1), 1)
   place = @finger.place
   edit chunk = @twigs.at(place.twig).children[place.at]
   size = chunk.size
   offset = index - place.start
-  if is_fetching {
+  if has_searched {
     @held.push(item)
     @held_offset = offset
   } else {
@@ -142,7 +141,7 @@ inline fn Tree.has_finger_on(self, index: Int) -> Bool {
 }
 
 // Puts the finger on an item's chunk, and notes that its size is about to change. Returns whether
-// the chunk is still on its way to the cache.
+// that took a search.
 inline fn Tree.resize_chunk(edit self, index: Int, change: Change) -> Bool {
   is_there = @has_finger_on(index)
   if is_there {
@@ -154,14 +153,14 @@ inline fn Tree.resize_chunk(edit self, index: Int, change: Change) -> Bool {
 
   @finger.size = u8(Int(@finger.size) + change)
   @size += change
-  not is_there and @size >= large_size
+  not is_there
 }
 
 simd fn Tree.move_finger(edit self, index: Size, change: Change) {
   simd512.enable()
   if @finger.growth != 0 { @lift_finger() }
   place = @search_and_resize(index, change)
-  if @size >= large_size and change != 0 { prefetch_from(@chunk(place), index - place.start) }
+  if change != 0 { prefetch_from(@chunk(place), index - place.start) }
   @put_down_held()
   @finger = Finger { place, size: u8(@chunk(place).size) }
 }
@@ -194,7 +193,7 @@ inline fn Tree.search(self, index: Size) -> Place {
   var id = @root, offset = index, lookups = 0
   for _ in 0..@height {
     branch = @branches.at(id)
-    (at, within) = branch.find(offset)
+    (at, within) = branch.starts.find(offset)
     (id, offset, lookups) = (branch.children[at], within, lookups + at + 1)
   }
 
@@ -205,8 +204,8 @@ inline fn Tree.search_and_resize(edit self, index: Size, change: Change) -> Plac
   var id = @root, offset = index, lookups = 0
   for _ in 0..@height {
     edit branch = @branches.at(id)
-    (at, within) = branch.find(offset)
-    branch.resize(offset, change)
+    (at, within) = branch.starts.find(offset)
+    branch.starts.resize(offset, change)
     (id, offset, lookups) = (branch.children[at], within, lookups + at + 1)
   }
 
@@ -214,14 +213,14 @@ inline fn Tree.search_and_resize(edit self, index: Size, change: Change) -> Plac
   for at in 0..=branch_width by 2 { @twigs.at(id).children.prefetch(at) }
 
   place = @place_in(id, index, offset, lookups)
-  @twigs.at(id).resize(offset, change)
+  @twigs.at(id).starts.resize(offset, change)
   place
 }
 
 // Ends a search, which has come to an offset within a twig. A lone chunk counts as the root.
-inline fn Tree.place_in(self, id: NodeId, index: Size, offset: Size, lookups: Int) -> Place {
+inline fn Tree.place_in(self, id: NodeId, index: Size, offset: Int, lookups: Int) -> Place {
   twig = @twigs.at(id)
-  (at, within) = twig.find(offset)
+  (at, within) = twig.starts.find(offset)
   is_lone = @height == 0 and twig.count == 1
   Place {
     twig: id,
@@ -239,7 +238,7 @@ fn Tree.mend(edit self) -> u8 {
   moves = @mend_under(@root, @height, @finger.place.start)
 
   if @is_overfull(@root, @height) {
-    below = replace(edit @root, @branches.add())
+    below = replace(edit @root, @branches.add(@height + 1))
     @branches.at(@root).insert(0, 0, below)
     @split_child(@root, 0, @height)
     @height += 1
@@ -255,7 +254,7 @@ fn Tree.mend(edit self) -> u8 {
 fn Tree.mend_under(edit self, id: NodeId, height: Size, index: Size) -> Int {
   if height == 0 { return mend_chunk(edit @twigs.at(id), @finger.place.at) }
 
-  (at, offset) = @branches.at(id).find(index)
+  (at, offset) = @branches.at(id).starts.find(index)
   child = @branches.at(id).children[at]
   moves = @mend_under(child, height - 1, offset)
   if @is_overfull(child, height - 1) {
@@ -277,7 +276,12 @@ fn Tree.is_sparse(self, id: NodeId, height: Size) -> Bool {
 
 fn Tree.split_child(edit self, id: NodeId, at: Size, child_height: Size) {
   child = @branches.at(id).children[at]
-  (boundary, right) = if child_height == 0 { @twigs.split(child) } else { @branches.split(child) }
+  (boundary, right) = if child_height == 0 {
+    @twigs.split(child, 0)
+  } else {
+    @branches.split(child, child_height)
+  }
+
   edit branch = @branches.at(id)
   branch.insert(at + 1, branch.start_of(at) + boundary, right)
 }
