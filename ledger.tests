@@ -4,8 +4,9 @@ test "sums that outgrow an Int stay exact" {
   for count in 1..=1000 {
     // The ring always loses, and the gap buffer starts saving again after every tenth operation.
     ledger.add_work(1, large, large)
-    ledger.add_saving(:ring, -large)
-    ledger.add_saving(:gap_buffer, if count % 10 == 0 { -9 } else { 1 })
+    ledger.add_saving(:ring, :array, -large)
+    ledger.add_saving(:tree, :array, 0)
+    ledger.add_saving(:gap_buffer, :array, if count % 10 == 0 { -9 } else { 1 })
 
     running = ledger.costs(:array)
     total = i128(large) * count
@@ -14,7 +15,7 @@ test "sums that outgrow an Int stay exact" {
     expect running.estimated(:tree).lookups == total + count
 
     run = count % 10
-    expect ledger.savings(:gap_buffer)
+    expect ledger.savings(:gap_buffer, :array)
       == Savings { operations: run, spent: run * large, estimated: run * (large - 1) }
   }
 }

@@ -25,6 +25,9 @@ data Run { count: u32 = 0, allowed: u32 = 0, edits: u32 = 0, search_lookups: u32
 // A longer run is entered in parts, so that its lookups fit in a u32.
 const longest_run = 1 << 20
 
+// A history this short has no spare memory.
+const short_history = 8
+
 pub type Tuner {
   pub readonly shape: Shape,
   run: Run = Run {},
@@ -35,10 +38,11 @@ pub type Tuner {
 }
   claim every switch in @switches { switch.is_justified() }
   claim @savings(@layout).amount() == 0
-  claim every layout: Layout { layout == @layout or @ledger.is_marked(layout) }
+  claim @ledger.is_balanced()
 
   // Deferring a read never delays a switch.
   claim @run.edits <= @run.count <= @run.allowed
+  claim @run.edits == 0 or @layout == :array
   claim @run.search_lookups <= Int(@run.count) * max_search_lookups
   claim @run.count == 0 or @is_locked or every layout: Layout { not @pays_to_switch(layout) }
 
@@ -51,7 +55,10 @@ pub fn Tuner.new(size: Size) -> Tuner { Tuner { shape: Shape { size, gap: size }
 
 pub fn Tuner.costs(self) -> Costs { @full_ledger().costs(@layout) }
 
-pub fn Tuner.savings(self, layout: Layout) -> Savings { @full_ledger().savings(layout) }
+pub fn Tuner.savings(self, layout: Layout) -> Savings { @full_ledger().savings(layout, @layout) }
+
+// This leaves out the run.
+inline fn Tuner.saved(self, layout: Layout) -> Count { @ledger.saved(layout, @layout) }
 
 inline fn Tuner.full_ledger(self) -> Ledger {
   var ledger = copy @ledger
@@ -87,7 +94,7 @@ pub fn Tuner.better_layout(self) -> Layout? {
 
   var best: Layout? = none, best_gain = 0
   for layout in Layout.all {
-    gain = @ledger.saved(layout) - @conversion_cost(layout)
+    gain = @saved(layout) - @conversion_cost(layout)
     if gain > best_gain {
       best = layout
       best_gain = gain
@@ -170,9 +177,8 @@ inline fn add_saving(
   shape: Shape,
   edit is_due: Bool,
 ) {
-  if other != current
-      and ledger.add_saving(other, saving) > conversion_overhead
-      and ledger.saved(other) > cost_to_convert(current, other, shape) {
+  saved = ledger.add_saving(other, current, saving)
+  if saved > conversion_overhead and saved > cost_to_convert(current, other, shape) {
     hint.cold_path()
     is_due = true
   }
@@ -202,7 +208,7 @@ pub inline fn Tuner.defer_edit_at_end(edit self, size: Size) {
 pub fn Tuner.begin_run(edit self) {
   // Against a tree, these two save on some reads and tie on others, so it matters which read starts
   // their savings.
-  if @layout == :tree and min(@ledger.saved(:ring), @ledger.saved(:gap_buffer)) == 0 { return }
+  if @layout == :tree and min(@saved(:ring), @saved(:gap_buffer)) == 0 { return }
 
   var room = longest_run
 
@@ -210,7 +216,7 @@ pub fn Tuner.begin_run(edit self) {
   if not @is_locked and @layout != :array {
     for layout in Layout.all {
       if layout == @layout { continue }
-      room = min(room, @conversion_cost(layout) - @ledger.saved(layout))
+      room = min(room, @conversion_cost(layout) - @saved(layout))
     }
 
     // On one read, another layout saves at most a tree's search, or else one lookup.
@@ -236,10 +242,10 @@ fn Run.add_to(self, edit ledger: Ledger, current: Layout) {
   hint.no_inline()
   spent = @cost(current)
   ledger.add_work(@count, spent, @search_lookups)
-  ledger.add_saving(:array, spent - @cost(:array))
-  ledger.add_saving(:ring, spent - @cost(:ring))
-  ledger.add_saving(:gap_buffer, spent - @cost(:gap_buffer))
-  ledger.add_saving(:tree, spent - @cost(:tree))
+  ledger.add_saving(:array, current, spent - @cost(:array))
+  ledger.add_saving(:ring, current, spent - @cost(:ring))
+  ledger.add_saving(:gap_buffer, current, spent - @cost(:gap_buffer))
+  ledger.add_saving(:tree, current, spent - @cost(:tree))
 }
 
 pub fn Tuner.record_switch(edit self, target: Layout) {
@@ -250,6 +256,7 @@ pub fn Tuner.record_switch(edit self, target: Layout) {
 
   @end_run()
   conversion_cost = @conversion_cost(target)
+  if @switches.size < short_history { @switches.reserve_exact(1) }
   @switches.push(Switch {
     after_operations: @ledger.operations,
     size: @shape.size,

@@ -8,6 +8,7 @@ pub module
 import hint
 import ./costs
 import ./estimates { Operation }
+import ./layouts/array
 import ./layouts/iteration
 import ./layouts/storage { Storage }
 import ./layouts/new_tree
@@ -141,7 +142,7 @@ pub inline fn TuningList.push(edit self, take item: T) {
   tested claim identical(@items(), old @items() + [old item])
 
   if edit @storage is :array(items) and @tuner.can_defer_edit_at_end() {
-    items.push(item)
+    array.push(edit items, item)
     @tuner.defer_edit_at_end(items.size)
   } else {
     @push_and_record(item)

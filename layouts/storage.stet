@@ -4,6 +4,7 @@
 // from the size, the gap and the index, so the tuner works it out.
 
 import ../costs { Cost }
+import ./array
 import ./chunks
 import ./gap_buffer { GapBuffer }
 import ./ring { Ring }
@@ -128,7 +129,7 @@ pub fn Storage.peek(self, index: Size) -> read T {
 
 pub inline fn Storage.insert(edit self, index: Size, take item: T) -> Cost {
   match edit self {
-    :array(items) => if index == items.size { items.push(item) } else { items.insert(index, item) }
+    :array(items) => array.insert(edit items, index, item)
     :ring(ring) => ring.insert(index, item)
     :gap_buffer(buffer) => buffer.insert(index, item)
     :two_stacks(stacks) => stacks.insert(index, item)
@@ -140,11 +141,7 @@ pub inline fn Storage.insert(edit self, index: Size, take item: T) -> Cost {
 
 pub inline fn Storage.remove(edit self, index: Size) -> (T, Cost) {
   item = match edit self {
-    :array(items) => if index == items.size - 1 {
-      items.pop() else panic("the index is in range")
-    } else {
-      items.remove(index)
-    }
+    :array(items) => items.remove(index)
     :ring(ring) => ring.remove(index)
     :gap_buffer(buffer) => buffer.remove(index)
     :two_stacks(stacks) => stacks.remove(index)

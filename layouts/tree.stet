@@ -7,6 +7,7 @@ part tree_specs
 import hint
 import cpu/simd512
 import ../costs { Cost }
+import ./array
 import ./new_tree { branch_width, chunk_width }
 import ./nodes { Child, NodeId, Pool }
 import ./starts { Change }
@@ -14,9 +15,6 @@ import ./starts { Change }
 // No search reads more sizes than this. A node has from 4 to 15 children, so even the longest list
 // would have under 32 levels.
 pub const max_search_lookups = 16 * 32
-
-// A chunk's memory grows by this many items at a time.
-const chunk_step = 16
 
 // Twigs are the nodes that hold chunks. `height` is the number of levels of branches above them.
 pub type Tree<T: Owned> {
@@ -110,7 +108,7 @@ pub inline fn Tree.insert(edit self, index: Size, take item: T) -> Cost {
     @held.push(item)
     @held_offset = offset
   } else {
-    insert_in_chunk(edit chunk, offset, item)
+    array.insert(edit chunk, offset, item)
   }
 
   split_moves = if size + 1 == 2 * chunk_width { @mend() } else { 0 }
@@ -173,13 +171,8 @@ inline fn prefetch_from<T: Owned>(chunk: [T], offset: Int) {
 inline fn Tree.put_down_held(edit self) {
   if take @held.pop() is some(item) {
     (place, offset) = (@finger.place, @held_offset)
-    insert_in_chunk(edit @chunk(place), offset, item)
+    array.insert(edit @chunk(place), offset, item)
   }
-}
-
-inline fn insert_in_chunk<T: Owned>(edit chunk: List<T>, offset: Int, take item: T) {
-  chunk.reserve_exact(chunk_step - chunk.size % chunk_step)
-  chunk.insert(offset, item)
 }
 
 simd fn Tree.lift_finger(edit self) {
