@@ -48,7 +48,7 @@ pub type Ledger {
   carries: Box<[Count; sum_count]>? = none,
   // The real lookups minus those estimated for the current layout. Only a switch changes this.
   extra_lookups: i128 = 0,
-  switching: Count = 0,
+  pub readonly switching: Count = 0,
   locking: Count = 0,
 }
 

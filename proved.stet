@@ -4,7 +4,8 @@ import ./tuninglist { TuningList }
 
 pub fn read_through_get(edit list: TuningList<Int>, index: Int) -> Int? {
   tested claim result == (old list).items().get(index)
-  tested claim list.items() == (old list).items() and list.follows_from(old list)
+  tested claim list.items() == (old list).items()
+  claim list.follows_from(old list)
 
   list.get(index)
 }

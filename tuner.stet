@@ -37,18 +37,18 @@ pub type Tuner {
   pub readonly switches: List<Switch> = [],
 }
   claim every switch in @switches { switch.is_justified() }
-  claim @savings(@layout).amount() == 0
-  claim @ledger.is_balanced()
-
-  // Deferring a read never delays a switch.
-  claim @run.edits <= @run.count <= @run.allowed
-  claim @run.edits == 0 or @layout == :array
-  claim @run.search_lookups <= Int(@run.count) * max_search_lookups
-  claim @run.count == 0 or @is_locked or every layout: Layout { not @pays_to_switch(layout) }
+  tested claim every layout: Layout { @savings(layout).amount() == @saved_with_run(layout) }
 
   // Switching never costs more than the operations did, and no work pays for two switches.
-  claim every layout: Layout {
-    @costs().switching + @savings(layout).spent <= @costs().spent.total()
+  claim @ledger.is_balanced()
+
+  // A run never delays a switch.
+  claim @run.edits <= @run.count <= @run.allowed and (@run.edits == 0 or @layout == :array)
+  claim @run.search_lookups <= Int(@run.count) * max_search_lookups
+  claim @run.allowed == 0 or @is_locked or @layout == :array or every layout: Layout {
+    layout == @layout
+      or @saved(layout) + Int(@run.allowed) * most_saved_by_a_read(@layout)
+        <= @conversion_cost(layout)
   }
 
 pub fn Tuner.new(size: Size) -> Tuner { Tuner { shape: Shape { size, gap: size } } }
@@ -78,13 +78,20 @@ inline fn cost_to_convert(source: Layout, target: Layout, shape: Shape) -> Count
   }
 }
 
+pub spec fn Tuner.is_settled(self) -> Bool { @run.count == 0 }
+
+spec fn Tuner.saved_with_run(self, layout: Layout) -> Int {
+  max(@saved(layout) + @run.cost(@layout) - @run.cost(layout), 0)
+}
+
 pub spec fn Tuner.pays_to_switch(self, layout: Layout) -> Bool {
-  @savings(layout).amount() > @conversion_cost(layout)
+  @saved_with_run(layout) > @conversion_cost(layout)
 }
 
 // Returns the layout whose savings exceed its conversion cost by the most, if there is one and the
 // list is free to switch. A tie goes to the earlier, simpler layout.
 pub fn Tuner.better_layout(self) -> Layout? {
+  proved require @is_settled()
   claim if result is some(layout) { not @is_locked and @pays_to_switch(layout) }
   claim if result is none and not @is_locked {
     every layout: Layout { not @pays_to_switch(layout) }
@@ -107,7 +114,7 @@ pub fn Tuner.better_layout(self) -> Layout? {
 // Returns whether some layout's savings now exceed its conversion cost. `tree_cost` is only used if
 // the list is a tree, since the other layouts' estimates are exact.
 pub inline fn Tuner.record(edit self, operation: Operation, tree_cost: Cost) -> Bool {
-  claim result == Layout.all.any(layout => @pays_to_switch(layout))
+  claim @is_settled() and result == Layout.all.any(layout => @pays_to_switch(layout))
 
   // Savings change by the difference between the real and the estimated running costs.
   spec cost = if old @layout == :tree {
@@ -116,8 +123,8 @@ pub inline fn Tuner.record(edit self, operation: Operation, tree_cost: Cost) -> 
     operation_cost(old @layout, old @shape, operation)
   }
 
-  claim @costs().spent.total() == (old self).costs().spent.total() + cost.total()
-  claim every layout: Layout {
+  tested claim @costs().spent.total() == (old self).costs().spent.total() + cost.total()
+  tested claim every layout: Layout {
     estimate = @costs().estimated(layout).total() - (old self).costs().estimated(layout).total()
     @savings(layout).amount()
       == max((old self).savings(layout).amount() + cost.total() - estimate, 0)
@@ -141,6 +148,12 @@ inline fn enter(
   operation: Operation,
   tree_cost: Cost,
 ) -> Bool {
+  proved require ledger.is_balanced()
+  claim ledger.is_balanced()
+  claim result == Layout.all.any(
+    other => ledger.saved(other, current) > cost_to_convert(current, other, shape.after(operation))
+  )
+
   array = operation_cost(:array, shape, operation).total()
   ring = operation_cost(:ring, shape, operation).total()
   gap_buffer = operation_cost(:gap_buffer, shape, operation).total()
@@ -188,6 +201,9 @@ pub inline fn Tuner.can_defer_read(self) -> Bool { @run.count < @run.allowed }
 
 // Counts a read that can't cause a switch. The lookups are those of a tree's search for its chunk.
 pub inline fn Tuner.defer_read(edit self, search_lookups: u16) {
+  proved require @can_defer_read()
+  require search_lookups <= max_search_lookups
+
   @run.count += 1
   @run.search_lookups += search_lookups
 }
@@ -199,6 +215,8 @@ pub inline fn Tuner.can_defer_edit_at_end(self) -> Bool {
 
 // Counts a push or a pop, which leaves the list with this size.
 pub inline fn Tuner.defer_edit_at_end(edit self, size: Size) {
+  proved require @layout == :array and @can_defer_edit_at_end()
+
   @defer_read(new_tree.search_lookups(@shape.size, @shape.size))
   @run.edits += 1
   @shape = Shape { size, gap: size }
@@ -206,6 +224,8 @@ pub inline fn Tuner.defer_edit_at_end(edit self, size: Size) {
 
 // Works out how many operations can be deferred from here on.
 pub fn Tuner.begin_run(edit self) {
+  proved require @is_settled()
+
   // Against a tree, these two save on some reads and tie on others, so it matters which read starts
   // their savings.
   if @layout == :tree and min(@saved(:ring), @saved(:gap_buffer)) == 0 { return }
@@ -219,11 +239,15 @@ pub fn Tuner.begin_run(edit self) {
       room = min(room, @conversion_cost(layout) - @saved(layout))
     }
 
-    // On one read, another layout saves at most a tree's search, or else one lookup.
-    if @layout == :tree { room /= max_search_lookups }
+    room /= most_saved_by_a_read(@layout)
   }
 
   @run.allowed = u32(room)
+}
+
+// Another layout saves at most a tree's search, or else one lookup.
+inline fn most_saved_by_a_read(current: Layout) -> Int {
+  if current == :tree { max_search_lookups } else { 1 }
 }
 
 inline fn Tuner.end_run(edit self) {
@@ -239,6 +263,8 @@ inline fn Run.cost(self, layout: Layout) -> Count {
 }
 
 fn Run.add_to(self, edit ledger: Ledger, current: Layout) {
+  claim if (old ledger).is_balanced() { ledger.is_balanced() }
+
   hint.no_inline()
   spent = @cost(current)
   ledger.add_work(@count, spent, @search_lookups)
@@ -252,7 +278,7 @@ pub fn Tuner.record_switch(edit self, target: Layout) {
   proved require target != @layout and (@is_locked or @pays_to_switch(target))
   claim every layout: Layout { @savings(layout) == Savings {} }
   claim @is_locked
-    or @costs().switching == (old self).costs().switching + (old self).conversion_cost(target)
+    or @ledger.switching == old @ledger.switching + (old self).conversion_cost(target)
 
   @end_run()
   conversion_cost = @conversion_cost(target)

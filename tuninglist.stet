@@ -28,9 +28,9 @@ pub type Savings = switches.Savings
 pub type Items<T: Owned> = iteration.Items<T>
 
 pub type TuningList<T: Owned> { storage: Storage<T>, tuner: Tuner }
-  claim @tuner.layout == @storage.layout() and @tuner.shape.size == @storage.size()
+  claim @tuner.layout == @storage.layout()
   claim @storage.has_any_gap_at(@tuner.shape.gap)
-  tested claim @storage.is_valid()
+  tested claim @storage.is_valid() and @tuner.shape.size == @storage.size()
   claim every pub method except [get, lock, unlock, take_switches] { @follows_from(old self) }
 
 // The items in order, whatever the layout.
@@ -60,14 +60,14 @@ TuningList<T: Equal + Owned> is Equal {
 }
 
 pub fn TuningList.new() -> TuningList<T> {
-  tested claim result.items().size == 0
+  claim result.items().size == 0
 
   TuningList<T>.of([])
 }
 
 // The list starts as a flat array, with nothing counted.
 pub fn TuningList.of(take items: List<T>) -> TuningList<T> {
-  tested claim identical(result.items(), old items)
+  claim identical(result.items(), old items)
 
   TuningList { tuner: Tuner.new(items.size), storage: :array(items) }
 }
@@ -156,7 +156,7 @@ pub fn TuningList.push_front(edit self, take item: T) {
 }
 
 pub inline fn TuningList.pop(edit self) -> ignorable T? {
-  tested claim (result is none) == (old self).is_empty()
+  claim (result is none) == (old self).is_empty()
   tested claim identical(
     old @items(),
     if result is some(item) { @items() + [item] } else { @items() },
@@ -172,7 +172,7 @@ pub inline fn TuningList.pop(edit self) -> ignorable T? {
 }
 
 pub fn TuningList.pop_front(edit self) -> ignorable T? {
-  tested claim (result is none) == (old self).is_empty()
+  claim (result is none) == (old self).is_empty()
   tested claim identical(
     old @items(),
     if result is some(item) { [item] + @items() } else { @items() },
@@ -204,22 +204,23 @@ pub fn TuningList.switches(self) -> [Switch] { @tuner.switches }
 
 // Returns the switches and forgets them, so that a long-lived list's history needn't keep growing.
 pub fn TuningList.take_switches(edit self) -> List<Switch> {
-  tested claim result == (old self).switches() and @switches().is_empty()
-  tested claim identical(@storage, old @storage) and @is_locked() == (old self).is_locked()
+  claim result == (old self).switches() and @switches().is_empty()
+  claim identical(@storage, old @storage) and @is_locked() == (old self).is_locked()
 
   @tuner.take_switches()
 }
 
 // Converts the list now, unless it has that layout already, and keeps it so until `unlock`.
 pub fn TuningList.lock(edit self, layout: Layout) {
-  tested claim @is_locked() and @layout() == layout and identical(@items(), old @items())
+  claim @is_locked() and @layout() == layout
+  tested claim identical(@items(), old @items())
 
   @tuner.set_locked(true)
   if layout != @layout() { @switch_to(layout) }
 }
 
 pub fn TuningList.unlock(edit self) {
-  tested claim identical(@storage, old @storage) and not @is_locked()
+  claim identical(@storage, old @storage) and not @is_locked()
 
   @tuner.set_locked(false)
 }
@@ -287,7 +288,9 @@ fn TuningList.switch_to(edit self, layout: Layout) {
 }
 
 fn TuningList.tune(edit self) {
-  tested claim identical(@items(), old @items()) and @follows_from(old self)
+  proved require @tuner.is_settled()
+  tested claim identical(@items(), old @items())
+  claim @follows_from(old self) and @tuner.is_settled()
 
   hint.no_inline()
   if @tuner.better_layout() is some(target) { @switch_to(target) }

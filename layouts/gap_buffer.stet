@@ -15,6 +15,8 @@ pub type GapBuffer<T: Owned> { slots: List<T?>, pub readonly gap: Size, gap_size
 pub spec fn GapBuffer.items(self) -> List<T> { @slots.filter_map(slot => slot) }
 
 pub fn GapBuffer.of(take packed: Packed<T>, gap: Size) -> GapBuffer<T> {
+  proved require packed.is_valid()
+
   Packed { slots, size } = take packed
   var buffer = GapBuffer<T> { gap: size, gap_size: slots.size - size, slots }
   buffer.move_gap(gap)
@@ -22,6 +24,8 @@ pub fn GapBuffer.of(take packed: Packed<T>, gap: Size) -> GapBuffer<T> {
 }
 
 pub fn GapBuffer.into_packed(take self) -> Packed<T> {
+  claim result.is_valid() and result.size == old @size()
+
   @move_gap(@size())
   Packed { size: @gap, slots: take @slots }
 }

@@ -15,11 +15,15 @@ pub spec fn Ring.items(self) -> List<T> {
 }
 
 pub fn Ring.of(take packed: Packed<T>) -> Ring<T> {
+  proved require packed.is_valid()
+
   Packed { slots, size } = take packed
   Ring { slots, start: 0, size }
 }
 
 pub fn Ring.into_packed(take self) -> Packed<T> {
+  claim result.is_valid() and result.size == old @size
+
   @slots.rotate_left(@start)
   Packed { size: @size, slots: take @slots }
 }
@@ -126,11 +130,11 @@ fn Ring.remove_inside(edit self, index: Size) -> T {
 inline fn shift_up<T: Owned>(edit slots: [T?], first: Size, last: Size, take added: T?) -> T? {
   var start = first, carried = added
   if first > last {
-    for edit slot in slots[first..] { swap(edit slot, edit carried) }
+    carried = shift_row_up(edit slots[first..], carried)
     start = 0
   }
 
-  for edit slot in slots[start..last + 1] { swap(edit slot, edit carried) }
+  carried = shift_row_up(edit slots[start..last + 1], carried)
   carried
 }
 
@@ -138,10 +142,50 @@ inline fn shift_up<T: Owned>(edit slots: [T?], first: Size, last: Size, take add
 inline fn shift_down<T: Owned>(edit slots: [T?], first: Size, last: Size, take added: T?) -> T? {
   var end = last + 1, carried = added
   if first > last {
-    for edit slot in reverse slots[..end] { swap(edit slot, edit carried) }
+    carried = shift_row_down(edit slots[..end], carried)
     end = slots.size
   }
 
-  for edit slot in reverse slots[first..end] { swap(edit slot, edit carried) }
+  carried = shift_row_down(edit slots[first..end], carried)
+  carried
+}
+
+inline fn shift_row_up<T: Owned>(edit row: [T], take added: T) -> T {
+  claim identical(result, if row.size == 0 { old added } else { (old row)[row.size - 1] })
+  claim every at in 0..row.size {
+    identical(row[at], if at == 0 { old added } else { (old row)[at - 1] })
+  }
+
+  var carried = added
+  for next in 0..row.size {
+    invariant identical(carried, if next == 0 { old added } else { (old row)[next - 1] })
+    invariant every at in 0..next {
+      identical(row[at], if at == 0 { old added } else { (old row)[at - 1] })
+    }
+
+    invariant every at in next..row.size { identical(row[at], (old row)[at]) }
+
+    swap(edit row[next], edit carried)
+  }
+
+  carried
+}
+
+inline fn shift_row_down<T: Owned>(edit row: [T], take added: T) -> T {
+  claim identical(result, (old row).first() else old added)
+  claim every at in 0..row.size { identical(row[at], (old row).get(at + 1) else old added) }
+
+  var carried = added
+  for next in reverse 0..row.size {
+    invariant identical(carried, (old row).get(next) else old added)
+    invariant every at in next..row.size {
+      identical(row[at], (old row).get(at + 1) else old added)
+    }
+
+    invariant every at in 0..next { identical(row[at], (old row)[at]) }
+
+    swap(edit row[next], edit carried)
+  }
+
   carried
 }

@@ -3,9 +3,17 @@
 // The items in order, and then the empty slots.
 pub data Packed<T: Owned> { slots: List<T?>, size: Size }
 
+pub spec fn Packed.is_valid(self) -> Bool {
+  @slots.size > 0
+    and @size <= @slots.size
+    and every at in 0..@slots.size { (@slots[at] is none) == (at >= @size) }
+}
+
 const fewest_spare = 8
 
 pub fn Packed.of(take items: List<T>) -> Packed<T> {
+  claim result.is_valid() and result.size == old items.size
+
   size = items.size
   var slots = empty_slots<T>(size + spare_for(size))
   for edit slot in reverse slots[..size] { slot = items.pop() }

@@ -57,6 +57,7 @@ pub spec fn Storage.has_any_gap_at(self, gap: Int) -> Bool {
 // The gap only matters to a gap buffer.
 pub fn Storage.of(take items: List<T>, layout: Layout, gap: Size) -> Storage<T> {
   require gap <= items.size
+  claim result.layout() == layout and result.has_any_gap_at(gap)
 
   match layout {
     :array => :array(items)
@@ -80,6 +81,7 @@ pub fn Storage.into_list(take self) -> List<T> {
 // Every conversion is counted as going by way of a flat array, though some take a short cut.
 pub fn Storage.convert(edit self, layout: Layout, gap: Size) {
   require gap <= @size()
+  claim @layout() == layout and @has_any_gap_at(gap)
 
   self = match take replace(edit self, :array([])) {
     :ring(ring) if layout == :gap_buffer => :gap_buffer(GapBuffer.of(ring.into_packed(), gap))
@@ -128,6 +130,8 @@ pub fn Storage.peek(self, index: Size) -> read T {
 }
 
 pub inline fn Storage.insert(edit self, index: Size, take item: T) -> Cost {
+  claim @layout() == old @layout() and @has_any_gap_at(index + 1)
+
   match edit self {
     :array(items) => array.insert(edit items, index, item)
     :ring(ring) => ring.insert(index, item)
@@ -140,6 +144,8 @@ pub inline fn Storage.insert(edit self, index: Size, take item: T) -> Cost {
 }
 
 pub inline fn Storage.remove(edit self, index: Size) -> (T, Cost) {
+  claim @layout() == old @layout() and @has_any_gap_at(index)
+
   item = match edit self {
     :array(items) => items.remove(index)
     :ring(ring) => ring.remove(index)

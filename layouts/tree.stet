@@ -244,7 +244,10 @@ fn Tree.mend(edit self) -> u8 {
   u8(moves)
 }
 
+// allow(deep-input): a tree has under 32 levels.
 fn Tree.mend_under(edit self, id: NodeId, height: Size, index: Size) -> Int {
+  decreases height
+
   if height == 0 { return mend_chunk(edit @twigs.at(id), @finger.place.at) }
 
   (at, offset) = @branches.at(id).starts.find(index)

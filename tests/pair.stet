@@ -26,17 +26,11 @@ pub fn Pair.new(size: Size) -> Pair {
 pub fn Pair.take_step(edit self, step: Step) {
   match step {
     :burst(calls, spot, repeats) => for _ in 0..=Int(repeats) { @run(calls, spot, 1) }
-    :lock(layout) => {
-      @tuned.lock(layout)
-      @plain.lock(layout)
-    }
-    :unlock => {
-      @tuned.unlock()
-      @plain.unlock()
-    }
+    :lock(layout) => @lock(layout)
+    :unlock => @unlock()
     :start_from(layout) => {
-      @take_step(:lock(layout))
-      @take_step(:unlock)
+      @lock(layout)
+      @unlock()
     }
     :clear => {
       @tuned.clear()
@@ -45,6 +39,16 @@ pub fn Pair.take_step(edit self, step: Step) {
   }
 
   @compare_accounts()
+}
+
+fn Pair.lock(edit self, layout: Layout) {
+  @tuned.lock(layout)
+  @plain.lock(layout)
+}
+
+fn Pair.unlock(edit self) {
+  @tuned.unlock()
+  @plain.unlock()
 }
 
 // Only compares the accounts at the end.

@@ -28,7 +28,7 @@ pub fn Tree.of(take items: List<T>, edit cost: Cost) -> Tree<T> {
   groups = into_groups(items, chunk_width)
 
   var chunks = Chunks<T> { lists: [], vacant: [] }, nodes = List<Node>()
-  for at, group in take groups {
+  for group in take groups {
     leaf = chunks.add(group)
     nodes.push(leaf)
   }
@@ -42,7 +42,7 @@ fn parents_of(take nodes: List<Node>) -> List<Node> {
   groups = into_groups(nodes, branch_width)
 
   var parents = List<Node>()
-  for at, group in take groups { parents.push(Node.branch(group)) }
+  for group in take groups { parents.push(Node.branch(group)) }
 
   parents
 }
@@ -121,7 +121,7 @@ fn Node.branch(take children: List<Node>) -> Node {
 fn Node.drain<T: Owned>(self, edit chunks: Chunks<T>, edit out: List<T>) {
   match @content {
     :chunk(id) => out.append(chunks.remove(id))
-    :branch(children) => for at, child in children { child.drain(edit chunks, edit out) }
+    :branch(children) => for child in children { child.drain(edit chunks, edit out) }
   }
 }
 
