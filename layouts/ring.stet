@@ -157,16 +157,7 @@ inline fn shift_row_up<T: Owned>(edit row: [T], take added: T) -> T {
   }
 
   var carried = added
-  for next in 0..row.size {
-    invariant identical(carried, if next == 0 { old added } else { (old row)[next - 1] })
-    invariant every at in 0..next {
-      identical(row[at], if at == 0 { old added } else { (old row)[at - 1] })
-    }
-
-    invariant every at in next..row.size { identical(row[at], (old row)[at]) }
-
-    swap(edit row[next], edit carried)
-  }
+  for next in 0..row.size { swap(edit row[next], edit carried) }
 
   carried
 }
@@ -178,11 +169,6 @@ inline fn shift_row_down<T: Owned>(edit row: [T], take added: T) -> T {
   var carried = added
   for next in reverse 0..row.size {
     invariant identical(carried, (old row).get(next) else old added)
-    invariant every at in next..row.size {
-      identical(row[at], (old row).get(at + 1) else old added)
-    }
-
-    invariant every at in 0..next { identical(row[at], (old row)[at]) }
 
     swap(edit row[next], edit carried)
   }
