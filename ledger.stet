@@ -1,6 +1,5 @@
 // A list's running costs and savings, kept so that an operation has little to add up.
 
-import hint
 import ./costs { Count, Tally }
 import ./layouts/storage { Layout, layout_count, slot_lookups }
 import ./switches { Savings }
@@ -157,12 +156,10 @@ inline fn Ledger.add(edit self, at: Size, amount: Count) {
     return
   }
 
-  hint.cold_path()
   @add_with_carry(at, amount)
 }
 
 fn Ledger.add_with_carry(edit self, at: Size, amount: Count) {
-  hint.no_inline()
   @sums[at] += amount - carry_size
   var carries = @carries.take() else Box.of([Count(0); sum_count])
   carries[at] += 1

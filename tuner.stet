@@ -3,7 +3,6 @@
 // The functions that run on every operation are inline and take their layouts as literals, so that
 // each call and layout gets straight-line code of its own.
 
-import hint
 import ./costs { Cost, Count }
 import ./estimates { Operation, Shape, conversion_moves, operation_cost, with_base_cost }
 import ./layouts/new_tree
@@ -192,7 +191,6 @@ inline fn add_saving(
 ) {
   saved = ledger.add_saving(other, current, saving)
   if saved > conversion_overhead and saved > cost_to_convert(current, other, shape) {
-    hint.cold_path()
     is_due = true
   }
 }
@@ -265,7 +263,6 @@ inline fn Run.cost(self, layout: Layout) -> Count {
 fn Run.add_to(self, edit ledger: Ledger, current: Layout) {
   claim if (old ledger).is_balanced() { ledger.is_balanced() }
 
-  hint.no_inline()
   spent = @cost(current)
   ledger.add_work(@count, spent, @search_lookups)
   ledger.add_saving(:array, current, spent - @cost(:array))

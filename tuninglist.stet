@@ -5,7 +5,6 @@
 
 pub module
 
-import hint
 import ./costs
 import ./estimates { Operation }
 import ./layouts/array
@@ -228,7 +227,6 @@ pub fn TuningList.unlock(edit self) {
 pub fn TuningList.is_locked(self) -> Bool { @tuner.is_locked }
 
 fn TuningList.push_and_record(edit self, take item: T) {
-  hint.no_inline()
   @insert_at(@size(), item)
   if @storage is :array(_) { @tuner.begin_run() }
 }
@@ -236,7 +234,6 @@ fn TuningList.push_and_record(edit self, take item: T) {
 fn TuningList.pop_and_record(edit self) -> T {
   require not @is_empty()
 
-  hint.no_inline()
   item = @remove_at(@size() - 1)
   if @storage is :array(_) { @tuner.begin_run() }
   item
@@ -269,7 +266,6 @@ inline fn TuningList.find_and_count(edit self, index: Size) {
 fn TuningList.find_and_record(edit self, index: Size) {
   require index < @size()
 
-  hint.no_inline()
   if @tuner.record(Operation { action: :get, index }, @storage.find(index)) {
     // A switch moves the item, so it has to be found again.
     @tune()
@@ -292,6 +288,5 @@ fn TuningList.tune(edit self) {
   tested claim identical(@items(), old @items())
   claim @follows_from(old self) and @tuner.is_settled()
 
-  hint.no_inline()
   if @tuner.better_layout() is some(target) { @switch_to(target) }
 }

@@ -1,6 +1,5 @@
 // A gap buffer keeps its free space where the last edit was, so edits near that spot are cheap.
 
-import hint
 import ./slots { Packed, growth_for, insert_empty, list_by, take_item }
 
 // Items shift about this many times faster as a block, after a start-up that's worth this many.
@@ -69,7 +68,6 @@ pub inline fn GapBuffer.remove(edit self, index: Size) -> T {
 fn GapBuffer.make_room(edit self) {
   require @gap_size == 0
 
-  hint.no_inline()
   @gap_size = growth_for(@slots.size)
   insert_empty(edit @slots, @gap, @gap_size)
 }
@@ -77,7 +75,6 @@ fn GapBuffer.make_room(edit self) {
 fn GapBuffer.move_gap(edit self, gap: Size) {
   require gap <= @size()
 
-  hint.no_inline()
   width = @gap_size
 
   // Closing the gap and opening another shifts more items, but as two blocks.

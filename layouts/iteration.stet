@@ -1,6 +1,5 @@
 // Goes through a layout's items in order.
 
-import hint
 import ./storage { Storage }
 
 // The items come in runs that are stored together. `index` is where the next run starts, and `at`
@@ -33,7 +32,6 @@ pub Items<T> is Iterator {
         return some(@run.reversed[@run.reversed.size - 1 - at])
       }
 
-      hint.cold_path()
       if @index == @storage.size() { return none }
       @run = run_from(@storage, @index)
       @index += @run.items.size + @run.slots.size + @run.reversed.size

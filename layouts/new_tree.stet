@@ -7,8 +7,6 @@
 // siblings before it there, and 1 fewer on the level above. That's so on the levels where the
 // index's leading digits are the same as the size's.
 
-import arrays
-
 pub const chunk_width = 64
 pub const branch_width = 8
 
@@ -44,19 +42,27 @@ pub inline fn search_lookups(size: Size, index: Size) -> u16 {
   )
 }
 
+type Table = [u8; group_size + 1]
+
+fn table_of(entry: fn(Int) -> u8) -> Table {
+  var entries = [u8(0); group_size + 1]
+  for at in 0..entries.size { entries[at] = entry(at) }
+  entries
+}
+
 // The last two are indexed by the bits in which a chunk's number differs from the number of chunks.
 data Tables {
-  digit_sums: [u8; group_size],
-  if_all_match: [u8; group_size],
-  off_for_unmatched: [u8; group_size],
-  for_lower_group: [u8; group_size + 1],
+  digit_sums: Table,
+  if_all_match: Table,
+  off_for_unmatched: Table,
+  for_lower_group: Table,
 }
 
 const tables = Tables {
-  digit_sums: arrays.filled_by(n => u8(n % 8 + n / 8 % 8 + n / 64 % 8 + n / 512)),
-  if_all_match: arrays.filled_by(chunks => u8(digit_count(chunks / 2) + 7 * digit_count(chunks))),
-  off_for_unmatched: arrays.filled_by(bits => u8(off_for_unmatched(bits))),
-  for_lower_group: arrays.filled_by(bits => u8(for_lower_group(bits))),
+  digit_sums: table_of(n => u8(n % 8 + n / 8 % 8 + n / 64 % 8 + n / 512)),
+  if_all_match: table_of(chunks => u8(digit_count(chunks / 2) + 7 * digit_count(chunks))),
+  off_for_unmatched: table_of(bits => u8(off_for_unmatched(bits))),
+  for_lower_group: table_of(bits => u8(for_lower_group(bits))),
 }
 
 // The items left over after the last full chunk are in that chunk, and not in one after it.

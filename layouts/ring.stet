@@ -1,7 +1,6 @@
 // A ring's items wrap around the end of its slots, so an edit only shifts those on its shorter
 // side.
 
-import hint
 import ./slots { Packed, growth_for, insert_empty, list_by, take_item }
 
 pub type Ring<T: Owned> { slots: List<T?>, start: Size, pub readonly size: Size }
@@ -86,7 +85,6 @@ pub inline fn Ring.remove(edit self, index: Size) -> T {
 fn Ring.make_room(edit self) {
   require @size == @slots.size
 
-  hint.no_inline()
   added = growth_for(@size)
   insert_empty(edit @slots, @start, added)
   @start += added
@@ -95,7 +93,6 @@ fn Ring.make_room(edit self) {
 fn Ring.insert_inside(edit self, index: Size, take item: T) {
   require 0 < index < @size < @slots.size
 
-  hint.no_inline()
   if index < @size - index {
     (start, at) = (@slot_of(@slots.size - 1), @slot_of(index - 1))
     _ = shift_down(edit @slots, start, at, some(item))
@@ -111,7 +108,6 @@ fn Ring.insert_inside(edit self, index: Size, take item: T) {
 fn Ring.remove_inside(edit self, index: Size) -> T {
   require index < @size
 
-  hint.no_inline()
   at = @slot_of(index)
   slot = if index < @size - 1 - index {
     second = @slot_of(1)

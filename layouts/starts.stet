@@ -31,7 +31,7 @@ pub inline fn Starts.find(self, index: Int) -> (Int, Int) {
   match self {
     :narrow(starts) => {
       narrow_index = i32(index)
-      at = masks.bitmask_x16(lane => starts[lane] <= narrow_index).count_ones() - 1
+      at = masks.bitmask_x16(lane => starts[lane] > narrow_index).trailing_zeros() - 1
       (at, index - starts[at])
     }
     :wide(starts) => {

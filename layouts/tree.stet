@@ -4,8 +4,6 @@
 
 part tree_specs
 
-import hint
-import cpu/simd512
 import ../costs { Cost }
 import ./array
 import ./new_tree { branch_width, chunk_width }
@@ -155,7 +153,6 @@ inline fn Tree.resize_chunk(edit self, index: Int, change: Change) -> Bool {
 }
 
 simd fn Tree.move_finger(edit self, index: Size, change: Change) {
-  simd512.enable()
   if @finger.growth != 0 { @lift_finger() }
   place = @search_and_resize(index, change)
   if change != 0 { prefetch_from(@chunk(place), index - place.start) }
@@ -176,7 +173,6 @@ inline fn Tree.put_down_held(edit self) {
 }
 
 simd fn Tree.lift_finger(edit self) {
-  hint.no_inline()
   @put_down_held()
   _ = @search_and_resize(@finger.place.start, @finger.growth)
   @finger = Finger { place: @finger.place }
@@ -226,7 +222,6 @@ inline fn Tree.place_in(self, id: NodeId, index: Size, offset: Int, lookups: Int
 // Splits or joins the finger's chunk, and then any nodes above it that need it. Returns how many
 // items were moved.
 fn Tree.mend(edit self) -> u8 {
-  hint.no_inline()
   @lift_finger()
   moves = @mend_under(@root, @height, @finger.place.start)
 

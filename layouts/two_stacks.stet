@@ -1,8 +1,6 @@
 // A gap buffer whose sides are stacks with their tops facing the gap. It can take twice the memory
 // of one in slots, but converts to and from an array without touching the items before the gap.
 
-import hint
-
 const before = 0
 const after = 1
 
@@ -48,7 +46,6 @@ pub inline fn TwoStacks.remove(edit self, index: Size) -> T {
 }
 
 fn TwoStacks.move_gap(edit self, gap: Size) {
-  hint.no_inline()
   distance = gap - @gap()
   if distance < 0 {
     move_tops(edit @sides[before], edit @sides[after], -distance)
