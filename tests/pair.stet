@@ -8,18 +8,25 @@ pub type Spot = front | back | ends | cursor | anywhere
 pub type Calls = gets | sets | inserts | removals | edits | mixed
 pub type Step = burst(Calls, Spot, u8) | lock(Layout) | unlock | start_from(Layout) | clear
 
+// How the list is called. An edit at an end can give its index, or be a push or a pop. One that's
+// `interrupted` goes by the ends, with calls that change nothing in between. The plain version is
+// always just given the index.
+pub type Manner = either_way | by_index | by_ends | interrupted
+
 type Call = get | set | insert | remove
+type IdleCall = restate_lock | lock_and_unlock | miss | pop_nothing | clear_nothing
 
 pub type Pair {
   pub readonly tuned: TuningList<Int>,
   plain: PlainList<Int>,
+  manner: Manner,
   rng: Rng,
   cursor: Int = 0,
 }
 
-pub fn Pair.new(size: Size) -> Pair {
+pub fn Pair.new(size: Size, manner: Manner = :either_way) -> Pair {
   items = List.filled_by(size, index => index)
-  Pair { tuned: TuningList.of(items), plain: PlainList.of(items), rng: random.new(size) }
+  Pair { tuned: TuningList.of(items), plain: PlainList.of(items), manner, rng: random.new(size) }
 }
 
 // Compares the accounts after every call.
@@ -86,23 +93,29 @@ fn Pair.pick_index(edit self, spot: Spot, choices: Int) -> Int {
 fn Pair.make_call(edit self, call: Call, index: Int) {
   item = -@rng.below(1_000_000)
   size = @plain.size()
+  by_ends = match @manner {
+    :either_way => item % 4 != 0
+    :by_index => false
+    :by_ends | :interrupted => true
+  }
+
   match call {
     :get => same("get", @tuned.get(index) == @plain.get(index))
     :set => same("set", @tuned.set(index, item) == @plain.set(index, item))
     :insert => {
       @plain.insert(index, item)
-      if index == size and item % 4 != 0 {
+      if index == size and by_ends {
         @tuned.push(item)
-      } else if index == 0 and item % 4 != 0 {
+      } else if index == 0 and by_ends {
         @tuned.push_front(item)
       } else {
         @tuned.insert(index, item)
       }
     }
     :remove => {
-      removed = if index == size - 1 and item % 4 != 0 {
+      removed = if index == size - 1 and by_ends {
         @tuned.pop()
-      } else if index == 0 and item % 4 != 0 {
+      } else if index == 0 and by_ends {
         @tuned.pop_front()
       } else {
         some(@tuned.remove(index))
@@ -114,6 +127,23 @@ fn Pair.make_call(edit self, call: Call, index: Int) {
 
   nearby = index + @rng.below(300) - 150
   same("peek", @tuned.peek(nearby) == @plain.peek(nearby))
+  if @manner == :interrupted { @change_nothing(IdleCall.all[@rng.below(IdleCall.all.size)]) }
+}
+
+fn Pair.change_nothing(edit self, call: IdleCall) {
+  edit list = @tuned
+  match call {
+    :restate_lock => if list.is_locked() { list.lock(list.layout()) } else { list.unlock() }
+    :lock_and_unlock => if not list.is_locked() {
+      list.lock(list.layout())
+      list.unlock()
+    }
+    :miss => same("get", list.get(list.size()) is none)
+    :pop_nothing => if list.is_empty() {
+      same("pop", list.pop() is none and list.pop_front() is none)
+    }
+    :clear_nothing => if list.is_empty() { list.clear() }
+  }
 }
 
 fn Pair.compare_accounts(edit self) {

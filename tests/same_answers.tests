@@ -1,7 +1,7 @@
 // Every item, count and switch is what the plain version gives.
 
 import tuninglist { Layout }
-import ./pair { Calls, Pair, Spot, Step }
+import ./pair { Calls, Manner, Pair, Spot, Step }
 
 type Steps = List<Step> where it.size <= 24
 
@@ -9,8 +9,12 @@ test "generated steps on a short list" (size: u8, steps: Steps) { compare(size, 
 
 test "generated steps on a longer list" (size: u8, steps: Steps) { compare(41 * Int(size), steps) }
 
-fn compare(size: Size, steps: [Step]) {
-  var lists = Pair.new(size)
+test "generated steps, however the list is called" (size: u8, steps: Steps, manner: Manner) {
+  compare(size, steps, manner)
+}
+
+fn compare(size: Size, steps: [Step], manner: Manner = :either_way) {
+  var lists = Pair.new(size, manner)
   for step in steps {
     lists.take_step(step)
     expect lists.has_same_items()
