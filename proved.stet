@@ -6,6 +6,7 @@ pub fn read_through_get(edit list: TuningList<Int>, index: Int) -> Int? {
   tested claim result == (old list).items().get(index)
   tested claim list.items() == (old list).items()
   claim list.follows_from(old list)
+  claim list.is_prompt_since(old list)
 
   list.get(index)
 }

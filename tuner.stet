@@ -87,6 +87,12 @@ pub spec fn Tuner.pays_to_switch(self, layout: Layout) -> Bool {
   @saved_with_run(layout) > @conversion_cost(layout)
 }
 
+pub spec fn Tuner.is_overdue(self) -> Bool {
+  not @is_locked and Layout.all.any(layout => @pays_to_switch(layout))
+}
+
+pub spec fn Tuner.operations(self) -> Int { @ledger.operations + @run.count }
+
 // Returns the layout whose savings exceed its conversion cost by the most, if there is one and the
 // list is free to switch. A tie goes to the earlier, simpler layout.
 pub fn Tuner.better_layout(self) -> Layout? {

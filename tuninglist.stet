@@ -31,6 +31,7 @@ pub type TuningList<T: Owned> { storage: Storage<T>, tuner: Tuner }
   claim @storage.has_any_gap_at(@tuner.shape.gap)
   tested claim @storage.is_valid() and @tuner.shape.size == @storage.size()
   claim every pub method except [get, lock, unlock, take_switches] { @follows_from(old self) }
+  claim every pub method except [get] { @is_prompt_since(old self) }
 
 // The items in order, whatever the layout.
 pub spec fn TuningList.items(self) -> List<T> { @storage.items() }
@@ -48,6 +49,11 @@ pub spec fn TuningList.follows_from(self, earlier: TuningList<T>) -> Bool {
     and switch.target == @layout()
     and switch.reason is :savings(_)
     and switch.is_justified()
+}
+
+// After a counted operation on an unlocked list, no layout's savings exceed the cost of converting.
+pub spec fn TuningList.is_prompt_since(self, earlier: TuningList<T>) -> Bool {
+  @tuner.operations() == earlier.tuner.operations() or not @tuner.is_overdue()
 }
 
 // Two lists are equal if their items are, whatever their layouts and costs.
