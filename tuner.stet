@@ -18,8 +18,15 @@ pub const conversion_overhead = 256
 // The latest operations, if they aren't in the ledger yet. They're reads, and in an array also
 // edits at the end that would shift nothing in any layout. Over such a run each layout's savings
 // only rise or only fall, so entering it as a whole gives the same numbers as entering each
-// operation. `allowed` is how long it can get with no switch falling due.
-data Run { count: u32 = 0, allowed: u32 = 0, edits: u32 = 0, search_lookups: u32 = 0 }
+// operation.
+data Run {
+  count: u32 = 0,
+  edits: u32 = 0,
+  search_lookups: u32 = 0,
+  // How long the run can get, and how short the list, with no switch falling due.
+  allowed: u32 = 0,
+  least_size: Size = 0,
+}
 
 // A longer run is entered in parts, so that its lookups fit in a u32.
 const longest_run = 1 << 20
@@ -41,14 +48,22 @@ pub type Tuner {
   // Switching never costs more than the operations did, and no work pays for two switches.
   claim @ledger.is_balanced()
 
-  // A run never delays a switch.
   claim @run.edits <= @run.count <= @run.allowed and (@run.edits == 0 or @layout == :array)
   claim @run.search_lookups <= Int(@run.count) * max_search_lookups
-  claim @run.allowed == 0 or @is_locked or @layout == :array or every layout: Layout {
-    layout == @layout
-      or @saved(layout) + Int(@run.allowed) * most_saved_by_a_read(@layout)
-        <= @conversion_cost(layout)
-  }
+
+  // A run never delays a switch. None is due now, and none can fall due within the run's limits.
+  claim @run.allowed == 0 or not @is_overdue()
+  claim @run.allowed == 0
+    or @is_locked
+    or if @layout == :array {
+      max(@saved(:ring), @saved(:tree)) <= conversion_overhead + @run.least_size
+    } else {
+      every layout: Layout {
+        layout == @layout
+          or @saved(layout) + Int(@run.allowed) * most_saved_by_a_read(@layout)
+            <= @conversion_cost(layout)
+      }
+    }
 
 pub fn Tuner.new(size: Size) -> Tuner { Tuner { shape: Shape { size, gap: size } } }
 
@@ -213,13 +228,17 @@ pub inline fn Tuner.defer_read(edit self, search_lookups: u16) {
 }
 
 // This only applies to an array.
-pub inline fn Tuner.can_defer_edit_at_end(self) -> Bool {
-  @can_defer_read() and @shape.gap == @shape.size
+pub inline fn Tuner.can_defer_push(self) -> Bool { @can_defer_read() and @shape.gap == @shape.size }
+
+pub inline fn Tuner.can_defer_pop(self) -> Bool {
+  @can_defer_push() and @shape.size > @run.least_size
 }
 
 // Counts a push or a pop, which leaves the list with this size.
 pub inline fn Tuner.defer_edit_at_end(edit self, size: Size) {
-  proved require @layout == :array and @can_defer_edit_at_end()
+  proved require @layout == :array
+  proved require (size == @shape.size + 1 and @can_defer_push())
+    or (size == @shape.size - 1 and @can_defer_pop())
 
   @defer_read(new_tree.search_lookups(@shape.size, @shape.size))
   @run.edits += 1
@@ -228,7 +247,7 @@ pub inline fn Tuner.defer_edit_at_end(edit self, size: Size) {
 
 // Works out how many operations can be deferred from here on.
 pub fn Tuner.begin_run(edit self) {
-  proved require @is_settled()
+  proved require @is_settled() and not @is_overdue()
 
   // Against a tree, these two save on some reads and tie on others, so it matters which read starts
   // their savings.
@@ -236,8 +255,10 @@ pub fn Tuner.begin_run(edit self) {
 
   var room = longest_run
 
-  // No layout reads faster than an array.
-  if not @is_locked and @layout != :array {
+  if not @is_locked and @layout == :array {
+    // No savings rise in an array's run, but each pop makes a ring or a tree cheaper to build.
+    @run.least_size = max(max(@saved(:ring), @saved(:tree)) - conversion_overhead, 0)
+  } else if not @is_locked {
     for layout in Layout.all {
       if layout == @layout { continue }
       room = min(room, @conversion_cost(layout) - @saved(layout))

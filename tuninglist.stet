@@ -146,9 +146,9 @@ pub fn TuningList.remove(edit self, index: Int) -> ignorable T {
 pub inline fn TuningList.push(edit self, take item: T) {
   tested claim identical(@items(), old @items() + [old item])
 
-  if edit @storage is :array(items) and @tuner.can_defer_edit_at_end() {
+  if edit @storage is :array(items) and @tuner.can_defer_push() {
     array.push(edit items, item)
-    @tuner.defer_edit_at_end(items.size)
+    @tuner.defer_edit_at_end(@tuner.shape.size + 1)
   } else {
     @push_and_record(item)
   }
@@ -167,13 +167,12 @@ pub inline fn TuningList.pop(edit self) -> ignorable T? {
     if result is some(item) { @items() + [item] } else { @items() },
   )
 
-  if @is_empty() { return none }
-  if edit @storage is :array(items) and @tuner.can_defer_edit_at_end() {
-    @tuner.defer_edit_at_end(items.size - 1)
-    return items.pop()
+  if edit @storage is :array(items) and @tuner.can_defer_pop() {
+    @tuner.defer_edit_at_end(@tuner.shape.size - 1)
+    return some(items.pop() else panic("the array has as many items as the tuner counts"))
   }
 
-  some(@pop_and_record())
+  if @is_empty() { none } else { some(@pop_and_record()) }
 }
 
 pub fn TuningList.pop_front(edit self) -> ignorable T? {
@@ -292,7 +291,7 @@ fn TuningList.switch_to(edit self, layout: Layout) {
 fn TuningList.tune(edit self) {
   proved require @tuner.is_settled()
   tested claim identical(@items(), old @items())
-  claim @follows_from(old self) and @tuner.is_settled()
+  claim @follows_from(old self) and @tuner.is_settled() and not @tuner.is_overdue()
 
   if @tuner.better_layout() is some(target) { @switch_to(target) }
 }
