@@ -1,6 +1,6 @@
-// `get` lends a place, so it can't have claims of its own. They're made here instead.
+// Claims that no one method can make. `get` lends a place, so it can't have any of its own.
 
-import ./tuninglist { TuningList }
+import ./tuninglist { Layout, TuningList }
 
 pub fn read_through_get(edit list: TuningList<Int>, index: Int) -> Int? {
   tested claim result == (old list).items().get(index)
@@ -16,4 +16,12 @@ pub fn write_through_get(edit list: TuningList<Int>, index: Int, new_item: Int) 
   tested claim list.items() == (old list).items().with_item_at(index, new_item)
 
   if edit list.get(index) is some(item) { item = new_item }
+}
+
+// Every call leaves the list prompt. This says what that means for the numbers that a user reads.
+pub proof fn leaves_no_switch_due(earlier: TuningList<Int>, list: TuningList<Int>, layout: Layout) {
+  require list.is_prompt_since(earlier)
+  claim if list.costs().operations != earlier.costs().operations and not list.is_locked() {
+    list.savings(layout).amount() <= list.conversion_cost(layout)
+  }
 }

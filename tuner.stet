@@ -43,7 +43,6 @@ pub type Tuner {
   pub readonly switches: List<Switch> = [],
 }
   claim every switch in @switches { switch.is_justified() }
-  tested claim every layout: Layout { @savings(layout).amount() == @saved_with_run(layout) }
 
   // Switching never costs more than the operations did, and no work pays for two switches.
   claim @ledger.is_balanced()
@@ -67,9 +66,17 @@ pub type Tuner {
 
 pub fn Tuner.new(size: Size) -> Tuner { Tuner { shape: Shape { size, gap: size } } }
 
-pub fn Tuner.costs(self) -> Costs { @full_ledger().costs(@layout) }
+pub fn Tuner.costs(self) -> Costs {
+  claim result.operations == @operations()
 
-pub fn Tuner.savings(self, layout: Layout) -> Savings { @full_ledger().savings(layout, @layout) }
+  @full_ledger().costs(@layout)
+}
+
+pub fn Tuner.savings(self, layout: Layout) -> Savings {
+  claim result.amount() == @saved_with_run(layout)
+
+  @full_ledger().savings(layout, @layout)
+}
 
 // This leaves out the run.
 inline fn Tuner.saved(self, layout: Layout) -> Count { @ledger.saved(layout, @layout) }
