@@ -1,13 +1,7 @@
 # Notes
 
 ## Open questions
-- **Can savings be negative?** The spec asks for switches that follow "recent use", and for "savings
-  since the last switch". Here a layout's savings start at zero at each switch, rise and fall with
-  each operation, and never go below zero. So they are its net savings over an unbroken run of the
-  latest operations, all since the last switch. If losses were carried as a debt, a list that had
-  spent long on scattered edits would stay a tree through millions of plain reads.
-- **Does locking another layout convert the list?** Here it does, at once. It's the one switch that
-  needs no savings, and the history gives the lock as its reason.
+None.
 
 ## Rules that must always hold
 1. My items and their order are the same in every layout, and no switch changes them.
@@ -15,9 +9,15 @@
    converting.
 3. The list never spends more on switching by itself than it has spent on my operations.
 4. A locked list stays in the layout that I chose.
-5. The same operations always give the same switches and the same counts.
+5. The same operations always give the same switches and the same counts, whether I push and pop or
+   give the index, and whatever calls that change nothing come between them.
 6. Every switch is in the history, with the numbers that led to it.
 7. When my use changes for long enough, the list follows it, whatever came before.
+8. After any counted operation on an unlocked list, no layout's savings exceed the cost of
+   converting to it.
+9. Savings never go below zero.
+10. Locking another layout converts the list at once. It's the one switch that needs no savings, and
+    the history gives the lock as its reason.
 
 ## Other rules
 - If several layouts qualify at once, the one whose savings exceed its conversion cost by the most
@@ -25,5 +25,6 @@
 - A locked list goes on building savings, so it may switch on the first operation after `unlock`.
 - Locking the current layout isn't a switch, and leaves the savings alone.
 - A `get` that's out of range, or a pop from an empty list, isn't counted.
-- `clear` keeps the layout, the lock, the costs, the savings and the history.
+- `clear` keeps the layout, the lock, the costs, the savings and the history. It makes converting
+  cheaper but never switches, so the list may switch on the first operation after it.
 - The gap is where the last insert or removal was, in any layout. Reads and `set` don't move it.
