@@ -1,6 +1,7 @@
 // A gap buffer keeps its free space where the last edit was, so edits near that spot are cheap.
 
-import ./slots { Packed, growth_for, insert_empty, list_by, take_item }
+import ./order { is_insertion }
+import ./slots { Packed, growth_for, insert_empty, list_for, take_item }
 
 // Items shift about this many times faster as a block, after a start-up that's worth this many.
 const block_speedup = 5
@@ -11,10 +12,18 @@ pub type GapBuffer<T: Owned> { slots: List<T?>, pub readonly gap: Size, gap_size
   claim @slots.size > 0 and @gap + @gap_size <= @slots.size
   claim every at in 0..@slots.size { (@slots[at] is none) == (@gap <= at < @gap + @gap_size) }
 
-pub spec fn GapBuffer.items(self) -> List<T> { @slots.filter_map(slot => slot) }
+pub spec fn GapBuffer.items(self) -> List<T> {
+  opaque
+
+  claim result.size == @size()
+  claim every index in 0..@size() { identical(@slots[@slot_of(index)], some(result[index])) }
+
+  range_list(0, @size()).map(index => @slots[@slot_of(index)] else never)
+}
 
 pub fn GapBuffer.of(take packed: Packed<T>, gap: Size) -> GapBuffer<T> {
   proved require packed.is_valid()
+  claim identical(result.items(), (old packed).items()) and result.gap == gap
 
   Packed { slots, size } = take packed
   var buffer = GapBuffer<T> { gap: size, gap_size: slots.size - size, slots }
@@ -23,16 +32,24 @@ pub fn GapBuffer.of(take packed: Packed<T>, gap: Size) -> GapBuffer<T> {
 }
 
 pub fn GapBuffer.into_packed(take self) -> Packed<T> {
-  claim result.is_valid() and result.size == old @size()
+  claim result.is_valid() and identical(result.items(), old @items())
 
   @move_gap(@size())
   Packed { size: @gap, slots: take @slots }
 }
 
 pub fn GapBuffer.into_list(take self) -> List<T> {
+  claim identical(result, old @items())
+
   (size, gap, gap_size) = (@size(), @gap, @gap_size)
-  var left = take @slots
-  list_by(size, index => take_item(edit left, if index < gap { index } else { index + gap_size }))
+  var left = take @slots, items = list_for<T>(size)
+  for index in 0..size {
+    invariant identical(items, (old @items())[..index])
+
+    items.push(take_item(edit left, if index < gap { index } else { index + gap_size }))
+  }
+
+  items
 }
 
 pub fn GapBuffer.size(self) -> Size { @slots.size - @gap_size }
@@ -49,6 +66,9 @@ pub fn GapBuffer.run_from(self, index: Size) -> [T?] {
 }
 
 pub inline fn GapBuffer.insert(edit self, index: Size, take item: T) {
+  require index <= @size()
+  claim is_insertion(old @items(), index, old item, @items()) and @gap == index + 1
+
   if @gap_size == 0 { @make_room() }
   if index != @gap { @move_gap(index) }
   @slots[index] = some(item)
@@ -57,6 +77,9 @@ pub inline fn GapBuffer.insert(edit self, index: Size, take item: T) {
 }
 
 pub inline fn GapBuffer.remove(edit self, index: Size) -> T {
+  require index < @size()
+  claim is_insertion(@items(), index, result, old @items()) and @gap == index
+
   nearer_side = index + Int(index < @gap)
   if nearer_side != @gap { @move_gap(nearer_side) }
   slot = @slots[@slot_of(index)].take()
@@ -67,6 +90,7 @@ pub inline fn GapBuffer.remove(edit self, index: Size) -> T {
 
 fn GapBuffer.make_room(edit self) {
   require @gap_size == 0
+  claim identical(@items(), old @items()) and @gap == old @gap and @gap_size > 0
 
   @gap_size = growth_for(@slots.size)
   insert_empty(edit @slots, @gap, @gap_size)
@@ -74,6 +98,7 @@ fn GapBuffer.make_room(edit self) {
 
 fn GapBuffer.move_gap(edit self, gap: Size) {
   require gap <= @size()
+  claim identical(@items(), old @items()) and @gap == gap and @gap_size == old @gap_size
 
   width = @gap_size
 
@@ -83,12 +108,42 @@ fn GapBuffer.move_gap(edit self, gap: Size) {
     @slots.remove_range(@gap, @gap + width)
     insert_empty(edit @slots, gap, width)
   } else if gap < @gap {
-    edit between = @slots[gap..@gap + width]
-    for at in reverse 0..between.size - width { between.swap(at, at + width) }
+    move_gap_down(edit @slots[gap..@gap + width], width)
   } else {
-    edit between = @slots[@gap..gap + width]
-    for at in 0..between.size - width { between.swap(at, at + width) }
+    move_gap_up(edit @slots[@gap..gap + width], width)
   }
 
   @gap = gap
+}
+
+// Moves the gap from the end of these slots to their start.
+inline fn move_gap_down<T: Owned>(edit row: [T?], width: Size) {
+  proved require width <= row.size and every at in row.size - width..row.size { row[at] is none }
+  claim every at in 0..row.size {
+    identical(row[at], if at < width { none } else { (old row)[at - width] })
+  }
+
+  for next in reverse 0..row.size - width {
+    invariant every at in 0..next { identical(row[at], (old row)[at]) }
+    invariant every at in next..row.size {
+      identical(row[at], if at < next + width { none } else { (old row)[at - width] })
+    }
+
+    row.swap(next, next + width)
+  }
+}
+
+// Moves the gap from the start of these slots to their end.
+inline fn move_gap_up<T: Owned>(edit row: [T?], width: Size) {
+  proved require width <= row.size and every at in 0..width { row[at] is none }
+  claim every at in 0..row.size { identical(row[at], (old row).get(at + width) else none) }
+
+  for next in 0..row.size - width {
+    invariant every at in 0..next { identical(row[at], (old row)[at + width]) }
+    invariant every at in next..row.size {
+      identical(row[at], if at < next + width { none } else { (old row)[at] })
+    }
+
+    row.swap(next, next + width)
+  }
 }

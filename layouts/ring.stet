@@ -1,7 +1,8 @@
 // A ring's items wrap around the end of its slots, so an edit only shifts those on its shorter
 // side.
 
-import ./slots { Packed, growth_for, insert_empty, list_by, take_item }
+import ./order { is_insertion }
+import ./slots { Packed, growth_for, insert_empty, list_for, take_item }
 
 pub type Ring<T: Owned> { slots: List<T?>, start: Size, pub readonly size: Size }
   claim @start < @slots.size and @size <= @slots.size
@@ -10,27 +11,44 @@ pub type Ring<T: Owned> { slots: List<T?>, start: Size, pub readonly size: Size 
   }
 
 pub spec fn Ring.items(self) -> List<T> {
-  (@slots[@start..] + @slots[..@start]).filter_map(slot => slot)
+  opaque
+
+  claim result.size == @size
+  claim every index in 0..@size { identical(@slots[@slot_of(index)], some(result[index])) }
+
+  range_list(0, @size).map(index => @slots[@slot_of(index)] else never)
 }
 
 pub fn Ring.of(take packed: Packed<T>) -> Ring<T> {
   proved require packed.is_valid()
+  claim identical(result.items(), (old packed).items())
 
   Packed { slots, size } = take packed
   Ring { slots, start: 0, size }
 }
 
 pub fn Ring.into_packed(take self) -> Packed<T> {
-  claim result.is_valid() and result.size == old @size
+  claim result.is_valid() and identical(result.items(), old @items())
 
   @slots.rotate_left(@start)
   Packed { size: @size, slots: take @slots }
 }
 
 pub fn Ring.into_list(take self) -> List<T> {
+  claim identical(result, old @items())
+
   (start, size) = (@start, @size)
-  var left = take @slots
-  list_by(size, index => take_item(edit left, wrapped(start + index, left.size)))
+  var left = take @slots, items = list_for<T>(size)
+  for index in 0..size {
+    invariant identical(items, (old @items())[..index])
+    invariant every later in index..size {
+      identical(left[wrapped(start + later, left.size)], some((old @items())[later]))
+    }
+
+    items.push(take_item(edit left, wrapped(start + index, left.size)))
+  }
+
+  items
 }
 
 inline fn Ring.slot_of(self, index: Size) -> Int { wrapped(@start + index, @slots.size) }
@@ -50,6 +68,7 @@ pub fn Ring.run_from(self, index: Size) -> [T?] {
 
 pub inline fn Ring.insert(edit self, index: Size, take item: T) {
   require index <= @size
+  claim is_insertion(old @items(), index, old item, @items())
 
   if @size == @slots.size { @make_room() }
   if index == @size {
@@ -68,6 +87,7 @@ pub inline fn Ring.insert(edit self, index: Size, take item: T) {
 
 pub inline fn Ring.remove(edit self, index: Size) -> T {
   require index < @size
+  claim is_insertion(@items(), index, result, old @items())
 
   var at = @start
   if index == 0 {
@@ -84,6 +104,7 @@ pub inline fn Ring.remove(edit self, index: Size) -> T {
 
 fn Ring.make_room(edit self) {
   require @size == @slots.size
+  claim identical(@items(), old @items()) and @size < @slots.size
 
   added = growth_for(@size)
   insert_empty(edit @slots, @start, added)
@@ -92,6 +113,7 @@ fn Ring.make_room(edit self) {
 
 fn Ring.insert_inside(edit self, index: Size, take item: T) {
   require 0 < index < @size < @slots.size
+  claim is_insertion(old @items(), index, old item, @items())
 
   if index < @size - index {
     (start, at) = (@slot_of(@slots.size - 1), @slot_of(index - 1))
@@ -107,6 +129,7 @@ fn Ring.insert_inside(edit self, index: Size, take item: T) {
 
 fn Ring.remove_inside(edit self, index: Size) -> T {
   require index < @size
+  claim is_insertion(@items(), index, result, old @items())
 
   at = @slot_of(index)
   slot = if index < @size - 1 - index {

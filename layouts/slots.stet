@@ -9,14 +9,35 @@ pub spec fn Packed.is_valid(self) -> Bool {
     and every at in 0..@slots.size { (@slots[at] is none) == (at >= @size) }
 }
 
+pub spec fn Packed.holds(self, items: List<T>) -> Bool {
+  @is_valid()
+    and items.size == @size
+    and every at in 0..@size { identical(@slots[at], some(items[at])) }
+}
+
+pub spec fn Packed.items(self) -> List<T> {
+  require @is_valid()
+  claim @holds(result)
+
+  range_list(0, @size).map(at => @slots[at] else never)
+}
+
 const fewest_spare = 8
 
 pub fn Packed.of(take items: List<T>) -> Packed<T> {
-  claim result.is_valid() and result.size == old items.size
+  claim result.is_valid() and identical(result.items(), old items)
 
   size = items.size
   var slots = empty_slots<T>(size + spare_for(size))
-  for edit slot in reverse slots[..size] { slot = items.pop() }
+  for at in reverse 0..size {
+    invariant identical(items, (old items)[..at])
+    invariant every slot in 0..slots.size {
+      identical(slots[slot], if at <= slot < size { some((old items)[slot]) } else { none })
+    }
+
+    slots[at] = items.pop()
+  }
+
   Packed { slots, size }
 }
 
@@ -24,11 +45,10 @@ pub inline fn take_item<T: Owned>(edit slots: [T?], at: Int) -> T {
   slots[at].take() else panic("an item's slot is never empty")
 }
 
-// `item_at` is called once for each index, in order.
-pub inline fn list_by<T: Owned>(size: Size, item_at: fn(Size) -> T) -> List<T> {
+// An empty list, with room for the items that a conversion is about to put in it.
+pub fn list_for<T: Owned>(size: Size) -> List<T> {
   var items = List<T>()
   items.reserve_exact(size + spare_for(size))
-  for index in 0..size { items.push(item_at(index)) }
   items
 }
 
@@ -39,6 +59,21 @@ fn spare_for(size: Size) -> Size { max(size / 16, fewest_spare) }
 pub fn growth_for(size: Size) -> Size { max(size / 2, fewest_spare) }
 
 pub fn insert_empty<T: Owned>(edit slots: List<T?>, at: Size, count: Size) {
+  require at <= slots.size
+  claim slots.size == old slots.size + count
+  claim every slot in 0..slots.size {
+    identical(
+      slots[slot],
+      if slot < at {
+        (old slots)[slot]
+      } else if slot < at + count {
+        none
+      } else {
+        (old slots)[slot - count]
+      },
+    )
+  }
+
   slots.reserve_exact(count)
   slots.replace_range(at, at, empty_slots<T>(count))
 }
