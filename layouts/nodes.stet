@@ -1,7 +1,7 @@
 // The nodes of a tree, and how they split and join.
 
 import ./new_tree { branch_width }
-import ./starts { Starts, lanes }
+import ./starts { Starts, lanes, nowhere_at }
 
 // What fills a node's unused places.
 pub trait Blank { blank() -> Self }
@@ -10,7 +10,21 @@ pub data Child<C: Owned> { size: Size, value: C }
 
 pub type Node<C: Owned> { pub starts: Starts, pub children: [C; lanes], pub readonly count: Size }
 
+// The lanes after the last child's have no start.
+pub spec fn Node.is_padded(self) -> Bool {
+  @count <= lanes and every at in @count..lanes { @starts.lane(at) == @starts.nowhere() }
+}
+
+// This node has a child, and its start, that another had at `was_at`.
+spec fn Node.has_from(self, at: Int, other: Node<C>, was_at: Int) -> Bool {
+  require 0 <= at < lanes and 0 <= was_at < lanes
+
+  @starts.lane(at) == other.starts.lane(was_at) and identical(@children[at], other.children[was_at])
+}
+
 pub fn Node.empty<C: Owned + Blank>(height: Size) -> Node<C> {
+  claim result.count == 0 and result.is_padded() and result.starts.nowhere() == nowhere_at(height)
+
   // An array of values that may not be copied has to be written out.
   children = [
     C.blank(),
@@ -35,21 +49,62 @@ pub fn Node.empty<C: Owned + Blank>(height: Size) -> Node<C> {
 }
 
 pub fn Node.start_of(self, at: Size) -> Size {
+  require at < lanes
+  claim result == @starts.lane(at)
+
   @starts.get(at) else panic("each child has a start")
 }
 
 // The new child's items come out of the child before it, so the later ones start where they did.
 pub fn Node.insert(edit self, at: Size, start: Size, take child: C) {
+  require at <= @count < lanes
+  claim @count == old @count + 1 and @starts.nowhere() == (old @starts).nowhere()
+  claim if (old self).is_padded() { @is_padded() }
+  claim every other in 0..@count {
+    if other == at {
+      @starts.lane(at) == start and identical(@children[at], old child)
+    } else {
+      @has_from(other, old self, other - Int(other > at))
+    }
+  }
+
   @starts.set(@count, start)
   @children[@count] = child
-  for later in reverse at..@count { @swap_with_next(later) }
+  spec added = self
+  for later in reverse at..@count {
+    invariant @count == added.count and @starts.nowhere() == added.starts.nowhere()
+    invariant every other in 0..lanes {
+      @has_from(
+        other,
+        added,
+        if other == later { @count } else { other - Int(later < other <= @count) },
+      )
+    }
+
+    @swap_with_next(later)
+  }
+
   @count += 1
 }
 
 // The child's items go to the child before it.
 pub fn Node.remove<C: Owned + Blank>(edit self, at: Size) -> C {
+  require at < @count <= lanes
+  claim @count == old @count - 1 and @starts.nowhere() == (old @starts).nowhere()
+  claim if (old self).is_padded() { @is_padded() }
+  claim identical(result, (old @children)[at])
+  claim every other in 0..@count { @has_from(other, old self, other + Int(other >= at)) }
+
   @count -= 1
-  for later in at..@count { @swap_with_next(later) }
+  for later in at..@count {
+    invariant @count == old @count - 1 and @starts.nowhere() == (old @starts).nowhere()
+    invariant every other in 0..lanes {
+      @has_from(other, old self, if other == later { at } else { other + Int(at <= other < later) })
+    }
+
+    @swap_with_next(later)
+  }
+
   @starts.set(@count, none)
   replace(edit @children[@count], C.blank())
 }
@@ -81,26 +136,85 @@ fn share<C: Owned + Blank>(
   boundary: Size,
   count: Size,
 ) -> Size? {
+  spec total = old left.count + old right.count
+  spec row = Row<C> { left: old left, right: old right, boundary }
+
+  proved require left.is_padded() and right.is_padded() and count <= total
+  claim left.count == count and row.is_in(left, 0, 0)
+  claim right.count == total - count and row.is_in(right, count, result else 0)
+  claim if result is none { count == total } else { count < total and right.starts.lane(0) == 0 }
+  claim left.starts.nowhere() == (old left).starts.nowhere()
+  claim right.starts.nowhere() == (old right).starts.nowhere()
+
   var all = List<(Size, C)>()
   all.reserve(left.count + right.count)
   while right.count > 0 {
+    invariant left.count + right.count + all.size == total and row.ends_with(all)
+    invariant row.is_in(right, left.count, boundary)
+    invariant right.starts.nowhere() == (old right).starts.nowhere()
+
     all.push((boundary + right.start_of(right.count - 1), right.remove(right.count - 1)))
   }
 
   while left.count > count {
+    invariant left.count + all.size == total and row.ends_with(all) and row.is_in(left, 0, 0)
+    invariant left.starts.nowhere() == (old left).starts.nowhere()
+
     all.push((left.start_of(left.count - 1), left.remove(left.count - 1)))
   }
 
   while left.count < count and take all.pop() is some((start, child)) {
+    invariant left.count + all.size == total and row.ends_with(all)
+    invariant left.count <= count and row.is_in(left, 0, 0)
+    invariant left.starts.nowhere() == (old left).starts.nowhere()
+
     left.insert(left.count, start, child)
   }
 
   new_boundary = (try all.last()).0
   while take all.pop() is some((start, child)) {
+    invariant count + right.count + all.size == total and row.ends_with(all)
+    invariant row.is_in(right, count, new_boundary)
+    invariant right.starts.nowhere() == (old right).starts.nowhere()
+    invariant if right.count == 0 {
+      all.last()?.0 == new_boundary
+    } else {
+      right.starts.lane(0) == 0
+    }
+
     right.insert(right.count, start - new_boundary, child)
   }
 
   new_boundary
+}
+
+// The children of two neighbors, as one row.
+spec data Row<C: Owned> { left: Node<C>, right: Node<C>, boundary: Int }
+
+// Whether this is the row's child at `at`, and where it starts.
+spec fn Row.has(self, at: Int, start: Int, child: C) -> Bool {
+  (node, lane, origin) = if at < @left.count {
+    (@left, at, 0)
+  } else {
+    (@right, at - @left.count, @boundary)
+  }
+
+  0 <= lane < min(node.count, lanes)
+    and start == origin + node.starts.lane(lane)
+    and identical(child, node.children[lane])
+}
+
+// The node has the row's children from `first` on, and counts their starts from `origin`.
+spec fn Row.is_in(self, node: Node<C>, first: Int, origin: Int) -> Bool {
+  node.is_padded() and every at in 0..node.count {
+    @has(first + at, origin + node.starts.lane(at), node.children[at])
+  }
+}
+
+spec fn Row.ends_with(self, reversed: [(Size, C)]) -> Bool {
+  every at in 0..reversed.size {
+    @has(@left.count + @right.count - 1 - at, reversed[at].0, reversed[at].1)
+  }
 }
 
 pub data NodeId { number: Size }
