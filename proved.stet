@@ -3,8 +3,8 @@
 import ./tuninglist { Layout, TuningList }
 
 pub fn read_through_get(edit list: TuningList<Int>, index: Int) -> Int? {
-  tested claim result == (old list).items().get(index)
-  tested claim list.items() == (old list).items()
+  claim result == (old list).items().get(index)
+  claim list.items() == (old list).items()
   claim list.follows_from(old list)
   claim list.is_prompt_since(old list)
 
@@ -13,7 +13,7 @@ pub fn read_through_get(edit list: TuningList<Int>, index: Int) -> Int? {
 
 pub fn write_through_get(edit list: TuningList<Int>, index: Int, new_item: Int) {
   require 0 <= index < list.size()
-  tested claim list.items() == (old list).items().with_item_at(index, new_item)
+  claim list.items() == (old list).items().with_item_at(index, new_item)
 
   if edit list.get(index) is some(item) { item = new_item }
 }

@@ -11,6 +11,7 @@ import ./layouts/array
 import ./layouts/iteration
 import ./layouts/storage { Storage }
 import ./layouts/new_tree
+import ./layouts/order { is_insertion }
 import ./ledger
 import ./switches
 import ./tuner { Tuner }
@@ -29,7 +30,7 @@ pub type Items<T: Owned> = iteration.Items<T>
 pub type TuningList<T: Owned> { storage: Storage<T>, tuner: Tuner }
   claim @tuner.layout == @storage.layout()
   claim @storage.has_any_gap_at(@tuner.shape.gap)
-  tested claim @storage.is_valid() and @tuner.shape.size == @storage.size()
+  claim @storage.is_valid() and @tuner.shape.size == @storage.size()
   claim every pub method except [get, lock, unlock, take_switches] { @follows_from(old self) }
   claim every pub method except [get] { @is_prompt_since(old self) }
 
@@ -59,8 +60,22 @@ pub spec fn TuningList.is_prompt_since(self, earlier: TuningList<T>) -> Bool {
 // Two lists are equal if their items are, whatever their layouts and costs.
 TuningList<T: Equal + Owned> is Equal {
   fn equals(self, other: Self) -> Bool {
+    claim result == (@items() == other.items())
+
+    if @size() != other.size() { return false }
+
     var others = other.iter()
-    @size() == other.size() and @iter().all(item => others.next() is some(next) and next == item)
+    spec var done = 0
+    for item in @iter() {
+      invariant 0 <= done <= @size() and identical(_rest.remaining(), @items()[done..])
+      invariant identical(others.remaining(), other.items()[done..])
+      invariant every at in 0..done { other.items()[at] == @items()[at] }
+
+      if not (others.next() is some(next) and next == item) { return false }
+      spec done += 1
+    }
+
+    true
   }
 }
 
@@ -78,20 +93,22 @@ pub fn TuningList.of(take items: List<T>) -> TuningList<T> {
 }
 
 pub fn TuningList.into_list(take self) -> List<T> {
-  tested claim identical(result, old @items())
+  claim identical(result, old @items())
 
   (take @storage).into_list()
 }
 
 // Copies the items, and leaves the list as it is.
 pub fn TuningList.to_list<T: Owned + Copy>(self) -> List<T> {
+  claim identical(result, @items())
+
   var items = List<T>()
   for item in @iter() { items.push(item) }
   items
 }
 
 pub fn TuningList.size(self) -> Size {
-  tested claim result == @items().size
+  claim result == @items().size
 
   @tuner.shape.size
 }
@@ -108,43 +125,46 @@ pub fn TuningList.get(edit self, index: Int) -> edit T? {
 
 // Reads an item without counting it, so this works on a read-only list and never causes a switch.
 pub fn TuningList.peek(self, index: Int) -> read T? {
-  tested claim identical(result, @items().get(index))
+  claim identical(result, @items().get(index))
 
   if 0 <= index < @size() { some(@storage.peek(index)) } else { none }
 }
 
 // Goes through the items in order. Like `peek`, it isn't counted.
-pub fn TuningList.iter(self) -> Items<T> { iteration.items_of(@storage) }
+pub fn TuningList.iter(self) -> Items<T> {
+  claim identical(result.remaining(), @items())
+
+  iteration.items_of(@storage)
+}
 
 // Replaces an item, and returns the old one.
 pub fn TuningList.set(edit self, index: Int, take item: T) -> ignorable T {
   require 0 <= index < @size()
-  tested claim identical(result, (old @items())[index])
-  tested claim identical(@items(), (old @items()).with_item_at(index, old item))
+  claim identical(result, (old @items())[index])
+  claim identical(@items(), (old @items()).with_item_at(index, old item))
 
-  cost = @storage.find(index)
-  replaced = replace(edit @storage.at(index), item)
+  (replaced, cost) = @storage.set(index, item)
   if @tuner.record(Operation { action: :set, index }, cost) { @tune() }
   replaced
 }
 
 pub fn TuningList.insert(edit self, index: Int, take item: T) {
   require 0 <= index <= @size()
-  tested claim identical(@items(), (old @items())[..index] + [old item] + (old @items())[index..])
+  claim identical(@items(), (old @items())[..index] + [old item] + (old @items())[index..])
 
   @insert_at(index, item)
 }
 
 pub fn TuningList.remove(edit self, index: Int) -> ignorable T {
   require 0 <= index < @size()
-  tested claim identical(result, (old @items())[index])
-  tested claim identical(@items(), (old @items()).without(index))
+  claim identical(result, (old @items())[index])
+  claim identical(@items(), (old @items()).without(index))
 
   @remove_at(index)
 }
 
 pub inline fn TuningList.push(edit self, take item: T) {
-  tested claim identical(@items(), old @items() + [old item])
+  claim identical(@items(), old @items() + [old item])
 
   if edit @storage is :array(items) and @tuner.can_defer_push() {
     array.push(edit items, item)
@@ -155,17 +175,14 @@ pub inline fn TuningList.push(edit self, take item: T) {
 }
 
 pub fn TuningList.push_front(edit self, take item: T) {
-  tested claim identical(@items(), [old item] + old @items())
+  claim identical(@items(), [old item] + old @items())
 
   @insert_at(0, item)
 }
 
 pub inline fn TuningList.pop(edit self) -> ignorable T? {
   claim (result is none) == (old self).is_empty()
-  tested claim identical(
-    old @items(),
-    if result is some(item) { @items() + [item] } else { @items() },
-  )
+  claim identical(old @items(), if result is some(item) { @items() + [item] } else { @items() })
 
   if edit @storage is :array(items) and @tuner.can_defer_pop() {
     @tuner.defer_edit_at_end(@tuner.shape.size - 1)
@@ -177,17 +194,14 @@ pub inline fn TuningList.pop(edit self) -> ignorable T? {
 
 pub fn TuningList.pop_front(edit self) -> ignorable T? {
   claim (result is none) == (old self).is_empty()
-  tested claim identical(
-    old @items(),
-    if result is some(item) { [item] + @items() } else { @items() },
-  )
+  claim identical(old @items(), if result is some(item) { [item] + @items() } else { @items() })
 
   if @is_empty() { none } else { some(@remove_at(0)) }
 }
 
 // Removes all the items. That shifts nothing and isn't counted, so the layout and the costs stay.
 pub fn TuningList.clear(edit self) {
-  tested claim @items().size == 0
+  claim @items().size == 0
 
   @storage = Storage<T>.of([], @layout(), 0)
   @tuner.record_clear()
@@ -217,7 +231,7 @@ pub fn TuningList.take_switches(edit self) -> List<Switch> {
 // Converts the list now, unless it has that layout already, and keeps it so until `unlock`.
 pub fn TuningList.lock(edit self, layout: Layout) {
   claim @is_locked() and @layout() == layout
-  tested claim identical(@items(), old @items())
+  claim identical(@items(), old @items())
 
   @tuner.set_locked(true)
   if layout != @layout() { @switch_to(layout) }
@@ -246,12 +260,18 @@ fn TuningList.pop_and_record(edit self) -> T {
 
 // These two are inline so that the calls at an end get code of their own.
 inline fn TuningList.insert_at(edit self, index: Size, take item: T) {
+  proved require index <= @size()
+  claim is_insertion(old @items(), index, old item, @items())
+
   operation = Operation { action: :insert, index }
   cost = @storage.insert(index, item)
   if @tuner.record(operation, cost) { @tune() }
 }
 
 inline fn TuningList.remove_at(edit self, index: Size) -> T {
+  proved require index < @size()
+  claim is_insertion(@items(), index, result, old @items())
+
   operation = Operation { action: :remove, index }
   (item, cost) = @storage.remove(index)
   if @tuner.record(operation, cost) { @tune() }
@@ -259,6 +279,9 @@ inline fn TuningList.remove_at(edit self, index: Size) -> T {
 }
 
 inline fn TuningList.find_and_count(edit self, index: Size) {
+  proved require index < @size()
+  claim @storage.has_found(index) and identical(@items(), old @items())
+
   if not @tuner.can_defer_read() {
     @find_and_record(index)
   } else if edit @storage is :tree(tree) {
@@ -270,6 +293,7 @@ inline fn TuningList.find_and_count(edit self, index: Size) {
 
 fn TuningList.find_and_record(edit self, index: Size) {
   require index < @size()
+  claim @storage.has_found(index) and identical(@items(), old @items())
 
   if @tuner.record(Operation { action: :get, index }, @storage.find(index)) {
     // A switch moves the item, so it has to be found again.
@@ -282,7 +306,7 @@ fn TuningList.find_and_record(edit self, index: Size) {
 
 fn TuningList.switch_to(edit self, layout: Layout) {
   proved require layout != @layout() and (@is_locked() or @tuner.pays_to_switch(layout))
-  tested claim identical(@items(), old @items())
+  claim identical(@items(), old @items())
 
   @storage.convert(layout, @tuner.shape.gap)
   @tuner.record_switch(layout)
@@ -290,7 +314,7 @@ fn TuningList.switch_to(edit self, layout: Layout) {
 
 fn TuningList.tune(edit self) {
   proved require @tuner.is_settled()
-  tested claim identical(@items(), old @items())
+  claim identical(@items(), old @items())
   claim @follows_from(old self) and @tuner.is_settled() and not @tuner.is_overdue()
 
   if @tuner.better_layout() is some(target) { @switch_to(target) }

@@ -1,21 +1,33 @@
-// Cuts items into the chunks of a newly built tree, and puts a tree's chunks back together.
+// Cuts items into the chunks of a newly built tree.
 
-import ./new_tree { chunk_end, chunk_width }
+import ./new_tree { chunk_width }
+import ./order { is_part }
+import ./pool { Child, cut_at }
 
 // The last chunk takes the remainder too, so only a lone chunk can be narrow.
-pub fn from_list<T: Owned>(take items: List<T>) -> List<List<T>> {
-  var chunks = List<List<T>>()
-  for at in reverse 0..max(items.size / chunk_width, 1) {
-    chunks.push(items.split_off(at * chunk_width))
+pub fn from_list<T: Owned>(take items: List<T>) -> List<Child<List<T>>> {
+  spec all = old items
+
+  claim result.size == max(all.size / chunk_width, 1)
+  claim every at, chunk in result {
+    chunk.start == at * chunk_width
+      and is_part(chunk.value, all, chunk.start, cut_at(result, at + 1, all.size))
+  }
+
+  count = max(items.size / chunk_width, 1)
+  var chunks = List<Child<List<T>>>()
+  for next in reverse 0..count {
+    invariant chunks.size == count - next
+    invariant identical(items, all[..if next == count { all.size } else { next * chunk_width }])
+    invariant every at, chunk in chunks {
+      end = if at == 0 { all.size } else { chunk.start + chunk_width }
+      chunk.start == (count - 1 - at) * chunk_width and is_part(chunk.value, all, chunk.start, end)
+    }
+
+    start = next * chunk_width
+    chunks.push(Child { start, value: items.split_off(start) })
   }
 
   chunks.reverse()
   chunks
-}
-
-pub fn into_list<T: Owned>(take chunks: List<List<T>>) -> List<T> {
-  var items = List<T>()
-  items.reserve(chunks.sum(chunk => chunk.size))
-  for chunk in take chunks { items.append(chunk) }
-  items
 }

@@ -5,17 +5,51 @@ import ./storage { Storage }
 // The items come in runs that are stored together. `index` is where the next run starts, and `at`
 // is the position in this one.
 pub type Items<T: Owned> { storage: read Storage<T>, index: Size, run: Run<T>, at: Size }
+  claim @storage.is_valid() and @run.size() <= @index <= @storage.size() and @at <= @run.size()
+  claim @run.is_part_of(@storage.items(), @index - @run.size()) and can_start_run(@storage, @index)
 
 // Only one of these has any items.
 data Run<T: Owned> { items: [T] = [], slots: [T?] = [], reversed: [T] = [] }
 
+spec fn Run.size(self) -> Int { @items.size + @slots.size + @reversed.size }
+
+spec fn Run.is_part_of(self, whole: List<T>, start: Int) -> Bool {
+  0 <= start <= whole.size - @size()
+    and (@size() == @items.size or @size() == @slots.size or @size() == @reversed.size)
+    and (every at, item in @items { identical(item, whole[start + at]) })
+    and (every at, slot in @slots { identical(slot, some(whole[start + at])) })
+    and every at, item in @reversed { identical(item, whole[start + @size() - 1 - at]) }
+}
+
+spec fn can_start_run<T: Owned>(stored: Storage<T>, index: Int) -> Bool {
+  if stored is :two_stacks(stacks) {
+    index == 0 or index == stacks.gap() or index == stacks.size()
+  } else {
+    true
+  }
+}
+
+// The items that `next` has yet to return.
+pub spec fn Items.remaining(self) -> List<T> { @storage.items()[@index - @run.size() + @at..] }
+
 pub fn items_of<T: Owned>(stored: Storage<T>) -> Items<T> {
+  proved require stored.is_valid()
+  claim identical(result.remaining(), stored.items())
+
   Items { storage: stored, index: 0, run: Run {}, at: 0 }
 }
 
 pub Items<T> is Iterator {
   inline fn next(edit self) -> read T? {
+    claim if result is some(item) {
+      identical((old self).remaining(), [item] + @remaining())
+    } else {
+      (old self).remaining().is_empty() and @remaining().is_empty()
+    }
+
     loop {
+      invariant identical(@remaining(), (old self).remaining())
+
       at = @at
       if at < @run.items.size {
         @at += 1
@@ -40,8 +74,11 @@ pub Items<T> is Iterator {
   }
 }
 
-// The index has to be where a run starts.
 fn run_from<T: Owned>(stored: Storage<T>, index: Size) -> Run<T> {
+  proved require stored.is_valid() and index < stored.size() and can_start_run(stored, index)
+  claim result.size() > 0 and result.is_part_of(stored.items(), index)
+  claim can_start_run(stored, index + result.size())
+
   match stored {
     :array(items) => Run { items: items[index..] }
     :ring(ring) => Run { slots: ring.run_from(index) }

@@ -1,12 +1,10 @@
-// The nodes of a tree, and how they split and join.
+// The nodes of a tree, and how neighbors share their children.
 
 import ./new_tree { branch_width }
 import ./starts { Starts, lanes, nowhere_at }
 
 // What fills a node's unused places.
 pub trait Blank { blank() -> Self }
-
-pub data Child<C: Owned> { size: Size, value: C }
 
 pub type Node<C: Owned> { pub starts: Starts, pub children: [C; lanes], pub readonly count: Size }
 
@@ -114,23 +112,13 @@ fn Node.swap_with_next(edit self, at: Size) {
   @children.swap(at, at + 1)
 }
 
-// The sum of the children's sizes, or none if one is missing or the starts don't follow from them.
-pub spec fn Node.checked_size(self, sizes: [Int?]) -> Int? {
-  known = sizes.filter_map(size => size)
-  if known.size == @count and @count.all_below(at => @starts.get(at) == known[..at].sum()) {
-    known.sum()
-  } else {
-    none
-  }
-}
-
 pub fn Node.is_overfull(self) -> Bool { @count == lanes }
 
 pub fn Node.is_sparse(self) -> Bool { @count < branch_width / 2 }
 
 // Moves children between neighbors until the left one has `count`. `boundary` is the number of
 // items in the left one, and the new number is returned, unless the right one ends up empty.
-fn share<C: Owned + Blank>(
+pub fn share<C: Owned + Blank>(
   edit left: Node<C>,
   edit right: Node<C>,
   boundary: Size,
@@ -189,10 +177,10 @@ fn share<C: Owned + Blank>(
 }
 
 // The children of two neighbors, as one row.
-spec data Row<C: Owned> { left: Node<C>, right: Node<C>, boundary: Int }
+pub spec data Row<C: Owned> { left: Node<C>, right: Node<C>, boundary: Int }
 
 // Whether this is the row's child at `at`, and where it starts.
-spec fn Row.has(self, at: Int, start: Int, child: C) -> Bool {
+pub spec fn Row.has(self, at: Int, start: Int, child: C) -> Bool {
   (node, lane, origin) = if at < @left.count {
     (@left, at, 0)
   } else {
@@ -205,7 +193,7 @@ spec fn Row.has(self, at: Int, start: Int, child: C) -> Bool {
 }
 
 // The node has the row's children from `first` on, and counts their starts from `origin`.
-spec fn Row.is_in(self, node: Node<C>, first: Int, origin: Int) -> Bool {
+pub spec fn Row.is_in(self, node: Node<C>, first: Int, origin: Int) -> Bool {
   node.is_padded() and every at in 0..node.count {
     @has(first + at, origin + node.starts.lane(at), node.children[at])
   }
@@ -225,88 +213,4 @@ pub NodeId is Blank {
 
 pub List<T: Owned> is Blank {
   fn blank() -> List<T> { [] }
-}
-
-// Nodes are kept in a pool and not inside their parents, so that a loop can go down the tree, and
-// an item can be lent to a caller.
-pub type Pool<C: Owned> { nodes: List<Node<C>>, vacant: List<NodeId> }
-
-pub fn Pool.new(room: Size) -> Pool<C> {
-  var nodes = List<Node<C>>()
-  nodes.reserve_exact(room)
-  Pool { nodes, vacant: [] }
-}
-
-pub inline fn Pool.at(self, id: NodeId) -> edit Node<C> { @nodes[id.number] }
-
-pub fn Pool.used(self) -> Size { @nodes.size - @vacant.size }
-
-pub spec fn Pool.valid_node(self, id: NodeId) -> Node<C>? {
-  node = try @nodes.get(id.number)
-  if 0 < node.count < lanes
-      and range_list(node.count, lanes).all(at => node.starts.get(at) is none) {
-    node
-  } else {
-    none
-  }
-}
-
-// Returns an empty node.
-pub fn Pool.add<C: Owned + Blank>(edit self, height: Size) -> NodeId {
-  if @vacant.pop() is some(id) {
-    @at(id).starts = Starts.new(height)
-    return id
-  }
-
-  @nodes.push(Node<C>.empty(height))
-  NodeId { number: @nodes.size - 1 }
-}
-
-// The node has to be empty.
-pub fn Pool.free(edit self, id: NodeId) { @vacant.push(id) }
-
-// Builds the level above some children. The last node takes the remainder too.
-pub fn Pool.add_level<C: Owned + Blank>(
-  edit self,
-  take children: List<Child<C>>,
-  height: Size,
-) -> List<Child<NodeId>> {
-  count = max(children.size / branch_width, 1)
-  var parents = List.filled_by(count, _ => Child { size: 0, value: @add(height) })
-  for at, child in take children {
-    edit parent = parents[min(at / branch_width, count - 1)]
-    edit node = @at(parent.value)
-    node.insert(node.count, parent.size, take child.value)
-    parent.size += child.size
-  }
-
-  parents
-}
-
-// Moves a node's second half into a new one. Returns the size of the first half, and the new node.
-pub fn Pool.split<C: Owned + Blank>(edit self, id: NodeId, height: Size) -> (Size, NodeId) {
-  new = @add(height)
-  boundary = @nodes.edit_two(
-    id.number,
-    new.number,
-    (edit left, edit right) => share(edit left, edit right, 0, left.count / 2),
-  )
-  (boundary else panic("each half has children"), new)
-}
-
-// Joins two neighbors and frees the right one, or evens them out if they're too many for one node.
-// `boundary` is the number of items in the left one, and the new number is returned if both remain.
-pub fn Pool.join<C: Owned + Blank>(
-  edit self,
-  left_id: NodeId,
-  right_id: NodeId,
-  boundary: Size,
-) -> Size? {
-  new_boundary = @nodes.edit_two(left_id.number, right_id.number, (edit left, edit right) => {
-    count = left.count + right.count
-    share(edit left, edit right, boundary, if count < lanes { count } else { count / 2 })
-  })
-
-  if new_boundary is none { @free(right_id) }
-  new_boundary
 }

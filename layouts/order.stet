@@ -4,3 +4,7 @@
 pub spec fn is_insertion<T: Exact>(shorter: [T], index: Int, item: T, longer: [T]) -> Bool {
   0 <= index <= shorter.size and identical(longer, shorter[..index] + [item] + shorter[index..])
 }
+
+pub spec fn is_part<T: Exact>(part: [T], whole: [T], start: Int, end: Int) -> Bool {
+  0 <= start <= end <= whole.size and identical(part, whole[start..end])
+}

@@ -5,8 +5,8 @@
 
 import ../costs { Cost }
 import ./array
-import ./chunks
 import ./gap_buffer { GapBuffer }
+import ./order { is_insertion }
 import ./ring { Ring }
 import ./slots { Packed }
 import ./tree { Tree }
@@ -33,6 +33,8 @@ pub type Storage<T: Owned> =
   | tree(Box<Tree<T>>)
 
 pub spec fn Storage.items(self) -> List<T> {
+  claim if @is_valid() { result.size == @size() }
+
   match self {
     :array(items) => items
     :ring(ring) => ring.items()
@@ -44,6 +46,11 @@ pub spec fn Storage.items(self) -> List<T> {
 
 pub spec fn Storage.is_valid(self) -> Bool {
   if self is :tree(tree) { tree.is_valid() } else { true }
+}
+
+// `at` can be used for this index.
+pub spec fn Storage.has_found(self, index: Int) -> Bool {
+  0 <= index < @size() and if self is :tree(tree) { tree.has_found(index) } else { true }
 }
 
 pub spec fn Storage.has_any_gap_at(self, gap: Int) -> Bool {
@@ -58,30 +65,36 @@ pub spec fn Storage.has_any_gap_at(self, gap: Int) -> Bool {
 pub fn Storage.of(take items: List<T>, layout: Layout, gap: Size) -> Storage<T> {
   require gap <= items.size
   claim result.layout() == layout and result.has_any_gap_at(gap)
+  claim result.is_valid() and identical(result.items(), old items)
 
   match layout {
     :array => :array(items)
     :ring => :ring(Ring.of(Packed.of(items)))
     :gap_buffer if items.size > short_size => :two_stacks(TwoStacks.of(items, gap))
     :gap_buffer => :gap_buffer(GapBuffer.of(Packed.of(items), gap))
-    :tree => :tree(Box.of(Tree.of(chunks.from_list(items))))
+    :tree => :tree(Box.of(Tree.of(items)))
   }
 }
 
 pub fn Storage.into_list(take self) -> List<T> {
+  proved require @is_valid()
+  claim identical(result, old @items())
+
   match take self {
     :array(items) => items
     :ring(ring) => ring.into_list()
     :gap_buffer(buffer) => buffer.into_list()
     :two_stacks(stacks) => stacks.into_list()
-    :tree(tree) => chunks.into_list(tree.into_chunks())
+    :tree(tree) => tree.into_list()
   }
 }
 
 // Every conversion is counted as going by way of a flat array, though some take a short cut.
 pub fn Storage.convert(edit self, layout: Layout, gap: Size) {
   require gap <= @size()
+  proved require @is_valid()
   claim @layout() == layout and @has_any_gap_at(gap)
+  claim @is_valid() and identical(@items(), old @items())
 
   self = match take replace(edit self, :array([])) {
     :ring(ring) if layout == :gap_buffer => :gap_buffer(GapBuffer.of(ring.into_packed(), gap))
@@ -122,15 +135,42 @@ pub inline fn Storage.at(self, index: Size) -> edit T {
 
 // This has to come before `at`.
 pub inline fn Storage.find(edit self, index: Size) -> Cost {
+  proved require @is_valid() and index < @size()
+  claim @is_valid() and @has_found(index) and identical(@items(), old @items())
+  claim old self is :tree(_) or identical(self, old self)
+  claim @layout() == old @layout()
+
   if edit self is :tree(tree) { Cost { lookups: tree.find(index) } } else { Cost {} }
 }
 
 pub fn Storage.peek(self, index: Size) -> read T {
-  if self is :tree(tree) { tree.run_from(index)[0] } else { @at(index) }
+  proved require @is_valid() and index < @size()
+  claim identical(result, @items()[index])
+
+  match self {
+    :array(items) => items[index]
+    :ring(ring) => ring.at(index)
+    :gap_buffer(buffer) => buffer.at(index)
+    :two_stacks(stacks) => stacks.at(index)
+    :tree(tree) => tree.run_from(index)[0]
+  }
+}
+
+pub inline fn Storage.set(edit self, index: Size, take item: T) -> (T, Cost) {
+  proved require @is_valid() and index < @size()
+  claim @layout() == old @layout()
+    and every gap: Int { @has_any_gap_at(gap) == (old self).has_any_gap_at(gap) }
+  claim @is_valid() and identical(@items(), (old @items()).with_item_at(index, old item))
+  claim identical(result.0, (old @items())[index])
+
+  cost = @find(index)
+  (replace(edit @at(index), item), cost)
 }
 
 pub inline fn Storage.insert(edit self, index: Size, take item: T) -> Cost {
+  proved require @is_valid() and index <= @size()
   claim @layout() == old @layout() and @has_any_gap_at(index + 1)
+  claim @is_valid() and is_insertion(old @items(), index, old item, @items())
 
   match edit self {
     :array(items) => array.insert(edit items, index, item)
@@ -144,7 +184,9 @@ pub inline fn Storage.insert(edit self, index: Size, take item: T) -> Cost {
 }
 
 pub inline fn Storage.remove(edit self, index: Size) -> (T, Cost) {
+  proved require @is_valid() and index < @size()
   claim @layout() == old @layout() and @has_any_gap_at(index)
+  claim @is_valid() and is_insertion(@items(), index, result.0, old @items())
 
   item = match edit self {
     :array(items) => items.remove(index)

@@ -2,13 +2,22 @@
 // at one depth, so an edit anywhere shifts only part of one chunk. A chunk or a node splits at
 // twice the width that it's built with, and joins a neighbor below half.
 
-part tree_specs
+part tree_proofs, tree_specs
 
 import ../costs { Cost }
 import ./array
+import ./chunks
 import ./new_tree { branch_width, chunk_width }
-import ./nodes { Child, NodeId, Pool }
-import ./starts { Change }
+import ./nodes { NodeId }
+import ./order { is_insertion, is_part }
+import ./outline {
+  Outline, chunk_size, chunks_are_apart, has_good_chunks, has_one_parent, is_good_width, is_mended,
+  level_is_built, node_is_narrow, node_survives, nodes_are_apart,
+}
+import ./pool { Child, Pool, cut_at, is_level }
+import ./regrouping { Regrouping, regrouping_keeps_balance, regrouping_keeps_links }
+import ./spans { Span, are_apart, moved, widest_child }
+import ./starts { Change, lanes, max_narrow_height, nowhere_at }
 
 // No search reads more sizes than this. A node has from 4 to 15 children, so even the longest list
 // would have under 32 levels.
@@ -27,6 +36,7 @@ pub type Tree<T: Owned> {
   height: Size,
   twigs: Pool<List<T>>,
   branches: Pool<NodeId>,
+  others: ProofOnly<Others<T>>,
 }
 
 // A chunk, the index of its first item, and how many sizes a search for it reads.
@@ -36,40 +46,97 @@ data Place { twig: NodeId, at: u8, start: Size, lookups: u16 }
 // learn of its `growth` since that search when the finger leaves. One that's lifted has no size.
 data Finger { place: Place, size: u8 = 0, growth: Change = 0 }
 
-// There has to be at least one chunk, and each has to be as wide as in a newly built tree.
-pub fn Tree.of(take chunks: List<List<T>>) -> Tree<T> {
-  var twigs = Pool<List<T>>(chunks.size / branch_width + 1)
-  var branches = Pool<NodeId>(chunks.size / (branch_width * (branch_width - 1)))
-  var leaves = List<Child<List<T>>>()
-  for chunk in take chunks { leaves.push(Child { size: chunk.size, value: chunk }) }
+pub fn Tree.of(take items: List<T>) -> Tree<T> {
+  claim result.is_valid() and identical(result.items(), old items) and result.size == old items.size
 
-  var level = twigs.add_level(leaves, 0), height = 0
-  while level.size > 1 {
-    height += 1
-    level = branches.add_level(level, height)
+  size = items.size
+  leaves = chunks.from_list(items)
+  var twigs = Pool<List<T>>(leaves.size / branch_width + 1)
+  var branches = Pool<NodeId>(leaves.size / (branch_width * (branch_width - 1)))
+  spec chunks_in_order = leaves
+  var level = twigs.add_level(leaves, 0, proof_only(size + 1)), height = 0
+  prove every number in 0..twigs.spans.size { has_chunks_of(twigs, number, old items, -1) } by {
+    prove level[number].value.number == number
+      and twigs.has_group(number, chunks_in_order, number, size + 1)
   }
 
-  root = level[0]
-  finger = Finger { place: Place { twig: root.value, at: 0, start: 0, lookups: 0 } }
-  Tree { finger, size: root.size, root: root.value, height, twigs, branches }
+  prove every number in 0..twigs.spans.size {
+    twigs.span(number).height == 0
+      and 0 <= twigs.span(number).start()
+      and twigs.span(number).end() <= size + 1
+  } by {
+    prove level[number].value.number == number
+  }
+
+  while level.size > 1 {
+    spec built = Outline { root: 0, height, size, twigs: twigs.spans, branches }
+
+    invariant height >= 0 and built.is_built_up_to(level)
+
+    spec (below, was) = (level, built)
+    height += 1
+    level = branches.add_level(level, height, proof_only(size + 1))
+    proof level_is_built(Outline { ..was, height, branches }, level, was, below)
+  }
+
+  root = level[0].value
+  finger = Finger { place: Place { twig: root, at: 0, start: 0, lookups: 0 } }
+  Tree {
+    finger,
+    size,
+    root,
+    height,
+    twigs,
+    branches,
+    others: proof_only(Others { before: old items }),
+  }
 }
 
-pub fn Tree.into_chunks(take self) -> List<List<T>> {
+pub fn Tree.into_list(take self) -> List<T> {
+  proved require @is_valid()
+  claim identical(result, old @items())
+
   @lift_finger()
-  var chunks = List<List<T>>(), index = 0
-  while index < @size {
-    edit twig = @twigs.at(@search(index).twig)
-    for at in 0..twig.count {
-      index += twig.children[at].size
-      chunks.push(twig.children[at].take())
+  spec lifted = self
+  var items = List<T>()
+  items.reserve(@size)
+  while items.size < @size {
+    invariant @twigs.spans == lifted.twigs.spans and is_part(items, old @items(), 0, items.size)
+    invariant items.size == @size or every number in 0..@twigs.spans.size {
+      span = @twigs.span(number)
+      span.end() <= items.size
+        or (span.start() >= items.size and has_chunks_of(@twigs, number, old @items(), -1))
+    }
+
+    id = @search(items.size).twig
+    spec whole = @twigs
+    spec span = @twigs.span(id.number)
+    prove span.start() == items.size and has_chunks_of(@twigs, id.number, old @items(), -1)
+    for at in 0..@twigs.at(id).count {
+      invariant @twigs.spans == whole.spans and @twigs.differs_only_at(whole, id.number, id.number)
+      invariant is_part(items, old @items(), 0, min(span.cuts[at], @size))
+      invariant every later in at..span.count() {
+        identical(@twigs.child(id.number, later), whole.child(id.number, later))
+      }
+
+      items.append(@twigs.child_of(id, at).take())
+    }
+
+    prove every number in 0..@twigs.spans.size {
+      number == id.number or @twigs.span(number).is_apart_from(span)
+    } by {
+      if number != id.number { nodes_are_apart(lifted.outline(), number, id.number, 0) }
     }
   }
 
-  chunks
+  items
 }
 
 // Returns the item at an index, and those that are stored right after it.
 pub simd fn Tree.run_from(self, index: Size) -> [T] {
+  proved require @is_valid() and index < @size
+  claim result.size > 0 and is_part(result, @items(), index, index + result.size)
+
   if @has_finger_on(index) {
     (chunk, offset) = (@chunk(@finger.place)[..], index - @finger.place.start)
     if @held.is_empty() { return chunk[offset..] }
@@ -79,12 +146,28 @@ pub simd fn Tree.run_from(self, index: Size) -> [T] {
 
   known_index = if index < @finger.place.start { index } else { index - @finger.growth }
   place = @search(known_index)
+  proof chunk_has_items(self, @loose_chunk(), place.twig.number, place.at)
+  proof chunk_is_sound(self, place.twig.number, place.at, @loose_chunk())
+  proof if @others.has_finger {
+    chunks_are_apart(@outline(), @finger.place.twig.number, @finger.place.at)
+  }
+
   @chunk(place)[known_index - place.start..]
 }
 
 // Returns how many sizes are read on the way to an index's chunk.
 pub inline fn Tree.find(edit self, index: Size) -> u16 {
-  if @has_finger_on(index) { @put_down_held() } else { @move_finger(index, 0) }
+  proved require @is_valid() and index < @size
+  claim @has_found(index) and identical(@items(), old @items()) and @size == old @size
+  claim (result == 0) == @is_lone_chunk() and @is_lone_chunk() == old @is_lone_chunk()
+
+  if @has_finger_on(index) {
+    @put_down_held()
+    proof edit_keeps_others(@others, @twigs, old @twigs, @known_size())
+  } else {
+    @move_finger(index, 0)
+  }
+
   @finger.place.lookups
 }
 
@@ -96,10 +179,15 @@ pub inline fn Tree.at(self, index: Size) -> edit T {
 // The cost is of the search, and of the items that are shifted.
 pub inline fn Tree.insert(edit self, index: Size, take item: T) -> Cost {
   require index <= @size
+  proved require @is_valid()
+  claim @is_valid()
+    and is_insertion(old @items(), index, old item, @items())
+    and @size == old @size + 1
 
   has_searched = @resize_chunk(min(index, @size - 1), 1)
+  spec resized = self
   place = @finger.place
-  edit chunk = @twigs.at(place.twig).children[place.at]
+  edit chunk = @twigs.child_of(place.twig, place.at)
   size = chunk.size
   offset = index - place.start
   if has_searched {
@@ -109,27 +197,36 @@ pub inline fn Tree.insert(edit self, index: Size, take item: T) -> Cost {
     array.insert(edit chunk, offset, item)
   }
 
+  proof edit_keeps_others(@others, @twigs, resized.twigs, @known_size())
+  prove is_insertion(resized.finger_items(), offset, old item, @finger_items())
+  prove is_insertion(old @items(), index, old item, @items())
   split_moves = if size + 1 == 2 * chunk_width { @mend() } else { 0 }
   Cost { moves: size - offset + split_moves, lookups: place.lookups }
 }
 
 pub inline fn Tree.remove(edit self, index: Size) -> (T, Cost) {
   require index < @size
+  proved require @is_valid()
+  claim @is_valid()
+    and is_insertion(@items(), index, result.0, old @items())
+    and @size == old @size - 1
 
   _ = @resize_chunk(index, -1)
+  spec resized = self
   place = @finger.place
   edit chunk = @chunk(place)
   offset = index - place.start
   item = chunk.remove(offset)
   size = chunk.size
 
+  proof edit_keeps_others(@others, @twigs, resized.twigs, @known_size())
+  prove is_insertion(@finger_items(), offset, item, resized.finger_items())
+  prove is_insertion(@items(), index, item, old @items())
   join_moves = if size < chunk_width / 2 and size < @size { @mend() } else { 0 }
   (item, Cost { moves: size - offset + join_moves, lookups: place.lookups })
 }
 
-inline fn Tree.chunk(self, place: Place) -> edit List<T> {
-  @twigs.at(place.twig).children[place.at]
-}
+inline fn Tree.chunk(self, place: Place) -> edit List<T> { @twigs.child_of(place.twig, place.at) }
 
 inline fn Tree.has_finger_on(self, index: Int) -> Bool {
   offset = index - @finger.place.start
@@ -139,9 +236,15 @@ inline fn Tree.has_finger_on(self, index: Int) -> Bool {
 // Puts the finger on an item's chunk, and notes that its size is about to change. Returns whether
 // that took a search.
 inline fn Tree.resize_chunk(edit self, index: Int, change: Change) -> Bool {
+  proved require @is_valid() and (change == 1 or change == -1)
+  proved require 0 <= index < @size or (index == -1 and @size == 0 and change == 1)
+  claim @awaits_edit(index, change) and identical(@items(), old @items())
+  claim @size == old @size + change and (not result or @finger.growth == 0)
+
   is_there = @has_finger_on(index)
   if is_there {
     @put_down_held()
+    proof edit_keeps_others(@others, @twigs, old @twigs, @known_size())
     @finger.growth += change
   } else {
     @move_finger(max(index, 0), change)
@@ -153,11 +256,33 @@ inline fn Tree.resize_chunk(edit self, index: Int, change: Change) -> Bool {
 }
 
 simd fn Tree.move_finger(edit self, index: Size, change: Change) {
+  proved require @is_valid() and -1 <= change <= 1
+  proved require index < @size or (index == 0 and change == 1)
+  claim @others.has_finger and @is_laid_out(@finger.place.start) and @held.is_empty()
+  claim @known_size() == @size + change and @finger.growth == 0 and @size == old @size
+  claim @known_width(@finger.place) == @finger.size + change
+  claim @chunk(@finger.place).size == @finger.size and is_good_width(@finger.size, @size)
+  claim @finger.place.start <= index and (index < @finger.place.start + @finger.size or @size == 0)
+  claim identical(@items(), old @items()) and @is_lone_chunk() == old @is_lone_chunk()
+
   if @finger.growth != 0 { @lift_finger() }
-  place = @search_and_resize(index, change)
+  spec was = self
+  proof chunks_are_good(was)
+
+  place = @search_and_resize(index, change, proof_only(-1))
+  spec twig = place.twig.number
+  proof chunk_is_sound(was, twig, place.at, -1)
+  proof resize_keeps_chunks(@outline(), was.outline(), twig, place.at, index, change, -1)
+  prove are_moved(@twigs.spans, was.twigs.spans, index, change)
+
   if change != 0 { prefetch_from(@chunk(place), index - place.start) }
   @put_down_held()
+  prove was.has_same_chunks(@twigs)
+  proof moving_keeps_items(@twigs, was, place, index, change)
+  prove @known_width(place) == was.known_width(place) + change
+
   @finger = Finger { place, size: u8(@chunk(place).size) }
+  @others = proof_only(was.others_around(place))
 }
 
 inline fn prefetch_from<T: Owned>(chunk: [T], offset: Int) {
@@ -166,6 +291,10 @@ inline fn prefetch_from<T: Owned>(chunk: [T], offset: Int) {
 }
 
 inline fn Tree.put_down_held(edit self) {
+  proved require @held.is_empty() or (@held.size == 1 and @others.has_finger)
+  claim @held.is_empty() and @twigs.spans == old @twigs.spans
+  claim (old self).has_same_chunks(@twigs)
+
   if take @held.pop() is some(item) {
     (place, offset) = (@finger.place, @held_offset)
     array.insert(edit @chunk(place), offset, item)
@@ -173,44 +302,106 @@ inline fn Tree.put_down_held(edit self) {
 }
 
 simd fn Tree.lift_finger(edit self) {
+  spec start = old @finger.place.start
+  spec loose = (old self).loose_chunk()
+
+  proved require @is_sound(loose) and @finger.size <= 2 * chunk_width
+  proved require not @others.has_finger or @finger.size > 0 or @size == 0
+  claim not @others.has_finger and @is_sound(loose) and identical(@items(), old @items())
+  claim if (old self).is_valid() { @is_valid() }
+  claim @size == old @size and @finger.place == old @finger.place
+  claim @is_lone_chunk() == old @is_lone_chunk()
+  claim if old @others.has_finger {
+    @has_place(@finger.place) and @known_width(@finger.place) == old @finger.size
+  }
+
+  spec was = self
+  spec (twig, at) = (@finger.place.twig.number, @finger.place.at)
+  proof if @others.has_finger {
+    chunks_are_apart(was.outline(), twig, at)
+    chunk_is_sound(was, twig, at, loose)
+  }
+
   @put_down_held()
-  _ = @search_and_resize(@finger.place.start, @finger.growth)
+  _ = @search_and_resize(@finger.place.start, @finger.growth, proof_only(loose))
+  prove are_moved(@twigs.spans, was.twigs.spans, start, @finger.growth)
+    and was.has_same_chunks(@twigs)
+  proof lifting_keeps_items(@twigs, was, loose)
+  proof if @others.has_finger {
+    resize_keeps_chunks(@outline(), was.outline(), twig, at, start, @finger.growth, loose)
+    prove @twigs.span(twig).is_moved_from(was.twigs.span(twig), start, @finger.growth)
+    prove @has_place(@finger.place) and @known_width(@finger.place) == @finger.size
+  } else {
+    no_change_keeps_chunks(@outline(), was.outline(), start)
+  }
+
   @finger = Finger { place: @finger.place }
+  @others = proof_only(Others { before: was.items() })
 }
 
 inline fn Tree.search(self, index: Size) -> Place {
+  proved require @outline().has_root() and @outline().is_linked() and index <= @known_size()
+  claim @is_place_of(result, index)
+
   var id = @root, offset = index, lookups = 0
-  for _ in 0..@height {
-    branch = @branches.at(id)
-    (at, within) = branch.starts.find(offset)
-    (id, offset, lookups) = (branch.children[at], within, lookups + at + 1)
+  for level in 0..@height {
+    invariant @outline().is_on_path(id.number, @height - level, index, offset) and lookups >= 0
+
+    (at, within) = @branches.find(id, offset)
+    (id, offset, lookups) = (@branches.child_of(id, at), within, lookups + at + 1)
   }
 
   @place_in(id, index, offset, lookups)
 }
 
-inline fn Tree.search_and_resize(edit self, index: Size, change: Change) -> Place {
+inline fn Tree.search_and_resize(
+  edit self,
+  index: Size,
+  change: Change,
+  loose: ProofOnly<Int>,
+) -> Place {
+  spec was = old @outline()
+
+  proved require was.has_root() and was.is_linked() and was.is_balanced()
+  proved require was.has_good_chunks_except(loose) and index <= was.size <= 1 << 57
+  proved require every number in 0..was.twigs.size { was.twig(number).survives(index, change) }
+  claim (old self).is_place_of(result, index) and @has_place(result)
+  claim is_resized(@outline(), was, 0, index, change) and @twigs.has_children_of(old @twigs)
+  claim @outline().has_root() and @outline().is_linked() and @outline().is_balanced()
+  claim @known_size() == was.size + change and @is_lone_chunk() == old @is_lone_chunk()
+
   var id = @root, offset = index, lookups = 0
-  for _ in 0..@height {
-    edit branch = @branches.at(id)
-    (at, within) = branch.starts.find(offset)
-    branch.starts.resize(offset, change)
-    (id, offset, lookups) = (branch.children[at], within, lookups + at + 1)
+  for level in 0..@height {
+    invariant was.is_on_path(id.number, @height - level, index, offset) and lookups >= 0
+    invariant is_resized(@outline(), was, @height - level + 1, index, change)
+
+    proof can_resize(was, id.number, @height - level, index, change, loose)
+    (at, within) = @branches.find(id, offset)
+    @branches.resize(id, offset, change)
+    proof level_is_resized(was, id.number, @height - level, index, change)
+    (id, offset, lookups) = (@branches.child_of(id, at), within, lookups + at + 1)
   }
 
   // These would otherwise only be asked for once the twig's starts had arrived.
   for at in 0..=branch_width by 2 { @twigs.at(id).children.prefetch(at) }
 
+  proof can_resize(was, id.number, 0, index, change, loose)
   place = @place_in(id, index, offset, lookups)
-  @twigs.at(id).starts.resize(offset, change)
+  @twigs.resize(id, offset, change)
+  proof level_is_resized(was, id.number, 0, index, change)
+  prove is_resized(@outline(), was, 0, index, change)
+  proof resize_keeps_links(@outline(), was, index, change)
   place
 }
 
 // Ends a search, which has come to an offset within a twig. A lone chunk counts as the root.
 inline fn Tree.place_in(self, id: NodeId, index: Size, offset: Int, lookups: Int) -> Place {
-  twig = @twigs.at(id)
-  (at, within) = twig.starts.find(offset)
-  is_lone = @height == 0 and twig.count == 1
+  proved require @outline().is_on_path(id.number, 0, index, offset) and lookups >= 0
+  proved require @height > 0 or id == @root
+  claim @is_place_of(result, index)
+
+  (at, within) = @twigs.find(id, offset)
+  is_lone = @height == 0 and @twigs.at(id).count == 1
   Place {
     twig: id,
     at: u8(at),
@@ -222,36 +413,82 @@ inline fn Tree.place_in(self, id: NodeId, index: Size, offset: Int, lookups: Int
 // Splits or joins the finger's chunk, and then any nodes above it that need it. Returns how many
 // items were moved.
 fn Tree.mend(edit self) -> u8 {
+  proved require @others.has_finger and @is_sound(@finger.place.start)
+  proved require needs_mending(@finger.size, @size)
+  claim @is_valid() and identical(@items(), old @items()) and @size == old @size
+
   @lift_finger()
   moves = @mend_under(@root, @height, @finger.place.start)
 
   if @is_overfull(@root, @height) {
-    below = replace(edit @root, @branches.add(@height + 1))
-    @branches.at(@root).insert(0, 0, below)
-    @split_child(@root, 0, @height)
-    @height += 1
+    @add_root()
+    @split_child(@root, 0, @height - 1)
+    proof is_mended(@outline(), @root.number, @height)
   } else if @height > 0 and @branches.at(@root).count == 1 {
-    only_child = @branches.at(@root).remove(0)
-    @branches.free(replace(edit @root, only_child))
-    @height -= 1
+    @remove_root()
+  } else {
+    proof is_mended(@outline(), @root.number, @height)
   }
 
   u8(moves)
 }
 
+// Puts a branch above the root. It has just that child, until that's split.
+fn Tree.add_root(edit self) {
+  proved require @is_mended_except(@root.number, @height)
+    and @outline().span(@root.number, @height).count() == lanes
+  claim @height == old @height + 1 and @branches.span(@root.number).count() == 1
+  claim @branches.child_of(@root, 0) == old @root
+  claim @outline().span(old @root.number, old @height).count() == lanes
+  claim @is_lifted_and_linked() and @outline().is_balanced_except(old @root.number, old @height)
+
+  spec span = Span { height: @height + 1, cuts: [0, @size + 1] }
+  var below = [Child { start: 0, value: @root }]
+  @root = @branches.add_parent(edit below, @height + 1, proof_only(span))
+  @height += 1
+}
+
+fn Tree.remove_root(edit self) {
+  proved require @is_mended_except(@root.number, @height)
+  proved require @height > 0 and @branches.span(@root.number).count() == 1
+  claim @is_lifted_and_linked() and @outline().is_balanced()
+
+  @root = @branches.dissolve(@root)
+  @height -= 1
+}
+
 // allow(deep-input): a tree has under 32 levels.
 fn Tree.mend_under(edit self, id: NodeId, height: Size, index: Size) -> Int {
   decreases height
+  proved require not @others.has_finger and @is_sound(@finger.place.start)
+  proved require @has_place(@finger.place) and needs_mending(@known_width(@finger.place), @size)
+  proved require @outline().is_on_path(id.number, height, @finger.place.start, index)
+  claim @is_mended_except(id.number, height)
+  claim @outline().is_same_above(old @outline(), id.number, height)
 
-  if height == 0 { return mend_chunk(edit @twigs.at(id), @finger.place.at) }
+  if height == 0 {
+    proof if id != @finger.place.twig {
+      nodes_are_apart(@outline(), id.number, @finger.place.twig.number, 0)
+    }
 
-  (at, offset) = @branches.at(id).starts.find(index)
-  child = @branches.at(id).children[at]
+    proof if @twigs.span(id.number).count() == 1 { has_a_neighbor(@outline(), id.number) }
+    prove @twigs.span(id.number).count() < lanes and @outline().encloses(@twigs.span(id.number))
+    moved_items = mend_chunk(edit @twigs, id, @finger.place.at, @others)
+    proof mending_keeps_links(self, old self, id.number, @finger.place.at)
+    return moved_items
+  }
+
+  (at, offset) = @branches.find(id, index)
+  child = @branches.child_of(id, at)
+  prove @outline().links_down(id.number) and 2 <= @branches.span(id.number).count() < lanes
   moves = @mend_under(child, height - 1, offset)
+  prove @outline().is_same_above(old @outline(), id.number, height)
   if @is_overfull(child, height - 1) {
     @split_child(id, at, height - 1)
   } else if @is_sparse(child, height - 1) {
-    @join_children(id, max(at, 1), height - 1)
+    @join_children(id, max(at, 1), height - 1, proof_only(child.number))
+  } else {
+    proof is_mended(@outline(), child.number, height - 1)
   }
 
   moves
@@ -266,50 +503,157 @@ fn Tree.is_sparse(self, id: NodeId, height: Size) -> Bool {
 }
 
 fn Tree.split_child(edit self, id: NodeId, at: Size, child_height: Size) {
-  child = @branches.at(id).children[at]
+  spec span = (old @branches).span(id.number)
+
+  proved require @outline().has(id.number, child_height + 1) and at < span.count() < lanes
+  proved require @is_mended_except(@branches.child(id.number, at).number, child_height)
+  proved require @outline().span(@branches.child(id.number, at).number, child_height).count()
+    == lanes
+  claim @is_mended_except(id.number, child_height + 1)
+  claim @outline().is_same_above(old @outline(), id.number, child_height + 1)
+  claim @branches.span(id.number).count() == span.count() + 1
+
+  proof has_one_parent(@outline(), id.number, at)
+  child = @branches.child_of(id, at)
+  prove @outline().has_node_at(child.number, child_height, span.cuts[at], span.cuts[at + 1])
   (boundary, right) = if child_height == 0 {
     @twigs.split(child, 0)
   } else {
     @branches.split(child, child_height)
   }
 
-  edit branch = @branches.at(id)
-  branch.insert(at + 1, branch.start_of(at) + boundary, right)
+  spec change = Regrouping {
+    was: old @outline(),
+    regrouped: @outline(),
+    parent: id.number,
+    at,
+    left: child.number,
+    right: right.number,
+    height: child_height,
+  }
+
+  prove @branches.span(id.number) == span and change.changes_only_the_pair()
+  prove change.is_sound()
+  prove 0 < boundary < span.cuts[at + 1] - span.cuts[at]
+  proof if child_height == 0 {
+    regrouping_keeps_chunks(@twigs, old self, child.number, right.number)
+  }
+
+  @branches.insert(id, at + 1, @branches.start_of(id, at) + boundary, right)
+  prove change.leads_to(@outline())
+  proof regrouping_keeps_links(change, @outline())
+  proof regrouping_keeps_balance(change, @outline(), child.number)
 }
 
 // Joins a child to the one before it.
-fn Tree.join_children(edit self, id: NodeId, at: Size, child_height: Size) {
-  parent = @branches.at(id)
-  (left, right) = (parent.children[at - 1], parent.children[at])
-  start = parent.start_of(at - 1)
-  boundary = parent.start_of(at) - start
+fn Tree.join_children(edit self, id: NodeId, at: Size, child_height: Size, sparse: ProofOnly<Int>) {
+  spec span = (old @branches).span(id.number)
+
+  proved require @outline().has(id.number, child_height + 1) and 0 < at < span.count()
+  proved require sparse == @branches.child(id.number, at - 1).number
+    or sparse == @branches.child(id.number, at).number
+  proved require @is_mended_except(sparse, child_height)
+  proved require @outline().span(sparse, child_height).count() < branch_width / 2
+  claim @is_mended_except(id.number, child_height + 1)
+  claim @outline().is_same_above(old @outline(), id.number, child_height + 1)
+
+  spec was = @outline()
+  proof has_one_parent(was, id.number, at - 1)
+  proof has_one_parent(was, id.number, at)
+  (left, right) = (@branches.child_of(id, at - 1), @branches.child_of(id, at))
+  prove was.has_node_at(left.number, child_height, span.cuts[at - 1], span.cuts[at])
+  prove was.has_node_at(right.number, child_height, span.cuts[at], span.cuts[at + 1])
+  spec total =
+    was.span(left.number, child_height).count() + was.span(right.number, child_height).count()
+  prove branch_width / 2 <= total < lanes + branch_width / 2 - 1
+  proof if child_height <= max_narrow_height {
+    node_is_narrow(was, left.number, child_height, sparse, child_height, -1)
+    node_is_narrow(was, right.number, child_height, sparse, child_height, -1)
+  }
+
+  prove span.cuts[at + 1] - span.cuts[at - 1] < nowhere_at(child_height)
+
+  start = @branches.start_of(id, at - 1)
+  boundary = @branches.start_of(id, at) - start
   new_boundary = if child_height == 0 {
     @twigs.join(left, right, boundary)
   } else {
     @branches.join(left, right, boundary)
   }
 
-  edit branch = @branches.at(id)
-  _ = branch.remove(at)
-  if new_boundary is some(size) { branch.insert(at, start + size, right) }
+  spec change = Regrouping {
+    was,
+    regrouped: @outline(),
+    parent: id.number,
+    at: at - 1,
+    left: left.number,
+    right: right.number,
+    height: child_height,
+  }
+
+  prove @branches.span(id.number) == span and change.changes_only_the_pair()
+  prove change.is_sound()
+  prove if new_boundary is some(size) { 0 < size < span.cuts[at + 1] - span.cuts[at - 1] }
+  proof if child_height == 0 {
+    regrouping_keeps_chunks(@twigs, old self, left.number, right.number)
+  }
+
+  _ = @branches.remove(id, at)
+  if new_boundary is some(size) { @branches.insert(id, at, start + size, right) }
+  prove change.leads_to(@outline())
+  proof regrouping_keeps_links(change, @outline())
+  proof regrouping_keeps_balance(change, @outline(), sparse)
 }
 
 // Returns how many items were moved.
-fn mend_chunk<T: Owned>(edit twig: nodes.Node<List<T>>, changed: Size) -> Int {
+fn mend_chunk<T: Owned>(
+  edit twigs: Pool<List<T>>,
+  id: NodeId,
+  changed: Size,
+  others: ProofOnly<Others<T>>,
+) -> Int {
+  spec items = others.before
+  spec span = (old twigs).span(id.number)
+
+  proved require changed < span.count() < lanes and span.end() <= items.size + 1
+  proved require has_chunks_of(twigs, id.number, items, span.cuts[changed])
+  proved require needs_mending(chunk_size(span, changed, items.size), items.size)
+  proved require span.count() > 1 or chunk_size(span, changed, items.size) == items.size
+  claim twigs.differs_only_at(old twigs, id.number, id.number)
+    and has_chunks_of(twigs, id.number, items, -1)
+  claim twigs.span(id.number).is_used() and twigs.span(id.number).height == span.height
+  claim twigs.span(id.number).start() == span.start() and twigs.span(id.number).end() == span.end()
+
   var at = changed, moves = 0
-  if twig.children[at].size < chunk_width / 2 {
+  if twigs.child_of(id, at).size < chunk_width / 2 {
     at = max(at - 1, 0)
-    right = twig.remove(at + 1)
+    right = twigs.remove(id, at + 1)
     moves += right.size
-    twig.children[at].reserve_exact(right.size)
-    twig.children[at].append(right)
+    twigs.child_of(id, at).reserve_exact(right.size)
+    twigs.child_of(id, at).append(right)
   }
 
-  size = twig.children[at].size
+  spec joined = twigs.span(id.number)
+  prove at < joined.count() < lanes
+    and joined.start() == span.start()
+    and joined.end() == span.end()
+  prove every other in 0..joined.count() {
+    end = joined.cuts[other + 1]
+    width = chunk_size(joined, other, items.size)
+    is_part(twigs.child(id.number, other), items, joined.cuts[other], min(end, items.size))
+      and end != items.size
+      and if other == at {
+        chunk_width / 2 <= width < 3 * chunk_width
+      } else {
+        is_good_width(width, items.size)
+      }
+  }
+
+  size = twigs.child_of(id, at).size
   if size >= 2 * chunk_width {
-    half = twig.children[at].split_off(size / 2)
+    half = twigs.child_of(id, at).split_off(size / 2)
     moves += half.size
-    twig.insert(at + 1, twig.start_of(at) + size / 2, half)
+    twigs.insert(id, at + 1, twigs.start_of(id, at) + size / 2, half)
   }
 
   moves

@@ -1,5 +1,4 @@
 import random
-import ./chunks
 
 // Checks the starts and widths under a node, and returns how many items it has.
 fn checked_size(tree: Tree<Int>, id: NodeId, height: Size) -> Int {
@@ -28,14 +27,12 @@ fn checked_size(tree: Tree<Int>, id: NodeId, height: Size) -> Int {
 fn expect_holds(take tree: Tree<Int>, plain: [Int]) {
   tree.lift_finger()
   expect checked_size(tree, tree.root, tree.height) == tree.size
-  expect chunks.into_list(tree.into_chunks()) == plain
+  expect tree.into_list() == plain
 }
-
-fn tree_of(take items: List<Int>) -> Tree<Int> { Tree.of(chunks.from_list(items)) }
 
 test "a new tree is balanced, and finds every item" {
   plain = List.filled_by(each(0, 1, 63, 64, 127, 128, 129, 1023, 1024, 8191, 8192), index => index)
-  var tree = tree_of(plain)
+  var tree = Tree<Int>.of(plain)
   expect_holds(tree, plain)
   for item in plain {
     expect tree.find(item) == new_tree.search_lookups(plain.size, item)
@@ -57,7 +54,7 @@ test "it stays balanced and in order as it grows to four levels and empties agai
   inserts = each(Spot.all)
   removals = each(Spot.all)
   var rng = random.new(1), plain = List<Int>()
-  var tree = tree_of([])
+  var tree = Tree<Int>.of([])
   for item in 0..20_000 {
     index = inserts.index(plain.size + 1, edit rng)
     _ = tree.insert(index, item)
@@ -84,7 +81,7 @@ test "it stays balanced and in order as it grows to four levels and empties agai
 }
 
 test "the items that a split or a join moves are counted" {
-  var tree = tree_of(List.filled(127, 0))
+  var tree = Tree<Int>.of(List.filled(127, 0))
   expect tree.insert(127, 0) == Cost { moves: 64 }
 
   // The second chunk shrinks from its end until it joins the first. Each search reads both.

@@ -2,40 +2,188 @@
 
 part of tree
 
+// The items that come before and after the finger's chunk. If the finger is lifted, they all count
+// as before it. The chunk's own items are left out, because a caller of `at` can change them.
+spec data Others<T: Owned> { before: List<T>, after: List<T> = [], has_finger: Bool = false }
+
 pub spec fn Tree.items(self) -> List<T> {
-  stored = @items_under(@root, @height)
-  if @held.is_empty() { return stored }
-  index = @finger.place.start + @held_offset
-  stored[..index] + @held + stored[index..]
+  if @others.has_finger { @others.before + @finger_items() + @others.after } else { @others.before }
 }
 
-spec fn Tree.items_under(self, id: NodeId, height: Size) -> List<T> {
-  if height == 0 { return @twigs.at(id).children.flat_map(chunk => chunk) }
-  branch = @branches.at(id)
-  branch.children[..branch.count].flat_map(child => @items_under(child, height - 1))
+spec fn Tree.finger_items(self) -> List<T> {
+  (twig, at) = (@finger.place.twig.number, @finger.place.at)
+  if not (twig < @twigs.spans.size and at < lanes) { return [] }
+  chunk = @twigs.child(twig, at)
+  if @held.is_empty() or @held_offset > chunk.size { return chunk }
+  chunk[..@held_offset] + @held + chunk[@held_offset..]
 }
 
+// The tree is balanced, and its chunks have its items in order.
 pub spec fn Tree.is_valid(self) -> Bool {
-  place = @finger.place
-  is_lifted = @finger.size == 0 and @finger.growth == 0 and @held.is_empty()
-  @checked_size(@root, @height) == @size - @finger.growth
-    and (is_lifted
-      or (@search(place.start) == place and @chunk(place).size + @held.size == @finger.size))
-    and (@held.is_empty() or (@held.size == 1 and @held_offset < @finger.size))
+  @is_sound(@loose_chunk()) and (not @others.has_finger or is_good_width(@finger.size, @size))
 }
 
-// The number of items that a node knows of, or none if its starts or those under it are wrong.
-spec fn Tree.checked_size(self, id: NodeId, height: Size) -> Int? {
-  if height == 0 {
-    twig = try @twigs.valid_node(id)
-    return twig.checked_size(range_list(0, twig.count).map(at => {
-      has_finger = id == @finger.place.twig and at == @finger.place.at
-      some(twig.children[at].size + if has_finger { @held.size - @finger.growth } else { 0 })
-    }))
-  }
+// The nodes needn't know how wide the finger's chunk is.
+spec fn Tree.loose_chunk(self) -> Int {
+  if @others.has_finger { @finger.place.start } else { -1 }
+}
 
-  branch = try @branches.valid_node(id)
-  branch.checked_size(
-    branch.children[..branch.count].map(child => @checked_size(child, height - 1))
-  )
+// The same, except that the chunk which starts at `loose` may need mending.
+spec fn Tree.is_sound(self, loose: Int) -> Bool {
+  @is_laid_out(loose)
+    and @knows_sizes()
+    and if @others.has_finger {
+      @chunk(@finger.place).size + @held.size == @finger.size
+        and (@held.is_empty()
+          or (@held.size == 1 and @held_offset < @finger.size and @finger.growth == 0))
+    } else {
+      @finger.size == 0 and @finger.growth == 0 and @held.is_empty()
+    }
+}
+
+spec fn Tree.knows_sizes(self) -> Bool {
+  @known_size() + @finger.growth == @size
+    and @finger.place.start <= @size
+    and (not @others.has_finger or @others.before.size + @finger.size + @others.after.size == @size)
+}
+
+// The nodes fit together, and every chunk but the finger's has the items that belong in it.
+spec fn Tree.is_laid_out(self, loose: Int) -> Bool {
+  @outline().is_balanced() and @outline().has_good_chunks_except(loose) and @is_linked()
+}
+
+spec fn Tree.is_linked(self) -> Bool {
+  (before, after) = (@others.before.size, @others.after.size)
+  @outline().has_root()
+    and @outline().is_linked()
+    and @others.are_in(@twigs, @known_size())
+    and if @others.has_finger {
+      @has_place(@finger.place)
+        and before == @finger.place.start
+        and before + @known_width(@finger.place) + after == @known_size()
+    } else {
+      before == @known_size()
+    }
+}
+
+spec fn Others.are_in(self, twigs: Pool<List<T>>, size: Int) -> Bool {
+  opaque
+
+  every number in 0..twigs.spans.size {
+    span = twigs.span(number)
+    every at in 0..span.count() {
+      @agree_with(twigs.child(number, at), span.cuts[at], span.cuts[at + 1], size)
+    }
+  }
+}
+
+// The later chunks are placed from the end, so the size of the finger's chunk doesn't matter.
+spec fn Others.agree_with(self, chunk: List<T>, start: Int, end: Int, size: Int) -> Bool {
+  skipped = size - @after.size
+  if not @has_finger or start < @before.size {
+    is_part(chunk, @before, start, min(end, size))
+  } else {
+    start == @before.size or is_part(chunk, @after, start - skipped, min(end, size) - skipped)
+  }
+}
+
+spec fn Tree.outline(self) -> Outline {
+  Outline {
+    root: @root.number,
+    height: @height,
+    size: @known_size(),
+    twigs: @twigs.spans,
+    branches: @branches,
+  }
+}
+
+// The number of items that the nodes know of, which leaves out the finger's growth.
+spec fn Tree.known_size(self) -> Int {
+  if @height == 0 {
+    @twigs.span(@root.number).end() - 1
+  } else {
+    @branches.span(@root.number).end() - 1
+  }
+}
+
+spec fn Tree.known_width(self, place: Place) -> Int {
+  require @has_place(place)
+
+  chunk_size(@twigs.span(place.twig.number), place.at, @known_size())
+}
+
+spec fn Tree.has_place(self, place: Place) -> Bool {
+  twig = @twigs.span(place.twig.number)
+  place.at < twig.count()
+    and twig.cuts[place.at] == place.start
+    and (place.lookups == 0) == @is_lone_chunk()
+}
+
+spec fn Tree.is_place_of(self, place: Place, index: Int) -> Bool {
+  @has_place(place) and @twigs.span(place.twig.number).child_covers(place.at, index)
+}
+
+// A search of such a tree reads no sizes.
+pub spec fn Tree.is_lone_chunk(self) -> Bool { @outline().is_lone_chunk() }
+
+// `at` can be used for this index.
+pub spec fn Tree.has_found(self, index: Int) -> Bool {
+  @is_valid() and @others.has_finger and @has_finger_on(index) and @held.is_empty()
+}
+
+// A chunk, with the held item if that belongs in it.
+spec fn Tree.full_chunk(self, number: Int, at: Int) -> List<T> {
+  require 0 <= number < @twigs.spans.size and 0 <= at < lanes
+
+  has_finger = @others.has_finger and number == @finger.place.twig.number and at == @finger.place.at
+  if has_finger { @finger_items() } else { @twigs.child(number, at) }
+}
+
+// These twigs have this tree's chunks, with the held item put down.
+spec fn Tree.has_same_chunks(self, twigs: Pool<List<T>>) -> Bool {
+  twigs.spans.size == @twigs.spans.size and every number in 0..twigs.spans.size {
+    every at in 0..lanes { identical(twigs.child(number, at), @full_chunk(number, at)) }
+  }
+}
+
+// The finger is on the chunk for an index, and every size allows for a change that its items have
+// yet to undergo.
+spec fn Tree.awaits_edit(self, index: Int, change: Int) -> Bool {
+  start = @finger.place.start
+  @others.has_finger
+    and @is_laid_out(start)
+    and @held.is_empty()
+    and @chunk(@finger.place).size + change == @finger.size
+    and @knows_sizes()
+    and is_good_width(@finger.size - change, @size - change)
+    and (start <= index < start + @finger.size - change or @size == change)
+}
+
+spec fn needs_mending(width: Int, size: Int) -> Bool {
+  width == 2 * chunk_width or (width == chunk_width / 2 - 1 and width < size)
+}
+
+// The finger is lifted, and all that may be wrong is how many children the nodes have.
+spec fn Tree.is_lifted_and_linked(self) -> Bool {
+  not @others.has_finger
+    and @is_linked()
+    and @known_size() == @size
+    and @outline().has_good_chunks_except(-1)
+}
+
+spec fn Tree.is_mended_except(self, number: Int, height: Int) -> Bool {
+  @is_lifted_and_linked() and @outline().is_balanced_except(number, height)
+}
+
+// These are a twig's chunks, and all but one are as wide as they should be.
+spec fn has_chunks_of<T: Owned>(
+  twigs: Pool<List<T>>,
+  number: Int,
+  items: List<T>,
+  loose: Int,
+) -> Bool {
+  span = twigs.span(number)
+  has_good_chunks(span, items.size, loose) and every at in 0..span.count() {
+    is_part(twigs.child(number, at), items, span.cuts[at], min(span.cuts[at + 1], items.size))
+  }
 }

@@ -1,0 +1,252 @@
+// Why a tree still fits together after two neighbors have shared their children in another way.
+// That covers a split, where the right one is new, and a join, where it may be left unused.
+
+import ./outline { Outline, has_one_parent, nodes_are_apart }
+import ./pool { Pool }
+import ./spans { are_apart }
+
+// The left neighbor is the parent's child at `at`, and `height` is the neighbors'. `regrouped` is
+// the tree before the parent has been told.
+pub spec data Regrouping {
+  was: Outline,
+  regrouped: Outline,
+  parent: Int,
+  at: Int,
+  left: Int,
+  right: Int,
+  height: Int,
+}
+
+spec fn Regrouping.had_right(self) -> Bool { @was.span(@right, @height).is_used() }
+
+spec fn Regrouping.has_right(self) -> Bool { @regrouped.span(@right, @height).is_used() }
+
+spec fn Regrouping.is_in_pair(self, number: Int, height: Int) -> Bool {
+  height == @height and (number == @left or number == @right)
+}
+
+pub spec fn Regrouping.is_sound(self) -> Bool {
+  (span, last) = (@was.branches.span(@parent), @at + Int(@had_right()))
+  cut = @regrouped.span(@left, @height).end()
+  @was.has_root()
+    and @was.is_linked()
+    and @height >= 0
+    and @left != @right
+    and @was.has(@parent, @height + 1)
+    and 0 <= @at <= last < span.count()
+    and @was.branches.child(@parent, @at).number == @left
+    and (not @had_right() or @was.branches.child(@parent, last).number == @right)
+    and @regrouped.has_node_at(@left, @height, span.cuts[@at], cut)
+    and (if @has_right() {
+      @regrouped.has_node_at(@right, @height, cut, span.cuts[last + 1])
+    } else {
+      cut == span.cuts[last + 1]
+    })
+    and @changes_only_the_pair()
+}
+
+pub spec fn Regrouping.changes_only_the_pair(self) -> Bool {
+  opaque
+
+  if @height > 0 {
+    @regrouped.twigs == @was.twigs
+      and @regrouped.branches.is_regrouped(@was.branches, @left, @right)
+  } else {
+    identical(@regrouped.branches, @was.branches)
+      and are_apart(@regrouped.twigs)
+      and @regrouped.twigs.size >= @was.twigs.size
+      and every number in 0..@regrouped.twigs.size {
+        span = @regrouped.twig(number)
+        span.is_sound() and (@is_in_pair(number, 0) or span == @was.twig(number))
+      }
+  }
+}
+
+// The parent has been told.
+pub spec fn Regrouping.leads_to(self, tree: Outline) -> Bool {
+  (span, old_span) = (tree.branches.span(@parent), @regrouped.branches.span(@parent))
+  (had, has) = (Int(@had_right()), Int(@has_right()))
+  tree.root == @was.root
+    and tree.height == @was.height
+    and tree.twigs == @regrouped.twigs
+    and tree.branches.differs_only_at(@regrouped.branches, @parent, @parent)
+    and span.height == old_span.height
+    and span.count() == old_span.count() + has - had
+    and 0 <= @at < old_span.count() - had
+    and (every at in 0..=span.count() {
+      span.cuts[at]
+        == if at <= @at {
+          old_span.cuts[at]
+        } else if at == @at + has {
+          @regrouped.span(@left, @height).end()
+        } else {
+          old_span.cuts[at + had - has]
+        }
+    })
+    and every at in 0..span.count() {
+      tree.branches.child(@parent, at).number
+        == if at <= @at {
+          @regrouped.branches.child(@parent, at).number
+        } else if at == @at + has {
+          @right
+        } else {
+          @regrouped.branches.child(@parent, at + had - has).number
+        }
+    }
+}
+
+proof fn pair_was_linked(change: Regrouping) {
+  spec was = change.was
+
+  require change.is_sound()
+
+  claim was.links_down(change.parent) and was.encloses(was.branches.span(change.parent))
+  claim was.has(change.left, change.height)
+  claim not change.had_right() or was.has(change.right, change.height)
+
+  has_one_parent(was, change.parent, change.at)
+}
+
+// A node that's neither the parent nor in the pair is just as it was.
+proof fn other_is_kept(change: Regrouping, tree: Outline, number: Int, height: Int) {
+  spec span = change.was.span(number, height)
+
+  require change.is_sound() and change.leads_to(tree)
+  require height >= 0 and change.was.has(number, height) and not change.is_in_pair(number, height)
+
+  claim tree.has_node_at(number, height, span.start(), span.end())
+  claim change.regrouped.span(number, height) == span
+  claim height == 0 or every at in 0..span.count() {
+    change.regrouped.branches.child(number, at) == change.was.branches.child(number, at)
+  }
+
+  pair_was_linked(change)
+  prove change.regrouped.span(number, height) == span by { unfold change.changes_only_the_pair() }
+}
+
+// A link that didn't lead to the pair still holds.
+proof fn link_is_kept(change: Regrouping, tree: Outline, number: Int, at: Int) {
+  spec span = change.was.branches.span(number)
+
+  require change.is_sound() and change.leads_to(tree) and 0 <= at < span.count()
+  require number != change.parent or at < change.at or at > change.at + Int(change.had_right())
+
+  claim tree.has_node_at(
+    change.was.branches.child(number, at).number,
+    span.height - 1,
+    span.cuts[at],
+    span.cuts[at + 1],
+  )
+
+  child = change.was.branches.child(number, at).number
+  has_one_parent(change.was, number, at)
+  prove span.height > 0
+    and change.was.has_node_at(child, span.height - 1, span.cuts[at], span.cuts[at + 1])
+  prove not change.is_in_pair(child, span.height - 1)
+  other_is_kept(change, tree, child, span.height - 1)
+}
+
+proof fn parent_is_linked(change: Regrouping, tree: Outline, at: Int) {
+  spec span = tree.branches.span(change.parent)
+
+  require change.is_sound() and change.leads_to(tree) and 0 <= at < span.count()
+
+  claim tree.has_node_at(
+    tree.branches.child(change.parent, at).number,
+    change.height,
+    span.cuts[at],
+    span.cuts[at + 1],
+  )
+
+  other_is_kept(change, tree, change.parent, change.height + 1)
+  if at < change.at {
+    link_is_kept(change, tree, change.parent, at)
+  } else if at > change.at + Int(change.has_right()) {
+    link_is_kept(
+      change,
+      tree,
+      change.parent,
+      at + Int(change.had_right()) - Int(change.has_right()),
+    )
+  } else {
+    prove tree.span(change.left, change.height) == change.regrouped.span(change.left, change.height)
+    prove not change.has_right()
+      or tree.span(change.right, change.height)
+        == change.regrouped.span(change.right, change.height)
+  }
+}
+
+proof fn branch_is_linked(change: Regrouping, tree: Outline, number: Int, at: Int) {
+  spec span = tree.branches.span(number)
+
+  require change.is_sound() and change.leads_to(tree) and 0 <= at < span.count()
+
+  claim tree.has_node_at(
+    tree.branches.child(number, at).number,
+    span.height - 1,
+    span.cuts[at],
+    span.cuts[at + 1],
+  )
+
+  other_is_kept(change, tree, change.parent, change.height + 1)
+  unfold change.changes_only_the_pair()
+  if number == change.parent {
+    parent_is_linked(change, tree, at)
+  } else if change.height == 0 {
+    link_is_kept(change, tree, number, at)
+  } else {
+    pair_was_linked(change)
+    origin =
+      change.regrouped.branches.origin(change.was.branches, change.left, change.right, number, at)
+    link_is_kept(change, tree, origin.0, origin.1)
+  }
+}
+
+pub proof fn regrouping_keeps_links(change: Regrouping, tree: Outline) {
+  require change.is_sound() and change.leads_to(tree)
+  claim tree.has_node_at(tree.root, tree.height, 0, change.was.size + 1)
+  claim tree.size != change.was.size or tree.is_linked()
+  claim tree.is_same_above(change.was, change.parent, change.height + 1)
+
+  pair_was_linked(change)
+  other_is_kept(change, tree, tree.root, tree.height)
+  other_is_kept(change, tree, change.parent, change.height + 1)
+  prove every number in 0..tree.branches.spans.size {
+    every at in 0..tree.branches.span(number).count() {
+      span = tree.branches.span(number)
+      tree.has_node_at(
+        tree.branches.child(number, at).number,
+        span.height - 1,
+        span.cuts[at],
+        span.cuts[at + 1],
+      )
+    }
+  } by {
+    branch_is_linked(change, tree, number, at)
+  }
+
+  unfold change.changes_only_the_pair()
+  prove every number in 0..tree.branches.spans.size {
+    span = tree.branches.span(number)
+    not span.is_used() or (span.height > 0 and change.was.encloses(span))
+  }
+
+  prove every number in 0..tree.twigs.size {
+    span = tree.twig(number)
+    span.is_sound() and (not span.is_used() or (span.height == 0 and change.was.encloses(span)))
+  }
+}
+
+// If the pair is mended, only the parent can be too wide or too narrow.
+pub proof fn regrouping_keeps_balance(change: Regrouping, tree: Outline, loose: Int) {
+  require change.is_sound() and change.leads_to(tree)
+  require change.was.is_balanced_except(loose, change.height)
+    and change.is_in_pair(loose, change.height)
+  require change.was.has_good_count(change.regrouped.span(change.left, change.height))
+  require change.was.has_good_count(change.regrouped.span(change.right, change.height))
+  claim tree.is_balanced_except(change.parent, change.height + 1)
+
+  pair_was_linked(change)
+  other_is_kept(change, tree, change.parent, change.height + 1)
+  unfold change.changes_only_the_pair()
+}

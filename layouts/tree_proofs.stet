@@ -1,0 +1,301 @@
+// The lemmas for a tree's proofs.
+
+part of tree
+
+// What the tree's rules say of one chunk.
+proof fn chunk_is_sound<T: Owned>(tree: Tree<T>, number: Int, at: Int, loose: Int) {
+  spec span = tree.twigs.span(number)
+  spec size = tree.known_size()
+
+  require tree.is_linked()
+    and tree.outline().has_good_chunks_except(loose)
+    and 0 <= at < span.count()
+
+  claim 0 <= span.cuts[at] < span.cuts[at + 1] <= size + 1 and span.cuts[at + 1] != size
+  claim span.cuts[at] == loose or is_good_width(chunk_size(span, at, size), size)
+  claim tree.others.agree_with(tree.twigs.child(number, at), span.cuts[at], span.cuts[at + 1], size)
+
+  prove has_good_chunks(span, size, loose) and tree.outline().encloses(span) and span.is_sound()
+}
+
+// Each chunk is the part of the items that it seems to be, once the finger's growth is allowed for.
+proof fn chunk_has_items<T: Owned>(tree: Tree<T>, loose: Int, number: Int, at: Int) {
+  spec cuts = tree.twigs.span(number).cuts
+  spec start = moved(cuts[at], tree.finger.place.start, tree.finger.growth)
+  spec end = moved(cuts[at + 1], tree.finger.place.start, tree.finger.growth)
+
+  require tree.is_sound(loose) and 0 <= at < tree.twigs.span(number).count()
+
+  claim tree.items().size == tree.size
+  claim is_part(tree.full_chunk(number, at), tree.items(), start, min(end, tree.size))
+
+  chunk_is_sound(tree, number, at, loose)
+  if tree.others.has_finger {
+    chunk_is_sound(tree, tree.finger.place.twig.number, tree.finger.place.at, loose)
+    chunks_are_apart(tree.outline(), tree.finger.place.twig.number, tree.finger.place.at)
+  }
+}
+
+// Editing the finger's chunk leaves the others alone.
+proof fn edit_keeps_others<T: Owned>(
+  others: Others<T>,
+  twigs: Pool<List<T>>,
+  was: Pool<List<T>>,
+  size: Int,
+) {
+  about others.are_in(twigs, size), others.are_in(was, size)
+
+  require others.has_finger and others.are_in(was, size) and twigs.spans == was.spans
+  require every number in 0..twigs.spans.size {
+    every at in 0..twigs.span(number).count() {
+      twigs.span(number).cuts[at] == others.before.size
+        or identical(twigs.child(number, at), was.child(number, at))
+    }
+  }
+
+  claim others.are_in(twigs, size)
+}
+
+spec fn are_moved(spans: [Span], was: [Span], index: Int, change: Int) -> Bool {
+  spans.size == was.size
+    and every number, span in spans { span.is_moved_from(was[number], index, change) }
+}
+
+proof fn lifting_keeps_items<T: Owned>(twigs: Pool<List<T>>, was: Tree<T>, loose: Int) {
+  require was.is_sound(loose) and was.has_same_chunks(twigs)
+  require are_moved(twigs.spans, was.twigs.spans, was.finger.place.start, was.finger.growth)
+  claim Others { before: was.items() }.are_in(twigs, was.size)
+
+  prove every number in 0..twigs.spans.size {
+    every at in 0..twigs.span(number).count() {
+      span = twigs.span(number)
+      is_part(twigs.child(number, at), was.items(), span.cuts[at], min(span.cuts[at + 1], was.size))
+    }
+  } by {
+    chunk_has_items(was, loose, number, at)
+  }
+}
+
+spec fn Tree.others_around(self, place: Place) -> Others<T> {
+  require @has_place(place) and 0 <= @known_width(place) <= @items().size - place.start
+
+  after = @items()[place.start + @known_width(place)..]
+  Others { before: @items()[..place.start], after, has_finger: true }
+}
+
+proof fn moving_keeps_items<T: Owned>(
+  twigs: Pool<List<T>>,
+  was: Tree<T>,
+  place: Place,
+  index: Int,
+  change: Int,
+) {
+  spec end = place.start + was.known_width(place)
+
+  require was.is_valid() and was.finger.growth == 0 and was.is_place_of(place, index)
+  require was.has_same_chunks(twigs) and are_moved(twigs.spans, was.twigs.spans, index, change)
+  require was.known_width(place) + change >= 0
+
+  claim was.items().size == was.size
+    and is_part(twigs.child(place.twig.number, place.at), was.items(), place.start, end)
+  claim was.others_around(place).are_in(twigs, was.size + change)
+
+  chunk_has_items(was, was.loose_chunk(), place.twig.number, place.at)
+  chunks_are_good(was)
+  chunk_is_sound(was, place.twig.number, place.at, -1)
+  chunks_are_apart(was.outline(), place.twig.number, place.at)
+  others = was.others_around(place)
+  prove every number in 0..twigs.spans.size {
+    every at in 0..twigs.span(number).count() {
+      span = twigs.span(number)
+      others.agree_with(
+        twigs.child(number, at),
+        span.cuts[at],
+        span.cuts[at + 1],
+        was.size + change,
+      )
+    }
+  } by {
+    chunk_has_items(was, was.loose_chunk(), number, at)
+  }
+}
+
+proof fn no_change_keeps_chunks(tree: Outline, was: Outline, index: Int) {
+  require was.has_good_chunks_except(-1)
+    and tree.size == was.size
+    and are_moved(tree.twigs, was.twigs, index, 0)
+  claim tree.has_good_chunks_except(-1)
+
+  prove every number in 0..tree.twigs.size {
+    has_good_chunks(tree.twig(number), tree.size, -1)
+  } by {
+    prove has_good_chunks(was.twig(number), was.size, -1)
+  }
+}
+
+proof fn chunks_are_good<T: Owned>(tree: Tree<T>) {
+  require tree.is_valid() and tree.finger.growth == 0
+  claim tree.outline().has_good_chunks_except(-1)
+
+  if tree.others.has_finger {
+    chunks_are_apart(tree.outline(), tree.finger.place.twig.number, tree.finger.place.at)
+  }
+}
+
+// A node has room in its starts for its chunk to change in size.
+proof fn can_resize(tree: Outline, number: Int, height: Int, index: Int, change: Int, loose: Int) {
+  require tree.is_linked() and tree.is_balanced() and tree.has_good_chunks_except(loose)
+  require tree.has(number, height) and height >= 0 and change < 128 and tree.size <= 1 << 57
+  require every twig in 0..tree.twigs.size { tree.twig(twig).survives(index, change) }
+  claim tree.span(number, height).survives(index, change)
+  claim tree.span(number, height).width() + change < nowhere_at(height)
+
+  node_survives(tree, number, height, index, change)
+  prove tree.span(number, height).count() < lanes and tree.encloses(tree.span(number, height))
+  if height <= max_narrow_height { node_is_narrow(tree, number, height, -1, -1, loose) }
+}
+
+// The nodes from this height up have learned of a change in the size of the chunk for an index.
+spec fn is_resized(tree: Outline, was: Outline, height: Int, index: Int, change: Int) -> Bool {
+  tree.branches.has_children_of(was.branches)
+    and tree.twigs.size == was.twigs.size
+    and (every number in 0..was.branches.spans.size {
+      is_resized_span(
+        tree.branches.span(number),
+        was.branches.span(number),
+        was.size,
+        height,
+        index,
+        change,
+      )
+    })
+    and every number in 0..was.twigs.size {
+      is_resized_span(tree.twig(number), was.twig(number), was.size, height, index, change)
+    }
+}
+
+spec fn is_resized_span(
+  span: Span,
+  was: Span,
+  size: Int,
+  height: Int,
+  index: Int,
+  change: Int,
+) -> Bool {
+  if was.height < height {
+    span == was
+  } else {
+    span.is_moved_from(was, index, change)
+      and (not span.is_used() or (0 <= span.start() and span.end() <= size + change + 1))
+  }
+}
+
+// A level's nodes stay within the tree when one of them changes in size.
+proof fn level_is_resized(tree: Outline, number: Int, height: Int, index: Int, change: Int) {
+  require tree.is_linked() and tree.has(number, height) and tree.span(number, height).covers(index)
+  require tree.span(number, height).survives(index, change)
+  claim every other: Int {
+    span = tree.span(other, height)
+    if tree.has(other, height) {
+      0 <= moved(span.start(), index, change)
+        and moved(span.end(), index, change) <= tree.size + change + 1
+    }
+  } by {
+    if other != number { nodes_are_apart(tree, number, other, height) }
+  }
+
+  span = tree.span(number, height)
+  prove span.child_covers(span.child_at(index), index) and span.is_sound()
+  prove span.start() < span.end() + change
+}
+
+proof fn resize_keeps_links(tree: Outline, was: Outline, index: Int, change: Int) {
+  require was.has_root() and was.is_linked() and was.is_balanced() and 0 <= index <= was.size
+  require tree.root == was.root and tree.height == was.height and tree.size == was.size + change
+  require is_resized(tree, was, 0, index, change)
+  require are_apart(tree.twigs)
+    and every number in 0..tree.twigs.size { tree.twig(number).is_sound() }
+  claim tree.has_root() and tree.is_linked() and tree.is_balanced()
+
+  prove every number in 0..tree.branches.spans.size { tree.links_down(number) } by {
+    prove was.links_down(number)
+  }
+}
+
+// Every chunk but one is as wide as it was.
+proof fn resize_keeps_chunks(
+  tree: Outline,
+  was: Outline,
+  twig: Int,
+  at: Int,
+  index: Int,
+  change: Int,
+  loose: Int,
+) {
+  require was.is_linked() and was.twig(twig).child_covers(at, index)
+  require was.has_good_chunks_except(loose) and (loose == -1 or loose == was.twig(twig).cuts[at])
+  require is_resized(tree, was, 0, index, change) and tree.size == was.size + change
+  require 0 <= chunk_size(was.twig(twig), at, was.size) + change <= 2 * chunk_width
+  require chunk_size(was.twig(twig), at, was.size) + change > 0 or tree.size == 0
+  claim tree.has_good_chunks_except(was.twig(twig).cuts[at])
+  claim if is_good_width(chunk_size(was.twig(twig), at, was.size) + change, tree.size) {
+    tree.has_good_chunks_except(-1)
+  }
+
+  chunks_are_apart(was, twig, at)
+  prove has_good_chunks(was.twig(twig), was.size, loose)
+}
+
+proof fn regrouping_keeps_chunks<T: Owned>(
+  twigs: Pool<List<T>>,
+  was: Tree<T>,
+  left: Int,
+  right: Int,
+) {
+  require was.is_lifted_and_linked() and twigs.is_regrouped(was.twigs, left, right)
+  claim was.others.are_in(twigs, was.size)
+  claim every number in 0..twigs.spans.size { has_good_chunks(twigs.span(number), was.size, -1) }
+
+  prove every number in 0..twigs.spans.size {
+    every at in 0..twigs.span(number).count() {
+      span = twigs.span(number)
+      was.others.agree_with(twigs.child(number, at), span.cuts[at], span.cuts[at + 1], was.size)
+        and span.cuts[at + 1] != was.size
+        and is_good_width(chunk_size(span, at, was.size), was.size)
+    }
+  } by {
+    origin = twigs.origin(was.twigs, left, right, number, at)
+    chunk_is_sound(was, origin.0, origin.1, -1)
+  }
+}
+
+// A twig with just one chunk is the root, so that chunk has all the items.
+proof fn has_a_neighbor(tree: Outline, twig: Int) {
+  require tree.has_root() and tree.is_linked() and tree.is_balanced()
+  require tree.twig(twig).count() == 1
+  claim chunk_size(tree.twig(twig), 0, tree.size) == tree.size
+
+  if twig != tree.root { nodes_are_apart(tree, twig, tree.root, 0) }
+}
+
+proof fn mending_keeps_links<T: Owned>(tree: Tree<T>, was: Tree<T>, twig: Int, at: Int) {
+  spec span = was.twigs.span(twig)
+
+  require 0 <= at < span.count() and not was.others.has_finger and was.is_sound(span.cuts[at])
+  require identical(tree, Tree { ..was, twigs: tree.twigs })
+  require tree.twigs.differs_only_at(was.twigs, twig, twig)
+  require tree.outline().has_node_at(twig, 0, span.start(), span.end())
+  require has_chunks_of(tree.twigs, twig, was.others.before, -1)
+
+  claim tree.is_mended_except(twig, 0)
+
+  (now, before) = (tree.outline(), was.outline())
+  chunks_are_apart(before, twig, at)
+  prove now.has_root() and now.size == before.size
+  prove every number in 0..tree.branches.spans.size { now.links_down(number) } by {
+    prove before.links_down(number)
+  }
+
+  prove now.is_linked()
+  prove now.has_good_chunks_except(-1)
+}
