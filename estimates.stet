@@ -21,6 +21,8 @@ pub inline fn Shape.after(self, operation: Operation) -> Shape {
 
 // This is exact, except that a tree is taken to be newly built.
 pub inline fn operation_cost(layout: Layout, shape: Shape, operation: Operation) -> Cost {
+  proved require operation.index <= shape.size
+
   // An edit leaves the items before `start`, and those from `end` on.
   start = operation.index
   end = if operation.action == :remove { start + 1 } else { start }

@@ -141,6 +141,7 @@ pub fn Tuner.better_layout(self) -> Layout? {
 // Returns whether some layout's savings now exceed its conversion cost. `tree_cost` is only used if
 // the list is a tree, since the other layouts' estimates are exact.
 pub inline fn Tuner.record(edit self, operation: Operation, tree_cost: Cost) -> Bool {
+  proved require operation.index <= @shape.size
   claim @is_settled() and result == Layout.all.any(layout => @pays_to_switch(layout))
 
   // Savings change by the difference between the real and the estimated running costs.
@@ -180,6 +181,7 @@ inline fn enter(
   claim result == Layout.all.any(
     other => ledger.saved(other, current) > cost_to_convert(current, other, shape.after(operation))
   )
+  proved require operation.index <= shape.size
 
   array = operation_cost(:array, shape, operation).total()
   ring = operation_cost(:ring, shape, operation).total()

@@ -18,16 +18,31 @@ const group_size = 1 << group_bits
 
 // Returns where the chunk that holds an index ends.
 pub inline fn chunk_end(size: Size, index: Size) -> Size {
+  claim never panics
+  claim if index <= size {
+    index <= result <= size and (index == size or index < result)
+  }
+
+  claim result < index + 2 * chunk_width
+
   end = (index | (chunk_width - 1)) + 1
   if end + chunk_width > size { size } else { end }
 }
 
 // Returns how many sizes are read on the way to an index's chunk. This takes four levels at a time.
 pub inline fn search_lookups(size: Size, index: Size) -> u16 {
+  proved require index <= size
+  claim never panics
+  claim terminates
+  claim result == lookups_for(size, index)
+
   if size < 2 * chunk_width { return 0 }
 
   var chunks = size >> chunk_bits, chunk = index >> chunk_bits, lookups = 0
   while chunks >= group_size {
+    invariant 0 <= chunk <= chunks and 0 < chunks <= 1 << 50
+    invariant lookups + lookups_in_groups(chunks, chunk) == lookups_for(size, index)
+
     lookups += tables.digit_sums[chunk & (group_size - 1)]
     lookups += tables.for_lower_group[min(chunk ^ chunks, group_size)]
     chunks >>= group_bits
@@ -40,6 +55,112 @@ pub inline fn search_lookups(size: Size, index: Size) -> u16 {
       + tables.if_all_match[chunks]
       - tables.off_for_unmatched[chunk ^ chunks]
   )
+}
+
+// What `search_lookups` returns. That a real search reads as many sizes is left to tests.
+pub spec fn lookups_for(size: Int, index: Int) -> Int {
+  opaque
+
+  require 0 <= index <= size <= 1 << 56
+  claim 0 <= result <= 16 * 32 and (result == 0) == (size < 2 * chunk_width)
+
+  if size < 2 * chunk_width {
+    0
+  } else {
+    lookups_in_groups(size >> chunk_bits, index >> chunk_bits)
+  }
+}
+
+spec fn lookups_in_groups(chunks: Int, chunk: Int) -> Int {
+  require 0 <= chunk <= chunks and 0 < chunks <= 1 << 50
+  decreases chunks
+  claim result >= if chunks == 1 { 0 } else { 1 }
+  claim result <= 68 * group_count(chunks)
+
+  if chunks < group_size { return in_top_group(chunks, chunk) }
+  in_lower_group(chunk & (group_size - 1), min(chunk ^ chunks, group_size))
+    + lookups_in_groups(chunks >> group_bits, chunk >> group_bits)
+}
+
+spec fn group_count(chunks: Int) -> Int {
+  1
+    + Int(chunks >= 1 << 12)
+    + Int(chunks >= 1 << 24)
+    + Int(chunks >= 1 << 36)
+    + Int(chunks >= 1 << 48)
+}
+
+spec fn in_top_group(chunks: Int, chunk: Int) -> Int {
+  require 0 <= chunk <= chunks < group_size and chunks > 0
+  claim (if chunks == 1 { 0 } else { 1 }) <= result <= 68 by {
+    tables_are_sound(chunks)
+    if chunk != chunks { tables_are_sound(chunk ^ chunks) }
+  }
+
+  Int(tables.digit_sums[chunk])
+    + tables.if_all_match[chunks]
+    - tables.off_for_unmatched[chunk ^ chunks]
+}
+
+spec fn in_lower_group(digits: Int, unmatched: Int) -> Int {
+  require 0 <= digits < group_size and 0 <= unmatched <= group_size
+
+  Int(tables.digit_sums[digits]) + tables.for_lower_group[unmatched]
+}
+
+// The end of a list is in the same chunk as its last item.
+pub proof fn end_is_in_last_chunk(size: Int) {
+  require 0 < size <= 1 << 56
+  claim lookups_for(size, size) == lookups_for(size, size - 1)
+
+  if size >= 2 * chunk_width { remainder_is_in_last_chunk(size >> chunk_bits) }
+}
+
+proof fn remainder_is_in_last_chunk(chunks: Int) {
+  require 0 < chunks <= 1 << 50
+  decreases chunks
+  claim lookups_in_groups(chunks, chunks) == lookups_in_groups(chunks, chunks - 1)
+
+  (digits, higher, last) = (chunks & (group_size - 1), chunks >> group_bits, chunks - 1)
+  if digits > 0 { tables_are_sound(digits) }
+  if chunks >= group_size {
+    prove lookups_in_groups(chunks, chunks)
+      == in_lower_group(digits, 0) + lookups_in_groups(higher, higher)
+    if digits > 0 {
+      prove last ^ chunks == digits ^ (digits - 1) by bits
+      prove last & (group_size - 1) == digits - 1 and last >> group_bits == higher
+      prove in_lower_group(digits - 1, last ^ chunks) == in_lower_group(digits, 0)
+    } else {
+      prove last ^ chunks >= group_size by bits
+      prove last & (group_size - 1) == group_size - 1 and last >> group_bits == higher - 1
+      prove in_lower_group(group_size - 1, group_size) == in_lower_group(0, 0)
+      remainder_is_in_last_chunk(higher)
+    }
+  }
+}
+
+// The build works this out, since a proof can't go through the tables.
+const has_sound_tables: Bool = (group_size - 1).all_below(at => are_tables_sound_at(at + 1))
+
+fn are_tables_sound_at(number: Int) -> Bool {
+  require 0 < number < group_size
+
+  digits = 1 + Int(number >= 8) + Int(number >= 64) + Int(number >= 512)
+  (lost, unmatched) =
+    (Int(tables.digit_sums[number]) - tables.digit_sums[number - 1], number ^ (number - 1))
+  tables.digit_sums[number] > 0
+    and tables.off_for_unmatched[number] == 7 * digits
+    and tables.if_all_match[number] >= 7 * digits + Int(number > 1)
+    and lost == Int(tables.off_for_unmatched[0]) - tables.off_for_unmatched[unmatched]
+    and lost == Int(tables.for_lower_group[unmatched]) - tables.for_lower_group[0]
+}
+
+proof fn tables_are_sound(number: Int) {
+  require 0 < number < group_size
+  claim are_tables_sound_at(number)
+
+  prove has_sound_tables
+  prove are_tables_sound_at((number - 1) + 1)
 }
 
 type Table = [u8; group_size + 1]
