@@ -1,5 +1,6 @@
 // Works out what an operation or a conversion would cost in a layout, without building it.
 
+import ./accounts { Work, estimate, items_converted }
 import ./costs { Cost }
 import ./layouts/new_tree
 import ./layouts/storage { Layout, slot_lookups }
@@ -11,6 +12,10 @@ pub data Operation { action: Action, index: Size }
 // which is where a gap buffer would have its gap.
 pub data Shape { size: Size, gap: Size } where gap <= size
 
+pub spec fn Shape.allows(self, operation: Operation) -> Bool {
+  operation.index < @size + Int(operation.action == :insert)
+}
+
 pub inline fn Shape.after(self, operation: Operation) -> Shape {
   match operation.action {
     :get | :set => self
@@ -21,7 +26,9 @@ pub inline fn Shape.after(self, operation: Operation) -> Shape {
 
 // This is exact, except that a tree is taken to be newly built.
 pub inline fn operation_cost(layout: Layout, shape: Shape, operation: Operation) -> Cost {
-  proved require operation.index <= shape.size
+  proved require shape.allows(operation)
+  claim Work { moves: result.moves, lookups: result.lookups }
+    == estimate(layout, shape.size, shape.gap, operation)
 
   // An edit leaves the items before `start`, and those from `end` on.
   start = operation.index
@@ -52,6 +59,8 @@ pub inline fn with_base_cost(layout: Layout, action: Action, cost: Cost) -> Cost
 
 // The items that are moved to convert one layout to another, by way of a flat array.
 pub inline fn conversion_moves(source: Layout, target: Layout, shape: Shape) -> Int {
+  claim result == items_converted(source, target, shape.size, shape.gap)
+
   moves_to_or_from_array(source, shape) + moves_to_or_from_array(target, shape)
 }
 

@@ -1,5 +1,6 @@
 // A list's running costs and savings, kept so that an operation has little to add up.
 
+import ./accounts { Books, Column, Gain, Work, gain_of, work_of }
 import ./costs { Count, Tally }
 import ./layouts/storage { Layout, layout_count, slot_lookups }
 import ./switches { Savings }
@@ -19,6 +20,16 @@ Costs is Equal
 
 // What all the operations would have cost if the list had always had one layout.
 pub fn Costs.estimated(self, layout: Layout) -> Tally { @estimates[Int(layout)] }
+
+internal spec fn Costs.reports(self, books: Books) -> Bool {
+  @operations == books.operations
+    and work_of(@spent) == books.spent
+    and @switching == books.switching
+    and @locking == books.locking
+    and every layout: Layout {
+      work_of(@estimates[Int(layout)]) == books.column(layout).estimated
+    }
+}
 
 // What a layout has saved, and what the running costs were when it began to.
 data Lead { amount: Count = 0, operations_before: Count = 0, spent_before: Int = 0 }
@@ -51,10 +62,86 @@ pub type Ledger {
   locking: Count = 0,
 }
 
-pub fn Ledger.new() -> Ledger { Ledger {} }
+// The numbers that a ledger stands for, while the list has this layout.
+pub spec fn Ledger.books(self, current: Layout) -> Books {
+  Books {
+    operations: @operations,
+    spent: work_with(@exact_sum(work_done), @exact_lookups(current) + @extra_lookups),
+    switching: @switching,
+    locking: @locking,
+    array: @column(:array, current),
+    ring: @column(:ring, current),
+    gap_buffer: @column(:gap_buffer, current),
+    tree: @column(:tree, current),
+  }
+}
+
+spec fn Ledger.column(self, layout: Layout, current: Layout) -> Column {
+  savings = if layout == current { Gain {} } else { @gain(lead_of(layout, current)) }
+  total = @exact_sum(work_done) + @exact_sum(Int(layout)) - savings.amount()
+  Column { estimated: work_with(total, @exact_lookups(layout)), savings }
+}
+
+spec fn Ledger.gain(self, at: Int) -> Gain {
+  opaque
+
+  require 0 <= at < lead_count
+  claim result.amount() == @leads[at].amount
+
+  lead = @leads[at]
+  spent = @sums[work_done] - lead.spent_before
+  Gain { operations: @operations - lead.operations_before, spent, estimated: spent - lead.amount }
+}
+
+spec fn Ledger.exact_sum(self, at: Int) -> Int {
+  opaque
+
+  require 0 <= at < sum_count
+
+  @sums[at] + carried(@carries, at)
+}
+
+spec fn carried(carries: Box<[Count; sum_count]>?, at: Int) -> Int {
+  opaque
+
+  require 0 <= at < sum_count
+  claim result >= 0
+
+  if carries is some(counts) { counts[at] * carry_size } else { 0 }
+}
+
+spec fn Ledger.exact_lookups(self, layout: Layout) -> Int {
+  match layout {
+    :array => @operations
+    :ring | :gap_buffer => 2 * @operations
+    :tree => @operations + @exact_sum(tree_searches)
+  }
+}
+
+spec fn work_with(total: Int, lookups: Int) -> Work { Work { moves: total - lookups, lookups } }
+
+pub fn Ledger.new() -> Ledger {
+  claim result.is_balanced() and result.books(:array) == Books {}
+
+  Ledger {}
+}
 
 // `search_lookups` is what a tree reads on the way to the operations' chunks.
 pub inline fn Ledger.add_work(edit self, operations: Count, cost: Count, search_lookups: Count) {
+  claim @operations == old @operations + operations
+  claim @sums[work_done] >= 0 or old @sums[work_done] < 0
+  claim every at in 0..layout_count { @exact_sum(at) == (old self).exact_sum(at) }
+  claim @exact_sum(work_done) == (old self).exact_sum(work_done) + cost
+  claim @exact_sum(tree_searches) == (old self).exact_sum(tree_searches) + search_lookups
+  claim every at in 0..lead_count {
+    was = (old self).gain(at)
+    @gain(at) == Gain {
+      operations: was.operations + operations,
+      spent: was.spent + cost,
+      estimated: was.estimated + cost,
+    }
+  }
+
   @operations += operations
   @add(tree_searches, search_lookups)
   @add(work_done, cost)
@@ -69,6 +156,27 @@ pub inline fn Ledger.add_saving(
   current: Layout,
   saving: Int,
 ) -> ignorable Count {
+  spec left = (old self).saved(layout, current) + saving
+
+  claim result == @saved(layout, current) and @operations == old @operations
+  claim @sums[work_done] >= 0 or old @sums[work_done] < 0
+  claim every at in 0..sum_count {
+    loss = if at == Int(layout) and layout != current { max(-left, 0) } else { 0 }
+    @exact_sum(at) == (old self).exact_sum(at) + loss
+  }
+
+  claim every at in 0..lead_count {
+    was = (old self).gain(at)
+    @gain(at)
+      == if layout == current or at != lead_of(layout, current) {
+        was
+      } else if left > 0 {
+        Gain { ..was, estimated: was.estimated - saving }
+      } else {
+        Gain {}
+      }
+  }
+
   if layout == current { return 0 }
   at = lead_of(layout, current)
   amount = @leads[at].amount + saving
@@ -83,6 +191,8 @@ pub inline fn Ledger.add_saving(
 }
 
 pub fn Ledger.add_switch(edit self, source: Layout, target: Layout, cost: Count, is_locked: Bool) {
+  claim @books(target) == (old self).books(source).after_switch(cost, is_locked)
+
   edit total = if is_locked { @locking } else { @switching }
   total += cost
 
@@ -94,12 +204,12 @@ pub fn Ledger.add_switch(edit self, source: Layout, target: Layout, cost: Count,
 // A layout has saved no more than was spent since its mark, and that work hasn't paid for a switch.
 // If it has no savings, they're marked as beginning with the next operation.
 pub spec fn Ledger.is_balanced(self) -> Bool {
-  @sums[work_done] >= 0 and every lead in @leads {
-    spent = @sums[work_done] - lead.spent_before
-    lead.amount <= spent
-      and (lead.amount > 0 or spent == 0)
-      and @switching + spent <= @sum(work_done)
-      and lead.operations_before <= @operations
+  @sums[work_done] >= 0 and every at in 0..lead_count {
+    gain = @gain(at)
+    gain.operations >= 0
+      and gain.estimated >= 0
+      and (gain.amount() > 0 or gain == Gain {})
+      and @switching + gain.spent <= @exact_sum(work_done)
   }
 }
 
@@ -108,6 +218,9 @@ pub inline fn Ledger.saved(self, layout: Layout, current: Layout) -> Count {
 }
 
 pub fn Ledger.savings(self, layout: Layout, current: Layout) -> Savings {
+  proved require @is_balanced()
+  claim gain_of(result) == @books(current).column(layout).savings
+
   if @saved(layout, current) == 0 { return Savings {} }
   lead = @leads[lead_of(layout, current)]
   spent = @sums[work_done] - lead.spent_before
@@ -119,6 +232,8 @@ pub fn Ledger.savings(self, layout: Layout, current: Layout) -> Savings {
 }
 
 pub fn Ledger.costs(self, current: Layout) -> Costs {
+  claim result.reports(@books(current))
+
   Costs {
     operations: @operations,
     spent: tally_of(@sum(work_done), @lookups(current) + @extra_lookups),
@@ -147,10 +262,28 @@ inline fn tally_of(total: i128, lookups: i128) -> Tally {
 }
 
 inline fn Ledger.sum(self, at: Size) -> i128 {
+  require at < sum_count
+  claim result == @exact_sum(at)
+
   if @carries is some(carries) { i128(carries[at]) * carry_size + @sums[at] } else { @sums[at] }
 }
 
+// One sum has risen, whether or not it carried.
+spec fn Ledger.has_added(self, was: Ledger, at: Int, amount: Int) -> Bool {
+  (@sums[work_done] >= 0 or was.sums[work_done] < 0)
+    and (every sum in 0..sum_count {
+      @exact_sum(sum) == was.exact_sum(sum) + if sum == at { amount } else { 0 }
+    })
+    and every lead in 0..lead_count {
+      @leads[lead].amount == was.leads[lead].amount
+        and @leads[lead].operations_before == was.leads[lead].operations_before
+        and @gain(lead).spent == was.gain(lead).spent + if at == work_done { amount } else { 0 }
+    }
+}
+
 inline fn Ledger.add(edit self, at: Size, amount: Count) {
+  claim @has_added(old self, at, amount)
+
   if @sums[at].checked_add(amount) is some(sum) {
     @sums[at] = sum
     return
@@ -160,6 +293,9 @@ inline fn Ledger.add(edit self, at: Size, amount: Count) {
 }
 
 fn Ledger.add_with_carry(edit self, at: Size, amount: Count) {
+  proved require at < sum_count and @sums[at] + amount >= carry_size
+  claim @has_added(old self, at, amount)
+
   @sums[at] += amount - carry_size
   var carries = @carries.take() else Box.of([Count(0); sum_count])
   carries[at] += 1

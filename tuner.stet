@@ -3,6 +3,7 @@
 // The functions that run on every operation are inline and take their layouts as literals, so that
 // each call and layout gets straight-line code of its own.
 
+import ./accounts { Accounts, Books, Estimates, Work, estimate, gain_of, is_edit }
 import ./costs { Cost, Count }
 import ./estimates { Operation, Shape, conversion_moves, operation_cost, with_base_cost }
 import ./layouts/new_tree
@@ -50,6 +51,9 @@ pub type Tuner {
   claim @run.edits <= @run.count <= @run.allowed and (@run.edits == 0 or @layout == :array)
   claim @run.search_lookups <= Int(@run.count) * max_search_lookups
 
+  // Against a tree, these two have savings already, so a read that ties can't end them.
+  claim @run.allowed == 0 or @layout != :tree or min(@saved(:ring), @saved(:gap_buffer)) > 0
+
   // A run never delays a switch. None is due now, and none can fall due within the run's limits.
   claim @run.allowed == 0 or not @is_overdue()
   claim @run.allowed == 0
@@ -64,16 +68,28 @@ pub type Tuner {
       }
     }
 
-pub fn Tuner.new(size: Size) -> Tuner { Tuner { shape: Shape { size, gap: size } } }
+// The numbers that the tuner stands for, with the run entered as a whole.
+pub spec fn Tuner.accounts(self) -> Accounts {
+  books = @ledger.books(@layout).after(@run.count, @layout, @run.estimates())
+  Accounts { size: @shape.size, gap: @shape.gap, layout: @layout, is_locked: @is_locked, books }
+}
+
+pub fn Tuner.new(size: Size) -> Tuner {
+  claim result.accounts() == Accounts { size, gap: size } and result.switches.is_empty()
+
+  Tuner { shape: Shape { size, gap: size } }
+}
 
 pub fn Tuner.costs(self) -> Costs {
   claim result.operations == @operations()
+  claim result.reports(@accounts().books) and result.switching <= result.spent.total()
 
   @full_ledger().costs(@layout)
 }
 
 pub fn Tuner.savings(self, layout: Layout) -> Savings {
   claim result.amount() == @saved_with_run(layout)
+  claim gain_of(result) == @accounts().books.column(layout).savings
 
   @full_ledger().savings(layout, @layout)
 }
@@ -82,12 +98,16 @@ pub fn Tuner.savings(self, layout: Layout) -> Savings {
 inline fn Tuner.saved(self, layout: Layout) -> Count { @ledger.saved(layout, @layout) }
 
 inline fn Tuner.full_ledger(self) -> Ledger {
+  claim result.is_balanced() and result.books(@layout) == @accounts().books
+
   var ledger = copy @ledger
   if @run.count != 0 { @run.add_to(edit ledger, @layout) }
   ledger
 }
 
 pub fn Tuner.conversion_cost(self, target: Layout) -> Count {
+  claim result == @accounts().conversion_cost(target)
+
   cost_to_convert(@layout, target, @shape)
 }
 
@@ -124,6 +144,8 @@ pub fn Tuner.better_layout(self) -> Layout? {
     every layout: Layout { not @pays_to_switch(layout) }
   }
 
+  claim result == @accounts().due_layout()
+
   if @is_locked { return none }
 
   var best: Layout? = none, best_gain = 0
@@ -141,22 +163,12 @@ pub fn Tuner.better_layout(self) -> Layout? {
 // Returns whether some layout's savings now exceed its conversion cost. `tree_cost` is only used if
 // the list is a tree, since the other layouts' estimates are exact.
 pub inline fn Tuner.record(edit self, operation: Operation, tree_cost: Cost) -> Bool {
-  proved require operation.index <= @shape.size
+  spec was = (old self).accounts()
+  spec work = real_work(old @layout, old @shape, operation, tree_cost)
+
+  proved require @shape.allows(operation)
   claim @is_settled() and result == Layout.all.any(layout => @pays_to_switch(layout))
-
-  // Savings change by the difference between the real and the estimated running costs.
-  spec cost = if old @layout == :tree {
-    with_base_cost(:tree, operation.action, tree_cost)
-  } else {
-    operation_cost(old @layout, old @shape, operation)
-  }
-
-  tested claim @costs().spent.total() == (old self).costs().spent.total() + cost.total()
-  tested claim every layout: Layout {
-    estimate = @costs().estimated(layout).total() - (old self).costs().estimated(layout).total()
-    @savings(layout).amount()
-      == max((old self).savings(layout).amount() + cost.total() - estimate, 0)
-  }
+  claim was.allows(operation, work) and @accounts() == was.after(operation, work)
 
   @end_run()
   shape = @shape
@@ -169,6 +181,17 @@ pub inline fn Tuner.record(edit self, operation: Operation, tree_cost: Cost) -> 
   }
 }
 
+pub spec fn real_work(
+  current: Layout,
+  shape: Shape,
+  operation: Operation,
+  tree_cost: Cost,
+) -> Work {
+  if current != :tree { return estimate(current, shape.size, shape.gap, operation) }
+  shifted = if is_edit(operation.action) { tree_cost.moves } else { 0 }
+  Work { moves: Int(operation.action != :get) + shifted, lookups: 1 + tree_cost.lookups }
+}
+
 inline fn enter(
   edit ledger: Ledger,
   current: Layout,
@@ -176,12 +199,20 @@ inline fn enter(
   operation: Operation,
   tree_cost: Cost,
 ) -> Bool {
-  proved require ledger.is_balanced()
+  spec was = Accounts {
+    size: shape.size,
+    gap: shape.gap,
+    layout: current,
+    books: (old ledger).books(current),
+  }
+
+  proved require ledger.is_balanced() and shape.allows(operation)
+  claim ledger.books(current)
+    == was.after(operation, real_work(current, shape, operation, tree_cost)).books
   claim ledger.is_balanced()
   claim result == Layout.all.any(
     other => ledger.saved(other, current) > cost_to_convert(current, other, shape.after(operation))
   )
-  proved require operation.index <= shape.size
 
   array = operation_cost(:array, shape, operation).total()
   ring = operation_cost(:ring, shape, operation).total()
@@ -225,12 +256,28 @@ inline fn add_saving(
   }
 }
 
+// A list is either one chunk, which a tree finds with no lookups, or else every search takes some.
+// So in a run, no layout saves on one read and loses on another.
+pub spec fn Tuner.has_searches_of(self, is_lone_chunk: Bool) -> Bool {
+  @layout == :array
+    or if is_lone_chunk { @run.search_lookups == 0 } else { @run.search_lookups >= @run.count }
+}
+
 pub inline fn Tuner.can_defer_read(self) -> Bool { @run.count < @run.allowed }
 
 // Counts a read that can't cause a switch. The lookups are those of a tree's search for its chunk.
-pub inline fn Tuner.defer_read(edit self, search_lookups: u16) {
-  proved require @can_defer_read()
+pub inline fn Tuner.defer_read(edit self, index: ProofOnly<Size>, search_lookups: u16) {
+  spec was = (old self).accounts()
+  spec operation = Operation { action: :get, index }
+  spec work = Work {
+    lookups: slot_lookups(was.layout) + if was.layout == :tree { search_lookups } else { 0 },
+  }
+
+  proved require @can_defer_read() and @has_searches_of(search_lookups == 0)
+  proved require @layout == :tree or search_lookups == new_tree.lookups_for(@shape.size, index)
   require search_lookups <= max_search_lookups
+  claim was.allows(operation, work) and @accounts() == was.after(operation, work)
+  claim @accounts().due_layout() is none and @has_searches_of(search_lookups == 0)
 
   @run.count += 1
   @run.search_lookups += search_lookups
@@ -245,11 +292,23 @@ pub inline fn Tuner.can_defer_pop(self) -> Bool {
 
 // Counts a push or a pop, which leaves the list with this size.
 pub inline fn Tuner.defer_edit_at_end(edit self, size: Size) {
+  spec was = (old self).accounts()
+  spec operation = Operation {
+    action: if size > old @shape.size { :insert } else { :remove },
+    index: min(size, old @shape.size),
+  }
+
+  spec work = Work { moves: 1, lookups: 1 }
+
   proved require @layout == :array
   proved require (size == @shape.size + 1 and @can_defer_push())
     or (size == @shape.size - 1 and @can_defer_pop())
+  claim was.allows(operation, work) and @accounts() == was.after(operation, work)
+  claim @accounts().due_layout() is none
 
-  @defer_read(new_tree.search_lookups(@shape.size, @shape.size))
+  proof if size < @shape.size { new_tree.end_is_in_last_chunk(@shape.size) }
+  @run.count += 1
+  @run.search_lookups += new_tree.search_lookups(@shape.size, @shape.size)
   @run.edits += 1
   @shape = Shape { size, gap: size }
 }
@@ -257,6 +316,7 @@ pub inline fn Tuner.defer_edit_at_end(edit self, size: Size) {
 // Works out how many operations can be deferred from here on.
 pub fn Tuner.begin_run(edit self) {
   proved require @is_settled() and not @is_overdue()
+  claim @accounts() == (old self).accounts() and @is_settled()
 
   // Against a tree, these two save on some reads and tie on others, so it matters which read starts
   // their savings.
@@ -285,6 +345,8 @@ inline fn most_saved_by_a_read(current: Layout) -> Int {
 }
 
 inline fn Tuner.end_run(edit self) {
+  claim @accounts() == (old self).accounts() and @run.allowed == 0
+
   if @run.allowed != 0 {
     if @run.count != 0 { @run.add_to(edit @ledger, @layout) }
     @run = Run {}
@@ -296,8 +358,22 @@ inline fn Run.cost(self, layout: Layout) -> Count {
   Int(@count) * slot_lookups(layout) + searches + @edits
 }
 
+spec fn Run.estimates(self) -> Estimates {
+  Estimates {
+    array: Work { moves: @edits, lookups: @count },
+    ring: Work { moves: @edits, lookups: 2 * @count },
+    gap_buffer: Work { moves: @edits, lookups: 2 * @count },
+    tree: Work { moves: @edits, lookups: @count + @search_lookups },
+  }
+}
+
 fn Run.add_to(self, edit ledger: Ledger, current: Layout) {
-  claim if (old ledger).is_balanced() { ledger.is_balanced() }
+  proved require ledger.is_balanced()
+  claim ledger.is_balanced()
+  claim ledger.books(current)
+      == (old ledger).books(current).after(@count, current, @estimates()) by {
+    cases current
+  }
 
   spent = @cost(current)
   ledger.add_work(@count, spent, @search_lookups)
@@ -310,6 +386,8 @@ fn Run.add_to(self, edit ledger: Ledger, current: Layout) {
 pub fn Tuner.record_switch(edit self, target: Layout) {
   proved require target != @layout and (@is_locked or @pays_to_switch(target))
   claim every layout: Layout { @savings(layout) == Savings {} }
+  claim @accounts() == (old self).accounts().after_switch(target) and @is_settled()
+  claim (old self).accounts().is_recorded(target, old @switches, @switches)
   claim @is_locked
     or @ledger.switching == old @ledger.switching + (old self).conversion_cost(target)
 
@@ -330,11 +408,15 @@ pub fn Tuner.record_switch(edit self, target: Layout) {
 }
 
 pub fn Tuner.record_clear(edit self) {
+  claim @accounts() == Accounts { ..(old self).accounts(), size: 0, gap: 0 } and @is_settled()
+
   @end_run()
   @shape = Shape { size: 0, gap: 0 }
 }
 
 pub fn Tuner.set_locked(edit self, is_locked: Bool) {
+  claim @accounts() == Accounts { ..(old self).accounts(), is_locked } and @is_settled()
+
   @end_run()
   @is_locked = is_locked
 }

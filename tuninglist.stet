@@ -31,6 +31,7 @@ pub type TuningList<T: Owned> { storage: Storage<T>, tuner: Tuner }
   claim @tuner.layout == @storage.layout()
   claim @storage.has_any_gap_at(@tuner.shape.gap)
   claim @storage.is_valid() and @tuner.shape.size == @storage.size()
+  claim @tuner.has_searches_of(@storage.is_lone_chunk())
   claim every pub method except [get, lock, unlock, take_switches] { @follows_from(old self) }
   claim every pub method except [get] { @is_prompt_since(old self) }
 
@@ -285,9 +286,9 @@ inline fn TuningList.find_and_count(edit self, index: Size) {
   if not @tuner.can_defer_read() {
     @find_and_record(index)
   } else if edit @storage is :tree(tree) {
-    @tuner.defer_read(tree.find(index))
+    @tuner.defer_read(proof_only(index), tree.find(index))
   } else {
-    @tuner.defer_read(new_tree.search_lookups(@size(), index))
+    @tuner.defer_read(proof_only(index), new_tree.search_lookups(@size(), index))
   }
 }
 

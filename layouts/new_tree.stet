@@ -19,14 +19,15 @@ const group_size = 1 << group_bits
 // Returns where the chunk that holds an index ends.
 pub inline fn chunk_end(size: Size, index: Size) -> Size {
   claim never panics
-  claim if index <= size {
-    index <= result <= size and (index == size or index < result)
-  }
-
-  claim result < index + 2 * chunk_width
+  claim result == end_of_chunk(size, index)
 
   end = (index | (chunk_width - 1)) + 1
   if end + chunk_width > size { size } else { end }
+}
+
+pub spec fn end_of_chunk(size: Int, index: Int) -> Int {
+  end = (index / chunk_width + 1) * chunk_width
+  if size - end < chunk_width { size } else { end }
 }
 
 // Returns how many sizes are read on the way to an index's chunk. This takes four levels at a time.
@@ -61,10 +62,10 @@ pub inline fn search_lookups(size: Size, index: Size) -> u16 {
 pub spec fn lookups_for(size: Int, index: Int) -> Int {
   opaque
 
-  require 0 <= index <= size <= 1 << 56
-  claim 0 <= result <= 16 * 32 and (result == 0) == (size < 2 * chunk_width)
+  claim 0 <= result <= 16 * 32
+  claim if 0 <= index <= size <= 1 << 56 { (result == 0) == (size < 2 * chunk_width) }
 
-  if size < 2 * chunk_width {
+  if size < 2 * chunk_width or not (0 <= index <= size <= 1 << 56) {
     0
   } else {
     lookups_in_groups(size >> chunk_bits, index >> chunk_bits)

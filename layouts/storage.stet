@@ -6,6 +6,7 @@
 import ../costs { Cost }
 import ./array
 import ./gap_buffer { GapBuffer }
+import ./new_tree { chunk_width }
 import ./order { is_insertion }
 import ./ring { Ring }
 import ./slots { Packed }
@@ -46,6 +47,11 @@ pub spec fn Storage.items(self) -> List<T> {
 
 pub spec fn Storage.is_valid(self) -> Bool {
   if self is :tree(tree) { tree.is_valid() } else { true }
+}
+
+// Whether a tree of these items has just one chunk: this tree, or else a new one.
+pub spec fn Storage.is_lone_chunk(self) -> Bool {
+  if self is :tree(tree) { tree.is_lone_chunk() } else { @items().size < 2 * chunk_width }
 }
 
 // `at` can be used for this index.

@@ -1,0 +1,215 @@
+// The rules for counting and switching, one operation at a time, as README.md gives them. This is
+// only for claims. It shares no code with the tuner, apart from how a new tree is searched.
+
+import ./costs { Tally }
+import ./estimates { Action, Operation }
+import ./layouts/new_tree
+import ./layouts/storage { Layout }
+import ./switches { Savings, Switch }
+
+pub spec data Work { moves: Int = 0, lookups: Int = 0 }
+
+pub spec fn Work.total(self) -> Int { @moves + @lookups }
+
+pub spec fn Work.plus(self, more: Work) -> Work {
+  Work { moves: @moves + more.moves, lookups: @lookups + more.lookups }
+}
+
+pub spec fn Work.minus(self, less: Work) -> Work {
+  Work { moves: @moves - less.moves, lookups: @lookups - less.lookups }
+}
+
+pub spec fn work_of(tally: Tally) -> Work { Work { moves: tally.moves, lookups: tally.lookups } }
+
+// A layout's savings: what the latest few operations cost, and what they'd have cost there.
+pub spec data Gain { operations: Int = 0, spent: Int = 0, estimated: Int = 0 }
+
+pub spec fn Gain.amount(self) -> Int { @spent - @estimated }
+
+pub spec fn gain_of(savings: Savings) -> Gain {
+  Gain { operations: savings.operations, spent: savings.spent, estimated: savings.estimated }
+}
+
+// What's kept for each layout.
+pub spec data Column { estimated: Work = Work {}, savings: Gain = Gain {} }
+
+// Savings that are used up start again from nothing.
+pub spec fn Column.after(self, operations: Int, spent: Work, estimate: Work) -> Column {
+  savings = Gain {
+    operations: @savings.operations + operations,
+    spent: @savings.spent + spent.total(),
+    estimated: @savings.estimated + estimate.total(),
+  }
+
+  Column {
+    estimated: @estimated.plus(estimate),
+    savings: if savings.amount() > 0 { savings } else { Gain {} },
+  }
+}
+
+pub spec data Books {
+  operations: Int = 0,
+  spent: Work = Work {},
+  switching: Int = 0,
+  locking: Int = 0,
+  array: Column = Column {},
+  ring: Column = Column {},
+  gap_buffer: Column = Column {},
+  tree: Column = Column {},
+}
+
+pub spec fn Books.column(self, layout: Layout) -> Column {
+  match layout {
+    :array => @array
+    :ring => @ring
+    :gap_buffer => @gap_buffer
+    :tree => @tree
+  }
+}
+
+// What some operations would cost in each layout.
+pub spec data Estimates { array: Work, ring: Work, gap_buffer: Work, tree: Work }
+
+pub spec fn Estimates.of(self, layout: Layout) -> Work {
+  match layout {
+    :array => @array
+    :ring => @ring
+    :gap_buffer => @gap_buffer
+    :tree => @tree
+  }
+}
+
+pub spec fn Books.after(self, operations: Int, current: Layout, costs: Estimates) -> Books {
+  spent = costs.of(current)
+  Books {
+    ..self,
+    operations: @operations + operations,
+    spent: @spent.plus(spent),
+    array: @array.after(operations, spent, costs.array),
+    ring: @ring.after(operations, spent, costs.ring),
+    gap_buffer: @gap_buffer.after(operations, spent, costs.gap_buffer),
+    tree: @tree.after(operations, spent, costs.tree),
+  }
+}
+
+// Every layout's savings start again.
+pub spec fn Books.after_switch(self, cost: Int, is_locked: Bool) -> Books {
+  Books {
+    ..self,
+    switching: @switching + if is_locked { 0 } else { cost },
+    locking: @locking + if is_locked { cost } else { 0 },
+    array: Column { estimated: @array.estimated },
+    ring: Column { estimated: @ring.estimated },
+    gap_buffer: Column { estimated: @gap_buffer.estimated },
+    tree: Column { estimated: @tree.estimated },
+  }
+}
+
+// Everything that a list's counts and switches depend on, apart from the shape of its tree.
+pub spec data Accounts {
+  size: Int,
+  gap: Int,
+  layout: Layout = :array,
+  is_locked: Bool = false,
+  books: Books = Books {},
+}
+
+// How many items an insert or a removal has to shift, in a list with this size and gap.
+pub spec fn shifts(layout: Layout, size: Int, gap: Int, operation: Operation) -> Int {
+  before = operation.index
+  after = size - before - Int(operation.action == :remove)
+  match layout {
+    :array => after
+    :ring => min(before, after)
+    :gap_buffer => max(before - gap, after - (size - gap))
+    :tree => after - (size - new_tree.end_of_chunk(size, before))
+  }
+}
+
+pub spec fn is_edit(action: Action) -> Bool { action == :insert or action == :remove }
+
+pub spec fn estimate(layout: Layout, size: Int, gap: Int, operation: Operation) -> Work {
+  shifted = if is_edit(operation.action) { shifts(layout, size, gap, operation) } else { 0 }
+  lookups = match layout {
+    :array => 1
+    :ring | :gap_buffer => 2
+    :tree => 1 + new_tree.lookups_for(size, operation.index)
+  }
+
+  Work { moves: Int(operation.action != :get) + shifted, lookups }
+}
+
+// An operation costs what's estimated for the list's layout. A real tree may not be as a new one
+// is, but it reaches a slot too, and only an insert or a removal shifts anything.
+pub spec fn Accounts.allows(self, operation: Operation, work: Work) -> Bool {
+  shifted = work.moves - Int(operation.action != :get)
+  if @layout == :tree {
+    work.lookups >= 1 and shifted >= 0 and (shifted == 0 or is_edit(operation.action))
+  } else {
+    work == estimate(@layout, @size, @gap, operation)
+  }
+}
+
+// The accounts once an operation that did this much work has been counted, but before any switch.
+pub spec fn Accounts.after(self, operation: Operation, work: Work) -> Accounts {
+  costs = Estimates {
+    array: estimate(:array, @size, @gap, operation),
+    ring: estimate(:ring, @size, @gap, operation),
+    gap_buffer: estimate(:gap_buffer, @size, @gap, operation),
+    tree: if @layout == :tree { work } else { estimate(:tree, @size, @gap, operation) },
+  }
+
+  (size, gap) = match operation.action {
+    :get | :set => (@size, @gap)
+    :insert => (@size + 1, operation.index + 1)
+    :remove => (@size - 1, operation.index)
+  }
+
+  Accounts { ..self, size, gap, books: @books.after(1, @layout, costs) }
+}
+
+// The items that a conversion moves, by way of a flat array.
+pub spec fn items_converted(source: Layout, target: Layout, size: Int, gap: Int) -> Int {
+  items_flattened(source, size, gap) + items_flattened(target, size, gap)
+}
+
+pub spec fn items_flattened(layout: Layout, size: Int, gap: Int) -> Int {
+  if layout == :array { 0 } else if layout == :gap_buffer { size - gap } else { size }
+}
+
+pub spec fn Accounts.conversion_cost(self, target: Layout) -> Int {
+  if target == @layout { 0 } else { 256 + items_converted(@layout, target, @size, @gap) }
+}
+
+spec fn Accounts.surplus(self, layout: Layout) -> Int {
+  @books.column(layout).savings.amount() - @conversion_cost(layout)
+}
+
+// The first of the layouts whose savings exceed the cost of converting by the most.
+pub spec fn Accounts.due_layout(self) -> Layout? {
+  most = max(max(@surplus(:array), @surplus(:ring)), max(@surplus(:gap_buffer), @surplus(:tree)))
+  if @is_locked or most <= 0 { return none }
+  if @surplus(:array) == most { return some(:array) }
+  if @surplus(:ring) == most { return some(:ring) }
+  if @surplus(:gap_buffer) == most { some(:gap_buffer) } else { some(:tree) }
+}
+
+pub spec fn Accounts.after_switch(self, target: Layout) -> Accounts {
+  books = @books.after_switch(@conversion_cost(target), @is_locked)
+  Accounts { ..self, layout: target, books }
+}
+
+// A history has gained one switch, whose numbers are those of these accounts.
+pub spec fn Accounts.is_recorded(self, target: Layout, earlier: [Switch], later: [Switch]) -> Bool {
+  switch = later.last() else return false
+  later == earlier + [switch]
+    and switch.after_operations == @books.operations
+    and switch.size == @size
+    and switch.source == @layout
+    and switch.target == target
+    and switch.conversion_cost == @conversion_cost(target)
+    and match switch.reason {
+      :savings(savings) => not @is_locked and gain_of(savings) == @books.column(target).savings
+      :locked => @is_locked
+    }
+}
