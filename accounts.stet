@@ -152,6 +152,19 @@ pub spec fn Accounts.allows(self, operation: Operation, work: Work) -> Bool {
 
 // The accounts once an operation that did this much work has been counted, but before any switch.
 pub spec fn Accounts.after(self, operation: Operation, work: Work) -> Accounts {
+  opaque
+
+  claim result.layout == @layout and result.is_locked == @is_locked
+  claim result.books.operations == @books.operations + 1
+  claim if @allows(operation, work) { result.books.spent == @books.spent.plus(work) }
+  claim result.size == @size + Int(operation.action == :insert) - Int(operation.action == :remove)
+  claim result.gap
+    == if is_edit(operation.action) {
+      operation.index + Int(operation.action == :insert)
+    } else {
+      @gap
+    }
+
   costs = Estimates {
     array: estimate(:array, @size, @gap, operation),
     ring: estimate(:ring, @size, @gap, operation),
@@ -187,6 +200,8 @@ spec fn Accounts.surplus(self, layout: Layout) -> Int {
 
 // The first of the layouts whose savings exceed the cost of converting by the most.
 pub spec fn Accounts.due_layout(self) -> Layout? {
+  opaque
+
   most = max(max(@surplus(:array), @surplus(:ring)), max(@surplus(:gap_buffer), @surplus(:tree)))
   if @is_locked or most <= 0 { return none }
   if @surplus(:array) == most { return some(:array) }

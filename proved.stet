@@ -7,6 +7,11 @@ pub fn read_through_get(edit list: TuningList<Int>, index: Int) -> Int? {
   claim list.items() == (old list).items()
   claim list.follows_from(old list)
   claim list.is_prompt_since(old list)
+  claim if result is none {
+    identical(list, old list)
+  } else {
+    list.has_counted(old list, :get, index)
+  }
 
   list.get(index)
 }
@@ -14,6 +19,7 @@ pub fn read_through_get(edit list: TuningList<Int>, index: Int) -> Int? {
 pub fn write_through_get(edit list: TuningList<Int>, index: Int, new_item: Int) {
   require 0 <= index < list.size()
   claim list.items() == (old list).items().with_item_at(index, new_item)
+  claim list.has_counted(old list, :get, index)
 
   if edit list.get(index) is some(item) { item = new_item }
 }

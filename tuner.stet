@@ -70,6 +70,12 @@ pub type Tuner {
 
 // The numbers that the tuner stands for, with the run entered as a whole.
 pub spec fn Tuner.accounts(self) -> Accounts {
+  opaque
+
+  claim result.size == @shape.size and result.gap == @shape.gap
+  claim result.layout == @layout and result.is_locked == @is_locked
+  claim result.books.operations == @operations()
+
   books = @ledger.books(@layout).after(@run.count, @layout, @run.estimates())
   Accounts { size: @shape.size, gap: @shape.gap, layout: @layout, is_locked: @is_locked, books }
 }
@@ -168,6 +174,7 @@ pub inline fn Tuner.record(edit self, operation: Operation, tree_cost: Cost) -> 
 
   proved require @shape.allows(operation)
   claim @is_settled() and result == Layout.all.any(layout => @pays_to_switch(layout))
+  claim result or @accounts().due_layout() is none
   claim was.allows(operation, work) and @accounts() == was.after(operation, work)
 
   @end_run()
@@ -421,4 +428,8 @@ pub fn Tuner.set_locked(edit self, is_locked: Bool) {
   @is_locked = is_locked
 }
 
-pub fn Tuner.take_switches(edit self) -> List<Switch> { @switches.take() }
+pub fn Tuner.take_switches(edit self) -> List<Switch> {
+  claim @accounts() == (old self).accounts()
+
+  @switches.take()
+}

@@ -5,8 +5,9 @@
 
 pub module
 
+import ./accounts { Accounts, gain_of }
 import ./costs
-import ./estimates { Operation }
+import ./estimates { Action, Operation }
 import ./layouts/array
 import ./layouts/iteration
 import ./layouts/storage { Storage }
@@ -58,6 +59,39 @@ pub spec fn TuningList.is_prompt_since(self, earlier: TuningList<T>) -> Bool {
   @tuner.operations() == earlier.tuner.operations() or not @tuner.is_overdue()
 }
 
+// The numbers that `costs`, `savings` and `conversion_cost` report.
+internal spec fn TuningList.accounts(self) -> Accounts { @tuner.accounts() }
+
+// The list has counted just this one operation, by the rules in accounts.stet, and then made the
+// switch that was due, if any.
+internal spec fn TuningList.has_counted(
+  self,
+  earlier: TuningList<T>,
+  action: Action,
+  index: Size,
+) -> Bool {
+  operation = Operation { action, index }
+  work = @accounts().books.spent.minus(earlier.accounts().books.spent)
+  earlier.accounts().allows(operation, work)
+    and @is_tuned_from(earlier.accounts().after(operation, work), earlier.switches())
+}
+
+spec fn TuningList.is_tuned_from(self, counted: Accounts, history: [Switch]) -> Bool {
+  if counted.due_layout() is some(target) {
+    @has_switched(counted, history, target)
+  } else {
+    @has_accounts(counted, history)
+  }
+}
+
+spec fn TuningList.has_switched(self, before: Accounts, history: [Switch], target: Layout) -> Bool {
+  @accounts() == before.after_switch(target) and before.is_recorded(target, history, @switches())
+}
+
+spec fn TuningList.has_accounts(self, expected: Accounts, history: [Switch]) -> Bool {
+  @accounts() == expected and @switches() == history
+}
+
 // Two lists are equal if their items are, whatever their layouts and costs.
 TuningList<T: Equal + Owned> is Equal {
   fn equals(self, other: Self) -> Bool {
@@ -82,6 +116,7 @@ TuningList<T: Equal + Owned> is Equal {
 
 pub fn TuningList.new() -> TuningList<T> {
   claim result.items().size == 0
+  claim result.has_accounts(Accounts { size: 0, gap: 0 }, [])
 
   TuningList<T>.of([])
 }
@@ -89,6 +124,7 @@ pub fn TuningList.new() -> TuningList<T> {
 // The list starts as a flat array, with nothing counted.
 pub fn TuningList.of(take items: List<T>) -> TuningList<T> {
   claim identical(result.items(), old items)
+  claim result.has_accounts(Accounts { size: old items.size, gap: old items.size }, [])
 
   TuningList { tuner: Tuner.new(items.size), storage: :array(items) }
 }
@@ -143,6 +179,7 @@ pub fn TuningList.set(edit self, index: Int, take item: T) -> ignorable T {
   require 0 <= index < @size()
   claim identical(result, (old @items())[index])
   claim identical(@items(), (old @items()).with_item_at(index, old item))
+  claim @has_counted(old self, :set, index)
 
   (replaced, cost) = @storage.set(index, item)
   if @tuner.record(Operation { action: :set, index }, cost) { @tune() }
@@ -152,6 +189,7 @@ pub fn TuningList.set(edit self, index: Int, take item: T) -> ignorable T {
 pub fn TuningList.insert(edit self, index: Int, take item: T) {
   require 0 <= index <= @size()
   claim identical(@items(), (old @items())[..index] + [old item] + (old @items())[index..])
+  claim @has_counted(old self, :insert, index)
 
   @insert_at(index, item)
 }
@@ -160,12 +198,14 @@ pub fn TuningList.remove(edit self, index: Int) -> ignorable T {
   require 0 <= index < @size()
   claim identical(result, (old @items())[index])
   claim identical(@items(), (old @items()).without(index))
+  claim @has_counted(old self, :remove, index)
 
   @remove_at(index)
 }
 
 pub inline fn TuningList.push(edit self, take item: T) {
   claim identical(@items(), old @items() + [old item])
+  claim @has_counted(old self, :insert, old @size())
 
   if edit @storage is :array(items) and @tuner.can_defer_push() {
     array.push(edit items, item)
@@ -177,6 +217,7 @@ pub inline fn TuningList.push(edit self, take item: T) {
 
 pub fn TuningList.push_front(edit self, take item: T) {
   claim identical(@items(), [old item] + old @items())
+  claim @has_counted(old self, :insert, 0)
 
   @insert_at(0, item)
 }
@@ -184,6 +225,11 @@ pub fn TuningList.push_front(edit self, take item: T) {
 pub inline fn TuningList.pop(edit self) -> ignorable T? {
   claim (result is none) == (old self).is_empty()
   claim identical(old @items(), if result is some(item) { @items() + [item] } else { @items() })
+  claim if result is none {
+    identical(self, old self)
+  } else {
+    @has_counted(old self, :remove, @size())
+  }
 
   if edit @storage is :array(items) and @tuner.can_defer_pop() {
     @tuner.defer_edit_at_end(@tuner.shape.size - 1)
@@ -196,6 +242,7 @@ pub inline fn TuningList.pop(edit self) -> ignorable T? {
 pub fn TuningList.pop_front(edit self) -> ignorable T? {
   claim (result is none) == (old self).is_empty()
   claim identical(old @items(), if result is some(item) { [item] + @items() } else { @items() })
+  claim if result is none { identical(self, old self) } else { @has_counted(old self, :remove, 0) }
 
   if @is_empty() { none } else { some(@remove_at(0)) }
 }
@@ -203,20 +250,38 @@ pub fn TuningList.pop_front(edit self) -> ignorable T? {
 // Removes all the items. That shifts nothing and isn't counted, so the layout and the costs stay.
 pub fn TuningList.clear(edit self) {
   claim @items().size == 0
+  claim @has_accounts(Accounts { ..old @accounts(), size: 0, gap: 0 }, old @switches())
 
   @storage = Storage<T>.of([], @layout(), 0)
   @tuner.record_clear()
 }
 
-pub fn TuningList.layout(self) -> Layout { @storage.layout() }
+pub fn TuningList.layout(self) -> Layout {
+  claim result == @accounts().layout
 
-pub fn TuningList.costs(self) -> Costs { @tuner.costs() }
+  @storage.layout()
+}
+
+pub fn TuningList.costs(self) -> Costs {
+  claim result.reports(@accounts().books)
+  claim result.switching <= result.spent.total()
+
+  @tuner.costs()
+}
 
 // What a layout would have saved lately. This starts again at each switch, and is never negative.
-pub fn TuningList.savings(self, layout: Layout) -> Savings { @tuner.savings(layout) }
+pub fn TuningList.savings(self, layout: Layout) -> Savings {
+  claim gain_of(result) == @accounts().books.column(layout).savings and result.amount() >= 0
+
+  @tuner.savings(layout)
+}
 
 // What converting would cost now, which is the amount that a layout's savings have to exceed.
-pub fn TuningList.conversion_cost(self, layout: Layout) -> Count { @tuner.conversion_cost(layout) }
+pub fn TuningList.conversion_cost(self, layout: Layout) -> Count {
+  claim result == @accounts().conversion_cost(layout)
+
+  @tuner.conversion_cost(layout)
+}
 
 // The switches so far, oldest first. Each one prints as a sentence that says why it happened.
 pub fn TuningList.switches(self) -> [Switch] { @tuner.switches }
@@ -225,14 +290,22 @@ pub fn TuningList.switches(self) -> [Switch] { @tuner.switches }
 pub fn TuningList.take_switches(edit self) -> List<Switch> {
   claim result == (old self).switches() and @switches().is_empty()
   claim identical(@storage, old @storage) and @is_locked() == (old self).is_locked()
+  claim @accounts() == old @accounts()
 
   @tuner.take_switches()
 }
 
 // Converts the list now, unless it has that layout already, and keeps it so until `unlock`.
 pub fn TuningList.lock(edit self, layout: Layout) {
+  spec locked = Accounts { ..old @accounts(), is_locked: true }
+
   claim @is_locked() and @layout() == layout
   claim identical(@items(), old @items())
+  claim if layout == old @layout() {
+    @has_accounts(locked, old @switches()) and identical(@storage, old @storage)
+  } else {
+    @has_switched(locked, old @switches(), layout)
+  }
 
   @tuner.set_locked(true)
   if layout != @layout() { @switch_to(layout) }
@@ -240,6 +313,7 @@ pub fn TuningList.lock(edit self, layout: Layout) {
 
 pub fn TuningList.unlock(edit self) {
   claim identical(@storage, old @storage) and not @is_locked()
+  claim @has_accounts(Accounts { ..old @accounts(), is_locked: false }, old @switches())
 
   @tuner.set_locked(false)
 }
@@ -247,12 +321,15 @@ pub fn TuningList.unlock(edit self) {
 pub fn TuningList.is_locked(self) -> Bool { @tuner.is_locked }
 
 fn TuningList.push_and_record(edit self, take item: T) {
+  claim @has_counted(old self, :insert, old @size())
+
   @insert_at(@size(), item)
   if @storage is :array(_) { @tuner.begin_run() }
 }
 
 fn TuningList.pop_and_record(edit self) -> T {
   require not @is_empty()
+  claim @has_counted(old self, :remove, @size())
 
   item = @remove_at(@size() - 1)
   if @storage is :array(_) { @tuner.begin_run() }
@@ -263,6 +340,7 @@ fn TuningList.pop_and_record(edit self) -> T {
 inline fn TuningList.insert_at(edit self, index: Size, take item: T) {
   proved require index <= @size()
   claim is_insertion(old @items(), index, old item, @items())
+  claim @has_counted(old self, :insert, index)
 
   operation = Operation { action: :insert, index }
   cost = @storage.insert(index, item)
@@ -272,6 +350,7 @@ inline fn TuningList.insert_at(edit self, index: Size, take item: T) {
 inline fn TuningList.remove_at(edit self, index: Size) -> T {
   proved require index < @size()
   claim is_insertion(@items(), index, result, old @items())
+  claim @has_counted(old self, :remove, index)
 
   operation = Operation { action: :remove, index }
   (item, cost) = @storage.remove(index)
@@ -282,6 +361,7 @@ inline fn TuningList.remove_at(edit self, index: Size) -> T {
 inline fn TuningList.find_and_count(edit self, index: Size) {
   proved require index < @size()
   claim @storage.has_found(index) and identical(@items(), old @items())
+  claim @has_counted(old self, :get, index)
 
   if not @tuner.can_defer_read() {
     @find_and_record(index)
@@ -295,6 +375,7 @@ inline fn TuningList.find_and_count(edit self, index: Size) {
 fn TuningList.find_and_record(edit self, index: Size) {
   require index < @size()
   claim @storage.has_found(index) and identical(@items(), old @items())
+  claim @has_counted(old self, :get, index)
 
   if @tuner.record(Operation { action: :get, index }, @storage.find(index)) {
     // A switch moves the item, so it has to be found again.
@@ -308,6 +389,7 @@ fn TuningList.find_and_record(edit self, index: Size) {
 fn TuningList.switch_to(edit self, layout: Layout) {
   proved require layout != @layout() and (@is_locked() or @tuner.pays_to_switch(layout))
   claim identical(@items(), old @items())
+  claim @has_switched(old @accounts(), old @switches(), layout)
 
   @storage.convert(layout, @tuner.shape.gap)
   @tuner.record_switch(layout)
@@ -317,6 +399,7 @@ fn TuningList.tune(edit self) {
   proved require @tuner.is_settled()
   claim identical(@items(), old @items())
   claim @follows_from(old self) and @tuner.is_settled() and not @tuner.is_overdue()
+  claim @is_tuned_from(old @accounts(), old @switches())
 
   if @tuner.better_layout() is some(target) { @switch_to(target) }
 }
