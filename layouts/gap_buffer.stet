@@ -3,10 +3,6 @@
 import ./order { is_insertion }
 import ./slots { Packed, growth_for, insert_empty, list_for, take_item }
 
-// Items shift about this many times faster as a block, after a start-up that's worth this many.
-const block_speedup = 5
-const block_overhead = 100
-
 // `gap` is the number of items before the gap.
 pub type GapBuffer<T: Owned> { slots: List<T?>, pub readonly gap: Size, gap_size: Size }
   claim @slots.size > 0 and @gap + @gap_size <= @slots.size
@@ -101,13 +97,7 @@ fn GapBuffer.move_gap(edit self, gap: Size) {
   claim identical(@items(), old @items()) and @gap == gap and @gap_size == old @gap_size
 
   width = @gap_size
-
-  // Closing the gap and opening another shifts more items, but as two blocks.
-  in_blocks = 2 * @size() - gap - @gap
-  if in_blocks < block_speedup * ((gap - @gap).abs() - width - block_overhead) {
-    @slots.remove_range(@gap, @gap + width)
-    insert_empty(edit @slots, gap, width)
-  } else if gap < @gap {
+  if gap < @gap {
     move_gap_down(edit @slots[gap..@gap + width], width)
   } else {
     move_gap_up(edit @slots[@gap..gap + width], width)

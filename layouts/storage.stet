@@ -23,7 +23,7 @@ pub table Layout | title: Str {
 pub const layout_count = 4
 
 // A conversion between an array and a gap buffer is charged for the items after the gap and a fixed
-// overhead, so only a list this short can afford to move them all into slots.
+// overhead, so only a list this short can afford to move them all into slots, or out again.
 const short_size = 256
 
 pub type Storage<T: Owned> =
@@ -46,7 +46,11 @@ pub spec fn Storage.items(self) -> List<T> {
 }
 
 pub spec fn Storage.is_valid(self) -> Bool {
-  if self is :tree(tree) { tree.is_valid() } else { true }
+  match self {
+    :gap_buffer(buffer) => buffer.size() <= short_size
+    :tree(tree) => tree.is_valid()
+    else => true
+  }
 }
 
 // Whether a tree of these items has just one chunk: this tree, or else a new one.
@@ -103,7 +107,8 @@ pub fn Storage.convert(edit self, layout: Layout, gap: Size) {
   claim @is_valid() and identical(@items(), old @items())
 
   self = match take replace(edit self, :array([])) {
-    :ring(ring) if layout == :gap_buffer => :gap_buffer(GapBuffer.of(ring.into_packed(), gap))
+    :ring(ring) if layout == :gap_buffer and ring.size <= short_size =>
+      :gap_buffer(GapBuffer.of(ring.into_packed(), gap))
     :gap_buffer(buffer) if layout == :ring => :ring(Ring.of(buffer.into_packed()))
     other => Storage.of(other.into_list(), layout, gap)
   }
@@ -181,12 +186,27 @@ pub inline fn Storage.insert(edit self, index: Size, take item: T) -> Cost {
   match edit self {
     :array(items) => array.insert(edit items, index, item)
     :ring(ring) => ring.insert(index, item)
-    :gap_buffer(buffer) => buffer.insert(index, item)
+    :gap_buffer(buffer) if buffer.size() < short_size => buffer.insert(index, item)
+    :gap_buffer(_) => @outgrow_slots(index, item)
     :two_stacks(stacks) => stacks.insert(index, item)
     :tree(tree) => return tree.insert(index, item)
   }
 
   Cost {}
+}
+
+// Inserts an item in a gap buffer that's about to be too long for slots. This is how it grows, so
+// moving its items to the stacks isn't counted.
+fn Storage.outgrow_slots(edit self, index: Size, take item: T) {
+  proved require self is :gap_buffer(_) and index <= @size()
+  claim self is :two_stacks(stacks) and stacks.gap() == index + 1
+  claim is_insertion(old @items(), index, old item, @items())
+
+  :gap_buffer(buffer) = take replace(edit self, :array([])) else panic("only slots are outgrown")
+  gap = buffer.gap
+  var stacks = TwoStacks.of(buffer.into_list(), gap)
+  stacks.insert(index, item)
+  self = :two_stacks(stacks)
 }
 
 pub inline fn Storage.remove(edit self, index: Size) -> (T, Cost) {

@@ -37,3 +37,13 @@ test "a long array converts to a gap buffer and back without moving the items be
 
   expect allocated < 1000
 }
+
+test "a long gap buffer converts to an array without moving the items before the gap" {
+  first_size = each(0, 256, 5000)
+  var storage = numbers(first_size, each(Layout.array, :ring, :tree), 0)
+  storage.convert(:gap_buffer, first_size)
+  for item in first_size..5000 { _ = storage.insert(item, item) }
+
+  expect sim.bytes_allocated(() => storage.convert(:array, 5000)) < 1000
+  expect storage.into_list() == List.filled_by(5000, index => index)
+}
