@@ -10,6 +10,7 @@ import ./costs
 import ./estimates { Action, Operation }
 import ./layouts/array
 import ./layouts/iteration
+import ./layouts/moves { Moved, count_moves, no_moves }
 import ./layouts/storage { Storage }
 import ./layouts/new_tree
 import ./layouts/order { is_insertion }
@@ -28,11 +29,19 @@ pub type Reason = switches.Reason
 pub type Savings = switches.Savings
 pub type Items<T: Owned> = iteration.Items<T>
 
-pub type TuningList<T: Owned> { storage: Storage<T>, tuner: Tuner }
+pub type TuningList<T: Owned> {
+  storage: Storage<T>,
+  tuner: Tuner,
+  // The items that the layouts have really moved, for operations and for conversions.
+  moved: Moved = no_moves(),
+  converted: Moved = no_moves(),
+}
   claim @tuner.layout == @storage.layout()
   claim @storage.has_any_gap_at(@tuner.shape.gap)
   claim @storage.is_valid() and @tuner.shape.size == @storage.size()
   claim @tuner.has_searches_of(@storage.is_lone_chunk())
+  claim @moved.items == @accounts().books.spent.moves
+  claim @converted.items <= @accounts().books.switching + @accounts().books.locking
   claim every pub method except [get, lock, unlock, take_switches] { @follows_from(old self) }
   claim every pub method except [get] { @is_prompt_since(old self) }
 
@@ -132,7 +141,8 @@ pub fn TuningList.of(take items: List<T>) -> TuningList<T> {
 pub fn TuningList.into_list(take self) -> List<T> {
   claim identical(result, old @items())
 
-  (take @storage).into_list()
+  var uncounted = no_moves()
+  (take @storage).into_list(edit uncounted)
 }
 
 // Copies the items, and leaves the list as it is.
@@ -181,7 +191,7 @@ pub fn TuningList.set(edit self, index: Int, take item: T) -> ignorable T {
   claim identical(@items(), (old @items()).with_item_at(index, old item))
   claim @has_counted(old self, :set, index)
 
-  (replaced, cost) = @storage.set(index, item)
+  (replaced, cost) = @storage.set(index, item, edit @moved)
   if @tuner.record(Operation { action: :set, index }, cost) { @tune() }
   replaced
 }
@@ -209,6 +219,7 @@ pub inline fn TuningList.push(edit self, take item: T) {
 
   if edit @storage is :array(items) and @tuner.can_defer_push() {
     array.push(edit items, item)
+    count_moves(edit @moved, 1)
     @tuner.defer_edit_at_end(@tuner.shape.size + 1)
   } else {
     @push_and_record(item)
@@ -233,6 +244,7 @@ pub inline fn TuningList.pop(edit self) -> ignorable T? {
 
   if edit @storage is :array(items) and @tuner.can_defer_pop() {
     @tuner.defer_edit_at_end(@tuner.shape.size - 1)
+    count_moves(edit @moved, 1)
     return some(items.pop() else panic("the array has as many items as the tuner counts"))
   }
 
@@ -252,7 +264,7 @@ pub fn TuningList.clear(edit self) {
   claim @items().size == 0
   claim @has_accounts(Accounts { ..old @accounts(), size: 0, gap: 0 }, old @switches())
 
-  @storage = Storage<T>.of([], @layout(), 0)
+  @storage = Storage<T>.of([], @layout(), 0, edit @moved)
   @tuner.record_clear()
 }
 
@@ -343,7 +355,7 @@ inline fn TuningList.insert_at(edit self, index: Size, take item: T) {
   claim @has_counted(old self, :insert, index)
 
   operation = Operation { action: :insert, index }
-  cost = @storage.insert(index, item)
+  cost = @storage.insert(index, item, edit @moved)
   if @tuner.record(operation, cost) { @tune() }
 }
 
@@ -353,7 +365,7 @@ inline fn TuningList.remove_at(edit self, index: Size) -> T {
   claim @has_counted(old self, :remove, index)
 
   operation = Operation { action: :remove, index }
-  (item, cost) = @storage.remove(index)
+  (item, cost) = @storage.remove(index, edit @moved)
   if @tuner.record(operation, cost) { @tune() }
   item
 }
@@ -391,7 +403,7 @@ fn TuningList.switch_to(edit self, layout: Layout) {
   claim identical(@items(), old @items())
   claim @has_switched(old @accounts(), old @switches(), layout)
 
-  @storage.convert(layout, @tuner.shape.gap)
+  @storage.convert(layout, @tuner.shape.gap, edit @converted)
   @tuner.record_switch(layout)
 }
 

@@ -1,14 +1,16 @@
 // Cuts items into the chunks of a newly built tree.
 
+import ./moves { Moved, count_moves }
 import ./new_tree { chunk_width }
 import ./order { is_part }
 import ./pool { Child, cut_at }
 
 // The last chunk takes the remainder too, so only a lone chunk can be narrow.
-pub fn from_list<T: Owned>(take items: List<T>) -> List<Child<List<T>>> {
+pub fn from_list<T: Owned>(take items: List<T>, edit moved: Moved) -> List<Child<List<T>>> {
   spec all = old items
 
   claim result.size == max(all.size / chunk_width, 1)
+  claim moved.items == old moved.items + all.size
   claim every at, chunk in result {
     chunk.start == at * chunk_width
       and is_part(chunk.value, all, chunk.start, cut_at(result, at + 1, all.size))
@@ -18,6 +20,7 @@ pub fn from_list<T: Owned>(take items: List<T>) -> List<Child<List<T>>> {
   var chunks = List<Child<List<T>>>()
   for next in reverse 0..count {
     invariant chunks.size == count - next
+    invariant moved.items == old moved.items + all.size - items.size
     invariant identical(items, all[..if next == count { all.size } else { next * chunk_width }])
     invariant every at, chunk in chunks {
       end = if at == 0 { all.size } else { chunk.start + chunk_width }
@@ -25,6 +28,7 @@ pub fn from_list<T: Owned>(take items: List<T>) -> List<Child<List<T>>> {
     }
 
     start = next * chunk_width
+    count_moves(edit moved, items.size - start)
     chunks.push(Child { start, value: items.split_off(start) })
   }
 

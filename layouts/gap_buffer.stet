@@ -1,5 +1,6 @@
 // A gap buffer keeps its free space where the last edit was, so edits near that spot are cheap.
 
+import ./moves { Moved, count_moves }
 import ./order { is_insertion }
 import ./slots { Packed, growth_for, insert_empty, list_for, take_item }
 
@@ -17,32 +18,35 @@ pub spec fn GapBuffer.items(self) -> List<T> {
   range_list(0, @size()).map(index => @slots[@slot_of(index)] else never)
 }
 
-pub fn GapBuffer.of(take packed: Packed<T>, gap: Size) -> GapBuffer<T> {
+pub fn GapBuffer.of(take packed: Packed<T>, gap: Size, edit moved: Moved) -> GapBuffer<T> {
   proved require packed.is_valid()
   claim identical(result.items(), (old packed).items()) and result.gap == gap
+  claim moved.items == old moved.items + old packed.size - gap
 
   Packed { slots, size } = take packed
   var buffer = GapBuffer<T> { gap: size, gap_size: slots.size - size, slots }
-  buffer.move_gap(gap)
+  buffer.move_gap(gap, edit moved)
   buffer
 }
 
-pub fn GapBuffer.into_packed(take self) -> Packed<T> {
+pub fn GapBuffer.into_packed(take self, edit moved: Moved) -> Packed<T> {
   claim result.is_valid() and identical(result.items(), old @items())
+  claim moved.items == old moved.items + old @size() - old @gap
 
-  @move_gap(@size())
+  @move_gap(@size(), edit moved)
   Packed { size: @gap, slots: take @slots }
 }
 
-pub fn GapBuffer.into_list(take self) -> List<T> {
+pub fn GapBuffer.into_list(take self, edit moved: Moved) -> List<T> {
   claim identical(result, old @items())
+  claim moved.items == old moved.items + old @size()
 
   (size, gap, gap_size) = (@size(), @gap, @gap_size)
   var left = take @slots, items = list_for<T>(size)
   for index in 0..size {
     invariant identical(items, (old @items())[..index])
 
-    items.push(take_item(edit left, if index < gap { index } else { index + gap_size }))
+    items.push(take_item(edit left, if index < gap { index } else { index + gap_size }, edit moved))
   }
 
   items
@@ -61,24 +65,28 @@ pub fn GapBuffer.run_from(self, index: Size) -> [T?] {
   if index < @gap { @slots[index..@gap] } else { @slots[index + @gap_size..] }
 }
 
-pub inline fn GapBuffer.insert(edit self, index: Size, take item: T) {
+pub inline fn GapBuffer.insert(edit self, index: Size, take item: T, edit moved: Moved) {
   require index <= @size()
   claim is_insertion(old @items(), index, old item, @items()) and @gap == index + 1
+  claim moved.items == old moved.items + 1 + (index - old @gap).abs()
 
   if @gap_size == 0 { @make_room() }
-  if index != @gap { @move_gap(index) }
+  if index != @gap { @move_gap(index, edit moved) }
   @slots[index] = some(item)
+  count_moves(edit moved, 1)
   @gap = index + 1
   @gap_size -= 1
 }
 
-pub inline fn GapBuffer.remove(edit self, index: Size) -> T {
+pub inline fn GapBuffer.remove(edit self, index: Size, edit moved: Moved) -> T {
   require index < @size()
   claim is_insertion(@items(), index, result, old @items()) and @gap == index
+  claim moved.items == old moved.items + 1 + max(index - old @gap, old @gap - index - 1)
 
   nearer_side = index + Int(index < @gap)
-  if nearer_side != @gap { @move_gap(nearer_side) }
+  if nearer_side != @gap { @move_gap(nearer_side, edit moved) }
   slot = @slots[@slot_of(index)].take()
+  count_moves(edit moved, 1)
   @gap = index
   @gap_size += 1
   slot else panic("only the gap is empty")
@@ -92,26 +100,29 @@ fn GapBuffer.make_room(edit self) {
   insert_empty(edit @slots, @gap, @gap_size)
 }
 
-fn GapBuffer.move_gap(edit self, gap: Size) {
+fn GapBuffer.move_gap(edit self, gap: Size, edit moved: Moved) {
   require gap <= @size()
   claim identical(@items(), old @items()) and @gap == gap and @gap_size == old @gap_size
+  claim moved.items == old moved.items + (gap - old @gap).abs()
 
   width = @gap_size
   if gap < @gap {
-    move_gap_down(edit @slots[gap..@gap + width], width)
+    move_gap_down(edit @slots[gap..@gap + width], width, edit moved)
   } else {
-    move_gap_up(edit @slots[@gap..gap + width], width)
+    move_gap_up(edit @slots[@gap..gap + width], width, edit moved)
   }
 
   @gap = gap
 }
 
 // Moves the gap from the end of these slots to their start.
-inline fn move_gap_down<T: Owned>(edit row: [T?], width: Size) {
+inline fn move_gap_down<T: Owned>(edit row: [T?], width: Size, edit moved: Moved) {
   proved require width <= row.size and every at in row.size - width..row.size { row[at] is none }
   claim every at in 0..row.size {
     identical(row[at], if at < width { none } else { (old row)[at - width] })
   }
+
+  claim moved.items == old moved.items + row.size - width
 
   for next in reverse 0..row.size - width {
     invariant every at in 0..next { identical(row[at], (old row)[at]) }
@@ -120,13 +131,15 @@ inline fn move_gap_down<T: Owned>(edit row: [T?], width: Size) {
     }
 
     row.swap(next, next + width)
+    count_moves(edit moved, 1)
   }
 }
 
 // Moves the gap from the start of these slots to their end.
-inline fn move_gap_up<T: Owned>(edit row: [T?], width: Size) {
+inline fn move_gap_up<T: Owned>(edit row: [T?], width: Size, edit moved: Moved) {
   proved require width <= row.size and every at in 0..width { row[at] is none }
   claim every at in 0..row.size { identical(row[at], (old row).get(at + width) else none) }
+  claim moved.items == old moved.items + row.size - width
 
   for next in 0..row.size - width {
     invariant every at in 0..next { identical(row[at], (old row)[at + width]) }
@@ -135,5 +148,6 @@ inline fn move_gap_up<T: Owned>(edit row: [T?], width: Size) {
     }
 
     row.swap(next, next + width)
+    count_moves(edit moved, 1)
   }
 }

@@ -1,11 +1,14 @@
+import ./moves { no_moves }
+
 test "it agrees with a list wherever the gap and the edits are" {
+  var moved = no_moves()
   var plain: List<Text> = ["a", "b", "c", "d"]
-  var buffer = GapBuffer<Text>.of(Packed.of(plain), each(0..=4))
+  var buffer = GapBuffer<Text>.of(Packed.of(plain, edit moved), each(0..=4), edit moved)
 
   // Eight fill the gap, and nine make it grow.
   added = each(0..=4)
   for count in 0..each(1, 8, 9) {
-    buffer.insert(added, "new {count}")
+    buffer.insert(added, "new {count}", edit moved)
     plain.insert(added, "new {count}")
     expect buffer.gap == added + 1
   }
@@ -13,14 +16,15 @@ test "it agrees with a list wherever the gap and the edits are" {
   for index, item in plain { expect buffer.at(index) == item }
 
   removed = each(0..plain.size)
-  expect buffer.remove(removed) == plain.remove(removed)
+  expect buffer.remove(removed, edit moved) == plain.remove(removed)
   expect buffer.gap == removed
-  expect buffer.into_list() == plain
+  expect buffer.into_list(edit moved) == plain
 }
 
 test "the gap can jump far, in either direction" {
+  var moved = no_moves()
   plain = List.filled_by(1000, index => index)
-  var buffer = GapBuffer.of(Packed.of(plain), each(0, 10, 500, 990, 1000))
-  buffer.move_gap(each(0, 10, 500, 990, 1000))
+  var buffer = GapBuffer.of(Packed.of(plain, edit moved), each(0, 10, 500, 990, 1000), edit moved)
+  buffer.move_gap(each(0, 10, 500, 990, 1000), edit moved)
   for item in plain { expect buffer.at(item) == item }
 }

@@ -1,6 +1,7 @@
 // A ring's items wrap around the end of its slots, so an edit only shifts those on its shorter
 // side.
 
+import ./moves { Moved, count_moves }
 import ./order { is_insertion }
 import ./slots { Packed, growth_for, insert_empty, list_for, take_item }
 
@@ -27,15 +28,18 @@ pub fn Ring.of(take packed: Packed<T>) -> Ring<T> {
   Ring { slots, start: 0, size }
 }
 
-pub fn Ring.into_packed(take self) -> Packed<T> {
+pub fn Ring.into_packed(take self, edit moved: Moved) -> Packed<T> {
   claim result.is_valid() and identical(result.items(), old @items())
+  claim moved.items == old moved.items + old @size
 
   @slots.rotate_left(@start)
+  count_moves(edit moved, @size)
   Packed { size: @size, slots: take @slots }
 }
 
-pub fn Ring.into_list(take self) -> List<T> {
+pub fn Ring.into_list(take self, edit moved: Moved) -> List<T> {
   claim identical(result, old @items())
+  claim moved.items == old moved.items + old @size
 
   (start, size) = (@start, @size)
   var left = take @slots, items = list_for<T>(size)
@@ -45,7 +49,7 @@ pub fn Ring.into_list(take self) -> List<T> {
       identical(left[wrapped(start + later, left.size)], some((old @items())[later]))
     }
 
-    items.push(take_item(edit left, wrapped(start + index, left.size)))
+    items.push(take_item(edit left, wrapped(start + index, left.size), edit moved))
   }
 
   items
@@ -66,9 +70,10 @@ pub fn Ring.run_from(self, index: Size) -> [T?] {
   @slots[@slot_of(index)..].first_items(@size - index)
 }
 
-pub inline fn Ring.insert(edit self, index: Size, take item: T) {
+pub inline fn Ring.insert(edit self, index: Size, take item: T, edit moved: Moved) {
   require index <= @size
   claim is_insertion(old @items(), index, old item, @items())
+  claim moved.items == old moved.items + 1 + min(index, old @size - index)
 
   if @size == @slots.size { @make_room() }
   if index == @size {
@@ -78,16 +83,18 @@ pub inline fn Ring.insert(edit self, index: Size, take item: T) {
     @slots[start] = some(item)
     @start = start
   } else {
-    @insert_inside(index, item)
+    @insert_inside(index, item, edit moved)
     return
   }
 
+  count_moves(edit moved, 1)
   @size += 1
 }
 
-pub inline fn Ring.remove(edit self, index: Size) -> T {
+pub inline fn Ring.remove(edit self, index: Size, edit moved: Moved) -> T {
   require index < @size
   claim is_insertion(@items(), index, result, old @items())
+  claim moved.items == old moved.items + 1 + min(index, @size - index)
 
   var at = @start
   if index == 0 {
@@ -95,11 +102,11 @@ pub inline fn Ring.remove(edit self, index: Size) -> T {
   } else if index == @size - 1 {
     at = @slot_of(index)
   } else {
-    return @remove_inside(index)
+    return @remove_inside(index, edit moved)
   }
 
   @size -= 1
-  @slots[at].take() else panic("an item's slot is never empty")
+  take_item(edit @slots, at, edit moved)
 }
 
 fn Ring.make_room(edit self) {
@@ -111,33 +118,35 @@ fn Ring.make_room(edit self) {
   @start += added
 }
 
-fn Ring.insert_inside(edit self, index: Size, take item: T) {
+fn Ring.insert_inside(edit self, index: Size, take item: T, edit moved: Moved) {
   require 0 < index < @size < @slots.size
   claim is_insertion(old @items(), index, old item, @items())
+  claim moved.items == old moved.items + 1 + min(index, old @size - index)
 
   if index < @size - index {
     (start, at) = (@slot_of(@slots.size - 1), @slot_of(index - 1))
-    _ = shift_down(edit @slots, start, at, some(item))
+    _ = shift_down(edit @slots, start, at, some(item), edit moved)
     @start = start
   } else {
     (at, end) = (@slot_of(index), @slot_of(@size))
-    _ = shift_up(edit @slots, at, end, some(item))
+    _ = shift_up(edit @slots, at, end, some(item), edit moved)
   }
 
   @size += 1
 }
 
-fn Ring.remove_inside(edit self, index: Size) -> T {
+fn Ring.remove_inside(edit self, index: Size, edit moved: Moved) -> T {
   require index < @size
   claim is_insertion(@items(), index, result, old @items())
+  claim moved.items == old moved.items + 1 + min(index, @size - index)
 
   at = @slot_of(index)
   slot = if index < @size - 1 - index {
     second = @slot_of(1)
-    shift_up(edit @slots, replace(edit @start, second), at, none)
+    shift_up(edit @slots, replace(edit @start, second), at, none, edit moved)
   } else {
     last = @slot_of(@size - 1)
-    shift_down(edit @slots, at, last, none)
+    shift_down(edit @slots, at, last, none, edit moved)
   }
 
   @size -= 1
@@ -146,50 +155,69 @@ fn Ring.remove_inside(edit self, index: Size) -> T {
 
 // Shifts the slots from `first` round to `last` up by one, puts `added` before them, and returns
 // the one that's pushed out.
-inline fn shift_up<T: Owned>(edit slots: [T?], first: Size, last: Size, take added: T?) -> T? {
+inline fn shift_up<T: Owned>(
+  edit slots: [T?],
+  first: Size,
+  last: Size,
+  take added: T?,
+  edit moved: Moved,
+) -> T? {
   var start = first, carried = added
   if first > last {
-    carried = shift_row_up(edit slots[first..], carried)
+    carried = shift_row_up(edit slots[first..], carried, edit moved)
     start = 0
   }
 
-  carried = shift_row_up(edit slots[start..last + 1], carried)
+  carried = shift_row_up(edit slots[start..last + 1], carried, edit moved)
   carried
 }
 
 // Shifts the same slots down by one, and puts `added` after them.
-inline fn shift_down<T: Owned>(edit slots: [T?], first: Size, last: Size, take added: T?) -> T? {
+inline fn shift_down<T: Owned>(
+  edit slots: [T?],
+  first: Size,
+  last: Size,
+  take added: T?,
+  edit moved: Moved,
+) -> T? {
   var end = last + 1, carried = added
   if first > last {
-    carried = shift_row_down(edit slots[..end], carried)
+    carried = shift_row_down(edit slots[..end], carried, edit moved)
     end = slots.size
   }
 
-  carried = shift_row_down(edit slots[first..end], carried)
+  carried = shift_row_down(edit slots[first..end], carried, edit moved)
   carried
 }
 
-inline fn shift_row_up<T: Owned>(edit row: [T], take added: T) -> T {
+inline fn shift_row_up<T: Owned>(edit row: [T], take added: T, edit moved: Moved) -> T {
   claim identical(result, if row.size == 0 { old added } else { (old row)[row.size - 1] })
   claim every at in 0..row.size {
     identical(row[at], if at == 0 { old added } else { (old row)[at - 1] })
   }
 
+  claim moved.items == old moved.items + row.size
+
   var carried = added
-  for next in 0..row.size { swap(edit row[next], edit carried) }
+  for next in 0..row.size {
+    swap(edit row[next], edit carried)
+    count_moves(edit moved, 1)
+  }
 
   carried
 }
 
-inline fn shift_row_down<T: Owned>(edit row: [T], take added: T) -> T {
+inline fn shift_row_down<T: Owned>(edit row: [T], take added: T, edit moved: Moved) -> T {
   claim identical(result, (old row).first() else old added)
   claim every at in 0..row.size { identical(row[at], (old row).get(at + 1) else old added) }
+  claim moved.items == old moved.items + row.size
 
   var carried = added
   for next in reverse 0..row.size {
     invariant identical(carried, (old row).get(next) else old added)
 
     swap(edit row[next], edit carried)
+    count_moves(edit moved, 1)
   }
 
   carried

@@ -1,22 +1,25 @@
+import ./moves { no_moves }
+
 test "it agrees with a list wherever it starts and the edits are" {
+  var moved = no_moves()
   var plain: List<Text> = ["a", "b", "c", "d", "e", "f"]
-  var ring = Ring<Text>.of(Packed.of(plain))
+  var ring = Ring<Text>.of(Packed.of(plain, edit moved))
   for _ in 0..each(0..14) {
-    first = ring.remove(0)
-    ring.insert(5, first)
+    first = ring.remove(0, edit moved)
+    ring.insert(5, first, edit moved)
     plain.rotate_left(1)
   }
 
   // Eight fill the slots, and nine make them grow.
   added = each(0..=6)
   for count in 0..each(1, 8, 9) {
-    ring.insert(added, "new {count}")
+    ring.insert(added, "new {count}", edit moved)
     plain.insert(added, "new {count}")
   }
 
   for index, item in plain { expect ring.at(index) == item }
 
   removed = each(0..plain.size)
-  expect ring.remove(removed) == plain.remove(removed)
-  expect ring.into_list() == plain
+  expect ring.remove(removed, edit moved) == plain.remove(removed)
+  expect ring.into_list(edit moved) == plain
 }

@@ -1,5 +1,7 @@
 // The ring and the gap buffer both keep their items in one row of slots, some of them empty.
 
+import ./moves { Moved, count_moves }
+
 // The items in order, and then the empty slots.
 pub data Packed<T: Owned> { slots: List<T?>, size: Size }
 
@@ -24,24 +26,29 @@ pub spec fn Packed.items(self) -> List<T> {
 
 const fewest_spare = 8
 
-pub fn Packed.of(take items: List<T>) -> Packed<T> {
+pub fn Packed.of(take items: List<T>, edit moved: Moved) -> Packed<T> {
   claim result.is_valid() and identical(result.items(), old items)
+  claim moved.items == old moved.items + old items.size
 
   size = items.size
   var slots = empty_slots<T>(size + spare_for(size))
   for at in reverse 0..size {
-    invariant identical(items, (old items)[..at])
+    invariant identical(items, (old items)[..at]) and moved.items == old moved.items + size - at
     invariant every slot in 0..slots.size {
       identical(slots[slot], if at <= slot < size { some((old items)[slot]) } else { none })
     }
 
     slots[at] = items.pop()
+    count_moves(edit moved, 1)
   }
 
   Packed { slots, size }
 }
 
-pub inline fn take_item<T: Owned>(edit slots: [T?], at: Int) -> T {
+pub inline fn take_item<T: Owned>(edit slots: [T?], at: Int, edit moved: Moved) -> T {
+  claim moved.items == old moved.items + 1
+
+  count_moves(edit moved, 1)
   slots[at].take() else panic("an item's slot is never empty")
 }
 

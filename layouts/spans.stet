@@ -61,7 +61,7 @@ pub spec fn are_apart(spans: [Span]) -> Bool {
 }
 
 // Where a cut goes if the chunk that holds an index changes in size.
-pub spec fn moved(cut: Int, index: Int, change: Int) -> Int {
+pub spec fn cut_after(cut: Int, index: Int, change: Int) -> Int {
   if cut > index { cut + change } else { cut }
 }
 
@@ -70,13 +70,13 @@ pub spec fn Span.after_resize(self, index: Int, change: Int) -> Span {
 
   claim result.is_moved_from(self, index, change)
 
-  Span { height: @height, cuts: @cuts.map(cut => moved(cut, index, change)) }
+  Span { height: @height, cuts: @cuts.map(cut => cut_after(cut, index, change)) }
 }
 
 pub spec fn Span.is_moved_from(self, was: Span, index: Int, change: Int) -> Bool {
   @height == was.height
     and @cuts.size == was.cuts.size
-    and every at in 0..@cuts.size { @cuts[at] == moved(was.cuts[at], index, change) }
+    and every at in 0..@cuts.size { @cuts[at] == cut_after(was.cuts[at], index, change) }
 }
 
 // The child that holds an index would still have a position after this change in its size.

@@ -3,9 +3,12 @@
 // The costs that they return are just a tree's search and shifts. The other layouts' work follows
 // from the size, the gap and the index, so the tuner works it out.
 
+import ../accounts { items_converted, items_flattened, shifts }
 import ../costs { Cost }
+import ../estimates { Operation }
 import ./array
 import ./gap_buffer { GapBuffer }
+import ./moves { Moved, count_moves, no_moves }
 import ./new_tree { chunk_width }
 import ./order { is_insertion }
 import ./ring { Ring }
@@ -63,6 +66,21 @@ pub spec fn Storage.has_found(self, index: Int) -> Bool {
   0 <= index < @size() and if self is :tree(tree) { tree.has_found(index) } else { true }
 }
 
+pub spec fn Storage.is_short_gap_buffer(self) -> Bool {
+  self is :gap_buffer(buffer) and buffer.size() <= 256
+}
+
+// How many items an edit has to shift. A tree counts its own.
+spec fn Storage.shifts_for(self, operation: Operation, cost: Cost) -> Int {
+  gap = match self {
+    :gap_buffer(buffer) => buffer.gap
+    :two_stacks(stacks) => stacks.gap()
+    else => 0
+  }
+
+  if self is :tree(_) { cost.moves } else { shifts(@layout(), @items().size, gap, operation) }
+}
+
 pub spec fn Storage.has_any_gap_at(self, gap: Int) -> Bool {
   match self {
     :gap_buffer(buffer) => buffer.gap == gap
@@ -72,45 +90,62 @@ pub spec fn Storage.has_any_gap_at(self, gap: Int) -> Bool {
 }
 
 // The gap only matters to a gap buffer.
-pub fn Storage.of(take items: List<T>, layout: Layout, gap: Size) -> Storage<T> {
+pub fn Storage.of(take items: List<T>, layout: Layout, gap: Size, edit moved: Moved) -> Storage<T> {
   require gap <= items.size
   claim result.layout() == layout and result.has_any_gap_at(gap)
   claim result.is_valid() and identical(result.items(), old items)
+  claim moved.items
+    == old moved.items
+      + items_flattened(layout, old items.size, gap)
+      + if result is :gap_buffer(_) { old items.size } else { 0 }
 
   match layout {
     :array => :array(items)
-    :ring => :ring(Ring.of(Packed.of(items)))
-    :gap_buffer if items.size > short_size => :two_stacks(TwoStacks.of(items, gap))
-    :gap_buffer => :gap_buffer(GapBuffer.of(Packed.of(items), gap))
-    :tree => :tree(Box.of(Tree.of(items)))
+    :ring => :ring(Ring.of(Packed.of(items, edit moved)))
+    :gap_buffer if items.size > short_size => :two_stacks(TwoStacks.of(items, gap, edit moved))
+    :gap_buffer => :gap_buffer(GapBuffer.of(Packed.of(items, edit moved), gap, edit moved))
+    :tree => :tree(Box.of(Tree.of(items, edit moved)))
   }
 }
 
-pub fn Storage.into_list(take self) -> List<T> {
+pub fn Storage.into_list(take self, edit moved: Moved) -> List<T> {
   proved require @is_valid()
   claim identical(result, old @items())
+  claim moved.items
+    == old moved.items
+      + if old self is :two_stacks(stacks) {
+        stacks.size() - stacks.gap()
+      } else if old self is :array(_) {
+        0
+      } else {
+        old @size()
+      }
 
   match take self {
     :array(items) => items
-    :ring(ring) => ring.into_list()
-    :gap_buffer(buffer) => buffer.into_list()
-    :two_stacks(stacks) => stacks.into_list()
-    :tree(tree) => tree.into_list()
+    :ring(ring) => ring.into_list(edit moved)
+    :gap_buffer(buffer) => buffer.into_list(edit moved)
+    :two_stacks(stacks) => stacks.into_list(edit moved)
+    :tree(tree) => tree.into_list(edit moved)
   }
 }
 
 // Every conversion is counted as going by way of a flat array, though some take a short cut.
-pub fn Storage.convert(edit self, layout: Layout, gap: Size) {
+pub fn Storage.convert(edit self, layout: Layout, gap: Size, edit moved: Moved) {
   require gap <= @size()
   proved require @is_valid()
   claim @layout() == layout and @has_any_gap_at(gap)
   claim @is_valid() and identical(@items(), old @items())
+  claim if layout != old @layout() and (old self).has_any_gap_at(gap) {
+    extra = moved.items - old moved.items - items_converted(old @layout(), layout, @size(), gap)
+    extra <= 256 and (extra == 0 or (old self).is_short_gap_buffer() or @is_short_gap_buffer())
+  }
 
   self = match take replace(edit self, :array([])) {
     :ring(ring) if layout == :gap_buffer and ring.size <= short_size =>
-      :gap_buffer(GapBuffer.of(ring.into_packed(), gap))
-    :gap_buffer(buffer) if layout == :ring => :ring(Ring.of(buffer.into_packed()))
-    other => Storage.of(other.into_list(), layout, gap)
+      :gap_buffer(GapBuffer.of(ring.into_packed(edit moved), gap, edit moved))
+    :gap_buffer(buffer) if layout == :ring => :ring(Ring.of(buffer.into_packed(edit moved)))
+    other => Storage.of(other.into_list(edit moved), layout, gap, edit moved)
   }
 }
 
@@ -167,29 +202,40 @@ pub fn Storage.peek(self, index: Size) -> read T {
   }
 }
 
-pub inline fn Storage.set(edit self, index: Size, take item: T) -> (T, Cost) {
+pub inline fn Storage.set(edit self, index: Size, take item: T, edit moved: Moved) -> (T, Cost) {
   proved require @is_valid() and index < @size()
   claim @layout() == old @layout()
     and every gap: Int { @has_any_gap_at(gap) == (old self).has_any_gap_at(gap) }
   claim @is_valid() and identical(@items(), (old @items()).with_item_at(index, old item))
   claim identical(result.0, (old @items())[index])
+  claim moved.items == old moved.items + 1
 
   cost = @find(index)
+  count_moves(edit moved, 1)
   (replace(edit @at(index), item), cost)
 }
 
-pub inline fn Storage.insert(edit self, index: Size, take item: T) -> Cost {
+pub inline fn Storage.insert(edit self, index: Size, take item: T, edit moved: Moved) -> Cost {
   proved require @is_valid() and index <= @size()
   claim @layout() == old @layout() and @has_any_gap_at(index + 1)
   claim @is_valid() and is_insertion(old @items(), index, old item, @items())
+  claim moved.items
+    == old moved.items + 1 + (old self).shifts_for(Operation { action: :insert, index }, result)
 
   match edit self {
-    :array(items) => array.insert(edit items, index, item)
-    :ring(ring) => ring.insert(index, item)
-    :gap_buffer(buffer) if buffer.size() < short_size => buffer.insert(index, item)
-    :gap_buffer(_) => @outgrow_slots(index, item)
-    :two_stacks(stacks) => stacks.insert(index, item)
-    :tree(tree) => return tree.insert(index, item)
+    :array(items) => {
+      count_moves(edit moved, 1 + items.size - index)
+      array.insert(edit items, index, item)
+    }
+    :ring(ring) => ring.insert(index, item, edit moved)
+    :gap_buffer(buffer) if buffer.size() < short_size => buffer.insert(index, item, edit moved)
+    :gap_buffer(_) => @outgrow_slots(index, item, edit moved)
+    :two_stacks(stacks) => stacks.insert(index, item, edit moved)
+    :tree(tree) => {
+      cost = tree.insert(index, item)
+      count_moves(edit moved, 1 + cost.moves)
+      return cost
+    }
   }
 
   Cost {}
@@ -197,29 +243,41 @@ pub inline fn Storage.insert(edit self, index: Size, take item: T) -> Cost {
 
 // Inserts an item in a gap buffer that's about to be too long for slots. This is how it grows, so
 // moving its items to the stacks isn't counted.
-fn Storage.outgrow_slots(edit self, index: Size, take item: T) {
+fn Storage.outgrow_slots(edit self, index: Size, take item: T, edit moved: Moved) {
   proved require self is :gap_buffer(_) and index <= @size()
   claim self is :two_stacks(stacks) and stacks.gap() == index + 1
   claim is_insertion(old @items(), index, old item, @items())
+  claim moved.items
+    == old moved.items + 1 + (old self).shifts_for(Operation { action: :insert, index }, Cost {})
 
   :gap_buffer(buffer) = take replace(edit self, :array([])) else panic("only slots are outgrown")
   gap = buffer.gap
-  var stacks = TwoStacks.of(buffer.into_list(), gap)
-  stacks.insert(index, item)
+  var uncounted = no_moves()
+  var stacks = TwoStacks.of(buffer.into_list(edit uncounted), gap, edit uncounted)
+  stacks.insert(index, item, edit moved)
   self = :two_stacks(stacks)
 }
 
-pub inline fn Storage.remove(edit self, index: Size) -> (T, Cost) {
+pub inline fn Storage.remove(edit self, index: Size, edit moved: Moved) -> (T, Cost) {
   proved require @is_valid() and index < @size()
   claim @layout() == old @layout() and @has_any_gap_at(index)
   claim @is_valid() and is_insertion(@items(), index, result.0, old @items())
+  claim moved.items
+    == old moved.items + 1 + (old self).shifts_for(Operation { action: :remove, index }, result.1)
 
   item = match edit self {
-    :array(items) => items.remove(index)
-    :ring(ring) => ring.remove(index)
-    :gap_buffer(buffer) => buffer.remove(index)
-    :two_stacks(stacks) => stacks.remove(index)
-    :tree(tree) => return tree.remove(index)
+    :array(items) => {
+      count_moves(edit moved, items.size - index)
+      items.remove(index)
+    }
+    :ring(ring) => ring.remove(index, edit moved)
+    :gap_buffer(buffer) => buffer.remove(index, edit moved)
+    :two_stacks(stacks) => stacks.remove(index, edit moved)
+    :tree(tree) => {
+      (removed, cost) = tree.remove(index)
+      count_moves(edit moved, 1 + cost.moves)
+      return (removed, cost)
+    }
   }
 
   (item, Cost {})

@@ -1,27 +1,31 @@
 import sim
+import ./moves { no_moves }
 
 fn numbers(size: Size, layout: Layout, gap: Size) -> Storage<Int> {
-  Storage.of(List.filled_by(size, index => index), layout, gap)
+  var moved = no_moves()
+  Storage.of(List.filled_by(size, index => index), layout, gap, edit moved)
 }
 
 test "any layout converts to any other with its items in order" {
+  var moved = no_moves()
   size = each(0, 1, 300)
   target = each(Layout.all)
   var storage = numbers(size, each(Layout.all), size / 3)
-  storage.convert(target, size / 2)
+  storage.convert(target, size / 2, edit moved)
   expect storage.layout() == target
-  expect storage.into_list() == List.filled_by(size, index => index)
+  expect storage.into_list(edit moved) == List.filled_by(size, index => index)
 }
 
 test "every layout edits as a list does" {
+  var moved = no_moves()
   var storage = numbers(200, each(Layout.all), 100)
   var plain = List.filled_by(200, index => index)
   added = each(0, 64, 100, 200)
-  _ = storage.insert(added, -1)
+  _ = storage.insert(added, -1, edit moved)
   plain.insert(added, -1)
 
   removed = each(0, 65, 200)
-  expect storage.remove(removed).0 == plain.remove(removed)
+  expect storage.remove(removed, edit moved).0 == plain.remove(removed)
   _ = storage.find(150)
   expect replace(edit storage.at(150), -2) == replace(edit plain[150], -2)
   expect storage.size() == plain.size
@@ -29,21 +33,23 @@ test "every layout edits as a list does" {
 }
 
 test "a long array converts to a gap buffer and back without moving the items before the gap" {
+  var moved = no_moves()
   var storage = numbers(5000, :array, 0)
   allocated = sim.bytes_allocated(() => {
-    storage.convert(:gap_buffer, 4990)
-    storage.convert(:array, 4990)
+    storage.convert(:gap_buffer, 4990, edit moved)
+    storage.convert(:array, 4990, edit moved)
   })
 
   expect allocated < 1000
 }
 
 test "a long gap buffer converts to an array without moving the items before the gap" {
+  var moved = no_moves()
   first_size = each(0, 256, 5000)
   var storage = numbers(first_size, each(Layout.array, :ring, :tree), 0)
-  storage.convert(:gap_buffer, first_size)
-  for item in first_size..5000 { _ = storage.insert(item, item) }
+  storage.convert(:gap_buffer, first_size, edit moved)
+  for item in first_size..5000 { _ = storage.insert(item, item, edit moved) }
 
-  expect sim.bytes_allocated(() => storage.convert(:array, 5000)) < 1000
-  expect storage.into_list() == List.filled_by(5000, index => index)
+  expect sim.bytes_allocated(() => storage.convert(:array, 5000, edit moved)) < 1000
+  expect storage.into_list(edit moved) == List.filled_by(5000, index => index)
 }

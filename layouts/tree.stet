@@ -7,6 +7,7 @@ part tree_proofs, tree_specs
 import ../costs { Cost }
 import ./array
 import ./chunks
+import ./moves { Moved, count_moves }
 import ./new_tree { branch_width, chunk_width }
 import ./nodes { NodeId }
 import ./order { is_insertion, is_part }
@@ -16,7 +17,7 @@ import ./outline {
 }
 import ./pool { Child, Pool, cut_at, is_level }
 import ./regrouping { Regrouping, regrouping_keeps_balance, regrouping_keeps_links }
-import ./spans { Span, are_apart, moved, widest_child }
+import ./spans { Span, are_apart, cut_after, widest_child }
 import ./starts { Change, lanes, max_narrow_height, nowhere_at }
 
 // No search reads more sizes than this. A node has from 4 to 15 children, so even the longest list
@@ -46,11 +47,12 @@ data Place { twig: NodeId, at: u8, start: Size, lookups: u16 }
 // learn of its `growth` since that search when the finger leaves. One that's lifted has no size.
 data Finger { place: Place, size: u8 = 0, growth: Change = 0 }
 
-pub fn Tree.of(take items: List<T>) -> Tree<T> {
+pub fn Tree.of(take items: List<T>, edit moved: Moved) -> Tree<T> {
   claim result.is_valid() and identical(result.items(), old items) and result.size == old items.size
+  claim moved.items == old moved.items + old items.size
 
   size = items.size
-  leaves = chunks.from_list(items)
+  leaves = chunks.from_list(items, edit moved)
   var twigs = Pool<List<T>>(leaves.size / branch_width + 1)
   var branches = Pool<NodeId>(leaves.size / (branch_width * (branch_width - 1)))
   spec chunks_in_order = leaves
@@ -92,15 +94,17 @@ pub fn Tree.of(take items: List<T>) -> Tree<T> {
   }
 }
 
-pub fn Tree.into_list(take self) -> List<T> {
+pub fn Tree.into_list(take self, edit moved: Moved) -> List<T> {
   proved require @is_valid()
   claim identical(result, old @items())
+  claim moved.items == old moved.items + old @size
 
   @lift_finger()
   spec lifted = self
   var items = List<T>()
   items.reserve(@size)
   while items.size < @size {
+    invariant moved.items == old moved.items + items.size
     invariant @twigs.spans == lifted.twigs.spans and is_part(items, old @items(), 0, items.size)
     invariant items.size == @size or every number in 0..@twigs.spans.size {
       span = @twigs.span(number)
@@ -113,12 +117,14 @@ pub fn Tree.into_list(take self) -> List<T> {
     spec span = @twigs.span(id.number)
     prove span.start() == items.size and has_chunks_of(@twigs, id.number, old @items(), -1)
     for at in 0..@twigs.at(id).count {
+      invariant moved.items == old moved.items + items.size
       invariant @twigs.spans == whole.spans and @twigs.differs_only_at(whole, id.number, id.number)
       invariant is_part(items, old @items(), 0, min(span.cuts[at], @size))
       invariant every later in at..span.count() {
         identical(@twigs.child(id.number, later), whole.child(id.number, later))
       }
 
+      count_moves(edit moved, @twigs.child_of(id, at).size)
       items.append(@twigs.child_of(id, at).take())
     }
 

@@ -1,4 +1,5 @@
 import random
+import ./moves { no_moves }
 
 // Checks the starts and widths under a node, and returns how many items it has.
 fn checked_size(tree: Tree<Int>, id: NodeId, height: Size) -> Int {
@@ -25,14 +26,16 @@ fn checked_size(tree: Tree<Int>, id: NodeId, height: Size) -> Int {
 }
 
 fn expect_holds(take tree: Tree<Int>, plain: [Int]) {
+  var moved = no_moves()
   tree.lift_finger()
   expect checked_size(tree, tree.root, tree.height) == tree.size
-  expect tree.into_list() == plain
+  expect tree.into_list(edit moved) == plain
 }
 
 test "a new tree is balanced, and finds every item" {
+  var moved = no_moves()
   plain = List.filled_by(each(0, 1, 63, 64, 127, 128, 129, 1023, 1024, 8191, 8192), index => index)
-  var tree = Tree<Int>.of(plain)
+  var tree = Tree<Int>.of(plain, edit moved)
   expect_holds(tree, plain)
   for item in plain {
     expect tree.find(item) == new_tree.search_lookups(plain.size, item)
@@ -51,10 +54,11 @@ fn Spot.index(self, choices: Int, edit rng: random.Rng) -> Int {
 }
 
 test "it stays balanced and in order as it grows to four levels and empties again" {
+  var moved = no_moves()
   inserts = each(Spot.all)
   removals = each(Spot.all)
   var rng = random.new(1), plain = List<Int>()
-  var tree = Tree<Int>.of([])
+  var tree = Tree<Int>.of([], edit moved)
   for item in 0..20_000 {
     index = inserts.index(plain.size + 1, edit rng)
     _ = tree.insert(index, item)
@@ -81,7 +85,8 @@ test "it stays balanced and in order as it grows to four levels and empties agai
 }
 
 test "the items that a split or a join moves are counted" {
-  var tree = Tree<Int>.of(List.filled(127, 0))
+  var moved = no_moves()
+  var tree = Tree<Int>.of(List.filled(127, 0), edit moved)
   expect tree.insert(127, 0) == Cost { moves: 64 }
 
   // The second chunk shrinks from its end until it joins the first. Each search reads both.

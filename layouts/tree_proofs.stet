@@ -21,8 +21,8 @@ proof fn chunk_is_sound<T: Owned>(tree: Tree<T>, number: Int, at: Int, loose: In
 // Each chunk is the part of the items that it seems to be, once the finger's growth is allowed for.
 proof fn chunk_has_items<T: Owned>(tree: Tree<T>, loose: Int, number: Int, at: Int) {
   spec cuts = tree.twigs.span(number).cuts
-  spec start = moved(cuts[at], tree.finger.place.start, tree.finger.growth)
-  spec end = moved(cuts[at + 1], tree.finger.place.start, tree.finger.growth)
+  spec start = cut_after(cuts[at], tree.finger.place.start, tree.finger.growth)
+  spec end = cut_after(cuts[at + 1], tree.finger.place.start, tree.finger.growth)
 
   require tree.is_sound(loose) and 0 <= at < tree.twigs.span(number).count()
 
@@ -197,8 +197,8 @@ proof fn level_is_resized(tree: Outline, number: Int, height: Int, index: Int, c
   claim every other: Int {
     span = tree.span(other, height)
     if tree.has(other, height) {
-      0 <= moved(span.start(), index, change)
-        and moved(span.end(), index, change) <= tree.size + change + 1
+      0 <= cut_after(span.start(), index, change)
+        and cut_after(span.end(), index, change) <= tree.size + change + 1
     }
   } by {
     if other != number { nodes_are_apart(tree, number, other, height) }

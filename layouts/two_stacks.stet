@@ -1,6 +1,7 @@
 // A gap buffer whose sides are stacks with their tops facing the gap. It can take twice the memory
 // of one in slots, but converts to and from an array without touching the items before the gap.
 
+import ./moves { Moved, count_moves }
 import ./order { is_insertion }
 
 const before = 0
@@ -11,18 +12,20 @@ pub type TwoStacks<T: Owned> { sides: [List<T>; 2] }
 
 pub spec fn TwoStacks.items(self) -> List<T> { @sides[before] + @sides[after].reversed() }
 
-pub fn TwoStacks.of(take items: List<T>, gap: Size) -> TwoStacks<T> {
+pub fn TwoStacks.of(take items: List<T>, gap: Size, edit moved: Moved) -> TwoStacks<T> {
   claim identical(result.items(), old items) and result.gap() == gap
+  claim moved.items == old moved.items + old items.size - gap
 
   var stacks = TwoStacks<T> { sides: [items, []] }
-  stacks.move_gap(gap)
+  stacks.move_gap(gap, edit moved)
   stacks
 }
 
-pub fn TwoStacks.into_list(take self) -> List<T> {
+pub fn TwoStacks.into_list(take self, edit moved: Moved) -> List<T> {
   claim identical(result, old @items())
+  claim moved.items == old moved.items + old @size() - old @gap()
 
-  @move_gap(@size())
+  @move_gap(@size(), edit moved)
   @sides[before].take()
 }
 
@@ -40,41 +43,52 @@ pub inline fn TwoStacks.at(self, index: Size) -> edit T {
   @sides[Int(index >= @gap())][if index >= @gap() { from_end } else { index }]
 }
 
-pub inline fn TwoStacks.insert(edit self, index: Size, take item: T) {
+pub inline fn TwoStacks.insert(edit self, index: Size, take item: T, edit moved: Moved) {
   claim is_insertion(old @items(), index, old item, @items()) and @gap() == index + 1
+  claim moved.items == old moved.items + 1 + (index - old @gap()).abs()
 
-  if index != @gap() { @move_gap(index) }
+  if index != @gap() { @move_gap(index, edit moved) }
   @sides[before].push(item)
+  count_moves(edit moved, 1)
 }
 
-pub inline fn TwoStacks.remove(edit self, index: Size) -> T {
+pub inline fn TwoStacks.remove(edit self, index: Size, edit moved: Moved) -> T {
   claim is_insertion(@items(), index, result, old @items()) and @gap() == index
+  claim moved.items == old moved.items + 1 + max(index - old @gap(), old @gap() - index - 1)
 
   side = Int(index >= @gap())
-  if index + 1 - side != @gap() { @move_gap(index + 1 - side) }
-  pop_top(edit @sides[side])
+  if index + 1 - side != @gap() { @move_gap(index + 1 - side, edit moved) }
+  pop_top(edit @sides[side], edit moved)
 }
 
-fn TwoStacks.move_gap(edit self, gap: Size) {
+fn TwoStacks.move_gap(edit self, gap: Size, edit moved: Moved) {
   claim identical(@items(), old @items()) and @gap() == gap
+  claim moved.items == old moved.items + (gap - old @gap()).abs()
 
   distance = gap - @gap()
   if distance < 0 {
-    move_tops(edit @sides[before], edit @sides[after], -distance)
+    move_tops(edit @sides[before], edit @sides[after], -distance, edit moved)
   } else {
-    move_tops(edit @sides[after], edit @sides[before], distance)
+    move_tops(edit @sides[after], edit @sides[before], distance, edit moved)
   }
 }
 
-inline fn move_tops<T: Owned>(edit source: List<T>, edit target: List<T>, count: Size) {
+inline fn move_tops<T: Owned>(
+  edit source: List<T>,
+  edit target: List<T>,
+  count: Size,
+  edit moved: Moved,
+) {
   require count <= source.size
   claim identical(source, (old source)[..old source.size - count])
   claim identical(target, old target + (old source)[source.size..].reversed())
+  claim moved.items == old moved.items + count
 
   target.reserve(count)
-  for _ in 0..count { target.push(pop_top(edit source)) }
+  for _ in 0..count { target.push(pop_top(edit source, edit moved)) }
 }
 
-inline fn pop_top<T: Owned>(edit side: List<T>) -> T {
+inline fn pop_top<T: Owned>(edit side: List<T>, edit moved: Moved) -> T {
+  count_moves(edit moved, 1)
   side.pop() else panic("the gap never moves past an end")
 }

@@ -1,15 +1,18 @@
+import ./moves { no_moves }
+
 test "it agrees with a list wherever the gap and the edits are" {
+  var moved = no_moves()
   var plain: List<Text> = ["a", "b", "c", "d"]
-  var stacks = TwoStacks<Text>.of(plain, each(0..=4))
+  var stacks = TwoStacks<Text>.of(plain, each(0..=4), edit moved)
 
   added = each(0..=4)
-  stacks.insert(added, "new")
+  stacks.insert(added, "new", edit moved)
   plain.insert(added, "new")
   expect stacks.gap() == added + 1
   for index, item in plain { expect stacks.at(index) == item }
 
   removed = each(0..=4)
-  expect stacks.remove(removed) == plain.remove(removed)
+  expect stacks.remove(removed, edit moved) == plain.remove(removed)
   expect stacks.gap() == removed
-  expect stacks.into_list() == plain
+  expect stacks.into_list(edit moved) == plain
 }
