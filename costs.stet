@@ -13,3 +13,10 @@ pub inline fn Cost.total(self) -> Count { @moves + @lookups }
 pub data Tally { moves: i128 = 0, lookups: i128 = 0 }
 
 pub fn Tally.total(self) -> i128 { @moves + @lookups }
+
+// This only overflows if a list has 2^56 items, so claims that nothing panics leave it out.
+pub inline fn resized(size: Size, change: Int) -> Size {
+  proved require size + change >= 0
+
+  size + change
+}

@@ -1,7 +1,7 @@
 // Works out what an operation or a conversion would cost in a layout, without building it.
 
 import ./accounts { Work, estimate, items_converted }
-import ./costs { Cost }
+import ./costs { Cost, resized }
 import ./layouts/new_tree
 import ./layouts/storage { Layout, slot_lookups }
 
@@ -19,7 +19,7 @@ pub spec fn Shape.allows(self, operation: Operation) -> Bool {
 pub inline fn Shape.after(self, operation: Operation) -> Shape {
   match operation.action {
     :get | :set => self
-    :insert => Shape { size: @size + 1, gap: operation.index + 1 }
+    :insert => Shape { size: resized(@size, 1), gap: operation.index + 1 }
     :remove => Shape { size: @size - 1, gap: operation.index }
   }
 }
@@ -27,6 +27,7 @@ pub inline fn Shape.after(self, operation: Operation) -> Shape {
 // This is exact, except that a tree is taken to be newly built.
 pub inline fn operation_cost(layout: Layout, shape: Shape, operation: Operation) -> Cost {
   proved require shape.allows(operation)
+  claim never panics
   claim Work { moves: result.moves, lookups: result.lookups }
     == estimate(layout, shape.size, shape.gap, operation)
 
@@ -59,6 +60,7 @@ pub inline fn with_base_cost(layout: Layout, action: Action, cost: Cost) -> Cost
 
 // The items that are moved to convert one layout to another, by way of a flat array.
 pub inline fn conversion_moves(source: Layout, target: Layout, shape: Shape) -> Int {
+  claim never panics
   claim result == items_converted(source, target, shape.size, shape.gap)
 
   moves_to_or_from_array(source, shape) + moves_to_or_from_array(target, shape)

@@ -9,6 +9,7 @@ import ./pool { Child, cut_at }
 pub fn from_list<T: Owned>(take items: List<T>, edit moved: Moved) -> List<Child<List<T>>> {
   spec all = old items
 
+  claim never panics
   claim result.size == max(all.size / chunk_width, 1)
   claim moved.items == old moved.items + all.size
   claim every at, chunk in result {

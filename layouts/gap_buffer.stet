@@ -20,6 +20,8 @@ pub spec fn GapBuffer.items(self) -> List<T> {
 
 pub fn GapBuffer.of(take packed: Packed<T>, gap: Size, edit moved: Moved) -> GapBuffer<T> {
   proved require packed.is_valid()
+  proved require gap <= packed.size
+  claim never panics
   claim identical(result.items(), (old packed).items()) and result.gap == gap
   claim moved.items == old moved.items + old packed.size - gap
 
@@ -30,6 +32,7 @@ pub fn GapBuffer.of(take packed: Packed<T>, gap: Size, edit moved: Moved) -> Gap
 }
 
 pub fn GapBuffer.into_packed(take self, edit moved: Moved) -> Packed<T> {
+  claim never panics
   claim result.is_valid() and identical(result.items(), old @items())
   claim moved.items == old moved.items + old @size() - old @gap
 
@@ -38,6 +41,7 @@ pub fn GapBuffer.into_packed(take self, edit moved: Moved) -> Packed<T> {
 }
 
 pub fn GapBuffer.into_list(take self, edit moved: Moved) -> List<T> {
+  claim never panics
   claim identical(result, old @items())
   claim moved.items == old moved.items + old @size()
 
@@ -67,6 +71,7 @@ pub fn GapBuffer.run_from(self, index: Size) -> [T?] {
 
 pub inline fn GapBuffer.insert(edit self, index: Size, take item: T, edit moved: Moved) {
   require index <= @size()
+  claim never panics
   claim is_insertion(old @items(), index, old item, @items()) and @gap == index + 1
   claim moved.items == old moved.items + 1 + (index - old @gap).abs()
 
@@ -80,6 +85,7 @@ pub inline fn GapBuffer.insert(edit self, index: Size, take item: T, edit moved:
 
 pub inline fn GapBuffer.remove(edit self, index: Size, edit moved: Moved) -> T {
   require index < @size()
+  claim never panics
   claim is_insertion(@items(), index, result, old @items()) and @gap == index
   claim moved.items == old moved.items + 1 + max(index - old @gap, old @gap - index - 1)
 
@@ -94,6 +100,7 @@ pub inline fn GapBuffer.remove(edit self, index: Size, edit moved: Moved) -> T {
 
 fn GapBuffer.make_room(edit self) {
   require @gap_size == 0
+  claim never panics
   claim identical(@items(), old @items()) and @gap == old @gap and @gap_size > 0
 
   @gap_size = growth_for(@slots.size)
@@ -102,6 +109,7 @@ fn GapBuffer.make_room(edit self) {
 
 fn GapBuffer.move_gap(edit self, gap: Size, edit moved: Moved) {
   require gap <= @size()
+  claim never panics
   claim identical(@items(), old @items()) and @gap == gap and @gap_size == old @gap_size
   claim moved.items == old moved.items + (gap - old @gap).abs()
 

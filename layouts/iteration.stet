@@ -41,6 +41,7 @@ pub fn items_of<T: Owned>(stored: Storage<T>) -> Items<T> {
 
 pub Items<T> is Iterator {
   inline fn next(edit self) -> read T? {
+    claim never panics
     claim if result is some(item) {
       identical((old self).remaining(), [item] + @remaining())
     } else {
@@ -76,6 +77,7 @@ pub Items<T> is Iterator {
 
 fn run_from<T: Owned>(stored: Storage<T>, index: Size) -> Run<T> {
   proved require stored.is_valid() and index < stored.size() and can_start_run(stored, index)
+  claim never panics
   claim result.size() > 0 and result.is_part_of(stored.items(), index)
   claim can_start_run(stored, index + result.size())
 

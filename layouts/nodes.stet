@@ -21,6 +21,7 @@ spec fn Node.has_from(self, at: Int, other: Node<C>, was_at: Int) -> Bool {
 }
 
 pub fn Node.empty<C: Owned + Blank>(height: Size) -> Node<C> {
+  claim never panics
   claim result.count == 0 and result.is_padded() and result.starts.nowhere() == nowhere_at(height)
 
   // An array of values that may not be copied has to be written out.
@@ -46,16 +47,20 @@ pub fn Node.empty<C: Owned + Blank>(height: Size) -> Node<C> {
   Node { starts: Starts.new(height), children, count: 0 }
 }
 
-pub fn Node.start_of(self, at: Size) -> Size {
+pub fn Node.start_of(self, at: Size) -> Int {
   require at < lanes
+  proved require 0 <= @starts.lane(at) < @starts.nowhere()
+  claim never panics
   claim result == @starts.lane(at)
 
   @starts.get(at) else panic("each child has a start")
 }
 
 // The new child's items come out of the child before it, so the later ones start where they did.
-pub fn Node.insert(edit self, at: Size, start: Size, take child: C) {
+pub fn Node.insert(edit self, at: Size, start: Int, take child: C) {
   require at <= @count < lanes
+  proved require 0 <= start < @starts.nowhere()
+  claim never panics
   claim @count == old @count + 1 and @starts.nowhere() == (old @starts).nowhere()
   claim if (old self).is_padded() { @is_padded() }
   claim every other in 0..@count {
@@ -88,6 +93,7 @@ pub fn Node.insert(edit self, at: Size, start: Size, take child: C) {
 // The child's items go to the child before it.
 pub fn Node.remove<C: Owned + Blank>(edit self, at: Size) -> C {
   require at < @count <= lanes
+  claim never panics
   claim @count == old @count - 1 and @starts.nowhere() == (old @starts).nowhere()
   claim if (old self).is_padded() { @is_padded() }
   claim identical(result, (old @children)[at])
@@ -121,20 +127,22 @@ pub fn Node.is_sparse(self) -> Bool { @count < branch_width / 2 }
 pub fn share<C: Owned + Blank>(
   edit left: Node<C>,
   edit right: Node<C>,
-  boundary: Size,
+  boundary: Int,
   count: Size,
-) -> Size? {
+) -> Int? {
   spec total = old left.count + old right.count
   spec row = Row<C> { left: old left, right: old right, boundary }
 
   proved require left.is_padded() and right.is_padded() and count <= total
+  proved require count <= lanes and total - count <= lanes and row.fits()
+  claim never panics
   claim left.count == count and row.is_in(left, 0, 0)
   claim right.count == total - count and row.is_in(right, count, result else 0)
   claim if result is none { count == total } else { count < total and right.starts.lane(0) == 0 }
   claim left.starts.nowhere() == (old left).starts.nowhere()
   claim right.starts.nowhere() == (old right).starts.nowhere()
 
-  var all = List<(Size, C)>()
+  var all = List<(Int, C)>()
   all.reserve(left.count + right.count)
   while right.count > 0 {
     invariant left.count + right.count + all.size == total and row.ends_with(all)
@@ -164,6 +172,7 @@ pub fn share<C: Owned + Blank>(
     invariant count + right.count + all.size == total and row.ends_with(all)
     invariant row.is_in(right, count, new_boundary)
     invariant right.starts.nowhere() == (old right).starts.nowhere()
+    invariant new_boundary == row.start(count)
     invariant if right.count == 0 {
       all.last()?.0 == new_boundary
     } else {
@@ -179,16 +188,29 @@ pub fn share<C: Owned + Blank>(
 // The children of two neighbors, as one row.
 pub spec data Row<C: Owned> { left: Node<C>, right: Node<C>, boundary: Int }
 
+pub spec fn Row.start(self, at: Int) -> Int {
+  (node, lane) = if at < @left.count { (@left, at) } else { (@right, at - @left.count) }
+  origin = if at < @left.count { 0 } else { @boundary }
+  if 0 <= lane < lanes { origin + node.starts.lane(lane) } else { 0 }
+}
+
+// The starts are in order, and either node could hold any of them.
+pub spec fn Row.fits(self) -> Bool {
+  @boundary >= 0
+    and @left.starts.nowhere() == @right.starts.nowhere()
+    and (every at in 0..min(@right.count, lanes) { @right.starts.lane(at) >= 0 })
+    and every later in 0..@left.count + @right.count {
+      0 <= @start(later) < @left.starts.nowhere()
+        and every at in 0..later { @start(at) <= @start(later) }
+    }
+}
+
 // Whether this is the row's child at `at`, and where it starts.
 pub spec fn Row.has(self, at: Int, start: Int, child: C) -> Bool {
-  (node, lane, origin) = if at < @left.count {
-    (@left, at, 0)
-  } else {
-    (@right, at - @left.count, @boundary)
-  }
+  (node, lane) = if at < @left.count { (@left, at) } else { (@right, at - @left.count) }
 
   0 <= lane < min(node.count, lanes)
-    and start == origin + node.starts.lane(lane)
+    and start == @start(at)
     and identical(child, node.children[lane])
 }
 
@@ -199,7 +221,7 @@ pub spec fn Row.is_in(self, node: Node<C>, first: Int, origin: Int) -> Bool {
   }
 }
 
-spec fn Row.ends_with(self, reversed: [(Size, C)]) -> Bool {
+spec fn Row.ends_with(self, reversed: [(Int, C)]) -> Bool {
   every at in 0..reversed.size {
     @has(@left.count + @right.count - 1 - at, reversed[at].0, reversed[at].1)
   }

@@ -49,7 +49,9 @@ pub spec fn Outline.is_same_above(self, was: Outline, number: Int, height: Int) 
     }
 }
 
-pub spec fn Outline.has_root(self) -> Bool { @has_node_at(@root, @height, 0, @size + 1) }
+pub spec fn Outline.has_root(self) -> Bool {
+  @has_node_at(@root, @height, 0, @size + 1) and @height < 32
+}
 
 pub spec fn Outline.is_lone_chunk(self) -> Bool { @height == 0 and @twig(@root).count() == 1 }
 
@@ -271,4 +273,25 @@ pub proof fn node_is_narrow(
   }
 
   sum_of_widths(span, span.count())
+}
+
+// This is why a tree has under 32 levels.
+pub proof fn node_is_wide(tree: Outline, number: Int, height: Int, loose: Int) {
+  require tree.is_linked() and tree.has(number, height) and 0 <= height <= tree.height < 32
+  require tree.is_balanced_except(loose, tree.height)
+  require tree.span(number, height).count() >= 4
+  decreases height
+  claim tree.span(number, height).width() >= 1 << (2 * height)
+
+  span = tree.span(number, height)
+  prove span.is_sound()
+  if height > 0 {
+    prove every at in 0..4 { span.cuts[at + 1] - span.cuts[at] >= 1 << (2 * height - 2) } by {
+      child = tree.branches.child(number, at).number
+      prove tree.has_node_at(child, height - 1, span.cuts[at], span.cuts[at + 1])
+      node_is_wide(tree, child, height - 1, loose)
+    }
+
+    prove span.cuts[4] - span.cuts[0] >= 4 * (1 << (2 * height - 2))
+  }
 }

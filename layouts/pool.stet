@@ -159,6 +159,7 @@ pub inline fn Pool.find(self, id: NodeId, offset: Int) -> (Int, Int) {
   spec span = @span(id.number)
 
   proved require 0 <= offset < span.width()
+  claim never panics
   claim span.child_covers(result.0, span.start() + offset)
   claim result.1 == span.start() + offset - span.cuts[result.0]
 
@@ -166,10 +167,11 @@ pub inline fn Pool.find(self, id: NodeId, offset: Int) -> (Int, Int) {
 }
 
 // How many of a node's items come before a child.
-pub fn Pool.start_of(self, id: NodeId, at: Size) -> Size {
+pub fn Pool.start_of(self, id: NodeId, at: Size) -> Int {
   spec span = @span(id.number)
 
   proved require at < span.count()
+  claim never panics
   claim result == span.cuts[at] - span.start()
 
   @at(id).start_of(at)
@@ -182,6 +184,7 @@ pub inline fn Pool.resize(edit self, id: NodeId, offset: Int, change: Change) {
 
   proved require span.covers(index) and span.survives(index, change)
   proved require span.width() + change < nowhere_at(span.height)
+  claim never panics
   claim @has_children_of(old self)
   claim every number in 0..@spans.size {
     was = (old self).span(number)
@@ -199,11 +202,12 @@ pub inline fn Pool.resize(edit self, id: NodeId, offset: Int, change: Change) {
 }
 
 // Adds a child, whose items come out of the child before it.
-pub fn Pool.insert(edit self, id: NodeId, at: Size, start: Size, take child: C) {
+pub fn Pool.insert(edit self, id: NodeId, at: Size, start: Int, take child: C) {
   spec span = (old self).span(id.number)
   spec cut = span.start() + start
 
   proved require 0 < at <= span.count() < lanes and span.cuts[at - 1] < cut < span.cuts[at]
+  claim never panics
   claim @differs_only_at(old self, id.number, id.number)
   claim @span(id.number) == Span { ..span, cuts: span.cuts[..at] + [cut] + span.cuts[at..] }
   claim every other in 0..=span.count() {
@@ -224,6 +228,7 @@ pub fn Pool.remove<C: Owned + Blank>(edit self, id: NodeId, at: Size) -> C {
   spec span = (old self).span(id.number)
 
   proved require 0 < at < span.count()
+  claim never panics
   claim @differs_only_at(old self, id.number, id.number)
   claim @span(id.number) == Span { ..span, cuts: span.cuts.without(at) }
   claim identical(result, (old self).child(id.number, at))
@@ -239,6 +244,7 @@ pub fn Pool.remove<C: Owned + Blank>(edit self, id: NodeId, at: Size) -> C {
 // Frees a node that has just one child, and returns that child.
 pub fn Pool.dissolve<C: Owned + Blank>(edit self, id: NodeId) -> C {
   proved require @span(id.number).count() == 1
+  claim never panics
   claim @differs_only_at(old self, id.number, id.number) and not @span(id.number).is_used()
   claim identical(result, (old self).child(id.number, 0))
 
@@ -250,6 +256,7 @@ pub fn Pool.dissolve<C: Owned + Blank>(edit self, id: NodeId) -> C {
 
 // Returns an unused node.
 fn Pool.add_empty<C: Owned + Blank>(edit self, height: Size) -> NodeId {
+  claim never panics
   claim @differs_only_at(old self, result.number, result.number)
   claim not (old self).span(result.number).is_used() and not @span(result.number).is_used()
   claim result.number < @nodes.size and not @vacant.has(result)
@@ -279,6 +286,7 @@ pub fn Pool.add_parent<C: Owned + Blank>(
   proved require span.is_sound() and span.height == height and @has_room_for(span)
   proved require span.count() == children.size > 0
   proved require every at, child in children { child.start == span.cuts[at] }
+  claim never panics
   claim @differs_only_at(old self, result.number, result.number)
   claim not (old self).span(result.number).is_used() and @span(result.number) == span
   claim every at, child in old children { identical(@child(result.number, at), child.value) }
@@ -365,6 +373,7 @@ pub fn Pool.add_level<C: Owned + Blank>(
 
   proved require @is_packed() and is_level(children, height, end)
   proved require every number in 0..@spans.size { @span(number).height < height }
+  claim never panics
   claim @has_added_level(old self, result, level, height, end)
 
   count = max(children.size / branch_width, 1)
@@ -402,6 +411,12 @@ pub fn Pool.add_level<C: Owned + Blank>(
 
 fn fill<C: Owned + Blank>(edit node: Node<C>, edit children: [Child<C>]) {
   proved require node.count == 0 and node.is_padded()
+  proved require 0 < children.size <= lanes
+  proved require every child in children {
+    0 <= child.start - children[0].start < node.starts.nowhere()
+  }
+
+  claim never panics
   claim node.count == children.size and node.is_padded()
   claim node.starts.nowhere() == (old node).starts.nowhere()
   claim every at, child in old children {
@@ -424,10 +439,11 @@ fn fill<C: Owned + Blank>(edit node: Node<C>, edit children: [Child<C>]) {
 }
 
 // Moves a node's second half into a new one. Returns the size of the first half, and the new node.
-pub fn Pool.split<C: Owned + Blank>(edit self, id: NodeId, height: Size) -> (Size, NodeId) {
+pub fn Pool.split<C: Owned + Blank>(edit self, id: NodeId, height: Size) -> (Int, NodeId) {
   spec span = (old self).span(id.number)
 
   proved require span.count() >= 2 and span.height == height
+  claim never panics
   claim not (old self).span(result.1.number).is_used()
   claim @is_regrouped(old self, id.number, result.1.number)
   claim @span(id.number).count() == span.count() / 2 and result.0 == @span(id.number).width()
@@ -439,18 +455,14 @@ pub fn Pool.split<C: Owned + Blank>(edit self, id: NodeId, height: Size) -> (Siz
 
 // Joins two neighbors and frees the right one, or evens them out if they're too many for one node.
 // `boundary` is the number of items in the left one, and the new number is returned if both remain.
-pub fn Pool.join<C: Owned + Blank>(
-  edit self,
-  left: NodeId,
-  right: NodeId,
-  boundary: Size,
-) -> Size? {
+pub fn Pool.join<C: Owned + Blank>(edit self, left: NodeId, right: NodeId, boundary: Int) -> Int? {
   spec first = (old self).span(left.number)
   spec second = (old self).span(right.number)
   spec total = first.count() + second.count()
 
   proved require first.is_used() and second.is_used() and @are_neighbors(left.number, right.number)
   proved require boundary == first.width() and boundary + second.width() < nowhere_at(first.height)
+  claim never panics
   claim @is_regrouped(old self, left.number, right.number)
   claim @span(left.number).count() == if total < lanes { total } else { total / 2 }
   claim if total < lanes {
@@ -470,9 +482,9 @@ fn Pool.regroup<C: Owned + Blank>(
   edit self,
   left: NodeId,
   right: NodeId,
-  boundary: Size,
+  boundary: Int,
   count: Size,
-) -> Size? {
+) -> Int? {
   spec first = (old self).span(left.number)
   spec second = (old self).span(right.number)
   spec total = first.count() + second.count()
@@ -480,9 +492,10 @@ fn Pool.regroup<C: Owned + Blank>(
   proved require first.is_used() and right.number < @nodes.size and left != right
   proved require @are_neighbors(left.number, right.number) and not @vacant.has(right)
   proved require @nodes[right.number].starts.nowhere() == nowhere_at(first.height)
-  proved require not second.is_used() or boundary == first.width()
+  proved require boundary == if second.is_used() { first.width() } else { 0 }
   proved require first.width() + second.width() < nowhere_at(first.height)
   proved require 0 < count <= min(total, lanes) and total - count <= lanes
+  claim never panics
   claim @is_regrouped(old self, left.number, right.number) and @span(left.number).count() == count
   claim if count == total {
     result is none
@@ -497,6 +510,7 @@ fn Pool.regroup<C: Owned + Blank>(
   spec new_second = if count == total { Span {} } else { Span { ..first, cuts: cuts[count..] } }
   spec row = Row<C> { left: @nodes[left.number], right: @nodes[right.number], boundary }
   prove row.left.is_padded() and row.right.is_padded()
+  prove every at in 0..total { row.start(at) == cuts[at] - cuts[0] }
 
   new_boundary = @nodes.edit_two(
     left.number,

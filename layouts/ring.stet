@@ -22,6 +22,7 @@ pub spec fn Ring.items(self) -> List<T> {
 
 pub fn Ring.of(take packed: Packed<T>) -> Ring<T> {
   proved require packed.is_valid()
+  claim never panics
   claim identical(result.items(), (old packed).items())
 
   Packed { slots, size } = take packed
@@ -29,6 +30,7 @@ pub fn Ring.of(take packed: Packed<T>) -> Ring<T> {
 }
 
 pub fn Ring.into_packed(take self, edit moved: Moved) -> Packed<T> {
+  claim never panics
   claim result.is_valid() and identical(result.items(), old @items())
   claim moved.items == old moved.items + old @size
 
@@ -38,6 +40,7 @@ pub fn Ring.into_packed(take self, edit moved: Moved) -> Packed<T> {
 }
 
 pub fn Ring.into_list(take self, edit moved: Moved) -> List<T> {
+  claim never panics
   claim identical(result, old @items())
   claim moved.items == old moved.items + old @size
 
@@ -72,6 +75,7 @@ pub fn Ring.run_from(self, index: Size) -> [T?] {
 
 pub inline fn Ring.insert(edit self, index: Size, take item: T, edit moved: Moved) {
   require index <= @size
+  claim never panics
   claim is_insertion(old @items(), index, old item, @items())
   claim moved.items == old moved.items + 1 + min(index, old @size - index)
 
@@ -93,6 +97,7 @@ pub inline fn Ring.insert(edit self, index: Size, take item: T, edit moved: Move
 
 pub inline fn Ring.remove(edit self, index: Size, edit moved: Moved) -> T {
   require index < @size
+  claim never panics
   claim is_insertion(@items(), index, result, old @items())
   claim moved.items == old moved.items + 1 + min(index, @size - index)
 
@@ -111,6 +116,7 @@ pub inline fn Ring.remove(edit self, index: Size, edit moved: Moved) -> T {
 
 fn Ring.make_room(edit self) {
   require @size == @slots.size
+  claim never panics
   claim identical(@items(), old @items()) and @size < @slots.size
 
   added = growth_for(@size)
@@ -120,6 +126,7 @@ fn Ring.make_room(edit self) {
 
 fn Ring.insert_inside(edit self, index: Size, take item: T, edit moved: Moved) {
   require 0 < index < @size < @slots.size
+  claim never panics
   claim is_insertion(old @items(), index, old item, @items())
   claim moved.items == old moved.items + 1 + min(index, old @size - index)
 
@@ -137,6 +144,7 @@ fn Ring.insert_inside(edit self, index: Size, take item: T, edit moved: Moved) {
 
 fn Ring.remove_inside(edit self, index: Size, edit moved: Moved) -> T {
   require index < @size
+  claim never panics
   claim is_insertion(@items(), index, result, old @items())
   claim moved.items == old moved.items + 1 + min(index, @size - index)
 

@@ -27,6 +27,7 @@ pub spec fn Packed.items(self) -> List<T> {
 const fewest_spare = 8
 
 pub fn Packed.of(take items: List<T>, edit moved: Moved) -> Packed<T> {
+  claim never panics
   claim result.is_valid() and identical(result.items(), old items)
   claim moved.items == old moved.items + old items.size
 
@@ -67,6 +68,7 @@ pub fn growth_for(size: Size) -> Size { max(size / 2, fewest_spare) }
 
 pub fn insert_empty<T: Owned>(edit slots: List<T?>, at: Size, count: Size) {
   require at <= slots.size
+  claim never panics
   claim slots.size == old slots.size + count
   claim every slot in 0..slots.size {
     identical(

@@ -43,6 +43,7 @@ pub spec fn Starts.is_in_order(self) -> Bool {
 }
 
 pub fn Starts.new(height: Size) -> Starts {
+  claim never panics
   claim result.nowhere() == nowhere_at(height)
   claim every at in 0..lanes { result.lane(at) == result.nowhere() }
 
@@ -56,6 +57,7 @@ pub fn Starts.new(height: Size) -> Starts {
 // Returns which child holds an index, and the index within that child. The end belongs to the last.
 pub inline fn Starts.find(self, index: Int) -> (Int, Int) {
   proved require @is_in_order() and @lane(0) <= index < @nowhere() and @lane(0) == 0
+  claim never panics
   claim 0 <= result.0 < lanes and result.1 == index - @lane(result.0) and result.1 >= 0
   claim result.0 == lanes - 1 or index < @lane(result.0 + 1)
 
@@ -75,6 +77,7 @@ pub inline fn Starts.find(self, index: Int) -> (Int, Int) {
 // Notes a change in the size of the child that holds an index.
 pub inline fn Starts.resize(edit self, index: Int, change: Change) {
   proved require 0 <= index < @nowhere()
+  claim never panics
   claim @nowhere() == (old self).nowhere()
   claim every at in 0..lanes {
     start = (old self).lane(at)
@@ -101,6 +104,7 @@ pub inline fn Starts.resize(edit self, index: Int, change: Change) {
 
 pub fn Starts.get(self, at: Size) -> Int? {
   require at < lanes
+  claim never panics
   claim result == if @lane(at) == @nowhere() { none } else { some(@lane(at)) }
 
   match self {
@@ -110,6 +114,8 @@ pub fn Starts.get(self, at: Size) -> Int? {
 }
 
 pub fn Starts.set(edit self, at: Size, start: Int?) {
+  proved require at < lanes and 0 <= (start else 0) < @nowhere()
+  claim never panics
   claim @nowhere() == (old self).nowhere()
   claim every other in 0..lanes {
     @lane(other) == if other == at { start else @nowhere() } else { (old self).lane(other) }
@@ -123,6 +129,7 @@ pub fn Starts.set(edit self, at: Size, start: Int?) {
 
 pub fn Starts.swap_with_next(edit self, at: Size) {
   require at < lanes - 1
+  claim never panics
   claim @nowhere() == (old self).nowhere()
   claim every other in 0..lanes {
     @lane(other)

@@ -4,7 +4,7 @@
 // from the size, the gap and the index, so the tuner works it out.
 
 import ../accounts { items_converted, items_flattened, shifts }
-import ../costs { Cost }
+import ../costs { Cost, resized }
 import ../estimates { Operation }
 import ./array
 import ./gap_buffer { GapBuffer }
@@ -13,7 +13,7 @@ import ./new_tree { chunk_width }
 import ./order { is_insertion }
 import ./ring { Ring }
 import ./slots { Packed }
-import ./tree { Tree }
+import ./tree { Tree, max_search_lookups }
 import ./two_stacks { TwoStacks }
 
 pub table Layout | title: Str {
@@ -81,6 +81,8 @@ spec fn Storage.shifts_for(self, operation: Operation, cost: Cost) -> Int {
   if self is :tree(_) { cost.moves } else { shifts(@layout(), @items().size, gap, operation) }
 }
 
+pub spec fn is_small(cost: Cost) -> Bool { cost.moves < 512 and cost.lookups <= max_search_lookups }
+
 pub spec fn Storage.has_any_gap_at(self, gap: Int) -> Bool {
   match self {
     :gap_buffer(buffer) => buffer.gap == gap
@@ -92,6 +94,7 @@ pub spec fn Storage.has_any_gap_at(self, gap: Int) -> Bool {
 // The gap only matters to a gap buffer.
 pub fn Storage.of(take items: List<T>, layout: Layout, gap: Size, edit moved: Moved) -> Storage<T> {
   require gap <= items.size
+  claim never panics
   claim result.layout() == layout and result.has_any_gap_at(gap)
   claim result.is_valid() and identical(result.items(), old items)
   claim moved.items
@@ -110,6 +113,7 @@ pub fn Storage.of(take items: List<T>, layout: Layout, gap: Size, edit moved: Mo
 
 pub fn Storage.into_list(take self, edit moved: Moved) -> List<T> {
   proved require @is_valid()
+  claim never panics
   claim identical(result, old @items())
   claim moved.items
     == old moved.items
@@ -134,6 +138,7 @@ pub fn Storage.into_list(take self, edit moved: Moved) -> List<T> {
 pub fn Storage.convert(edit self, layout: Layout, gap: Size, edit moved: Moved) {
   require gap <= @size()
   proved require @is_valid()
+  claim never panics
   claim @layout() == layout and @has_any_gap_at(gap)
   claim @is_valid() and identical(@items(), old @items())
   claim if layout != old @layout() and (old self).has_any_gap_at(gap) {
@@ -182,6 +187,8 @@ pub inline fn Storage.at(self, index: Size) -> edit T {
 // This has to come before `at`.
 pub inline fn Storage.find(edit self, index: Size) -> Cost {
   proved require @is_valid() and index < @size()
+  claim is_small(result)
+  claim never panics
   claim @is_valid() and @has_found(index) and identical(@items(), old @items())
   claim old self is :tree(_) or identical(self, old self)
   claim @layout() == old @layout()
@@ -191,6 +198,7 @@ pub inline fn Storage.find(edit self, index: Size) -> Cost {
 
 pub fn Storage.peek(self, index: Size) -> read T {
   proved require @is_valid() and index < @size()
+  claim never panics
   claim identical(result, @items()[index])
 
   match self {
@@ -204,6 +212,8 @@ pub fn Storage.peek(self, index: Size) -> read T {
 
 pub inline fn Storage.set(edit self, index: Size, take item: T, edit moved: Moved) -> (T, Cost) {
   proved require @is_valid() and index < @size()
+  claim is_small(result.1)
+  claim never panics
   claim @layout() == old @layout()
     and every gap: Int { @has_any_gap_at(gap) == (old self).has_any_gap_at(gap) }
   claim @is_valid() and identical(@items(), (old @items()).with_item_at(index, old item))
@@ -217,6 +227,8 @@ pub inline fn Storage.set(edit self, index: Size, take item: T, edit moved: Move
 
 pub inline fn Storage.insert(edit self, index: Size, take item: T, edit moved: Moved) -> Cost {
   proved require @is_valid() and index <= @size()
+  claim is_small(result)
+  claim never panics except [resized, "deep recursion"]
   claim @layout() == old @layout() and @has_any_gap_at(index + 1)
   claim @is_valid() and is_insertion(old @items(), index, old item, @items())
   claim moved.items
@@ -245,6 +257,7 @@ pub inline fn Storage.insert(edit self, index: Size, take item: T, edit moved: M
 // moving its items to the stacks isn't counted.
 fn Storage.outgrow_slots(edit self, index: Size, take item: T, edit moved: Moved) {
   proved require self is :gap_buffer(_) and index <= @size()
+  claim never panics
   claim self is :two_stacks(stacks) and stacks.gap() == index + 1
   claim is_insertion(old @items(), index, old item, @items())
   claim moved.items
@@ -260,6 +273,8 @@ fn Storage.outgrow_slots(edit self, index: Size, take item: T, edit moved: Moved
 
 pub inline fn Storage.remove(edit self, index: Size, edit moved: Moved) -> (T, Cost) {
   proved require @is_valid() and index < @size()
+  claim is_small(result.1)
+  claim never panics except [resized, "deep recursion"]
   claim @layout() == old @layout() and @has_any_gap_at(index)
   claim @is_valid() and is_insertion(@items(), index, result.0, old @items())
   claim moved.items

@@ -4,7 +4,7 @@
 
 part tree_proofs, tree_specs
 
-import ../costs { Cost }
+import ../costs { Cost, resized }
 import ./array
 import ./chunks
 import ./moves { Moved, count_moves }
@@ -13,7 +13,7 @@ import ./nodes { NodeId }
 import ./order { is_insertion, is_part }
 import ./outline {
   Outline, chunk_size, chunks_are_apart, has_good_chunks, has_one_parent, is_good_width, is_mended,
-  level_is_built, node_is_narrow, node_survives, nodes_are_apart,
+  level_is_built, node_is_narrow, node_is_wide, node_survives, nodes_are_apart,
 }
 import ./pool { Child, Pool, cut_at, is_level }
 import ./regrouping { Regrouping, regrouping_keeps_balance, regrouping_keeps_links }
@@ -48,6 +48,7 @@ data Place { twig: NodeId, at: u8, start: Size, lookups: u16 }
 data Finger { place: Place, size: u8 = 0, growth: Change = 0 }
 
 pub fn Tree.of(take items: List<T>, edit moved: Moved) -> Tree<T> {
+  claim never panics
   claim result.is_valid() and identical(result.items(), old items) and result.size == old items.size
   claim moved.items == old moved.items + old items.size
 
@@ -73,7 +74,8 @@ pub fn Tree.of(take items: List<T>, edit moved: Moved) -> Tree<T> {
   while level.size > 1 {
     spec built = Outline { root: 0, height, size, twigs: twigs.spans, branches }
 
-    invariant height >= 0 and built.is_built_up_to(level)
+    invariant 0 <= height <= 16 and level.size << (3 * height) <= 1 << 48
+    invariant built.is_built_up_to(level)
 
     spec (below, was) = (level, built)
     height += 1
@@ -96,6 +98,7 @@ pub fn Tree.of(take items: List<T>, edit moved: Moved) -> Tree<T> {
 
 pub fn Tree.into_list(take self, edit moved: Moved) -> List<T> {
   proved require @is_valid()
+  claim never panics
   claim identical(result, old @items())
   claim moved.items == old moved.items + old @size
 
@@ -141,6 +144,7 @@ pub fn Tree.into_list(take self, edit moved: Moved) -> List<T> {
 // Returns the item at an index, and those that are stored right after it.
 pub simd fn Tree.run_from(self, index: Size) -> [T] {
   proved require @is_valid() and index < @size
+  claim never panics
   claim result.size > 0 and is_part(result, @items(), index, index + result.size)
 
   if @has_finger_on(index) {
@@ -164,8 +168,10 @@ pub simd fn Tree.run_from(self, index: Size) -> [T] {
 // Returns how many sizes are read on the way to an index's chunk.
 pub inline fn Tree.find(edit self, index: Size) -> u16 {
   proved require @is_valid() and index < @size
+  claim never panics
   claim @has_found(index) and identical(@items(), old @items()) and @size == old @size
   claim (result == 0) == @is_lone_chunk() and @is_lone_chunk() == old @is_lone_chunk()
+  claim result <= max_search_lookups
 
   if @has_finger_on(index) {
     @put_down_held()
@@ -186,12 +192,14 @@ pub inline fn Tree.at(self, index: Size) -> edit T {
 pub inline fn Tree.insert(edit self, index: Size, take item: T) -> Cost {
   require index <= @size
   proved require @is_valid()
+  claim never panics except [resized, "deep recursion"]
   claim @is_valid()
     and is_insertion(old @items(), index, old item, @items())
     and @size == old @size + 1
+  claim result.moves < 512 and result.lookups <= max_search_lookups
 
   has_searched = @resize_chunk(min(index, @size - 1), 1)
-  spec resized = self
+  spec ready = self
   place = @finger.place
   edit chunk = @twigs.child_of(place.twig, place.at)
   size = chunk.size
@@ -203,8 +211,8 @@ pub inline fn Tree.insert(edit self, index: Size, take item: T) -> Cost {
     array.insert(edit chunk, offset, item)
   }
 
-  proof edit_keeps_others(@others, @twigs, resized.twigs, @known_size())
-  prove is_insertion(resized.finger_items(), offset, old item, @finger_items())
+  proof edit_keeps_others(@others, @twigs, ready.twigs, @known_size())
+  prove is_insertion(ready.finger_items(), offset, old item, @finger_items())
   prove is_insertion(old @items(), index, old item, @items())
   split_moves = if size + 1 == 2 * chunk_width { @mend() } else { 0 }
   Cost { moves: size - offset + split_moves, lookups: place.lookups }
@@ -213,20 +221,22 @@ pub inline fn Tree.insert(edit self, index: Size, take item: T) -> Cost {
 pub inline fn Tree.remove(edit self, index: Size) -> (T, Cost) {
   require index < @size
   proved require @is_valid()
+  claim never panics except [resized, "deep recursion"]
   claim @is_valid()
     and is_insertion(@items(), index, result.0, old @items())
     and @size == old @size - 1
+  claim result.1.moves < 512 and result.1.lookups <= max_search_lookups
 
   _ = @resize_chunk(index, -1)
-  spec resized = self
+  spec ready = self
   place = @finger.place
   edit chunk = @chunk(place)
   offset = index - place.start
   item = chunk.remove(offset)
   size = chunk.size
 
-  proof edit_keeps_others(@others, @twigs, resized.twigs, @known_size())
-  prove is_insertion(@finger_items(), offset, item, resized.finger_items())
+  proof edit_keeps_others(@others, @twigs, ready.twigs, @known_size())
+  prove is_insertion(@finger_items(), offset, item, ready.finger_items())
   prove is_insertion(@items(), index, item, old @items())
   join_moves = if size < chunk_width / 2 and size < @size { @mend() } else { 0 }
   (item, Cost { moves: size - offset + join_moves, lookups: place.lookups })
@@ -244,6 +254,7 @@ inline fn Tree.has_finger_on(self, index: Int) -> Bool {
 inline fn Tree.resize_chunk(edit self, index: Int, change: Change) -> Bool {
   proved require @is_valid() and (change == 1 or change == -1)
   proved require 0 <= index < @size or (index == -1 and @size == 0 and change == 1)
+  claim never panics except [resized]
   claim @awaits_edit(index, change) and identical(@items(), old @items())
   claim @size == old @size + change and (not result or @finger.growth == 0)
 
@@ -257,13 +268,14 @@ inline fn Tree.resize_chunk(edit self, index: Int, change: Change) -> Bool {
   }
 
   @finger.size = u8(Int(@finger.size) + change)
-  @size += change
+  @size = resized(@size, change)
   not is_there
 }
 
 simd fn Tree.move_finger(edit self, index: Size, change: Change) {
   proved require @is_valid() and -1 <= change <= 1
   proved require index < @size or (index == 0 and change == 1)
+  claim never panics
   claim @others.has_finger and @is_laid_out(@finger.place.start) and @held.is_empty()
   claim @known_size() == @size + change and @finger.growth == 0 and @size == old @size
   claim @known_width(@finger.place) == @finger.size + change
@@ -298,6 +310,11 @@ inline fn prefetch_from<T: Owned>(chunk: [T], offset: Int) {
 
 inline fn Tree.put_down_held(edit self) {
   proved require @held.is_empty() or (@held.size == 1 and @others.has_finger)
+  proved require @held.is_empty()
+    or (@finger.place.twig.number < @twigs.spans.size
+      and @finger.place.at < lanes
+      and @held_offset <= @chunk(@finger.place).size)
+  claim never panics
   claim @held.is_empty() and @twigs.spans == old @twigs.spans
   claim (old self).has_same_chunks(@twigs)
 
@@ -313,6 +330,7 @@ simd fn Tree.lift_finger(edit self) {
 
   proved require @is_sound(loose) and @finger.size <= 2 * chunk_width
   proved require not @others.has_finger or @finger.size > 0 or @size == 0
+  claim never panics
   claim not @others.has_finger and @is_sound(loose) and identical(@items(), old @items())
   claim if (old self).is_valid() { @is_valid() }
   claim @size == old @size and @finger.place == old @finger.place
@@ -347,11 +365,13 @@ simd fn Tree.lift_finger(edit self) {
 
 inline fn Tree.search(self, index: Size) -> Place {
   proved require @outline().has_root() and @outline().is_linked() and index <= @known_size()
+  claim never panics
   claim @is_place_of(result, index)
 
   var id = @root, offset = index, lookups = 0
   for level in 0..@height {
-    invariant @outline().is_on_path(id.number, @height - level, index, offset) and lookups >= 0
+    invariant @outline().is_on_path(id.number, @height - level, index, offset)
+    invariant 0 <= lookups <= lanes * level and offset <= index
 
     (at, within) = @branches.find(id, offset)
     (id, offset, lookups) = (@branches.child_of(id, at), within, lookups + at + 1)
@@ -371,6 +391,7 @@ inline fn Tree.search_and_resize(
   proved require was.has_root() and was.is_linked() and was.is_balanced()
   proved require was.has_good_chunks_except(loose) and index <= was.size <= 1 << 57
   proved require every number in 0..was.twigs.size { was.twig(number).survives(index, change) }
+  claim never panics
   claim (old self).is_place_of(result, index) and @has_place(result)
   claim is_resized(@outline(), was, 0, index, change) and @twigs.has_children_of(old @twigs)
   claim @outline().has_root() and @outline().is_linked() and @outline().is_balanced()
@@ -378,7 +399,8 @@ inline fn Tree.search_and_resize(
 
   var id = @root, offset = index, lookups = 0
   for level in 0..@height {
-    invariant was.is_on_path(id.number, @height - level, index, offset) and lookups >= 0
+    invariant was.is_on_path(id.number, @height - level, index, offset)
+    invariant 0 <= lookups <= lanes * level and offset <= index
     invariant is_resized(@outline(), was, @height - level + 1, index, change)
 
     proof can_resize(was, id.number, @height - level, index, change, loose)
@@ -402,8 +424,12 @@ inline fn Tree.search_and_resize(
 
 // Ends a search, which has come to an offset within a twig. A lone chunk counts as the root.
 inline fn Tree.place_in(self, id: NodeId, index: Size, offset: Int, lookups: Int) -> Place {
-  proved require @outline().is_on_path(id.number, 0, index, offset) and lookups >= 0
+  proved require @outline().is_on_path(id.number, 0, index, offset)
+    and 0 <= lookups <= lanes * @height
+    and @height < 32
+  proved require offset <= index
   proved require @height > 0 or id == @root
+  claim never panics
   claim @is_place_of(result, index)
 
   (at, within) = @twigs.find(id, offset)
@@ -421,6 +447,7 @@ inline fn Tree.place_in(self, id: NodeId, index: Size, offset: Int, lookups: Int
 fn Tree.mend(edit self) -> u8 {
   proved require @others.has_finger and @is_sound(@finger.place.start)
   proved require needs_mending(@finger.size, @size)
+  claim never panics except ["deep recursion"]
   claim @is_valid() and identical(@items(), old @items()) and @size == old @size
 
   @lift_finger()
@@ -443,11 +470,13 @@ fn Tree.mend(edit self) -> u8 {
 fn Tree.add_root(edit self) {
   proved require @is_mended_except(@root.number, @height)
     and @outline().span(@root.number, @height).count() == lanes
+  claim never panics
   claim @height == old @height + 1 and @branches.span(@root.number).count() == 1
   claim @branches.child_of(@root, 0) == old @root
   claim @outline().span(old @root.number, old @height).count() == lanes
   claim @is_lifted_and_linked() and @outline().is_balanced_except(old @root.number, old @height)
 
+  proof node_is_wide(@outline(), @root.number, @height, @root.number)
   spec span = Span { height: @height + 1, cuts: [0, @size + 1] }
   var below = [Child { start: 0, value: @root }]
   @root = @branches.add_parent(edit below, @height + 1, proof_only(span))
@@ -457,6 +486,7 @@ fn Tree.add_root(edit self) {
 fn Tree.remove_root(edit self) {
   proved require @is_mended_except(@root.number, @height)
   proved require @height > 0 and @branches.span(@root.number).count() == 1
+  claim never panics
   claim @is_lifted_and_linked() and @outline().is_balanced()
 
   @root = @branches.dissolve(@root)
@@ -469,7 +499,8 @@ fn Tree.mend_under(edit self, id: NodeId, height: Size, index: Size) -> Int {
   proved require not @others.has_finger and @is_sound(@finger.place.start)
   proved require @has_place(@finger.place) and needs_mending(@known_width(@finger.place), @size)
   proved require @outline().is_on_path(id.number, height, @finger.place.start, index)
-  claim @is_mended_except(id.number, height)
+  claim never panics except ["deep recursion"]
+  claim @is_mended_except(id.number, height) and 0 <= result <= 255
   claim @outline().is_same_above(old @outline(), id.number, height)
 
   if height == 0 {
@@ -515,6 +546,7 @@ fn Tree.split_child(edit self, id: NodeId, at: Size, child_height: Size) {
   proved require @is_mended_except(@branches.child(id.number, at).number, child_height)
   proved require @outline().span(@branches.child(id.number, at).number, child_height).count()
     == lanes
+  claim never panics
   claim @is_mended_except(id.number, child_height + 1)
   claim @outline().is_same_above(old @outline(), id.number, child_height + 1)
   claim @branches.span(id.number).count() == span.count() + 1
@@ -560,6 +592,7 @@ fn Tree.join_children(edit self, id: NodeId, at: Size, child_height: Size, spars
     or sparse == @branches.child(id.number, at).number
   proved require @is_mended_except(sparse, child_height)
   proved require @outline().span(sparse, child_height).count() < branch_width / 2
+  claim never panics
   claim @is_mended_except(id.number, child_height + 1)
   claim @outline().is_same_above(old @outline(), id.number, child_height + 1)
 
@@ -625,6 +658,8 @@ fn mend_chunk<T: Owned>(
   proved require has_chunks_of(twigs, id.number, items, span.cuts[changed])
   proved require needs_mending(chunk_size(span, changed, items.size), items.size)
   proved require span.count() > 1 or chunk_size(span, changed, items.size) == items.size
+  claim never panics
+  claim 0 <= result <= 255
   claim twigs.differs_only_at(old twigs, id.number, id.number)
     and has_chunks_of(twigs, id.number, items, -1)
   claim twigs.span(id.number).is_used() and twigs.span(id.number).height == span.height

@@ -44,6 +44,8 @@ spec fn Tree.is_sound(self, loose: Int) -> Bool {
 spec fn Tree.knows_sizes(self) -> Bool {
   @known_size() + @finger.growth == @size
     and @finger.place.start <= @size
+    and @known_size() <= 1 << 56
+    and (@finger.growth == 0 or @finger.growth < @finger.size)
     and (not @others.has_finger or @others.before.size + @finger.size + @others.after.size == @size)
 }
 
@@ -117,6 +119,7 @@ spec fn Tree.has_place(self, place: Place) -> Bool {
   place.at < twig.count()
     and twig.cuts[place.at] == place.start
     and (place.lookups == 0) == @is_lone_chunk()
+    and place.lookups <= max_search_lookups
 }
 
 spec fn Tree.is_place_of(self, place: Place, index: Int) -> Bool {

@@ -13,6 +13,8 @@ pub type TwoStacks<T: Owned> { sides: [List<T>; 2] }
 pub spec fn TwoStacks.items(self) -> List<T> { @sides[before] + @sides[after].reversed() }
 
 pub fn TwoStacks.of(take items: List<T>, gap: Size, edit moved: Moved) -> TwoStacks<T> {
+  proved require gap <= items.size
+  claim never panics
   claim identical(result.items(), old items) and result.gap() == gap
   claim moved.items == old moved.items + old items.size - gap
 
@@ -22,6 +24,7 @@ pub fn TwoStacks.of(take items: List<T>, gap: Size, edit moved: Moved) -> TwoSta
 }
 
 pub fn TwoStacks.into_list(take self, edit moved: Moved) -> List<T> {
+  claim never panics
   claim identical(result, old @items())
   claim moved.items == old moved.items + old @size() - old @gap()
 
@@ -44,6 +47,8 @@ pub inline fn TwoStacks.at(self, index: Size) -> edit T {
 }
 
 pub inline fn TwoStacks.insert(edit self, index: Size, take item: T, edit moved: Moved) {
+  proved require index <= @size()
+  claim never panics
   claim is_insertion(old @items(), index, old item, @items()) and @gap() == index + 1
   claim moved.items == old moved.items + 1 + (index - old @gap()).abs()
 
@@ -53,6 +58,8 @@ pub inline fn TwoStacks.insert(edit self, index: Size, take item: T, edit moved:
 }
 
 pub inline fn TwoStacks.remove(edit self, index: Size, edit moved: Moved) -> T {
+  proved require index < @size()
+  claim never panics
   claim is_insertion(@items(), index, result, old @items()) and @gap() == index
   claim moved.items == old moved.items + 1 + max(index - old @gap(), old @gap() - index - 1)
 
@@ -62,6 +69,8 @@ pub inline fn TwoStacks.remove(edit self, index: Size, edit moved: Moved) -> T {
 }
 
 fn TwoStacks.move_gap(edit self, gap: Size, edit moved: Moved) {
+  proved require gap <= @size()
+  claim never panics
   claim identical(@items(), old @items()) and @gap() == gap
   claim moved.items == old moved.items + (gap - old @gap()).abs()
 
