@@ -14,9 +14,11 @@ pub data Tally { moves: i128 = 0, lookups: i128 = 0 }
 
 pub fn Tally.total(self) -> i128 { @moves + @lookups }
 
-// This only overflows if a list has 2^56 items, so claims that nothing panics leave it out.
-pub inline fn resized(size: Size, change: Int) -> Size {
-  proved require size + change >= 0
+// This is the one panic that a valid call can reach. It takes 2^56 items, or centuries of work.
+pub fn overflowed() -> never { panic("a list's size or one of its counts has overflowed") }
 
-  size + change
+pub inline fn resized(size: Size, change: Int) -> Size {
+  proved require -1 <= change <= 1 and size + change >= 0
+
+  Size.of(size + change) else overflowed()
 }

@@ -1,7 +1,7 @@
 // A list's running costs and savings, kept so that an operation has little to add up.
 
 import ./accounts { Books, Column, Gain, Work, gain_of, work_of }
-import ./costs { Count, Tally }
+import ./costs { Count, Tally, overflowed }
 import ./layouts/storage { Layout, layout_count, slot_lookups }
 import ./switches { Savings }
 
@@ -128,6 +128,7 @@ pub fn Ledger.new() -> Ledger {
 
 // `search_lookups` is what a tree reads on the way to the operations' chunks.
 pub inline fn Ledger.add_work(edit self, operations: Count, cost: Count, search_lookups: Count) {
+  claim never panics except [overflowed]
   claim @operations == old @operations + operations
   claim @sums[work_done] >= 0 or old @sums[work_done] < 0
   claim every at in 0..layout_count { @exact_sum(at) == (old self).exact_sum(at) }
@@ -142,7 +143,7 @@ pub inline fn Ledger.add_work(edit self, operations: Count, cost: Count, search_
     }
   }
 
-  @operations += operations
+  @operations = @operations.checked_add(operations) else overflowed()
   @add(tree_searches, search_lookups)
   @add(work_done, cost)
 }
@@ -158,6 +159,8 @@ pub inline fn Ledger.add_saving(
 ) -> ignorable Count {
   spec left = (old self).saved(layout, current) + saving
 
+  proved require saving > Int.min_value()
+  claim never panics except [overflowed]
   claim result == @saved(layout, current) and @operations == old @operations
   claim @sums[work_done] >= 0 or old @sums[work_done] < 0
   claim every at in 0..sum_count {
@@ -179,7 +182,7 @@ pub inline fn Ledger.add_saving(
 
   if layout == current { return 0 }
   at = lead_of(layout, current)
-  amount = @leads[at].amount + saving
+  amount = @leads[at].amount.checked_add(saving) else overflowed()
   if amount > 0 {
     @leads[at].amount = amount
     return amount
@@ -191,13 +194,18 @@ pub inline fn Ledger.add_saving(
 }
 
 pub fn Ledger.add_switch(edit self, source: Layout, target: Layout, cost: Count, is_locked: Bool) {
+  claim never panics except [overflowed]
   claim @books(target) == (old self).books(source).after_switch(cost, is_locked)
 
   edit total = if is_locked { @locking } else { @switching }
-  total += cost
+  total = total.checked_add(cost) else overflowed()
 
-  @extra_lookups += @lookups(source) - @lookups(target)
-  for layout in Layout.all { @sums[Int(layout)] -= @saved(layout, source) }
+  @extra_lookups = @extra_lookups.checked_add(@lookups(source) - @lookups(target)) else overflowed()
+  for layout in Layout.all {
+    at = Int(layout)
+    @sums[at] = @sums[at].checked_sub(@saved(layout, source)) else overflowed()
+  }
+
   @leads = [Lead { operations_before: @operations, spent_before: @sums[work_done] }; lead_count]
 }
 
@@ -219,11 +227,12 @@ pub inline fn Ledger.saved(self, layout: Layout, current: Layout) -> Count {
 
 pub fn Ledger.savings(self, layout: Layout, current: Layout) -> Savings {
   proved require @is_balanced()
+  claim never panics except [overflowed]
   claim gain_of(result) == @books(current).column(layout).savings
 
   if @saved(layout, current) == 0 { return Savings {} }
   lead = @leads[lead_of(layout, current)]
-  spent = @sums[work_done] - lead.spent_before
+  spent = @sums[work_done].checked_sub(lead.spent_before) else overflowed()
   Savings {
     operations: @operations - lead.operations_before,
     spent,
@@ -232,11 +241,15 @@ pub fn Ledger.savings(self, layout: Layout, current: Layout) -> Savings {
 }
 
 pub fn Ledger.costs(self, current: Layout) -> Costs {
+  claim never panics except [overflowed]
   claim result.reports(@books(current))
 
   Costs {
     operations: @operations,
-    spent: tally_of(@sum(work_done), @lookups(current) + @extra_lookups),
+    spent: tally_of(
+      @sum(work_done),
+      @lookups(current).checked_add(@extra_lookups) else overflowed(),
+    ),
     switching: @switching,
     locking: @locking,
     estimates: [
@@ -258,7 +271,7 @@ inline fn Ledger.lookups(self, layout: Layout) -> i128 {
 }
 
 inline fn tally_of(total: i128, lookups: i128) -> Tally {
-  Tally { moves: total - lookups, lookups }
+  Tally { moves: total.checked_sub(lookups) else overflowed(), lookups }
 }
 
 inline fn Ledger.sum(self, at: Size) -> i128 {
@@ -282,6 +295,8 @@ spec fn Ledger.has_added(self, was: Ledger, at: Int, amount: Int) -> Bool {
 }
 
 inline fn Ledger.add(edit self, at: Size, amount: Count) {
+  proved require at < sum_count
+  claim never panics except [overflowed]
   claim @has_added(old self, at, amount)
 
   if @sums[at].checked_add(amount) is some(sum) {
@@ -294,13 +309,16 @@ inline fn Ledger.add(edit self, at: Size, amount: Count) {
 
 fn Ledger.add_with_carry(edit self, at: Size, amount: Count) {
   proved require at < sum_count and @sums[at] + amount >= carry_size
+  claim never panics except [overflowed]
   claim @has_added(old self, at, amount)
 
-  @sums[at] += amount - carry_size
+  @sums[at] = @sums[at].checked_add(amount - carry_size) else overflowed()
   var carries = @carries.take() else Box.of([Count(0); sum_count])
-  carries[at] += 1
+  carries[at] = carries[at].checked_add(1) else overflowed()
   @carries = carries
   if at == work_done {
-    for edit lead in @leads { lead.spent_before -= carry_size }
+    for edit lead in @leads {
+      lead.spent_before = lead.spent_before.checked_sub(carry_size) else overflowed()
+    }
   }
 }

@@ -1,8 +1,10 @@
 // Claims that no one method can make. `get` lends a place, so it can't have any of its own.
 
+import ./costs { overflowed }
 import ./tuninglist { Layout, TuningList }
 
 pub fn read_through_get(edit list: TuningList<Int>, index: Int) -> Int? {
+  claim never panics except [overflowed]
   claim result == (old list).items().get(index)
   claim list.items() == (old list).items()
   claim list.follows_from(old list)
@@ -18,6 +20,7 @@ pub fn read_through_get(edit list: TuningList<Int>, index: Int) -> Int? {
 
 pub fn write_through_get(edit list: TuningList<Int>, index: Int, new_item: Int) {
   require 0 <= index < list.size()
+  claim never panics except [overflowed]
   claim list.items() == (old list).items().with_item_at(index, new_item)
   claim list.has_counted(old list, :get, index)
 
@@ -27,7 +30,11 @@ pub fn write_through_get(edit list: TuningList<Int>, index: Int, new_item: Int) 
 // Every call leaves the list prompt. This says what that means for the numbers that a user reads.
 pub proof fn leaves_no_switch_due(earlier: TuningList<Int>, list: TuningList<Int>, layout: Layout) {
   require list.is_prompt_since(earlier)
-  claim if list.costs().operations != earlier.costs().operations and not list.is_locked() {
-    list.savings(layout).amount() <= list.conversion_cost(layout)
+  claim if list.costs() returns now
+      and earlier.costs() returns then
+      and list.savings(layout) returns savings {
+    now.operations == then.operations
+      or list.is_locked()
+      or savings.amount() <= list.conversion_cost(layout)
   }
 }

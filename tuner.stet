@@ -4,10 +4,10 @@
 // each call and layout gets straight-line code of its own.
 
 import ./accounts { Accounts, Books, Estimates, Work, estimate, gain_of, is_edit }
-import ./costs { Cost, Count }
+import ./costs { Cost, Count, overflowed }
 import ./estimates { Operation, Shape, conversion_moves, operation_cost, with_base_cost }
 import ./layouts/new_tree
-import ./layouts/storage { Layout, slot_lookups }
+import ./layouts/storage { Layout, is_small, slot_lookups }
 import ./layouts/tree { max_search_lookups }
 import ./ledger { Costs, Ledger }
 import ./switches { Reason, Savings, Switch }
@@ -49,7 +49,7 @@ pub type Tuner {
   claim @ledger.is_balanced()
 
   claim @run.edits <= @run.count <= @run.allowed and (@run.edits == 0 or @layout == :array)
-  claim @run.search_lookups <= Int(@run.count) * max_search_lookups
+  claim @run.search_lookups <= Int(@run.count) * max_search_lookups and @run.allowed <= longest_run
 
   // Against a tree, these two have savings already, so a read that ties can't end them.
   claim @run.allowed == 0 or @layout != :tree or min(@saved(:ring), @saved(:gap_buffer)) > 0
@@ -87,6 +87,7 @@ pub fn Tuner.new(size: Size) -> Tuner {
 }
 
 pub fn Tuner.costs(self) -> Costs {
+  claim never panics except [overflowed]
   claim result.operations == @operations()
   claim result.reports(@accounts().books) and result.switching <= result.spent.total()
 
@@ -94,6 +95,7 @@ pub fn Tuner.costs(self) -> Costs {
 }
 
 pub fn Tuner.savings(self, layout: Layout) -> Savings {
+  claim never panics except [overflowed]
   claim result.amount() == @saved_with_run(layout)
   claim gain_of(result) == @accounts().books.column(layout).savings
 
@@ -104,6 +106,7 @@ pub fn Tuner.savings(self, layout: Layout) -> Savings {
 inline fn Tuner.saved(self, layout: Layout) -> Count { @ledger.saved(layout, @layout) }
 
 inline fn Tuner.full_ledger(self) -> Ledger {
+  claim never panics except [overflowed]
   claim result.is_balanced() and result.books(@layout) == @accounts().books
 
   var ledger = copy @ledger
@@ -136,6 +139,8 @@ pub spec fn Tuner.pays_to_switch(self, layout: Layout) -> Bool {
 }
 
 pub spec fn Tuner.is_overdue(self) -> Bool {
+  opaque
+
   not @is_locked and Layout.all.any(layout => @pays_to_switch(layout))
 }
 
@@ -145,6 +150,7 @@ pub spec fn Tuner.operations(self) -> Int { @ledger.operations + @run.count }
 // list is free to switch. A tie goes to the earlier, simpler layout.
 pub fn Tuner.better_layout(self) -> Layout? {
   proved require @is_settled()
+  claim never panics
   claim if result is some(layout) { not @is_locked and @pays_to_switch(layout) }
   claim if result is none and not @is_locked {
     every layout: Layout { not @pays_to_switch(layout) }
@@ -173,8 +179,10 @@ pub inline fn Tuner.record(edit self, operation: Operation, tree_cost: Cost) -> 
   spec work = real_work(old @layout, old @shape, operation, tree_cost)
 
   proved require @shape.allows(operation)
+  proved require is_small(tree_cost)
+  claim never panics except [overflowed]
   claim @is_settled() and result == Layout.all.any(layout => @pays_to_switch(layout))
-  claim result or @accounts().due_layout() is none
+  claim result or (not @is_overdue() and @accounts().due_layout() is none)
   claim was.allows(operation, work) and @accounts() == was.after(operation, work)
 
   @end_run()
@@ -214,6 +222,8 @@ inline fn enter(
   }
 
   proved require ledger.is_balanced() and shape.allows(operation)
+  proved require is_small(tree_cost)
+  claim never panics except [overflowed]
   claim ledger.books(current)
     == was.after(operation, real_work(current, shape, operation, tree_cost)).books
   claim ledger.is_balanced()
@@ -283,8 +293,11 @@ pub inline fn Tuner.defer_read(edit self, index: ProofOnly<Size>, search_lookups
   proved require @can_defer_read() and @has_searches_of(search_lookups == 0)
   proved require @layout == :tree or search_lookups == new_tree.lookups_for(@shape.size, index)
   require search_lookups <= max_search_lookups
+  claim never panics
   claim was.allows(operation, work) and @accounts() == was.after(operation, work)
-  claim @accounts().due_layout() is none and @has_searches_of(search_lookups == 0)
+  claim not @is_overdue()
+    and @accounts().due_layout() is none
+    and @has_searches_of(search_lookups == 0)
 
   @run.count += 1
   @run.search_lookups += search_lookups
@@ -310,8 +323,9 @@ pub inline fn Tuner.defer_edit_at_end(edit self, size: Size) {
   proved require @layout == :array
   proved require (size == @shape.size + 1 and @can_defer_push())
     or (size == @shape.size - 1 and @can_defer_pop())
+  claim never panics
   claim was.allows(operation, work) and @accounts() == was.after(operation, work)
-  claim @accounts().due_layout() is none
+  claim not @is_overdue() and @accounts().due_layout() is none
 
   proof if size < @shape.size { new_tree.end_is_in_last_chunk(@shape.size) }
   @run.count += 1
@@ -323,7 +337,8 @@ pub inline fn Tuner.defer_edit_at_end(edit self, size: Size) {
 // Works out how many operations can be deferred from here on.
 pub fn Tuner.begin_run(edit self) {
   proved require @is_settled() and not @is_overdue()
-  claim @accounts() == (old self).accounts() and @is_settled()
+  claim never panics
+  claim @accounts() == (old self).accounts() and @is_settled() and not @is_overdue()
 
   // Against a tree, these two save on some reads and tie on others, so it matters which read starts
   // their savings.
@@ -352,6 +367,7 @@ inline fn most_saved_by_a_read(current: Layout) -> Int {
 }
 
 inline fn Tuner.end_run(edit self) {
+  claim never panics except [overflowed]
   claim @accounts() == (old self).accounts() and @run.allowed == 0
 
   if @run.allowed != 0 {
@@ -376,6 +392,7 @@ spec fn Run.estimates(self) -> Estimates {
 
 fn Run.add_to(self, edit ledger: Ledger, current: Layout) {
   proved require ledger.is_balanced()
+  claim never panics except [overflowed]
   claim ledger.is_balanced()
   claim ledger.books(current)
       == (old ledger).books(current).after(@count, current, @estimates()) by {
@@ -392,8 +409,11 @@ fn Run.add_to(self, edit ledger: Ledger, current: Layout) {
 
 pub fn Tuner.record_switch(edit self, target: Layout) {
   proved require target != @layout and (@is_locked or @pays_to_switch(target))
+  claim never panics except [overflowed]
   claim every layout: Layout { @savings(layout) == Savings {} }
-  claim @accounts() == (old self).accounts().after_switch(target) and @is_settled()
+  claim @accounts() == (old self).accounts().after_switch(target)
+    and @is_settled()
+    and not @is_overdue()
   claim (old self).accounts().is_recorded(target, old @switches, @switches)
   claim @is_locked
     or @ledger.switching == old @ledger.switching + (old self).conversion_cost(target)
@@ -415,6 +435,7 @@ pub fn Tuner.record_switch(edit self, target: Layout) {
 }
 
 pub fn Tuner.record_clear(edit self) {
+  claim never panics except [overflowed]
   claim @accounts() == Accounts { ..(old self).accounts(), size: 0, gap: 0 } and @is_settled()
 
   @end_run()
@@ -422,6 +443,7 @@ pub fn Tuner.record_clear(edit self) {
 }
 
 pub fn Tuner.set_locked(edit self, is_locked: Bool) {
+  claim never panics except [overflowed]
   claim @accounts() == Accounts { ..(old self).accounts(), is_locked } and @is_settled()
 
   @end_run()

@@ -6,7 +6,7 @@
 pub module
 
 import ./accounts { Accounts, gain_of }
-import ./costs
+import ./costs { overflowed }
 import ./estimates { Action, Operation }
 import ./layouts/array
 import ./layouts/iteration
@@ -104,6 +104,7 @@ spec fn TuningList.has_accounts(self, expected: Accounts, history: [Switch]) -> 
 // Two lists are equal if their items are, whatever their layouts and costs.
 TuningList<T: Equal + Owned> is Equal {
   fn equals(self, other: Self) -> Bool {
+    claim never panics
     claim result == (@items() == other.items())
 
     if @size() != other.size() { return false }
@@ -124,6 +125,7 @@ TuningList<T: Equal + Owned> is Equal {
 }
 
 pub fn TuningList.new() -> TuningList<T> {
+  claim never panics
   claim result.items().size == 0
   claim result.has_accounts(Accounts { size: 0, gap: 0 }, [])
 
@@ -132,6 +134,7 @@ pub fn TuningList.new() -> TuningList<T> {
 
 // The list starts as a flat array, with nothing counted.
 pub fn TuningList.of(take items: List<T>) -> TuningList<T> {
+  claim never panics
   claim identical(result.items(), old items)
   claim result.has_accounts(Accounts { size: old items.size, gap: old items.size }, [])
 
@@ -139,6 +142,7 @@ pub fn TuningList.of(take items: List<T>) -> TuningList<T> {
 }
 
 pub fn TuningList.into_list(take self) -> List<T> {
+  claim never panics
   claim identical(result, old @items())
 
   var uncounted = no_moves()
@@ -147,6 +151,7 @@ pub fn TuningList.into_list(take self) -> List<T> {
 
 // Copies the items, and leaves the list as it is.
 pub fn TuningList.to_list<T: Owned + Copy>(self) -> List<T> {
+  claim never panics
   claim identical(result, @items())
 
   var items = List<T>()
@@ -172,6 +177,7 @@ pub fn TuningList.get(edit self, index: Int) -> edit T? {
 
 // Reads an item without counting it, so this works on a read-only list and never causes a switch.
 pub fn TuningList.peek(self, index: Int) -> read T? {
+  claim never panics
   claim identical(result, @items().get(index))
 
   if 0 <= index < @size() { some(@storage.peek(index)) } else { none }
@@ -179,6 +185,7 @@ pub fn TuningList.peek(self, index: Int) -> read T? {
 
 // Goes through the items in order. Like `peek`, it isn't counted.
 pub fn TuningList.iter(self) -> Items<T> {
+  claim never panics
   claim identical(result.remaining(), @items())
 
   iteration.items_of(@storage)
@@ -187,6 +194,7 @@ pub fn TuningList.iter(self) -> Items<T> {
 // Replaces an item, and returns the old one.
 pub fn TuningList.set(edit self, index: Int, take item: T) -> ignorable T {
   require 0 <= index < @size()
+  claim never panics except [overflowed]
   claim identical(result, (old @items())[index])
   claim identical(@items(), (old @items()).with_item_at(index, old item))
   claim @has_counted(old self, :set, index)
@@ -198,6 +206,7 @@ pub fn TuningList.set(edit self, index: Int, take item: T) -> ignorable T {
 
 pub fn TuningList.insert(edit self, index: Int, take item: T) {
   require 0 <= index <= @size()
+  claim never panics except [overflowed, "deep recursion"]
   claim identical(@items(), (old @items())[..index] + [old item] + (old @items())[index..])
   claim @has_counted(old self, :insert, index)
 
@@ -206,6 +215,7 @@ pub fn TuningList.insert(edit self, index: Int, take item: T) {
 
 pub fn TuningList.remove(edit self, index: Int) -> ignorable T {
   require 0 <= index < @size()
+  claim never panics except [overflowed, "deep recursion"]
   claim identical(result, (old @items())[index])
   claim identical(@items(), (old @items()).without(index))
   claim @has_counted(old self, :remove, index)
@@ -214,6 +224,7 @@ pub fn TuningList.remove(edit self, index: Int) -> ignorable T {
 }
 
 pub inline fn TuningList.push(edit self, take item: T) {
+  claim never panics except [overflowed, "deep recursion"]
   claim identical(@items(), old @items() + [old item])
   claim @has_counted(old self, :insert, old @size())
 
@@ -227,6 +238,7 @@ pub inline fn TuningList.push(edit self, take item: T) {
 }
 
 pub fn TuningList.push_front(edit self, take item: T) {
+  claim never panics except [overflowed, "deep recursion"]
   claim identical(@items(), [old item] + old @items())
   claim @has_counted(old self, :insert, 0)
 
@@ -234,6 +246,7 @@ pub fn TuningList.push_front(edit self, take item: T) {
 }
 
 pub inline fn TuningList.pop(edit self) -> ignorable T? {
+  claim never panics except [overflowed, "deep recursion"]
   claim (result is none) == (old self).is_empty()
   claim identical(old @items(), if result is some(item) { @items() + [item] } else { @items() })
   claim if result is none {
@@ -252,6 +265,7 @@ pub inline fn TuningList.pop(edit self) -> ignorable T? {
 }
 
 pub fn TuningList.pop_front(edit self) -> ignorable T? {
+  claim never panics except [overflowed, "deep recursion"]
   claim (result is none) == (old self).is_empty()
   claim identical(old @items(), if result is some(item) { [item] + @items() } else { @items() })
   claim if result is none { identical(self, old self) } else { @has_counted(old self, :remove, 0) }
@@ -261,6 +275,7 @@ pub fn TuningList.pop_front(edit self) -> ignorable T? {
 
 // Removes all the items. That shifts nothing and isn't counted, so the layout and the costs stay.
 pub fn TuningList.clear(edit self) {
+  claim never panics except [overflowed]
   claim @items().size == 0
   claim @has_accounts(Accounts { ..old @accounts(), size: 0, gap: 0 }, old @switches())
 
@@ -275,6 +290,7 @@ pub fn TuningList.layout(self) -> Layout {
 }
 
 pub fn TuningList.costs(self) -> Costs {
+  claim never panics except [overflowed]
   claim result.reports(@accounts().books)
   claim result.switching <= result.spent.total()
 
@@ -283,6 +299,7 @@ pub fn TuningList.costs(self) -> Costs {
 
 // What a layout would have saved lately. This starts again at each switch, and is never negative.
 pub fn TuningList.savings(self, layout: Layout) -> Savings {
+  claim never panics except [overflowed]
   claim gain_of(result) == @accounts().books.column(layout).savings and result.amount() >= 0
 
   @tuner.savings(layout)
@@ -290,6 +307,7 @@ pub fn TuningList.savings(self, layout: Layout) -> Savings {
 
 // What converting would cost now, which is the amount that a layout's savings have to exceed.
 pub fn TuningList.conversion_cost(self, layout: Layout) -> Count {
+  claim never panics
   claim result == @accounts().conversion_cost(layout)
 
   @tuner.conversion_cost(layout)
@@ -300,6 +318,7 @@ pub fn TuningList.switches(self) -> [Switch] { @tuner.switches }
 
 // Returns the switches and forgets them, so that a long-lived list's history needn't keep growing.
 pub fn TuningList.take_switches(edit self) -> List<Switch> {
+  claim never panics
   claim result == (old self).switches() and @switches().is_empty()
   claim identical(@storage, old @storage) and @is_locked() == (old self).is_locked()
   claim @accounts() == old @accounts()
@@ -311,6 +330,7 @@ pub fn TuningList.take_switches(edit self) -> List<Switch> {
 pub fn TuningList.lock(edit self, layout: Layout) {
   spec locked = Accounts { ..old @accounts(), is_locked: true }
 
+  claim never panics except [overflowed]
   claim @is_locked() and @layout() == layout
   claim identical(@items(), old @items())
   claim if layout == old @layout() {
@@ -324,6 +344,7 @@ pub fn TuningList.lock(edit self, layout: Layout) {
 }
 
 pub fn TuningList.unlock(edit self) {
+  claim never panics except [overflowed]
   claim identical(@storage, old @storage) and not @is_locked()
   claim @has_accounts(Accounts { ..old @accounts(), is_locked: false }, old @switches())
 
@@ -333,6 +354,7 @@ pub fn TuningList.unlock(edit self) {
 pub fn TuningList.is_locked(self) -> Bool { @tuner.is_locked }
 
 fn TuningList.push_and_record(edit self, take item: T) {
+  claim never panics except [overflowed, "deep recursion"]
   claim @has_counted(old self, :insert, old @size())
 
   @insert_at(@size(), item)
@@ -341,6 +363,7 @@ fn TuningList.push_and_record(edit self, take item: T) {
 
 fn TuningList.pop_and_record(edit self) -> T {
   require not @is_empty()
+  claim never panics except [overflowed, "deep recursion"]
   claim @has_counted(old self, :remove, @size())
 
   item = @remove_at(@size() - 1)
@@ -351,6 +374,7 @@ fn TuningList.pop_and_record(edit self) -> T {
 // These two are inline so that the calls at an end get code of their own.
 inline fn TuningList.insert_at(edit self, index: Size, take item: T) {
   proved require index <= @size()
+  claim never panics except [overflowed, "deep recursion"]
   claim is_insertion(old @items(), index, old item, @items())
   claim @has_counted(old self, :insert, index)
 
@@ -361,6 +385,7 @@ inline fn TuningList.insert_at(edit self, index: Size, take item: T) {
 
 inline fn TuningList.remove_at(edit self, index: Size) -> T {
   proved require index < @size()
+  claim never panics except [overflowed, "deep recursion"]
   claim is_insertion(@items(), index, result, old @items())
   claim @has_counted(old self, :remove, index)
 
@@ -372,6 +397,7 @@ inline fn TuningList.remove_at(edit self, index: Size) -> T {
 
 inline fn TuningList.find_and_count(edit self, index: Size) {
   proved require index < @size()
+  claim never panics except [overflowed]
   claim @storage.has_found(index) and identical(@items(), old @items())
   claim @has_counted(old self, :get, index)
 
@@ -386,6 +412,7 @@ inline fn TuningList.find_and_count(edit self, index: Size) {
 
 fn TuningList.find_and_record(edit self, index: Size) {
   require index < @size()
+  claim never panics except [overflowed]
   claim @storage.has_found(index) and identical(@items(), old @items())
   claim @has_counted(old self, :get, index)
 
@@ -400,6 +427,7 @@ fn TuningList.find_and_record(edit self, index: Size) {
 
 fn TuningList.switch_to(edit self, layout: Layout) {
   proved require layout != @layout() and (@is_locked() or @tuner.pays_to_switch(layout))
+  claim never panics except [overflowed]
   claim identical(@items(), old @items())
   claim @has_switched(old @accounts(), old @switches(), layout)
 
@@ -409,6 +437,7 @@ fn TuningList.switch_to(edit self, layout: Layout) {
 
 fn TuningList.tune(edit self) {
   proved require @tuner.is_settled()
+  claim never panics except [overflowed]
   claim identical(@items(), old @items())
   claim @follows_from(old self) and @tuner.is_settled() and not @tuner.is_overdue()
   claim @is_tuned_from(old @accounts(), old @switches())

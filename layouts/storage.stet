@@ -4,7 +4,7 @@
 // from the size, the gap and the index, so the tuner works it out.
 
 import ../accounts { items_converted, items_flattened, shifts }
-import ../costs { Cost, resized }
+import ../costs { Cost, overflowed }
 import ../estimates { Operation }
 import ./array
 import ./gap_buffer { GapBuffer }
@@ -228,7 +228,7 @@ pub inline fn Storage.set(edit self, index: Size, take item: T, edit moved: Move
 pub inline fn Storage.insert(edit self, index: Size, take item: T, edit moved: Moved) -> Cost {
   proved require @is_valid() and index <= @size()
   claim is_small(result)
-  claim never panics except [resized, "deep recursion"]
+  claim never panics except [overflowed, "deep recursion"]
   claim @layout() == old @layout() and @has_any_gap_at(index + 1)
   claim @is_valid() and is_insertion(old @items(), index, old item, @items())
   claim moved.items
@@ -274,7 +274,7 @@ fn Storage.outgrow_slots(edit self, index: Size, take item: T, edit moved: Moved
 pub inline fn Storage.remove(edit self, index: Size, edit moved: Moved) -> (T, Cost) {
   proved require @is_valid() and index < @size()
   claim is_small(result.1)
-  claim never panics except [resized, "deep recursion"]
+  claim never panics except [overflowed, "deep recursion"]
   claim @layout() == old @layout() and @has_any_gap_at(index)
   claim @is_valid() and is_insertion(@items(), index, result.0, old @items())
   claim moved.items

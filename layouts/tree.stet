@@ -4,7 +4,7 @@
 
 part tree_proofs, tree_specs
 
-import ../costs { Cost, resized }
+import ../costs { Cost, overflowed, resized }
 import ./array
 import ./chunks
 import ./moves { Moved, count_moves }
@@ -192,7 +192,7 @@ pub inline fn Tree.at(self, index: Size) -> edit T {
 pub inline fn Tree.insert(edit self, index: Size, take item: T) -> Cost {
   require index <= @size
   proved require @is_valid()
-  claim never panics except [resized, "deep recursion"]
+  claim never panics except [overflowed, "deep recursion"]
   claim @is_valid()
     and is_insertion(old @items(), index, old item, @items())
     and @size == old @size + 1
@@ -221,7 +221,7 @@ pub inline fn Tree.insert(edit self, index: Size, take item: T) -> Cost {
 pub inline fn Tree.remove(edit self, index: Size) -> (T, Cost) {
   require index < @size
   proved require @is_valid()
-  claim never panics except [resized, "deep recursion"]
+  claim never panics except [overflowed, "deep recursion"]
   claim @is_valid()
     and is_insertion(@items(), index, result.0, old @items())
     and @size == old @size - 1
@@ -254,7 +254,7 @@ inline fn Tree.has_finger_on(self, index: Int) -> Bool {
 inline fn Tree.resize_chunk(edit self, index: Int, change: Change) -> Bool {
   proved require @is_valid() and (change == 1 or change == -1)
   proved require 0 <= index < @size or (index == -1 and @size == 0 and change == 1)
-  claim never panics except [resized]
+  claim never panics except [overflowed]
   claim @awaits_edit(index, change) and identical(@items(), old @items())
   claim @size == old @size + change and (not result or @finger.growth == 0)
 
