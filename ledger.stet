@@ -27,7 +27,7 @@ internal spec fn Costs.reports(self, books: Books) -> Bool {
     and @switching == books.switching
     and @locking == books.locking
     and every layout: Layout {
-      work_of(@estimates[Int(layout)]) == books.column(layout).estimated
+      work_of(@estimated(layout)) == books.column(layout).estimated
     }
 }
 

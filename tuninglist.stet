@@ -44,6 +44,10 @@ pub type TuningList<T: Owned> {
   claim @converted.items <= @accounts().books.switching + @accounts().books.locking
   claim every pub method except [get, lock, unlock, take_switches] { @follows_from(old self) }
   claim every pub method except [get] { @is_prompt_since(old self) }
+  claim every pub method except [get, lock] {
+    was = old @accounts().books
+    @accounts().books == was or @accounts().books.operations == was.operations + 1
+  }
 
 // The items in order, whatever the layout.
 pub spec fn TuningList.items(self) -> List<T> { @storage.items() }
@@ -165,7 +169,11 @@ pub fn TuningList.size(self) -> Size {
   @tuner.shape.size
 }
 
-pub fn TuningList.is_empty(self) -> Bool { @size() == 0 }
+pub fn TuningList.is_empty(self) -> Bool {
+  claim result == @items().is_empty()
+
+  @size() == 0
+}
 
 // Returns the item itself, which can be changed in place, or none if the index is out of range. A
 // read is counted like any other operation, so it edits the list.
@@ -351,7 +359,11 @@ pub fn TuningList.unlock(edit self) {
   @tuner.set_locked(false)
 }
 
-pub fn TuningList.is_locked(self) -> Bool { @tuner.is_locked }
+pub fn TuningList.is_locked(self) -> Bool {
+  claim result == @accounts().is_locked
+
+  @tuner.is_locked
+}
 
 fn TuningList.push_and_record(edit self, take item: T) {
   claim never panics except [overflowed, "deep recursion"]
