@@ -190,8 +190,12 @@ pub spec fn items_flattened(layout: Layout, size: Int, gap: Int) -> Int {
   if layout == :array { 0 } else if layout == :gap_buffer { size - gap } else { size }
 }
 
+pub spec fn cost_of_converting(source: Layout, target: Layout, size: Int, gap: Int) -> Int {
+  if target == source { 0 } else { 256 + items_converted(source, target, size, gap) }
+}
+
 pub spec fn Accounts.conversion_cost(self, target: Layout) -> Int {
-  if target == @layout { 0 } else { 256 + items_converted(@layout, target, @size, @gap) }
+  cost_of_converting(@layout, target, @size, @gap)
 }
 
 spec fn Accounts.surplus(self, layout: Layout) -> Int {

@@ -77,9 +77,18 @@ pub spec fn Ledger.books(self, current: Layout) -> Books {
 }
 
 spec fn Ledger.column(self, layout: Layout, current: Layout) -> Column {
-  savings = if layout == current { Gain {} } else { @gain(lead_of(layout, current)) }
+  savings = if layout == current {
+    Gain {}
+  } else {
+    @gain(Int(if layout == :tree { current } else { layout }))
+  }
+
   total = @exact_sum(work_done) + @exact_sum(Int(layout)) - savings.amount()
   Column { estimated: work_with(total, @exact_lookups(layout)), savings }
+}
+
+pub spec fn Ledger.lead(self, layout: Layout, current: Layout) -> Int {
+  @column(layout, current).savings.amount()
 }
 
 spec fn Ledger.gain(self, at: Int) -> Gain {

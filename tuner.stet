@@ -3,7 +3,9 @@
 // The functions that run on every operation are inline and take their layouts as literals, so that
 // each call and layout gets straight-line code of its own.
 
-import ./accounts { Accounts, Books, Estimates, Work, estimate, gain_of, is_edit }
+import ./accounts {
+  Accounts, Books, Estimates, Gain, Work, cost_of_converting, estimate, gain_of, is_edit,
+}
 import ./costs { Cost, Count, overflowed }
 import ./estimates { Operation, Shape, conversion_moves, operation_cost, with_base_cost }
 import ./layouts/new_tree
@@ -64,7 +66,7 @@ pub type Tuner {
       every layout: Layout {
         layout == @layout
           or @saved(layout) + Int(@run.allowed) * most_saved_by_a_read(@layout)
-            <= @conversion_cost(layout)
+            <= @threshold(layout)
       }
     }
 
@@ -131,17 +133,22 @@ inline fn cost_to_convert(source: Layout, target: Layout, shape: Shape) -> Count
 pub spec fn Tuner.is_settled(self) -> Bool { @run.count == 0 }
 
 spec fn Tuner.saved_with_run(self, layout: Layout) -> Int {
-  max(@saved(layout) + @run.cost(@layout) - @run.cost(layout), 0)
+  costs = @run.estimates()
+  max(@ledger.lead(layout, @layout) + costs.of(@layout).total() - costs.of(layout).total(), 0)
 }
 
 pub spec fn Tuner.pays_to_switch(self, layout: Layout) -> Bool {
-  @saved_with_run(layout) > @conversion_cost(layout)
+  @saved_with_run(layout) > @threshold(layout)
+}
+
+spec fn Tuner.threshold(self, layout: Layout) -> Int {
+  cost_of_converting(@layout, layout, @shape.size, @shape.gap)
 }
 
 pub spec fn Tuner.is_overdue(self) -> Bool {
   opaque
 
-  not @is_locked and Layout.all.any(layout => @pays_to_switch(layout))
+  not @is_locked and any layout: Layout { @pays_to_switch(layout) }
 }
 
 pub spec fn Tuner.operations(self) -> Int { @ledger.operations + @run.count }
@@ -290,7 +297,7 @@ pub inline fn Tuner.defer_read(edit self, index: ProofOnly<Size>, search_lookups
     lookups: slot_lookups(was.layout) + if was.layout == :tree { search_lookups } else { 0 },
   }
 
-  proved require @can_defer_read() and @has_searches_of(search_lookups == 0)
+  proved require @run.count < @run.allowed and @has_searches_of(search_lookups == 0)
   proved require @layout == :tree or search_lookups == new_tree.lookups_for(@shape.size, index)
   require search_lookups <= max_search_lookups
   claim never panics
@@ -320,9 +327,8 @@ pub inline fn Tuner.defer_edit_at_end(edit self, size: Size) {
 
   spec work = Work { moves: 1, lookups: 1 }
 
-  proved require @layout == :array
-  proved require (size == @shape.size + 1 and @can_defer_push())
-    or (size == @shape.size - 1 and @can_defer_pop())
+  proved require @layout == :array and @run.count < @run.allowed and @shape.gap == @shape.size
+  proved require size == @shape.size + 1 or (size == @shape.size - 1 and size >= @run.least_size)
   claim never panics
   claim was.allows(operation, work) and @accounts() == was.after(operation, work)
   claim not @is_overdue() and @accounts().due_layout() is none
@@ -410,13 +416,12 @@ fn Run.add_to(self, edit ledger: Ledger, current: Layout) {
 pub fn Tuner.record_switch(edit self, target: Layout) {
   proved require target != @layout and (@is_locked or @pays_to_switch(target))
   claim never panics except [overflowed]
-  claim every layout: Layout { @savings(layout) == Savings {} }
+  claim every layout: Layout { @accounts().books.column(layout).savings == Gain {} }
   claim @accounts() == (old self).accounts().after_switch(target)
     and @is_settled()
     and not @is_overdue()
   claim (old self).accounts().is_recorded(target, old @switches, @switches)
-  claim @is_locked
-    or @ledger.switching == old @ledger.switching + (old self).conversion_cost(target)
+  claim @is_locked or @ledger.switching == old @ledger.switching + (old self).threshold(target)
 
   @end_run()
   conversion_cost = @conversion_cost(target)

@@ -38,7 +38,7 @@ pub type TuningList<T: Owned> {
 }
   claim @tuner.layout == @storage.layout()
   claim @storage.has_any_gap_at(@tuner.shape.gap)
-  claim @storage.is_valid() and @tuner.shape.size == @storage.size()
+  claim @storage.is_valid() and @tuner.shape.size == @storage.length()
   claim @tuner.has_searches_of(@storage.is_lone_chunk())
   claim @moved.items == @accounts().books.spent.moves
   claim @converted.items <= @accounts().books.switching + @accounts().books.locking
@@ -385,7 +385,7 @@ fn TuningList.pop_and_record(edit self) -> T {
 
 // These two are inline so that the calls at an end get code of their own.
 inline fn TuningList.insert_at(edit self, index: Size, take item: T) {
-  proved require index <= @size()
+  proved require index <= @tuner.shape.size
   claim never panics except [overflowed, "deep recursion"]
   claim is_insertion(old @items(), index, old item, @items())
   claim @has_counted(old self, :insert, index)
@@ -396,7 +396,7 @@ inline fn TuningList.insert_at(edit self, index: Size, take item: T) {
 }
 
 inline fn TuningList.remove_at(edit self, index: Size) -> T {
-  proved require index < @size()
+  proved require index < @tuner.shape.size
   claim never panics except [overflowed, "deep recursion"]
   claim is_insertion(@items(), index, result, old @items())
   claim @has_counted(old self, :remove, index)
@@ -408,7 +408,7 @@ inline fn TuningList.remove_at(edit self, index: Size) -> T {
 }
 
 inline fn TuningList.find_and_count(edit self, index: Size) {
-  proved require index < @size()
+  proved require index < @tuner.shape.size
   claim never panics except [overflowed]
   claim @storage.has_found(index) and identical(@items(), old @items())
   claim @has_counted(old self, :get, index)
@@ -438,7 +438,7 @@ fn TuningList.find_and_record(edit self, index: Size) {
 }
 
 fn TuningList.switch_to(edit self, layout: Layout) {
-  proved require layout != @layout() and (@is_locked() or @tuner.pays_to_switch(layout))
+  proved require layout != @tuner.layout and (@tuner.is_locked or @tuner.pays_to_switch(layout))
   claim never panics except [overflowed]
   claim identical(@items(), old @items())
   claim @has_switched(old @accounts(), old @switches(), layout)

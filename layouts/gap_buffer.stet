@@ -12,11 +12,17 @@ pub type GapBuffer<T: Owned> { slots: List<T?>, pub readonly gap: Size, gap_size
 pub spec fn GapBuffer.items(self) -> List<T> {
   opaque
 
-  claim result.size == @size()
-  claim every index in 0..@size() { identical(@slots[@slot_of(index)], some(result[index])) }
+  claim result.size == @length()
+  claim every index in 0..@length() { identical(@slots[@position_of(index)], some(result[index])) }
 
-  range_list(0, @size()).map(index => @slots[@slot_of(index)] else never)
+  range_list(0, @length()).map(index => @slots[@position_of(index)] else never)
 }
+
+spec fn GapBuffer.position_of(self, index: Int) -> Int {
+  if index < @gap { index } else { index + @gap_size }
+}
+
+pub spec fn GapBuffer.length(self) -> Int { @slots.size - @gap_size }
 
 pub fn GapBuffer.of(take packed: Packed<T>, gap: Size, edit moved: Moved) -> GapBuffer<T> {
   proved require packed.is_valid()

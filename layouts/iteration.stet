@@ -5,7 +5,7 @@ import ./storage { Storage }
 // The items come in runs that are stored together. `index` is where the next run starts, and `at`
 // is the position in this one.
 pub type Items<T: Owned> { storage: read Storage<T>, index: Size, run: Run<T>, at: Size }
-  claim @storage.is_valid() and @run.size() <= @index <= @storage.size() and @at <= @run.size()
+  claim @storage.is_valid() and @run.size() <= @index <= @storage.length() and @at <= @run.size()
   claim @run.is_part_of(@storage.items(), @index - @run.size()) and can_start_run(@storage, @index)
 
 // Only one of these has any items.
@@ -23,7 +23,7 @@ spec fn Run.is_part_of(self, whole: List<T>, start: Int) -> Bool {
 
 spec fn can_start_run<T: Owned>(stored: Storage<T>, index: Int) -> Bool {
   if stored is :two_stacks(stacks) {
-    index == 0 or index == stacks.gap() or index == stacks.size()
+    index == 0 or stacks.has_gap_at(index) or index == stacks.length()
   } else {
     true
   }
@@ -76,7 +76,7 @@ pub Items<T> is Iterator {
 }
 
 fn run_from<T: Owned>(stored: Storage<T>, index: Size) -> Run<T> {
-  proved require stored.is_valid() and index < stored.size() and can_start_run(stored, index)
+  proved require stored.is_valid() and index < stored.length() and can_start_run(stored, index)
   claim never panics
   claim result.size() > 0 and result.is_part_of(stored.items(), index)
   claim can_start_run(stored, index + result.size())

@@ -15,9 +15,13 @@ pub spec fn Ring.items(self) -> List<T> {
   opaque
 
   claim result.size == @size
-  claim every index in 0..@size { identical(@slots[@slot_of(index)], some(result[index])) }
+  claim every index in 0..@size { identical(@slots[@position_of(index)], some(result[index])) }
 
-  range_list(0, @size).map(index => @slots[@slot_of(index)] else never)
+  range_list(0, @size).map(index => @slots[@position_of(index)] else never)
+}
+
+spec fn Ring.position_of(self, index: Int) -> Int {
+  if @start + index < @slots.size { @start + index } else { @start + index - @slots.size }
 }
 
 pub fn Ring.of(take packed: Packed<T>) -> Ring<T> {

@@ -37,7 +37,7 @@ pub type Storage<T: Owned> =
   | tree(Box<Tree<T>>)
 
 pub spec fn Storage.items(self) -> List<T> {
-  claim if @is_valid() { result.size == @size() }
+  claim if @is_valid() { result.size == @length() }
 
   match self {
     :array(items) => items
@@ -48,9 +48,21 @@ pub spec fn Storage.items(self) -> List<T> {
   }
 }
 
+// This is `size`, for claims on types and for `proved require`. If one of those called code that
+// has a guard, every program that uses the package would have to prove it all again.
+pub spec fn Storage.length(self) -> Int {
+  match self {
+    :array(items) => items.size
+    :ring(ring) => ring.size
+    :gap_buffer(buffer) => buffer.length()
+    :two_stacks(stacks) => stacks.length()
+    :tree(tree) => tree.size
+  }
+}
+
 pub spec fn Storage.is_valid(self) -> Bool {
   match self {
-    :gap_buffer(buffer) => buffer.size() <= short_size
+    :gap_buffer(buffer) => buffer.length() <= short_size
     :tree(tree) => tree.is_valid()
     else => true
   }
@@ -58,7 +70,7 @@ pub spec fn Storage.is_valid(self) -> Bool {
 
 // Whether a tree of these items has just one chunk: this tree, or else a new one.
 pub spec fn Storage.is_lone_chunk(self) -> Bool {
-  if self is :tree(tree) { tree.is_lone_chunk() } else { @items().size < 2 * chunk_width }
+  if self is :tree(tree) { tree.is_lone_chunk() } else { @length() < 2 * chunk_width }
 }
 
 // `at` can be used for this index.
@@ -186,7 +198,7 @@ pub inline fn Storage.at(self, index: Size) -> edit T {
 
 // This has to come before `at`.
 pub inline fn Storage.find(edit self, index: Size) -> Cost {
-  proved require @is_valid() and index < @size()
+  proved require @is_valid() and index < @length()
   claim is_small(result)
   claim never panics
   claim @is_valid() and @has_found(index) and identical(@items(), old @items())
@@ -197,7 +209,7 @@ pub inline fn Storage.find(edit self, index: Size) -> Cost {
 }
 
 pub fn Storage.peek(self, index: Size) -> read T {
-  proved require @is_valid() and index < @size()
+  proved require @is_valid() and index < @length()
   claim never panics
   claim identical(result, @items()[index])
 
@@ -211,7 +223,7 @@ pub fn Storage.peek(self, index: Size) -> read T {
 }
 
 pub inline fn Storage.set(edit self, index: Size, take item: T, edit moved: Moved) -> (T, Cost) {
-  proved require @is_valid() and index < @size()
+  proved require @is_valid() and index < @length()
   claim is_small(result.1)
   claim never panics
   claim @layout() == old @layout()
@@ -226,7 +238,7 @@ pub inline fn Storage.set(edit self, index: Size, take item: T, edit moved: Move
 }
 
 pub inline fn Storage.insert(edit self, index: Size, take item: T, edit moved: Moved) -> Cost {
-  proved require @is_valid() and index <= @size()
+  proved require @is_valid() and index <= @length()
   claim is_small(result)
   claim never panics except [overflowed, "deep recursion"]
   claim @layout() == old @layout() and @has_any_gap_at(index + 1)
@@ -256,7 +268,7 @@ pub inline fn Storage.insert(edit self, index: Size, take item: T, edit moved: M
 // Inserts an item in a gap buffer that's about to be too long for slots. This is how it grows, so
 // moving its items to the stacks isn't counted.
 fn Storage.outgrow_slots(edit self, index: Size, take item: T, edit moved: Moved) {
-  proved require self is :gap_buffer(_) and index <= @size()
+  proved require self is :gap_buffer(_) and index <= @length()
   claim never panics
   claim self is :two_stacks(stacks) and stacks.gap() == index + 1
   claim is_insertion(old @items(), index, old item, @items())
@@ -272,7 +284,7 @@ fn Storage.outgrow_slots(edit self, index: Size, take item: T, edit moved: Moved
 }
 
 pub inline fn Storage.remove(edit self, index: Size, edit moved: Moved) -> (T, Cost) {
-  proved require @is_valid() and index < @size()
+  proved require @is_valid() and index < @length()
   claim is_small(result.1)
   claim never panics except [overflowed, "deep recursion"]
   claim @layout() == old @layout() and @has_any_gap_at(index)

@@ -313,7 +313,7 @@ inline fn Tree.put_down_held(edit self) {
   proved require @held.is_empty()
     or (@finger.place.twig.number < @twigs.spans.size
       and @finger.place.at < lanes
-      and @held_offset <= @chunk(@finger.place).size)
+      and @held_offset <= @finger_chunk().size)
   claim never panics
   claim @held.is_empty() and @twigs.spans == old @twigs.spans
   claim (old self).has_same_chunks(@twigs)

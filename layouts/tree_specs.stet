@@ -10,10 +10,14 @@ pub spec fn Tree.items(self) -> List<T> {
   if @others.has_finger { @others.before + @finger_items() + @others.after } else { @others.before }
 }
 
-spec fn Tree.finger_items(self) -> List<T> {
+spec fn Tree.finger_chunk(self) -> List<T> {
   (twig, at) = (@finger.place.twig.number, @finger.place.at)
-  if not (twig < @twigs.spans.size and at < lanes) { return [] }
-  chunk = @twigs.child(twig, at)
+  if twig < @twigs.spans.size and at < lanes { @twigs.child(twig, at) } else { [] }
+}
+
+// The finger's chunk, with the held item in its place.
+spec fn Tree.finger_items(self) -> List<T> {
+  chunk = @finger_chunk()
   if @held.is_empty() or @held_offset > chunk.size { return chunk }
   chunk[..@held_offset] + @held + chunk[@held_offset..]
 }
@@ -33,7 +37,7 @@ spec fn Tree.is_sound(self, loose: Int) -> Bool {
   @is_laid_out(loose)
     and @knows_sizes()
     and if @others.has_finger {
-      @chunk(@finger.place).size + @held.size == @finger.size
+      @finger_chunk().size + @held.size == @finger.size
         and (@held.is_empty()
           or (@held.size == 1 and @held_offset < @finger.size and @finger.growth == 0))
     } else {
@@ -156,7 +160,7 @@ spec fn Tree.awaits_edit(self, index: Int, change: Int) -> Bool {
   @others.has_finger
     and @is_laid_out(start)
     and @held.is_empty()
-    and @chunk(@finger.place).size + change == @finger.size
+    and @finger_chunk().size + change == @finger.size
     and @knows_sizes()
     and is_good_width(@finger.size - change, @size - change)
     and (start <= index < start + @finger.size - change or @size == change)

@@ -12,6 +12,10 @@ pub type TwoStacks<T: Owned> { sides: [List<T>; 2] }
 
 pub spec fn TwoStacks.items(self) -> List<T> { @sides[before] + @sides[after].reversed() }
 
+pub spec fn TwoStacks.length(self) -> Int { @sides[before].size + @sides[after].size }
+
+pub spec fn TwoStacks.has_gap_at(self, index: Int) -> Bool { index == @sides[before].size }
+
 pub fn TwoStacks.of(take items: List<T>, gap: Size, edit moved: Moved) -> TwoStacks<T> {
   proved require gap <= items.size
   claim never panics
@@ -47,7 +51,7 @@ pub inline fn TwoStacks.at(self, index: Size) -> edit T {
 }
 
 pub inline fn TwoStacks.insert(edit self, index: Size, take item: T, edit moved: Moved) {
-  proved require index <= @size()
+  proved require index <= @length()
   claim never panics
   claim is_insertion(old @items(), index, old item, @items()) and @gap() == index + 1
   claim moved.items == old moved.items + 1 + (index - old @gap()).abs()
@@ -58,7 +62,7 @@ pub inline fn TwoStacks.insert(edit self, index: Size, take item: T, edit moved:
 }
 
 pub inline fn TwoStacks.remove(edit self, index: Size, edit moved: Moved) -> T {
-  proved require index < @size()
+  proved require index < @length()
   claim never panics
   claim is_insertion(@items(), index, result, old @items()) and @gap() == index
   claim moved.items == old moved.items + 1 + max(index - old @gap(), old @gap() - index - 1)
@@ -69,7 +73,7 @@ pub inline fn TwoStacks.remove(edit self, index: Size, edit moved: Moved) -> T {
 }
 
 fn TwoStacks.move_gap(edit self, gap: Size, edit moved: Moved) {
-  proved require gap <= @size()
+  proved require gap <= @length()
   claim never panics
   claim identical(@items(), old @items()) and @gap() == gap
   claim moved.items == old moved.items + (gap - old @gap()).abs()
