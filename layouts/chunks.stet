@@ -6,16 +6,18 @@ import ./order { is_part }
 import ./pool { Child, cut_at }
 
 // The last chunk takes the remainder too, so only a lone chunk can be narrow.
+pub spec fn are_cut_from<T: Owned>(chunks: [Child<List<T>>], items: List<T>) -> Bool {
+  chunks.size == max(items.size / chunk_width, 1) and every at, chunk in chunks {
+    chunk.start == at * chunk_width
+      and is_part(chunk.value, items, chunk.start, cut_at(chunks, at + 1, items.size))
+  }
+}
+
 pub fn from_list<T: Owned>(take items: List<T>, edit moved: Moved) -> List<Child<List<T>>> {
   spec all = old items
 
   claim never panics
-  claim result.size == max(all.size / chunk_width, 1)
-  claim moved.items == old moved.items + all.size
-  claim every at, chunk in result {
-    chunk.start == at * chunk_width
-      and is_part(chunk.value, all, chunk.start, cut_at(result, at + 1, all.size))
-  }
+  claim are_cut_from(result, all) and moved.items == old moved.items + all.size
 
   count = max(items.size / chunk_width, 1)
   var chunks = List<Child<List<T>>>()

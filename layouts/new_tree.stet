@@ -92,6 +92,8 @@ spec fn group_count(chunks: Int) -> Int {
 }
 
 spec fn in_top_group(chunks: Int, chunk: Int) -> Int {
+  opaque
+
   require 0 <= chunk <= chunks < group_size and chunks > 0
   claim (if chunks == 1 { 0 } else { 1 }) <= result <= 68 by {
     tables_are_sound(chunks)
@@ -104,7 +106,10 @@ spec fn in_top_group(chunks: Int, chunk: Int) -> Int {
 }
 
 spec fn in_lower_group(digits: Int, unmatched: Int) -> Int {
+  opaque
+
   require 0 <= digits < group_size and 0 <= unmatched <= group_size
+  claim 4 <= result <= 68
 
   Int(tables.digit_sums[digits]) + tables.for_lower_group[unmatched]
 }
@@ -122,22 +127,45 @@ proof fn remainder_is_in_last_chunk(chunks: Int) {
   decreases chunks
   claim lookups_in_groups(chunks, chunks) == lookups_in_groups(chunks, chunks - 1)
 
-  (digits, higher, last) = (chunks & (group_size - 1), chunks >> group_bits, chunks - 1)
-  if digits > 0 { tables_are_sound(digits) }
-  if chunks >= group_size {
-    prove lookups_in_groups(chunks, chunks)
-      == in_lower_group(digits, 0) + lookups_in_groups(higher, higher)
-    if digits > 0 {
-      prove last ^ chunks == digits ^ (digits - 1) by bits
-      prove last & (group_size - 1) == digits - 1 and last >> group_bits == higher
-      prove in_lower_group(digits - 1, last ^ chunks) == in_lower_group(digits, 0)
-    } else {
-      prove last ^ chunks >= group_size by bits
-      prove last & (group_size - 1) == group_size - 1 and last >> group_bits == higher - 1
-      prove in_lower_group(group_size - 1, group_size) == in_lower_group(0, 0)
-      remainder_is_in_last_chunk(higher)
-    }
+  if chunks < group_size {
+    last_digits_match(chunks)
+  } else {
+    (digits, higher) = (chunks % group_size, chunks / group_size)
+    lower_group_is_added(chunks, chunks)
+    lower_group_is_added(chunks, chunks - 1)
+    borrows_from_higher(chunks)
+    if digits > 0 { last_digits_match(digits) } else { remainder_is_in_last_chunk(higher) }
+    prove in_lower_group(group_size - 1, group_size) == in_lower_group(0, 0)
   }
+}
+
+proof fn lower_group_is_added(chunks: Int, chunk: Int) {
+  require 0 <= chunk <= chunks and group_size <= chunks <= 1 << 50
+  claim lookups_in_groups(chunks, chunk)
+    == in_lower_group(chunk % group_size, min(chunk ^ chunks, group_size))
+      + lookups_in_groups(chunks / group_size, chunk / group_size)
+}
+
+proof fn borrows_from_higher(chunks: Int) {
+  spec digits = chunks % group_size
+
+  require group_size <= chunks <= 1 << 50
+
+  claim chunks ^ chunks == 0
+  claim if digits > 0 {
+    (chunks - 1) ^ chunks == (digits - 1) ^ digits
+  } else {
+    (chunks - 1) ^ chunks >= group_size
+  } by bits
+}
+
+proof fn last_digits_match(digits: Int) {
+  require 0 < digits < group_size
+  claim (digits - 1) ^ digits < group_size
+    and in_top_group(digits, digits) == in_top_group(digits, digits - 1)
+  claim in_lower_group(digits, 0) == in_lower_group(digits - 1, (digits - 1) ^ digits)
+
+  tables_are_sound(digits)
 }
 
 // The build works this out, since a proof can't go through the tables.

@@ -4,7 +4,7 @@ import ./new_tree { branch_width, chunk_width }
 import ./nodes { NodeId }
 import ./pool { Child, Pool, cut_at, is_level }
 import ./spans { Span, are_apart, sum_of_widths, widest_child }
-import ./starts { lanes, max_narrow_height }
+import ./starts { lanes, max_narrow_height, nowhere_at }
 
 // `size` is the number of items that the nodes know of.
 pub spec data Outline {
@@ -126,10 +126,14 @@ pub spec fn has_good_chunks(twig: Span, size: Int, loose: Int) -> Bool {
   }
 }
 
-pub spec fn Outline.has_good_chunks_except(self, loose: Int) -> Bool {
+pub spec fn all_have_good_chunks(twigs: [Span], size: Int, loose: Int) -> Bool {
   opaque
 
-  every number in 0..@twigs.size { has_good_chunks(@twig(number), @size, loose) }
+  every number in 0..twigs.size { has_good_chunks(twigs[number], size, loose) }
+}
+
+pub spec fn Outline.has_good_chunks_except(self, loose: Int) -> Bool {
+  all_have_good_chunks(@twigs, @size, loose)
 }
 
 // A new tree is finished up to its top level, whose nodes are these.
@@ -223,6 +227,21 @@ pub proof fn has_one_parent(tree: Outline, parent: Int, child: Int) {
   }
 }
 
+pub proof fn child_is_linked(tree: Outline, parent: Int, at: Int) {
+  spec span = tree.branches.span(parent)
+
+  require tree.is_linked() and 0 <= at < span.count()
+
+  claim tree.has_node_at(
+    tree.branches.child(parent, at).number,
+    span.height - 1,
+    span.cuts[at],
+    span.cuts[at + 1],
+  )
+
+  prove tree.links_down(parent)
+}
+
 // If a chunk keeps a position, then so does each node above it.
 pub proof fn node_survives(tree: Outline, number: Int, height: Int, index: Int, change: Int) {
   require tree.is_linked() and tree.has(number, height) and height >= 0
@@ -293,5 +312,33 @@ pub proof fn node_is_wide(tree: Outline, number: Int, height: Int, loose: Int) {
     }
 
     prove span.cuts[4] - span.cuts[0] >= 4 * (1 << (2 * height - 2))
+  }
+}
+
+// A sparse node and its neighbor have enough children for one node, and their starts fit in one.
+pub proof fn can_join(tree: Outline, parent: Int, at: Int, height: Int, sparse: Int) {
+  spec left = tree.branches.child(parent, at - 1).number
+  spec right = tree.branches.child(parent, at).number
+  spec first = tree.span(left, height)
+  spec second = tree.span(right, height)
+
+  require tree.is_linked() and tree.has_good_chunks_except(-1) and tree.size <= 1 << 56
+  require height >= 0
+    and tree.has(parent, height + 1)
+    and 0 < at < tree.branches.span(parent).count()
+  require (sparse == left or sparse == right) and tree.is_balanced_except(sparse, height)
+  require tree.span(sparse, height).count() < branch_width / 2
+
+  claim left != right
+    and branch_width / 2 <= first.count() + second.count() < lanes + branch_width / 2
+  claim first.width() + second.width() < nowhere_at(height)
+
+  child_is_linked(tree, parent, at - 1)
+  child_is_linked(tree, parent, at)
+  prove tree.encloses(tree.branches.span(parent)) and tree.branches.span(parent).is_sound()
+  prove left != right and first.count() + second.count() < lanes + branch_width / 2 - 1
+  if height <= max_narrow_height {
+    node_is_narrow(tree, left, height, sparse, height, -1)
+    node_is_narrow(tree, right, height, sparse, height, -1)
   }
 }

@@ -3,7 +3,7 @@
 
 import ./new_tree { branch_width }
 import ./nodes { Blank, Node, NodeId, Row, share }
-import ./spans { Span, are_apart, is_rising, sum_of_widths, widest_child }
+import ./spans { Span, are_apart, is_level_moved, is_rising, sum_of_widths, widest_child }
 import ./starts { Change, Starts, lanes, nowhere_at }
 
 pub type Pool<C: Owned> {
@@ -186,14 +186,7 @@ pub inline fn Pool.resize(edit self, id: NodeId, offset: Int, change: Change) {
   proved require span.width() + change < nowhere_at(span.height)
   claim never panics
   claim @has_children_of(old self)
-  claim every number in 0..@spans.size {
-    was = (old self).span(number)
-    if was.height == span.height {
-      @span(number).is_moved_from(was, index, change)
-    } else {
-      @span(number) == was
-    }
-  }
+  claim is_level_moved(@spans, old @spans, span.height, index, change)
 
   @nodes[id.number].starts.resize(offset, change)
   @spans = proof_only(

@@ -1,9 +1,10 @@
 // Why a tree still fits together after two neighbors have shared their children in another way.
-// That covers a split, where the right one is new, and a join, where it may be left unused.
+// That covers a split, where the right one is new, and a join, where it may be left unused. The
+// last lemmas are for a change in a twig's chunks, and in the root.
 
-import ./outline { Outline, has_one_parent, nodes_are_apart }
+import ./outline { Outline, has_one_parent, node_is_wide, nodes_are_apart }
 import ./pool { Pool }
-import ./spans { are_apart }
+import ./spans { Span, are_apart }
 
 // The left neighbor is the parent's child at `at`, and `height` is the neighbors'. `regrouped` is
 // the tree before the parent has been told.
@@ -26,6 +27,8 @@ spec fn Regrouping.is_in_pair(self, number: Int, height: Int) -> Bool {
 }
 
 pub spec fn Regrouping.is_sound(self) -> Bool {
+  opaque
+
   (span, last) = (@was.branches.span(@parent), @at + Int(@had_right()))
   cut = @regrouped.span(@left, @height).end()
   @was.has_root()
@@ -93,6 +96,33 @@ pub spec fn Regrouping.leads_to(self, tree: Outline) -> Bool {
           @regrouped.branches.child(@parent, at + had - has).number
         }
     }
+}
+
+// What a pool says of a pair that it has regrouped is enough.
+pub proof fn pair_is_sound(change: Regrouping) {
+  spec was = change.was
+  spec span = was.branches.span(change.parent)
+  spec last = change.at + Int(change.had_right())
+  spec left = change.regrouped.span(change.left, change.height)
+  spec right = change.regrouped.span(change.right, change.height)
+
+  require was.has_root() and was.is_linked() and change.height >= 0 and change.left != change.right
+  require was.has(change.parent, change.height + 1) and 0 <= change.at <= last < span.count()
+  require was.branches.child(change.parent, change.at).number == change.left
+  require not change.had_right() or was.branches.child(change.parent, last).number == change.right
+  require change.changes_only_the_pair() and left.is_used() and left.height == change.height
+  require left.start() == was.span(change.left, change.height).start()
+  require not right.is_used() or (right.height == change.height and right.start() == left.end())
+  require (if right.is_used() { right } else { left }).end()
+    == was.span(if change.had_right() { change.right } else { change.left }, change.height).end()
+
+  claim change.is_sound() and change.regrouped.branches.span(change.parent) == span
+  claim left.start() == span.cuts[change.at]
+  claim not right.is_used() or span.cuts[change.at] < left.end() < span.cuts[last + 1]
+
+  has_one_parent(was, change.parent, change.at)
+  unfold change.changes_only_the_pair()
+  prove left.is_sound() and right.is_sound()
 }
 
 proof fn pair_was_linked(change: Regrouping) {
@@ -249,4 +279,136 @@ pub proof fn regrouping_keeps_balance(change: Regrouping, tree: Outline, loose: 
   pair_was_linked(change)
   other_is_kept(change, tree, change.parent, change.height + 1)
   unfold change.changes_only_the_pair()
+}
+
+pub proof fn twig_keeps_links(tree: Outline, was: Outline, twig: Int) {
+  require was.has_root() and was.is_linked() and was.is_balanced() and was.twig(twig).is_used()
+  require identical(tree, Outline { ..was, twigs: tree.twigs }) and are_apart(tree.twigs)
+  require tree.has_node_at(twig, 0, was.twig(twig).start(), was.twig(twig).end())
+  require tree.twigs.size >= was.twigs.size and every number in 0..tree.twigs.size {
+    tree.twig(number).is_sound() and (number == twig or tree.twig(number) == was.twig(number))
+  }
+
+  claim tree.has_root() and tree.is_linked() and tree.is_balanced_except(twig, 0)
+
+  prove every number in 0..tree.branches.spans.size { tree.links_down(number) } by {
+    prove was.links_down(number)
+  }
+}
+
+// The two trees differ only in that the taller has a root with one child, which is the other's.
+pub spec fn is_one_taller(tall: Outline, short: Outline) -> Bool {
+  tall.height == short.height + 1
+    and short.height >= 0
+    and tall.size == short.size
+    and tall.twigs == short.twigs
+    and not short.branches.span(tall.root).is_used()
+    and tall.branches.span(tall.root).count() == 1
+    and tall.branches.child(tall.root, 0).number == short.root
+    and (tall.branches.differs_only_at(short.branches, tall.root, tall.root)
+      or short.branches.differs_only_at(tall.branches, tall.root, tall.root))
+}
+
+proof fn has_same_node(tall: Outline, short: Outline, number: Int, height: Int) {
+  require is_one_taller(tall, short) and (height == 0 or number != tall.root)
+  claim tall.span(number, height) == short.span(number, height)
+  claim height == 0 or every at in 0..tall.branches.span(number).count() {
+    tall.branches.child(number, at) == short.branches.child(number, at)
+  }
+}
+
+proof fn has_same_link(tall: Outline, short: Outline, number: Int, at: Int) {
+  spec span = tall.branches.span(number)
+  spec child = tall.branches.child(number, at).number
+
+  require is_one_taller(tall, short) and number != tall.root and 0 <= at < span.count()
+  require short.is_linked() or (tall.is_linked() and tall.has_root())
+
+  claim tall.has_node_at(child, span.height - 1, span.cuts[at], span.cuts[at + 1])
+  claim short.has_node_at(child, span.height - 1, span.cuts[at], span.cuts[at + 1])
+
+  has_same_node(tall, short, number, 1)
+  if short.is_linked() {
+    has_one_parent(short, number, at)
+  } else {
+    has_one_parent(tall, number, at)
+  }
+
+  prove span.height == 1 or child != tall.root
+  has_same_node(tall, short, child, span.height - 1)
+}
+
+pub proof fn root_is_added(tall: Outline, short: Outline) {
+  require is_one_taller(tall, short) and short.has_root() and short.is_linked()
+  require short.is_balanced_except(short.root, short.height) and short.size <= 1 << 56
+  require short.span(short.root, short.height).count() >= 4
+  require tall.has_node_at(tall.root, tall.height, 0, tall.size + 1)
+  claim tall.has_root() and tall.is_linked() and tall.is_balanced_except(short.root, short.height)
+  claim tall.span(short.root, short.height) == short.span(short.root, short.height)
+
+  node_is_wide(short, short.root, short.height, short.root)
+  prove short.height < 31
+  has_same_node(tall, short, short.root, short.height)
+  prove every number in 0..tall.branches.spans.size {
+    number == tall.root or tall.branches.span(number) == short.branches.span(number)
+  } by {
+    if number != tall.root { has_same_node(tall, short, number, 1) }
+  }
+
+  prove every number in 0..tall.branches.spans.size {
+    every at in 0..tall.branches.span(number).count() {
+      span = tall.branches.span(number)
+      tall.has_node_at(
+        tall.branches.child(number, at).number,
+        span.height - 1,
+        span.cuts[at],
+        span.cuts[at + 1],
+      )
+    }
+  } by {
+    if number != tall.root { has_same_link(tall, short, number, at) }
+  }
+
+  prove tall.is_linked()
+  prove every number: Int { number == short.root or not short.has(number, short.height) } by {
+    if number != short.root { nodes_are_apart(short, number, short.root, short.height) }
+  }
+}
+
+pub proof fn root_is_removed(short: Outline, tall: Outline) {
+  require is_one_taller(tall, short) and tall.has_root() and tall.is_linked()
+  require tall.is_balanced_except(tall.root, tall.height)
+  claim short.has_root() and short.is_linked() and short.is_balanced()
+
+  has_one_parent(tall, tall.root, 0)
+  prove tall.has_node_at(short.root, short.height, 0, tall.size + 1)
+  has_same_node(tall, short, short.root, short.height)
+  prove every number in 0..short.branches.spans.size {
+    span = short.branches.span(number)
+    not span.is_used() or (span == tall.branches.span(number) and span.height < tall.height)
+  } by {
+    if number != tall.root {
+      has_same_node(tall, short, number, 1)
+      nodes_are_apart(tall, number, tall.root, tall.height)
+    }
+  }
+
+  prove every number in 0..short.branches.spans.size {
+    every at in 0..short.branches.span(number).count() {
+      span = short.branches.span(number)
+      short.has_node_at(
+        short.branches.child(number, at).number,
+        span.height - 1,
+        span.cuts[at],
+        span.cuts[at + 1],
+      )
+    }
+  } by {
+    if number != tall.root and 0 <= at < short.branches.span(number).count() {
+      has_same_node(tall, short, number, 1)
+      has_same_link(tall, short, number, at)
+    }
+  }
+
+  prove short.is_linked()
 }

@@ -79,6 +79,22 @@ pub spec fn Span.is_moved_from(self, was: Span, index: Int, change: Int) -> Bool
     and every at in 0..@cuts.size { @cuts[at] == cut_after(was.cuts[at], index, change) }
 }
 
+pub spec fn is_level_moved(
+  spans: [Span],
+  was: [Span],
+  height: Int,
+  index: Int,
+  change: Int,
+) -> Bool {
+  spans.size == was.size and every number, span in spans {
+    if was[number].height == height {
+      span.is_moved_from(was[number], index, change)
+    } else {
+      span == was[number]
+    }
+  }
+}
+
 // The child that holds an index would still have a position after this change in its size.
 pub spec fn Span.survives(self, index: Int, change: Int) -> Bool {
   every at in 0..@count() {

@@ -12,12 +12,16 @@ import ./new_tree { branch_width, chunk_width }
 import ./nodes { NodeId }
 import ./order { is_insertion, is_part }
 import ./outline {
-  Outline, chunk_size, chunks_are_apart, has_good_chunks, has_one_parent, is_good_width, is_mended,
-  level_is_built, node_is_narrow, node_is_wide, node_survives, nodes_are_apart,
+  Outline, all_have_good_chunks, can_join, child_is_linked, chunk_size, chunks_are_apart,
+  has_good_chunks, has_one_parent, is_good_width, is_mended, level_is_built, node_is_narrow,
+  node_is_wide, node_survives, nodes_are_apart,
 }
 import ./pool { Child, Pool, cut_at, is_level }
-import ./regrouping { Regrouping, regrouping_keeps_balance, regrouping_keeps_links }
-import ./spans { Span, are_apart, cut_after, widest_child }
+import ./regrouping {
+  Regrouping, pair_is_sound, regrouping_keeps_balance, regrouping_keeps_links, root_is_added,
+  root_is_removed, twig_keeps_links,
+}
+import ./spans { Span, are_apart, cut_after, is_level_moved, widest_child }
 import ./starts { Change, lanes, max_narrow_height, nowhere_at }
 
 // No search reads more sizes than this. A node has from 4 to 15 children, so even the longest list
@@ -56,20 +60,9 @@ pub fn Tree.of(take items: List<T>, edit moved: Moved) -> Tree<T> {
   leaves = chunks.from_list(items, edit moved)
   var twigs = Pool<List<T>>(leaves.size / branch_width + 1)
   var branches = Pool<NodeId>(leaves.size / (branch_width * (branch_width - 1)))
-  spec chunks_in_order = leaves
+  spec (no_twigs, all_leaves, others) = (twigs, leaves, Others { before: old items })
   var level = twigs.add_level(leaves, 0, proof_only(size + 1)), height = 0
-  prove every number in 0..twigs.spans.size { has_chunks_of(twigs, number, old items, -1) } by {
-    prove level[number].value.number == number
-      and twigs.has_group(number, chunks_in_order, number, size + 1)
-  }
-
-  prove every number in 0..twigs.spans.size {
-    twigs.span(number).height == 0
-      and 0 <= twigs.span(number).start()
-      and twigs.span(number).end() <= size + 1
-  } by {
-    prove level[number].value.number == number
-  }
+  proof twigs_are_built(twigs, no_twigs, level, all_leaves, others, branches)
 
   while level.size > 1 {
     spec built = Outline { root: 0, height, size, twigs: twigs.spans, branches }
@@ -85,15 +78,7 @@ pub fn Tree.of(take items: List<T>, edit moved: Moved) -> Tree<T> {
 
   root = level[0].value
   finger = Finger { place: Place { twig: root, at: 0, start: 0, lookups: 0 } }
-  Tree {
-    finger,
-    size,
-    root,
-    height,
-    twigs,
-    branches,
-    others: proof_only(Others { before: old items }),
-  }
+  Tree { finger, size, root, height, twigs, branches, others: proof_only(others) }
 }
 
 pub fn Tree.into_list(take self, edit moved: Moved) -> List<T> {
@@ -393,7 +378,7 @@ inline fn Tree.search_and_resize(
   proved require every number in 0..was.twigs.size { was.twig(number).survives(index, change) }
   claim never panics
   claim (old self).is_place_of(result, index) and @has_place(result)
-  claim is_resized(@outline(), was, 0, index, change) and @twigs.has_children_of(old @twigs)
+  claim are_moved(@twigs.spans, was.twigs, index, change) and @twigs.has_children_of(old @twigs)
   claim @outline().has_root() and @outline().is_linked() and @outline().is_balanced()
   claim @known_size() == was.size + change and @is_lone_chunk() == old @is_lone_chunk()
 
@@ -404,9 +389,12 @@ inline fn Tree.search_and_resize(
     invariant is_resized(@outline(), was, @height - level + 1, index, change)
 
     proof can_resize(was, id.number, @height - level, index, change, loose)
+    spec above = @outline()
+    proof is_not_resized_yet(above, was, id.number, @height - level, index, change)
     (at, within) = @branches.find(id, offset)
+    proof child_is_linked(was, id.number, at)
     @branches.resize(id, offset, change)
-    proof level_is_resized(was, id.number, @height - level, index, change)
+    proof resize_goes_down(@outline(), above, was, id.number, @height - level, index, change)
     (id, offset, lookups) = (@branches.child_of(id, at), within, lookups + at + 1)
   }
 
@@ -414,10 +402,11 @@ inline fn Tree.search_and_resize(
   for at in 0..=branch_width by 2 { @twigs.at(id).children.prefetch(at) }
 
   proof can_resize(was, id.number, 0, index, change, loose)
+  spec above = @outline()
+  proof is_not_resized_yet(above, was, id.number, 0, index, change)
   place = @place_in(id, index, offset, lookups)
   @twigs.resize(id, offset, change)
-  proof level_is_resized(was, id.number, 0, index, change)
-  prove is_resized(@outline(), was, 0, index, change)
+  proof resize_goes_down(@outline(), above, was, id.number, 0, index, change)
   proof resize_keeps_links(@outline(), was, index, change)
   place
 }
@@ -476,11 +465,11 @@ fn Tree.add_root(edit self) {
   claim @outline().span(old @root.number, old @height).count() == lanes
   claim @is_lifted_and_linked() and @outline().is_balanced_except(old @root.number, old @height)
 
-  proof node_is_wide(@outline(), @root.number, @height, @root.number)
   spec span = Span { height: @height + 1, cuts: [0, @size + 1] }
   var below = [Child { start: 0, value: @root }]
   @root = @branches.add_parent(edit below, @height + 1, proof_only(span))
   @height += 1
+  proof root_is_added(@outline(), old @outline())
 }
 
 fn Tree.remove_root(edit self) {
@@ -489,8 +478,10 @@ fn Tree.remove_root(edit self) {
   claim never panics
   claim @is_lifted_and_linked() and @outline().is_balanced()
 
+  proof child_is_linked(@outline(), @root.number, 0)
   @root = @branches.dissolve(@root)
   @height -= 1
+  proof root_is_removed(@outline(), old @outline())
 }
 
 // allow(deep-input): a tree has under 32 levels.
@@ -551,9 +542,8 @@ fn Tree.split_child(edit self, id: NodeId, at: Size, child_height: Size) {
   claim @outline().is_same_above(old @outline(), id.number, child_height + 1)
   claim @branches.span(id.number).count() == span.count() + 1
 
-  proof has_one_parent(@outline(), id.number, at)
+  proof child_is_linked(@outline(), id.number, at)
   child = @branches.child_of(id, at)
-  prove @outline().has_node_at(child.number, child_height, span.cuts[at], span.cuts[at + 1])
   (boundary, right) = if child_height == 0 {
     @twigs.split(child, 0)
   } else {
@@ -570,9 +560,8 @@ fn Tree.split_child(edit self, id: NodeId, at: Size, child_height: Size) {
     height: child_height,
   }
 
-  prove @branches.span(id.number) == span and change.changes_only_the_pair()
-  prove change.is_sound()
-  prove 0 < boundary < span.cuts[at + 1] - span.cuts[at]
+  prove change.changes_only_the_pair()
+  proof pair_is_sound(change)
   proof if child_height == 0 {
     regrouping_keeps_chunks(@twigs, old self, child.number, right.number)
   }
@@ -597,21 +586,11 @@ fn Tree.join_children(edit self, id: NodeId, at: Size, child_height: Size, spars
   claim @outline().is_same_above(old @outline(), id.number, child_height + 1)
 
   spec was = @outline()
-  proof has_one_parent(was, id.number, at - 1)
-  proof has_one_parent(was, id.number, at)
+  proof child_is_linked(was, id.number, at - 1)
+  proof child_is_linked(was, id.number, at)
+  proof can_join(was, id.number, at, child_height, sparse)
+
   (left, right) = (@branches.child_of(id, at - 1), @branches.child_of(id, at))
-  prove was.has_node_at(left.number, child_height, span.cuts[at - 1], span.cuts[at])
-  prove was.has_node_at(right.number, child_height, span.cuts[at], span.cuts[at + 1])
-  spec total =
-    was.span(left.number, child_height).count() + was.span(right.number, child_height).count()
-  prove branch_width / 2 <= total < lanes + branch_width / 2 - 1
-  proof if child_height <= max_narrow_height {
-    node_is_narrow(was, left.number, child_height, sparse, child_height, -1)
-    node_is_narrow(was, right.number, child_height, sparse, child_height, -1)
-  }
-
-  prove span.cuts[at + 1] - span.cuts[at - 1] < nowhere_at(child_height)
-
   start = @branches.start_of(id, at - 1)
   boundary = @branches.start_of(id, at) - start
   new_boundary = if child_height == 0 {
@@ -630,9 +609,8 @@ fn Tree.join_children(edit self, id: NodeId, at: Size, child_height: Size, spars
     height: child_height,
   }
 
-  prove @branches.span(id.number) == span and change.changes_only_the_pair()
-  prove change.is_sound()
-  prove if new_boundary is some(size) { 0 < size < span.cuts[at + 1] - span.cuts[at - 1] }
+  prove change.changes_only_the_pair()
+  proof pair_is_sound(change)
   proof if child_height == 0 {
     regrouping_keeps_chunks(@twigs, old self, left.number, right.number)
   }

@@ -157,6 +157,8 @@ proof fn can_resize(tree: Outline, number: Int, height: Int, index: Int, change:
 
 // The nodes from this height up have learned of a change in the size of the chunk for an index.
 spec fn is_resized(tree: Outline, was: Outline, height: Int, index: Int, change: Int) -> Bool {
+  opaque
+
   tree.branches.has_children_of(was.branches)
     and tree.twigs.size == was.twigs.size
     and (every number in 0..was.branches.spans.size {
@@ -209,14 +211,60 @@ proof fn level_is_resized(tree: Outline, number: Int, height: Int, index: Int, c
   prove span.start() < span.end() + change
 }
 
+// The next level down has learned of the change too.
+proof fn resize_goes_down(
+  tree: Outline,
+  above: Outline,
+  was: Outline,
+  number: Int,
+  height: Int,
+  index: Int,
+  change: Int,
+) {
+  require was.is_linked() and height >= 0 and was.has(number, height)
+  require was.span(number, height).covers(index)
+    and was.span(number, height).survives(index, change)
+  require is_resized(above, was, height + 1, index, change)
+  require if height == 0 {
+    identical(tree.branches, above.branches)
+      and is_level_moved(tree.twigs, above.twigs, 0, index, change)
+  } else {
+    tree.twigs == above.twigs
+      and tree.branches.has_children_of(above.branches)
+      and is_level_moved(tree.branches.spans, above.branches.spans, height, index, change)
+  }
+
+  claim is_resized(tree, was, height, index, change)
+
+  level_is_resized(was, number, height, index, change)
+  unfold is_resized(above, was, height + 1, index, change)
+  unfold is_resized(tree, was, height, index, change)
+}
+
+proof fn is_not_resized_yet(
+  tree: Outline,
+  was: Outline,
+  number: Int,
+  height: Int,
+  index: Int,
+  change: Int,
+) {
+  require is_resized(tree, was, height + 1, index, change) and was.has(number, height)
+  claim tree.span(number, height) == was.span(number, height)
+  claim tree.branches.has_children_of(was.branches)
+}
+
 proof fn resize_keeps_links(tree: Outline, was: Outline, index: Int, change: Int) {
   require was.has_root() and was.is_linked() and was.is_balanced() and 0 <= index <= was.size
-  require tree.root == was.root and tree.height == was.height and tree.size == was.size + change
+  require tree.root == was.root and tree.height == was.height
+  require tree.size == tree.span(tree.root, tree.height).end() - 1
   require is_resized(tree, was, 0, index, change)
   require are_apart(tree.twigs)
     and every number in 0..tree.twigs.size { tree.twig(number).is_sound() }
   claim tree.has_root() and tree.is_linked() and tree.is_balanced()
+  claim are_moved(tree.twigs, was.twigs, index, change) and tree.size == was.size + change
 
+  unfold is_resized(tree, was, 0, index, change)
   prove every number in 0..tree.branches.spans.size { tree.links_down(number) } by {
     prove was.links_down(number)
   }
@@ -234,7 +282,7 @@ proof fn resize_keeps_chunks(
 ) {
   require was.is_linked() and was.twig(twig).child_covers(at, index)
   require was.has_good_chunks_except(loose) and (loose == -1 or loose == was.twig(twig).cuts[at])
-  require is_resized(tree, was, 0, index, change) and tree.size == was.size + change
+  require are_moved(tree.twigs, was.twigs, index, change) and tree.size == was.size + change
   require 0 <= chunk_size(was.twig(twig), at, was.size) + change <= 2 * chunk_width
   require chunk_size(was.twig(twig), at, was.size) + change > 0 or tree.size == 0
   claim tree.has_good_chunks_except(was.twig(twig).cuts[at])
@@ -290,12 +338,42 @@ proof fn mending_keeps_links<T: Owned>(tree: Tree<T>, was: Tree<T>, twig: Int, a
   claim tree.is_mended_except(twig, 0)
 
   (now, before) = (tree.outline(), was.outline())
+  prove now.size == before.size
+  twig_keeps_links(now, before, twig)
   chunks_are_apart(before, twig, at)
-  prove now.has_root() and now.size == before.size
-  prove every number in 0..tree.branches.spans.size { now.links_down(number) } by {
-    prove before.links_down(number)
+  prove every number in 0..now.twigs.size { has_good_chunks(now.twigs[number], now.size, -1) } by {
+    prove has_good_chunks(before.twig(number), now.size, span.cuts[at])
+  }
+}
+
+// A new tree's first level, whose twigs are the parents of its chunks.
+proof fn twigs_are_built<T: Owned>(
+  twigs: Pool<List<T>>,
+  was: Pool<List<T>>,
+  level: [Child<NodeId>],
+  leaves: [Child<List<T>>],
+  others: Others<T>,
+  branches: Pool<NodeId>,
+) {
+  spec size = others.before.size
+
+  require was.spans.size == 0 and twigs.has_added_level(was, level, leaves, 0, size + 1)
+  require branches.spans.size == 0 and branches.is_packed() and not others.has_finger
+  require chunks.are_cut_from(leaves, others.before)
+
+  claim Outline { root: 0, height: 0, size, twigs: twigs.spans, branches }.is_built_up_to(level)
+  claim others.are_in(twigs, size) and all_have_good_chunks(twigs.spans, size, -1)
+
+  prove every number in 0..twigs.spans.size {
+    span = twigs.span(number)
+    has_chunks_of(twigs, number, others.before, -1)
+      and span.height == 0
+      and 0 <= span.start()
+      and span.end() <= size + 1
+      and (if level.size == 1 { 1 } else { branch_width }) <= span.count() < lanes
+  } by {
+    prove level[number].value.number == number and twigs.has_group(number, leaves, number, size + 1)
   }
 
-  prove now.is_linked()
-  prove now.has_good_chunks_except(-1)
+  prove Outline { root: 0, height: 0, size, twigs: twigs.spans, branches }.is_linked()
 }
