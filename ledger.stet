@@ -221,6 +221,8 @@ pub fn Ledger.add_switch(edit self, source: Layout, target: Layout, cost: Count,
 // A layout has saved no more than was spent since its mark, and that work hasn't paid for a switch.
 // If it has no savings, they're marked as beginning with the next operation.
 pub spec fn Ledger.is_balanced(self) -> Bool {
+  opaque
+
   @sums[work_done] >= 0 and every at in 0..lead_count {
     gain = @gain(at)
     gain.operations >= 0

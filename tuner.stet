@@ -53,6 +53,8 @@ pub type Tuner {
   claim @run.edits <= @run.count <= @run.allowed and (@run.edits == 0 or @layout == :array)
   claim @run.search_lookups <= Int(@run.count) * max_search_lookups and @run.allowed <= longest_run
 
+  claim @layout == :tree or @has_searches_of(@shape.size < 2 * new_tree.chunk_width)
+
   // Against a tree, these two have savings already, so a read that ties can't end them.
   claim @run.allowed == 0 or @layout != :tree or min(@saved(:ring), @saved(:gap_buffer)) > 0
 
@@ -297,7 +299,8 @@ pub inline fn Tuner.defer_read(edit self, index: ProofOnly<Size>, search_lookups
     lookups: slot_lookups(was.layout) + if was.layout == :tree { search_lookups } else { 0 },
   }
 
-  proved require @run.count < @run.allowed and @has_searches_of(search_lookups == 0)
+  proved require @run.count < @run.allowed and index < @shape.size
+  proved require @layout != :tree or @has_searches_of(search_lookups == 0)
   proved require @layout == :tree or search_lookups == new_tree.lookups_for(@shape.size, index)
   require search_lookups <= max_search_lookups
   claim never panics

@@ -5,7 +5,7 @@
 
 pub module
 
-import ./accounts { Accounts, gain_of }
+import ./accounts { Accounts, Work, gain_of }
 import ./costs { overflowed }
 import ./estimates { Action, Operation }
 import ./layouts/array
@@ -39,15 +39,14 @@ pub type TuningList<T: Owned> {
   claim @tuner.layout == @storage.layout()
   claim @storage.has_any_gap_at(@tuner.shape.gap)
   claim @storage.is_valid() and @tuner.shape.size == @storage.length()
-  claim @tuner.has_searches_of(@storage.is_lone_chunk())
+  claim if @storage is :tree(tree) { @tuner.has_searches_of(tree.is_lone_chunk()) }
   claim @moved.items == @accounts().books.spent.moves
   claim @converted.items <= @accounts().books.switching + @accounts().books.locking
-  claim every pub method except [get, lock, unlock, take_switches] { @follows_from(old self) }
-  claim every pub method except [get] { @is_prompt_since(old self) }
-  claim every pub method except [get, lock] {
-    was = old @accounts().books
-    @accounts().books == was or @accounts().books.operations == was.operations + 1
+  claim every method except [get, lock, unlock, take_switches, switch_to] {
+    @follows_from(old self)
   }
+  claim every method except [get, switch_to] { @is_prompt_since(old self) }
+  claim every method except [get, lock, switch_to, tune] { @counts_or_keeps_costs(old self) }
 
 // The items in order, whatever the layout.
 pub spec fn TuningList.items(self) -> List<T> { @storage.items() }
@@ -55,6 +54,8 @@ pub spec fn TuningList.items(self) -> List<T> { @storage.items() }
 // An operation leaves the layout alone, unless the list is unlocked and its history gains a switch
 // whose savings exceed the cost of converting.
 pub spec fn TuningList.follows_from(self, earlier: TuningList<T>) -> Bool {
+  opaque
+
   if @is_locked() != earlier.is_locked() { return false }
   if @layout() == earlier.layout() { return @switches() == earlier.switches() }
 
@@ -69,7 +70,16 @@ pub spec fn TuningList.follows_from(self, earlier: TuningList<T>) -> Bool {
 
 // After a counted operation on an unlocked list, no layout's savings exceed the cost of converting.
 pub spec fn TuningList.is_prompt_since(self, earlier: TuningList<T>) -> Bool {
+  opaque
+
   @tuner.operations() == earlier.tuner.operations() or not @tuner.is_overdue()
+}
+
+spec fn TuningList.counts_or_keeps_costs(self, earlier: TuningList<T>) -> Bool {
+  opaque
+
+  (books, was) = (@accounts().books, earlier.accounts().books)
+  books.operations == was.operations + 1 or books == was
 }
 
 // The numbers that `costs`, `savings` and `conversion_cost` report.
@@ -83,6 +93,8 @@ internal spec fn TuningList.has_counted(
   action: Action,
   index: Size,
 ) -> Bool {
+  opaque
+
   operation = Operation { action, index }
   work = @accounts().books.spent.minus(earlier.accounts().books.spent)
   earlier.accounts().allows(operation, work)
@@ -98,10 +110,14 @@ spec fn TuningList.is_tuned_from(self, counted: Accounts, history: [Switch]) -> 
 }
 
 spec fn TuningList.has_switched(self, before: Accounts, history: [Switch], target: Layout) -> Bool {
+  opaque
+
   @accounts() == before.after_switch(target) and before.is_recorded(target, history, @switches())
 }
 
 spec fn TuningList.has_accounts(self, expected: Accounts, history: [Switch]) -> Bool {
+  opaque
+
   @accounts() == expected and @switches() == history
 }
 
@@ -240,6 +256,7 @@ pub inline fn TuningList.push(edit self, take item: T) {
     array.push(edit items, item)
     count_moves(edit @moved, 1)
     @tuner.defer_edit_at_end(@tuner.shape.size + 1)
+    proof is_counted(self, old self, Operation { action: :insert, index: old @size() })
   } else {
     @push_and_record(item)
   }
@@ -266,7 +283,9 @@ pub inline fn TuningList.pop(edit self) -> ignorable T? {
   if edit @storage is :array(items) and @tuner.can_defer_pop() {
     @tuner.defer_edit_at_end(@tuner.shape.size - 1)
     count_moves(edit @moved, 1)
-    return some(items.pop() else panic("the array has as many items as the tuner counts"))
+    item = items.pop() else panic("the array has as many items as the tuner counts")
+    proof is_counted(self, old self, Operation { action: :remove, index: @size() })
+    return some(item)
   }
 
   if @is_empty() { none } else { some(@pop_and_record()) }
@@ -455,4 +474,19 @@ fn TuningList.tune(edit self) {
   claim @is_tuned_from(old @accounts(), old @switches())
 
   if @tuner.better_layout() is some(target) { @switch_to(target) }
+}
+
+// A deferred push or pop keeps the rules for every operation.
+proof fn is_counted<T: Owned>(list: TuningList<T>, earlier: TuningList<T>, operation: Operation) {
+  spec work = Work { moves: 1, lookups: 1 }
+
+  require earlier.accounts().allows(operation, work)
+  require list.accounts() == earlier.accounts().after(operation, work)
+  require list.accounts().due_layout() is none and not list.tuner.is_overdue()
+  require list.tuner.switches == earlier.tuner.switches
+
+  claim list.has_counted(earlier, operation.action, operation.index)
+  claim list.follows_from(earlier)
+    and list.is_prompt_since(earlier)
+    and list.counts_or_keeps_costs(earlier)
 }

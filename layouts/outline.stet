@@ -53,7 +53,11 @@ pub spec fn Outline.has_root(self) -> Bool {
   @has_node_at(@root, @height, 0, @size + 1) and @height < 32
 }
 
-pub spec fn Outline.is_lone_chunk(self) -> Bool { @height == 0 and @twig(@root).count() == 1 }
+pub spec fn is_lone(twigs: [Span], root: Int, height: Int) -> Bool {
+  opaque
+
+  height == 0 and twigs.get(root) is some(span) and span.count() == 1
+}
 
 pub spec fn Outline.encloses(self, span: Span) -> Bool {
   span.height <= @height and 0 <= span.start() and span.end() <= @size + 1

@@ -12,9 +12,9 @@ pub type Pool<C: Owned> {
   pub readonly spans: ProofOnly<List<Span>>,
 }
   claim @spans.size == @nodes.size and are_apart(@spans)
+  claim every number in 0..@spans.size { @span(number).is_sound() }
   claim every number, node in @nodes {
-    span = @span(number)
-    span.is_sound() and span.count() == node.count and span.describes(node.starts)
+    @span(number).count() == node.count and @span(number).describes(node.starts)
   }
   claim every id in @vacant { id.number < @nodes.size and not @span(id.number).is_used() }
   claim every later in 0..@vacant.size {
@@ -36,6 +36,15 @@ pub spec fn Pool.differs_only_at(self, was: Pool<C>, one: Int, other: Int) -> Bo
       @span(number) == was.span(number)
         and number < was.spans.size
         and identical(@nodes[number].children, was.nodes[number].children)
+    }
+  }
+}
+
+pub spec fn Pool.differs_only_in_child(self, was: Pool<C>, changed: Int, changed_at: Int) -> Bool {
+  @spans.size == was.spans.size and every number in 0..@spans.size {
+    every at in 0..lanes {
+      (number == changed and at == changed_at)
+        or identical(@child(number, at), was.child(number, at))
     }
   }
 }

@@ -9,7 +9,6 @@ import ../estimates { Operation }
 import ./array
 import ./gap_buffer { GapBuffer }
 import ./moves { Moved, count_moves, no_moves }
-import ./new_tree { chunk_width }
 import ./order { is_insertion }
 import ./ring { Ring }
 import ./slots { Packed }
@@ -37,6 +36,8 @@ pub type Storage<T: Owned> =
   | tree(Box<Tree<T>>)
 
 pub spec fn Storage.items(self) -> List<T> {
+  opaque
+
   claim if @is_valid() { result.size == @length() }
 
   match self {
@@ -66,11 +67,6 @@ pub spec fn Storage.is_valid(self) -> Bool {
     :tree(tree) => tree.is_valid()
     else => true
   }
-}
-
-// Whether a tree of these items has just one chunk: this tree, or else a new one.
-pub spec fn Storage.is_lone_chunk(self) -> Bool {
-  if self is :tree(tree) { tree.is_lone_chunk() } else { @length() < 2 * chunk_width }
 }
 
 // `at` can be used for this index.

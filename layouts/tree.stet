@@ -13,8 +13,8 @@ import ./nodes { NodeId }
 import ./order { is_insertion, is_part }
 import ./outline {
   Outline, all_have_good_chunks, can_join, child_is_linked, chunk_size, chunks_are_apart,
-  has_good_chunks, has_one_parent, is_good_width, is_mended, level_is_built, node_is_narrow,
-  node_is_wide, node_survives, nodes_are_apart,
+  has_good_chunks, has_one_parent, is_good_width, is_lone, is_mended, level_is_built,
+  node_is_narrow, node_is_wide, node_survives, nodes_are_apart,
 }
 import ./pool { Child, Pool, cut_at, is_level }
 import ./regrouping {
@@ -67,7 +67,7 @@ pub fn Tree.of(take items: List<T>, edit moved: Moved) -> Tree<T> {
   while level.size > 1 {
     spec built = Outline { root: 0, height, size, twigs: twigs.spans, branches }
 
-    invariant 0 <= height <= 16 and level.size << (3 * height) <= 1 << 48
+    invariant 0 <= height <= 16 and level.size <= 1 << (48 - 3 * height)
     invariant built.is_built_up_to(level)
 
     spec (below, was) = (level, built)
@@ -78,7 +78,9 @@ pub fn Tree.of(take items: List<T>, edit moved: Moved) -> Tree<T> {
 
   root = level[0].value
   finger = Finger { place: Place { twig: root, at: 0, start: 0, lookups: 0 } }
-  Tree { finger, size, root, height, twigs, branches, others: proof_only(others) }
+  tree = Tree { finger, size, root, height, twigs, branches, others: proof_only(others) }
+  proof new_tree_is_valid(tree, level)
+  tree
 }
 
 pub fn Tree.into_list(take self, edit moved: Moved) -> List<T> {
@@ -89,6 +91,7 @@ pub fn Tree.into_list(take self, edit moved: Moved) -> List<T> {
 
   @lift_finger()
   spec lifted = self
+  proof twigs_have_items(lifted)
   var items = List<T>()
   items.reserve(@size)
   while items.size < @size {
@@ -422,12 +425,12 @@ inline fn Tree.place_in(self, id: NodeId, index: Size, offset: Int, lookups: Int
   claim @is_place_of(result, index)
 
   (at, within) = @twigs.find(id, offset)
-  is_lone = @height == 0 and @twigs.at(id).count == 1
+  is_root = @height == 0 and @twigs.at(id).count == 1
   Place {
     twig: id,
     at: u8(at),
     start: index - within,
-    lookups: if is_lone { 0 } else { u16(lookups + at + 1) },
+    lookups: if is_root { 0 } else { u16(lookups + at + 1) },
   }
 }
 

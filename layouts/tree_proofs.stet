@@ -43,8 +43,6 @@ proof fn edit_keeps_others<T: Owned>(
   was: Pool<List<T>>,
   size: Int,
 ) {
-  about others.are_in(twigs, size), others.are_in(was, size)
-
   require others.has_finger and others.are_in(was, size) and twigs.spans == was.spans
   require every number in 0..twigs.spans.size {
     every at in 0..twigs.span(number).count() {
@@ -376,4 +374,67 @@ proof fn twigs_are_built<T: Owned>(
   }
 
   prove Outline { root: 0, height: 0, size, twigs: twigs.spans, branches }.is_linked()
+}
+
+// A caller of `at` can put anything there.
+proof fn any_item_will_do<T: Owned>(tree: Tree<T>, was: Tree<T>, index: Int) {
+  about tree.is_valid(), was.has_found(index)
+
+  require was.has_found(index) and identical(tree, Tree { ..was, twigs: tree.twigs })
+  require tree.twigs.spans == was.twigs.spans
+    and tree.finger_chunk().size == was.finger_chunk().size
+  require tree.twigs.differs_only_in_child(
+    was.twigs, was.finger.place.twig.number, was.finger.place.at,
+  )
+
+  claim tree.is_valid()
+
+  unfold was.has_found(index)
+  unfold was.is_valid()
+  edit_keeps_others(was.others, tree.twigs, was.twigs, was.known_size())
+  unfold tree.is_valid()
+}
+
+proof fn new_tree_is_valid<T: Owned>(tree: Tree<T>, level: [Child<NodeId>]) {
+  spec built = Outline {
+    root: 0,
+    height: tree.height,
+    size: tree.size,
+    twigs: tree.twigs.spans,
+    branches: tree.branches,
+  }
+
+  require built.is_built_up_to(level) and level.size == 1 and level[0].value == tree.root
+  require tree.height < 32 and tree.others.before.size == tree.size and not tree.others.has_finger
+  require tree.others.are_in(tree.twigs, tree.size) and built.has_good_chunks_except(-1)
+  require tree.held.is_empty() and tree.finger.size == 0 and tree.finger.growth == 0
+  require tree.finger.place.start == 0
+
+  claim tree.is_valid() and identical(tree.items(), tree.others.before)
+
+  prove identical(tree.outline(), Outline { ..built, root: tree.root.number })
+  any_root_is_linked(built, tree.root.number)
+  unfold tree.is_valid()
+}
+
+proof fn any_root_is_linked(tree: Outline, root: Int) {
+  require tree.is_linked()
+  claim Outline { ..tree, root }.is_linked()
+
+  unfold tree.is_linked()
+  unfold Outline { ..tree, root }.is_linked()
+}
+
+proof fn twigs_have_items<T: Owned>(tree: Tree<T>) {
+  require tree.is_valid() and not tree.others.has_finger
+  claim tree.outline().has_root() and tree.outline().is_linked()
+  claim tree.known_size() == tree.size and tree.items().size == tree.size
+  claim every number in 0..tree.twigs.spans.size {
+    has_chunks_of(tree.twigs, number, tree.items(), -1)
+      and 0 <= tree.twigs.span(number).start()
+      and tree.twigs.span(number).end() <= tree.size + 1
+  }
+
+  unfold tree.is_valid()
+  unfold tree.items()
 }

@@ -7,6 +7,8 @@ part of tree
 spec data Others<T: Owned> { before: List<T>, after: List<T> = [], has_finger: Bool = false }
 
 pub spec fn Tree.items(self) -> List<T> {
+  opaque
+
   if @others.has_finger { @others.before + @finger_items() + @others.after } else { @others.before }
 }
 
@@ -24,6 +26,8 @@ spec fn Tree.finger_items(self) -> List<T> {
 
 // The tree is balanced, and its chunks have its items in order.
 pub spec fn Tree.is_valid(self) -> Bool {
+  opaque
+
   @is_sound(@loose_chunk()) and (not @others.has_finger or is_good_width(@finger.size, @size))
 }
 
@@ -131,10 +135,12 @@ spec fn Tree.is_place_of(self, place: Place, index: Int) -> Bool {
 }
 
 // A search of such a tree reads no sizes.
-pub spec fn Tree.is_lone_chunk(self) -> Bool { @outline().is_lone_chunk() }
+pub spec fn Tree.is_lone_chunk(self) -> Bool { is_lone(@twigs.spans, @root.number, @height) }
 
 // `at` can be used for this index.
 pub spec fn Tree.has_found(self, index: Int) -> Bool {
+  opaque
+
   @is_valid() and @others.has_finger and @has_finger_on(index) and @held.is_empty()
 }
 

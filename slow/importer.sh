@@ -1,0 +1,51 @@
+#!/bin/sh
+# A program that imports this package proves its preconditions again, for its own types of item and
+# without the searches that are saved in proofs/. This checks that such a program still passes.
+set -eu
+
+package=$(cd "$(dirname "$0")/.." && pwd)
+program=$(mktemp -d)
+trap 'rm -rf "$program"' EXIT
+cd "$program"
+
+stet new . tool empty
+stet add "$package" local/tuninglist
+rm -f src/main.tests
+cat > src/main.stet <<'END'
+import local/tuninglist { Layout, TuningList }
+
+data Job { name: Text, weight: F64, tags: List<Text>, owners: Map<Text, Int> }
+type Shape = dot | line(Int) | group(List<Shape>)
+unique type Ticket { number: Int }
+
+fn use_every_call<T: Owned>(make: fn() -> T) {
+  var list = TuningList.of(List.filled_by(300, _ => make()))
+  for layout in Layout.all {
+    list.lock(layout)
+    list.unlock()
+    list.push(make())
+    list.push_front(make())
+    list.insert(1, make())
+    _ = (list.set(2, make()), list.remove(3), list.pop(), list.pop_front())
+    if edit list.get(4) is some(item) { item = make() }
+    Console.print("{list.peek(5) is none} {list.iter().count()} {list.costs().operations}")
+    Console.print("{list.savings(layout).amount()} {list.conversion_cost(layout)}")
+  }
+
+  Console.print("{list.take_switches()}")
+  list.clear()
+  Console.print("{list.into_list().size}")
+}
+
+fn main() {
+  use_every_call(() => Job { name: "a", weight: 1.0, tags: [], owners: Map() })
+  use_every_call(() => Shape.dot)
+  use_every_call(() => Ticket { number: 1 })
+  use_every_call(() => some(1.5))
+
+  words = TuningList<Text>.of(["a"])
+  Console.print("{words == TuningList.of(words.to_list())}")
+}
+END
+
+stet prove --fresh --time-limit none
