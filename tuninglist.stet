@@ -40,13 +40,21 @@ pub type TuningList<T: Owned> {
   claim @storage.has_any_gap_at(@tuner.shape.gap)
   claim @storage.is_valid() and @tuner.shape.size == @storage.length()
   claim if @storage is :tree(tree) { @tuner.has_searches_of(tree.is_lone_chunk()) }
-  claim @moved.items == @accounts().books.spent.moves
-  claim @converted.items <= @accounts().books.switching + @accounts().books.locking
+  claim accounts_for(@tuner, @moved, @converted)
   claim every method except [get, lock, unlock, take_switches, switch_to] {
     @follows_from(old self)
   }
   claim every method except [get, switch_to] { @is_prompt_since(old self) }
   claim every method except [get, lock, switch_to, tune] { @counts_or_keeps_costs(old self) }
+
+// The moves that the list reports are the real ones, and conversions move no more than they're
+// charged. This leaves the storage out, so that it plainly still holds after a write through `get`.
+spec fn accounts_for(tuner: Tuner, moved: Moved, converted: Moved) -> Bool {
+  opaque
+
+  books = tuner.accounts().books
+  moved.items == books.spent.moves and converted.items <= books.switching + books.locking
+}
 
 // The items in order, whatever the layout.
 pub spec fn TuningList.items(self) -> List<T> { @storage.items() }
