@@ -23,7 +23,8 @@ pub fn from_list<T: Owned>(take items: List<T>, edit moved: Moved) -> List<Child
   var chunks = List<Child<List<T>>>()
   for next in reverse 0..count {
     invariant chunks.size == count - next
-    invariant moved.items == old moved.items + all.size - items.size
+
+    // The chunks are cut from the end, so the items before them are left.
     invariant identical(items, all[..if next == count { all.size } else { next * chunk_width }])
     invariant every at, chunk in chunks {
       end = if at == 0 { all.size } else { chunk.start + chunk_width }

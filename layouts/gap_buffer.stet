@@ -54,8 +54,6 @@ pub fn GapBuffer.into_list(take self, edit moved: Moved) -> List<T> {
   (size, gap, gap_size) = (@size(), @gap, @gap_size)
   var left = take @slots, items = list_for<T>(size)
   for index in 0..size {
-    invariant identical(items, (old @items())[..index])
-
     items.push(take_item(edit left, if index < gap { index } else { index + gap_size }, edit moved))
   }
 
@@ -157,6 +155,8 @@ inline fn move_gap_up<T: Owned>(edit row: [T?], width: Size, edit moved: Moved) 
 
   for next in 0..row.size - width {
     invariant every at in 0..next { identical(row[at], (old row)[at + width]) }
+
+    // The gap comes next, and then the items that haven't moved yet.
     invariant every at in next..row.size {
       identical(row[at], if at < next + width { none } else { (old row)[at] })
     }

@@ -128,22 +128,14 @@ proof fn remainder_is_in_last_chunk(chunks: Int) {
   claim lookups_in_groups(chunks, chunks) == lookups_in_groups(chunks, chunks - 1)
 
   if chunks < group_size {
+    // There's just one group, so the table has the answer.
     last_digits_match(chunks)
   } else {
     (digits, higher) = (chunks % group_size, chunks / group_size)
-    lower_group_is_added(chunks, chunks)
-    lower_group_is_added(chunks, chunks - 1)
     borrows_from_higher(chunks)
     if digits > 0 { last_digits_match(digits) } else { remainder_is_in_last_chunk(higher) }
     prove in_lower_group(group_size - 1, group_size) == in_lower_group(0, 0)
   }
-}
-
-proof fn lower_group_is_added(chunks: Int, chunk: Int) {
-  require 0 <= chunk <= chunks and group_size <= chunks <= 1 << 50
-  claim lookups_in_groups(chunks, chunk)
-    == in_lower_group(chunk % group_size, min(chunk ^ chunks, group_size))
-      + lookups_in_groups(chunks / group_size, chunk / group_size)
 }
 
 proof fn borrows_from_higher(chunks: Int) {
@@ -189,7 +181,6 @@ proof fn tables_are_sound(number: Int) {
   claim are_tables_sound_at(number)
 
   prove has_sound_tables
-  prove are_tables_sound_at((number - 1) + 1)
 }
 
 type Table = [u8; group_size + 1]

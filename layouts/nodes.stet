@@ -75,7 +75,6 @@ pub fn Node.insert(edit self, at: Size, start: Int, take child: C) {
   @children[@count] = child
   spec added = self
   for later in reverse at..@count {
-    invariant @count == added.count and @starts.nowhere() == added.starts.nowhere()
     invariant every other in 0..lanes {
       @has_from(
         other,
@@ -101,7 +100,6 @@ pub fn Node.remove<C: Owned + Blank>(edit self, at: Size) -> C {
 
   @count -= 1
   for later in at..@count {
-    invariant @count == old @count - 1 and @starts.nowhere() == (old @starts).nowhere()
     invariant every other in 0..lanes {
       @has_from(other, old self, if other == later { at } else { other + Int(at <= other < later) })
     }
@@ -154,15 +152,12 @@ pub fn share<C: Owned + Blank>(
 
   while left.count > count {
     invariant left.count + all.size == total and row.ends_with(all) and row.is_in(left, 0, 0)
-    invariant left.starts.nowhere() == (old left).starts.nowhere()
 
     all.push((left.start_of(left.count - 1), left.remove(left.count - 1)))
   }
 
   while left.count < count and take all.pop() is some((start, child)) {
     invariant left.count + all.size == total and row.ends_with(all)
-    invariant left.count <= count and row.is_in(left, 0, 0)
-    invariant left.starts.nowhere() == (old left).starts.nowhere()
 
     left.insert(left.count, start, child)
   }
@@ -170,8 +165,6 @@ pub fn share<C: Owned + Blank>(
   new_boundary = (try all.last()).0
   while take all.pop() is some((start, child)) {
     invariant count + right.count + all.size == total and row.ends_with(all)
-    invariant row.is_in(right, count, new_boundary)
-    invariant right.starts.nowhere() == (old right).starts.nowhere()
     invariant new_boundary == row.start(count)
     invariant if right.count == 0 {
       all.last()?.0 == new_boundary

@@ -224,7 +224,7 @@ pub proof fn has_one_parent(tree: Outline, parent: Int, child: Int) {
         or tree.branches.child(number, at) != tree.branches.child(parent, child)
     }
   } by {
-    prove tree.links_down(number) and tree.links_down(parent)
+    // Two parents of one height cover different items, and so do their children.
     if number != parent {
       nodes_are_apart(tree, number, parent, tree.branches.span(parent).height)
     }
@@ -242,8 +242,6 @@ pub proof fn child_is_linked(tree: Outline, parent: Int, at: Int) {
     span.cuts[at],
     span.cuts[at + 1],
   )
-
-  prove tree.links_down(parent)
 }
 
 // If a chunk keeps a position, then so does each node above it.
@@ -257,11 +255,7 @@ pub proof fn node_survives(tree: Outline, number: Int, height: Int, index: Int, 
   if height > 0 and span.covers(index) {
     at = span.child_at(index)
     child = tree.branches.child(number, at).number
-    prove tree.has_node_at(child, height - 1, span.cuts[at], span.cuts[at + 1])
     node_survives(tree, child, height - 1, index, change)
-    below = tree.span(child, height - 1)
-    prove below.child_covers(below.child_at(index), index) and below.is_sound()
-    prove span.cuts[at] < span.cuts[at + 1] + change
   }
 }
 
@@ -287,12 +281,8 @@ pub proof fn node_is_narrow(
       span.cuts[at + 1] - span.cuts[at] <= widest_child(height)
     } by {
       child = tree.branches.child(number, at).number
-      prove tree.has_node_at(child, height - 1, span.cuts[at], span.cuts[at + 1])
       node_is_narrow(tree, child, height - 1, loose, loose_height, loose_chunk)
-      prove tree.span(child, height - 1).count() < lanes
     }
-  } else {
-    prove has_good_chunks(span, tree.size, loose_chunk) and span.is_sound() and tree.encloses(span)
   }
 
   sum_of_widths(span, span.count())
@@ -307,15 +297,11 @@ pub proof fn node_is_wide(tree: Outline, number: Int, height: Int, loose: Int) {
   claim tree.span(number, height).width() >= 1 << (2 * height)
 
   span = tree.span(number, height)
-  prove span.is_sound()
   if height > 0 {
     prove every at in 0..4 { span.cuts[at + 1] - span.cuts[at] >= 1 << (2 * height - 2) } by {
       child = tree.branches.child(number, at).number
-      prove tree.has_node_at(child, height - 1, span.cuts[at], span.cuts[at + 1])
       node_is_wide(tree, child, height - 1, loose)
     }
-
-    prove span.cuts[4] - span.cuts[0] >= 4 * (1 << (2 * height - 2))
   }
 }
 
@@ -339,8 +325,6 @@ pub proof fn can_join(tree: Outline, parent: Int, at: Int, height: Int, sparse: 
 
   child_is_linked(tree, parent, at - 1)
   child_is_linked(tree, parent, at)
-  prove tree.encloses(tree.branches.span(parent)) and tree.branches.span(parent).is_sound()
-  prove left != right and first.count() + second.count() < lanes + branch_width / 2 - 1
   if height <= max_narrow_height {
     node_is_narrow(tree, left, height, sparse, height, -1)
     node_is_narrow(tree, right, height, sparse, height, -1)

@@ -428,14 +428,6 @@ fn fill<C: Owned + Blank>(edit node: Node<C>, edit children: [Child<C>]) {
 
   first = children[0].start
   for next in 0..children.size {
-    invariant node.count == next and node.is_padded()
-    invariant node.starts.nowhere() == (old node).starts.nowhere()
-    invariant every at in next..children.size { identical(children[at], (old children)[at]) }
-    invariant every at in 0..next {
-      node.starts.lane(at) == (old children)[at].start - first
-        and identical(node.children[at], (old children)[at].value)
-    }
-
     node.insert(next, children[next].start - first, replace(edit children[next].value, C.blank()))
   }
 }
@@ -511,7 +503,6 @@ fn Pool.regroup<C: Owned + Blank>(
   spec new_first = Span { ..first, cuts: cuts[..=count] }
   spec new_second = if count == total { Span {} } else { Span { ..first, cuts: cuts[count..] } }
   spec row = Row<C> { left: @nodes[left.number], right: @nodes[right.number], boundary }
-  prove row.left.is_padded() and row.right.is_padded()
   prove every at in 0..total { row.start(at) == cuts[at] - cuts[0] }
 
   new_boundary = @nodes.edit_two(

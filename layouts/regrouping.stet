@@ -121,7 +121,6 @@ pub proof fn pair_is_sound(change: Regrouping) {
   claim not right.is_used() or span.cuts[change.at] < left.end() < span.cuts[last + 1]
 
   has_one_parent(was, change.parent, change.at)
-  unfold change.changes_only_the_pair()
   prove left.is_sound() and right.is_sound()
 }
 
@@ -133,8 +132,6 @@ proof fn pair_was_linked(change: Regrouping) {
   claim was.links_down(change.parent) and was.encloses(was.branches.span(change.parent))
   claim was.has(change.left, change.height)
   claim not change.had_right() or was.has(change.right, change.height)
-
-  has_one_parent(was, change.parent, change.at)
 }
 
 // A node that's neither the parent nor in the pair is just as it was.
@@ -170,9 +167,6 @@ proof fn link_is_kept(change: Regrouping, tree: Outline, number: Int, at: Int) {
 
   child = change.was.branches.child(number, at).number
   has_one_parent(change.was, number, at)
-  prove span.height > 0
-    and change.was.has_node_at(child, span.height - 1, span.cuts[at], span.cuts[at + 1])
-  prove not change.is_in_pair(child, span.height - 1)
   other_is_kept(change, tree, child, span.height - 1)
 }
 
@@ -192,6 +186,7 @@ proof fn parent_is_linked(change: Regrouping, tree: Outline, at: Int) {
   if at < change.at {
     link_is_kept(change, tree, change.parent, at)
   } else if at > change.at + Int(change.has_right()) {
+    // A child after the pair is as it was, though it may have moved along by one.
     link_is_kept(
       change,
       tree,
@@ -199,6 +194,7 @@ proof fn parent_is_linked(change: Regrouping, tree: Outline, at: Int) {
       at + Int(change.had_right()) - Int(change.has_right()),
     )
   } else {
+    // The pair has its new spans.
     prove tree.span(change.left, change.height) == change.regrouped.span(change.left, change.height)
     prove not change.has_right()
       or tree.span(change.right, change.height)
@@ -219,13 +215,11 @@ proof fn branch_is_linked(change: Regrouping, tree: Outline, number: Int, at: In
   )
 
   other_is_kept(change, tree, change.parent, change.height + 1)
-  unfold change.changes_only_the_pair()
   if number == change.parent {
     parent_is_linked(change, tree, at)
   } else if change.height == 0 {
     link_is_kept(change, tree, number, at)
   } else {
-    pair_was_linked(change)
     origin =
       change.regrouped.branches.origin(change.was.branches, change.left, change.right, number, at)
     link_is_kept(change, tree, origin.0, origin.1)
@@ -328,14 +322,6 @@ proof fn has_same_link(tall: Outline, short: Outline, number: Int, at: Int) {
   claim short.has_node_at(child, span.height - 1, span.cuts[at], span.cuts[at + 1])
 
   has_same_node(tall, short, number, 1)
-  if short.is_linked() {
-    has_one_parent(short, number, at)
-  } else {
-    has_one_parent(tall, number, at)
-  }
-
-  prove span.height == 1 or child != tall.root
-  has_same_node(tall, short, child, span.height - 1)
 }
 
 pub proof fn root_is_added(tall: Outline, short: Outline) {
@@ -349,11 +335,6 @@ pub proof fn root_is_added(tall: Outline, short: Outline) {
   node_is_wide(short, short.root, short.height, short.root)
   prove short.height < 31
   has_same_node(tall, short, short.root, short.height)
-  prove every number in 0..tall.branches.spans.size {
-    number == tall.root or tall.branches.span(number) == short.branches.span(number)
-  } by {
-    if number != tall.root { has_same_node(tall, short, number, 1) }
-  }
 
   prove every number in 0..tall.branches.spans.size {
     every at in 0..tall.branches.span(number).count() {
@@ -368,11 +349,6 @@ pub proof fn root_is_added(tall: Outline, short: Outline) {
   } by {
     if number != tall.root { has_same_link(tall, short, number, at) }
   }
-
-  prove tall.is_linked()
-  prove every number: Int { number == short.root or not short.has(number, short.height) } by {
-    if number != short.root { nodes_are_apart(short, number, short.root, short.height) }
-  }
 }
 
 pub proof fn root_is_removed(short: Outline, tall: Outline) {
@@ -381,17 +357,7 @@ pub proof fn root_is_removed(short: Outline, tall: Outline) {
   claim short.has_root() and short.is_linked() and short.is_balanced()
 
   has_one_parent(tall, tall.root, 0)
-  prove tall.has_node_at(short.root, short.height, 0, tall.size + 1)
   has_same_node(tall, short, short.root, short.height)
-  prove every number in 0..short.branches.spans.size {
-    span = short.branches.span(number)
-    not span.is_used() or (span == tall.branches.span(number) and span.height < tall.height)
-  } by {
-    if number != tall.root {
-      has_same_node(tall, short, number, 1)
-      nodes_are_apart(tall, number, tall.root, tall.height)
-    }
-  }
 
   prove every number in 0..short.branches.spans.size {
     every at in 0..short.branches.span(number).count() {
@@ -405,10 +371,7 @@ pub proof fn root_is_removed(short: Outline, tall: Outline) {
     }
   } by {
     if number != tall.root and 0 <= at < short.branches.span(number).count() {
-      has_same_node(tall, short, number, 1)
       has_same_link(tall, short, number, at)
     }
   }
-
-  prove short.is_linked()
 }

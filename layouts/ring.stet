@@ -51,6 +51,7 @@ pub fn Ring.into_list(take self, edit moved: Moved) -> List<T> {
   (start, size) = (@start, @size)
   var left = take @slots, items = list_for<T>(size)
   for index in 0..size {
+    // The items so far are out, and the rest are still in their slots.
     invariant identical(items, (old @items())[..index])
     invariant every later in index..size {
       identical(left[wrapped(start + later, left.size)], some((old @items())[later]))

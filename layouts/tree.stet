@@ -95,7 +95,6 @@ pub fn Tree.into_list(take self, edit moved: Moved) -> List<T> {
   var items = List<T>()
   items.reserve(@size)
   while items.size < @size {
-    invariant moved.items == old moved.items + items.size
     invariant @twigs.spans == lifted.twigs.spans and is_part(items, old @items(), 0, items.size)
     invariant items.size == @size or every number in 0..@twigs.spans.size {
       span = @twigs.span(number)
@@ -104,16 +103,10 @@ pub fn Tree.into_list(take self, edit moved: Moved) -> List<T> {
     }
 
     id = @search(items.size).twig
-    spec whole = @twigs
     spec span = @twigs.span(id.number)
     prove span.start() == items.size and has_chunks_of(@twigs, id.number, old @items(), -1)
     for at in 0..@twigs.at(id).count {
-      invariant moved.items == old moved.items + items.size
-      invariant @twigs.spans == whole.spans and @twigs.differs_only_at(whole, id.number, id.number)
       invariant is_part(items, old @items(), 0, min(span.cuts[at], @size))
-      invariant every later in at..span.count() {
-        identical(@twigs.child(id.number, later), whole.child(id.number, later))
-      }
 
       count_moves(edit moved, @twigs.child_of(id, at).size)
       items.append(@twigs.child_of(id, at).take())
@@ -121,8 +114,6 @@ pub fn Tree.into_list(take self, edit moved: Moved) -> List<T> {
 
     prove every number in 0..@twigs.spans.size {
       number == id.number or @twigs.span(number).is_apart_from(span)
-    } by {
-      if number != id.number { nodes_are_apart(lifted.outline(), number, id.number, 0) }
     }
   }
 
@@ -145,7 +136,6 @@ pub simd fn Tree.run_from(self, index: Size) -> [T] {
   known_index = if index < @finger.place.start { index } else { index - @finger.growth }
   place = @search(known_index)
   proof chunk_has_items(self, @loose_chunk(), place.twig.number, place.at)
-  proof chunk_is_sound(self, place.twig.number, place.at, @loose_chunk())
   proof if @others.has_finger {
     chunks_are_apart(@outline(), @finger.place.twig.number, @finger.place.at)
   }
@@ -161,12 +151,7 @@ pub inline fn Tree.find(edit self, index: Size) -> u16 {
   claim (result == 0) == @is_lone_chunk() and @is_lone_chunk() == old @is_lone_chunk()
   claim result <= max_search_lookups
 
-  if @has_finger_on(index) {
-    @put_down_held()
-    proof edit_keeps_others(@others, @twigs, old @twigs, @known_size())
-  } else {
-    @move_finger(index, 0)
-  }
+  if @has_finger_on(index) { @put_down_held() } else { @move_finger(index, 0) }
 
   @finger.place.lookups
 }
@@ -283,7 +268,6 @@ simd fn Tree.move_finger(edit self, index: Size, change: Change) {
 
   if change != 0 { prefetch_from(@chunk(place), index - place.start) }
   @put_down_held()
-  prove was.has_same_chunks(@twigs)
   proof moving_keeps_items(@twigs, was, place, index, change)
   prove @known_width(place) == was.known_width(place) + change
 
@@ -336,13 +320,10 @@ simd fn Tree.lift_finger(edit self) {
 
   @put_down_held()
   _ = @search_and_resize(@finger.place.start, @finger.growth, proof_only(loose))
-  prove are_moved(@twigs.spans, was.twigs.spans, start, @finger.growth)
-    and was.has_same_chunks(@twigs)
   proof lifting_keeps_items(@twigs, was, loose)
   proof if @others.has_finger {
     resize_keeps_chunks(@outline(), was.outline(), twig, at, start, @finger.growth, loose)
     prove @twigs.span(twig).is_moved_from(was.twigs.span(twig), start, @finger.growth)
-    prove @has_place(@finger.place) and @known_width(@finger.place) == @finger.size
   } else {
     no_change_keeps_chunks(@outline(), was.outline(), start)
   }
@@ -389,6 +370,8 @@ inline fn Tree.search_and_resize(
   for level in 0..@height {
     invariant was.is_on_path(id.number, @height - level, index, offset)
     invariant 0 <= lookups <= lanes * level and offset <= index
+
+    // The levels above this one have been resized.
     invariant is_resized(@outline(), was, @height - level + 1, index, change)
 
     proof can_resize(was, id.number, @height - level, index, change, loose)
@@ -570,7 +553,6 @@ fn Tree.split_child(edit self, id: NodeId, at: Size, child_height: Size) {
   }
 
   @branches.insert(id, at + 1, @branches.start_of(id, at) + boundary, right)
-  prove change.leads_to(@outline())
   proof regrouping_keeps_links(change, @outline())
   proof regrouping_keeps_balance(change, @outline(), child.number)
 }

@@ -14,8 +14,6 @@ proof fn chunk_is_sound<T: Owned>(tree: Tree<T>, number: Int, at: Int, loose: In
   claim 0 <= span.cuts[at] < span.cuts[at + 1] <= size + 1 and span.cuts[at + 1] != size
   claim span.cuts[at] == loose or is_good_width(chunk_size(span, at, size), size)
   claim tree.others.agree_with(tree.twigs.child(number, at), span.cuts[at], span.cuts[at + 1], size)
-
-  prove has_good_chunks(span, size, loose) and tree.outline().encloses(span) and span.is_sound()
 }
 
 // Each chunk is the part of the items that it seems to be, once the finger's growth is allowed for.
@@ -31,7 +29,6 @@ proof fn chunk_has_items<T: Owned>(tree: Tree<T>, loose: Int, number: Int, at: I
 
   chunk_is_sound(tree, number, at, loose)
   if tree.others.has_finger {
-    chunk_is_sound(tree, tree.finger.place.twig.number, tree.finger.place.at, loose)
     chunks_are_apart(tree.outline(), tree.finger.place.twig.number, tree.finger.place.at)
   }
 }
@@ -99,8 +96,6 @@ proof fn moving_keeps_items<T: Owned>(
   claim was.others_around(place).are_in(twigs, was.size + change)
 
   chunk_has_items(was, was.loose_chunk(), place.twig.number, place.at)
-  chunks_are_good(was)
-  chunk_is_sound(was, place.twig.number, place.at, -1)
   chunks_are_apart(was.outline(), place.twig.number, place.at)
   others = was.others_around(place)
   prove every number in 0..twigs.spans.size {
@@ -123,12 +118,6 @@ proof fn no_change_keeps_chunks(tree: Outline, was: Outline, index: Int) {
     and tree.size == was.size
     and are_moved(tree.twigs, was.twigs, index, 0)
   claim tree.has_good_chunks_except(-1)
-
-  prove every number in 0..tree.twigs.size {
-    has_good_chunks(tree.twig(number), tree.size, -1)
-  } by {
-    prove has_good_chunks(was.twig(number), was.size, -1)
-  }
 }
 
 proof fn chunks_are_good<T: Owned>(tree: Tree<T>) {
@@ -149,7 +138,6 @@ proof fn can_resize(tree: Outline, number: Int, height: Int, index: Int, change:
   claim tree.span(number, height).width() + change < nowhere_at(height)
 
   node_survives(tree, number, height, index, change)
-  prove tree.span(number, height).count() < lanes and tree.encloses(tree.span(number, height))
   if height <= max_narrow_height { node_is_narrow(tree, number, height, -1, -1, loose) }
 }
 
@@ -200,13 +188,7 @@ proof fn level_is_resized(tree: Outline, number: Int, height: Int, index: Int, c
       0 <= cut_after(span.start(), index, change)
         and cut_after(span.end(), index, change) <= tree.size + change + 1
     }
-  } by {
-    if other != number { nodes_are_apart(tree, number, other, height) }
   }
-
-  span = tree.span(number, height)
-  prove span.child_covers(span.child_at(index), index) and span.is_sound()
-  prove span.start() < span.end() + change
 }
 
 // The next level down has learned of the change too.
@@ -289,7 +271,6 @@ proof fn resize_keeps_chunks(
   }
 
   chunks_are_apart(was, twig, at)
-  prove has_good_chunks(was.twig(twig), was.size, loose)
 }
 
 proof fn regrouping_keeps_chunks<T: Owned>(
@@ -320,8 +301,6 @@ proof fn has_a_neighbor(tree: Outline, twig: Int) {
   require tree.has_root() and tree.is_linked() and tree.is_balanced()
   require tree.twig(twig).count() == 1
   claim chunk_size(tree.twig(twig), 0, tree.size) == tree.size
-
-  if twig != tree.root { nodes_are_apart(tree, twig, tree.root, 0) }
 }
 
 proof fn mending_keeps_links<T: Owned>(tree: Tree<T>, was: Tree<T>, twig: Int, at: Int) {
@@ -372,8 +351,6 @@ proof fn twigs_are_built<T: Owned>(
   } by {
     prove level[number].value.number == number and twigs.has_group(number, leaves, number, size + 1)
   }
-
-  prove Outline { root: 0, height: 0, size, twigs: twigs.spans, branches }.is_linked()
 }
 
 // A caller of `at` can put anything there.
@@ -390,9 +367,7 @@ proof fn any_item_will_do<T: Owned>(tree: Tree<T>, was: Tree<T>, index: Int) {
   claim tree.is_valid()
 
   unfold was.has_found(index)
-  unfold was.is_valid()
   edit_keeps_others(was.others, tree.twigs, was.twigs, was.known_size())
-  unfold tree.is_valid()
 }
 
 proof fn new_tree_is_valid<T: Owned>(tree: Tree<T>, level: [Child<NodeId>]) {
@@ -412,17 +387,12 @@ proof fn new_tree_is_valid<T: Owned>(tree: Tree<T>, level: [Child<NodeId>]) {
 
   claim tree.is_valid() and identical(tree.items(), tree.others.before)
 
-  prove identical(tree.outline(), Outline { ..built, root: tree.root.number })
   any_root_is_linked(built, tree.root.number)
-  unfold tree.is_valid()
 }
 
 proof fn any_root_is_linked(tree: Outline, root: Int) {
   require tree.is_linked()
   claim Outline { ..tree, root }.is_linked()
-
-  unfold tree.is_linked()
-  unfold Outline { ..tree, root }.is_linked()
 }
 
 proof fn twigs_have_items<T: Owned>(tree: Tree<T>) {
