@@ -33,13 +33,16 @@ pub fn Ring.of(take packed: Packed<T>) -> Ring<T> {
   Ring { slots, start: 0, size }
 }
 
+pub fn Ring.slot_count(self) -> Size { @slots.size }
+
+// This moves the empty slots too, and a ring that was once long still has all of its slots.
 pub fn Ring.into_packed(take self, edit moved: Moved) -> Packed<T> {
   claim never panics
   claim result.is_valid() and identical(result.items(), old @items())
-  claim moved.items == old moved.items + old @size
+  claim moved.items == old moved.items + old @slot_count()
 
   @slots.rotate_left(@start)
-  count_moves(edit moved, @size)
+  count_moves(edit moved, @slots.size)
   Packed { size: @size, slots: take @slots }
 }
 
