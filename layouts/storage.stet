@@ -155,7 +155,7 @@ pub fn Storage.convert(edit self, layout: Layout, gap: Size, edit moved: Moved) 
   }
 
   self = match take replace(edit self, :array([])) {
-    :ring(ring) if layout == :gap_buffer and ring.size <= short_size =>
+    :ring(ring) if layout == :gap_buffer and ring.slot_count() <= short_size =>
       :gap_buffer(GapBuffer.of(ring.into_packed(edit moved), gap, edit moved))
     :gap_buffer(buffer) if layout == :ring => :ring(Ring.of(buffer.into_packed(edit moved)))
     other => Storage.of(other.into_list(edit moved), layout, gap, edit moved)
