@@ -121,6 +121,30 @@ test "it follows a change of use, however long the last one went on, and then st
   expect list.switches().size == switches_so_far
 }
 
+// Edits all over the 1,000 items from `start` on.
+fn edit_stretch(edit list: TuningList<Int>, start: Size) {
+  var rng = random.new(7)
+  for round in 0..2500 {
+    list.insert(start + rng.below(1000), round)
+    list.remove(start + rng.below(1000))
+  }
+}
+
+test "a long list that's edited all over one stretch settles as a tree" {
+  var list = numbers(50_000)
+  edit_stretch(edit list, each(0, 25_000, 45_000))
+  expect list.layout() == :tree and list.switches().size <= 2
+}
+
+// This records what the rules lead to, and not what's wanted. It's the open question in NOTES.md.
+test "if the stretch is at the end, cheap switches keep the list from becoming a tree" {
+  var list = numbers(50_000)
+  edit_stretch(edit list, 49_000)
+  expect list.switches().size > 500
+  expect list.switches().all(switch => switch.target is :array | :gap_buffer)
+  expect list.costs().spent.total() > 5 * list.costs().estimated(:tree).total()
+}
+
 test "a switch says what led to it" {
   var list = numbers(1000)
   run(edit list, :queue, rounds: 5)
