@@ -24,7 +24,8 @@ pub inline fn Shape.after(self, operation: Operation) -> Shape {
   }
 }
 
-// This is exact, except that a tree is taken to be newly built.
+// This is exact, except that a tree is taken to be newly built, and not to split a chunk. A real
+// one splits once, where a list that hovers at that size would be charged on every insert.
 pub inline fn operation_cost(layout: Layout, shape: Shape, operation: Operation) -> Cost {
   proved require shape.allows(operation)
   claim never panics

@@ -45,6 +45,18 @@ test "estimates match the real work of a newly built tree" {
   }
 }
 
+test "a tree's estimate leaves out the split of a full chunk, and nothing else" {
+  // The last chunk has 127 items.
+  shape = Shape { size: each(127, 191, 1023), gap: 0 }
+  for index in 0..=shape.size {
+    operation = Operation { action: :insert, index }
+    var stored = built(:tree, shape)
+    estimated = operation_cost(:tree, shape, operation)
+    split = if index >= shape.size - 127 { 64 } else { 0 }
+    expect measured(edit stored, operation) == Cost { ..estimated, moves: estimated.moves + split }
+  }
+}
+
 test "a conversion moves as many items as was estimated" {
   size = each(0, 10, 500)
   shape = Shape { size, gap: each(0, size / 3, size) }
