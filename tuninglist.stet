@@ -47,7 +47,7 @@ pub type TuningList<T: Owned> {
   claim every method except [get, switch_to] { @is_prompt_since(old self) }
   claim every method except [get, lock, switch_to, tune] { @counts_or_keeps_costs(old self) }
 
-// The moves that the list reports are the real ones, and conversions move no more than they're
+// The moves that the list reports are the tallied ones, and conversions move no more than they're
 // charged. This leaves the storage out, so that it plainly still holds after a write through `get`.
 spec fn accounts_for(tuner: Tuner, moved: Moved, converted: Moved) -> Bool {
   opaque
