@@ -132,17 +132,8 @@ fn edit_stretch(edit list: TuningList<Int>, start: Size) {
 
 test "a long list that's edited all over one stretch settles as a tree" {
   var list = numbers(50_000)
-  edit_stretch(edit list, each(0, 25_000, 45_000))
+  edit_stretch(edit list, each(0, 25_000, 45_000, 49_000))
   expect list.layout() == :tree and list.switches().size <= 2
-}
-
-// This records what the rules lead to, and not what's wanted. It's the open question in NOTES.md.
-test "if the stretch is at the end, cheap switches keep the list from becoming a tree" {
-  var list = numbers(50_000)
-  edit_stretch(edit list, 49_000)
-  expect list.switches().size > 500
-  expect list.switches().all(switch => switch.target is :array | :gap_buffer)
-  expect list.costs().spent.total() > 5 * list.costs().estimated(:tree).total()
 }
 
 test "a switch says what led to it" {

@@ -1,0 +1,45 @@
+// Which layout a list ends up in, when its use stays the same.
+
+import tuninglist { TuningList }
+
+fn numbers(size: Size) -> TuningList<Int> { TuningList.of(List.filled_by(size, index => index)) }
+
+fn history(list: TuningList<Int>) -> List<Text> { list.switches().map(switch => "{switch}") }
+
+test "a million items that are edited all over their last 10,000 become a tree" {
+  var list = numbers(1_000_000)
+  for round in 0..10_000 {
+    list.insert(1_000_000 - 7919 * round % 10_000, round)
+    list.remove(1_000_000 - 3571 * round % 10_000)
+  }
+
+  expect list.layout() == :tree
+  expect history(list) == [
+    "After 200 operations: flat array to chunked tree for a cost of 1,000,256, because the last "
+      + "198 operations would have cost 14,350 instead of 1,015,896.",
+  ]
+
+  expect list.costs().spent.total() == 2_460_927
+}
+
+test "a list that's edited in two spots by turns becomes a tree" {
+  var list = numbers(100_000)
+  for round in 0..100 {
+    for spot in [0, 80_000] {
+      for _ in 0..6 {
+        list.insert(spot, round)
+        list.remove(spot)
+      }
+    }
+  }
+
+  expect list.layout() == :tree
+  expect history(list) == [
+    "After 2 operations: flat array to ring for a cost of 100,256, because the last 2 operations "
+      + "would have cost 6 instead of 200,004.",
+    "After 23 operations: ring to chunked tree for a cost of 200,258, because the last 11 "
+      + "operations would have cost 886 instead of 220,033.",
+  ]
+
+  expect list.costs().spent.total() == 598_347 and list.costs().switching == 300_514
+}
