@@ -1,5 +1,6 @@
 // Claims that no one method can make. `get` lends a place, so it can't have any of its own.
 
+import ./accounts { Accounts }
 import ./costs { overflowed }
 import ./tuninglist { Layout, TuningList }
 
@@ -37,4 +38,21 @@ pub proof fn leaves_no_switch_due(earlier: TuningList<Int>, list: TuningList<Int
       or list.is_locked()
       or savings.amount() <= list.conversion_cost(layout)
   }
+}
+
+// Nothing in a list's past, such as where it was last edited, changes the cost of converting it.
+pub proof fn charges_lists_alike(one: TuningList<Int>, other: TuningList<Int>, target: Layout) {
+  require one.layout() == other.layout() and one.size() == other.size()
+  claim one.conversion_cost(target) == other.conversion_cost(target)
+}
+
+// A switch wipes out all the savings, so layouts that are cheap to reach could hold off a better
+// one for good. Only an array can be chosen over a layout that has saved more.
+pub proof fn passes_over_no_better_layout(accounts: Accounts, chosen: Layout, other: Layout) {
+  spec books = accounts.books
+
+  require 0 <= accounts.gap <= accounts.size
+  require accounts.due_layout() == chosen and chosen != accounts.layout and chosen != :array
+
+  claim books.column(other).savings.amount() <= books.column(chosen).savings.amount()
 }

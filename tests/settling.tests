@@ -1,6 +1,7 @@
 // Which layout a list ends up in, when its use stays the same.
 
-import tuninglist { TuningList }
+import random { Rng }
+import tuninglist { Layout, TuningList }
 
 fn numbers(size: Size) -> TuningList<Int> { TuningList.of(List.filled_by(size, index => index)) }
 
@@ -42,4 +43,45 @@ test "a list that's edited in two spots by turns becomes a tree" {
   ]
 
   expect list.costs().spent.total() == 598_347 and list.costs().switching == 300_514
+}
+
+// The items that are edited, and how many come before and after them.
+data Stretch { before: u16, width: Width, after: u16 }
+type Width = Int where 1000 <= it <= 20_000
+
+type Editing = inserting | inserting_and_removing | putting_back
+
+fn Stretch.edit_once(self, edit list: TuningList<Int>, editing: Editing, edit rng: Rng) {
+  width = list.size() - @before - @after
+  index = @before + rng.below(width)
+  match editing {
+    :inserting => list.insert(index, 0)
+    :inserting_and_removing => {
+      list.insert(index, 0)
+      list.remove(@before + rng.below(width))
+    }
+    :putting_back => {
+      item = list.remove(index)
+      list.insert(index, item)
+    }
+  }
+}
+
+test "edits all over any stretch settle as a tree" (
+  stretch: Stretch,
+  first_layout: Layout,
+  editing: Editing,
+  seed: u8,
+) {
+  var list = numbers(stretch.width + stretch.before + stretch.after), rng = random.new(seed)
+  list.lock(first_layout)
+  list.unlock()
+
+  // This is enough to pay for a switch to a gap buffer, and for another from there.
+  for _ in 0..100 + list.size() / 50 { stretch.edit_once(edit list, editing, edit rng) }
+  expect list.layout() == :tree
+
+  _ = list.take_switches()
+  for _ in 0..500 { stretch.edit_once(edit list, editing, edit rng) }
+  expect list.switches().is_empty()
 }
