@@ -181,21 +181,13 @@ pub spec fn Accounts.after(self, operation: Operation, work: Work) -> Accounts {
   Accounts { ..self, size, gap, books: @books.after(1, @layout, costs) }
 }
 
-// The items that a conversion moves, by way of a flat array.
-pub spec fn items_converted(source: Layout, target: Layout, size: Int, gap: Int) -> Int {
-  items_flattened(source, size, gap) + items_flattened(target, size, gap)
-}
-
-pub spec fn items_flattened(layout: Layout, size: Int, gap: Int) -> Int {
-  if layout == :array { 0 } else if layout == :gap_buffer { size - gap } else { size }
-}
-
-pub spec fn cost_of_converting(source: Layout, target: Layout, size: Int, gap: Int) -> Int {
-  if target == source { 0 } else { 256 + items_converted(source, target, size, gap) }
+pub spec fn cost_of_converting(source: Layout, target: Layout, size: Int) -> Int {
+  if target == source { return 0 }
+  if source == :array or target == :array { 256 + size } else { 256 + 2 * size }
 }
 
 pub spec fn Accounts.conversion_cost(self, target: Layout) -> Int {
-  cost_of_converting(@layout, target, @size, @gap)
+  cost_of_converting(@layout, target, @size)
 }
 
 spec fn Accounts.surplus(self, layout: Layout) -> Int {

@@ -1,6 +1,6 @@
 // Works out what an operation or a conversion would cost in a layout, without building it.
 
-import ./accounts { Work, estimate, items_converted }
+import ./accounts { Work, estimate }
 import ./costs { Cost, resized }
 import ./layouts/new_tree
 import ./layouts/storage { Layout, slot_lookups }
@@ -59,18 +59,10 @@ pub inline fn with_base_cost(layout: Layout, action: Action, cost: Cost) -> Cost
   Cost { moves, lookups: slot_lookups(layout) + cost.lookups }
 }
 
-// The items that are moved to convert one layout to another, by way of a flat array.
-pub inline fn conversion_moves(source: Layout, target: Layout, shape: Shape) -> Int {
+// The items that a conversion is charged for. A gap buffer needn't move those before its gap, but a
+// charge that left them out would let cheap switches keep wiping out a better layout's savings.
+pub inline fn items_charged(source: Layout, target: Layout, size: Size) -> Int {
   claim never panics
-  claim result == items_converted(source, target, shape.size, shape.gap)
 
-  moves_to_or_from_array(source, shape) + moves_to_or_from_array(target, shape)
-}
-
-inline fn moves_to_or_from_array(layout: Layout, shape: Shape) -> Size {
-  match layout {
-    :array => 0
-    :gap_buffer => shape.size - shape.gap
-    :ring | :tree => shape.size
-  }
+  (Int(source != :array) + Int(target != :array)) * size
 }

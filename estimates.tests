@@ -57,12 +57,13 @@ test "a tree's estimate leaves out the split of a full chunk, and nothing else" 
   }
 }
 
-test "a conversion moves as many items as was estimated" {
+test "a conversion moves the items that it's charged for, apart from those before a gap" {
   size = each(0, 10, 500)
   shape = Shape { size, gap: each(0, size / 3, size) }
   source = each(Layout.all)
   target = each(Layout.all)
   var stored = built(source, shape), cost = plain_costs.Cost {}
   stored.convert(target, shape.gap, edit cost)
-  expect cost.moves == conversion_moves(source, target, shape)
+  unmoved = shape.gap * [source, target].count(layout => layout == :gap_buffer)
+  expect cost.moves == items_charged(source, target, size) - unmoved
 }

@@ -7,15 +7,15 @@ import ./accounts {
   Accounts, Books, Estimates, Gain, Work, cost_of_converting, estimate, gain_of, is_edit,
 }
 import ./costs { Cost, Count, overflowed }
-import ./estimates { Operation, Shape, conversion_moves, operation_cost, with_base_cost }
+import ./estimates { Operation, Shape, items_charged, operation_cost, with_base_cost }
 import ./layouts/new_tree
 import ./layouts/storage { Layout, is_small, slot_lookups }
 import ./layouts/tree { max_search_lookups }
 import ./ledger { Costs, Ledger }
 import ./switches { Reason, Savings, Switch }
 
-// What a conversion costs besides the items that it moves. This stands for allocating the new
-// layout, and keeps a short list from switching for the sake of a few moves.
+// What a conversion costs besides its items. This stands for allocating the new layout, and keeps a
+// short list from switching for the sake of a few moves.
 pub const conversion_overhead = 256
 
 // The latest operations, if they aren't in the ledger yet. They're reads, and in an array also
@@ -121,15 +121,11 @@ inline fn Tuner.full_ledger(self) -> Ledger {
 pub fn Tuner.conversion_cost(self, target: Layout) -> Count {
   claim result == @accounts().conversion_cost(target)
 
-  cost_to_convert(@layout, target, @shape)
+  cost_to_convert(@layout, target, @shape.size)
 }
 
-inline fn cost_to_convert(source: Layout, target: Layout, shape: Shape) -> Count {
-  if target == source {
-    0
-  } else {
-    conversion_overhead + conversion_moves(source, target, shape)
-  }
+inline fn cost_to_convert(source: Layout, target: Layout, size: Size) -> Count {
+  if target == source { 0 } else { conversion_overhead + items_charged(source, target, size) }
 }
 
 pub spec fn Tuner.is_settled(self) -> Bool { @run.count == 0 }
@@ -144,7 +140,7 @@ pub spec fn Tuner.pays_to_switch(self, layout: Layout) -> Bool {
 }
 
 spec fn Tuner.threshold(self, layout: Layout) -> Int {
-  cost_of_converting(@layout, layout, @shape.size, @shape.gap)
+  cost_of_converting(@layout, layout, @shape.size)
 }
 
 pub spec fn Tuner.is_overdue(self) -> Bool {
@@ -237,7 +233,8 @@ inline fn enter(
     == was.after(operation, real_work(current, shape, operation, tree_cost)).books
   claim ledger.is_balanced()
   claim result == Layout.all.any(
-    other => ledger.saved(other, current) > cost_to_convert(current, other, shape.after(operation))
+    other => ledger.saved(other, current)
+      > cost_to_convert(current, other, shape.after(operation).size)
   )
 
   array = operation_cost(:array, shape, operation).total()
@@ -277,7 +274,7 @@ inline fn add_saving(
   edit is_due: Bool,
 ) {
   saved = ledger.add_saving(other, current, saving)
-  if saved > conversion_overhead and saved > cost_to_convert(current, other, shape) {
+  if saved > conversion_overhead and saved > cost_to_convert(current, other, shape.size) {
     is_due = true
   }
 }
@@ -356,7 +353,8 @@ pub fn Tuner.begin_run(edit self) {
   var room = longest_run
 
   if not @is_locked and @layout == :array {
-    // No savings rise in an array's run, but each pop makes a ring or a tree cheaper to build.
+    // No savings rise in an array's run, but each pop makes the other layouts cheaper to build. A
+    // gap buffer needs no limit, since each pop takes as much off its savings.
     @run.least_size = max(max(@saved(:ring), @saved(:tree)) - conversion_overhead, 0)
   } else if not @is_locked {
     for layout in Layout.all {

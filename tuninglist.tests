@@ -62,6 +62,46 @@ test "locking another layout converts the list, and the history says why" {
   expect not list.is_locked() and list.layout() == :ring and list.switches().is_empty()
 }
 
+test "a conversion is charged for every item, once for each layout that isn't an array" {
+  var list = numbers(1000)
+  expect Layout.all.map(layout => list.conversion_cost(layout)) == [0, 1256, 1256, 1256]
+
+  list.lock(:gap_buffer)
+  expect list.costs().locking == 1256
+  expect list.switches().map(switch => "{switch}") == [
+    "After 0 operations: flat array to gap buffer for a cost of 1,256, because that layout was "
+      + "locked.",
+  ]
+
+  list.insert(500, 0)
+  expect Layout.all.map(layout => list.conversion_cost(layout)) == [1257, 2258, 0, 2258]
+
+  list.clear()
+  expect Layout.all.map(layout => list.conversion_cost(layout)) == [256, 256, 0, 256]
+}
+
+fn insert_and_remove(edit list: TuningList<Int>, index: Size, rounds: Int) {
+  for round in 0..rounds {
+    list.insert(index, round)
+    list.remove(index)
+  }
+}
+
+test "a gap buffer has to save the whole charge, even if its gap is near the end" {
+  var list = numbers(10_000)
+  insert_and_remove(edit list, 9900, rounds: 52)
+  expect list.layout() == :array
+  expect list.savings(:gap_buffer).amount() == 10_197
+  expect list.conversion_cost(:gap_buffer) == 10_256
+
+  insert_and_remove(edit list, 9900, rounds: 48)
+  expect list.layout() == :gap_buffer and list.costs().switching == 10_257
+  expect list.switches().map(switch => "{switch}") == [
+    "After 105 operations: flat array to gap buffer for a cost of 10,257, because the last 104 "
+      + "operations would have cost 312 instead of 10,608.",
+  ]
+}
+
 test "savings that only equal the conversion cost aren't enough" {
   // An array saves one lookup on each read of a ring, and converting costs 256 + 100.
   var list = numbers(100)

@@ -13,6 +13,7 @@ test "the demo visits every layout, and costs the same each time" {
     "Reading: ends as a flat array",
   ]
 
-  expect output.count("because") == 4
-  expect output.contains("self-tuning                398,571\n")
+  // Typing goes by way of a tree, which gets ahead while a gap buffer pays to move its gap.
+  expect output.count("because") == 5
+  expect output.contains("self-tuning                455,271\n")
 }

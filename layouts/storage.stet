@@ -3,7 +3,7 @@
 // The costs that they return are just a tree's search and shifts. The other layouts' work follows
 // from the size, the gap and the index, so the tuner works it out.
 
-import ../accounts { items_converted, items_flattened, shifts }
+import ../accounts { shifts }
 import ../costs { Cost, overflowed }
 import ../estimates { Operation }
 import ./array
@@ -24,8 +24,8 @@ pub table Layout | title: Str {
 
 pub const layout_count = 4
 
-// A conversion between an array and a gap buffer is charged for the items after the gap and a fixed
-// overhead, so only a list this short can afford to move them all into slots, or out again.
+// Putting an array's items in slots moves them all, and then those after the gap again. Only in a
+// list this short does a conversion's fixed overhead pay for that.
 const short_size = 256
 
 pub type Storage<T: Owned> =
@@ -97,6 +97,16 @@ pub spec fn Storage.has_any_gap_at(self, gap: Int) -> Bool {
     :two_stacks(stacks) => stacks.gap() == gap
     else => true
   }
+}
+
+// The items that a conversion moves, by way of a flat array. With a gap buffer, that can be fewer
+// than it's charged for.
+spec fn items_converted(source: Layout, target: Layout, size: Int, gap: Int) -> Int {
+  items_flattened(source, size, gap) + items_flattened(target, size, gap)
+}
+
+spec fn items_flattened(layout: Layout, size: Int, gap: Int) -> Int {
+  if layout == :array { 0 } else if layout == :gap_buffer { size - gap } else { size }
 }
 
 // The gap only matters to a gap buffer.

@@ -1,4 +1,4 @@
-// Works out what an operation or a conversion would cost in a layout, without building it.
+// Works out what an operation would cost in a layout, without building it.
 
 import tuninglist { Layout }
 import ./costs { Cost }
@@ -65,17 +65,4 @@ pub fn search_new_tree(size: Size, index: Size) -> Search {
   }
 
   Search { lookups, chunk_end }
-}
-
-// The items that are moved to convert one layout to another, by way of a flat array.
-pub fn conversion_moves(source: Layout, target: Layout, shape: Shape) -> Int {
-  moves_to_or_from_array(source, shape) + moves_to_or_from_array(target, shape)
-}
-
-fn moves_to_or_from_array(layout: Layout, shape: Shape) -> Size {
-  match layout {
-    :array => 0
-    :gap_buffer => shape.size - shape.gap
-    :ring | :tree => shape.size
-  }
 }

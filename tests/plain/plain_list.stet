@@ -129,7 +129,8 @@ fn PlainList.find_and_count(edit self, index: Size) -> Slot {
 fn PlainList.switch_to(edit self, layout: Layout) {
   var cost = Cost {}
   @storage.convert(layout, @tuner.shape.gap, edit cost)
-  @tuner.record_switch(layout, cost.moves)
+  if cost.moves > @conversion_cost(layout) { panic("a conversion moved more than it's charged") }
+  @tuner.record_switch(layout)
 }
 
 fn PlainList.tune(edit self) {

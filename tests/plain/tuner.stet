@@ -2,13 +2,13 @@
 
 import tuninglist { Count, Layout, Reason, Savings, Switch, Tally }
 import ./costs { Cost }
-import ./estimates { Operation, Shape, conversion_moves, operation_cost }
+import ./estimates { Operation, Shape, operation_cost }
 
 const layout_count = 4
 const no_savings: [Savings; layout_count] = [Savings {}; layout_count]
 
-// What a conversion costs besides the items that it moves. This stands for allocating the new
-// layout, and keeps a short list from switching for the sake of a few moves.
+// What a conversion costs besides its items. This stands for allocating the new layout, and keeps a
+// short list from switching for the sake of a few moves.
 pub const conversion_overhead = 256
 
 // A list's running costs, since it was made.
@@ -41,11 +41,8 @@ pub fn Tuner.new(size: Size) -> Tuner { Tuner { layout: :array, shape: Shape { s
 pub fn Tuner.savings(self, layout: Layout) -> Savings { @savings_by_layout[Int(layout)] }
 
 pub fn Tuner.conversion_cost(self, target: Layout) -> Count {
-  if target == @layout {
-    0
-  } else {
-    conversion_overhead + conversion_moves(@layout, target, @shape)
-  }
+  if target == @layout { return 0 }
+  conversion_overhead + @shape.size * [@layout, target].count(layout => layout != :array)
 }
 
 // Returns the layout whose savings exceed its conversion cost by the most, if there is one and the
@@ -85,9 +82,9 @@ fn savings_after(savings: Savings, cost: Cost, estimate: Cost) -> Savings {
   Savings { operations: savings.operations + 1, spent, estimated }
 }
 
-pub fn Tuner.record_switch(edit self, target: Layout, moves: Count) {
+pub fn Tuner.record_switch(edit self, target: Layout) {
   reason: Reason = if @is_locked { :locked } else { :savings(@savings(target)) }
-  conversion_cost = conversion_overhead + moves
+  conversion_cost = @conversion_cost(target)
   edit total = if @is_locked { @costs.locking } else { @costs.switching }
   total += conversion_cost
 
