@@ -469,6 +469,7 @@ fn TuningList.switch_to(edit self, layout: Layout) {
   claim never panics except [overflowed]
   claim identical(@items(), old @items())
   claim @has_switched(old @accounts(), old @switches(), layout)
+  claim @converted.items - old @converted.items <= (old @accounts()).conversion_cost(layout)
 
   @storage.convert(layout, @tuner.shape.gap, edit @converted)
   @tuner.record_switch(layout)
