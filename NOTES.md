@@ -12,9 +12,13 @@ None.
 5. The same operations always give the same switches and the same counts, whether I push and pop or
    give the index, and whatever calls that change nothing come between them.
 6. Every switch is in the history, with the numbers that led to it.
-7. An unlocked list that I go on inserting in and removing from at random, all over one stretch of
-   1,000 items or more, settles as a tree. That's so wherever the stretch is, however long the list
-   is, and whichever layout it had.
+7. An unlocked list follows these uses if they go on for long enough, whichever layout it had:
+   - If I insert and remove at random all over one stretch of 1,000 items or more, it settles as a
+     tree, wherever the stretch is and however long the list is.
+   - If it keeps its size, and I only use it as a stack, as a queue, for reading or for editing in one
+     spot, it settles in a layout that no other beats.
+
+   Other uses may miss their best layout, as the README says.
 8. After any counted operation on an unlocked list, no layout's savings exceed the cost of
    converting to it.
 9. Savings never go below zero.

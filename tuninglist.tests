@@ -186,6 +186,21 @@ test "a switch says what led to it" {
   ]
 }
 
+test "the README's example has the switch and the moves that it shows" {
+  var jobs = TuningList.of(List.filled_by(1000, number => "job {number}"))
+  for _ in 0..5 {
+    jobs.push("another job")
+    jobs.pop_front()
+  }
+
+  expect jobs.take_switches().map(switch => "{switch}") == [
+    "After 4 operations: flat array to ring for a cost of 1,256, because the last 3 operations "
+      + "would have cost 9 instead of 2,006.",
+  ]
+
+  expect jobs.costs().spent.moves == 2010 and jobs.costs().estimated(:array).moves == 5010
+}
+
 test "the read that causes a switch still lends the right item" {
   var list = numbers(500)
   list.lock(each(Layout.ring, Layout.gap_buffer, Layout.tree))

@@ -85,3 +85,63 @@ test "edits all over any stretch settle as a tree" (
   for _ in 0..500 { stretch.edit_once(edit list, editing, edit rng) }
   expect list.switches().is_empty()
 }
+
+type Use = stack | queue | reading | one_spot
+
+// Each round leaves the size as it was.
+fn Use.repeat(self, edit list: TuningList<Int>, spot: Size, rounds: Int) {
+  for round in 0..rounds {
+    match self {
+      :stack => {
+        list.push(round)
+        list.pop()
+      }
+      :queue => {
+        list.push(round)
+        list.pop_front()
+      }
+      :reading => _ = list.get(7919 * round % list.size())
+      :one_spot => {
+        list.insert(spot, round)
+        list.remove(spot)
+      }
+    }
+  }
+}
+
+test "a steady use ends up in a layout that no other beats" (
+  before: u8,
+  after: u8,
+  first_layout: Layout,
+  use: Use,
+) {
+  var list = numbers(1 + Int(before) + after)
+  list.lock(first_layout)
+  list.unlock()
+  use.repeat(edit list, before, rounds: 2000)
+
+  settled = list.costs()
+  use.repeat(edit list, before, rounds: 1000)
+  costs = list.costs()
+  expect costs.switching == settled.switching
+  for layout in Layout.all {
+    estimated = costs.estimated(layout).total() - settled.estimated(layout).total()
+    expect costs.spent.total() - settled.spent.total() <= estimated
+  }
+}
+
+// This is the limit that README.md gives.
+test "a use that alternates as fast as the list can switch misses its best layout" {
+  var list = numbers(1000)
+  for round in 0..100 {
+    list.push_front(round)
+    list.remove(333)
+    for step in 0..300 { _ = list.get(7919 * step % 1000) }
+  }
+
+  costs = list.costs()
+  expect list.switches().size == 200
+  expect list.switches().all(switch => switch.target is :array | :tree)
+  expect costs.spent.total() == 323_600 and costs.switching == 251_200
+  expect costs.estimated(:ring).total() == 93_900
+}
