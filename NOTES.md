@@ -15,8 +15,8 @@ None.
 7. An unlocked list follows these uses if they go on for long enough, whichever layout it had:
    - If I insert and remove at random all over one stretch of 1,000 items or more, it settles as a
      tree, wherever the stretch is and however long the list is.
-   - If it keeps its size, and I only use it as a stack, as a queue, for reading or for editing in one
-     spot, it settles in a layout that no other beats.
+   - If it keeps its size, and I only use it as a stack, as a queue, for reading or for editing in
+     one spot, it settles in a layout that no other beats.
 
    Other uses may miss their best layout, as the README says.
 8. After any counted operation on an unlocked list, no layout's savings exceed the cost of
