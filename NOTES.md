@@ -12,7 +12,8 @@ None.
 5. The same operations always give the same switches and the same counts, whether I push and pop or
    give the index, and whatever calls that change nothing come between them.
 6. Every switch is in the history, with the numbers that led to it.
-7. An unlocked list follows these uses if they go on for long enough, whichever layout it had:
+7. An unlocked list follows these uses if they go on for long enough, whichever layout it had, so
+   long as I edit one item at a time:
    - If I insert and remove at random all over one stretch of 1,000 items or more, it settles as a
      tree, wherever the stretch is and however long the list is.
    - If it keeps its size, and I only use it as a stack, as a queue, for reading or for editing in
@@ -28,6 +29,16 @@ None.
     what savings have to exceed, what the list reports, what a switch or a lock adds to the running
     costs, and what the history gives.
 12. A conversion may move fewer items than it's charged for, and never more.
+13. In every layout, a block edit leaves and returns the same items, in the same order, as on a
+    plain list.
+14. A block edit is one operation, and the list only switches once all of it is done. If its range
+    and its block are both empty, it changes nothing.
+15. However long the block and the list, a tree makes at most 1,000 moves besides the block's own.
+    The other layouts move exactly as many items as they count.
+16. Inserting, removing or overwriting one item as a block gives just the counts and switches of the
+    single edit, in every layout.
+17. A list that I paste into and cut from for ever, at a steady size, doesn't keep growing in
+    memory, apart from its history.
 
 ## Other rules
 - If several layouts qualify at once, the one whose savings exceed its conversion cost by the most
@@ -37,4 +48,7 @@ None.
 - A `get` that's out of range, or a pop from an empty list, isn't counted.
 - `clear` keeps the layout, the lock, the costs, the savings and the history. It makes converting
   cheaper but never switches, so the list may switch on the first operation after it.
-- The gap is where the last insert or removal was, in any layout. Reads and `set` don't move it.
+- The gap is where the last insert or removal was, in any layout. After a block edit it's just after
+  the new items, or where the removed ones were. Reads, `set` and a replacement that keeps the size
+  don't move it.
+- Removing everything as a range is counted and may cause a switch, unlike `clear`.
