@@ -220,7 +220,17 @@ pub fn TuningList.iter(self) -> Items<T> {
   claim never panics
   claim identical(result.remaining(), @items())
 
-  iteration.items_of(@storage)
+  iteration.items_of(@storage, 0, @size())
+}
+
+// Goes through the items from `start` up to but not including `end`, and doesn't pass over those
+// before them. It isn't counted either.
+pub fn TuningList.iter_range(self, start: Int, end: Int) -> Items<T> {
+  require 0 <= start <= end <= @size()
+  claim never panics
+  claim identical(result.remaining(), @items()[start..end])
+
+  iteration.items_of(@storage, start, end)
 }
 
 // Replaces an item, and returns the old one.

@@ -246,6 +246,28 @@ test "peek and to_list see the items in order in every layout, and count nothing
   expect list.costs().operations == 1
 }
 
+test "going through a range sees just its items in every layout, and counts nothing" {
+  var plain = List.filled_by(each(0, 40, 1100), index => index)
+  var list = TuningList.of(plain)
+  list.lock(each(Layout.all))
+
+  // These wrap a ring, put a gap in the middle and leave a tree holding an item.
+  for index in [0, plain.size / 2] {
+    list.insert(index, -1)
+    plain.insert(index, -1)
+  }
+
+  (middle, size) = (plain.size / 2, plain.size)
+  bounds = [0, 1, middle - 1, middle, middle + 1, size - 1, size]
+  for start in bounds {
+    for end in bounds.filter(end => end >= start) {
+      expect list.iter_range(start, end).map(item => Int(item)) == plain[start..end]
+    }
+  }
+
+  expect list.costs().operations == 2
+}
+
 test "lists are equal when their items are, whatever their layouts" {
   var list = numbers(200)
   list.lock(each(Layout.all))

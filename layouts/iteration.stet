@@ -1,12 +1,12 @@
-// Goes through a layout's items in order.
+// Goes through a range of a layout's items in order.
 
 import ./storage { Storage }
 
 // The items come in runs that are stored together. `index` is where the next run starts, and `at`
 // is the position in this one.
-pub type Items<T: Owned> { storage: read Storage<T>, index: Size, run: Run<T>, at: Size }
-  claim @storage.is_valid() and @run.size() <= @index <= @storage.length() and @at <= @run.size()
-  claim @run.is_part_of(@storage.items(), @index - @run.size()) and can_start_run(@storage, @index)
+pub type Items<T: Owned> { storage: read Storage<T>, index: Size, end: Size, run: Run<T>, at: Size }
+  claim @storage.is_valid() and @run.size() <= @index <= @end <= @storage.length()
+  claim @at <= @run.size() and @run.is_part_of(@storage.items(), @index - @run.size())
 
 // Only one of these has any items.
 data Run<T: Owned> { items: [T] = [], slots: [T?] = [], reversed: [T] = [] }
@@ -21,22 +21,14 @@ spec fn Run.is_part_of(self, whole: List<T>, start: Int) -> Bool {
     and every at, item in @reversed { identical(item, whole[start + @size() - 1 - at]) }
 }
 
-spec fn can_start_run<T: Owned>(stored: Storage<T>, index: Int) -> Bool {
-  if stored is :two_stacks(stacks) {
-    index == 0 or stacks.has_gap_at(index) or index == stacks.length()
-  } else {
-    true
-  }
-}
-
 // The items that `next` has yet to return.
-pub spec fn Items.remaining(self) -> List<T> { @storage.items()[@index - @run.size() + @at..] }
+pub spec fn Items.remaining(self) -> List<T> { @storage.items()[@index - @run.size() + @at..@end] }
 
-pub fn items_of<T: Owned>(stored: Storage<T>) -> Items<T> {
-  proved require stored.is_valid()
-  claim identical(result.remaining(), stored.items())
+pub fn items_of<T: Owned>(stored: Storage<T>, start: Size, end: Size) -> Items<T> {
+  proved require stored.is_valid() and start <= end <= stored.length()
+  claim identical(result.remaining(), stored.items()[start..end])
 
-  Items { storage: stored, index: 0, run: Run {}, at: 0 }
+  Items { storage: stored, index: start, end, run: Run {}, at: 0 }
 }
 
 pub Items<T> is Iterator {
@@ -67,26 +59,30 @@ pub Items<T> is Iterator {
         return some(@run.reversed[@run.reversed.size - 1 - at])
       }
 
-      if @index == @storage.size() { return none }
-      @run = run_from(@storage, @index)
+      if @index == @end { return none }
+      @run = run_from(@storage, @index, @end)
       @index += @run.items.size + @run.slots.size + @run.reversed.size
       @at = 0
     }
   }
 }
 
-fn run_from<T: Owned>(stored: Storage<T>, index: Size) -> Run<T> {
-  proved require stored.is_valid() and index < stored.length() and can_start_run(stored, index)
+fn run_from<T: Owned>(stored: Storage<T>, index: Size, end: Size) -> Run<T> {
+  proved require stored.is_valid() and index < end <= stored.length()
   claim never panics
-  claim result.size() > 0 and result.is_part_of(stored.items(), index)
-  claim can_start_run(stored, index + result.size())
+  claim 0 < result.size() <= end - index and result.is_part_of(stored.items(), index)
 
+  left = end - index
   match stored {
-    :array(items) => Run { items: items[index..] }
-    :ring(ring) => Run { slots: ring.run_from(index) }
-    :gap_buffer(buffer) => Run { slots: buffer.run_from(index) }
-    :two_stacks(stacks) if index < stacks.gap() => Run { items: stacks.before_gap() }
-    :two_stacks(stacks) => Run { reversed: stacks.after_gap_reversed() }
-    :tree(tree) => Run { items: tree.run_from(index) }
+    :array(items) => Run { items: items[index..end] }
+    :ring(ring) => Run { slots: ring.run_from(index).first_items(left) }
+    :gap_buffer(buffer) => Run { slots: buffer.run_from(index).first_items(left) }
+    :two_stacks(stacks) if index < stacks.gap() => Run {
+      items: stacks.before_gap()[index..].first_items(left),
+    }
+    :two_stacks(stacks) => Run {
+      reversed: stacks.after_gap_reversed()[stacks.size() - end..stacks.size() - index],
+    }
+    :tree(tree) => Run { items: tree.run_from(index).first_items(left) }
   }
 }

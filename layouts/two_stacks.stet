@@ -14,8 +14,6 @@ pub spec fn TwoStacks.items(self) -> List<T> { @sides[before] + @sides[after].re
 
 pub spec fn TwoStacks.length(self) -> Int { @sides[before].size + @sides[after].size }
 
-pub spec fn TwoStacks.has_gap_at(self, index: Int) -> Bool { index == @sides[before].size }
-
 pub fn TwoStacks.of(take items: List<T>, gap: Size, edit moved: Moved) -> TwoStacks<T> {
   proved require gap <= items.size
   claim never panics
