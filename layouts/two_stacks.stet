@@ -2,7 +2,7 @@
 // of one in slots, but converts to and from an array without touching the items before the gap.
 
 import ./moves { Moved, count_moves }
-import ./order { is_insertion }
+import ./order { is_cut, is_insertion, is_paste }
 
 const before = 0
 const after = 1
@@ -68,6 +68,32 @@ pub inline fn TwoStacks.remove(edit self, index: Size, edit moved: Moved) -> T {
   side = Int(index >= @gap())
   if index + 1 - side != @gap() { @move_gap(index + 1 - side, edit moved) }
   pop_top(edit @sides[side], edit moved)
+}
+
+pub fn TwoStacks.insert_all(edit self, index: Size, take block: List<T>, edit moved: Moved) {
+  proved require index <= @length()
+  claim never panics
+  claim is_paste(old @items(), index, old block, @items()) and @gap() == index + old block.size
+  claim moved.items == old moved.items + old block.size + (index - old @gap()).abs()
+
+  @move_gap(index, edit moved)
+  count_moves(edit moved, block.size)
+  @sides[before].append(block)
+}
+
+pub fn TwoStacks.remove_range(edit self, start: Size, end: Size, edit moved: Moved) -> List<T> {
+  proved require start <= end <= @length()
+  claim never panics
+  claim is_cut(old @items(), start, end, result, @items()) and @gap() == start
+  claim moved.items
+    == old moved.items + end - start + max(max(start - old @gap(), old @gap() - end), 0)
+
+  gap = @gap().clamp(start, end)
+  @move_gap(gap, edit moved)
+  var removed = @sides[before].split_off(start)
+  count_moves(edit moved, removed.size)
+  move_tops(edit @sides[after], edit removed, end - gap, edit moved)
+  removed
 }
 
 fn TwoStacks.move_gap(edit self, gap: Size, edit moved: Moved) {
