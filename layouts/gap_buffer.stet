@@ -1,8 +1,8 @@
 // A gap buffer keeps its free space where the last edit was, so edits near that spot are cheap.
 
 import ./moves { Moved, count_moves }
-import ./order { is_insertion }
-import ./slots { Packed, growth_for, insert_empty, list_for, take_item }
+import ./order { is_cut, is_insertion, is_paste }
+import ./slots { Packed, growth_for, insert_empty, list_for, put_items, take_item, take_items }
 
 // `gap` is the number of items before the gap.
 pub type GapBuffer<T: Owned> { slots: List<T?>, pub readonly gap: Size, gap_size: Size }
@@ -79,7 +79,7 @@ pub inline fn GapBuffer.insert(edit self, index: Size, take item: T, edit moved:
   claim is_insertion(old @items(), index, old item, @items()) and @gap == index + 1
   claim moved.items == old moved.items + 1 + (index - old @gap).abs()
 
-  if @gap_size == 0 { @make_room() }
+  if @gap_size == 0 { @make_room(1) }
   if index != @gap { @move_gap(index, edit moved) }
   @slots[index] = some(item)
   count_moves(edit moved, 1)
@@ -102,13 +102,42 @@ pub inline fn GapBuffer.remove(edit self, index: Size, edit moved: Moved) -> T {
   slot else panic("only the gap is empty")
 }
 
-fn GapBuffer.make_room(edit self) {
-  require @gap_size == 0
+pub fn GapBuffer.insert_all(edit self, index: Size, take block: List<T>, edit moved: Moved) {
+  proved require index <= @length()
   claim never panics
-  claim identical(@items(), old @items()) and @gap == old @gap and @gap_size > 0
+  claim is_paste(old @items(), index, old block, @items()) and @gap == index + old block.size
+  claim moved.items == old moved.items + old block.size + (index - old @gap).abs()
 
-  @gap_size = growth_for(@slots.size)
-  insert_empty(edit @slots, @gap, @gap_size)
+  width = block.size
+  if @gap_size < width { @make_room(width) }
+  @move_gap(index, edit moved)
+  put_items(edit @slots, index, block, edit moved)
+  @gap += width
+  @gap_size -= width
+}
+
+pub fn GapBuffer.remove_range(edit self, start: Size, end: Size, edit moved: Moved) -> List<T> {
+  proved require start <= end <= @length()
+  claim never panics
+  claim is_cut(old @items(), start, end, result, @items()) and @gap == start
+  claim moved.items == old moved.items + end - start + max(max(start - old @gap, old @gap - end), 0)
+
+  gap = @gap.clamp(start, end)
+  @move_gap(gap, edit moved)
+  var removed = take_items(edit @slots, start, gap - start, edit moved)
+  removed.append(take_items(edit @slots, gap + @gap_size, end - gap, edit moved))
+  @gap = start
+  @gap_size += end - start
+  removed
+}
+
+fn GapBuffer.make_room(edit self, count: Size) {
+  claim never panics
+  claim identical(@items(), old @items()) and @gap == old @gap and @gap_size >= count
+
+  added = max(growth_for(@slots.size), count)
+  insert_empty(edit @slots, @gap, added)
+  @gap_size += added
 }
 
 fn GapBuffer.move_gap(edit self, gap: Size, edit moved: Moved) {

@@ -21,6 +21,25 @@ test "it agrees with a list wherever the gap and the edits are" {
   expect buffer.into_list(edit moved) == plain
 }
 
+test "it agrees with a list wherever the gap and the blocks are" {
+  var moved = no_moves()
+  var plain: List<Text> = ["a", "b", "c", "d"]
+  var buffer = GapBuffer<Text>.of(Packed.of(plain, edit moved), each(0..=4), edit moved)
+
+  // Eight fill the gap, nine make it grow, and thirty need more than it would grow by.
+  block = List.filled_by(each(2, 8, 9, 30), count => "new {count}")
+  added = each(0..=4)
+  buffer.insert_all(added, block, edit moved)
+  plain.replace_range(added, added, block)
+  expect buffer.gap == added + block.size
+
+  start = each(0, 1, 4)
+  end = each(start + 1, plain.size - 1, plain.size)
+  expect buffer.remove_range(start, end, edit moved) == plain[start..end]
+  expect buffer.gap == start
+  expect buffer.into_list(edit moved) == plain[..start] + plain[end..]
+}
+
 test "the gap can jump far, in either direction" {
   var moved = no_moves()
   plain = List.filled_by(1000, index => index)

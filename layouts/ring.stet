@@ -2,8 +2,10 @@
 // side.
 
 import ./moves { Moved, count_moves }
-import ./order { is_insertion }
-import ./slots { Packed, growth_for, insert_empty, list_for, take_item }
+import ./order { is_cut, is_insertion, is_paste }
+import ./slots {
+  Packed, distance, growth_for, insert_empty, list_for, put_items, take_item, take_items, wrapped,
+}
 
 pub type Ring<T: Owned> { slots: List<T?>, start: Size, pub readonly size: Size }
   claim @start < @slots.size and @size <= @slots.size
@@ -68,10 +70,6 @@ pub fn Ring.into_list(take self, edit moved: Moved) -> List<T> {
 
 inline fn Ring.slot_of(self, index: Size) -> Int { wrapped(@start + index, @slots.size) }
 
-inline fn wrapped(at: Int, slot_count: Size) -> Int {
-  if at >= slot_count { at - slot_count } else { at }
-}
-
 pub inline fn Ring.at(self, index: Size) -> edit T {
   @slots[@slot_of(index)] else panic("an item's slot is never empty")
 }
@@ -87,7 +85,7 @@ pub inline fn Ring.insert(edit self, index: Size, take item: T, edit moved: Move
   claim is_insertion(old @items(), index, old item, @items())
   claim moved.items == old moved.items + 1 + min(index, old @size - index)
 
-  if @size == @slots.size { @make_room() }
+  if @size == @slots.size { @make_room(1) }
   if index == @size {
     @slots[@slot_of(index)] = some(item)
   } else if index == 0 {
@@ -122,12 +120,51 @@ pub inline fn Ring.remove(edit self, index: Size, edit moved: Moved) -> T {
   take_item(edit @slots, at, edit moved)
 }
 
-fn Ring.make_room(edit self) {
-  require @size == @slots.size
+pub fn Ring.insert_all(edit self, index: Size, take block: List<T>, edit moved: Moved) {
+  proved require index <= @size and block.size > 0
   claim never panics
-  claim identical(@items(), old @items()) and @size < @slots.size
+  claim is_paste(old @items(), index, old block, @items())
+  claim moved.items == old moved.items + old block.size + min(index, old @size - index)
 
-  added = growth_for(@size)
+  width = block.size
+  if @size + width > @slots.size { @make_room(width) }
+  if index < @size - index {
+    start = @slot_of(@slots.size - width)
+    slide_down(edit @slots, start, width, index, edit moved)
+    @start = start
+  } else {
+    first = @slot_of(index)
+    slide_up(edit @slots, first, width, @size - index, edit moved)
+  }
+
+  put_items(edit @slots, wrapped(@start + index, @slots.size), block, edit moved)
+  @size += width
+}
+
+pub fn Ring.remove_range(edit self, start: Size, end: Size, edit moved: Moved) -> List<T> {
+  proved require start < end <= @size
+  claim never panics
+  claim is_cut(old @items(), start, end, result, @items())
+  claim moved.items == old moved.items + end - start + min(start, old @size - end)
+
+  (first, width) = (@slot_of(start), end - start)
+  removed = take_items(edit @slots, first, width, edit moved)
+  if start < @size - end {
+    slide_up(edit @slots, @start, width, start, edit moved)
+    @start = wrapped(@start + width, @slots.size)
+  } else {
+    slide_down(edit @slots, first, width, @size - end, edit moved)
+  }
+
+  @size -= width
+  removed
+}
+
+fn Ring.make_room(edit self, count: Size) {
+  claim never panics
+  claim identical(@items(), old @items()) and @size + count <= @slots.size
+
+  added = max(growth_for(@slots.size), count)
   insert_empty(edit @slots, @start, added)
   @start += added
 }
@@ -237,4 +274,79 @@ inline fn shift_row_down<T: Owned>(edit row: [T], take added: T, edit moved: Mov
   }
 
   carried
+}
+
+// The `width` slots from `first` on are empty. This shifts the next `count` down into them.
+fn slide_down<T: Owned>(
+  edit slots: [T?],
+  first: Size,
+  width: Size,
+  count: Size,
+  edit moved: Moved,
+) {
+  proved require first < slots.size and width + count <= slots.size
+  proved require every at in 0..slots.size {
+    distance(first, at, slots.size) >= width or slots[at] is none
+  }
+
+  claim never panics
+  claim has_slid(slots, old slots, first, 0, count, -width)
+  claim moved.items == old moved.items + count
+
+  for next in 0..count {
+    invariant has_slid(slots, old slots, first, 0, next, -width)
+
+    slots.swap(wrapped(first + next, slots.size), wrapped(first + next + width, slots.size))
+    count_moves(edit moved, 1)
+  }
+}
+
+// Shifts `count` slots from `first` on up into the `width` empty ones after them.
+fn slide_up<T: Owned>(edit slots: [T?], first: Size, width: Size, count: Size, edit moved: Moved) {
+  proved require first < slots.size and width + count <= slots.size
+  proved require every at in 0..slots.size {
+    not (count <= distance(first, at, slots.size) < count + width) or slots[at] is none
+  }
+
+  claim never panics
+  claim has_slid(slots, old slots, first, width, count + width, width)
+  claim moved.items == old moved.items + count
+
+  for next in reverse 0..count {
+    invariant has_slid(slots, old slots, first, next + width, count + width, width)
+    invariant moved.items == old moved.items + count - next
+
+    slots.swap(wrapped(first + next, slots.size), wrapped(first + next + width, slots.size))
+    count_moves(edit moved, 1)
+  }
+}
+
+// The slots from `low` to `high` after `first` have been shifted there by `change`, and have left
+// empty ones behind them.
+spec fn has_slid<T: Exact>(
+  slots: [T?],
+  was: [T?],
+  first: Int,
+  low: Int,
+  high: Int,
+  change: Int,
+) -> Bool {
+  slots.size == was.size and every at in 0..slots.size {
+    offset = distance(first, at, slots.size)
+    source = if at < change {
+      at - change + slots.size
+    } else if at - change >= slots.size {
+      at - change - slots.size
+    } else {
+      at - change
+    }
+
+    if low <= offset < high {
+      0 <= source < was.size and identical(slots[at], was[source])
+    } else if min(low, low - change) <= offset < max(high, high - change) {
+      slots[at] is none
+    } else {
+      identical(slots[at], was[at])
+    }
+  }
 }

@@ -53,6 +53,90 @@ pub inline fn take_item<T: Owned>(edit slots: [T?], at: Int, edit moved: Moved) 
   slots[at].take() else panic("an item's slot is never empty")
 }
 
+pub inline fn wrapped(at: Int, slot_count: Size) -> Int {
+  if at >= slot_count { at - slot_count } else { at }
+}
+
+// How far a slot is after `first`, going round the end.
+pub spec fn distance(first: Int, at: Int, slot_count: Int) -> Int {
+  if at >= first { at - first } else { at - first + slot_count }
+}
+
+// Puts a block in the slots from `first` on, going round the end.
+pub fn put_items<T: Owned>(edit slots: [T?], first: Size, take block: List<T>, edit moved: Moved) {
+  spec items = old block
+
+  proved require first <= slots.size and block.size <= slots.size
+  claim never panics
+  claim every at in 0..slots.size {
+    offset = distance(first, at, slots.size)
+    identical(slots[at], if offset < items.size { some(items[offset]) } else { (old slots)[at] })
+  }
+
+  claim moved.items == old moved.items + items.size
+
+  for next in reverse 0..block.size {
+    invariant identical(block, items[..next]) and moved.items == old moved.items + items.size - next
+    invariant every at in 0..slots.size {
+      offset = distance(first, at, slots.size)
+      identical(
+        slots[at],
+        if next <= offset < items.size { some(items[offset]) } else { (old slots)[at] },
+      )
+    }
+
+    slots[wrapped(first + next, slots.size)] = block.pop()
+    count_moves(edit moved, 1)
+  }
+}
+
+// Takes a block out of the slots from `first` on, going round the end.
+pub fn take_items<T: Owned>(
+  edit slots: [T?],
+  first: Size,
+  count: Size,
+  edit moved: Moved,
+) -> List<T> {
+  proved require first <= slots.size and count <= slots.size
+  proved require every at in 0..slots.size {
+    distance(first, at, slots.size) >= count or slots[at] is not none
+  }
+
+  claim never panics
+  claim result.size == count and every offset, item in result {
+    identical(some(item), (old slots)[wrapped(first + offset, slots.size)])
+  }
+
+  claim every at in 0..slots.size {
+    identical(
+      slots[at],
+      if distance(first, at, slots.size) < count { none } else { (old slots)[at] },
+    )
+  }
+
+  claim moved.items == old moved.items + count
+
+  var items = List<T>()
+  items.reserve_exact(count)
+  for next in 0..count {
+    invariant items.size == next and moved.items == old moved.items + next
+    invariant every offset, item in items {
+      identical(some(item), (old slots)[wrapped(first + offset, slots.size)])
+    }
+
+    invariant every at in 0..slots.size {
+      identical(
+        slots[at],
+        if distance(first, at, slots.size) < next { none } else { (old slots)[at] },
+      )
+    }
+
+    items.push(take_item(edit slots, wrapped(first + next, slots.size), edit moved))
+  }
+
+  items
+}
+
 // An empty list, with room for the items that a conversion is about to put in it.
 pub fn list_for<T: Owned>(size: Size) -> List<T> {
   var items = List<T>()
