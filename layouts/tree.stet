@@ -426,8 +426,30 @@ fn Tree.mend(edit self) -> u8 {
   claim @is_valid() and identical(@items(), old @items()) and @size == old @size
 
   @lift_finger()
-  moves = @mend_under(@root, @height, @finger.place.start)
+  spec lifted = self
+  (twig, at) = (@finger.place.twig, @finger.place.at)
+  proof if @twigs.span(twig.number).count() == 1 { has_a_neighbor(@outline(), twig.number) }
+  prove @twigs.span(twig.number).count() < lanes and @outline().encloses(@twigs.span(twig.number))
+  moves = mend_chunk(edit @twigs, twig, at, @others)
+  proof mending_keeps_links(self, lifted, twig.number, at)
+  @mend_nodes()
+  u8(moves)
+}
 
+// Splits or joins the finger's twig if it needs it, and then any nodes above it that do.
+fn Tree.mend_nodes(edit self) {
+  proved require @awaits_mending() and @finger.size == 0 and @finger.growth == 0
+  proved require @held.is_empty()
+  claim never panics except ["deep recursion"]
+  claim @is_valid() and identical(@others, old @others) and @size == old @size
+
+  twig = @finger.place.twig
+  if not @is_overfull(twig, 0) and not @is_sparse(twig, 0) {
+    proof is_mended(@outline(), twig.number, 0)
+    return
+  }
+
+  @mend_under(@root, @height, @finger.place.start)
   if @is_overfull(@root, @height) {
     @add_root()
     @split_child(@root, 0, @height - 1)
@@ -437,8 +459,6 @@ fn Tree.mend(edit self) -> u8 {
   } else {
     proof is_mended(@outline(), @root.number, @height)
   }
-
-  u8(moves)
 }
 
 // Puts a branch above the root. It has just that child, until that's split.
@@ -471,13 +491,12 @@ fn Tree.remove_root(edit self) {
 }
 
 // allow(deep-input): a tree has under 32 levels.
-fn Tree.mend_under(edit self, id: NodeId, height: Size, index: Size) -> Int {
+fn Tree.mend_under(edit self, id: NodeId, height: Size, index: Size) {
   decreases height
-  proved require not @others.has_finger and @is_sound(@finger.place.start)
-  proved require @has_place(@finger.place) and needs_mending(@known_width(@finger.place), @size)
+  proved require @awaits_mending()
   proved require @outline().is_on_path(id.number, height, @finger.place.start, index)
   claim never panics except ["deep recursion"]
-  claim @is_mended_except(id.number, height) and 0 <= result <= 255
+  claim @is_mended_except(id.number, height)
   claim @outline().is_same_above(old @outline(), id.number, height)
 
   if height == 0 {
@@ -485,17 +504,13 @@ fn Tree.mend_under(edit self, id: NodeId, height: Size, index: Size) -> Int {
       nodes_are_apart(@outline(), id.number, @finger.place.twig.number, 0)
     }
 
-    proof if @twigs.span(id.number).count() == 1 { has_a_neighbor(@outline(), id.number) }
-    prove @twigs.span(id.number).count() < lanes and @outline().encloses(@twigs.span(id.number))
-    moved_items = mend_chunk(edit @twigs, id, @finger.place.at, @others)
-    proof mending_keeps_links(self, old self, id.number, @finger.place.at)
-    return moved_items
+    return
   }
 
   (at, offset) = @branches.find(id, index)
   child = @branches.child_of(id, at)
   prove @outline().links_down(id.number) and 2 <= @branches.span(id.number).count() < lanes
-  moves = @mend_under(child, height - 1, offset)
+  @mend_under(child, height - 1, offset)
   prove @outline().is_same_above(old @outline(), id.number, height)
   if @is_overfull(child, height - 1) {
     @split_child(id, at, height - 1)
@@ -504,8 +519,6 @@ fn Tree.mend_under(edit self, id: NodeId, height: Size, index: Size) -> Int {
   } else {
     proof is_mended(@outline(), child.number, height - 1)
   }
-
-  moves
 }
 
 fn Tree.is_overfull(self, id: NodeId, height: Size) -> Bool {

@@ -188,6 +188,14 @@ spec fn Tree.is_mended_except(self, number: Int, height: Int) -> Bool {
   @is_lifted_and_linked() and @outline().is_balanced_except(number, height)
 }
 
+// Only the finger's twig may have too many or too few children.
+spec fn Tree.awaits_mending(self) -> Bool {
+  twig = @finger.place.twig.number
+  @is_mended_except(twig, 0)
+    and @twigs.span(twig).covers(@finger.place.start)
+    and (@height == 0 or @branches.span(@root.number).count() >= 2)
+}
+
 // These are a twig's chunks, and all but one are as wide as they should be.
 spec fn has_chunks_of<T: Owned>(
   twigs: Pool<List<T>>,
