@@ -22,3 +22,14 @@ pub inline fn resized(size: Size, change: Int) -> Size {
 
   Size.of(size + change) else overflowed()
 }
+
+// What a tree has done so far for a block edit, apart from reaching its first slot.
+pub data BlockCost { moves: Size = 0, lookups: Size = 0 }
+
+pub inline fn grown(size: Size, more: Size) -> Size { Size.of(size + more) else overflowed() }
+
+pub inline fn BlockCost.add_moves(edit self, moves: Size) { @moves = grown(@moves, moves) }
+
+pub inline fn BlockCost.add_lookups(edit self, lookups: Size) {
+  @lookups = grown(@lookups, lookups)
+}

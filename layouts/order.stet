@@ -18,3 +18,15 @@ pub spec fn is_paste<T: Exact>(shorter: [T], index: Int, block: [T], longer: [T]
 pub spec fn is_cut<T: Exact>(whole: [T], start: Int, end: Int, cut: [T], left: [T]) -> Bool {
   is_part(cut, whole, start, end) and identical(left, whole[..start] + whole[end..])
 }
+
+// `now` is `was` with a block in place of as many of its items, which are `replaced`.
+pub spec fn is_overwrite<T: Exact>(
+  was: [T],
+  start: Int,
+  block: [T],
+  replaced: [T],
+  now: [T],
+) -> Bool {
+  end = start + block.size
+  is_part(replaced, was, start, end) and identical(now, was[..start] + block + was[end..])
+}

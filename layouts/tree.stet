@@ -2,15 +2,15 @@
 // at one depth, so an edit anywhere shifts only part of one chunk. A chunk or a node splits at
 // twice the width that it's built with, and joins a neighbor below half.
 
-part tree_proofs, tree_specs
+part tree_blocks, tree_proofs, tree_specs
 
-import ../costs { Cost, overflowed, resized }
+import ../costs { BlockCost, Cost, grown, overflowed, resized }
 import ./array
 import ./chunks
-import ./moves { Moved, count_moves }
+import ./moves { Moved, count_moves, no_moves }
 import ./new_tree { branch_width, chunk_width }
 import ./nodes { NodeId }
-import ./order { is_insertion, is_part }
+import ./order { is_cut, is_insertion, is_overwrite, is_part, is_paste }
 import ./outline {
   Outline, all_have_good_chunks, can_join, child_is_linked, chunk_size, chunks_are_apart,
   has_good_chunks, has_one_parent, is_good_width, is_lone, is_mended, level_is_built,

@@ -93,3 +93,65 @@ test "the items that a split or a join moves are counted" {
   for _ in 0..32 { expect tree.remove(tree.size - 1).1 == Cost { lookups: 2 } }
   expect tree.remove(tree.size - 1).1 == Cost { moves: 31, lookups: 2 }
 }
+
+fn numbers(size: Size) -> Tree<Int> {
+  var moved = no_moves()
+  Tree.of(List.filled_by(size, index => index), edit moved)
+}
+
+test "it stays balanced and in order, whatever blocks are edited" {
+  longest = each(3, 40, 200, 3000, 30_000)
+  var tree = numbers(each(0, 100, 9000)), rng = random.new(longest)
+  var plain = List.filled_by(tree.size, index => index)
+  for round in 0..60 {
+    var cost = BlockCost {}
+    block = List.filled_by(1 + rng.below(longest), at => -round * longest - at)
+    index = Spot.all[rng.below(3)].index(plain.size + 1, edit rng)
+    tree.insert_all(index, block, edit cost)
+    plain.replace_range(index, index, block)
+    expect 0 <= cost.moves - block.size <= 1000
+
+    // A single edit leaves the finger somewhere, with an item held.
+    spot = rng.below(plain.size)
+    _ = tree.insert(spot, round)
+    plain.insert(spot, round)
+
+    count = 1 + rng.below(min(longest, plain.size))
+    start = Spot.all[rng.below(3)].index(plain.size - count + 1, edit rng)
+    var swapped = List.filled_by(count, at => at * round)
+    tree.overwrite(start, edit swapped, edit cost)
+    expect swapped == plain[start..start + count]
+    plain.replace_range(start, start + count, List.filled_by(count, at => at * round))
+
+    cost = BlockCost {}
+    first = Spot.all[rng.below(3)].index(plain.size - count + 1, edit rng)
+    expect tree.remove_range(first, first + count, edit cost) == plain[first..first + count]
+    plain.remove_range(first, first + count)
+    expect 0 <= cost.moves - count <= 1000
+    if round % 10 == 9 { expect_holds(tree, plain) }
+  }
+}
+
+test "any range can be cut and pasted back, at a seam or beside one" {
+  plain = List.filled_by(1100, index => index)
+  start = each(0, 1, 31, 32, 63, 64, 65, 512, 1023, 1024)
+  end = each(start + 1, start + 64, start + 76, 1025, 1069, 1099, 1100)
+  var tree = numbers(1100), cost = BlockCost {}
+  removed = tree.remove_range(start, end, edit cost)
+  expect removed == plain[start..end]
+  expect_holds(tree, plain[..start] + plain[end..])
+
+  tree.insert_all(start, removed, edit cost)
+  expect_holds(tree, plain)
+}
+
+test "the nodes that cuts free are used again" {
+  var tree = numbers(5000), rng = random.new(1), cost = BlockCost {}
+  for _ in 0..300 {
+    block = tree.remove_range(1000, 5000, edit cost)
+    tree.insert_all(rng.below(1000), block, edit cost)
+  }
+
+  // No more than 40 twigs can be in use at once, and they take numbers in order.
+  for index in 0..5000 by 32 { expect tree.search(index).twig.number < 40 }
+}

@@ -173,7 +173,7 @@ spec fn Tree.awaits_edit(self, index: Int, change: Int) -> Bool {
 }
 
 spec fn needs_mending(width: Int, size: Int) -> Bool {
-  width == 2 * chunk_width or (width == chunk_width / 2 - 1 and width < size)
+  width == 2 * chunk_width or 0 < width < min(chunk_width / 2, size)
 }
 
 // The finger is lifted, and all that may be wrong is how many children the nodes have.
@@ -207,4 +207,11 @@ spec fn has_chunks_of<T: Owned>(
   has_good_chunks(span, items.size, loose) and every at in 0..span.count() {
     is_part(twigs.child(number, at), items, span.cuts[at], min(span.cuts[at + 1], items.size))
   }
+}
+
+// Nothing has changed but the items in the finger's chunk.
+spec fn Tree.differs_only_in_finger_chunk(self, was: Tree<T>) -> Bool {
+  identical(self, Tree { ..was, twigs: @twigs })
+    and @twigs.spans == was.twigs.spans
+    and @twigs.differs_only_in_child(was.twigs, was.finger.place.twig.number, was.finger.place.at)
 }
