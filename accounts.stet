@@ -2,7 +2,7 @@
 // only for claims. It shares no code with the tuner, apart from how a new tree is searched.
 
 import ./costs { Tally }
-import ./estimates { Action, Operation }
+import ./estimates { Action, Operation, Splice }
 import ./layouts/new_tree
 import ./layouts/storage { Layout }
 import ./switches { Savings, Switch }
@@ -178,6 +178,66 @@ pub spec fn Accounts.after(self, operation: Operation, work: Work) -> Accounts {
     :remove => (@size - 1, operation.index)
   }
 
+  Accounts { ..self, size, gap, books: @books.after(1, @layout, costs) }
+}
+
+// A block edit moves each item that it overwrites, inserts or removes.
+pub spec fn own_moves(splice: Splice) -> Int { max(splice.end - splice.start, splice.added) }
+
+// It overwrites what it can, and then inserts or removes the rest just after those.
+pub spec fn splice_shifts(layout: Layout, size: Int, gap: Int, splice: Splice) -> Int {
+  removed = splice.end - splice.start
+  if removed == splice.added { return 0 }
+
+  before = splice.start + min(removed, splice.added)
+  after = size - splice.end
+  match layout {
+    :array => after
+    :ring => min(before, after)
+    :gap_buffer => if gap < before { before - gap } else { max(gap - splice.end, 0) }
+    :tree => {
+      index = if splice.added > removed { before } else { splice.end - 1 }
+      new_tree.end_of_chunk(size, index) - splice.end
+    }
+  }
+}
+
+pub spec fn splice_estimate(layout: Layout, size: Int, gap: Int, splice: Splice) -> Work {
+  Work {
+    moves: own_moves(splice) + splice_shifts(layout, size, gap, splice),
+    lookups: estimate(layout, size, gap, Operation { action: :get, index: splice.start }).lookups,
+  }
+}
+
+// A real tree makes at most 1,000 moves besides the block's own, and none if the size stays.
+pub spec fn Accounts.allows_splice(self, splice: Splice, work: Work) -> Bool {
+  most = if splice.end - splice.start == splice.added { 0 } else { 1000 }
+  if @layout == :tree {
+    work.lookups >= 1 and 0 <= work.moves - own_moves(splice) <= most
+  } else {
+    work == splice_estimate(@layout, @size, @gap, splice)
+  }
+}
+
+// The accounts once a block edit that did this much work has been counted, but before any switch.
+pub spec fn Accounts.after_splice(self, splice: Splice, work: Work) -> Accounts {
+  opaque
+
+  claim result.layout == @layout and result.is_locked == @is_locked
+  claim result.books.operations == @books.operations + 1
+  claim if @allows_splice(splice, work) { result.books.spent == @books.spent.plus(work) }
+  claim result.size == @size - (splice.end - splice.start) + splice.added
+  claim result.gap == if result.size == @size { @gap } else { splice.start + splice.added }
+
+  costs = Estimates {
+    array: splice_estimate(:array, @size, @gap, splice),
+    ring: splice_estimate(:ring, @size, @gap, splice),
+    gap_buffer: splice_estimate(:gap_buffer, @size, @gap, splice),
+    tree: if @layout == :tree { work } else { splice_estimate(:tree, @size, @gap, splice) },
+  }
+
+  size = @size - (splice.end - splice.start) + splice.added
+  gap = if size == @size { @gap } else { splice.start + splice.added }
   Accounts { ..self, size, gap, books: @books.after(1, @layout, costs) }
 }
 

@@ -1,12 +1,15 @@
 // Works out what an operation or a conversion would cost in a layout, without building it.
 
-import ./accounts { Work, estimate }
-import ./costs { Cost, resized }
+import ./accounts { Work, estimate, splice_estimate }
+import ./costs { Cost, grown, resized }
 import ./layouts/new_tree
 import ./layouts/storage { Layout, slot_lookups }
 
 pub type Action = get | set | insert | remove
 pub data Operation { action: Action, index: Size }
+
+// A block edit, which puts `added` items in place of those from `start` up to `end`.
+pub data Splice { start: Size, end: Size, added: Size } where start <= end
 
 // All that an estimate needs to know about a list. The gap is where the last insert or removal was,
 // which is where a gap buffer would have its gap.
@@ -57,6 +60,36 @@ pub inline fn with_base_cost(layout: Layout, action: Action, cost: Cost) -> Cost
   }
 
   Cost { moves, lookups: slot_lookups(layout) + cost.lookups }
+}
+
+pub fn Shape.after_splice(self, splice: Splice) -> Shape {
+  proved require splice.end <= @size
+
+  size = grown(@size - (splice.end - splice.start), splice.added)
+  if size == @size { self } else { Shape { size, gap: splice.start + splice.added } }
+}
+
+// This is exact too, except that a tree is taken to be newly built, and not to split or join.
+pub inline fn splice_cost(layout: Layout, shape: Shape, splice: Splice) -> Cost {
+  proved require splice.end <= shape.size
+  claim never panics
+  claim Work { moves: result.moves, lookups: result.lookups }
+    == splice_estimate(layout, shape.size, shape.gap, splice)
+
+  // The items before `kept` stay or are overwritten, and those from `end` on stay.
+  (end, removed) = (splice.end, splice.end - splice.start)
+  kept = splice.start + min(removed, splice.added)
+
+  shifted = match layout {
+    _ if removed == splice.added => 0
+    :array => shape.size - end
+    :ring => min(kept, shape.size - end)
+    :gap_buffer => max(max(kept - shape.gap, shape.gap - end), 0)
+    :tree => new_tree.chunk_end(shape.size, end - Int(kept < end)) - end
+  }
+
+  search = if layout == :tree { new_tree.search_lookups(shape.size, splice.start) } else { 0 }
+  Cost { moves: max(removed, splice.added) + shifted, lookups: slot_lookups(layout) + search }
 }
 
 // The items that a conversion is charged for. A gap buffer needn't move those before its gap, but a

@@ -57,6 +57,22 @@ test "a tree's estimate leaves out the split of a full chunk, and nothing else" 
   }
 }
 
+test "a block of one has the estimates and the shape of the single edit" {
+  size = each(1, 5, 127, 128, 1000)
+  shape = Shape { size, gap: each(0, size / 2, size) }
+  layout = each(Layout.all)
+  for index in 0..=size {
+    for action in [Action.insert, :set, :remove] {
+      end = index + Int(action != :insert)
+      if end > size { continue }
+      operation = Operation { action, index }
+      splice = Splice { start: index, end, added: Int(action != :remove) }
+      expect splice_cost(layout, shape, splice) == operation_cost(layout, shape, operation)
+      expect shape.after_splice(splice) == shape.after(operation)
+    }
+  }
+}
+
 test "a conversion moves the items that it's charged for, apart from those before a gap" {
   size = each(0, 10, 500)
   shape = Shape { size, gap: each(0, size / 3, size) }

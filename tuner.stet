@@ -5,9 +5,12 @@
 
 import ./accounts {
   Accounts, Books, Estimates, Gain, Work, cost_of_converting, estimate, gain_of, is_edit,
+  splice_estimate,
 }
-import ./costs { Cost, Count, overflowed }
-import ./estimates { Operation, Shape, items_charged, operation_cost, with_base_cost }
+import ./costs { BlockCost, Cost, Count, overflowed }
+import ./estimates {
+  Operation, Shape, Splice, items_charged, operation_cost, splice_cost, with_base_cost,
+}
 import ./layouts/new_tree
 import ./layouts/storage { Layout, is_small, slot_lookups }
 import ./layouts/tree { max_search_lookups }
@@ -246,6 +249,57 @@ inline fn enter(
     operation_cost(:tree, shape, operation)
   }
 
+  enter_costs(edit ledger, current, array, ring, gap_buffer, tree, shape.after(operation))
+}
+
+// Counts a block edit, as `record` does a single one.
+pub fn Tuner.record_splice(edit self, splice: Splice, tree_cost: BlockCost) -> Bool {
+  spec was = (old self).accounts()
+  spec work = splice_work(old @layout, old @shape, splice, tree_cost)
+
+  proved require splice.end <= @shape.size
+  claim never panics except [overflowed]
+  claim @is_settled() and (result or (not @is_overdue() and @accounts().due_layout() is none))
+  claim @accounts() == was.after_splice(splice, work)
+
+  @end_run()
+  shape = @shape
+  @shape = shape.after_splice(splice)
+  array = splice_cost(:array, shape, splice).total()
+  ring = splice_cost(:ring, shape, splice).total()
+  gap_buffer = splice_cost(:gap_buffer, shape, splice).total()
+  tree = if @layout == :tree {
+    Cost { moves: tree_cost.moves, lookups: slot_lookups(:tree) + tree_cost.lookups }
+  } else {
+    splice_cost(:tree, shape, splice)
+  }
+
+  enter_costs(edit @ledger, @layout, array, ring, gap_buffer, tree, @shape)
+}
+
+pub spec fn splice_work(
+  current: Layout,
+  shape: Shape,
+  splice: Splice,
+  tree_cost: BlockCost,
+) -> Work {
+  if current != :tree {
+    return splice_estimate(current, shape.size, shape.gap, splice)
+  }
+
+  Work { moves: tree_cost.moves, lookups: 1 + tree_cost.lookups }
+}
+
+// Enters what one operation costs in each layout, and returns whether it would now pay to switch.
+inline fn enter_costs(
+  edit ledger: Ledger,
+  current: Layout,
+  array: Count,
+  ring: Count,
+  gap_buffer: Count,
+  tree: Cost,
+  after: Shape,
+) -> Bool {
   spent = match current {
     :array => array
     :ring => ring
@@ -253,7 +307,6 @@ inline fn enter(
     :tree => tree.total()
   }
 
-  after = shape.after(operation)
   ledger.add_work(1, spent, tree.lookups - slot_lookups(:tree))
 
   var is_due = false
