@@ -1,7 +1,7 @@
 // A gap buffer keeps its free space where the last edit was, so edits near that spot are cheap.
 
 import ./moves { Moved, count_moves }
-import ./order { is_cut, is_insertion, is_paste }
+import ./order { is_cut, is_insertion, is_overwrite, is_paste }
 import ./slots { Packed, growth_for, insert_empty, list_for, put_items, take_item, take_items }
 
 // `gap` is the number of items before the gap.
@@ -129,6 +129,22 @@ pub fn GapBuffer.remove_range(edit self, start: Size, end: Size, edit moved: Mov
   @gap = start
   @gap_size += end - start
   removed
+}
+
+// Swaps a block's items with those from `start` on.
+pub fn GapBuffer.overwrite(edit self, start: Size, edit block: [T], edit moved: Moved) {
+  proved require start + block.size <= @length()
+  claim never panics
+  claim is_overwrite(old @items(), start, old block, block, @items()) and @gap == old @gap
+  claim moved.items == old moved.items + block.size
+
+  for done in 0..block.size {
+    invariant is_overwrite(old @items(), start, (old block)[..done], block[..done], @items())
+    invariant identical(block[done..], (old block)[done..])
+
+    swap(edit @at(start + done), edit block[done])
+    count_moves(edit moved, 1)
+  }
 }
 
 fn GapBuffer.make_room(edit self, count: Size) {

@@ -2,7 +2,7 @@
 // side.
 
 import ./moves { Moved, count_moves }
-import ./order { is_cut, is_insertion, is_paste }
+import ./order { is_cut, is_insertion, is_overwrite, is_paste }
 import ./slots {
   Packed, distance, growth_for, insert_empty, list_for, put_items, take_item, take_items, wrapped,
 }
@@ -158,6 +158,22 @@ pub fn Ring.remove_range(edit self, start: Size, end: Size, edit moved: Moved) -
 
   @size -= width
   removed
+}
+
+// Swaps a block's items with those from `start` on.
+pub fn Ring.overwrite(edit self, start: Size, edit block: [T], edit moved: Moved) {
+  proved require start + block.size <= @size
+  claim never panics
+  claim is_overwrite(old @items(), start, old block, block, @items())
+  claim moved.items == old moved.items + block.size
+
+  for done in 0..block.size {
+    invariant is_overwrite(old @items(), start, (old block)[..done], block[..done], @items())
+    invariant identical(block[done..], (old block)[done..])
+
+    swap(edit @at(start + done), edit block[done])
+    count_moves(edit moved, 1)
+  }
 }
 
 fn Ring.make_room(edit self, count: Size) {

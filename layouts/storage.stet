@@ -3,16 +3,16 @@
 // The costs that they return are just a tree's search and shifts. The other layouts' work follows
 // from the size, the gap and the index, so the tuner works it out.
 
-import ../accounts { shifts }
-import ../costs { Cost, overflowed }
-import ../estimates { Operation }
+import ../accounts { own_moves, shifts, splice_shifts }
+import ../costs { BlockCost, Cost, overflowed }
+import ../estimates { Operation, Splice }
 import ./array
 import ./gap_buffer { GapBuffer }
 import ./moves { Moved, count_moves, no_moves }
-import ./order { is_insertion }
+import ./order { is_cut, is_insertion, is_overwrite, is_part, is_paste }
 import ./ring { Ring }
 import ./slots { Packed }
-import ./tree { Tree, max_search_lookups }
+import ./tree { Tree, max_extra_moves, max_search_lookups }
 import ./two_stacks { TwoStacks }
 
 pub table Layout | title: Str {
@@ -78,15 +78,28 @@ pub spec fn Storage.is_short_gap_buffer(self) -> Bool {
   self is :gap_buffer(buffer) and buffer.size() <= 256
 }
 
-// How many items an edit has to shift. A tree counts its own.
-spec fn Storage.shifts_for(self, operation: Operation, cost: Cost) -> Int {
-  gap = match self {
+spec fn Storage.gap(self) -> Int {
+  match self {
     :gap_buffer(buffer) => buffer.gap
     :two_stacks(stacks) => stacks.gap()
     else => 0
   }
+}
 
-  if self is :tree(_) { cost.moves } else { shifts(@layout(), @items().size, gap, operation) }
+// How many items an edit has to shift. A tree counts its own.
+spec fn Storage.shifts_for(self, operation: Operation, cost: Cost) -> Int {
+  if self is :tree(_) { cost.moves } else { shifts(@layout(), @items().size, @gap(), operation) }
+}
+
+// A block edit has made just the moves that the rules give. A tree has made those that it counted.
+spec fn Storage.allows_moves(self, splice: Splice, moves: Int, counted: Int) -> Bool {
+  extra = moves - own_moves(splice)
+  if self is :tree(_) {
+    most = if splice.end - splice.start == splice.added { 0 } else { max_extra_moves }
+    moves == counted and 0 <= extra <= most
+  } else {
+    extra == splice_shifts(@layout(), @length(), @gap(), splice)
+  }
 }
 
 pub spec fn is_small(cost: Cost) -> Bool { cost.moves < 512 and cost.lookups <= max_search_lookups }
@@ -271,8 +284,7 @@ pub inline fn Storage.insert(edit self, index: Size, take item: T, edit moved: M
   Cost {}
 }
 
-// Inserts an item in a gap buffer that's about to be too long for slots. This is how it grows, so
-// moving its items to the stacks isn't counted.
+// Inserts an item in a gap buffer that's about to be too long for slots.
 fn Storage.outgrow_slots(edit self, index: Size, take item: T, edit moved: Moved) {
   proved require self is :gap_buffer(_) and index <= @length()
   claim never panics
@@ -281,12 +293,21 @@ fn Storage.outgrow_slots(edit self, index: Size, take item: T, edit moved: Moved
   claim moved.items
     == old moved.items + 1 + (old self).shifts_for(Operation { action: :insert, index }, Cost {})
 
+  var stacks = @take_as_stacks()
+  stacks.insert(index, item, edit moved)
+  self = :two_stacks(stacks)
+}
+
+// This is how a gap buffer in slots grows, so moving its items to the stacks isn't counted.
+fn Storage.take_as_stacks(edit self) -> TwoStacks<T> {
+  proved require self is :gap_buffer(_)
+  claim never panics
+  claim identical(result.items(), old @items()) and result.gap() == old @gap()
+
   :gap_buffer(buffer) = take replace(edit self, :array([])) else panic("only slots are outgrown")
   gap = buffer.gap
   var uncounted = no_moves()
-  var stacks = TwoStacks.of(buffer.into_list(edit uncounted), gap, edit uncounted)
-  stacks.insert(index, item, edit moved)
-  self = :two_stacks(stacks)
+  TwoStacks.of(buffer.into_list(edit uncounted), gap, edit uncounted)
 }
 
 pub inline fn Storage.remove(edit self, index: Size, edit moved: Moved) -> (T, Cost) {
@@ -314,6 +335,140 @@ pub inline fn Storage.remove(edit self, index: Size, edit moved: Moved) -> (T, C
   }
 
   (item, Cost {})
+}
+
+// Overwrites as much of a range as it can, and then inserts or removes the rest. Returns the old
+// items.
+pub fn Storage.replace_range(
+  edit self,
+  start: Size,
+  end: Size,
+  take block: List<T>,
+  edit moved: Moved,
+) -> (List<T>, BlockCost) {
+  spec splice = Splice { start, end, added: old block.size }
+
+  proved require @is_valid() and start <= end <= @length()
+  claim never panics except [overflowed, "deep recursion"]
+  claim @layout() == old @layout()
+  claim @has_any_gap_at(if splice.added == end - start { old @gap() } else { start + splice.added })
+  claim @is_valid() and is_part(result.0, old @items(), start, end)
+  claim identical(@items(), (old @items())[..start] + old block + (old @items())[end..])
+  claim (old self).allows_moves(splice, moved.items - old moved.items, result.1.moves)
+
+  var cost = BlockCost {}
+  if start == end {
+    if not block.is_empty() { @insert_all(end, block, edit cost, edit moved) }
+    return ([], cost)
+  }
+
+  if block.is_empty() {
+    removed = @remove_range(start, end, edit cost, edit moved)
+    return (removed, cost)
+  }
+
+  // The old items take the new ones' places in the block.
+  rest = block.split_off(min(end - start, block.size))
+  @overwrite(start, edit block, edit cost, edit moved)
+  if not rest.is_empty() {
+    @insert_all(end, rest, edit cost, edit moved)
+    block.shrink_to_fit()
+  } else if start + block.size < end {
+    removed = @remove_range(start + block.size, end, edit cost, edit moved)
+    block.append(removed)
+  }
+
+  (block, cost)
+}
+
+// Swaps a block's items with those from `start` on.
+fn Storage.overwrite(
+  edit self,
+  start: Size,
+  edit block: [T],
+  edit cost: BlockCost,
+  edit moved: Moved,
+) {
+  proved require @is_valid() and start + block.size <= @length()
+  claim never panics except [overflowed]
+  claim @layout() == old @layout() and @gap() == old @gap()
+  claim @is_valid() and is_overwrite(old @items(), start, old block, block, @items())
+  claim moved.items == old moved.items + block.size
+  claim self is not :tree(_) or cost.moves == old cost.moves + block.size
+
+  match edit self {
+    :array(items) => array.swap_rows(edit items[start..start + block.size], edit block, edit moved)
+    :ring(ring) => ring.overwrite(start, edit block, edit moved)
+    :gap_buffer(buffer) => buffer.overwrite(start, edit block, edit moved)
+    :two_stacks(stacks) => stacks.overwrite(start, edit block, edit moved)
+    :tree(tree) => {
+      tree.overwrite(start, edit block, edit cost)
+      count_moves(edit moved, block.size)
+    }
+  }
+}
+
+fn Storage.insert_all(
+  edit self,
+  index: Size,
+  take block: List<T>,
+  edit cost: BlockCost,
+  edit moved: Moved,
+) {
+  spec splice = Splice { start: index, end: index, added: old block.size }
+
+  proved require @is_valid() and index <= @length() and block.size > 0
+  claim never panics except [overflowed, "deep recursion"]
+  claim @layout() == old @layout() and @has_any_gap_at(index + splice.added)
+  claim @is_valid() and is_paste(old @items(), index, old block, @items())
+  claim (old self).allows_moves(splice, moved.items - old moved.items, cost.moves - old cost.moves)
+
+  match edit self {
+    :array(items) => array.insert_all(edit items, index, block, edit moved)
+    :ring(ring) => ring.insert_all(index, block, edit moved)
+    :gap_buffer(buffer) if buffer.size() + block.size <= short_size =>
+      buffer.insert_all(index, block, edit moved)
+    :gap_buffer(_) => {
+      var stacks = @take_as_stacks()
+      stacks.insert_all(index, block, edit moved)
+      self = :two_stacks(stacks)
+    }
+    :two_stacks(stacks) => stacks.insert_all(index, block, edit moved)
+    :tree(tree) => {
+      before = cost.moves
+      tree.insert_all(index, block, edit cost)
+      count_moves(edit moved, cost.moves - before)
+    }
+  }
+}
+
+fn Storage.remove_range(
+  edit self,
+  start: Size,
+  end: Size,
+  edit cost: BlockCost,
+  edit moved: Moved,
+) -> List<T> {
+  spec splice = Splice { start, end, added: 0 }
+
+  proved require @is_valid() and start < end <= @length()
+  claim never panics except [overflowed, "deep recursion"]
+  claim @layout() == old @layout() and @has_any_gap_at(start)
+  claim @is_valid() and is_cut(old @items(), start, end, result, @items())
+  claim (old self).allows_moves(splice, moved.items - old moved.items, cost.moves - old cost.moves)
+
+  match edit self {
+    :array(items) => array.remove_range(edit items, start, end, edit moved)
+    :ring(ring) => ring.remove_range(start, end, edit moved)
+    :gap_buffer(buffer) => buffer.remove_range(start, end, edit moved)
+    :two_stacks(stacks) => stacks.remove_range(start, end, edit moved)
+    :tree(tree) => {
+      before = cost.moves
+      removed = tree.remove_range(start, end, edit cost)
+      count_moves(edit moved, cost.moves - before)
+      removed
+    }
+  }
 }
 
 // Reaching a slot is one lookup, after one more to see where a ring starts or where a gap is. A

@@ -53,3 +53,15 @@ test "a long gap buffer converts to an array without moving the items before the
   expect sim.bytes_allocated(() => storage.convert(:array, 5000, edit moved)) < 1000
   expect storage.into_list(edit moved) == List.filled_by(5000, index => index)
 }
+
+test "every layout replaces a range as a list does" {
+  var moved = no_moves()
+  size = each(200, 400)
+  var storage = numbers(size, each(Layout.all), 100)
+  plain = List.filled_by(size, index => index)
+  start = each(0, 90, 100, 130)
+  end = start + each(0, 1, 20, 70)
+  block = List.filled_by(each(0, 1, 20, 300), index => -index)
+  expect storage.replace_range(start, end, block, edit moved).0 == plain[start..end]
+  expect storage.into_list(edit moved) == plain[..start] + block + plain[end..]
+}

@@ -2,7 +2,7 @@
 // of one in slots, but converts to and from an array without touching the items before the gap.
 
 import ./moves { Moved, count_moves }
-import ./order { is_cut, is_insertion, is_paste }
+import ./order { is_cut, is_insertion, is_overwrite, is_paste }
 
 const before = 0
 const after = 1
@@ -94,6 +94,22 @@ pub fn TwoStacks.remove_range(edit self, start: Size, end: Size, edit moved: Mov
   count_moves(edit moved, removed.size)
   move_tops(edit @sides[after], edit removed, end - gap, edit moved)
   removed
+}
+
+// Swaps a block's items with those from `start` on.
+pub fn TwoStacks.overwrite(edit self, start: Size, edit block: [T], edit moved: Moved) {
+  proved require start + block.size <= @length()
+  claim never panics
+  claim is_overwrite(old @items(), start, old block, block, @items()) and @gap() == old @gap()
+  claim moved.items == old moved.items + block.size
+
+  for done in 0..block.size {
+    invariant is_overwrite(old @items(), start, (old block)[..done], block[..done], @items())
+    invariant identical(block[done..], (old block)[done..])
+
+    swap(edit @at(start + done), edit block[done])
+    count_moves(edit moved, 1)
+  }
 }
 
 fn TwoStacks.move_gap(edit self, gap: Size, edit moved: Moved) {
