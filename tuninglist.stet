@@ -7,7 +7,7 @@ pub module
 
 import ./accounts { Accounts, Work, gain_of }
 import ./costs { overflowed }
-import ./estimates { Action, Operation }
+import ./estimates { Action, Operation, Splice }
 import ./layouts/array
 import ./layouts/iteration
 import ./layouts/moves { Moved, count_moves, no_moves }
@@ -107,6 +107,25 @@ internal spec fn TuningList.has_counted(
   work = @accounts().books.spent.minus(earlier.accounts().books.spent)
   earlier.accounts().allows(operation, work)
     and @is_tuned_from(earlier.accounts().after(operation, work), earlier.switches())
+}
+
+// The same for a block edit. One with nothing to do changes nothing.
+internal spec fn TuningList.has_counted_splice(
+  self,
+  earlier: TuningList<T>,
+  start: Size,
+  end: Size,
+  added: Size,
+) -> Bool {
+  opaque
+
+  if start > end { return false }
+  if start == end and added == 0 { return identical(self, earlier) }
+
+  splice = Splice { start, end, added }
+  work = @accounts().books.spent.minus(earlier.accounts().books.spent)
+  earlier.accounts().allows_splice(splice, work)
+    and @is_tuned_from(earlier.accounts().after_splice(splice, work), earlier.switches())
 }
 
 spec fn TuningList.is_tuned_from(self, counted: Accounts, history: [Switch]) -> Bool {
@@ -316,6 +335,56 @@ pub fn TuningList.pop_front(edit self) -> ignorable T? {
   claim if result is none { identical(self, old self) } else { @has_counted(old self, :remove, 0) }
 
   if @is_empty() { none } else { some(@remove_at(0)) }
+}
+
+// This and the next three are block edits. Each is one operation, unless it has nothing to do.
+pub fn TuningList.insert_all(edit self, index: Int, take block: List<T>) {
+  require 0 <= index <= @size()
+  claim never panics except [overflowed, "deep recursion"]
+  claim identical(@items(), (old @items())[..index] + old block + (old @items())[index..])
+  claim @has_counted_splice(old self, index, index, old block.size)
+
+  _ = @replace_range(index, index, block)
+}
+
+pub fn TuningList.append(edit self, take block: List<T>) {
+  claim never panics except [overflowed, "deep recursion"]
+  claim identical(@items(), old @items() + old block)
+  claim @has_counted_splice(old self, old @size(), old @size(), old block.size)
+
+  @insert_all(@size(), block)
+}
+
+// Removes the items from `start` up to but not including `end`, and returns them in order.
+pub fn TuningList.remove_range(edit self, start: Int, end: Int) -> ignorable List<T> {
+  require 0 <= start <= end <= @size()
+  claim never panics except [overflowed, "deep recursion"]
+  claim identical(result, (old @items())[start..end])
+  claim identical(@items(), (old @items())[..start] + (old @items())[end..])
+  claim @has_counted_splice(old self, start, end, 0)
+
+  @replace_range(start, end, [])
+}
+
+// Replaces those items by a block of any length, and returns them in order.
+pub fn TuningList.replace_range(
+  edit self,
+  start: Int,
+  end: Int,
+  take block: List<T>,
+) -> ignorable List<T> {
+  require 0 <= start <= end <= @size()
+  claim never panics except [overflowed, "deep recursion"]
+  claim identical(result, (old @items())[start..end])
+  claim identical(@items(), (old @items())[..start] + old block + (old @items())[end..])
+  claim @has_counted_splice(old self, start, end, old block.size)
+
+  if start == end and block.is_empty() { return [] }
+
+  splice = Splice { start, end, added: block.size }
+  (replaced, cost) = @storage.replace_range(start, end, block, edit @moved)
+  if @tuner.record_splice(splice, cost) { @tune() }
+  replaced
 }
 
 // Removes all the items. That shifts nothing and isn't counted, so the layout and the costs stay.
