@@ -6,15 +6,24 @@ import ./plain/plain_list { PlainList }
 
 pub type Spot = front | back | ends | cursor | anywhere
 pub type Calls = gets | sets | inserts | removals | edits | mixed
-pub type Step = burst(Calls, Spot, u8) | lock(Layout) | unlock | start_from(Layout) | clear
+pub type Blocks = pastes | cuts | overwrites | replacements
+pub type Length = short | medium | long
+
+pub type Step =
+  | burst(Calls, Spot, u8)
+  | blocks(Blocks, Spot, Length)
+  | lock(Layout)
+  | unlock
+  | start_from(Layout)
+  | clear
 
 // How the list is called. An edit at an end can give its index, or be a push or a pop. One that's
-// `interrupted` goes by the ends, with calls that change nothing in between. The plain version is
-// always just given the index.
-pub type Manner = either_way | by_index | by_ends | interrupted
+// `interrupted` goes by the ends, with calls that change nothing in between. One that goes
+// `by_blocks` is a block of one. The plain version is always just given the index.
+pub type Manner = either_way | by_index | by_ends | interrupted | by_blocks
 
 type Call = get | set | insert | remove
-type IdleCall = restate_lock | lock_and_unlock | miss | pop_nothing | clear_nothing
+type IdleCall = restate_lock | lock_and_unlock | miss | pop_nothing | clear_nothing | splice_nothing
 
 pub type Pair {
   pub readonly tuned: TuningList<Int>,
@@ -33,6 +42,7 @@ pub fn Pair.new(size: Size, manner: Manner = :either_way) -> Pair {
 pub fn Pair.take_step(edit self, step: Step) {
   match step {
     :burst(calls, spot, repeats) => for _ in 0..=Int(repeats) { @run(calls, spot, 1) }
+    :blocks(blocks, spot, length) => @run_blocks(blocks, spot, [3, 150, 1500][Int(length)], 5)
     :lock(layout) => @lock(layout)
     :unlock => @unlock()
     :start_from(layout) => {
@@ -77,6 +87,26 @@ pub fn Pair.run(edit self, calls: Calls, spot: Spot, count: Int) {
   @compare_accounts()
 }
 
+// Edits blocks of up to this many items, and compares the accounts after each.
+pub fn Pair.run_blocks(edit self, blocks: Blocks, spot: Spot, longest: Size, count: Int) {
+  for _ in 0..count {
+    width = if blocks == :pastes { 0 } else { min(@rng.below(longest + 1), @plain.size()) }
+    added = match blocks {
+      :cuts => 0
+      :overwrites => width
+      :pastes | :replacements => @rng.below(longest + 1)
+    }
+
+    start = @pick_index(spot, @plain.size() - width + 1)
+    first_item = -@rng.below(1_000_000)
+    block = List.filled_by(added, at => first_item - at)
+    replaced = @plain.replace_range(start, start + width, block)
+    same("iter_range", @tuned.iter_range(start, start + width).map(item => Int(item)) == replaced)
+    same("replace_range", @tuned.replace_range(start, start + width, block) == replaced)
+    @compare_accounts()
+  }
+}
+
 fn Pair.pick_index(edit self, spot: Spot, choices: Int) -> Int {
   match spot {
     :front => 0
@@ -95,12 +125,22 @@ fn Pair.make_call(edit self, call: Call, index: Int) {
   size = @plain.size()
   by_ends = match @manner {
     :either_way => item % 4 != 0
-    :by_index => false
+    :by_index | :by_blocks => false
     :by_ends | :interrupted => true
   }
 
   match call {
     :get => same("get", @tuned.get(index) == @plain.get(index))
+    :set if @manner == :by_blocks => same(
+      "replace_range",
+      @tuned.replace_range(index, index + 1, [item]) == [@plain.set(index, item)],
+    )
+    :insert if @manner == :by_blocks => {
+      @plain.insert(index, item)
+      @tuned.insert_all(index, [item])
+    }
+    :remove if @manner == :by_blocks =>
+      same("remove_range", @tuned.remove_range(index, index + 1) == [@plain.remove(index)])
     :set => same("set", @tuned.set(index, item) == @plain.set(index, item))
     :insert => {
       @plain.insert(index, item)
@@ -143,6 +183,10 @@ fn Pair.change_nothing(edit self, call: IdleCall) {
       same("pop", list.pop() is none and list.pop_front() is none)
     }
     :clear_nothing => if list.is_empty() { list.clear() }
+    :splice_nothing => {
+      index = @rng.below(list.size() + 1)
+      same("replace_range", list.replace_range(index, index, []).is_empty())
+    }
   }
 }
 

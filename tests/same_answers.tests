@@ -1,7 +1,7 @@
 // Every item, count and switch is what the plain version gives.
 
 import tuninglist { Layout }
-import ./pair { Calls, Manner, Pair, Spot, Step }
+import ./pair { Blocks, Calls, Manner, Pair, Spot, Step }
 
 type Steps = List<Step> where it.size <= 24
 
@@ -37,6 +37,32 @@ test "a locked list that grows and empties again" {
   spot = each(Spot.all)
   for calls in [Calls.inserts, :mixed, :removals] {
     lists.run(calls, spot, 2500)
+    expect lists.has_same_items()
+  }
+}
+
+test "blocks of one count and switch as single edits do, through splits and joins" {
+  var lists = Pair.new(each(0, 1100), :by_blocks)
+  lists.take_step(:lock(each(Layout.all)))
+  if each(true, false) { lists.take_step(:unlock) }
+  spot = each(Spot.all)
+  for calls in [Calls.inserts, :mixed, :removals, :removals] {
+    lists.run(calls, spot, 1100)
+    expect lists.has_same_items()
+  }
+}
+
+test "blocks of every kind, with single edits between them" {
+  var lists = Pair.new(each(0, 3000))
+  lists.take_step(:lock(each(Layout.all)))
+  if each(true, false) { lists.take_step(:unlock) }
+  longest = each(5, 100, 700)
+  for spot in Spot.all {
+    for blocks in [Blocks.pastes, :overwrites, :replacements, :cuts] {
+      lists.run_blocks(blocks, spot, longest, 12)
+      lists.run(:mixed, spot, 20)
+    }
+
     expect lists.has_same_items()
   }
 }

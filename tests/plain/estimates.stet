@@ -47,6 +47,43 @@ pub fn operation_cost(layout: Layout, shape: Shape, operation: Operation) -> Cos
   Cost { moves, lookups }
 }
 
+// A block edit, as the items that it overwrites from `start` on, and those that it then inserts or
+// removes.
+pub data Splice { start: Size, overwritten: Size, inserted: Size, removed: Size }
+
+pub fn Splice.new(start: Size, end: Size, added: Size) -> Splice {
+  overwritten = min(end - start, added)
+  Splice { start, overwritten, inserted: added - overwritten, removed: end - start - overwritten }
+}
+
+pub fn Shape.after_splice(self, splice: Splice) -> Shape {
+  if splice.inserted == 0 and splice.removed == 0 { return self }
+  Shape {
+    size: @size + splice.inserted - splice.removed,
+    gap: splice.start + splice.overwritten + splice.inserted,
+  }
+}
+
+pub fn splice_cost(layout: Layout, shape: Shape, splice: Splice) -> Cost {
+  first = splice.start + splice.overwritten
+  end = first + splice.removed
+  shifted = match layout {
+    _ if splice.inserted == 0 and splice.removed == 0 => 0
+    :array => shape.size - end
+    :ring => min(first, shape.size - end)
+    :gap_buffer if shape.gap < first => first - shape.gap
+    :gap_buffer if shape.gap > end => shape.gap - end
+    :gap_buffer => 0
+    :tree =>
+      search_new_tree(shape.size, if splice.removed > 0 { end - 1 } else { first }).chunk_end - end
+  }
+
+  Cost {
+    moves: splice.overwritten + splice.inserted + splice.removed + shifted,
+    lookups: operation_cost(layout, shape, Operation { action: :get, index: splice.start }).lookups,
+  }
+}
+
 pub data Search { lookups: Size, chunk_end: Size }
 
 // Follows the path from an index's chunk up to the root. A search reads the size of each node on

@@ -46,6 +46,20 @@ pub fn GapBuffer.remove(edit self, index: Size, edit cost: Cost) -> T {
   }
 }
 
+pub fn GapBuffer.insert_all(edit self, index: Size, take block: List<T>, edit cost: Cost) {
+  for at, item in take block { @insert(index + at, item, edit cost) }
+}
+
+// The items that are between the gap and the range's start go first, nearest first.
+pub fn GapBuffer.remove_range(edit self, start: Size, end: Size, edit cost: Cost) -> List<T> {
+  var removed = List<T>()
+  for index in reverse start..@gap().clamp(start, end) { removed.push(@remove(index, edit cost)) }
+
+  removed.reverse()
+  while removed.size < end - start { removed.push(@remove(start, edit cost)) }
+  removed
+}
+
 fn GapBuffer.move_gap(edit self, gap: Size, edit cost: Cost) {
   require gap <= @size()
 

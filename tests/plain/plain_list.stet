@@ -3,7 +3,7 @@
 
 import tuninglist { Count, Layout, Savings, Switch }
 import ./costs { Cost }
-import ./estimates { Operation }
+import ./estimates { Operation, Splice }
 import ./storage { Storage }
 import ./tree { Slot }
 import ./tuner { Costs, Tuner }
@@ -77,6 +77,19 @@ pub fn PlainList.pop(edit self) -> ignorable T? {
 
 pub fn PlainList.pop_front(edit self) -> ignorable T? {
   if @is_empty() { none } else { some(@remove(0)) }
+}
+
+pub fn PlainList.replace_range(edit self, start: Int, end: Int, take block: List<T>) -> List<T> {
+  require 0 <= start <= end <= @size()
+
+  if start == end and block.is_empty() { return [] }
+
+  var cost = Cost {}
+  splice = Splice(start, end, block.size)
+  replaced = @storage.replace_range(splice, block, edit cost)
+  @tuner.record_splice(splice, cost)
+  @tune()
+  replaced
 }
 
 // Removes all the items. That shifts nothing and isn't counted, so the layout and the costs stay.

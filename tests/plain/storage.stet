@@ -2,8 +2,9 @@
 
 import tuninglist { Layout }
 import ./costs { Cost }
+import ./estimates { Splice }
 import ./gap_buffer { GapBuffer }
-import ./tree { Slot, Tree }
+import ./tree { Slot, Tree, cut }
 
 pub type Storage<T: Owned> =
   | array(List<T>)
@@ -129,6 +130,81 @@ pub fn Storage.remove(edit self, index: Size, edit cost: Cost) -> T {
     }
     :gap_buffer(buffer) => buffer.remove(index, edit cost)
     :tree(tree) => tree.remove(index, edit cost)
+  }
+}
+
+// Returns the old items.
+pub fn Storage.replace_range(
+  edit self,
+  splice: Splice,
+  take block: List<T>,
+  edit cost: Cost,
+) -> List<T> {
+  cost.lookups += slot_lookups(@layout())
+  rest = block.split_off(splice.overwritten)
+
+  // A tree only searches again when the edit comes to another chunk.
+  var latest: Size? = none
+  for at, edit item in block {
+    slot = if self is :tree(tree) {
+      tree.reach(splice.start + at, edit latest, edit cost)
+    } else {
+      Slot { chunk: 0, offset: splice.start + at }
+    }
+
+    swap(edit @at(slot), edit item)
+    cost.moves += 1
+  }
+
+  first = splice.start + splice.overwritten
+  if splice.inserted > 0 { @insert_all(first, rest, latest, edit cost) }
+  if splice.removed > 0 {
+    block.append(@remove_range(first, first + splice.removed, latest, edit cost))
+  }
+
+  block
+}
+
+fn Storage.insert_all(edit self, index: Size, take block: List<T>, latest: Size?, edit cost: Cost) {
+  if self is not :tree(_) { cost.moves += block.size }
+  match edit self {
+    :array(items) => {
+      cost.moves += items.size - index
+      items.replace_range(index, index, block)
+    }
+    :ring(ring) => {
+      cost.moves += min(index, ring.size - index)
+      var items = replace(edit ring, Deque()).into_list()
+      items.replace_range(index, index, block)
+      ring = Deque.of(items)
+    }
+    :gap_buffer(buffer) => buffer.insert_all(index, block, edit cost)
+    :tree(tree) => tree.insert_all(index, block, latest, edit cost)
+  }
+}
+
+fn Storage.remove_range(
+  edit self,
+  start: Size,
+  end: Size,
+  latest: Size?,
+  edit cost: Cost,
+) -> List<T> {
+  if self is not :tree(_) { cost.moves += end - start }
+  match edit self {
+    :array(items) => {
+      cost.moves += items.size - end
+      cut(edit items, start, end)
+    }
+    :ring(ring) => {
+      cost.moves += min(start, ring.size - end)
+      var items = replace(edit ring, Deque()).into_list()
+      removed = cut(edit items, start, end)
+      ring = Deque.of(items)
+      removed
+    }
+    :gap_buffer(buffer) => buffer.remove_range(start, end, edit cost)
+    :tree(tree) => tree.remove_range(start, end, latest, edit cost)
   }
 }
 

@@ -1,6 +1,8 @@
 // A chunked tree is a B-tree that's searched by position. Its leaves are short arrays of items, all
 // at one depth, so an edit anywhere shifts only part of one chunk.
 
+part tree_blocks
+
 import ./costs { Cost }
 
 // How wide a newly built node is. A node splits at twice that, and joins a neighbor below half.
@@ -82,23 +84,26 @@ pub fn Tree.insert(edit self, index: Size, take item: T, edit cost: Cost) {
   require index <= @size()
 
   @root.insert(edit @chunks, index, item, edit cost)
-  if @root.is_overfull() {
-    right = @root.split(edit @chunks, edit cost)
-    left = replace(edit @root, Node.branch([]))
-    @root = Node.branch([left, right])
-  }
+  @mend_root(edit cost)
 }
 
 pub fn Tree.remove(edit self, index: Size, edit cost: Cost) -> T {
   require index < @size()
 
   item = @root.remove(edit @chunks, index, edit cost)
-  if edit @root.content is :branch(children) and children.size == 1 {
+  @mend_root(edit cost)
+  item
+}
+
+fn Tree.mend_root(edit self, edit cost: Cost) {
+  if @root.is_overfull() {
+    right = @root.split(edit @chunks, edit cost)
+    left = replace(edit @root, Node.branch([]))
+    @root = Node.branch([left, right])
+  } else if edit @root.content is :branch(children) and children.size == 1 {
     only_child = children.remove(0)
     @root = only_child
   }
-
-  item
 }
 
 // Stores a chunk, and returns the leaf that refers to it.

@@ -2,7 +2,7 @@
 
 import tuninglist { Count, Layout, Reason, Savings, Switch, Tally }
 import ./costs { Cost }
-import ./estimates { Operation, Shape, operation_cost }
+import ./estimates { Operation, Shape, Splice, operation_cost, splice_cost }
 
 const layout_count = 4
 const no_savings: [Savings; layout_count] = [Savings {}; layout_count]
@@ -63,15 +63,23 @@ pub fn Tuner.better_layout(self) -> Layout? {
 }
 
 pub fn Tuner.record(edit self, operation: Operation, cost: Cost) {
+  @enter(cost, Layout.all.map(layout => operation_cost(layout, @shape, operation)))
+  @shape = @shape.after(operation)
+}
+
+pub fn Tuner.record_splice(edit self, splice: Splice, cost: Cost) {
+  @enter(cost, Layout.all.map(layout => splice_cost(layout, @shape, splice)))
+  @shape = @shape.after_splice(splice)
+}
+
+fn Tuner.enter(edit self, cost: Cost, estimates: [Cost]) {
   @costs.operations += 1
   cost.add_to(edit @costs.spent)
   for layout in Layout.all {
-    estimate = if layout == @layout { cost } else { operation_cost(layout, @shape, operation) }
+    estimate = if layout == @layout { cost } else { estimates[Int(layout)] }
     estimate.add_to(edit @costs.estimates[Int(layout)])
     @savings_by_layout[Int(layout)] = savings_after(@savings(layout), cost, estimate)
   }
-
-  @shape = @shape.after(operation)
 }
 
 // Savings that are used up start again from nothing. A debt would let old use outweigh recent use.
