@@ -149,8 +149,8 @@ fn Node.change_at<T: Owned>(
   if children[at].content is :chunk(id) {
     match change {
       :refit => children[at].size = chunks.lists[id].size
-      :add_before(leaf) => children.insert(at, leaf)
-      :add_after(leaf) => children.insert(at + 1, leaf)
+      :add_before(leaf) => children.insert(at, copy leaf)
+      :add_after(leaf) => children.insert(at + 1, copy leaf)
       :remove => {
         _ = chunks.remove(id)
         children.remove(at)
