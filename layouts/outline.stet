@@ -140,6 +140,39 @@ pub spec fn Outline.has_good_chunks_except(self, loose: Int) -> Bool {
   all_have_good_chunks(@twigs, @size, loose)
 }
 
+// No chunk has positions on both sides of this one's start.
+pub spec fn is_cut_at(twigs: [Span], position: Int) -> Bool {
+  opaque
+
+  every number in 0..twigs.size {
+    span = twigs[number]
+    every at in 0..span.count() { not (span.cuts[at] < position < span.cuts[at + 1]) }
+  }
+}
+
+// The chunks may be in other twigs, but none has been joined to another.
+pub spec fn keeps_cuts(twigs: [Span], was: [Span]) -> Bool {
+  every position: Int { is_cut_at(twigs, position) or not is_cut_at(was, position) }
+}
+
+// Each node has as many children as it had.
+pub spec fn Outline.has_counts_of(self, was: Outline) -> Bool {
+  opaque
+
+  @root == was.root
+    and @height == was.height
+    and @twigs.size == was.twigs.size
+    and @branches.spans.size == was.branches.spans.size
+    and (every number in 0..@twigs.size { has_shape_of(@twig(number), was.twig(number)) })
+    and every number in 0..@branches.spans.size {
+      has_shape_of(@branches.span(number), was.branches.span(number))
+    }
+}
+
+spec fn has_shape_of(span: Span, was: Span) -> Bool {
+  span.height == was.height and span.cuts.size == was.cuts.size
+}
+
 // A new tree is finished up to its top level, whose nodes are these.
 pub spec fn Outline.is_built_up_to(self, level: [Child<NodeId>]) -> Bool {
   @is_linked()
@@ -198,6 +231,20 @@ pub proof fn chunks_are_apart(tree: Outline, twig: Int, chunk: Int) {
           or cuts[chunk + 1] <= span.cuts[at])
     }
   }
+}
+
+pub proof fn chunk_is_between_cuts(tree: Outline, twig: Int, chunk: Int) {
+  require tree.is_linked() and 0 <= chunk < tree.twig(twig).count()
+  claim is_cut_at(tree.twigs, tree.twig(twig).cuts[chunk])
+  claim is_cut_at(tree.twigs, tree.twig(twig).cuts[chunk + 1])
+
+  chunks_are_apart(tree, twig, chunk)
+}
+
+pub proof fn counts_keep_balance(tree: Outline, was: Outline, twig: Int) {
+  require tree.has_counts_of(was) and was.is_balanced_except(twig, 0)
+  claim tree.is_balanced_except(twig, 0)
+  claim tree.branches.span(tree.root).count() == was.branches.span(was.root).count()
 }
 
 pub proof fn is_mended(tree: Outline, loose: Int, height: Int) {

@@ -55,6 +55,15 @@ pub spec fn Pool.has_children_of(self, was: Pool<C>) -> Bool {
   }
 }
 
+// A node has the positions that it had, though its children may not.
+pub spec fn Pool.has_bounds_of(self, was: Pool<C>, number: Int) -> Bool {
+  (span, old_span) = (@span(number), was.span(number))
+  span.is_used()
+    and span.height == old_span.height
+    and span.start() == old_span.start()
+    and span.end() == old_span.end()
+}
+
 // This child was at `was_at` in node `was_in`, at the same height and with the same positions.
 pub spec fn Pool.kept_child(
   self,

@@ -2,7 +2,7 @@
 // at one depth, so an edit anywhere shifts only part of one chunk. A chunk or a node splits at
 // twice the width that it's built with, and joins a neighbor below half.
 
-part tree_blocks, tree_proofs, tree_specs
+part tree_block_proofs, tree_blocks, tree_proofs, tree_specs
 
 import ../costs { BlockCost, Cost, grown, overflowed, resized }
 import ./array
@@ -14,7 +14,8 @@ import ./order { is_cut, is_insertion, is_overwrite, is_part, is_paste }
 import ./outline {
   Outline, all_have_good_chunks, can_join, child_is_linked, chunk_size, chunks_are_apart,
   has_good_chunks, has_one_parent, is_good_width, is_lone, is_mended, level_is_built,
-  node_is_narrow, node_is_wide, node_survives, nodes_are_apart,
+  chunk_is_between_cuts, counts_keep_balance, is_cut_at, keeps_cuts, node_is_narrow, node_is_wide,
+  node_survives, nodes_are_apart,
 }
 import ./pool { Child, Pool, cut_at, is_level }
 import ./regrouping {
@@ -357,13 +358,14 @@ inline fn Tree.search_and_resize(
 ) -> Place {
   spec was = old @outline()
 
-  proved require was.has_root() and was.is_linked() and was.is_balanced()
-  proved require was.has_good_chunks_except(loose) and index <= was.size <= 1 << 57
+  proved require was.has_root() and was.is_linked() and index <= was.size <= 1 << 57
+  proved require change <= 0 or (was.is_balanced() and was.has_good_chunks_except(loose))
   proved require every number in 0..was.twigs.size { was.twig(number).survives(index, change) }
   claim never panics
   claim (old self).is_place_of(result, index) and @has_place(result)
   claim are_moved(@twigs.spans, was.twigs, index, change) and @twigs.has_children_of(old @twigs)
-  claim @outline().has_root() and @outline().is_linked() and @outline().is_balanced()
+  claim @outline().has_root() and @outline().is_linked() and @outline().has_counts_of(was)
+  claim @outline().is_balanced() or not was.is_balanced()
   claim @known_size() == was.size + change and @is_lone_chunk() == old @is_lone_chunk()
 
   var id = @root, offset = index, lookups = 0
@@ -442,6 +444,7 @@ fn Tree.mend_nodes(edit self) {
   proved require @held.is_empty()
   claim never panics except ["deep recursion"]
   claim @is_valid() and identical(@others, old @others) and @size == old @size
+  claim keeps_cuts(@twigs.spans, old @twigs.spans)
 
   twig = @finger.place.twig
   if not @is_overfull(twig, 0) and not @is_sparse(twig, 0) {
@@ -498,6 +501,7 @@ fn Tree.mend_under(edit self, id: NodeId, height: Size, index: Size) {
   claim never panics except ["deep recursion"]
   claim @is_mended_except(id.number, height)
   claim @outline().is_same_above(old @outline(), id.number, height)
+  claim keeps_cuts(@twigs.spans, old @twigs.spans)
 
   if height == 0 {
     proof if id != @finger.place.twig {
@@ -540,6 +544,7 @@ fn Tree.split_child(edit self, id: NodeId, at: Size, child_height: Size) {
   claim @is_mended_except(id.number, child_height + 1)
   claim @outline().is_same_above(old @outline(), id.number, child_height + 1)
   claim @branches.span(id.number).count() == span.count() + 1
+  claim keeps_cuts(@twigs.spans, old @twigs.spans)
 
   proof child_is_linked(@outline(), id.number, at)
   child = @branches.child_of(id, at)
@@ -582,6 +587,7 @@ fn Tree.join_children(edit self, id: NodeId, at: Size, child_height: Size, spars
   claim never panics
   claim @is_mended_except(id.number, child_height + 1)
   claim @outline().is_same_above(old @outline(), id.number, child_height + 1)
+  claim keeps_cuts(@twigs.spans, old @twigs.spans)
 
   spec was = @outline()
   proof child_is_linked(was, id.number, at - 1)

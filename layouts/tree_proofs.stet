@@ -131,14 +131,17 @@ proof fn chunks_are_good<T: Owned>(tree: Tree<T>) {
 
 // A node has room in its starts for its chunk to change in size.
 proof fn can_resize(tree: Outline, number: Int, height: Int, index: Int, change: Int, loose: Int) {
-  require tree.is_linked() and tree.is_balanced() and tree.has_good_chunks_except(loose)
+  require tree.is_linked()
+  require change <= 0 or (tree.is_balanced() and tree.has_good_chunks_except(loose))
   require tree.has(number, height) and height >= 0 and change < 128 and tree.size <= 1 << 57
   require every twig in 0..tree.twigs.size { tree.twig(twig).survives(index, change) }
   claim tree.span(number, height).survives(index, change)
   claim tree.span(number, height).width() + change < nowhere_at(height)
 
   node_survives(tree, number, height, index, change)
-  if height <= max_narrow_height { node_is_narrow(tree, number, height, -1, -1, loose) }
+  if change > 0 and height <= max_narrow_height {
+    node_is_narrow(tree, number, height, -1, -1, loose)
+  }
 }
 
 // The nodes from this height up have learned of a change in the size of the chunk for an index.
@@ -235,13 +238,14 @@ proof fn is_not_resized_yet(
 }
 
 proof fn resize_keeps_links(tree: Outline, was: Outline, index: Int, change: Int) {
-  require was.has_root() and was.is_linked() and was.is_balanced() and 0 <= index <= was.size
+  require was.has_root() and was.is_linked() and 0 <= index <= was.size
   require tree.root == was.root and tree.height == was.height
   require tree.size == tree.span(tree.root, tree.height).end() - 1
   require is_resized(tree, was, 0, index, change)
   require are_apart(tree.twigs)
     and every number in 0..tree.twigs.size { tree.twig(number).is_sound() }
-  claim tree.has_root() and tree.is_linked() and tree.is_balanced()
+  claim tree.has_root() and tree.is_linked() and tree.has_counts_of(was)
+  claim tree.is_balanced() or not was.is_balanced()
   claim are_moved(tree.twigs, was.twigs, index, change) and tree.size == was.size + change
 
   unfold is_resized(tree, was, 0, index, change)
@@ -282,6 +286,13 @@ proof fn regrouping_keeps_chunks<T: Owned>(
   require was.is_lifted_and_linked() and twigs.is_regrouped(was.twigs, left, right)
   claim was.others.are_in(twigs, was.size)
   claim every number in 0..twigs.spans.size { has_good_chunks(twigs.span(number), was.size, -1) }
+  claim keeps_cuts(twigs.spans, was.twigs.spans)
+
+  prove every position: Int {
+    if is_cut_at(was.twigs.spans, position) { is_cut_at(twigs.spans, position) }
+  } by {
+    regrouping_keeps_cut(twigs, was.twigs, left, right, position)
+  }
 
   prove every number in 0..twigs.spans.size {
     every at in 0..twigs.span(number).count() {
@@ -293,6 +304,27 @@ proof fn regrouping_keeps_chunks<T: Owned>(
   } by {
     origin = twigs.origin(was.twigs, left, right, number, at)
     chunk_is_sound(was, origin.0, origin.1, -1)
+  }
+}
+
+proof fn regrouping_keeps_cut<T: Owned>(
+  twigs: Pool<List<T>>,
+  was: Pool<List<T>>,
+  left: Int,
+  right: Int,
+  position: Int,
+) {
+  require twigs.is_regrouped(was, left, right) and is_cut_at(was.spans, position)
+  claim is_cut_at(twigs.spans, position)
+
+  prove every number in 0..twigs.spans.size {
+    every at in 0..twigs.span(number).count() {
+      span = twigs.span(number)
+      not (span.cuts[at] < position < span.cuts[at + 1])
+    }
+  } by {
+    origin = twigs.origin(was, left, right, number, at)
+    prove was.span(origin.0).cuts[origin.1] == twigs.span(number).cuts[at]
   }
 }
 

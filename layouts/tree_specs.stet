@@ -215,3 +215,30 @@ spec fn Tree.differs_only_in_finger_chunk(self, was: Tree<T>) -> Bool {
     and @twigs.spans == was.twigs.spans
     and @twigs.differs_only_in_child(was.twigs, was.finger.place.twig.number, was.finger.place.at)
 }
+
+// The finger is lifted, and this index is between two chunks or at an end.
+spec fn Tree.is_open_at(self, seam: Int) -> Bool {
+  @is_valid()
+    and not @others.has_finger
+    and 0 <= seam <= @size
+    and (seam == @size or is_cut_at(@twigs.spans, seam))
+}
+
+// Only a lone chunk may be narrow, so that goes for one that's added, and for one that's there.
+spec fn can_add(size: Int, width: Int) -> Bool {
+  width > 0 and (size == 0 or min(size, width) >= chunk_width / 2)
+}
+
+// A twig has lost the chunk at this place, but not yet its positions.
+spec fn is_detached<T: Owned>(twigs: Pool<List<T>>, was: Pool<List<T>>, place: Place) -> Bool {
+  twig = place.twig.number
+  span = was.span(twig)
+  if twig >= twigs.spans.size or place.at >= span.count() { return false }
+  if span.count() == 1 {
+    return twigs.span(twig) == span and twigs.child(twig, 0).is_empty()
+  }
+
+  twigs.span(twig).cuts == span.cuts.without(max(place.at, 1)) and every at in 0..span.count() - 1 {
+    identical(twigs.child(twig, at), was.child(twig, at + Int(at >= place.at)))
+  }
+}
