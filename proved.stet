@@ -1,7 +1,8 @@
 // Claims that no one method can make. `get` lends a place, so it can't have any of its own.
 
-import ./accounts { Accounts }
+import ./accounts { Accounts, Work }
 import ./costs { overflowed }
+import ./estimates { Operation, Splice }
 import ./tuninglist { Layout, TuningList }
 
 pub fn read_through_get(edit list: TuningList<Int>, index: Int) -> Int? {
@@ -55,4 +56,32 @@ pub proof fn passes_over_no_better_layout(accounts: Accounts, chosen: Layout, ot
   require accounts.due_layout() == chosen and chosen != accounts.layout and chosen != :array
 
   claim books.column(other).savings.amount() <= books.column(chosen).savings.amount()
+}
+
+// A block of one is counted as the single edit is, and so leads to the same switch. For a tree,
+// that leaves out whether it really does the same work.
+pub proof fn counts_one_item_alike(
+  accounts: Accounts,
+  operation: Operation,
+  splice: Splice,
+  work: Work,
+) {
+  require 0 <= accounts.gap <= accounts.size and splice.end <= accounts.size
+  require operation.action != :get and splice.start == operation.index
+  require splice.end == splice.start + Int(operation.action != :insert)
+  require splice.added == Int(operation.action != :remove)
+
+  claim accounts.after_splice(splice, work) == accounts.after(operation, work)
+  claim accounts.layout == :tree
+    or accounts.allows_splice(splice, work) == accounts.allows(operation, work)
+}
+
+// Nothing is lost, repeated or reordered by a cut and a paste, whatever switches they cause.
+pub fn cut_and_paste_back(edit list: TuningList<Int>, start: Int, end: Int) {
+  require 0 <= start <= end <= list.size()
+  claim never panics except [overflowed, "deep recursion"]
+  claim list.items() == (old list).items()
+
+  cut = list.remove_range(start, end)
+  list.insert_all(start, cut)
 }

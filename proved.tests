@@ -12,3 +12,11 @@ test "reading and writing through `get`, in every layout" {
   write_through_get(edit list, index, -2)
   expect read_through_get(edit list, index) == -2
 }
+
+test "a cut that's pasted back leaves the items as they were, in every layout" {
+  plain = List.filled_by(300, index => index)
+  var list = TuningList.of(plain)
+  list.lock(each(Layout.all))
+  cut_and_paste_back(edit list, each(0, 100), each(100, 299, 300))
+  expect list.to_list() == plain
+}

@@ -27,6 +27,9 @@ fn use_every_call<T: Owned>(make: fn() -> T) {
     list.push_front(make())
     list.insert(1, make())
     _ = (list.set(2, make()), list.remove(3), list.pop(), list.pop_front())
+    list.insert_all(1, [make(), make()])
+    list.append([make()])
+    _ = (list.replace_range(1, 3, [make()]), list.remove_range(2, 4), list.iter_range(1, 5).count())
     if edit list.get(4) is some(item) { item = make() }
     Console.print("{list.peek(5) is none} {list.iter().count()} {list.costs().operations}")
     Console.print("{list.savings(layout).amount()} {list.conversion_cost(layout)}")
