@@ -141,7 +141,8 @@ pub spec fn Tree.is_lone_chunk(self) -> Bool { is_lone(@twigs.spans, @root.numbe
 pub spec fn Tree.has_found(self, index: Int) -> Bool {
   opaque
 
-  @is_valid() and @others.has_finger and @has_finger_on(index) and @held.is_empty()
+  offset = index - @finger.place.start
+  @is_valid() and @others.has_finger and 0 <= offset < @finger.size and @held.is_empty()
 }
 
 // A chunk, with the held item if that belongs in it.
