@@ -1,7 +1,11 @@
 # Notes
 
 ## Open questions
-None.
+- Is it enough that a gap buffer's blocks are only several times as fast as loops when its gap is
+  near? By the counting rules, a block and a loop move the gap equally far. So a list that's locked
+  as a gap buffer and pasted into all over gains less than twice, and as a queue hardly at all. I kept
+  each shift to one move (rule 15). Carrying the items across in rows takes three, and didn't even
+  double the speed.
 
 ## Rules that must always hold
 1. My items and their order are the same in every layout, and no switch changes them.

@@ -1,7 +1,7 @@
 // A tally of the items that a layout really moves. Only proofs keep it, so it costs nothing. The
 // code adds to it beside each statement that moves items, except when it grows an allocation. A
 // statement that moves a whole row of slots counts the empty ones too, since they take as long.
-// A tree's inserts and removals are the exception: the tally takes the tree's word for those.
+// A tree's edits are the exception: the tally takes the tree's word for those.
 
 pub spec data MoveCount { items: Int }
 
