@@ -140,7 +140,6 @@ pub fn GapBuffer.overwrite(edit self, start: Size, edit block: [T], edit moved: 
 
   for done in 0..block.size {
     invariant is_overwrite(old @items(), start, (old block)[..done], block[..done], @items())
-    invariant identical(block[done..], (old block)[done..])
 
     swap(edit @at(start + done), edit block[done])
     count_moves(edit moved, 1)

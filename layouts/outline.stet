@@ -237,8 +237,6 @@ pub proof fn chunk_is_between_cuts(tree: Outline, twig: Int, chunk: Int) {
   require tree.is_linked() and 0 <= chunk < tree.twig(twig).count()
   claim is_cut_at(tree.twigs, tree.twig(twig).cuts[chunk])
   claim is_cut_at(tree.twigs, tree.twig(twig).cuts[chunk + 1])
-
-  chunks_are_apart(tree, twig, chunk)
 }
 
 pub proof fn counts_keep_balance(tree: Outline, was: Outline, twig: Int) {

@@ -169,7 +169,6 @@ pub fn Ring.overwrite(edit self, start: Size, edit block: [T], edit moved: Moved
 
   for done in 0..block.size {
     invariant is_overwrite(old @items(), start, (old block)[..done], block[..done], @items())
-    invariant identical(block[done..], (old block)[done..])
 
     swap(edit @at(start + done), edit block[done])
     count_moves(edit moved, 1)
@@ -310,6 +309,7 @@ fn slide_down<T: Owned>(
   claim moved.items == old moved.items + count
 
   for next in 0..count {
+    // The empty slots travel up, just ahead of the items that have been shifted.
     invariant has_slid(slots, old slots, first, 0, next, -width)
 
     slots.swap(wrapped(first + next, slots.size), wrapped(first + next + width, slots.size))
@@ -330,7 +330,6 @@ fn slide_up<T: Owned>(edit slots: [T?], first: Size, width: Size, count: Size, e
 
   for next in reverse 0..count {
     invariant has_slid(slots, old slots, first, next + width, count + width, width)
-    invariant moved.items == old moved.items + count - next
 
     slots.swap(wrapped(first + next, slots.size), wrapped(first + next + width, slots.size))
     count_moves(edit moved, 1)

@@ -119,11 +119,6 @@ pub fn take_items<T: Owned>(
   var items = List<T>()
   items.reserve_exact(count)
   for next in 0..count {
-    invariant items.size == next and moved.items == old moved.items + next
-    invariant every offset, item in items {
-      identical(some(item), (old slots)[wrapped(first + offset, slots.size)])
-    }
-
     invariant every at in 0..slots.size {
       identical(
         slots[at],

@@ -503,13 +503,7 @@ fn Tree.mend_under(edit self, id: NodeId, height: Size, index: Size) {
   claim @outline().is_same_above(old @outline(), id.number, height)
   claim keeps_cuts(@twigs.spans, old @twigs.spans)
 
-  if height == 0 {
-    proof if id != @finger.place.twig {
-      nodes_are_apart(@outline(), id.number, @finger.place.twig.number, 0)
-    }
-
-    return
-  }
+  if height == 0 { return }
 
   (at, offset) = @branches.find(id, index)
   child = @branches.child_of(id, at)

@@ -51,8 +51,6 @@ proof fn twig_edit_keeps_chunks<T: Owned>(
     if number != twig {
       nodes_are_apart(was.outline(), number, twig, 0)
       chunk_is_sound(was, number, at, -1)
-      prove was.twigs.span(number).cuts[at + 1] <= was.twigs.span(twig).start()
-        or was.twigs.span(number).cuts[at] >= was.twigs.span(twig).end()
     }
   }
 }
@@ -93,10 +91,6 @@ proof fn detaching_keeps_chunks<T: Owned>(
       (was_at, shift) = if at < place.at { (at, 0) } else { (at + 1, width) }
       prove has_chunk_of(was, twig, was_at, old_items)
         and has_chunk_of(was, twig, place.at, old_items)
-      prove identical(twigs.child(twig, at), was.child(twig, was_at))
-      prove twigs.span(twig).cuts[at] == span.cuts[was_at] - shift
-      prove min(twigs.span(twig).cuts[at + 1], items.size)
-        == min(span.cuts[was_at + 1], old_items.size) - shift
     }
   }
 }

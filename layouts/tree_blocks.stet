@@ -23,12 +23,10 @@ pub fn Tree.overwrite(edit self, start: Size, edit block: [T], edit cost: BlockC
   var done = 0
   while done < block.size {
     decreases block.size - done
-    invariant 0 <= done <= block.size and @is_valid() and @size == old @size
     invariant is_overwrite(items, start, (old block)[..done], block[..done], @items())
     invariant identical(block[done..], (old block)[done..]) and cost.moves == old cost.moves + done
 
     @reach(start + done, edit cost)
-    proof finger_is_sound(self, start + done)
     count = min(block.size - done, @finger.place.start + @finger.size - start - done)
     @overwrite_in_chunk(start + done, edit block[done..done + count])
     cost.add_moves(count)
@@ -51,7 +49,6 @@ pub fn Tree.insert_all(edit self, index: Size, take block: List<T>, edit cost: B
   }
 
   @reach(min(index, @size - 1), edit cost)
-  proof finger_is_sound(self, min(index, @size - 1))
   seam = @finger.place.start
   if @finger.size + block.size <= 2 * chunk_width {
     @insert_in_chunk(index, block, edit cost)
@@ -72,7 +69,6 @@ pub fn Tree.remove_range(edit self, start: Size, end: Size, edit cost: BlockCost
   claim 0 <= cost.moves - old cost.moves - (end - start) <= max_extra_moves
 
   @reach(start, edit cost)
-  proof finger_is_sound(self, start)
   seam = @finger.place.start
   if end <= seam + @finger.size and end - start < @finger.size {
     return @remove_in_chunk(start, end, edit cost)
@@ -107,11 +103,9 @@ fn Tree.overwrite_in_chunk(edit self, start: Size, edit block: [T]) {
   claim never panics
   claim @is_valid() and is_overwrite(old @items(), start, old block, block, @items())
 
-  proof finger_is_sound(self, start)
   var untallied = no_moves()
   (place, offset) = (@finger.place, start - @finger.place.start)
   array.swap_rows(edit @chunk(place)[offset..offset + block.size], edit block, edit untallied)
-  proof any_item_will_do(self, old self, start)
 }
 
 fn Tree.insert_in_chunk(edit self, index: Size, take block: List<T>, edit cost: BlockCost) {
@@ -139,7 +133,6 @@ fn Tree.remove_in_chunk(edit self, start: Size, end: Size, edit cost: BlockCost)
   claim @size == old @size - (end - start)
     and 0 <= cost.moves - old cost.moves - (end - start) <= 512
 
-  proof finger_is_sound(self, start)
   var untallied = no_moves()
   place = @finger.place
   cost.add_moves(place.start + @finger.size - start)
@@ -196,7 +189,6 @@ fn Tree.take_chunks(
     spec reached = old @size - @size + seam
 
     decreases end - start - removed.size
-    invariant @is_open_at(seam) and (@size == 0 or @size >= chunk_width / 2)
     invariant start <= reached <= items.size
       and identical(@items(), items[..seam] + items[reached..])
     invariant is_part(removed, items, start, min(reached, end)) and reached < end + 2 * chunk_width
@@ -281,11 +273,14 @@ fn Tree.add_later_chunks(edit self, seam: Size, edit items: List<T>, edit cost: 
   claim @size == old @size + all.size - items.size and can_add(@size, chunk_width)
   claim cost.moves == old cost.moves + all.size - items.size
 
-  proof is_lifted(self)
   while items.size >= 2 * chunk_width {
     decreases items.size
-    invariant min(all.size, chunk_width) <= items.size and is_part(items, all, 0, items.size)
+
+    // Each chunk goes in before the last one, so the seam stays where it is.
     invariant @is_open_at(seam) and is_paste(old @items(), seam, all[items.size..], @items())
+
+    // The prover can find these, but then takes longer in every program that imports the package.
+    invariant min(all.size, chunk_width) <= items.size and is_part(items, all, 0, items.size)
     invariant @size == old @size + all.size - items.size and can_add(@size, chunk_width)
     invariant cost.moves == old cost.moves + all.size - items.size
 

@@ -316,16 +316,6 @@ proof fn regrouping_keeps_cut<T: Owned>(
 ) {
   require twigs.is_regrouped(was, left, right) and is_cut_at(was.spans, position)
   claim is_cut_at(twigs.spans, position)
-
-  prove every number in 0..twigs.spans.size {
-    every at in 0..twigs.span(number).count() {
-      span = twigs.span(number)
-      not (span.cuts[at] < position < span.cuts[at + 1])
-    }
-  } by {
-    origin = twigs.origin(was, left, right, number, at)
-    prove was.span(origin.0).cuts[origin.1] == twigs.span(number).cuts[at]
-  }
 }
 
 // A twig with just one chunk is the root, so that chunk has all the items.
