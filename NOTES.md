@@ -1,11 +1,10 @@
 # Notes
 
 ## Open questions
-- Is it enough that a gap buffer's blocks are only several times as fast as loops when its gap is
-  near? By the counting rules, a block and a loop move the gap equally far. So a list that's locked
-  as a gap buffer and pasted into all over gains less than twice, and as a queue hardly at all. I kept
-  each shift to one move (rule 15). Carrying the items across in rows takes three, and didn't even
-  double the speed.
+- What should `pack` do to a list that's locked as a ring, a gap buffer or a tree? Packing makes a
+  flat array, but a locked list stays in its layout (rule 4). I kept the rule, so `pack` leaves such
+  a list just as it is, spare room and all. Unlock it first to pack it. Should packing override the
+  lock, or free what room it can within the locked layout?
 
 ## Rules that must always hold
 1. My items and their order are the same in every layout, and no switch changes them.
@@ -27,11 +26,12 @@
 8. After any counted operation on an unlocked list, no layout's savings exceed the cost of
    converting to it.
 9. Savings never go below zero.
-10. Locking another layout converts the list at once. It's the one switch that needs no savings, and
-    the history gives the lock as its reason.
+10. Locking another layout converts the list at once, and so does packing an unlocked list that
+    isn't a flat array. Those are the only switches that need no savings, and the history gives the
+    lock or the packing as the reason.
 11. The cost of converting depends only on the two layouts and the list's size. That one charge is
-    what savings have to exceed, what the list reports, what a switch or a lock adds to the running
-    costs, and what the history gives.
+    what savings have to exceed, what the list reports, what a switch, a lock or packing adds to the
+    running costs, and what the history gives.
 12. A conversion may move fewer items than it's charged for, and never more.
 13. In every layout, a block edit leaves and returns the same items, in the same order, as on a
     plain list.
@@ -43,6 +43,8 @@
     single edit, in every layout.
 17. A list that I paste into and cut from for ever, at a steady size, doesn't keep growing in
     memory, apart from its history.
+18. Packing never changes my items or their order.
+19. Packing a flat array changes no count or switch, then or later.
 
 ## Other rules
 - If several layouts qualify at once, the one whose savings exceed its conversion cost by the most
@@ -56,3 +58,7 @@
   the new items, or where the removed ones were. Reads, `set` and a replacement that keeps the size
   don't move it.
 - Removing everything as a range is counted and may cause a switch, unlike `clear`.
+- Packing never locks or unlocks a list. One that's locked as a flat array gives up its spare room.
+- Packing frees the room that was kept for items. The history's memory is freed by `take_switches`.
+- A read by `get` isn't an edit, so packing again after one is still quick, unless it caused a
+  switch. A `set` is an edit.
