@@ -23,6 +23,12 @@ inline fn make_room<T: Owned>(edit items: List<T>) {
   }
 }
 
+// This moves every item, even if there's no room to free.
+pub fn shrunk<T: Owned>(take items: List<T>) -> List<T> {
+  items.shrink_to_fit()
+  items
+}
+
 pub fn insert_all<T: Owned>(
   edit items: List<T>,
   index: Size,

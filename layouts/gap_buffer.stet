@@ -2,7 +2,7 @@
 
 import ./moves { Moved, count_moves }
 import ./order { is_cut, is_insertion, is_overwrite, is_paste }
-import ./slots { Packed, growth_for, insert_empty, list_for, put_items, take_item, take_items }
+import ./slots { Fit, Packed, growth_for, insert_empty, list_for, put_items, take_item, take_items }
 
 // `gap` is the number of items before the gap.
 pub type GapBuffer<T: Owned> { slots: List<T?>, pub readonly gap: Size, gap_size: Size }
@@ -46,13 +46,13 @@ pub fn GapBuffer.into_packed(take self, edit moved: Moved) -> Packed<T> {
   Packed { size: @gap, slots: take @slots }
 }
 
-pub fn GapBuffer.into_list(take self, edit moved: Moved) -> List<T> {
+pub fn GapBuffer.into_list(take self, edit moved: Moved, fit: Fit = :roomy) -> List<T> {
   claim never panics
   claim identical(result, old @items())
   claim moved.items == old moved.items + old @size()
 
   (size, gap, gap_size) = (@size(), @gap, @gap_size)
-  var left = take @slots, items = list_for<T>(size)
+  var left = take @slots, items = list_for<T>(size, fit)
   for index in 0..size {
     items.push(take_item(edit left, if index < gap { index } else { index + gap_size }, edit moved))
   }

@@ -4,7 +4,8 @@
 import ./moves { Moved, count_moves }
 import ./order { is_cut, is_insertion, is_overwrite, is_paste }
 import ./slots {
-  Packed, distance, growth_for, insert_empty, list_for, put_items, take_item, take_items, wrapped,
+  Fit, Packed, distance, growth_for, insert_empty, list_for, put_items, take_item, take_items,
+  wrapped,
 }
 
 pub type Ring<T: Owned> { slots: List<T?>, start: Size, pub readonly size: Size }
@@ -48,13 +49,13 @@ pub fn Ring.into_packed(take self, edit moved: Moved) -> Packed<T> {
   Packed { size: @size, slots: take @slots }
 }
 
-pub fn Ring.into_list(take self, edit moved: Moved) -> List<T> {
+pub fn Ring.into_list(take self, edit moved: Moved, fit: Fit = :roomy) -> List<T> {
   claim never panics
   claim identical(result, old @items())
   claim moved.items == old moved.items + old @size
 
   (start, size) = (@start, @size)
-  var left = take @slots, items = list_for<T>(size)
+  var left = take @slots, items = list_for<T>(size, fit)
   for index in 0..size {
     // The items so far are out, and the rest are still in their slots.
     invariant identical(items, (old @items())[..index])

@@ -132,10 +132,13 @@ pub fn take_items<T: Owned>(
   items
 }
 
+// Whether a new list has room for a few more items.
+pub type Fit = roomy | exact
+
 // An empty list, with room for the items that a conversion is about to put in it.
-pub fn list_for<T: Owned>(size: Size) -> List<T> {
+pub fn list_for<T: Owned>(size: Size, fit: Fit) -> List<T> {
   var items = List<T>()
-  items.reserve_exact(size + spare_for(size))
+  items.reserve_exact(if fit == :exact { size } else { size + spare_for(size) })
   items
 }
 

@@ -185,6 +185,24 @@ pub fn Storage.convert(edit self, layout: Layout, gap: Size, edit moved: Moved) 
   }
 }
 
+// Makes a flat array with no spare room. The other layouts fill one of just the right size, since
+// shrinking it afterwards would move each item twice. An array's own shrinking, like its growing,
+// isn't counted.
+pub fn Storage.pack(edit self, edit moved: Moved) {
+  proved require @is_valid()
+  claim never panics
+  claim self is :array(_) and identical(@items(), old @items())
+  claim moved.items == old moved.items + if old self is :array(_) { 0 } else { @length() }
+
+  self = :array(match take replace(edit self, :array([])) {
+    :array(items) => array.shrunk(items)
+    :ring(ring) => ring.into_list(edit moved, :exact)
+    :gap_buffer(buffer) => buffer.into_list(edit moved, :exact)
+    :two_stacks(stacks) => stacks.into_exact_list(edit moved)
+    :tree(tree) => tree.into_list(edit moved)
+  })
+}
+
 pub fn Storage.layout(self) -> Layout {
   match self {
     :array(_) => :array

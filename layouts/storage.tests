@@ -54,6 +54,27 @@ test "a long gap buffer converts to an array without moving the items before the
   expect storage.into_list(edit moved) == List.filled_by(5000, index => index)
 }
 
+test "packing any layout moves its items once, to an array with no spare room" {
+  var moved = no_moves()
+  size = each(5, 200, 5000)
+  var storage = numbers(each(size, 3 * size), each(Layout.all), size / 3)
+  _ = storage.replace_range(size, storage.size(), [], edit moved)
+  _ = storage.replace_range(each(0, size / 2), size, [], edit moved)
+  for item in storage.size()..size { _ = storage.insert(item, item, edit moved) }
+  if each(true, false) {
+    _ = storage.insert(1, storage.remove(1, edit moved).0, edit moved)
+  }
+
+  // A tree may first put down an item that it holds, and so grow one chunk.
+  _ = storage.find(0)
+  expect sim.bytes_allocated(() => storage.pack(edit moved)) == 8 * size
+  :array(items) = take storage else panic("a packed list is an array")
+  expect items == List.filled_by(size, index => index)
+
+  var full = items
+  expect sim.bytes_allocated(() => full.reserve_exact(1)) > 0
+}
+
 test "every layout replaces a range as a list does" {
   var moved = no_moves()
   size = each(200, 400)

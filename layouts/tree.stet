@@ -94,7 +94,7 @@ pub fn Tree.into_list(take self, edit moved: Moved) -> List<T> {
   spec lifted = self
   proof twigs_have_items(lifted)
   var items = List<T>()
-  items.reserve(@size)
+  items.reserve_exact(@size)
   while items.size < @size {
     invariant @twigs.spans == lifted.twigs.spans and is_part(items, old @items(), 0, items.size)
     invariant items.size == @size or every number in 0..@twigs.spans.size {

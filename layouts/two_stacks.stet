@@ -3,6 +3,7 @@
 
 import ./moves { Moved, count_moves }
 import ./order { is_cut, is_insertion, is_overwrite, is_paste }
+import ./slots { list_for }
 
 const before = 0
 const after = 1
@@ -32,6 +33,19 @@ pub fn TwoStacks.into_list(take self, edit moved: Moved) -> List<T> {
 
   @move_gap(@size(), edit moved)
   @sides[before].take()
+}
+
+// This moves the items before the gap too, and so leaves their stack's spare room behind.
+pub fn TwoStacks.into_exact_list(take self, edit moved: Moved) -> List<T> {
+  claim never panics
+  claim identical(result, old @items())
+  claim moved.items == old moved.items + old @size()
+
+  var items = list_for<T>(@size(), :exact)
+  count_moves(edit moved, @gap())
+  items.append(@sides[before].take())
+  move_tops(edit @sides[after], edit items, @sides[after].size, edit moved)
+  items
 }
 
 pub fn TwoStacks.size(self) -> Size { @sides[before].size + @sides[after].size }
