@@ -92,12 +92,13 @@ pub spec fn Books.after(self, operations: Int, current: Layout, costs: Estimates
   }
 }
 
-// Every layout's savings start again.
-pub spec fn Books.after_switch(self, cost: Int, is_locked: Bool) -> Books {
+// Every layout's savings start again. A lock or packing asks for a switch, and the list chooses the
+// rest.
+pub spec fn Books.after_switch(self, cost: Int, was_asked: Bool) -> Books {
   Books {
     ..self,
-    switching: @switching + if is_locked { 0 } else { cost },
-    locking: @locking + if is_locked { cost } else { 0 },
+    switching: @switching + if was_asked { 0 } else { cost },
+    locking: @locking + if was_asked { cost } else { 0 },
     array: Column { estimated: @array.estimated },
     ring: Column { estimated: @ring.estimated },
     gap_buffer: Column { estimated: @gap_buffer.estimated },
@@ -265,13 +266,19 @@ pub spec fn Accounts.due_layout(self) -> Layout? {
   if @surplus(:gap_buffer) == most { some(:gap_buffer) } else { some(:tree) }
 }
 
-pub spec fn Accounts.after_switch(self, target: Layout) -> Accounts {
-  books = @books.after_switch(@conversion_cost(target), @is_locked)
+pub spec fn Accounts.after_switch(self, target: Layout, is_packing: Bool) -> Accounts {
+  books = @books.after_switch(@conversion_cost(target), @is_locked or is_packing)
   Accounts { ..self, layout: target, books }
 }
 
 // A history has gained one switch, whose numbers are those of these accounts.
-pub spec fn Accounts.is_recorded(self, target: Layout, earlier: [Switch], later: [Switch]) -> Bool {
+pub spec fn Accounts.is_recorded(
+  self,
+  target: Layout,
+  is_packing: Bool,
+  earlier: [Switch],
+  later: [Switch],
+) -> Bool {
   switch = later.last() else return false
   later == earlier + [switch]
     and switch.after_operations == @books.operations
@@ -280,7 +287,9 @@ pub spec fn Accounts.is_recorded(self, target: Layout, earlier: [Switch], later:
     and switch.target == target
     and switch.conversion_cost == @conversion_cost(target)
     and match switch.reason {
-      :savings(savings) => not @is_locked and gain_of(savings) == @books.column(target).savings
+      :savings(savings) =>
+        not @is_locked and not is_packing and gain_of(savings) == @books.column(target).savings
       :locked => @is_locked
+      :packed => is_packing
     }
 }

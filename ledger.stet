@@ -10,7 +10,8 @@ pub type Costs {
   pub readonly operations: Count,
   // The work that those operations really did.
   pub readonly spent: Tally,
-  // What conversions have cost: those that the list chose, and those that `lock` asked for.
+  // What conversions have cost: those that the list chose, and those that `lock` or `pack` asked
+  // for.
   pub readonly switching: Count,
   pub readonly locking: Count,
   estimates: [Tally; layout_count],
@@ -202,11 +203,11 @@ pub inline fn Ledger.add_saving(
   0
 }
 
-pub fn Ledger.add_switch(edit self, source: Layout, target: Layout, cost: Count, is_locked: Bool) {
+pub fn Ledger.add_switch(edit self, source: Layout, target: Layout, cost: Count, was_asked: Bool) {
   claim never panics except [overflowed]
-  claim @books(target) == (old self).books(source).after_switch(cost, is_locked)
+  claim @books(target) == (old self).books(source).after_switch(cost, was_asked)
 
-  edit total = if is_locked { @locking } else { @switching }
+  edit total = if was_asked { @locking } else { @switching }
   total = total.checked_add(cost) else overflowed()
 
   @extra_lookups = @extra_lookups.checked_add(@lookups(source) - @lookups(target)) else overflowed()

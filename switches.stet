@@ -8,7 +8,7 @@ pub data Savings { operations: Count = 0, spent: Count = 0, estimated: Count = 0
 
 pub fn Savings.amount(self) -> Int { @spent - @estimated }
 
-pub type Reason = savings(Savings) | locked
+pub type Reason = savings(Savings) | locked | packed
 
 pub data Switch {
   // How many operations the list had done, and how many items it held.
@@ -23,7 +23,7 @@ pub data Switch {
 pub spec fn Switch.is_justified(self) -> Bool {
   @source != @target and match @reason {
     :savings(savings) => savings.spent - savings.estimated > @conversion_cost
-    :locked => true
+    :locked | :packed => true
   }
 }
 
@@ -38,6 +38,7 @@ Switch is Shown {
         "the last {latest} would have cost {estimated} instead of {savings.spent.with_commas()}"
       }
       :locked => "that layout was locked"
+      :packed => "the list was packed"
     }
 
     "After {when}: {what}, because {why}."

@@ -467,15 +467,18 @@ fn Run.add_to(self, edit ledger: Ledger, current: Layout) {
   ledger.add_saving(:tree, current, spent - @cost(:tree))
 }
 
-pub fn Tuner.record_switch(edit self, target: Layout) {
-  proved require target != @layout and (@is_locked or @pays_to_switch(target))
+pub fn Tuner.record_switch(edit self, target: Layout, is_packing: Bool = false) {
+  proved require target != @layout and (@is_locked or is_packing or @pays_to_switch(target))
+  proved require not is_packing or (target == :array and not @is_locked)
   claim never panics except [overflowed]
   claim every layout: Layout { @accounts().books.column(layout).savings == Gain {} }
-  claim @accounts() == (old self).accounts().after_switch(target)
+  claim @accounts() == (old self).accounts().after_switch(target, is_packing)
     and @is_settled()
     and not @is_overdue()
-  claim (old self).accounts().is_recorded(target, old @switches, @switches)
-  claim @is_locked or @ledger.switching == old @ledger.switching + (old self).threshold(target)
+  claim (old self).accounts().is_recorded(target, is_packing, old @switches, @switches)
+  claim @is_locked
+    or is_packing
+    or @ledger.switching == old @ledger.switching + (old self).threshold(target)
 
   @end_run()
   conversion_cost = @conversion_cost(target)
@@ -486,10 +489,16 @@ pub fn Tuner.record_switch(edit self, target: Layout) {
     source: @layout,
     target,
     conversion_cost,
-    reason: if @is_locked { :locked } else { :savings(@savings(target)) },
+    reason: if is_packing {
+      :packed
+    } else if @is_locked {
+      :locked
+    } else {
+      :savings(@savings(target))
+    },
   })
 
-  @ledger.add_switch(@layout, target, conversion_cost, @is_locked)
+  @ledger.add_switch(@layout, target, conversion_cost, @is_locked or is_packing)
   @layout = target
 }
 

@@ -41,11 +41,11 @@ pub type TuningList<T: Owned> {
   claim @storage.is_valid() and @tuner.shape.size == @storage.length()
   claim if @storage is :tree(tree) { @tuner.has_searches_of(tree.is_lone_chunk()) }
   claim accounts_for(@tuner, @moved, @converted)
-  claim every method except [get, lock, unlock, take_switches, switch_to] {
+  claim every method except [get, lock, unlock, pack, take_switches, switch_to] {
     @follows_from(old self)
   }
   claim every method except [get, switch_to] { @is_prompt_since(old self) }
-  claim every method except [get, lock, switch_to, tune] { @counts_or_keeps_costs(old self) }
+  claim every method except [get, lock, pack, switch_to, tune] { @counts_or_keeps_costs(old self) }
 
 // The moves that the list reports are the tallied ones, and conversions move no more than they're
 // charged. This leaves the storage out, so that it plainly still holds after a write through `get`.
@@ -130,16 +130,23 @@ internal spec fn TuningList.has_counted_splice(
 
 spec fn TuningList.is_tuned_from(self, counted: Accounts, history: [Switch]) -> Bool {
   if counted.due_layout() is some(target) {
-    @has_switched(counted, history, target)
+    @has_switched(counted, history, target, is_packing: false)
   } else {
     @has_accounts(counted, history)
   }
 }
 
-spec fn TuningList.has_switched(self, before: Accounts, history: [Switch], target: Layout) -> Bool {
+spec fn TuningList.has_switched(
+  self,
+  before: Accounts,
+  history: [Switch],
+  target: Layout,
+  is_packing: Bool,
+) -> Bool {
   opaque
 
-  @accounts() == before.after_switch(target) and before.is_recorded(target, history, @switches())
+  @accounts() == before.after_switch(target, is_packing)
+    and before.is_recorded(target, is_packing, history, @switches())
 }
 
 spec fn TuningList.has_accounts(self, expected: Accounts, history: [Switch]) -> Bool {
@@ -397,6 +404,27 @@ pub fn TuningList.clear(edit self) {
   @tuner.record_clear()
 }
 
+// Makes the list a flat array, and frees the room that its items don't need. This isn't counted as
+// an operation. A list that's locked in another layout is left as it is.
+pub fn TuningList.pack(edit self) {
+  claim never panics except [overflowed]
+  claim identical(@items(), old @items()) and @is_locked() == old @is_locked()
+  claim @layout() == if @is_locked() { old @layout() } else { :array }
+  claim if @layout() == old @layout() {
+    @has_accounts(old @accounts(), old @switches())
+  } else {
+    @has_switched(old @accounts(), old @switches(), :array, is_packing: true)
+  }
+
+  claim @converted.items - old @converted.items <= (old @accounts()).conversion_cost(@layout())
+
+  is_switch = @layout() != :array
+  if is_switch and @is_locked() { return }
+
+  @storage.pack(edit @converted)
+  if is_switch { @tuner.record_switch(:array, is_packing: true) }
+}
+
 pub fn TuningList.layout(self) -> Layout {
   claim result == @accounts().layout
 
@@ -450,7 +478,7 @@ pub fn TuningList.lock(edit self, layout: Layout) {
   claim if layout == old @layout() {
     @has_accounts(locked, old @switches()) and identical(@storage, old @storage)
   } else {
-    @has_switched(locked, old @switches(), layout)
+    @has_switched(locked, old @switches(), layout, is_packing: false)
   }
 
   @tuner.set_locked(true)
@@ -547,7 +575,7 @@ fn TuningList.switch_to(edit self, layout: Layout) {
   proved require layout != @tuner.layout and (@tuner.is_locked or @tuner.pays_to_switch(layout))
   claim never panics except [overflowed]
   claim identical(@items(), old @items())
-  claim @has_switched(old @accounts(), old @switches(), layout)
+  claim @has_switched(old @accounts(), old @switches(), layout, is_packing: false)
   claim @converted.items - old @converted.items <= (old @accounts()).conversion_cost(layout)
 
   @storage.convert(layout, @tuner.shape.gap, edit @converted)

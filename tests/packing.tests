@@ -1,0 +1,158 @@
+// Packing, with the numbers that its rules give.
+
+import sim
+import tuninglist { Layout, Tally, TuningList }
+
+fn counted(size: Size) -> List<Int> { List.filled_by(size, index => index) }
+
+fn numbers(size: Size) -> TuningList<Int> { TuningList.of(counted(size)) }
+
+fn history(list: TuningList<Int>) -> List<Text> { list.switches().map(switch => "{switch}") }
+
+fn do_rounds(edit list: TuningList<Int>, rounds: Int) {
+  for round in 0..rounds {
+    list.push(-1 - round)
+    list.pop_front()
+  }
+}
+
+fn ring() -> TuningList<Int> {
+  var list = numbers(1000)
+  do_rounds(edit list, 5)
+  expect list.layout() == :ring
+  list
+}
+
+fn expect_packing_to_change_nothing(edit list: TuningList<Int>) {
+  before = copy list
+  list.pack()
+  expect list == before and list.layout() == before.layout()
+  expect list.is_locked() == before.is_locked()
+  expect list.costs() == before.costs() and list.switches() == before.switches()
+  for layout in Layout.all { expect list.savings(layout) == before.savings(layout) }
+}
+
+test "packing a ring is a switch that's asked for, and not an operation" {
+  var list = ring()
+  before = list.costs()
+  list.pack()
+  expect list.layout() == :array and not list.is_locked()
+  expect list.to_list() == counted(1000)[5..] + [-1, -2, -3, -4, -5]
+
+  costs = list.costs()
+  expect costs.operations == 10 and costs.spent == Tally { moves: 2010, lookups: 16 }
+  expect costs.switching == 1256 and costs.locking == 1256
+  for layout in Layout.all {
+    expect costs.estimated(layout) == before.estimated(layout)
+    expect list.savings(layout).amount() == 0
+  }
+
+  expect history(list)[1..]
+    == ["After 10 operations: ring to flat array for a cost of 1,256, because the list was packed."]
+
+  expect_packing_to_change_nothing(edit list)
+}
+
+test "a packed list goes on tuning itself" {
+  var list = ring()
+  list.pack()
+  do_rounds(edit list, 2)
+  expect history(list)[2..] == [
+    "After 14 operations: flat array to ring for a cost of 1,256, because the last 3 operations "
+      + "would have cost 9 instead of 2,006.",
+  ]
+}
+
+test "packing a tree keeps its items" {
+  var list = numbers(10_000), plain = counted(10_000)
+  for k in 1..=100 {
+    list.insert(7919 * k % 10_000, -k)
+    plain.insert(7919 * k % 10_000, -k)
+  }
+
+  expect list.layout() == :tree
+  list.pack()
+  expect list.to_list() == plain
+  expect history(list)[1..] == [
+    "After 100 operations: chunked tree to flat array for a cost of 10,356, because the list was "
+      + "packed.",
+  ]
+}
+
+test "packing a flat array keeps its savings" {
+  var list = numbers(1000)
+  list.push_front(-1)
+  expect_packing_to_change_nothing(edit list)
+  expect list.switches().is_empty() and list.savings(:ring).amount() == 999
+
+  list.push_front(-2)
+  expect history(list) == [
+    "After 2 operations: flat array to ring for a cost of 1,258, because the last 2 operations "
+      + "would have cost 6 instead of 2,005.",
+  ]
+}
+
+test "packing a gap buffer leaves the gap where it was" {
+  var list = numbers(1000)
+  for k in 0..200 { list.insert(990 + k, -k) }
+  expect list.layout() == :gap_buffer
+  list.pack()
+  before = list.costs()
+  expect before.locking == 1456
+
+  list.insert(1190, 0)
+  expect list.costs().spent.moves == before.spent.moves + 11
+  expect list.costs().estimated(:gap_buffer).moves == before.estimated(:gap_buffer).moves + 1
+}
+
+test "an empty list only switches if it isn't a flat array" {
+  var list = ring()
+  list.clear()
+  list.pack()
+  expect history(list)[1..]
+    == ["After 10 operations: ring to flat array for a cost of 256, because the list was packed."]
+
+  var empty = TuningList<Int>.new()
+  expect_packing_to_change_nothing(edit empty)
+}
+
+test "packing is the reason even if an array has saved enough" {
+  var list = numbers(100)
+  list.lock(:ring)
+  for _ in 0..1000 { _ = list.get(0) }
+  list.unlock()
+  list.pack()
+  expect list.switches().map(switch => switch.reason) == [:locked, :packed]
+  expect list.costs().switching == 0 and list.costs().locking == 2 * 356
+}
+
+test "a locked list keeps its layout, and can be packed once it's unlocked" {
+  var list = ring()
+  list.lock(each(Layout.all))
+  do_rounds(edit list, 5)
+  expect_packing_to_change_nothing(edit list)
+
+  list.unlock()
+  list.pack()
+  expect list.layout() == :array
+}
+
+test "a list that's locked as a flat array gives up its spare room" {
+  var list = numbers(1000)
+  list.lock(:array)
+  list.remove_range(10, 1000)
+  expect sim.bytes_allocated(() => list.pack()) == 8 * 10
+}
+
+unique type Ticket { number: Int }
+
+test "items that can't be copied are packed from every layout" {
+  size = each(0, 1, 100, 1000)
+  var tickets = TuningList<Ticket>.new()
+  tickets.lock(each(Layout.all))
+  for number in reverse 0..size { tickets.push_front(Ticket { number }) }
+  tickets.unlock()
+  tickets.pack()
+  expect tickets.layout() == :array
+  expect tickets.into_list().map(ticket => ticket.number) == counted(size)
+}
