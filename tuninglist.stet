@@ -32,6 +32,8 @@ pub type Items<T: Owned> = iteration.Items<T>
 pub type TuningList<T: Owned> {
   storage: Storage<T>,
   tuner: Tuner,
+  // What `wear` returned when the list was last packed, or -1 if it never was.
+  wear_when_packed: i128 = -1,
   // The items that the layouts have really moved, for operations and for conversions.
   moved: Moved = no_moves(),
   converted: Moved = no_moves(),
@@ -421,8 +423,21 @@ pub fn TuningList.pack(edit self) {
   is_switch = @layout() != :array
   if is_switch and @is_locked() { return }
 
+  // A List doesn't tell whether it has spare room, and shrinking one always moves all its items.
+  if not is_switch and @wear() == @wear_when_packed { return }
+
   @storage.pack(edit @converted)
   if is_switch { @tuner.record_switch(:array, is_packing: true) }
+  @wear_when_packed = @wear()
+}
+
+// This rises with each edit or conversion that could leave spare room, and never with a read. It
+// comes from the running costs, so the edits have no more to do.
+fn TuningList.wear(self) -> i128 {
+  claim never panics except [overflowed]
+
+  running = @costs()
+  running.spent.moves.checked_add(i128(running.switching) + running.locking) else overflowed()
 }
 
 pub fn TuningList.layout(self) -> Layout {

@@ -144,6 +144,66 @@ test "a list that's locked as a flat array gives up its spare room" {
   expect sim.bytes_allocated(() => list.pack()) == 8 * 10
 }
 
+fn packed(layout: Layout) -> TuningList<Int> {
+  var list = numbers(1000)
+  list.lock(layout)
+  list.unlock()
+  list.pack()
+  list
+}
+
+test "packing again moves nothing, whatever reads came between" {
+  var list = packed(each(Layout.all))
+  for index in 0..each(0, 1, 50) { _ = list.get(index) }
+  if each(true, false) {
+    list.lock(:array)
+    list.append([])
+    _ = list.take_switches()
+  }
+
+  expect sim.bytes_allocated(() => list.pack()) == 0
+}
+
+// Each of these leaves the list with as many items as it had, and room for more.
+type Detour = push_and_pop | insert_and_remove | paste_and_cut | lock_and_back | clear_and_refill
+
+test "packing again frees the room that has been added since, though the size is the same" {
+  var list = packed(each(Layout.all))
+
+  // After a read, pushes and pops are only added up later.
+  if each(true, false) { _ = list.get(0) }
+  match each(Detour.all) {
+    :push_and_pop => {
+      list.push(0)
+      list.pop()
+    }
+    :insert_and_remove => {
+      list.insert(999, 0)
+      list.remove(999)
+    }
+    :paste_and_cut => {
+      list.append(counted(500))
+      list.remove_range(1000, 1500)
+    }
+    :lock_and_back => for layout in [Layout.ring, :array] { list.lock(layout) }
+    :clear_and_refill => {
+      list.clear()
+      for item in 0..1000 { list.push(item) }
+    }
+  }
+
+  expect list.layout() == :array
+  expect sim.bytes_allocated(() => list.pack()) == 8 * 1000
+  expect list.to_list() == counted(1000)
+}
+
+test "a list that's made from a List with spare room gives it up" {
+  var items = counted(1000)
+  items.truncate(10)
+  var list = TuningList.of(items)
+  expect sim.bytes_allocated(() => list.pack()) == 8 * 10
+}
+
 unique type Ticket { number: Int }
 
 test "items that can't be copied are packed from every layout" {
