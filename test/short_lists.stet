@@ -38,6 +38,7 @@ fn short_step(edit rng: Rng) -> Step {
     1 => :start_from(layout)
     2 => :unlock
     3 => :clear
+    4 => :pack
     else => :burst(
       Calls.all[rng.below(Calls.all.size)],
       Spot.all[rng.below(Spot.all.size)],

@@ -7,10 +7,10 @@ type Spot = front | back | third | anywhere
 type Call = get | set | insert | remove
 
 // Calls come in bursts, since a single one seldom causes a switch.
-type Step = burst(Call, Spot, u8) | lock(Layout) | unlock | start_from(Layout) | clear
+type Step = burst(Call, Spot, u8) | lock(Layout) | unlock | start_from(Layout) | clear | pack
 type Steps = List<Step> where it.size <= 24
 
-type Event = call(Call, Int) | lock(Layout) | unlock | clear
+type Event = call(Call, Int) | lock(Layout) | unlock | clear | pack
 
 fn events_of(steps: [Step], first_size: Int) -> List<Event> {
   var events = List<Event>(), size = first_size, rng = random.new(3)
@@ -35,6 +35,7 @@ fn events_of(steps: [Step], first_size: Int) -> List<Event> {
         events.push(:clear)
         size = 0
       }
+      :pack => events.push(:pack)
     }
   }
 
@@ -51,6 +52,7 @@ fn apply<T: Owned + Copy>(edit list: TuningList<T>, event: Event, take item: T) 
     :lock(layout) => list.lock(layout)
     :unlock => list.unlock()
     :clear => list.clear()
+    :pack => list.pack()
   }
 
   none
@@ -62,7 +64,7 @@ fn apply_plainly(edit plain: List<Int>, event: Event, item: Int) -> Int? {
     :call(:set, index) => return replace(edit plain[index], item)
     :call(:insert, index) => plain.insert(index, item)
     :call(:remove, index) => return plain.remove(index)
-    :lock(_) | :unlock => {}
+    :lock(_) | :unlock | :pack => {}
     :clear => plain.clear()
   }
 
@@ -129,7 +131,7 @@ fn Audit.savings(self, layout: Layout) -> i128 {
 fn Audit.expect_justifies(self, switch: Switch) {
   expect @savings(switch.target) > switch.conversion_cost
 
-  :savings(savings) = switch.reason else panic("only `lock` may switch without savings")
+  :savings(savings) = switch.reason else panic("only `lock` and `pack` may switch without savings")
   expect 0 < savings.operations < @readings.size
   last = @readings[@readings.size - 1]
   first = @readings[@readings.size - 1 - savings.operations]
@@ -149,6 +151,7 @@ test "it switches exactly when an audit of its costs says so" (tens: u8, steps: 
       :lock(layout) => locked = layout
       :unlock => locked = none
       :clear => {}
+      :pack => expect list.layout() == (locked else :array)
     }
 
     switches = list.take_switches()
@@ -158,6 +161,8 @@ test "it switches exactly when an audit of its costs says so" (tens: u8, steps: 
       expect switch.size == list.size() and switch.after_operations == list.costs().operations
       if event is :lock(_) {
         expect switch.reason is :locked
+      } else if event is :pack {
+        expect switch.reason is :packed
       } else {
         audit.expect_justifies(switch)
       }

@@ -16,6 +16,7 @@ pub type Step =
   | unlock
   | start_from(Layout)
   | clear
+  | pack
 
 // How the list is called. An edit at an end can give its index, or be a push or a pop. One that's
 // `interrupted` goes by the ends, with calls that change nothing in between. One that goes
@@ -23,7 +24,15 @@ pub type Step =
 pub type Manner = either_way | by_index | by_ends | interrupted | by_blocks
 
 type Call = get | set | insert | remove
-type IdleCall = restate_lock | lock_and_unlock | miss | pop_nothing | clear_nothing | splice_nothing
+
+type IdleCall =
+  | restate_lock
+  | lock_and_unlock
+  | miss
+  | pop_nothing
+  | clear_nothing
+  | splice_nothing
+  | pack_in_place
 
 pub type Pair {
   pub readonly tuned: TuningList<Int>,
@@ -52,6 +61,10 @@ pub fn Pair.take_step(edit self, step: Step) {
     :clear => {
       @tuned.clear()
       @plain.clear()
+    }
+    :pack => {
+      @tuned.pack()
+      @plain.pack()
     }
   }
 
@@ -187,6 +200,7 @@ fn Pair.change_nothing(edit self, call: IdleCall) {
       index = @rng.below(list.size() + 1)
       same("replace_range", list.replace_range(index, index, []).is_empty())
     }
+    :pack_in_place => if list.layout() == :array or list.is_locked() { list.pack() }
   }
 }
 

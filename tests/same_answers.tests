@@ -67,6 +67,17 @@ test "blocks of every kind, with single edits between them" {
   }
 }
 
+test "packing between phases of every kind of use" {
+  var lists = Pair.new(each(0, 200, 3000))
+  for spot in Spot.all {
+    for calls in Calls.all {
+      lists.run(calls, spot, 300)
+      lists.take_step(:pack)
+      expect lists.has_same_items()
+    }
+  }
+}
+
 // A ring saves nothing on a read of a low tree's first chunk, so its savings begin in mid-run.
 test "reads at the front and then all over" {
   var lists = Pair.new(each(50, 300, 2000))

@@ -1,7 +1,7 @@
 // The list as it was before it was tuned, for tests/same_answers.tests to compare with. Its layouts
 // count their own work, and it brings every account up to date after each operation.
 
-import tuninglist { Count, Layout, Savings, Switch }
+import tuninglist { Count, Layout, Reason, Savings, Switch }
 import ./costs { Cost }
 import ./estimates { Operation, Splice }
 import ./storage { Storage }
@@ -99,6 +99,11 @@ pub fn PlainList.clear(edit self) {
   @tuner.record_clear()
 }
 
+// Spare room doesn't show in any answer, so this only converts.
+pub fn PlainList.pack(edit self) {
+  if @layout() != :array and not @is_locked() { @switch_to(:array, :packed) }
+}
+
 pub fn PlainList.layout(self) -> Layout { @storage.layout() }
 
 pub fn PlainList.costs(self) -> Costs { @tuner.costs }
@@ -118,7 +123,7 @@ pub fn PlainList.take_switches(edit self) -> List<Switch> { @tuner.take_switches
 // Converts the list now, unless it has that layout already, and keeps it so until `unlock`.
 pub fn PlainList.lock(edit self, layout: Layout) {
   @tuner.set_locked(true)
-  if layout != @layout() { @switch_to(layout) }
+  if layout != @layout() { @switch_to(layout, :locked) }
 }
 
 pub fn PlainList.unlock(edit self) { @tuner.set_locked(false) }
@@ -134,18 +139,18 @@ fn PlainList.find_and_count(edit self, index: Size) -> Slot {
   target = @tuner.better_layout() else return slot
 
   // The switch moves the item, so it has to be found again.
-  @switch_to(target)
+  @switch_to(target, :savings(@savings(target)))
   var uncounted = Cost {}
   @storage.find(index, edit uncounted)
 }
 
-fn PlainList.switch_to(edit self, layout: Layout) {
+fn PlainList.switch_to(edit self, layout: Layout, reason: Reason) {
   var cost = Cost {}
   @storage.convert(layout, @tuner.shape.gap, edit cost)
   if cost.moves > @conversion_cost(layout) { panic("a conversion moved more than it's charged") }
-  @tuner.record_switch(layout)
+  @tuner.record_switch(layout, reason)
 }
 
 fn PlainList.tune(edit self) {
-  if @tuner.better_layout() is some(target) { @switch_to(target) }
+  if @tuner.better_layout() is some(target) { @switch_to(target, :savings(@savings(target))) }
 }

@@ -16,7 +16,8 @@ pub type Costs {
   pub readonly operations: Count = 0,
   // The work that those operations really did.
   pub readonly spent: Tally = Tally {},
-  // What conversions have cost: those that the list chose, and those that `lock` asked for.
+  // What conversions have cost: those that the list chose, and those that `lock` or `pack` asked
+  // for.
   pub readonly switching: Count = 0,
   pub readonly locking: Count = 0,
   estimates: [Tally; layout_count] = [Tally {}; layout_count],
@@ -90,10 +91,9 @@ fn savings_after(savings: Savings, cost: Cost, estimate: Cost) -> Savings {
   Savings { operations: savings.operations + 1, spent, estimated }
 }
 
-pub fn Tuner.record_switch(edit self, target: Layout) {
-  reason: Reason = if @is_locked { :locked } else { :savings(@savings(target)) }
+pub fn Tuner.record_switch(edit self, target: Layout, reason: Reason) {
   conversion_cost = @conversion_cost(target)
-  edit total = if @is_locked { @costs.locking } else { @costs.switching }
+  edit total = if reason is :savings(_) { @costs.switching } else { @costs.locking }
   total += conversion_cost
 
   @switches.push(Switch {
