@@ -1,6 +1,6 @@
 // Claims that no one method can make. `get` lends a place, so it can't have any of its own.
 
-import ./accounts { Accounts, Work }
+import ./accounts { Accounts, Books, Work }
 import ./costs { overflowed }
 import ./estimates { Operation, Splice }
 import ./tuninglist { Layout, TuningList }
@@ -84,4 +84,30 @@ pub fn cut_and_paste_back(edit list: TuningList<Int>, start: Int, end: Int) {
 
   cut = list.remove_range(start, end)
   list.insert_all(start, cut)
+}
+
+// Packing is never charged as work or as a switch that the list chose, and never breaks a lock.
+// However often it's repeated, it makes one switch at most.
+pub fn pack_twice(edit list: TuningList<Int>) {
+  spec was = (old list).accounts()
+
+  claim never panics except [overflowed]
+  claim list.items() == (old list).items() and list.accounts().gap == was.gap
+  claim have_same_work(list.accounts().books, was.books)
+  claim list.switches().size <= (old list).switches().size + 1
+  claim if was.is_locked or was.layout == :array {
+    list.accounts() == was and list.switches() == (old list).switches()
+  }
+
+  list.pack()
+  list.pack()
+}
+
+spec fn have_same_work(one: Books, other: Books) -> Bool {
+  one.operations == other.operations
+    and one.spent == other.spent
+    and one.switching == other.switching
+    and every layout: Layout {
+      one.column(layout).estimated == other.column(layout).estimated
+    }
 }

@@ -20,3 +20,13 @@ test "a cut that's pasted back leaves the items as they were, in every layout" {
   cut_and_paste_back(edit list, each(0, 100), each(100, 299, 300))
   expect list.to_list() == plain
 }
+
+test "packing twice switches once, from every layout but an array" {
+  layout = each(Layout.all)
+  var list = TuningList.of(List.filled_by(300, index => index))
+  list.lock(layout)
+  list.unlock()
+  _ = list.take_switches()
+  pack_twice(edit list)
+  expect list.layout() == :array and list.switches().size == Int(layout != :array)
+}

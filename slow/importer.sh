@@ -33,6 +33,7 @@ fn use_every_call<T: Owned>(make: fn() -> T) {
     if edit list.get(4) is some(item) { item = make() }
     Console.print("{list.peek(5) is none} {list.iter().count()} {list.costs().operations}")
     Console.print("{list.savings(layout).amount()} {list.conversion_cost(layout)}")
+    list.pack()
   }
 
   Console.print("{list.take_switches()}")
