@@ -65,3 +65,62 @@ may not all be this package's.
 - Cutting, pasting back and packing 150 million items, in each layout.
 - Importers whose items are TuningLists of Int, Lists, ranged Ints, limited Texts and records with a
   claim. They all prove. Items that can't be copied are cut and packed correctly.
+
+## 2027-01-08, a second review, at ac2ef98
+
+One more bug. Again I saw no wrong item, count or switch, and no panic.
+
+### Bug: a program whose items are functions, or records that hold one, can't be released
+
+Set up a program as for the bug above, with this src/main.stet:
+
+```stet
+import local/tuninglist { TuningList }
+
+data Rule { run: fn(Int) -> Int }
+
+fn double(n: Int) -> Int { n * 2 }
+
+fn main() {
+  var rules = TuningList<Rule>.new()
+  rules.push(Rule { run: double })
+  for rule in rules.iter() { Console.print("{rule.run(21)}") }
+}
+```
+
+**The right answer:** it proves and releases, as the same program with a List does. It has no claims
+of its own, and a stored function is how Stet's guide says to keep a rule, a formatter or a command.
+The README's only exception is an item that holds a TuningList of its own type.
+
+**What happened:** `stet build` passes, and the program prints 42. But `stet prove --thorough` exits
+with 3, and `stet release` builds nothing: "release: FAILED: 10 claims aren't proved
+(deps/local.tuninglist/costs.stet:21, …". One message is "It couldn't prove `@items() == @items()`",
+for `Ring.make_room<Rule>`. None of them blames a bug in Stet.
+
+Items of type `fn(Int) -> Int` or `Frozen<Rule>` fail in the same way. A variant with a function in
+one case, `skip | run(fn(Int) -> Int)`, is released.
+
+### For the owner to decide
+
+1. **Each copy of a drained queue takes as much memory as the queue once needed.** Make a list of
+   1,000,000 Ints, and pop all but 10 from the front, which makes it a ring. Keeping 100 copies of it
+   takes 925 MB, and about 1 ms each. It takes under 20 MB if it's packed first, or with a List.
+   A Deque's copies are about as slow, so I don't call it a bug, but the README doesn't warn of it.
+2. **A program that says `must not panic` can't be released if it calls `push`.** The release refuses
+   the tree's recursion and the panic for an overflow, among others. The README names those two ways
+   to panic, but not this result. `must only panic explicitly` proves.
+
+### What I tried
+
+- The same 2 million random steps in native, JavaScript and WebAssembly builds, against a List, with
+  copies made along the way. The items matched, and so did the builds' counts, savings and histories.
+- Releasing the package itself, a web page that keeps a list in a `var`, and a tool whose four tasks
+  share one. Proving an importer with a claim of its own, and `==` on floats, Sets and TuningLists.
+- Releasing importers with other items: Frozen Lists, Boxes, arrays, tuples, records that recur
+  through a Map, secrets, JSON values, Deques, Heaps and a record with its own `equals`. All passed.
+- 417,856 items with a `cleanup`, through every pair of layouts. Each was cleaned up exactly once.
+- Passing a list its own items, ranges and whole contents, and items of up to 1 MB, in each layout.
+- 1,040 runs of random edits over a stretch of 1,000 to 3,000 items, in lists of up to 262,143 and
+  from each layout. Each settled as a tree.
+- Growing to 4 million items and back by blocks of 1 to 129, in seven patterns. None was quadratic.
+- 10 million cuts and pastes on an unlocked list, with 208,119 switches. Its peak stayed under 14 MB.
