@@ -23,3 +23,27 @@ END
 expect_rule_runs 'Rule' 'Rule { run: double }' rule.run
 expect_rule_runs 'fn(Int) -> Int' 'double' rule
 expect_rule_runs 'Frozen<Rule>' 'Frozen.of(Rule { run: double })' rule.run
+
+expect_release 1 <<'END'
+import local/tuninglist { TuningList }
+
+type Node { kids: TuningList<Node> }
+
+fn main() {
+  var root = Node { kids: TuningList<Node>.new() }
+  root.kids.push(Node { kids: TuningList<Node>.new() })
+  Console.print("{root.kids.size()}")
+}
+END
+
+expect_release 1 <<'END'
+import local/tuninglist { TuningList }
+
+type Value = number(Int) | list(TuningList<Value>)
+
+fn main() {
+  var values = TuningList<Value>.new()
+  values.push(:list(TuningList<Value>.of([:number(7)])))
+  Console.print("{values.size()}")
+}
+END
