@@ -47,3 +47,23 @@ fn main() {
   Console.print("{values.size()}")
 }
 END
+
+expect_release done <<END
+$(every_call)
+
+fn main() {
+  copy_and_use_every_call(() => Rule { run: double })
+  copy_and_use_every_call(() => double(_))
+  copy_and_use_every_call(() => Frozen.of(Rule { run: double }))
+  copy_and_use_every_call(() => Box.of(Rule { run: double }))
+  copy_and_use_every_call(() => (1, [Rule { run: double }]))
+  copy_and_use_every_call(() => Node { kids: TuningList<Node>.new() })
+  copy_and_use_every_call(() => Value.list(TuningList<Value>.of([:number(7)])))
+  copy_and_use_every_call(() => Job { name: "a", weight: 1.0, tags: [], owners: Map() })
+  copy_and_use_every_call(() => Shape.dot)
+  copy_and_use_every_call(() => some(1.5))
+  copy_and_use_every_call(() => Text("a"))
+  use_every_call(() => Ticket { number: 1 })
+  Console.print("done")
+}
+END

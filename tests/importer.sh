@@ -21,3 +21,59 @@ expect_release() {
     exit 1
   fi
 }
+
+# Prints the start of a program: some kinds of item, and functions that make every call on a list.
+every_call() {
+  cat <<'END'
+import local/tuninglist { Layout, TuningList }
+
+data Job { name: Text, weight: F64, tags: List<Text>, owners: Map<Text, Int> }
+type Shape = dot | line(Int) | group(List<Shape>)
+unique type Ticket { number: Int }
+data Rule { run: fn(Int) -> Int }
+type Node { kids: TuningList<Node> }
+type Value = number(Int) | list(TuningList<Value>)
+
+fn double(n: Int) -> Int { n * 2 }
+
+fn use_every_call<T: Owned>(make: fn() -> T) {
+  var list = TuningList.of(List.filled_by(300, _ => make()))
+  for layout in Layout.all {
+    list.lock(layout)
+    list.push(make())
+    list.push_front(make())
+    list.insert(1, make())
+    _ = (list.set(2, make()), list.remove(3), list.pop(), list.pop_front())
+    list.insert_all(1, [make(), make()])
+    list.append([make(), make()])
+    _ = (list.replace_range(1, 3, [make()]), list.remove_range(2, 5))
+    if edit list.get(4) is some(item) { item = make() }
+    check(list.peek(5) is not none and list.iter().count() == 300)
+    check(list.iter_range(1, 5).count() == 4 and list.size() == 300 and not list.is_empty())
+    check(list.layout() == layout and list.is_locked())
+    check(list.savings(layout).amount() == 0 and list.conversion_cost(layout) == 0)
+    list.unlock()
+    list.pack()
+  }
+
+  check(list.costs().operations == 48 and list.switches().size == 6)
+  check(not "{list.take_switches()}".is_empty())
+  list.clear()
+  check(list.into_list().is_empty() and TuningList<T>.new().is_empty())
+}
+
+// This adds the calls that only some items allow.
+fn copy_and_use_every_call<T: Owned + Copy + Equal>(make: fn() -> T) {
+  use_every_call(() => make())
+  var list = TuningList.of([make()])
+  for layout in Layout.all {
+    list.lock(layout)
+    check(list == TuningList.of(list.to_list()))
+  }
+}
+
+fn check(is_right: Bool) {
+  if not is_right { panic("a call gave the wrong answer") }
+}
+END
+}
