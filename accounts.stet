@@ -3,8 +3,8 @@
 
 import ./costs { Tally }
 import ./estimates { Action, Operation, Splice }
-import ./layouts/new_tree
-import ./layouts/storage { Layout }
+import ./new_tree
+import ./storage { Layout }
 import ./switches { Savings, Switch }
 
 pub spec data Work { moves: Int = 0, lookups: Int = 0 }

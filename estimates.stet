@@ -2,8 +2,8 @@
 
 import ./accounts { Work, estimate, splice_estimate }
 import ./costs { Cost, grown, resized }
-import ./layouts/new_tree
-import ./layouts/storage { Layout, slot_lookups }
+import ./new_tree
+import ./storage { Layout, slot_lookups }
 
 pub type Action = get | set | insert | remove
 pub data Operation { action: Action, index: Size }

@@ -2,7 +2,7 @@
 
 import ./accounts { Books, Column, Gain, Work, gain_of, work_of }
 import ./costs { Count, Tally, overflowed }
-import ./layouts/storage { Layout, layout_count, slot_lookups }
+import ./storage { Layout, layout_count, slot_lookups }
 import ./switches { Savings }
 
 // A list's running costs, since it was made.

@@ -11,11 +11,11 @@ import ./costs { BlockCost, Cost, Count, overflowed }
 import ./estimates {
   Operation, Shape, Splice, items_charged, operation_cost, splice_cost, with_base_cost,
 }
-import ./layouts/new_tree
-import ./layouts/storage { Layout, is_small, slot_lookups }
-import ./layouts/tree { max_search_lookups }
 import ./ledger { Costs, Ledger }
+import ./new_tree
+import ./storage { Layout, is_small, slot_lookups }
 import ./switches { Reason, Savings, Switch }
+import ./tree { max_search_lookups }
 
 // What a conversion costs besides its items. This stands for allocating the new layout, and keeps a
 // short list from switching for the sake of a few moves.

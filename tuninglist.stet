@@ -6,15 +6,15 @@
 pub module
 
 import ./accounts { Accounts, Work, gain_of }
+import ./array
 import ./costs { overflowed }
 import ./estimates { Action, Operation, Splice }
-import ./layouts/array
-import ./layouts/iteration
-import ./layouts/moves { Moved, count_moves, no_moves }
-import ./layouts/storage { Storage }
-import ./layouts/new_tree
-import ./layouts/order { is_insertion }
+import ./iteration
 import ./ledger
+import ./moves { Moved, count_moves, no_moves }
+import ./new_tree
+import ./order { is_insertion }
+import ./storage { Storage }
 import ./switches
 import ./tuner { Tuner }
 

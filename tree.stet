@@ -4,9 +4,9 @@
 
 part tree_block_proofs, tree_blocks, tree_proofs, tree_specs
 
-import ../costs { BlockCost, Cost, grown, overflowed, resized }
 import ./array
 import ./chunks
+import ./costs { BlockCost, Cost, grown, overflowed, resized }
 import ./moves { Moved, count_moves, no_moves }
 import ./new_tree { branch_width, chunk_width }
 import ./nodes { NodeId }

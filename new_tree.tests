@@ -1,4 +1,4 @@
-import ../tests/plain/estimates { search_new_tree }
+import ./tests/plain/estimates { search_new_tree }
 
 fn expect_plain_answers(size: Size, index: Size) {
   plain = search_new_tree(size, index)

@@ -3,10 +3,10 @@
 // The costs that they return are just a tree's search and shifts. The other layouts' work follows
 // from the size, the gap and the index, so the tuner works it out.
 
-import ../accounts { own_moves, shifts, splice_shifts }
-import ../costs { BlockCost, Cost, overflowed }
-import ../estimates { Operation, Splice }
+import ./accounts { own_moves, shifts, splice_shifts }
 import ./array
+import ./costs { BlockCost, Cost, overflowed }
+import ./estimates { Operation, Splice }
 import ./gap_buffer { GapBuffer }
 import ./moves { Moved, count_moves, no_moves }
 import ./order { is_cut, is_insertion, is_overwrite, is_part, is_paste }
