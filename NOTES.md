@@ -45,6 +45,8 @@
     memory, apart from its history.
 18. Packing never changes my items or their order.
 19. Packing a flat array changes no count or switch, then or later.
+20. Items that hold functions, or lists of their own kind, don't stop the release of a program that
+    has no claims of its own, whichever calls it uses.
 
 ## Other rules
 - If several layouts qualify at once, the one whose savings exceed its conversion cost by the most

@@ -29,7 +29,7 @@ pub fn shrunk<T: Owned>(take items: List<T>) -> List<T> {
   items
 }
 
-pub fn insert_all<T: Owned>(
+internal fn insert_all<T: Owned>(
   edit items: List<T>,
   index: Size,
   take block: List<T>,
@@ -48,7 +48,7 @@ pub fn insert_all<T: Owned>(
 
 // A List only gives up a row of items from its end. So the later items are carried down in rows as
 // long as the range, each taking the place of the next, until the range's own are left over.
-pub fn remove_range<T: Owned>(
+internal fn remove_range<T: Owned>(
   edit items: List<T>,
   start: Size,
   end: Size,

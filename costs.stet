@@ -17,7 +17,7 @@ pub fn Tally.total(self) -> i128 { @moves + @lookups }
 // This is the one panic that a valid call can reach. It takes 2^56 items, or centuries of work.
 pub fn overflowed() -> never { panic("a list's size or one of its counts has overflowed") }
 
-pub inline fn resized(size: Size, change: Int) -> Size {
+internal inline fn resized(size: Size, change: Int) -> Size {
   proved require -1 <= change <= 1 and size + change >= 0
 
   Size.of(size + change) else overflowed()

@@ -29,7 +29,7 @@ pub inline fn Shape.after(self, operation: Operation) -> Shape {
 
 // This is exact, except that a tree is taken to be newly built, and not to split a chunk. A real
 // one splits once, where a list that hovers at that size would be charged on every insert.
-pub inline fn operation_cost(layout: Layout, shape: Shape, operation: Operation) -> Cost {
+internal inline fn operation_cost(layout: Layout, shape: Shape, operation: Operation) -> Cost {
   proved require shape.allows(operation)
   claim never panics
   claim Work { moves: result.moves, lookups: result.lookups }
@@ -62,7 +62,7 @@ pub inline fn with_base_cost(layout: Layout, action: Action, cost: Cost) -> Cost
   Cost { moves, lookups: slot_lookups(layout) + cost.lookups }
 }
 
-pub fn Shape.after_splice(self, splice: Splice) -> Shape {
+internal fn Shape.after_splice(self, splice: Splice) -> Shape {
   proved require splice.end <= @size
 
   size = grown(@size - (splice.end - splice.start), splice.added)
@@ -70,7 +70,7 @@ pub fn Shape.after_splice(self, splice: Splice) -> Shape {
 }
 
 // This is exact too, except that a tree is taken to be newly built, and not to split or join.
-pub inline fn splice_cost(layout: Layout, shape: Shape, splice: Splice) -> Cost {
+internal inline fn splice_cost(layout: Layout, shape: Shape, splice: Splice) -> Cost {
   proved require splice.end <= shape.size
   claim never panics
   claim Work { moves: result.moves, lookups: result.lookups }

@@ -24,7 +24,7 @@ spec fn GapBuffer.position_of(self, index: Int) -> Int {
 
 pub spec fn GapBuffer.length(self) -> Int { @slots.size - @gap_size }
 
-pub fn GapBuffer.of(take packed: Packed<T>, gap: Size, edit moved: Moved) -> GapBuffer<T> {
+internal fn GapBuffer.of(take packed: Packed<T>, gap: Size, edit moved: Moved) -> GapBuffer<T> {
   proved require packed.is_valid()
   proved require gap <= packed.size
   claim never panics
@@ -102,7 +102,7 @@ pub inline fn GapBuffer.remove(edit self, index: Size, edit moved: Moved) -> T {
   slot else panic("only the gap is empty")
 }
 
-pub fn GapBuffer.insert_all(edit self, index: Size, take block: List<T>, edit moved: Moved) {
+internal fn GapBuffer.insert_all(edit self, index: Size, take block: List<T>, edit moved: Moved) {
   proved require index <= @length()
   claim never panics
   claim is_paste(old @items(), index, old block, @items()) and @gap == index + old block.size
@@ -116,7 +116,12 @@ pub fn GapBuffer.insert_all(edit self, index: Size, take block: List<T>, edit mo
   @gap_size -= width
 }
 
-pub fn GapBuffer.remove_range(edit self, start: Size, end: Size, edit moved: Moved) -> List<T> {
+internal fn GapBuffer.remove_range(
+  edit self,
+  start: Size,
+  end: Size,
+  edit moved: Moved,
+) -> List<T> {
   proved require start <= end <= @length()
   claim never panics
   claim is_cut(old @items(), start, end, result, @items()) and @gap == start
@@ -132,7 +137,7 @@ pub fn GapBuffer.remove_range(edit self, start: Size, end: Size, edit moved: Mov
 }
 
 // Swaps a block's items with those from `start` on.
-pub fn GapBuffer.overwrite(edit self, start: Size, edit block: [T], edit moved: Moved) {
+internal fn GapBuffer.overwrite(edit self, start: Size, edit block: [T], edit moved: Moved) {
   proved require start + block.size <= @length()
   claim never panics
   claim is_overwrite(old @items(), start, old block, block, @items()) and @gap == old @gap

@@ -24,7 +24,7 @@ spec fn Run.is_part_of(self, whole: List<T>, start: Int) -> Bool {
 // The items that `next` has yet to return.
 pub spec fn Items.remaining(self) -> List<T> { @storage.items()[@index - @run.size() + @at..@end] }
 
-pub fn items_of<T: Owned>(stored: Storage<T>, start: Size, end: Size) -> Items<T> {
+internal fn items_of<T: Owned>(stored: Storage<T>, start: Size, end: Size) -> Items<T> {
   proved require stored.is_valid() and start <= end <= stored.length()
   claim identical(result.remaining(), stored.items()[start..end])
 

@@ -161,7 +161,7 @@ pub inline fn Ledger.add_work(edit self, operations: Count, cost: Count, search_
 // Enters what a layout would have saved on the work that was just added, or lost if it's negative,
 // and returns its savings. Savings that are used up start again from nothing, since a debt would
 // let old use outweigh recent use.
-pub inline fn Ledger.add_saving(
+internal inline fn Ledger.add_saving(
   edit self,
   layout: Layout,
   current: Layout,
@@ -237,7 +237,7 @@ pub inline fn Ledger.saved(self, layout: Layout, current: Layout) -> Count {
   if layout == current { 0 } else { @leads[lead_of(layout, current)].amount }
 }
 
-pub fn Ledger.savings(self, layout: Layout, current: Layout) -> Savings {
+internal fn Ledger.savings(self, layout: Layout, current: Layout) -> Savings {
   proved require @is_balanced()
   claim never panics except [overflowed]
   claim gain_of(result) == @books(current).column(layout).savings

@@ -31,7 +31,7 @@ pub spec fn end_of_chunk(size: Int, index: Int) -> Int {
 }
 
 // Returns how many sizes are read on the way to an index's chunk. This takes four levels at a time.
-pub inline fn search_lookups(size: Size, index: Size) -> u16 {
+internal inline fn search_lookups(size: Size, index: Size) -> u16 {
   proved require index <= size
   claim never panics
   claim terminates

@@ -47,7 +47,7 @@ pub fn Node.empty<C: Owned + Blank>(height: Size) -> Node<C> {
   Node { starts: Starts.new(height), children, count: 0 }
 }
 
-pub fn Node.start_of(self, at: Size) -> Int {
+internal fn Node.start_of(self, at: Size) -> Int {
   require at < lanes
   proved require 0 <= @starts.lane(at) < @starts.nowhere()
   claim never panics
@@ -57,7 +57,7 @@ pub fn Node.start_of(self, at: Size) -> Int {
 }
 
 // The new child's items come out of the child before it, so the later ones start where they did.
-pub fn Node.insert(edit self, at: Size, start: Int, take child: C) {
+internal fn Node.insert(edit self, at: Size, start: Int, take child: C) {
   require at <= @count < lanes
   proved require 0 <= start < @starts.nowhere()
   claim never panics
@@ -122,7 +122,7 @@ pub fn Node.is_sparse(self) -> Bool { @count < branch_width / 2 }
 
 // Moves children between neighbors until the left one has `count`. `boundary` is the number of
 // items in the left one, and the new number is returned, unless the right one ends up empty.
-pub fn share<C: Owned + Blank>(
+internal fn share<C: Owned + Blank>(
   edit left: Node<C>,
   edit right: Node<C>,
   boundary: Int,

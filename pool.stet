@@ -173,7 +173,7 @@ pub inline fn Pool.child_of(self, id: NodeId, at: Int) -> edit C { @nodes[id.num
 pub fn Pool.used(self) -> Size { @nodes.size - @vacant.size }
 
 // Returns which of a node's children holds an offset, and the offset within that child.
-pub inline fn Pool.find(self, id: NodeId, offset: Int) -> (Int, Int) {
+internal inline fn Pool.find(self, id: NodeId, offset: Int) -> (Int, Int) {
   spec span = @span(id.number)
 
   proved require 0 <= offset < span.width()
@@ -185,7 +185,7 @@ pub inline fn Pool.find(self, id: NodeId, offset: Int) -> (Int, Int) {
 }
 
 // How many of a node's items come before a child.
-pub fn Pool.start_of(self, id: NodeId, at: Size) -> Int {
+internal fn Pool.start_of(self, id: NodeId, at: Size) -> Int {
   spec span = @span(id.number)
 
   proved require at < span.count()
@@ -196,7 +196,7 @@ pub fn Pool.start_of(self, id: NodeId, at: Size) -> Int {
 }
 
 // Notes a change in the size of the child that holds an offset. That moves the rest of its level.
-pub inline fn Pool.resize(edit self, id: NodeId, offset: Int, change: Change) {
+internal inline fn Pool.resize(edit self, id: NodeId, offset: Int, change: Change) {
   spec span = (old self).span(id.number)
   spec index = span.start() + offset
 
@@ -213,7 +213,7 @@ pub inline fn Pool.resize(edit self, id: NodeId, offset: Int, change: Change) {
 }
 
 // Adds a child, whose items come out of the child before it.
-pub fn Pool.insert(edit self, id: NodeId, at: Size, start: Int, take child: C) {
+internal fn Pool.insert(edit self, id: NodeId, at: Size, start: Int, take child: C) {
   spec span = (old self).span(id.number)
   spec cut = span.start() + start
 
@@ -235,7 +235,7 @@ pub fn Pool.insert(edit self, id: NodeId, at: Size, start: Int, take child: C) {
 }
 
 // Removes a child, whose items go to the child before it.
-pub fn Pool.remove<C: Owned + Blank>(edit self, id: NodeId, at: Size) -> C {
+internal fn Pool.remove<C: Owned + Blank>(edit self, id: NodeId, at: Size) -> C {
   spec span = (old self).span(id.number)
 
   proved require 0 < at < span.count()
@@ -253,7 +253,7 @@ pub fn Pool.remove<C: Owned + Blank>(edit self, id: NodeId, at: Size) -> C {
 }
 
 // Frees a node that has just one child, and returns that child.
-pub fn Pool.dissolve<C: Owned + Blank>(edit self, id: NodeId) -> C {
+internal fn Pool.dissolve<C: Owned + Blank>(edit self, id: NodeId) -> C {
   proved require @span(id.number).count() == 1
   claim never panics
   claim @differs_only_at(old self, id.number, id.number) and not @span(id.number).is_used()
@@ -288,7 +288,7 @@ fn Pool.add_empty<C: Owned + Blank>(edit self, height: Size) -> NodeId {
 pub data Child<C: Owned> { start: Size, value: C }
 
 // Adds a node, and moves these children into it.
-pub fn Pool.add_parent<C: Owned + Blank>(
+internal fn Pool.add_parent<C: Owned + Blank>(
   edit self,
   edit children: [Child<C>],
   height: Size,
@@ -373,7 +373,7 @@ pub spec fn Pool.has_added_level(
 }
 
 // Builds the level above some children. The last node takes the remainder too.
-pub fn Pool.add_level<C: Owned + Blank>(
+internal fn Pool.add_level<C: Owned + Blank>(
   edit self,
   take children: List<Child<C>>,
   height: Size,
@@ -442,7 +442,7 @@ fn fill<C: Owned + Blank>(edit node: Node<C>, edit children: [Child<C>]) {
 }
 
 // Moves a node's second half into a new one. Returns the size of the first half, and the new node.
-pub fn Pool.split<C: Owned + Blank>(edit self, id: NodeId, height: Size) -> (Int, NodeId) {
+internal fn Pool.split<C: Owned + Blank>(edit self, id: NodeId, height: Size) -> (Int, NodeId) {
   spec span = (old self).span(id.number)
 
   proved require span.count() >= 2 and span.height == height
@@ -458,7 +458,12 @@ pub fn Pool.split<C: Owned + Blank>(edit self, id: NodeId, height: Size) -> (Int
 
 // Joins two neighbors and frees the right one, or evens them out if they're too many for one node.
 // `boundary` is the number of items in the left one, and the new number is returned if both remain.
-pub fn Pool.join<C: Owned + Blank>(edit self, left: NodeId, right: NodeId, boundary: Int) -> Int? {
+internal fn Pool.join<C: Owned + Blank>(
+  edit self,
+  left: NodeId,
+  right: NodeId,
+  boundary: Int,
+) -> Int? {
   spec first = (old self).span(left.number)
   spec second = (old self).span(right.number)
   spec total = first.count() + second.count()

@@ -27,7 +27,7 @@ spec fn Ring.position_of(self, index: Int) -> Int {
   if @start + index < @slots.size { @start + index } else { @start + index - @slots.size }
 }
 
-pub fn Ring.of(take packed: Packed<T>) -> Ring<T> {
+internal fn Ring.of(take packed: Packed<T>) -> Ring<T> {
   proved require packed.is_valid()
   claim never panics
   claim identical(result.items(), (old packed).items())
@@ -121,7 +121,7 @@ pub inline fn Ring.remove(edit self, index: Size, edit moved: Moved) -> T {
   take_item(edit @slots, at, edit moved)
 }
 
-pub fn Ring.insert_all(edit self, index: Size, take block: List<T>, edit moved: Moved) {
+internal fn Ring.insert_all(edit self, index: Size, take block: List<T>, edit moved: Moved) {
   proved require index <= @size and block.size > 0
   claim never panics
   claim is_paste(old @items(), index, old block, @items())
@@ -142,7 +142,7 @@ pub fn Ring.insert_all(edit self, index: Size, take block: List<T>, edit moved: 
   @size += width
 }
 
-pub fn Ring.remove_range(edit self, start: Size, end: Size, edit moved: Moved) -> List<T> {
+internal fn Ring.remove_range(edit self, start: Size, end: Size, edit moved: Moved) -> List<T> {
   proved require start < end <= @size
   claim never panics
   claim is_cut(old @items(), start, end, result, @items())
@@ -162,7 +162,7 @@ pub fn Ring.remove_range(edit self, start: Size, end: Size, edit moved: Moved) -
 }
 
 // Swaps a block's items with those from `start` on.
-pub fn Ring.overwrite(edit self, start: Size, edit block: [T], edit moved: Moved) {
+internal fn Ring.overwrite(edit self, start: Size, edit block: [T], edit moved: Moved) {
   proved require start + block.size <= @size
   claim never panics
   claim is_overwrite(old @items(), start, old block, block, @items())

@@ -63,7 +63,12 @@ pub spec fn distance(first: Int, at: Int, slot_count: Int) -> Int {
 }
 
 // Puts a block in the slots from `first` on, going round the end.
-pub fn put_items<T: Owned>(edit slots: [T?], first: Size, take block: List<T>, edit moved: Moved) {
+internal fn put_items<T: Owned>(
+  edit slots: [T?],
+  first: Size,
+  take block: List<T>,
+  edit moved: Moved,
+) {
   spec items = old block
 
   proved require first <= slots.size and block.size <= slots.size
@@ -91,7 +96,7 @@ pub fn put_items<T: Owned>(edit slots: [T?], first: Size, take block: List<T>, e
 }
 
 // Takes a block out of the slots from `first` on, going round the end.
-pub fn take_items<T: Owned>(
+internal fn take_items<T: Owned>(
   edit slots: [T?],
   first: Size,
   count: Size,

@@ -55,7 +55,7 @@ pub fn Starts.new(height: Size) -> Starts {
 }
 
 // Returns which child holds an index, and the index within that child. The end belongs to the last.
-pub inline fn Starts.find(self, index: Int) -> (Int, Int) {
+internal inline fn Starts.find(self, index: Int) -> (Int, Int) {
   proved require @is_in_order() and @lane(0) <= index < @nowhere() and @lane(0) == 0
   claim never panics
   claim 0 <= result.0 < lanes and result.1 == index - @lane(result.0) and result.1 >= 0
@@ -75,7 +75,7 @@ pub inline fn Starts.find(self, index: Int) -> (Int, Int) {
 }
 
 // Notes a change in the size of the child that holds an index.
-pub inline fn Starts.resize(edit self, index: Int, change: Change) {
+internal inline fn Starts.resize(edit self, index: Int, change: Change) {
   proved require 0 <= index < @nowhere()
   claim never panics
   claim @nowhere() == (old self).nowhere()
@@ -113,7 +113,7 @@ pub fn Starts.get(self, at: Size) -> Int? {
   }
 }
 
-pub fn Starts.set(edit self, at: Size, start: Int?) {
+internal fn Starts.set(edit self, at: Size, start: Int?) {
   proved require at < lanes and 0 <= (start else 0) < @nowhere()
   claim never panics
   claim @nowhere() == (old self).nowhere()

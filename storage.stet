@@ -142,7 +142,7 @@ pub fn Storage.of(take items: List<T>, layout: Layout, gap: Size, edit moved: Mo
   }
 }
 
-pub fn Storage.into_list(take self, edit moved: Moved) -> List<T> {
+internal fn Storage.into_list(take self, edit moved: Moved) -> List<T> {
   proved require @is_valid()
   claim never panics
   claim identical(result, old @items())
@@ -166,7 +166,7 @@ pub fn Storage.into_list(take self, edit moved: Moved) -> List<T> {
 }
 
 // Every conversion is counted as going by way of a flat array, though some take a short cut.
-pub fn Storage.convert(edit self, layout: Layout, gap: Size, edit moved: Moved) {
+internal fn Storage.convert(edit self, layout: Layout, gap: Size, edit moved: Moved) {
   require gap <= @size()
   proved require @is_valid()
   claim never panics
@@ -188,7 +188,7 @@ pub fn Storage.convert(edit self, layout: Layout, gap: Size, edit moved: Moved) 
 // Makes a flat array with no spare room. The other layouts fill one of just the right size, since
 // shrinking it afterwards would move each item twice. An array's own shrinking, like its growing,
 // isn't counted.
-pub fn Storage.pack(edit self, edit moved: Moved) {
+internal fn Storage.pack(edit self, edit moved: Moved) {
   proved require @is_valid()
   claim never panics
   claim self is :array(_) and identical(@items(), old @items())
@@ -234,7 +234,7 @@ pub inline fn Storage.at(self, index: Size) -> edit T {
 }
 
 // This has to come before `at`.
-pub inline fn Storage.find(edit self, index: Size) -> Cost {
+internal inline fn Storage.find(edit self, index: Size) -> Cost {
   proved require @is_valid() and index < @length()
   claim is_small(result)
   claim never panics
@@ -245,7 +245,7 @@ pub inline fn Storage.find(edit self, index: Size) -> Cost {
   if edit self is :tree(tree) { Cost { lookups: tree.find(index) } } else { Cost {} }
 }
 
-pub fn Storage.peek(self, index: Size) -> read T {
+internal fn Storage.peek(self, index: Size) -> read T {
   proved require @is_valid() and index < @length()
   claim never panics
   claim identical(result, @items()[index])
@@ -259,7 +259,12 @@ pub fn Storage.peek(self, index: Size) -> read T {
   }
 }
 
-pub inline fn Storage.set(edit self, index: Size, take item: T, edit moved: Moved) -> (T, Cost) {
+internal inline fn Storage.set(
+  edit self,
+  index: Size,
+  take item: T,
+  edit moved: Moved,
+) -> (T, Cost) {
   proved require @is_valid() and index < @length()
   claim is_small(result.1)
   claim never panics
@@ -274,7 +279,7 @@ pub inline fn Storage.set(edit self, index: Size, take item: T, edit moved: Move
   (replace(edit @at(index), item), cost)
 }
 
-pub inline fn Storage.insert(edit self, index: Size, take item: T, edit moved: Moved) -> Cost {
+internal inline fn Storage.insert(edit self, index: Size, take item: T, edit moved: Moved) -> Cost {
   proved require @is_valid() and index <= @length()
   claim is_small(result)
   claim never panics except [overflowed, "deep recursion"]
@@ -328,7 +333,7 @@ fn Storage.take_as_stacks(edit self) -> TwoStacks<T> {
   TwoStacks.of(buffer.into_list(edit uncounted), gap, edit uncounted)
 }
 
-pub inline fn Storage.remove(edit self, index: Size, edit moved: Moved) -> (T, Cost) {
+internal inline fn Storage.remove(edit self, index: Size, edit moved: Moved) -> (T, Cost) {
   proved require @is_valid() and index < @length()
   claim is_small(result.1)
   claim never panics except [overflowed, "deep recursion"]
@@ -357,7 +362,7 @@ pub inline fn Storage.remove(edit self, index: Size, edit moved: Moved) -> (T, C
 
 // Overwrites as much of a range as it can, and then inserts or removes the rest. Returns the old
 // items.
-pub fn Storage.replace_range(
+internal fn Storage.replace_range(
   edit self,
   start: Size,
   end: Size,

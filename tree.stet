@@ -84,7 +84,7 @@ pub fn Tree.of(take items: List<T>, edit moved: Moved) -> Tree<T> {
   tree
 }
 
-pub fn Tree.into_list(take self, edit moved: Moved) -> List<T> {
+internal fn Tree.into_list(take self, edit moved: Moved) -> List<T> {
   proved require @is_valid()
   claim never panics
   claim identical(result, old @items())
@@ -122,7 +122,7 @@ pub fn Tree.into_list(take self, edit moved: Moved) -> List<T> {
 }
 
 // Returns the item at an index, and those that are stored right after it.
-pub simd fn Tree.run_from(self, index: Size) -> [T] {
+internal simd fn Tree.run_from(self, index: Size) -> [T] {
   proved require @is_valid() and index < @size
   claim never panics
   claim result.size > 0 and is_part(result, @items(), index, index + result.size)
@@ -145,7 +145,7 @@ pub simd fn Tree.run_from(self, index: Size) -> [T] {
 }
 
 // Returns how many sizes are read on the way to an index's chunk.
-pub inline fn Tree.find(edit self, index: Size) -> u16 {
+internal inline fn Tree.find(edit self, index: Size) -> u16 {
   proved require @is_valid() and index < @size
   claim never panics
   claim @has_found(index) and identical(@items(), old @items()) and @size == old @size
@@ -163,7 +163,7 @@ pub inline fn Tree.at(self, index: Size) -> edit T {
 }
 
 // The cost is of the search, and of the items that are shifted.
-pub inline fn Tree.insert(edit self, index: Size, take item: T) -> Cost {
+internal inline fn Tree.insert(edit self, index: Size, take item: T) -> Cost {
   require index <= @size
   proved require @is_valid()
   claim never panics except [overflowed, "deep recursion"]
@@ -192,7 +192,7 @@ pub inline fn Tree.insert(edit self, index: Size, take item: T) -> Cost {
   Cost { moves: size - offset + split_moves, lookups: place.lookups }
 }
 
-pub inline fn Tree.remove(edit self, index: Size) -> (T, Cost) {
+internal inline fn Tree.remove(edit self, index: Size) -> (T, Cost) {
   require index < @size
   proved require @is_valid()
   claim never panics except [overflowed, "deep recursion"]

@@ -11,7 +11,7 @@ part of tree
 pub const max_extra_moves = 1000
 
 // Swaps a block's items with those from `start` on.
-pub fn Tree.overwrite(edit self, start: Size, edit block: [T], edit cost: BlockCost) {
+internal fn Tree.overwrite(edit self, start: Size, edit block: [T], edit cost: BlockCost) {
   spec items = old @items()
 
   proved require @is_valid() and start + block.size <= @size
@@ -34,7 +34,7 @@ pub fn Tree.overwrite(edit self, start: Size, edit block: [T], edit cost: BlockC
   }
 }
 
-pub fn Tree.insert_all(edit self, index: Size, take block: List<T>, edit cost: BlockCost) {
+internal fn Tree.insert_all(edit self, index: Size, take block: List<T>, edit cost: BlockCost) {
   spec width = old block.size
 
   proved require @is_valid() and index <= @size and block.size > 0
@@ -61,7 +61,7 @@ pub fn Tree.insert_all(edit self, index: Size, take block: List<T>, edit cost: B
   @add_with_block(seam, chunk, index - seam, block, edit cost)
 }
 
-pub fn Tree.remove_range(edit self, start: Size, end: Size, edit cost: BlockCost) -> List<T> {
+internal fn Tree.remove_range(edit self, start: Size, end: Size, edit cost: BlockCost) -> List<T> {
   proved require @is_valid() and start < end <= @size
   claim never panics except [overflowed, "deep recursion"]
   claim @is_valid() and is_cut(old @items(), start, end, result, @items())

@@ -156,7 +156,7 @@ pub spec fn Tuner.operations(self) -> Int { @ledger.operations + @run.count }
 
 // Returns the layout whose savings exceed its conversion cost by the most, if there is one and the
 // list is free to switch. A tie goes to the earlier, simpler layout.
-pub fn Tuner.better_layout(self) -> Layout? {
+internal fn Tuner.better_layout(self) -> Layout? {
   proved require @is_settled()
   claim never panics
   claim if result is some(layout) { not @is_locked and @pays_to_switch(layout) }
@@ -182,7 +182,7 @@ pub fn Tuner.better_layout(self) -> Layout? {
 
 // Returns whether some layout's savings now exceed its conversion cost. `tree_cost` is only used if
 // the list is a tree, since the other layouts' estimates are exact.
-pub inline fn Tuner.record(edit self, operation: Operation, tree_cost: Cost) -> Bool {
+internal inline fn Tuner.record(edit self, operation: Operation, tree_cost: Cost) -> Bool {
   spec was = (old self).accounts()
   spec work = real_work(old @layout, old @shape, operation, tree_cost)
 
@@ -253,7 +253,7 @@ inline fn enter(
 }
 
 // Counts a block edit, as `record` does a single one.
-pub fn Tuner.record_splice(edit self, splice: Splice, tree_cost: BlockCost) -> Bool {
+internal fn Tuner.record_splice(edit self, splice: Splice, tree_cost: BlockCost) -> Bool {
   spec was = (old self).accounts()
   spec work = splice_work(old @layout, old @shape, splice, tree_cost)
 
@@ -342,7 +342,7 @@ pub spec fn Tuner.has_searches_of(self, is_lone_chunk: Bool) -> Bool {
 pub inline fn Tuner.can_defer_read(self) -> Bool { @run.count < @run.allowed }
 
 // Counts a read that can't cause a switch. The lookups are those of a tree's search for its chunk.
-pub inline fn Tuner.defer_read(edit self, index: ProofOnly<Size>, search_lookups: u16) {
+internal inline fn Tuner.defer_read(edit self, index: ProofOnly<Size>, search_lookups: u16) {
   spec was = (old self).accounts()
   spec operation = Operation { action: :get, index }
   spec work = Work {
@@ -371,7 +371,7 @@ pub inline fn Tuner.can_defer_pop(self) -> Bool {
 }
 
 // Counts a push or a pop, which leaves the list with this size.
-pub inline fn Tuner.defer_edit_at_end(edit self, size: Size) {
+internal inline fn Tuner.defer_edit_at_end(edit self, size: Size) {
   spec was = (old self).accounts()
   spec operation = Operation {
     action: if size > old @shape.size { :insert } else { :remove },
@@ -394,7 +394,7 @@ pub inline fn Tuner.defer_edit_at_end(edit self, size: Size) {
 }
 
 // Works out how many operations can be deferred from here on.
-pub fn Tuner.begin_run(edit self) {
+internal fn Tuner.begin_run(edit self) {
   proved require @is_settled() and not @is_overdue()
   claim never panics
   claim @accounts() == (old self).accounts() and @is_settled() and not @is_overdue()
@@ -467,7 +467,7 @@ fn Run.add_to(self, edit ledger: Ledger, current: Layout) {
   ledger.add_saving(:tree, current, spent - @cost(:tree))
 }
 
-pub fn Tuner.record_switch(edit self, target: Layout, is_packing: Bool = false) {
+internal fn Tuner.record_switch(edit self, target: Layout, is_packing: Bool = false) {
   proved require target != @layout and (@is_locked or is_packing or @pays_to_switch(target))
   proved require not is_packing or (target == :array and not @is_locked)
   claim never panics except [overflowed]

@@ -15,7 +15,7 @@ pub spec fn TwoStacks.items(self) -> List<T> { @sides[before] + @sides[after].re
 
 pub spec fn TwoStacks.length(self) -> Int { @sides[before].size + @sides[after].size }
 
-pub fn TwoStacks.of(take items: List<T>, gap: Size, edit moved: Moved) -> TwoStacks<T> {
+internal fn TwoStacks.of(take items: List<T>, gap: Size, edit moved: Moved) -> TwoStacks<T> {
   proved require gap <= items.size
   claim never panics
   claim identical(result.items(), old items) and result.gap() == gap
@@ -62,7 +62,7 @@ pub inline fn TwoStacks.at(self, index: Size) -> edit T {
   @sides[Int(index >= @gap())][if index >= @gap() { from_end } else { index }]
 }
 
-pub inline fn TwoStacks.insert(edit self, index: Size, take item: T, edit moved: Moved) {
+internal inline fn TwoStacks.insert(edit self, index: Size, take item: T, edit moved: Moved) {
   proved require index <= @length()
   claim never panics
   claim is_insertion(old @items(), index, old item, @items()) and @gap() == index + 1
@@ -73,7 +73,7 @@ pub inline fn TwoStacks.insert(edit self, index: Size, take item: T, edit moved:
   count_moves(edit moved, 1)
 }
 
-pub inline fn TwoStacks.remove(edit self, index: Size, edit moved: Moved) -> T {
+internal inline fn TwoStacks.remove(edit self, index: Size, edit moved: Moved) -> T {
   proved require index < @length()
   claim never panics
   claim is_insertion(@items(), index, result, old @items()) and @gap() == index
@@ -84,7 +84,7 @@ pub inline fn TwoStacks.remove(edit self, index: Size, edit moved: Moved) -> T {
   pop_top(edit @sides[side], edit moved)
 }
 
-pub fn TwoStacks.insert_all(edit self, index: Size, take block: List<T>, edit moved: Moved) {
+internal fn TwoStacks.insert_all(edit self, index: Size, take block: List<T>, edit moved: Moved) {
   proved require index <= @length()
   claim never panics
   claim is_paste(old @items(), index, old block, @items()) and @gap() == index + old block.size
@@ -95,7 +95,12 @@ pub fn TwoStacks.insert_all(edit self, index: Size, take block: List<T>, edit mo
   @sides[before].append(block)
 }
 
-pub fn TwoStacks.remove_range(edit self, start: Size, end: Size, edit moved: Moved) -> List<T> {
+internal fn TwoStacks.remove_range(
+  edit self,
+  start: Size,
+  end: Size,
+  edit moved: Moved,
+) -> List<T> {
   proved require start <= end <= @length()
   claim never panics
   claim is_cut(old @items(), start, end, result, @items()) and @gap() == start
@@ -111,7 +116,7 @@ pub fn TwoStacks.remove_range(edit self, start: Size, end: Size, edit moved: Mov
 }
 
 // Swaps a block's items with those from `start` on.
-pub fn TwoStacks.overwrite(edit self, start: Size, edit block: [T], edit moved: Moved) {
+internal fn TwoStacks.overwrite(edit self, start: Size, edit block: [T], edit moved: Moved) {
   proved require start + block.size <= @length()
   claim never panics
   claim is_overwrite(old @items(), start, old block, block, @items()) and @gap() == old @gap()

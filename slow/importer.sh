@@ -1,16 +1,11 @@
 #!/bin/sh
-# A program that imports this package proves its preconditions again, for its own types of item and
-# without the searches that are saved in proofs/. This checks that such a program still passes.
+# A program that has claims of its own proves this package's preconditions again, for its own types
+# of item and without the searches that are saved in proofs/. This checks that such a program still
+# passes.
 set -eu
+cd "$(dirname "$0")/.."
+. tests/importer.sh
 
-package=$(cd "$(dirname "$0")/.." && pwd)
-program=$(mktemp -d)
-trap 'rm -rf "$program"' EXIT
-cd "$program"
-
-stet new . tool empty
-stet add "$package" local/tuninglist
-rm -f src/main.tests
 cat > src/main.stet <<'END'
 import local/tuninglist { Layout, TuningList }
 
@@ -41,7 +36,17 @@ fn use_every_call<T: Owned>(make: fn() -> T) {
   Console.print("{list.into_list().size}")
 }
 
+fn push_twice(edit list: TuningList<Int>) {
+  claim list.size() == (old list).size() + 2
+
+  list.push(1)
+  list.push(2)
+}
+
 fn main() {
+  var numbers = TuningList<Int>.new()
+  push_twice(edit numbers)
+
   use_every_call(() => Job { name: "a", weight: 1.0, tags: [], owners: Map() })
   use_every_call(() => Shape.dot)
   use_every_call(() => Ticket { number: 1 })
