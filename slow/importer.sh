@@ -58,3 +58,40 @@ fn main() {
 END
 
 stet prove --fresh --time-limit none
+
+# These are README.md's ways to keep rules and an outline in such a program.
+expect_release done <<END
+$(every_call)
+
+type Topic { title: Text, kids: TuningList<Int> }
+
+fn adopt(edit topic: Topic, kid: Int) {
+  claim topic.kids.size() == (old topic).kids.size() + 1
+
+  topic.kids.push(kid)
+}
+
+fn main() {
+  copy_and_use_every_call(() => some(Rule { run: double }))
+
+  var topics = List.filled_by(2, at => Topic { title: "topic {at}", kids: TuningList<Int>.new() })
+  adopt(edit topics[0], 1)
+  check(topics[0].kids.iter().map(kid => topics[kid].title) == ["topic 1"])
+  Console.print("done")
+}
+END
+
+# Showing that this index is in range takes the package's claims.
+expect_release 3 <<'END'
+must only panic explicitly
+
+import local/tuninglist { TuningList }
+
+fn main() {
+  var list = TuningList<Int>.new()
+  list.push(1)
+  list.insert(1, 2)
+  list.append([3])
+  Console.print("{list.size()}")
+}
+END
