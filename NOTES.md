@@ -1,10 +1,10 @@
 # Notes
 
 ## Open questions
-- What should `pack` do to a list that's locked as a ring, a gap buffer or a tree? Packing makes a
-  flat array, but a locked list stays in its layout (rule 4). I kept the rule, so `pack` leaves such
-  a list just as it is, spare room and all. Unlock it first to pack it. Should packing override the
-  lock, or free what room it can within the locked layout?
+- Is it enough that rule 20 holds for programs with no claims of their own? With any claim, Stet
+  proves this package's preconditions again for the program's items, and fails for these two kinds.
+  I found no wording that passes, and dropping the preconditions would lose most of what's proved.
+  So I kept the proofs, and README.md gives the limit and a way round it.
 
 ## Rules that must always hold
 1. My items and their order are the same in every layout, and no switch changes them.
@@ -61,6 +61,7 @@
   don't move it.
 - Removing everything as a range is counted and may cause a switch, unlike `clear`.
 - Packing never locks or unlocks a list. One that's locked as a flat array gives up its spare room.
+- Savings that were built under a lock may cause a switch just after packing.
 - Packing frees the room that was kept for items. The history's memory is freed by `take_switches`.
 - A read by `get` isn't an edit, so packing again after one is still quick, unless it caused a
-  switch. A `set` is an edit.
+  switch. A `set` is an edit, so packing after one may move every item.
