@@ -127,6 +127,22 @@ test "pasting and cutting all over makes a tree" {
   ]
 }
 
+test "pasting and cutting near the end makes a gap buffer, which stays" {
+  var list = numbers(100_000)
+  for round in 0..20_000 {
+    list.insert_all(100_000 - 7919 * round % 500, List.filled(1000, 0))
+    start = 100_000 - 3571 * round % 500
+    list.remove_range(start, start + 1000)
+  }
+
+  expect list.switches().size == 1
+  expect list.costs().spent == Tally { moves: 45_115_805, lookups: 79_182 }
+  expect history(list) == [
+    "After 818 operations: flat array to gap buffer for a cost of 100,256, because the last 815 "
+      + "operations would have cost 920,077 instead of 1,020,536.",
+  ]
+}
+
 test "an edit with nothing to do changes nothing, but removing everything is counted" {
   var list = numbers(1000)
   list.lock(:array)
