@@ -130,6 +130,51 @@ test "a steady use ends up in a layout that no other beats" (
   }
 }
 
+// Blocks of one width are pasted and cut at random among `spread` places, with `after` items
+// behind.
+data Pasting { before: u16, spread: Spread, after: u8, width: BlockWidth }
+type Spread = Int where 1 <= it <= 1500
+type BlockWidth = Int where 1 <= it <= 3000
+
+fn Pasting.new_list(self) -> TuningList<Int> { numbers(@before + @spread + @after) }
+
+fn Pasting.repeat(self, edit list: TuningList<Int>, rounds: Int, edit rng: Rng) {
+  for _ in 0..rounds {
+    list.insert_all(@before + rng.below(@spread), List.filled(@width, 0))
+    start = @before + rng.below(@spread)
+    list.remove_range(start, start + @width)
+  }
+}
+
+// Whether an edit really costs nearly the same in a tree as in the best other layout.
+fn Pasting.is_near_tie(self, edit rng: Rng) -> Bool {
+  var list = @new_list()
+  list.lock(:tree)
+  @repeat(edit list, 200, edit rng)
+
+  costs = list.costs()
+  others = [Layout.array, :ring, :gap_buffer].map(layout => costs.estimated(layout).total())
+  difference = Int(costs.spent.total() - min(others[0], min(others[1], others[2])))
+  difference.abs() / costs.operations <= 200 + @width / 10
+}
+
+test "steady pasting doesn't keep leaving a tree, unless it's a near tie" (
+  pasting: Pasting,
+  first_layout: Layout,
+  seed: u8,
+) {
+  var list = pasting.new_list(), rng = random.new(seed)
+  list.lock(first_layout)
+  list.unlock()
+  pasting.repeat(edit list, 200 + list.size() / 50, edit rng)
+  _ = list.take_switches()
+
+  // A tree may still be a step on the way to a better layout.
+  pasting.repeat(edit list, 200 + list.size() / 25, edit rng)
+  departures = list.switches().count(switch => switch.source == :tree)
+  expect departures <= 1 or pasting.is_near_tie(edit rng)
+}
+
 // This is the limit that README.md gives.
 test "a use that alternates as fast as the list can switch misses its best layout" {
   var list = numbers(1000)
