@@ -47,6 +47,8 @@
 19. Packing a flat array changes no count or switch, then or later.
 20. Items that hold functions, or lists of their own kind, don't stop the release of a program that
     has no claims of its own, whichever calls it uses.
+21. A tree's estimate for a block edit counts the search at the range's start once for every 64 of
+    the block's own moves, rounded up.
 
 ## Other rules
 - If several layouts qualify at once, the one whose savings exceed its conversion cost by the most

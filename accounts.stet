@@ -203,11 +203,16 @@ pub spec fn splice_shifts(layout: Layout, size: Int, gap: Int, splice: Splice) -
   }
 }
 
+// A tree makes the search at the range's start once for every 64 of the block's own moves, rounded
+// up, and reaches one slot.
 pub spec fn splice_estimate(layout: Layout, size: Int, gap: Int, splice: Splice) -> Work {
-  Work {
-    moves: own_moves(splice) + splice_shifts(layout, size, gap, splice),
-    lookups: estimate(layout, size, gap, Operation { action: :get, index: splice.start }).lookups,
+  lookups = if layout == :tree {
+    1 + (own_moves(splice) + 63) / 64 * new_tree.lookups_for(size, splice.start)
+  } else {
+    estimate(layout, size, gap, Operation { action: :get, index: splice.start }).lookups
   }
+
+  Work { moves: own_moves(splice) + splice_shifts(layout, size, gap, splice), lookups }
 }
 
 // A real tree makes at most 1,000 moves besides the block's own, and none if the size stays.

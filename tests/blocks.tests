@@ -35,11 +35,11 @@ test "blocks are inserted, removed, replaced and read alike in every layout" {
 data Row { start: Size, end: Size, added: Size, costs: [(Int, Int); 4] }
 
 const rows: List<Row> = [
-  Row { start: 300, end: 300, added: 200, costs: [(900, 1), (500, 2), (900, 2), (220, 6)] },
-  Row { start: 450, end: 550, added: 0, costs: [(750, 1), (550, 2), (100, 2), (126, 10)] },
+  Row { start: 300, end: 300, added: 200, costs: [(900, 1), (500, 2), (900, 2), (220, 21)] },
+  Row { start: 450, end: 550, added: 0, costs: [(750, 1), (550, 2), (100, 2), (126, 19)] },
   Row { start: 900, end: 950, added: 50, costs: [(50, 1), (50, 2), (50, 2), (50, 10)] },
   Row { start: 100, end: 110, added: 30, costs: [(1020, 1), (140, 2), (370, 2), (48, 4)] },
-  Row { start: 700, end: 800, added: 40, costs: [(420, 1), (420, 2), (710, 2), (132, 6)] },
+  Row { start: 700, end: 800, added: 40, costs: [(420, 1), (420, 2), (710, 2), (132, 11)] },
 ]
 
 fn added_since(now: Tally, earlier: Tally) -> (Int, Int) {
@@ -59,6 +59,26 @@ test "each kind of edit adds its moves and lookups to each layout's estimate" {
       expect added_since(now.estimated(layout), earlier.estimated(layout)) == row.costs[Int(layout)]
     }
   }
+}
+
+fn tree_estimate(size: Size, removed: Size, added: Size) -> Tally {
+  var list = numbers(size)
+  list.lock(:array)
+  list.replace_range(size / 2, size / 2 + removed, block(0, added))
+  list.costs().estimated(:tree)
+}
+
+test "a tree's estimate has a search for every 64 of the block's own moves, rounded up" {
+  expect tree_estimate(100_000, 0, 1) == Tally { moves: 49, lookups: 16 }
+  expect tree_estimate(100_000, 0, 64) == Tally { moves: 112, lookups: 16 }
+  expect tree_estimate(100_000, 0, 65) == Tally { moves: 113, lookups: 31 }
+  expect tree_estimate(100_000, 0, 128) == Tally { moves: 176, lookups: 31 }
+  expect tree_estimate(100_000, 0, 129) == Tally { moves: 177, lookups: 46 }
+  expect tree_estimate(100_000, 0, 10_000) == Tally { moves: 10_048, lookups: 2356 }
+  expect tree_estimate(100_000, 1000, 1000) == Tally { moves: 1000, lookups: 241 }
+
+  // This list is one chunk, so it has no search.
+  expect tree_estimate(100, 0, 1000) == Tally { moves: 1050, lookups: 1 }
 }
 
 test "a new tree spends its estimate on an edit within a chunk that needs no split or join" {
@@ -123,7 +143,7 @@ test "pasting and cutting all over makes a tree" {
   expect list.layout() == :tree
   expect history(list) == [
     "After 2 operations: flat array to chunked tree for a cost of 100,256, because the last 2 "
-      + "operations would have cost 2,110 instead of 166,291.",
+      + "operations would have cost 2,395 instead of 166,291.",
   ]
 }
 

@@ -78,10 +78,14 @@ pub fn splice_cost(layout: Layout, shape: Shape, splice: Splice) -> Cost {
       search_new_tree(shape.size, if splice.removed > 0 { end - 1 } else { first }).chunk_end - end
   }
 
-  Cost {
-    moves: splice.overwritten + splice.inserted + splice.removed + shifted,
-    lookups: operation_cost(layout, shape, Operation { action: :get, index: splice.start }).lookups,
+  own_moves = splice.overwritten + splice.inserted + splice.removed
+  var lookups = slot_lookups(layout)
+  if layout == :tree {
+    search = search_new_tree(shape.size, splice.start)
+    for _ in 0..own_moves by 64 { lookups += search.lookups }
   }
+
+  Cost { moves: own_moves + shifted, lookups }
 }
 
 pub data Search { lookups: Size, chunk_end: Size }
