@@ -88,8 +88,11 @@ internal inline fn splice_cost(layout: Layout, shape: Shape, splice: Splice) -> 
     :tree => new_tree.chunk_end(shape.size, end - Int(kept < end)) - end
   }
 
+  // A real tree goes a chunk at a time, and searches for each.
+  own = max(removed, splice.added)
+  searches = own.ceil_div(new_tree.chunk_width)
   search = if layout == :tree { new_tree.search_lookups(shape.size, splice.start) } else { 0 }
-  Cost { moves: max(removed, splice.added) + shifted, lookups: slot_lookups(layout) + search }
+  Cost { moves: own + shifted, lookups: slot_lookups(layout) + searches * search }
 }
 
 // The items that a conversion is charged for. A gap buffer needn't move those before its gap, but a

@@ -274,6 +274,15 @@ internal fn Tuner.record_splice(edit self, splice: Splice, tree_cost: BlockCost)
     splice_cost(:tree, shape, splice)
   }
 
+  spec costs = Estimates {
+    array: Work { moves: array - 1, lookups: 1 },
+    ring: Work { moves: ring - 2, lookups: 2 },
+    gap_buffer: Work { moves: gap_buffer - 2, lookups: 2 },
+    tree: Work { moves: tree.moves, lookups: tree.lookups },
+  }
+
+  // Without this, the proof takes a far longer search, here and in an importer that has claims.
+  prove was.after_splice(splice, work).books == @ledger.books(@layout).after(1, @layout, costs)
   enter_costs(edit @ledger, @layout, array, ring, gap_buffer, tree, @shape)
 }
 
