@@ -2,13 +2,19 @@
 # package's top, and it moves to a new project that has the package.
 
 package=$(pwd)
-program=$(mktemp -d)
-trap 'rm -rf "$program"' EXIT
-cd "$program"
+projects=$(mktemp -d)
+trap 'rm -rf "$projects"' EXIT
 
-stet new . tool empty >/dev/null 2>&1
-stet add "$package" local/tuninglist
-rm -f src/main.tests
+# Moves to a new project with this name, a tool or a package, that has this package and no tests.
+start_project() {
+  mkdir "$projects/$1"
+  cd "$projects/$1"
+  stet new . "$2" empty >/dev/null 2>&1
+  stet add "$package" local/tuninglist
+  rm -f src/main.tests "$1.tests"
+}
+
+start_project program tool
 
 # Releases the program that's on standard input, and checks that it prints the argument.
 expect_release() {
@@ -20,6 +26,17 @@ expect_release() {
     echo "The program printed \"$printed\", and not \"$1\"." >&2
     exit 1
   fi
+}
+
+# Prints a function whose claim isn't about the list. A program that calls it repeats the proofs.
+unrelated_claim() {
+  cat <<'END'
+fn triple(n: u8) -> Int {
+  claim result >= n
+
+  Int(n) * 3
+}
+END
 }
 
 # Prints the start of a program: some kinds of item, and functions that make every call on a list.
