@@ -111,3 +111,35 @@ spec fn have_same_work(one: Books, other: Books) -> Bool {
       one.column(layout).estimated == other.column(layout).estimated
     }
 }
+
+// A generic function is only proved for the types that it's called with, so these two have every
+// method proved for Int and for Text. A proof's own lists may hold texts and lists that are longer
+// than code's can be, so what's proved for Int may fail for those, in a program that imports this.
+pub fn make_every_call_on_numbers(items: [Int], index: Int, layout: Layout) {
+  make_every_call(items, index, layout)
+}
+
+pub fn make_every_call_on_texts(items: [Text], index: Int, layout: Layout) {
+  make_every_call(items, index, layout)
+}
+
+fn make_every_call<T: Owned + Copy + Equal>(items: [T], index: Int, layout: Layout) {
+  var list = TuningList<T>.of(items)
+  list.lock(layout)
+  list.unlock()
+  list.push(items[0])
+  list.push_front(items[0])
+  list.insert(index, items[0])
+  _ = (list.set(index, items[0]), list.remove(index), list.pop(), list.pop_front())
+  list.insert_all(index, items)
+  list.append(items)
+  _ = (list.replace_range(0, index, items), list.remove_range(0, index))
+  _ = list.get(index)
+  _ = (list.peek(index), list.iter().count(), list.iter_range(0, index).count(), list.to_list())
+  _ = (list.size(), list.is_empty(), list.layout(), list.is_locked(), list == TuningList<T>.new())
+  _ = (list.costs(), list.savings(layout), list.conversion_cost(layout), list.switches().size)
+  _ = list.take_switches()
+  list.pack()
+  list.clear()
+  _ = list.into_list()
+}
