@@ -303,7 +303,7 @@ fn Tree.add_chunk(edit self, seam: Size, take chunk: List<T>, edit cost: BlockCo
   cost.add_lookups(place.lookups)
   spec (resized, twig) = (@outline(), place.twig.number)
   proof place_is_sound(old self, place)
-  attach(edit @twigs, place, seam, chunk, proof_only(old @twigs), proof_only(old @others.before))
+  attach(edit @twigs, place, seam, chunk, proof_only(old @twigs), @others)
 
   @size = grown(@size, width)
   @finger = Finger { place }
@@ -361,8 +361,9 @@ fn attach<T: Owned>(
   seam: Size,
   take chunk: List<T>,
   was: ProofOnly<Pool<List<T>>>,
-  items: ProofOnly<List<T>>,
+  others: ProofOnly<Others<T>>,
 ) {
+  spec items = others.before
   spec twig = place.twig.number
   spec span = was.span(twig)
 
