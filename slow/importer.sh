@@ -81,6 +81,26 @@ fn main() {
 }
 END
 
+# This is README.md's way to change an item in place. It fails with the change in the long function.
+expect_release 3 <<END
+$(every_call 'change(edit list, 4, make())')
+
+$(unrelated_claim)
+
+fn change<T: Owned>(edit list: TuningList<T>, index: Int, take new_item: T) {
+  if edit list.get(index) is some(item) { item = new_item }
+}
+
+fn main() {
+  copy_and_use_every_call(() => Job { name: "a", weight: 1.0, tags: [], owners: Map() })
+  copy_and_use_every_call(() => Shape.dot)
+  copy_and_use_every_call(() => some(1.5))
+  copy_and_use_every_call(() => some(Rule { run: double }))
+  copy_and_use_every_call(() => Text("a"))
+  Console.print("{triple(1)}")
+}
+END
+
 # Showing that this index is in range takes the package's claims.
 expect_release 3 <<'END'
 must only panic explicitly

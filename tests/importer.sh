@@ -40,8 +40,10 @@ END
 }
 
 # Prints the start of a program: some kinds of item, and functions that make every call on a list.
+# An argument takes the place of the statement that changes an item in place.
 every_call() {
-  cat <<'END'
+  change=${1:-'if edit list.get(4) is some(item) { item = make() }'}
+  cat <<END
 import local/tuninglist { Layout, TuningList }
 
 data Job { name: Text, weight: F64, tags: List<Text>, owners: Map<Text, Int> }
@@ -64,7 +66,7 @@ fn use_every_call<T: Owned>(make: fn() -> T) {
     list.insert_all(1, [make(), make()])
     list.append([make(), make()])
     _ = (list.replace_range(1, 3, [make()]), list.remove_range(2, 5))
-    if edit list.get(4) is some(item) { item = make() }
+    $change
     check(list.peek(5) is not none and list.iter().count() == 300)
     check(list.iter_range(1, 5).count() == 4 and list.size() == 300 and not list.is_empty())
     check(list.layout() == layout and list.is_locked())
