@@ -1,10 +1,7 @@
 # Notes
 
 ## Open questions
-- Is it enough that rule 20 holds for programs with no claims of their own? With any claim, Stet
-  proves this package's preconditions again for the program's items, and fails for these two kinds.
-  I found no wording that passes, and dropping the preconditions would lose most of what's proved.
-  So I kept the proofs, and README.md gives the limit and a way round it.
+None.
 
 ## Rules that must always hold
 1. My items and their order are the same in every layout, and no switch changes them.
@@ -45,8 +42,9 @@
     memory, apart from its history.
 18. Packing never changes my items or their order.
 19. Packing a flat array changes no count or switch, then or later.
-20. Items that hold functions, or lists of their own kind, don't stop the release of a program that
-    has no claims of its own, whichever calls it uses.
+20. Apart from the limits that README.md gives, my items don't stop my program's release or my
+    library's proof, whichever calls it uses and whether or not it has claims. Items that hold
+    functions, or lists of their own kind, don't stop one that has no claims of its own.
 21. A tree's estimate for a block edit counts the search at the range's start once for every 64 of
     the block's own moves, rounded up.
 
