@@ -1,6 +1,5 @@
 import random
-
-fn numbers(size: Size) -> TuningList<Int> { TuningList.of(List.filled_by(size, index => index)) }
+import ./tests/helpers { Ticket, history, numbers }
 
 test "it works as a list" {
   var words = TuningList<Text>.new()
@@ -68,7 +67,7 @@ test "a conversion is charged for every item, once for each layout that isn't an
 
   list.lock(:gap_buffer)
   expect list.costs().locking == 1256
-  expect list.switches().map(switch => "{switch}") == [
+  expect history(list) == [
     "After 0 operations: flat array to gap buffer for a cost of 1,256, because that layout was "
       + "locked.",
   ]
@@ -96,7 +95,7 @@ test "a gap buffer has to save the whole charge, even if its gap is near the end
 
   insert_and_remove(edit list, 9900, rounds: 48)
   expect list.layout() == :gap_buffer and list.costs().switching == 10_257
-  expect list.switches().map(switch => "{switch}") == [
+  expect history(list) == [
     "After 105 operations: flat array to gap buffer for a cost of 10,257, because the last 104 "
       + "operations would have cost 312 instead of 10,608.",
   ]
@@ -180,7 +179,7 @@ test "a switch says what led to it" {
   var list = numbers(1000)
   run(edit list, :queue, rounds: 5)
   expect list.costs().switching == 1256
-  expect list.switches().map(switch => "{switch}") == [
+  expect history(list) == [
     "After 4 operations: flat array to ring for a cost of 1,256, because the last 3 operations "
       + "would have cost 9 instead of 2,006.",
   ]
@@ -290,8 +289,6 @@ test "clearing a list keeps its layout, its lock and its costs" {
   expect list.costs().operations == 2
   expect list.into_list() == [2]
 }
-
-unique type Ticket { number: Int }
 
 test "items may be optional, or impossible to copy" {
   var optionals = TuningList<Int?>.of([none])

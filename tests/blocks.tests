@@ -3,14 +3,7 @@
 import sim
 import tasks
 import tuninglist { Layout, Tally, TuningList }
-
-fn block(first: Int, size: Size) -> List<Int> { List.filled_by(size, index => first + index) }
-
-fn numbers(size: Size) -> TuningList<Int> { TuningList.of(block(0, size)) }
-
-fn history<T: Owned>(list: TuningList<T>) -> List<Text> {
-  list.switches().map(switch => "{switch}")
-}
+import ./helpers { Ticket, block, history, numbers }
 
 test "blocks are inserted, removed, replaced and read alike in every layout" {
   locked: Layout? = each(none, some(Layout.array), some(:ring), some(:gap_buffer), some(:tree))
@@ -241,8 +234,6 @@ test "the README's example is the same with blocks of one" {
 
   expect jobs.costs().spent.moves == 2010 and jobs.costs().estimated(:array).moves == 5010
 }
-
-unique type Ticket { number: Int }
 
 fn tickets(first: Int, size: Size) -> List<Ticket> {
   List.filled_by(size, index => Ticket { number: first + index })

@@ -2,12 +2,7 @@
 
 import sim
 import tuninglist { Layout, Tally, TuningList }
-
-fn counted(size: Size) -> List<Int> { List.filled_by(size, index => index) }
-
-fn numbers(size: Size) -> TuningList<Int> { TuningList.of(counted(size)) }
-
-fn history(list: TuningList<Int>) -> List<Text> { list.switches().map(switch => "{switch}") }
+import ./helpers { Ticket, block, history, numbers }
 
 fn do_rounds(edit list: TuningList<Int>, rounds: Int) {
   for round in 0..rounds {
@@ -37,7 +32,7 @@ test "packing a ring is a switch that's asked for, and not an operation" {
   before = list.costs()
   list.pack()
   expect list.layout() == :array and not list.is_locked()
-  expect list.to_list() == counted(1000)[5..] + [-1, -2, -3, -4, -5]
+  expect list.to_list() == block(0, 1000)[5..] + [-1, -2, -3, -4, -5]
 
   costs = list.costs()
   expect costs.operations == 10 and costs.spent == Tally { moves: 2010, lookups: 16 }
@@ -64,7 +59,7 @@ test "a packed list goes on tuning itself" {
 }
 
 test "packing a tree keeps its items" {
-  var list = numbers(10_000), plain = counted(10_000)
+  var list = numbers(10_000), plain = block(0, 10_000)
   for k in 1..=100 {
     list.insert(7919 * k % 10_000, -k)
     plain.insert(7919 * k % 10_000, -k)
@@ -182,7 +177,7 @@ test "packing again frees the room that has been added since, though the size is
       list.remove(999)
     }
     :paste_and_cut => {
-      list.append(counted(500))
+      list.append(block(0, 500))
       list.remove_range(1000, 1500)
     }
     :lock_and_back => for layout in [Layout.ring, :array] { list.lock(layout) }
@@ -194,17 +189,15 @@ test "packing again frees the room that has been added since, though the size is
 
   expect list.layout() == :array
   expect sim.bytes_allocated(() => list.pack()) == 8 * 1000
-  expect list.to_list() == counted(1000)
+  expect list.to_list() == block(0, 1000)
 }
 
 test "a list that's made from a List with spare room gives it up" {
-  var items = counted(1000)
+  var items = block(0, 1000)
   items.truncate(10)
   var list = TuningList.of(items)
   expect sim.bytes_allocated(() => list.pack()) == 8 * 10
 }
-
-unique type Ticket { number: Int }
 
 test "items that can't be copied are packed from every layout" {
   size = each(0, 1, 100, 1000)
@@ -214,5 +207,5 @@ test "items that can't be copied are packed from every layout" {
   tickets.unlock()
   tickets.pack()
   expect tickets.layout() == :array
-  expect tickets.into_list().map(ticket => ticket.number) == counted(size)
+  expect tickets.into_list().map(ticket => ticket.number) == block(0, size)
 }

@@ -1,8 +1,7 @@
 // Each pop makes a list cheaper to convert, so a switch can fall due while no savings rise.
 
 import tuninglist { Layout, Tally, TuningList }
-
-fn numbers(size: Size) -> TuningList<Int> { TuningList.of(List.filled_by(size, index => index)) }
+import ./helpers { history, numbers }
 
 // It has 129 items, and a tree's savings end up at 260.
 fn edited_list() -> TuningList<Int> {
@@ -18,8 +17,6 @@ const edited_list_switch = "After 130 operations: flat array to chunked tree for
 fn pop_times(edit list: TuningList<Int>, count: Int) {
   for _ in 0..count { list.pop() }
 }
-
-fn history(list: TuningList<Int>) -> List<Text> { list.switches().map(switch => "{switch}") }
 
 test "popping until the cost of converting equals the savings isn't enough" {
   var list = edited_list()

@@ -2,10 +2,7 @@
 
 import random { Rng }
 import tuninglist { Layout, TuningList }
-
-fn numbers(size: Size) -> TuningList<Int> { TuningList.of(List.filled_by(size, index => index)) }
-
-fn history(list: TuningList<Int>) -> List<Text> { list.switches().map(switch => "{switch}") }
+import ./helpers { history, numbers }
 
 test "a million items that are edited all over their last 10,000 become a tree" {
   var list = numbers(1_000_000)
