@@ -5,7 +5,7 @@ import ./costs { Tally }
 import ./estimates { Action, Operation, Splice }
 import ./new_tree
 import ./storage { Layout }
-import ./switches { Savings, Switch }
+import ./switches { Reason, Savings, Switch }
 
 pub spec data Work { moves: Int = 0, lookups: Int = 0 }
 
@@ -94,11 +94,11 @@ pub spec fn Books.after(self, operations: Int, current: Layout, costs: Estimates
 
 // Every layout's savings start again. A lock or packing asks for a switch, and the list chooses the
 // rest.
-pub spec fn Books.after_switch(self, cost: Int, was_asked: Bool) -> Books {
+pub spec fn Books.after_switch(self, cost: Int, reason: Reason) -> Books {
   Books {
     ..self,
-    switching: @switching + if was_asked { 0 } else { cost },
-    locking: @locking + if was_asked { cost } else { 0 },
+    switching: @switching + if reason is :savings(_) { cost } else { 0 },
+    locking: @locking + if reason is :locked | :packed { cost } else { 0 },
     array: Column { estimated: @array.estimated },
     ring: Column { estimated: @ring.estimated },
     gap_buffer: Column { estimated: @gap_buffer.estimated },
@@ -271,16 +271,24 @@ pub spec fn Accounts.due_layout(self) -> Layout? {
   if @surplus(:gap_buffer) == most { some(:gap_buffer) } else { some(:tree) }
 }
 
-pub spec fn Accounts.after_switch(self, target: Layout, is_packing: Bool) -> Accounts {
-  books = @books.after_switch(@conversion_cost(target), @is_locked or is_packing)
-  Accounts { ..self, layout: target, books }
+// A list can truly give this reason for a switch. Only a lock can switch one that's locked.
+pub spec fn Accounts.allows_switch(self, target: Layout, reason: Reason) -> Bool {
+  match reason {
+    :savings(savings) => not @is_locked and gain_of(savings) == @books.column(target).savings
+    :locked => @is_locked
+    :packed => not @is_locked and target == :array
+  }
+}
+
+pub spec fn Accounts.after_switch(self, target: Layout, reason: Reason) -> Accounts {
+  Accounts { ..self, layout: target, books: @books.after_switch(@conversion_cost(target), reason) }
 }
 
 // A history has gained one switch, whose numbers are those of these accounts.
 pub spec fn Accounts.is_recorded(
   self,
   target: Layout,
-  is_packing: Bool,
+  reason: Reason,
   earlier: [Switch],
   later: [Switch],
 ) -> Bool {
@@ -291,10 +299,23 @@ pub spec fn Accounts.is_recorded(
     and switch.source == @layout
     and switch.target == target
     and switch.conversion_cost == @conversion_cost(target)
-    and match switch.reason {
-      :savings(savings) =>
-        not @is_locked and not is_packing and gain_of(savings) == @books.column(target).savings
-      :locked => @is_locked
-      :packed => is_packing
-    }
+    and switch.reason == reason
+    and @allows_switch(target, reason)
+}
+
+// A list has gone from these accounts to `after` by a switch whose reason is its savings. This is
+// opaque and isn't given the list, which keeps the proof for `get` quick, here and in importers.
+pub spec fn Accounts.is_chosen(
+  self,
+  target: Layout,
+  after: Accounts,
+  earlier: [Switch],
+  later: [Switch],
+) -> Bool {
+  opaque
+
+  reason = later.last()?.reason else return false
+  reason is :savings(_)
+    and after == @after_switch(target, reason)
+    and @is_recorded(target, reason, earlier, later)
 }

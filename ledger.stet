@@ -3,7 +3,7 @@
 import ./accounts { Books, Column, Gain, Work, gain_of, work_of }
 import ./costs { Count, Tally, overflowed }
 import ./storage { Layout, layout_count, slot_lookups }
-import ./switches { Savings }
+import ./switches { Reason, Savings }
 
 // A list's running costs, since it was made.
 pub type Costs {
@@ -203,11 +203,11 @@ internal inline fn Ledger.add_saving(
   0
 }
 
-pub fn Ledger.add_switch(edit self, source: Layout, target: Layout, cost: Count, was_asked: Bool) {
+pub fn Ledger.add_switch(edit self, source: Layout, target: Layout, cost: Count, reason: Reason) {
   claim never panics except [overflowed]
-  claim @books(target) == (old self).books(source).after_switch(cost, was_asked)
+  claim @books(target) == (old self).books(source).after_switch(cost, reason)
 
-  edit total = if was_asked { @locking } else { @switching }
+  edit total = if reason is :savings(_) { @switching } else { @locking }
   total = total.checked_add(cost) else overflowed()
 
   @extra_lookups = @extra_lookups.checked_add(@lookups(source) - @lookups(target)) else overflowed()

@@ -8,6 +8,7 @@ pub data Savings { operations: Count = 0, spent: Count = 0, estimated: Count = 0
 
 pub fn Savings.amount(self) -> Int { @spent - @estimated }
 
+// Why a list switched: it chose to because of these savings, or `lock` or `pack` asked it to.
 pub type Reason = savings(Savings) | locked | packed
 
 pub data Switch {

@@ -476,18 +476,24 @@ fn Run.add_to(self, edit ledger: Ledger, current: Layout) {
   ledger.add_saving(:tree, current, spent - @cost(:tree))
 }
 
-internal fn Tuner.record_switch(edit self, target: Layout, is_packing: Bool = false) {
-  proved require target != @layout and (@is_locked or is_packing or @pays_to_switch(target))
-  proved require not is_packing or (target == :array and not @is_locked)
+// The reason is true, and if it's the savings, they pay for the switch.
+pub spec fn Tuner.may_switch(self, target: Layout, reason: Reason) -> Bool {
+  target != @layout
+    and @accounts().allows_switch(target, reason)
+    and (reason is not :savings(_) or @pays_to_switch(target))
+}
+
+internal fn Tuner.record_switch(edit self, target: Layout, reason: Reason) {
+  proved require @may_switch(target, reason)
   claim never panics except [overflowed]
   claim every layout: Layout { @accounts().books.column(layout).savings == Gain {} }
-  claim @accounts() == (old self).accounts().after_switch(target, is_packing)
+  claim @accounts() == (old self).accounts().after_switch(target, reason)
     and @is_settled()
     and not @is_overdue()
-  claim (old self).accounts().is_recorded(target, is_packing, old @switches, @switches)
-  claim @is_locked
-    or is_packing
-    or @ledger.switching == old @ledger.switching + (old self).threshold(target)
+  claim (old self).accounts().is_recorded(target, reason, old @switches, @switches)
+  claim if reason is :savings(_) {
+    @ledger.switching == old @ledger.switching + (old self).threshold(target)
+  }
 
   @end_run()
   conversion_cost = @conversion_cost(target)
@@ -498,16 +504,10 @@ internal fn Tuner.record_switch(edit self, target: Layout, is_packing: Bool = fa
     source: @layout,
     target,
     conversion_cost,
-    reason: if is_packing {
-      :packed
-    } else if @is_locked {
-      :locked
-    } else {
-      :savings(@savings(target))
-    },
+    reason,
   })
 
-  @ledger.add_switch(@layout, target, conversion_cost, @is_locked or is_packing)
+  @ledger.add_switch(@layout, target, conversion_cost, reason)
   @layout = target
 }
 

@@ -32,8 +32,8 @@ pub type Items<T: Owned> = iteration.Items<T>
 pub type TuningList<T: Owned> {
   storage: Storage<T>,
   tuner: Tuner,
-  // What `wear` returned when the list was last packed, or -1 if it never was.
-  wear_when_packed: i128 = -1,
+  // What `wear` returned when the list was last packed, if it ever was.
+  wear_when_packed: i128? = none,
   // The items that the layouts have really moved, for operations and for conversions.
   moved: Moved = no_moves(),
   converted: Moved = no_moves(),
@@ -132,7 +132,7 @@ internal spec fn TuningList.has_counted_splice(
 
 spec fn TuningList.is_tuned_from(self, counted: Accounts, history: [Switch]) -> Bool {
   if counted.due_layout() is some(target) {
-    @has_switched(counted, history, target, is_packing: false)
+    counted.is_chosen(target, @accounts(), history, @switches())
   } else {
     @has_accounts(counted, history)
   }
@@ -143,12 +143,12 @@ spec fn TuningList.has_switched(
   before: Accounts,
   history: [Switch],
   target: Layout,
-  is_packing: Bool,
+  reason: Reason,
 ) -> Bool {
   opaque
 
-  @accounts() == before.after_switch(target, is_packing)
-    and before.is_recorded(target, is_packing, history, @switches())
+  @accounts() == before.after_switch(target, reason)
+    and before.is_recorded(target, reason, history, @switches())
 }
 
 spec fn TuningList.has_accounts(self, expected: Accounts, history: [Switch]) -> Bool {
@@ -415,19 +415,20 @@ pub fn TuningList.pack(edit self) {
   claim if @layout() == old @layout() {
     @has_accounts(old @accounts(), old @switches())
   } else {
-    @has_switched(old @accounts(), old @switches(), :array, is_packing: true)
+    @has_switched(old @accounts(), old @switches(), :array, :packed)
   }
 
   claim @converted.items - old @converted.items <= (old @accounts()).conversion_cost(@layout())
 
-  is_switch = @layout() != :array
-  if is_switch and @is_locked() { return }
+  if @layout() == :array {
+    // A List doesn't tell whether it has spare room, and shrinking one always moves all its items.
+    if @wear_when_packed == @wear() { return }
+    @storage.pack(edit @converted)
+  } else {
+    if @is_locked() { return }
+    @switch_to(:array, :packed)
+  }
 
-  // A List doesn't tell whether it has spare room, and shrinking one always moves all its items.
-  if not is_switch and @wear() == @wear_when_packed { return }
-
-  @storage.pack(edit @converted)
-  if is_switch { @tuner.record_switch(:array, is_packing: true) }
   @wear_when_packed = @wear()
 }
 
@@ -493,11 +494,11 @@ pub fn TuningList.lock(edit self, layout: Layout) {
   claim if layout == old @layout() {
     @has_accounts(locked, old @switches()) and identical(@storage, old @storage)
   } else {
-    @has_switched(locked, old @switches(), layout, is_packing: false)
+    @has_switched(locked, old @switches(), layout, :locked)
   }
 
   @tuner.set_locked(true)
-  if layout != @layout() { @switch_to(layout) }
+  if layout != @layout() { @switch_to(layout, :locked) }
 }
 
 pub fn TuningList.unlock(edit self) {
@@ -537,7 +538,7 @@ inline fn TuningList.insert_at(edit self, index: Size, take item: T) {
   proved require index <= @tuner.shape.size
   claim never panics except [overflowed, "deep recursion"]
   claim is_insertion(old @items(), index, old item, @items())
-  claim @has_counted(old self, :insert, index)
+  claim @has_counted(old self, :insert, index) and @tuner.is_settled()
 
   operation = Operation { action: :insert, index }
   cost = @storage.insert(index, item, edit @moved)
@@ -548,7 +549,7 @@ inline fn TuningList.remove_at(edit self, index: Size) -> T {
   proved require index < @tuner.shape.size
   claim never panics except [overflowed, "deep recursion"]
   claim is_insertion(@items(), index, result, old @items())
-  claim @has_counted(old self, :remove, index)
+  claim @has_counted(old self, :remove, index) and @tuner.is_settled()
 
   operation = Operation { action: :remove, index }
   (item, cost) = @storage.remove(index, edit @moved)
@@ -586,15 +587,20 @@ fn TuningList.find_and_record(edit self, index: Size) {
   @tuner.begin_run()
 }
 
-fn TuningList.switch_to(edit self, layout: Layout) {
-  proved require layout != @tuner.layout and (@tuner.is_locked or @tuner.pays_to_switch(layout))
+// Every change of layout comes through here.
+fn TuningList.switch_to(edit self, layout: Layout, reason: Reason) {
+  proved require @tuner.may_switch(layout, reason)
   claim never panics except [overflowed]
   claim identical(@items(), old @items())
-  claim @has_switched(old @accounts(), old @switches(), layout, is_packing: false)
+  claim @has_switched(old @accounts(), old @switches(), layout, reason)
   claim @converted.items - old @converted.items <= (old @accounts()).conversion_cost(layout)
 
-  @storage.convert(layout, @tuner.shape.gap, edit @converted)
-  @tuner.record_switch(layout)
+  match reason {
+    :savings(_) | :locked => @storage.convert(layout, @tuner.shape.gap, edit @converted)
+    :packed => @storage.pack(edit @converted)
+  }
+
+  @tuner.record_switch(layout, reason)
 }
 
 fn TuningList.tune(edit self) {
@@ -604,7 +610,7 @@ fn TuningList.tune(edit self) {
   claim @follows_from(old self) and @tuner.is_settled() and not @tuner.is_overdue()
   claim @is_tuned_from(old @accounts(), old @switches())
 
-  if @tuner.better_layout() is some(target) { @switch_to(target) }
+  if @tuner.better_layout() is some(target) { @switch_to(target, :savings(@savings(target))) }
 }
 
 // A deferred push or pop keeps the rules for every operation.
