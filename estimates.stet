@@ -1,8 +1,9 @@
 // Works out what an operation or a conversion would cost in a layout, without building it.
 
 import ./accounts { Work, estimate, splice_estimate }
-import ./costs { Cost, grown, resized }
+import ./costs { Cost }
 import ./new_tree
+import ./overflow { grown, resized }
 import ./storage { Layout, slot_lookups }
 
 pub type Action = get | set | insert | remove

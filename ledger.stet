@@ -1,7 +1,8 @@
 // A list's running costs and savings, kept so that an operation has little to add up.
 
 import ./accounts { Books, Column, Gain, Work, gain_of, work_of }
-import ./costs { Count, Tally, overflowed }
+import ./costs { Count, Tally }
+import ./overflow { overflowed }
 import ./storage { Layout, layout_count, slot_lookups }
 import ./switches { Reason, Savings }
 

@@ -1,8 +1,8 @@
 // Claims that no one method can make. `get` lends a place, so it can't have any of its own.
 
 import ./accounts { Accounts, Books, Work }
-import ./costs { overflowed }
 import ./estimates { Operation, Splice }
+import ./overflow { overflowed }
 import ./tuninglist { Layout, TuningList }
 
 pub fn read_through_get(edit list: TuningList<Int>, index: Int) -> Int? {

@@ -5,11 +5,12 @@
 
 import ./accounts { own_moves, shifts, splice_shifts }
 import ./array
-import ./costs { BlockCost, Cost, overflowed }
+import ./costs { Cost }
 import ./estimates { Operation, Splice }
 import ./gap_buffer { GapBuffer }
 import ./moves { Moved, count_moves, no_moves }
 import ./order { is_cut, is_insertion, is_overwrite, is_part, is_paste }
+import ./overflow { overflowed }
 import ./ring { Ring }
 import ./slots { Packed }
 import ./tree { Tree, max_extra_moves, max_search_lookups }
@@ -368,7 +369,7 @@ internal fn Storage.replace_range(
   end: Size,
   take block: List<T>,
   edit moved: Moved,
-) -> (List<T>, BlockCost) {
+) -> (List<T>, Cost) {
   spec splice = Splice { start, end, added: old block.size }
 
   proved require @is_valid() and start <= end <= @length()
@@ -379,7 +380,7 @@ internal fn Storage.replace_range(
   claim identical(@items(), (old @items())[..start] + old block + (old @items())[end..])
   claim (old self).allows_moves(splice, moved.items - old moved.items, result.1.moves)
 
-  var cost = BlockCost {}
+  var cost = Cost {}
   if start == end {
     if not block.is_empty() { @insert_all(end, block, edit cost, edit moved) }
     return ([], cost)
@@ -405,13 +406,7 @@ internal fn Storage.replace_range(
 }
 
 // Swaps a block's items with those from `start` on.
-fn Storage.overwrite(
-  edit self,
-  start: Size,
-  edit block: [T],
-  edit cost: BlockCost,
-  edit moved: Moved,
-) {
+fn Storage.overwrite(edit self, start: Size, edit block: [T], edit cost: Cost, edit moved: Moved) {
   proved require @is_valid() and start + block.size <= @length()
   claim never panics except [overflowed]
   claim @layout() == old @layout() and @gap() == old @gap()
@@ -435,7 +430,7 @@ fn Storage.insert_all(
   edit self,
   index: Size,
   take block: List<T>,
-  edit cost: BlockCost,
+  edit cost: Cost,
   edit moved: Moved,
 ) {
   spec splice = Splice { start: index, end: index, added: old block.size }
@@ -469,7 +464,7 @@ fn Storage.remove_range(
   edit self,
   start: Size,
   end: Size,
-  edit cost: BlockCost,
+  edit cost: Cost,
   edit moved: Moved,
 ) -> List<T> {
   spec splice = Splice { start, end, added: 0 }

@@ -6,7 +6,7 @@ part tree_block_proofs, tree_blocks, tree_proofs, tree_specs
 
 import ./array
 import ./chunks
-import ./costs { BlockCost, Cost, grown, overflowed, resized }
+import ./costs { Cost }
 import ./moves { Moved, count_moves, no_moves }
 import ./new_tree { branch_width, chunk_width }
 import ./nodes { NodeId }
@@ -17,6 +17,7 @@ import ./outline {
   chunk_is_between_cuts, counts_keep_balance, is_cut_at, keeps_cuts, node_is_narrow, node_is_wide,
   node_survives, nodes_are_apart,
 }
+import ./overflow { grown, overflowed, resized }
 import ./pool { Child, Pool, cut_at, is_level }
 import ./regrouping {
   Regrouping, pair_is_sound, regrouping_keeps_balance, regrouping_keeps_links, root_is_added,

@@ -104,7 +104,7 @@ test "it stays balanced and in order, whatever blocks are edited" {
   var tree = numbers(each(0, 100, 9000)), rng = random.new(longest)
   var plain = List.filled_by(tree.size, index => index)
   for round in 0..60 {
-    var cost = BlockCost {}
+    var cost = Cost {}
     block = List.filled_by(1 + rng.below(longest), at => -round * longest - at)
     index = Spot.all[rng.below(3)].index(plain.size + 1, edit rng)
     tree.insert_all(index, block, edit cost)
@@ -123,7 +123,7 @@ test "it stays balanced and in order, whatever blocks are edited" {
     expect swapped == plain[start..start + count]
     plain.replace_range(start, start + count, List.filled_by(count, at => at * round))
 
-    cost = BlockCost {}
+    cost = Cost {}
     first = Spot.all[rng.below(3)].index(plain.size - count + 1, edit rng)
     expect tree.remove_range(first, first + count, edit cost) == plain[first..first + count]
     plain.remove_range(first, first + count)
@@ -136,7 +136,7 @@ test "any range can be cut and pasted back, at a seam or beside one" {
   plain = List.filled_by(1100, index => index)
   start = each(0, 1, 31, 32, 63, 64, 65, 512, 1023, 1024)
   end = each(start + 1, start + 64, start + 76, 1025, 1069, 1099, 1100)
-  var tree = numbers(1100), cost = BlockCost {}
+  var tree = numbers(1100), cost = Cost {}
   removed = tree.remove_range(start, end, edit cost)
   expect removed == plain[start..end]
   expect_holds(tree, plain[..start] + plain[end..])
@@ -146,7 +146,7 @@ test "any range can be cut and pasted back, at a seam or beside one" {
 }
 
 test "the nodes that cuts free are used again" {
-  var tree = numbers(5000), rng = random.new(1), cost = BlockCost {}
+  var tree = numbers(5000), rng = random.new(1), cost = Cost {}
   for _ in 0..300 {
     block = tree.remove_range(1000, 5000, edit cost)
     tree.insert_all(rng.below(1000), block, edit cost)

@@ -11,7 +11,7 @@ part of tree
 pub const max_extra_moves = 1000
 
 // Swaps a block's items with those from `start` on.
-internal fn Tree.overwrite(edit self, start: Size, edit block: [T], edit cost: BlockCost) {
+internal fn Tree.overwrite(edit self, start: Size, edit block: [T], edit cost: Cost) {
   spec items = old @items()
 
   proved require @is_valid() and start + block.size <= @size
@@ -34,7 +34,7 @@ internal fn Tree.overwrite(edit self, start: Size, edit block: [T], edit cost: B
   }
 }
 
-internal fn Tree.insert_all(edit self, index: Size, take block: List<T>, edit cost: BlockCost) {
+internal fn Tree.insert_all(edit self, index: Size, take block: List<T>, edit cost: Cost) {
   spec width = old block.size
 
   proved require @is_valid() and index <= @size and block.size > 0
@@ -61,7 +61,7 @@ internal fn Tree.insert_all(edit self, index: Size, take block: List<T>, edit co
   @add_with_block(seam, chunk, index - seam, block, edit cost)
 }
 
-internal fn Tree.remove_range(edit self, start: Size, end: Size, edit cost: BlockCost) -> List<T> {
+internal fn Tree.remove_range(edit self, start: Size, end: Size, edit cost: Cost) -> List<T> {
   proved require @is_valid() and start < end <= @size
   claim never panics except [overflowed, "deep recursion"]
   claim @is_valid() and is_cut(old @items(), start, end, result, @items())
@@ -87,7 +87,7 @@ internal fn Tree.remove_range(edit self, start: Size, end: Size, edit cost: Bloc
 }
 
 // Puts the finger on an item's chunk. That counts as a search, unless this edit has just made it.
-fn Tree.reach(edit self, index: Size, edit cost: BlockCost) {
+fn Tree.reach(edit self, index: Size, edit cost: Cost) {
   proved require @is_valid() and index < @size
   claim never panics except [overflowed]
   claim @has_found(index) and identical(@items(), old @items()) and @size == old @size
@@ -108,7 +108,7 @@ fn Tree.overwrite_in_chunk(edit self, start: Size, edit block: [T]) {
   array.swap_rows(edit @chunk(place)[offset..offset + block.size], edit block, edit untallied)
 }
 
-fn Tree.insert_in_chunk(edit self, index: Size, take block: List<T>, edit cost: BlockCost) {
+fn Tree.insert_in_chunk(edit self, index: Size, take block: List<T>, edit cost: Cost) {
   spec width = old block.size
 
   proved require @has_found(min(index, @size - 1)) and index <= @size
@@ -125,7 +125,7 @@ fn Tree.insert_in_chunk(edit self, index: Size, take block: List<T>, edit cost: 
   @refit_finger(proof_only(old self), edit cost)
 }
 
-fn Tree.remove_in_chunk(edit self, start: Size, end: Size, edit cost: BlockCost) -> List<T> {
+fn Tree.remove_in_chunk(edit self, start: Size, end: Size, edit cost: Cost) -> List<T> {
   proved require @has_found(start) and start < end <= @finger.place.start + @finger.size
   proved require end - start < @finger.size
   claim never panics except [overflowed, "deep recursion"]
@@ -143,7 +143,7 @@ fn Tree.remove_in_chunk(edit self, start: Size, end: Size, edit cost: BlockCost)
 }
 
 // Notes the new size of the finger's chunk, and mends it if it needs that.
-fn Tree.refit_finger(edit self, was: ProofOnly<Tree<T>>, edit cost: BlockCost) {
+fn Tree.refit_finger(edit self, was: ProofOnly<Tree<T>>, edit cost: Cost) {
   proved require was.has_found(was.finger.place.start) and @differs_only_in_finger_chunk(was)
   proved require 0 < @finger_chunk().size <= 2 * chunk_width
   claim never panics except [overflowed, "deep recursion"]
@@ -167,7 +167,7 @@ fn Tree.take_chunks(
   seam: Size,
   start: Size,
   end: Size,
-  edit cost: BlockCost,
+  edit cost: Cost,
 ) -> (List<T>, List<T>) {
   spec items = old @items()
 
@@ -218,7 +218,7 @@ fn Tree.add_with_block(
   take chunk: List<T>,
   offset: Size,
   take block: List<T>,
-  edit cost: BlockCost,
+  edit cost: Cost,
 ) {
   spec width = old block.size
 
@@ -250,7 +250,7 @@ fn Tree.add_with_block(
   @add_chunks(seam, chunk, edit cost)
 }
 
-fn Tree.add_chunks(edit self, seam: Size, take items: List<T>, edit cost: BlockCost) {
+fn Tree.add_chunks(edit self, seam: Size, take items: List<T>, edit cost: Cost) {
   proved require @is_open_at(seam) and can_add(@size, items.size)
   claim never panics except [overflowed, "deep recursion"]
   claim @is_open_at(seam) and is_paste(old @items(), seam, old items, @items())
@@ -262,7 +262,7 @@ fn Tree.add_chunks(edit self, seam: Size, take items: List<T>, edit cost: BlockC
 }
 
 // Cuts chunks from the end of some items and adds them at a seam, until the rest would fit in one.
-fn Tree.add_later_chunks(edit self, seam: Size, edit items: List<T>, edit cost: BlockCost) {
+fn Tree.add_later_chunks(edit self, seam: Size, edit items: List<T>, edit cost: Cost) {
   spec all = old items
 
   proved require @is_open_at(seam) and can_add(@size, chunk_width)
@@ -290,7 +290,7 @@ fn Tree.add_later_chunks(edit self, seam: Size, edit items: List<T>, edit cost: 
 }
 
 // The chunk joins the twig of the one before the seam, or else of the first.
-fn Tree.add_chunk(edit self, seam: Size, take chunk: List<T>, edit cost: BlockCost) {
+fn Tree.add_chunk(edit self, seam: Size, take chunk: List<T>, edit cost: Cost) {
   proved require @is_open_at(seam) and can_add(@size, chunk.size) and chunk.size < 2 * chunk_width
   claim never panics except [overflowed, "deep recursion"]
   claim @is_open_at(seam) and is_paste(old @items(), seam, old chunk, @items())
@@ -315,7 +315,7 @@ fn Tree.add_chunk(edit self, seam: Size, take chunk: List<T>, edit cost: BlockCo
 }
 
 // Takes out the chunk that starts at a seam.
-fn Tree.take_chunk(edit self, seam: Size, edit cost: BlockCost) -> List<T> {
+fn Tree.take_chunk(edit self, seam: Size, edit cost: Cost) -> List<T> {
   proved require @is_open_at(seam) and seam < @size
   claim never panics except [overflowed, "deep recursion"]
   claim @is_open_at(seam) and is_cut(old @items(), seam, seam + result.size, result, @items())

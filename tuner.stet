@@ -7,12 +7,13 @@ import ./accounts {
   Accounts, Books, Estimates, Gain, Work, cost_of_converting, estimate, gain_of, is_edit,
   splice_estimate,
 }
-import ./costs { BlockCost, Cost, Count, overflowed }
+import ./costs { Cost, Count }
 import ./estimates {
   Operation, Shape, Splice, items_charged, operation_cost, splice_cost, with_base_cost,
 }
 import ./ledger { Costs, Ledger }
 import ./new_tree
+import ./overflow { overflowed }
 import ./storage { Layout, is_small, slot_lookups }
 import ./switches { Reason, Savings, Switch }
 import ./tree { max_search_lookups }
@@ -253,7 +254,7 @@ inline fn enter(
 }
 
 // Counts a block edit, as `record` does a single one.
-internal fn Tuner.record_splice(edit self, splice: Splice, tree_cost: BlockCost) -> Bool {
+internal fn Tuner.record_splice(edit self, splice: Splice, tree_cost: Cost) -> Bool {
   spec was = (old self).accounts()
   spec work = splice_work(old @layout, old @shape, splice, tree_cost)
 
@@ -269,7 +270,9 @@ internal fn Tuner.record_splice(edit self, splice: Splice, tree_cost: BlockCost)
   ring = splice_cost(:ring, shape, splice).total()
   gap_buffer = splice_cost(:gap_buffer, shape, splice).total()
   tree = if @layout == :tree {
-    Cost { moves: tree_cost.moves, lookups: slot_lookups(:tree) + tree_cost.lookups }
+    var real = copy tree_cost
+    real.add_lookups(slot_lookups(:tree))
+    real
   } else {
     splice_cost(:tree, shape, splice)
   }
@@ -286,12 +289,7 @@ internal fn Tuner.record_splice(edit self, splice: Splice, tree_cost: BlockCost)
   enter_costs(edit @ledger, @layout, array, ring, gap_buffer, tree, @shape)
 }
 
-pub spec fn splice_work(
-  current: Layout,
-  shape: Shape,
-  splice: Splice,
-  tree_cost: BlockCost,
-) -> Work {
+pub spec fn splice_work(current: Layout, shape: Shape, splice: Splice, tree_cost: Cost) -> Work {
   if current != :tree {
     return splice_estimate(current, shape.size, shape.gap, splice)
   }

@@ -7,13 +7,14 @@ pub module
 
 import ./accounts { Accounts, Work, gain_of }
 import ./array
-import ./costs { overflowed }
+import ./costs
 import ./estimates { Action, Operation, Splice }
 import ./iteration
 import ./ledger
 import ./moves { Moved, count_moves, no_moves }
 import ./new_tree
 import ./order { is_insertion }
+import ./overflow { overflowed }
 import ./storage { Storage }
 import ./switches
 import ./tuner { Tuner }
