@@ -1,7 +1,7 @@
 // The rules for counting and switching, one operation at a time, as README.md gives them. This is
 // only for claims. It shares no code with the tuner, apart from how a new tree is searched.
 
-import ./costs { Tally }
+import ./costs { Cost, Tally }
 import ./estimates { Action, Operation, Splice }
 import ./new_tree
 import ./storage { Layout }
@@ -18,6 +18,8 @@ pub spec fn Work.plus(self, more: Work) -> Work {
 pub spec fn Work.minus(self, less: Work) -> Work {
   Work { moves: @moves - less.moves, lookups: @lookups - less.lookups }
 }
+
+pub spec fn work_in(cost: Cost) -> Work { Work { moves: cost.moves, lookups: cost.lookups } }
 
 pub spec fn work_of(tally: Tally) -> Work { Work { moves: tally.moves, lookups: tally.lookups } }
 

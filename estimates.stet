@@ -1,6 +1,6 @@
 // Works out what an operation or a conversion would cost in a layout, without building it.
 
-import ./accounts { Work, estimate, splice_estimate }
+import ./accounts { estimate, splice_estimate, work_in }
 import ./costs { Cost }
 import ./new_tree
 import ./overflow { grown, resized }
@@ -33,8 +33,7 @@ pub inline fn Shape.after(self, operation: Operation) -> Shape {
 internal inline fn operation_cost(layout: Layout, shape: Shape, operation: Operation) -> Cost {
   proved require shape.allows(operation)
   claim never panics
-  claim Work { moves: result.moves, lookups: result.lookups }
-    == estimate(layout, shape.size, shape.gap, operation)
+  claim work_in(result) == estimate(layout, shape.size, shape.gap, operation)
 
   // An edit leaves the items before `start`, and those from `end` on.
   start = operation.index
@@ -74,8 +73,7 @@ internal fn Shape.after_splice(self, splice: Splice) -> Shape {
 internal inline fn splice_cost(layout: Layout, shape: Shape, splice: Splice) -> Cost {
   proved require splice.end <= shape.size
   claim never panics
-  claim Work { moves: result.moves, lookups: result.lookups }
-    == splice_estimate(layout, shape.size, shape.gap, splice)
+  claim work_in(result) == splice_estimate(layout, shape.size, shape.gap, splice)
 
   // The items before `kept` stay or are overwritten, and those from `end` on stay.
   (end, removed) = (splice.end, splice.end - splice.start)

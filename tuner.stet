@@ -5,7 +5,7 @@
 
 import ./accounts {
   Accounts, Books, Estimates, Gain, Work, cost_of_converting, estimate, gain_of, is_edit,
-  splice_estimate,
+  splice_estimate, work_in,
 }
 import ./costs { Cost, Count }
 import ./estimates {
@@ -181,8 +181,8 @@ internal fn Tuner.better_layout(self) -> Layout? {
   best
 }
 
-// Returns whether some layout's savings now exceed its conversion cost. `tree_cost` is only used if
-// the list is a tree, since the other layouts' estimates are exact.
+// Returns whether some layout's savings now exceed its conversion cost. `tree_cost` is what a tree
+// has spent on its search and its shifts. It's only used if the list is one.
 internal inline fn Tuner.record(edit self, operation: Operation, tree_cost: Cost) -> Bool {
   spec was = (old self).accounts()
   spec work = real_work(old @layout, old @shape, operation, tree_cost)
@@ -241,19 +241,13 @@ inline fn enter(
       > cost_to_convert(current, other, shape.after(operation).size)
   )
 
-  array = operation_cost(:array, shape, operation).total()
-  ring = operation_cost(:ring, shape, operation).total()
-  gap_buffer = operation_cost(:gap_buffer, shape, operation).total()
-  tree = if current == :tree {
-    with_base_cost(:tree, operation.action, tree_cost)
-  } else {
-    operation_cost(:tree, shape, operation)
-  }
-
-  enter_costs(edit ledger, current, array, ring, gap_buffer, tree, shape.after(operation))
+  real = with_base_cost(:tree, operation.action, tree_cost)
+  costs = LayoutCosts.of(current, real, layout => operation_cost(layout, shape, operation))
+  enter_costs(edit ledger, current, costs, shape.after(operation))
 }
 
-// Counts a block edit, as `record` does a single one.
+// Counts a block edit, as `record` does a single one. Here `tree_cost` is all that a tree has
+// spent, apart from reaching its first slot.
 internal fn Tuner.record_splice(edit self, splice: Splice, tree_cost: Cost) -> Bool {
   spec was = (old self).accounts()
   spec work = splice_work(old @layout, old @shape, splice, tree_cost)
@@ -266,27 +260,14 @@ internal fn Tuner.record_splice(edit self, splice: Splice, tree_cost: Cost) -> B
   @end_run()
   shape = @shape
   @shape = shape.after_splice(splice)
-  array = splice_cost(:array, shape, splice).total()
-  ring = splice_cost(:ring, shape, splice).total()
-  gap_buffer = splice_cost(:gap_buffer, shape, splice).total()
-  tree = if @layout == :tree {
-    var real = copy tree_cost
-    real.add_lookups(slot_lookups(:tree))
-    real
-  } else {
-    splice_cost(:tree, shape, splice)
-  }
-
-  spec costs = Estimates {
-    array: Work { moves: array - 1, lookups: 1 },
-    ring: Work { moves: ring - 2, lookups: 2 },
-    gap_buffer: Work { moves: gap_buffer - 2, lookups: 2 },
-    tree: Work { moves: tree.moves, lookups: tree.lookups },
-  }
+  var real = copy tree_cost
+  real.add_lookups(slot_lookups(:tree))
+  costs = LayoutCosts.of(@layout, real, layout => splice_cost(layout, shape, splice))
 
   // Without this, the proof takes a far longer search, here and in an importer that has claims.
-  prove was.after_splice(splice, work).books == @ledger.books(@layout).after(1, @layout, costs)
-  enter_costs(edit @ledger, @layout, array, ring, gap_buffer, tree, @shape)
+  prove was.after_splice(splice, work).books
+    == @ledger.books(@layout).after(1, @layout, costs.estimates())
+  enter_costs(edit @ledger, @layout, costs, @shape)
 }
 
 pub spec fn splice_work(current: Layout, shape: Shape, splice: Splice, tree_cost: Cost) -> Work {
@@ -297,30 +278,55 @@ pub spec fn splice_work(current: Layout, shape: Shape, splice: Splice, tree_cost
   Work { moves: tree_cost.moves, lookups: 1 + tree_cost.lookups }
 }
 
-// Enters what one operation costs in each layout, and returns whether it would now pay to switch.
+// What one operation costs in each layout, whether it's on one item or a block.
+data LayoutCosts { array: Cost, ring: Cost, gap_buffer: Cost, tree: Cost }
+
+// Only a tree's estimate can be wrong, so a list that's a tree uses its real cost instead.
+inline fn LayoutCosts.of(
+  current: Layout,
+  real_tree: Cost,
+  estimate_for: fn(Layout) -> Cost,
+) -> LayoutCosts {
+  LayoutCosts {
+    array: estimate_for(:array),
+    ring: estimate_for(:ring),
+    gap_buffer: estimate_for(:gap_buffer),
+    tree: if current == :tree { real_tree } else { estimate_for(:tree) },
+  }
+}
+
+inline fn LayoutCosts.total(self, layout: Layout) -> Count {
+  match layout {
+    :array => @array.total()
+    :ring => @ring.total()
+    :gap_buffer => @gap_buffer.total()
+    :tree => @tree.total()
+  }
+}
+
+spec fn LayoutCosts.estimates(self) -> Estimates {
+  Estimates {
+    array: work_in(@array),
+    ring: work_in(@ring),
+    gap_buffer: work_in(@gap_buffer),
+    tree: work_in(@tree),
+  }
+}
+
+// Enters one operation, and returns whether it would now pay to switch.
 inline fn enter_costs(
   edit ledger: Ledger,
   current: Layout,
-  array: Count,
-  ring: Count,
-  gap_buffer: Count,
-  tree: Cost,
+  costs: LayoutCosts,
   after: Shape,
 ) -> Bool {
-  spent = match current {
-    :array => array
-    :ring => ring
-    :gap_buffer => gap_buffer
-    :tree => tree.total()
-  }
-
-  ledger.add_work(1, spent, tree.lookups - slot_lookups(:tree))
+  ledger.add_work(1, costs.total(current), costs.tree.lookups - slot_lookups(:tree))
 
   var is_due = false
-  add_saving(edit ledger, current, :array, spent - array, after, edit is_due)
-  add_saving(edit ledger, current, :ring, spent - ring, after, edit is_due)
-  add_saving(edit ledger, current, :gap_buffer, spent - gap_buffer, after, edit is_due)
-  add_saving(edit ledger, current, :tree, spent - tree.total(), after, edit is_due)
+  add_saving(edit ledger, current, :array, costs, after, edit is_due)
+  add_saving(edit ledger, current, :ring, costs, after, edit is_due)
+  add_saving(edit ledger, current, :gap_buffer, costs, after, edit is_due)
+  add_saving(edit ledger, current, :tree, costs, after, edit is_due)
   is_due
 }
 
@@ -329,11 +335,11 @@ inline fn add_saving(
   edit ledger: Ledger,
   current: Layout,
   other: Layout,
-  saving: Int,
+  costs: LayoutCosts,
   shape: Shape,
   edit is_due: Bool,
 ) {
-  saved = ledger.add_saving(other, current, saving)
+  saved = ledger.add_saving(other, current, costs.total(current) - costs.total(other))
   if saved > conversion_overhead and saved > cost_to_convert(current, other, shape.size) {
     is_due = true
   }
