@@ -3,8 +3,8 @@
 
 import ./costs { Cost, Tally }
 import ./estimates { Action, Operation, Splice }
+import ./layouts { Layout }
 import ./new_tree
-import ./storage { Layout }
 import ./switches { Reason, Savings, Switch }
 
 pub spec data Work { moves: Int = 0, lookups: Int = 0 }

@@ -2,9 +2,9 @@
 
 import ./accounts { estimate, splice_estimate, work_in }
 import ./costs { Cost }
+import ./layouts { Layout, slot_lookups }
 import ./new_tree
 import ./overflow { grown, resized }
-import ./storage { Layout, slot_lookups }
 
 pub type Action = get | set | insert | remove
 pub data Operation { action: Action, index: Size }

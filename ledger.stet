@@ -2,8 +2,8 @@
 
 import ./accounts { Books, Column, Gain, Work, gain_of, work_of }
 import ./costs { Count, Tally }
+import ./layouts { Layout, layout_count, slot_lookups }
 import ./overflow { overflowed }
-import ./storage { Layout, layout_count, slot_lookups }
 import ./switches { Reason, Savings }
 
 // A list's running costs, since it was made.

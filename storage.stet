@@ -8,22 +8,15 @@ import ./array
 import ./costs { Cost }
 import ./estimates { Operation, Splice }
 import ./gap_buffer { GapBuffer }
+import ./layouts { Layout }
 import ./moves { Moved, count_moves, no_moves }
 import ./order { is_cut, is_insertion, is_overwrite, is_part, is_paste }
 import ./overflow { overflowed }
 import ./ring { Ring }
 import ./slots { Packed }
-import ./tree { Tree, max_extra_moves, max_search_lookups }
+import ./tree { Tree }
+import ./tree_limits { is_small, max_extra_moves }
 import ./two_stacks { TwoStacks }
-
-pub table Layout | title: Str {
-  array          | "flat array"
-  ring           | "ring"
-  gap_buffer     | "gap buffer"
-  tree           | "chunked tree"
-}
-
-pub const layout_count = 4
 
 // Putting an array's items in slots moves them all, and then those after the gap again. Only in a
 // list this short does a conversion's fixed overhead pay for that.
@@ -102,8 +95,6 @@ spec fn Storage.allows_moves(self, splice: Splice, moves: Int, counted: Int) -> 
     extra == splice_shifts(@layout(), @length(), @gap(), splice)
   }
 }
-
-pub spec fn is_small(cost: Cost) -> Bool { cost.moves < 512 and cost.lookups <= max_search_lookups }
 
 pub spec fn Storage.has_any_gap_at(self, gap: Int) -> Bool {
   match self {
@@ -487,11 +478,4 @@ fn Storage.remove_range(
       removed
     }
   }
-}
-
-// Reaching a slot is one lookup, after one more to see where a ring starts or where a gap is. A
-// tree counts its own search for the chunk.
-pub table slot_lookups(layout: Layout) -> Size {
-  :array or :tree      => 1
-  :ring or :gap_buffer => 2
 }

@@ -1,7 +1,7 @@
 // The record of a change of layout, and the savings that justify one.
 
 import ./costs { Count }
-import ./storage { Layout }
+import ./layouts { Layout }
 
 // What the latest few operations really cost, and what they would have cost in another layout.
 pub data Savings { operations: Count = 0, spent: Count = 0, estimated: Count = 0 }

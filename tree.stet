@@ -25,10 +25,9 @@ import ./regrouping {
 }
 import ./spans { Span, are_apart, cut_after, is_level_moved, widest_child }
 import ./starts { Change, lanes, max_narrow_height, nowhere_at }
-
-// No search reads more sizes than this. A node has from 4 to 15 children, so even the longest list
-// would have under 32 levels.
-pub const max_search_lookups = 16 * 32
+import ./tree_limits {
+  is_small, max_chunk_moves, max_extra_moves, max_mend_moves, max_search_lookups,
+}
 
 // Twigs are the nodes that hold chunks. `height` is the number of levels of branches above them.
 pub type Tree<T: Owned> {
@@ -171,7 +170,7 @@ internal inline fn Tree.insert(edit self, index: Size, take item: T) -> Cost {
   claim @is_valid()
     and is_insertion(old @items(), index, old item, @items())
     and @size == old @size + 1
-  claim result.moves < 512 and result.lookups <= max_search_lookups
+  claim is_small(result)
 
   has_searched = @resize_chunk(min(index, @size - 1), 1)
   spec ready = self
@@ -200,7 +199,7 @@ internal inline fn Tree.remove(edit self, index: Size) -> (T, Cost) {
   claim @is_valid()
     and is_insertion(@items(), index, result.0, old @items())
     and @size == old @size - 1
-  claim result.1.moves < 512 and result.1.lookups <= max_search_lookups
+  claim is_small(result.1)
 
   _ = @resize_chunk(index, -1)
   spec ready = self
@@ -636,7 +635,7 @@ fn mend_chunk<T: Owned>(
   proved require needs_mending(chunk_size(span, changed, items.size), items.size)
   proved require span.count() > 1 or chunk_size(span, changed, items.size) == items.size
   claim never panics
-  claim 0 <= result <= 255
+  claim 0 <= result <= max_mend_moves
   claim twigs.differs_only_at(old twigs, id.number, id.number)
     and has_chunks_of(twigs, id.number, items, -1)
   claim twigs.span(id.number).is_used() and twigs.span(id.number).height == span.height

@@ -7,9 +7,6 @@
 
 part of tree
 
-// No block edit makes more moves than this, besides its own.
-pub const max_extra_moves = 1000
-
 // Swaps a block's items with those from `start` on.
 internal fn Tree.overwrite(edit self, start: Size, edit block: [T], edit cost: Cost) {
   spec items = old @items()
@@ -40,7 +37,8 @@ internal fn Tree.insert_all(edit self, index: Size, take block: List<T>, edit co
   proved require @is_valid() and index <= @size and block.size > 0
   claim never panics except [overflowed, "deep recursion"]
   claim @is_valid() and is_paste(old @items(), index, old block, @items())
-  claim @size == old @size + width and width <= cost.moves - old cost.moves <= width + 512
+  claim @size == old @size + width
+    and width <= cost.moves - old cost.moves <= width + max_chunk_moves
 
   if @size == 0 {
     @lift_finger()
@@ -115,7 +113,8 @@ fn Tree.insert_in_chunk(edit self, index: Size, take block: List<T>, edit cost: 
   proved require @finger.size + block.size <= 2 * chunk_width
   claim never panics except [overflowed, "deep recursion"]
   claim @is_valid() and is_paste(old @items(), index, old block, @items())
-  claim @size == old @size + width and width <= cost.moves - old cost.moves <= width + 512
+  claim @size == old @size + width
+    and width <= cost.moves - old cost.moves <= width + max_chunk_moves
 
   proof finger_is_sound(self, min(index, @size - 1))
   var untallied = no_moves()
@@ -131,7 +130,7 @@ fn Tree.remove_in_chunk(edit self, start: Size, end: Size, edit cost: Cost) -> L
   claim never panics except [overflowed, "deep recursion"]
   claim @is_valid() and is_cut(old @items(), start, end, result, @items())
   claim @size == old @size - (end - start)
-    and 0 <= cost.moves - old cost.moves - (end - start) <= 512
+    and 0 <= cost.moves - old cost.moves - (end - start) <= max_chunk_moves
 
   var untallied = no_moves()
   place = @finger.place
@@ -149,7 +148,7 @@ fn Tree.refit_finger(edit self, was: ProofOnly<Tree<T>>, edit cost: Cost) {
   claim never panics except [overflowed, "deep recursion"]
   claim @is_valid() and identical(@items(), old @items())
   claim @size == old @size + old @finger_chunk().size - old @finger.size
-  claim 0 <= cost.moves - old cost.moves <= 255
+  claim 0 <= cost.moves - old cost.moves <= max_mend_moves
 
   proof finger_is_sound(was, was.finger.place.start)
   width = @chunk(@finger.place).size
@@ -232,7 +231,7 @@ fn Tree.add_with_block(
     (old chunk)[..offset] + old block + (old chunk)[offset..],
     @items(),
   )
-  claim width <= cost.moves - old cost.moves <= width + 512
+  claim width <= cost.moves - old cost.moves <= width + max_chunk_moves
 
   if block.size >= 2 * chunk_width {
     var last = block.split_off(block.size - chunk_width)

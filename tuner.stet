@@ -11,12 +11,12 @@ import ./costs { Cost, Count }
 import ./estimates {
   Operation, Shape, Splice, items_charged, operation_cost, splice_cost, with_base_cost,
 }
+import ./layouts { Layout, slot_lookups }
 import ./ledger { Costs, Ledger }
 import ./new_tree
 import ./overflow { overflowed }
-import ./storage { Layout, is_small, slot_lookups }
 import ./switches { Reason, Savings, Switch }
-import ./tree { max_search_lookups }
+import ./tree_limits { is_small, max_search_lookups }
 
 // What a conversion costs besides its items. This stands for allocating the new layout, and keeps a
 // short list from switching for the sake of a few moves.

@@ -10,6 +10,7 @@ import ./array
 import ./costs
 import ./estimates { Action, Operation, Splice }
 import ./iteration
+import ./layouts
 import ./ledger
 import ./moves { Moved, count_moves, no_moves }
 import ./new_tree
@@ -20,7 +21,7 @@ import ./switches
 import ./tuner { Tuner }
 
 // One of `:array`, `:ring`, `:gap_buffer` and `:tree`.
-pub type Layout = storage.Layout
+pub type Layout = layouts.Layout
 
 pub type Costs = ledger.Costs
 pub type Count = costs.Count
