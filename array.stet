@@ -4,8 +4,9 @@
 import ./moves { Moved, count_moves }
 import ./order { is_cut, is_paste }
 
-const short_size = 256
-const short_step = 16
+// An array grows by this many slots at a time, until it's long enough to be left to double.
+const growth_step = 16
+const doubling_size = 256
 
 pub inline fn push<T: Owned>(edit items: List<T>, take item: T) {
   make_room(edit items)
@@ -18,8 +19,8 @@ pub inline fn insert<T: Owned>(edit items: List<T>, index: Int, take item: T) {
 }
 
 inline fn make_room<T: Owned>(edit items: List<T>) {
-  if short_step <= items.size < short_size {
-    items.reserve_exact(short_step - items.size % short_step)
+  if growth_step <= items.size < doubling_size {
+    items.reserve_exact(growth_step - items.size % growth_step)
   }
 }
 
@@ -41,7 +42,10 @@ internal fn insert_all<T: Owned>(
   claim moved.items == old moved.items + items.size - index
 
   size = items.size + block.size
-  if short_step <= size < short_size { items.reserve_exact(size.round_up(short_step) - items.size) }
+  if growth_step <= size < doubling_size {
+    items.reserve_exact(size.round_up(growth_step) - items.size)
+  }
+
   count_moves(edit moved, size - index)
   items.replace_range(index, index, block)
 }

@@ -1,7 +1,7 @@
 // Works out what an operation or a conversion would cost in a layout, without building it.
 
 import ./accounts { estimate, splice_estimate, work_in }
-import ./costs { Cost }
+import ./costs { Cost, Count }
 import ./layouts { Layout, slot_lookups }
 import ./new_tree
 import ./overflow { grown, resized }
@@ -92,6 +92,14 @@ internal inline fn splice_cost(layout: Layout, shape: Shape, splice: Splice) -> 
   searches = own.ceil_div(new_tree.chunk_width)
   search = if layout == :tree { new_tree.search_lookups(shape.size, splice.start) } else { 0 }
   Cost { moves: own + shifted, lookups: slot_lookups(layout) + searches * search }
+}
+
+// What a conversion costs besides its items. This stands for allocating the new layout, and keeps a
+// short list from switching for the sake of a few moves.
+pub const conversion_overhead = 256
+
+pub inline fn cost_to_convert(source: Layout, target: Layout, size: Size) -> Count {
+  if target == source { 0 } else { conversion_overhead + items_charged(source, target, size) }
 }
 
 // The items that a conversion is charged for. A gap buffer needn't move those before its gap, but a

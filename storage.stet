@@ -6,7 +6,7 @@
 import ./accounts { own_moves, shifts, splice_shifts }
 import ./array
 import ./costs { Cost }
-import ./estimates { Operation, Splice }
+import ./estimates { Operation, Splice, conversion_overhead }
 import ./gap_buffer { GapBuffer }
 import ./layouts { Layout }
 import ./moves { Moved, count_moves, no_moves }
@@ -18,9 +18,10 @@ import ./tree { Tree }
 import ./tree_limits { is_small, max_extra_moves }
 import ./two_stacks { TwoStacks }
 
-// Putting an array's items in slots moves them all, and then those after the gap again. Only in a
-// list this short does a conversion's fixed overhead pay for that.
-const short_size = 256
+// A gap buffer of up to this many items is kept in slots, and a longer one as two stacks. Putting
+// an array's items in slots moves each once more than it's charged for, so a conversion's overhead
+// has to pay for that.
+const longest_in_slots = conversion_overhead
 
 pub type Storage<T: Owned> =
   | array(List<T>)
@@ -57,7 +58,7 @@ pub spec fn Storage.length(self) -> Int {
 
 pub spec fn Storage.is_valid(self) -> Bool {
   match self {
-    :gap_buffer(buffer) => buffer.length() <= short_size
+    :gap_buffer(buffer) => buffer.length() <= longest_in_slots
     :tree(tree) => tree.is_valid()
     else => true
   }
@@ -68,16 +69,17 @@ pub spec fn Storage.has_found(self, index: Int) -> Bool {
   0 <= index < @size() and if self is :tree(tree) { tree.has_found(index) } else { true }
 }
 
-pub spec fn Storage.is_short_gap_buffer(self) -> Bool {
-  self is :gap_buffer(buffer) and buffer.size() <= 256
-}
-
+// Only a gap buffer has a real gap.
 spec fn Storage.gap(self) -> Int {
   match self {
     :gap_buffer(buffer) => buffer.gap
     :two_stacks(stacks) => stacks.gap()
     else => 0
   }
+}
+
+pub spec fn Storage.has_any_gap_at(self, gap: Int) -> Bool {
+  @layout() != :gap_buffer or @gap() == gap
 }
 
 // How many items an edit has to shift. A tree counts its own.
@@ -93,14 +95,6 @@ spec fn Storage.allows_moves(self, splice: Splice, moves: Int, counted: Int) -> 
     moves == counted and 0 <= extra <= most
   } else {
     extra == splice_shifts(@layout(), @length(), @gap(), splice)
-  }
-}
-
-pub spec fn Storage.has_any_gap_at(self, gap: Int) -> Bool {
-  match self {
-    :gap_buffer(buffer) => buffer.gap == gap
-    :two_stacks(stacks) => stacks.gap() == gap
-    else => true
   }
 }
 
@@ -128,7 +122,8 @@ pub fn Storage.of(take items: List<T>, layout: Layout, gap: Size, edit moved: Mo
   match layout {
     :array => :array(items)
     :ring => :ring(Ring.of(Packed.of(items, edit moved)))
-    :gap_buffer if items.size > short_size => :two_stacks(TwoStacks.of(items, gap, edit moved))
+    :gap_buffer if items.size > longest_in_slots =>
+      :two_stacks(TwoStacks.of(items, gap, edit moved))
     :gap_buffer => :gap_buffer(GapBuffer.of(Packed.of(items, edit moved), gap, edit moved))
     :tree => :tree(Box.of(Tree.of(items, edit moved)))
   }
@@ -166,11 +161,12 @@ internal fn Storage.convert(edit self, layout: Layout, gap: Size, edit moved: Mo
   claim @is_valid() and identical(@items(), old @items())
   claim if layout != old @layout() and (old self).has_any_gap_at(gap) {
     extra = moved.items - old moved.items - items_converted(old @layout(), layout, @size(), gap)
-    extra <= 256 and (extra == 0 or (old self).is_short_gap_buffer() or @is_short_gap_buffer())
+    extra <= conversion_overhead
+      and (extra == 0 or old self is :gap_buffer(_) or self is :gap_buffer(_))
   }
 
   self = match take replace(edit self, :array([])) {
-    :ring(ring) if layout == :gap_buffer and ring.slot_count() <= short_size =>
+    :ring(ring) if layout == :gap_buffer and ring.slot_count() <= longest_in_slots =>
       :gap_buffer(GapBuffer.of(ring.into_packed(edit moved), gap, edit moved))
     :gap_buffer(buffer) if layout == :ring => :ring(Ring.of(buffer.into_packed(edit moved)))
     other => Storage.of(other.into_list(edit moved), layout, gap, edit moved)
@@ -260,8 +256,7 @@ internal inline fn Storage.set(
   proved require @is_valid() and index < @length()
   claim is_small(result.1)
   claim never panics
-  claim @layout() == old @layout()
-    and every gap: Int { @has_any_gap_at(gap) == (old self).has_any_gap_at(gap) }
+  claim @layout() == old @layout() and @gap() == old @gap()
   claim @is_valid() and identical(@items(), (old @items()).with_item_at(index, old item))
   claim identical(result.0, (old @items())[index])
   claim moved.items == old moved.items + 1
@@ -280,14 +275,14 @@ internal inline fn Storage.insert(edit self, index: Size, take item: T, edit mov
   claim moved.items
     == old moved.items + 1 + (old self).shifts_for(Operation { action: :insert, index }, result)
 
+  @make_room(1)
   match edit self {
     :array(items) => {
       count_moves(edit moved, 1 + items.size - index)
       array.insert(edit items, index, item)
     }
     :ring(ring) => ring.insert(index, item, edit moved)
-    :gap_buffer(buffer) if buffer.size() < short_size => buffer.insert(index, item, edit moved)
-    :gap_buffer(_) => @outgrow_slots(index, item, edit moved)
+    :gap_buffer(buffer) => buffer.insert(index, item, edit moved)
     :two_stacks(stacks) => stacks.insert(index, item, edit moved)
     :tree(tree) => {
       cost = tree.insert(index, item)
@@ -299,30 +294,21 @@ internal inline fn Storage.insert(edit self, index: Size, take item: T, edit mov
   Cost {}
 }
 
-// Inserts an item in a gap buffer that's about to be too long for slots.
-fn Storage.outgrow_slots(edit self, index: Size, take item: T, edit moved: Moved) {
-  proved require self is :gap_buffer(_) and index <= @length()
-  claim never panics
-  claim self is :two_stacks(stacks) and stacks.gap() == index + 1
-  claim is_insertion(old @items(), index, old item, @items())
-  claim moved.items
-    == old moved.items + 1 + (old self).shifts_for(Operation { action: :insert, index }, Cost {})
-
-  var stacks = @take_as_stacks()
-  stacks.insert(index, item, edit moved)
-  self = :two_stacks(stacks)
+// Makes sure that a gap buffer can take this many more items.
+inline fn Storage.make_room(edit self, added: Size) {
+  if self is :gap_buffer(buffer) and buffer.size() + added > longest_in_slots { @outgrow_slots() }
 }
 
 // This is how a gap buffer in slots grows, so moving its items to the stacks isn't counted.
-fn Storage.take_as_stacks(edit self) -> TwoStacks<T> {
+fn Storage.outgrow_slots(edit self) {
   proved require self is :gap_buffer(_)
   claim never panics
-  claim identical(result.items(), old @items()) and result.gap() == old @gap()
+  claim self is :two_stacks(_) and identical(@items(), old @items()) and @gap() == old @gap()
 
   :gap_buffer(buffer) = take replace(edit self, :array([])) else panic("only slots are outgrown")
   gap = buffer.gap
   var uncounted = no_moves()
-  TwoStacks.of(buffer.into_list(edit uncounted), gap, edit uncounted)
+  self = :two_stacks(TwoStacks.of(buffer.into_list(edit uncounted), gap, edit uncounted))
 }
 
 internal inline fn Storage.remove(edit self, index: Size, edit moved: Moved) -> (T, Cost) {
@@ -432,16 +418,11 @@ fn Storage.insert_all(
   claim @is_valid() and is_paste(old @items(), index, old block, @items())
   claim (old self).allows_moves(splice, moved.items - old moved.items, cost.moves - old cost.moves)
 
+  @make_room(block.size)
   match edit self {
     :array(items) => array.insert_all(edit items, index, block, edit moved)
     :ring(ring) => ring.insert_all(index, block, edit moved)
-    :gap_buffer(buffer) if buffer.size() + block.size <= short_size =>
-      buffer.insert_all(index, block, edit moved)
-    :gap_buffer(_) => {
-      var stacks = @take_as_stacks()
-      stacks.insert_all(index, block, edit moved)
-      self = :two_stacks(stacks)
-    }
+    :gap_buffer(buffer) => buffer.insert_all(index, block, edit moved)
     :two_stacks(stacks) => stacks.insert_all(index, block, edit moved)
     :tree(tree) => {
       before = cost.moves

@@ -9,7 +9,8 @@ import ./accounts {
 }
 import ./costs { Cost, Count }
 import ./estimates {
-  Operation, Shape, Splice, items_charged, operation_cost, splice_cost, with_base_cost,
+  Operation, Shape, Splice, conversion_overhead, cost_to_convert, operation_cost, splice_cost,
+  with_base_cost,
 }
 import ./layouts { Layout, slot_lookups }
 import ./ledger { Costs, Ledger }
@@ -17,10 +18,6 @@ import ./new_tree
 import ./overflow { overflowed }
 import ./switches { Reason, Savings, Switch }
 import ./tree_limits { is_small, max_search_lookups }
-
-// What a conversion costs besides its items. This stands for allocating the new layout, and keeps a
-// short list from switching for the sake of a few moves.
-pub const conversion_overhead = 256
 
 // The latest operations, if they aren't in the ledger yet. They're reads, and in an array also
 // edits at the end that would shift nothing in any layout. Over such a run each layout's savings
@@ -126,10 +123,6 @@ pub fn Tuner.conversion_cost(self, target: Layout) -> Count {
   claim result == @accounts().conversion_cost(target)
 
   cost_to_convert(@layout, target, @shape.size)
-}
-
-inline fn cost_to_convert(source: Layout, target: Layout, size: Size) -> Count {
-  if target == source { 0 } else { conversion_overhead + items_charged(source, target, size) }
 }
 
 pub spec fn Tuner.is_settled(self) -> Bool { @run.count == 0 }
