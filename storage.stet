@@ -3,6 +3,8 @@
 // The costs that they return are just a tree's search and shifts. The other layouts' work follows
 // from the size, the gap and the index, so the tuner works it out.
 
+part storage_blocks, storage_specs
+
 import ./accounts { own_moves, shifts, splice_shifts }
 import ./array
 import ./costs { Cost }
@@ -29,84 +31,6 @@ pub type Storage<T: Owned> =
   | gap_buffer(GapBuffer<T>)
   | two_stacks(TwoStacks<T>)
   | tree(Box<Tree<T>>)
-
-pub spec fn Storage.items(self) -> List<T> {
-  opaque
-
-  claim if @is_valid() { result.size == @length() }
-
-  match self {
-    :array(items) => items
-    :ring(ring) => ring.items()
-    :gap_buffer(buffer) => buffer.items()
-    :two_stacks(stacks) => stacks.items()
-    :tree(tree) => tree.items()
-  }
-}
-
-// This is `size`, for claims on types and for `proved require`. If one of those called code that
-// has a guard, every program that uses the package would have to prove it all again.
-pub spec fn Storage.length(self) -> Int {
-  match self {
-    :array(items) => items.size
-    :ring(ring) => ring.size
-    :gap_buffer(buffer) => buffer.length()
-    :two_stacks(stacks) => stacks.length()
-    :tree(tree) => tree.size
-  }
-}
-
-pub spec fn Storage.is_valid(self) -> Bool {
-  match self {
-    :gap_buffer(buffer) => buffer.length() <= longest_in_slots
-    :tree(tree) => tree.is_valid()
-    else => true
-  }
-}
-
-// `at` can be used for this index.
-pub spec fn Storage.has_found(self, index: Int) -> Bool {
-  0 <= index < @size() and if self is :tree(tree) { tree.has_found(index) } else { true }
-}
-
-// Only a gap buffer has a real gap.
-spec fn Storage.gap(self) -> Int {
-  match self {
-    :gap_buffer(buffer) => buffer.gap
-    :two_stacks(stacks) => stacks.gap()
-    else => 0
-  }
-}
-
-pub spec fn Storage.has_any_gap_at(self, gap: Int) -> Bool {
-  @layout() != :gap_buffer or @gap() == gap
-}
-
-// How many items an edit has to shift. A tree counts its own.
-spec fn Storage.shifts_for(self, operation: Operation, cost: Cost) -> Int {
-  if self is :tree(_) { cost.moves } else { shifts(@layout(), @items().size, @gap(), operation) }
-}
-
-// A block edit has made just the moves that the rules give. A tree has made those that it counted.
-spec fn Storage.allows_moves(self, splice: Splice, moves: Int, counted: Int) -> Bool {
-  extra = moves - own_moves(splice)
-  if self is :tree(_) {
-    most = if splice.end - splice.start == splice.added { 0 } else { max_extra_moves }
-    moves == counted and 0 <= extra <= most
-  } else {
-    extra == splice_shifts(@layout(), @length(), @gap(), splice)
-  }
-}
-
-// The items that a conversion moves, by way of a flat array. With a gap buffer, that can be fewer
-// than it's charged for.
-spec fn items_converted(source: Layout, target: Layout, size: Int, gap: Int) -> Int {
-  items_flattened(source, size, gap) + items_flattened(target, size, gap)
-}
-
-spec fn items_flattened(layout: Layout, size: Int, gap: Int) -> Int {
-  if layout == :array { 0 } else if layout == :gap_buffer { size - gap } else { size }
-}
 
 // The gap only matters to a gap buffer.
 pub fn Storage.of(take items: List<T>, layout: Layout, gap: Size, edit moved: Moved) -> Storage<T> {
@@ -336,127 +260,4 @@ internal inline fn Storage.remove(edit self, index: Size, edit moved: Moved) -> 
   }
 
   (item, Cost {})
-}
-
-// Overwrites as much of a range as it can, and then inserts or removes the rest. Returns the old
-// items.
-internal fn Storage.replace_range(
-  edit self,
-  start: Size,
-  end: Size,
-  take block: List<T>,
-  edit moved: Moved,
-) -> (List<T>, Cost) {
-  spec splice = Splice { start, end, added: old block.size }
-
-  proved require @is_valid() and start <= end <= @length()
-  claim never panics except [overflowed, "deep recursion"]
-  claim @layout() == old @layout()
-  claim @has_any_gap_at(if splice.added == end - start { old @gap() } else { start + splice.added })
-  claim @is_valid() and is_part(result.0, old @items(), start, end)
-  claim identical(@items(), (old @items())[..start] + old block + (old @items())[end..])
-  claim (old self).allows_moves(splice, moved.items - old moved.items, result.1.moves)
-
-  var cost = Cost {}
-  if start == end {
-    if not block.is_empty() { @insert_all(end, block, edit cost, edit moved) }
-    return ([], cost)
-  }
-
-  if block.is_empty() {
-    removed = @remove_range(start, end, edit cost, edit moved)
-    return (removed, cost)
-  }
-
-  // The old items take the new ones' places in the block.
-  rest = block.split_off(min(end - start, block.size))
-  @overwrite(start, edit block, edit cost, edit moved)
-  if not rest.is_empty() {
-    @insert_all(end, rest, edit cost, edit moved)
-    block.shrink_to_fit()
-  } else if start + block.size < end {
-    removed = @remove_range(start + block.size, end, edit cost, edit moved)
-    block.append(removed)
-  }
-
-  (block, cost)
-}
-
-// Swaps a block's items with those from `start` on.
-fn Storage.overwrite(edit self, start: Size, edit block: [T], edit cost: Cost, edit moved: Moved) {
-  proved require @is_valid() and start + block.size <= @length()
-  claim never panics except [overflowed]
-  claim @layout() == old @layout() and @gap() == old @gap()
-  claim @is_valid() and is_overwrite(old @items(), start, old block, block, @items())
-  claim moved.items == old moved.items + block.size
-  claim self is not :tree(_) or cost.moves == old cost.moves + block.size
-
-  match edit self {
-    :array(items) => array.swap_rows(edit items[start..start + block.size], edit block, edit moved)
-    :ring(ring) => ring.overwrite(start, edit block, edit moved)
-    :gap_buffer(buffer) => buffer.overwrite(start, edit block, edit moved)
-    :two_stacks(stacks) => stacks.overwrite(start, edit block, edit moved)
-    :tree(tree) => {
-      tree.overwrite(start, edit block, edit cost)
-      count_moves(edit moved, block.size)
-    }
-  }
-}
-
-fn Storage.insert_all(
-  edit self,
-  index: Size,
-  take block: List<T>,
-  edit cost: Cost,
-  edit moved: Moved,
-) {
-  spec splice = Splice { start: index, end: index, added: old block.size }
-
-  proved require @is_valid() and index <= @length() and block.size > 0
-  claim never panics except [overflowed, "deep recursion"]
-  claim @layout() == old @layout() and @has_any_gap_at(index + splice.added)
-  claim @is_valid() and is_paste(old @items(), index, old block, @items())
-  claim (old self).allows_moves(splice, moved.items - old moved.items, cost.moves - old cost.moves)
-
-  @make_room(block.size)
-  match edit self {
-    :array(items) => array.insert_all(edit items, index, block, edit moved)
-    :ring(ring) => ring.insert_all(index, block, edit moved)
-    :gap_buffer(buffer) => buffer.insert_all(index, block, edit moved)
-    :two_stacks(stacks) => stacks.insert_all(index, block, edit moved)
-    :tree(tree) => {
-      before = cost.moves
-      tree.insert_all(index, block, edit cost)
-      count_moves(edit moved, cost.moves - before)
-    }
-  }
-}
-
-fn Storage.remove_range(
-  edit self,
-  start: Size,
-  end: Size,
-  edit cost: Cost,
-  edit moved: Moved,
-) -> List<T> {
-  spec splice = Splice { start, end, added: 0 }
-
-  proved require @is_valid() and start < end <= @length()
-  claim never panics except [overflowed, "deep recursion"]
-  claim @layout() == old @layout() and @has_any_gap_at(start)
-  claim @is_valid() and is_cut(old @items(), start, end, result, @items())
-  claim (old self).allows_moves(splice, moved.items - old moved.items, cost.moves - old cost.moves)
-
-  match edit self {
-    :array(items) => array.remove_range(edit items, start, end, edit moved)
-    :ring(ring) => ring.remove_range(start, end, edit moved)
-    :gap_buffer(buffer) => buffer.remove_range(start, end, edit moved)
-    :two_stacks(stacks) => stacks.remove_range(start, end, edit moved)
-    :tree(tree) => {
-      before = cost.moves
-      removed = tree.remove_range(start, end, edit cost)
-      count_moves(edit moved, cost.moves - before)
-      removed
-    }
-  }
 }
