@@ -2,7 +2,9 @@
 
 import ./moves { Moved, count_moves }
 import ./order { is_cut, is_insertion, is_overwrite, is_paste }
-import ./slots { Fit, Packed, growth_for, insert_empty, list_for, put_items, take_item, take_items }
+import ./slots {
+  Fit, SlotRow, growth_for, insert_empty, list_for, put_items, take_item, take_items,
+}
 
 // `gap` is the number of items before the gap.
 pub type GapBuffer<T: Owned> { slots: List<T?>, pub readonly gap: Size, gap_size: Size }
@@ -24,26 +26,26 @@ spec fn GapBuffer.position_of(self, index: Int) -> Int {
 
 pub spec fn GapBuffer.length(self) -> Int { @slots.size - @gap_size }
 
-internal fn GapBuffer.of(take packed: Packed<T>, gap: Size, edit moved: Moved) -> GapBuffer<T> {
-  proved require packed.is_valid()
-  proved require gap <= packed.size
+internal fn GapBuffer.of(take row: SlotRow<T>, gap: Size, edit moved: Moved) -> GapBuffer<T> {
+  proved require row.is_valid()
+  proved require gap <= row.size
   claim never panics
-  claim identical(result.items(), (old packed).items()) and result.gap == gap
-  claim moved.items == old moved.items + old packed.size - gap
+  claim identical(result.items(), (old row).items()) and result.gap == gap
+  claim moved.items == old moved.items + old row.size - gap
 
-  Packed { slots, size } = take packed
+  SlotRow { slots, size } = take row
   var buffer = GapBuffer<T> { gap: size, gap_size: slots.size - size, slots }
   buffer.move_gap(gap, edit moved)
   buffer
 }
 
-pub fn GapBuffer.into_packed(take self, edit moved: Moved) -> Packed<T> {
+pub fn GapBuffer.into_slot_row(take self, edit moved: Moved) -> SlotRow<T> {
   claim never panics
   claim result.is_valid() and identical(result.items(), old @items())
   claim moved.items == old moved.items + old @size() - old @gap
 
   @move_gap(@size(), edit moved)
-  Packed { size: @gap, slots: take @slots }
+  SlotRow { size: @gap, slots: take @slots }
 }
 
 pub fn GapBuffer.into_list(take self, edit moved: Moved, fit: Fit = :roomy) -> List<T> {
@@ -69,7 +71,7 @@ pub inline fn GapBuffer.at(self, index: Size) -> edit T {
 }
 
 // Returns an item's slot, and those of the items that are stored right after it.
-pub fn GapBuffer.run_from(self, index: Size) -> [T?] {
+pub fn GapBuffer.segment_from(self, index: Size) -> [T?] {
   if index < @gap { @slots[index..@gap] } else { @slots[index + @gap_size..] }
 }
 

@@ -3,7 +3,7 @@ import ./moves { no_moves }
 test "it agrees with a list wherever the gap and the edits are" {
   var moved = no_moves()
   var plain: List<Text> = ["a", "b", "c", "d"]
-  var buffer = GapBuffer<Text>.of(Packed.of(plain, edit moved), each(0..=4), edit moved)
+  var buffer = GapBuffer<Text>.of(SlotRow.of(plain, edit moved), each(0..=4), edit moved)
 
   // Eight fill the gap, and nine make it grow.
   added = each(0..=4)
@@ -24,7 +24,7 @@ test "it agrees with a list wherever the gap and the edits are" {
 test "it agrees with a list wherever the gap and the blocks are" {
   var moved = no_moves()
   var plain: List<Text> = ["a", "b", "c", "d"]
-  var buffer = GapBuffer<Text>.of(Packed.of(plain, edit moved), each(0..=4), edit moved)
+  var buffer = GapBuffer<Text>.of(SlotRow.of(plain, edit moved), each(0..=4), edit moved)
 
   // Eight fill the gap, nine make it grow, and thirty need more than it would grow by.
   block = List.filled_by(each(2, 8, 9, 30), count => "new {count}")
@@ -43,7 +43,7 @@ test "it agrees with a list wherever the gap and the blocks are" {
 test "the gap can jump far, in either direction" {
   var moved = no_moves()
   plain = List.filled_by(1000, index => index)
-  var buffer = GapBuffer.of(Packed.of(plain, edit moved), each(0, 10, 500, 990, 1000), edit moved)
+  var buffer = GapBuffer.of(SlotRow.of(plain, edit moved), each(0, 10, 500, 990, 1000), edit moved)
   buffer.move_gap(each(0, 10, 500, 990, 1000), edit moved)
   for item in plain { expect buffer.at(item) == item }
 }

@@ -2,18 +2,24 @@
 
 import ./storage { Storage }
 
-// The items come in runs that are stored together. `index` is where the next run starts, and `at`
-// is the position in this one.
-pub type Items<T: Owned> { storage: read Storage<T>, index: Size, end: Size, run: Run<T>, at: Size }
-  claim @storage.is_valid() and @run.size() <= @index <= @end <= @storage.length()
-  claim @at <= @run.size() and @run.is_part_of(@storage.items(), @index - @run.size())
+// The items come in segments that are stored together. `index` is where the next segment starts,
+// and `at` is the position in this one.
+pub type Items<T: Owned> {
+  storage: read Storage<T>,
+  index: Size,
+  end: Size,
+  segment: Segment<T>,
+  at: Size,
+}
+  claim @storage.is_valid() and @segment.size() <= @index <= @end <= @storage.length()
+  claim @at <= @segment.size() and @segment.is_part_of(@storage.items(), @index - @segment.size())
 
 // Only one of these has any items.
-data Run<T: Owned> { items: [T] = [], slots: [T?] = [], reversed: [T] = [] }
+data Segment<T: Owned> { items: [T] = [], slots: [T?] = [], reversed: [T] = [] }
 
-spec fn Run.size(self) -> Int { @items.size + @slots.size + @reversed.size }
+spec fn Segment.size(self) -> Int { @items.size + @slots.size + @reversed.size }
 
-spec fn Run.is_part_of(self, whole: List<T>, start: Int) -> Bool {
+spec fn Segment.is_part_of(self, whole: List<T>, start: Int) -> Bool {
   0 <= start <= whole.size - @size()
     and (@size() == @items.size or @size() == @slots.size or @size() == @reversed.size)
     and (every at, item in @items { identical(item, whole[start + at]) })
@@ -22,13 +28,15 @@ spec fn Run.is_part_of(self, whole: List<T>, start: Int) -> Bool {
 }
 
 // The items that `next` has yet to return.
-pub spec fn Items.remaining(self) -> List<T> { @storage.items()[@index - @run.size() + @at..@end] }
+pub spec fn Items.remaining(self) -> List<T> {
+  @storage.items()[@index - @segment.size() + @at..@end]
+}
 
 internal fn items_of<T: Owned>(stored: Storage<T>, start: Size, end: Size) -> Items<T> {
   proved require stored.is_valid() and start <= end <= stored.length()
   claim identical(result.remaining(), stored.items()[start..end])
 
-  Items { storage: stored, index: start, end, run: Run {}, at: 0 }
+  Items { storage: stored, index: start, end, segment: Segment {}, at: 0 }
 }
 
 pub Items<T> is Iterator {
@@ -44,45 +52,45 @@ pub Items<T> is Iterator {
       invariant identical(@remaining(), (old self).remaining())
 
       at = @at
-      if at < @run.items.size {
+      if at < @segment.items.size {
         @at += 1
-        return some(@run.items[at])
+        return some(@segment.items[at])
       }
 
-      if at < @run.slots.size {
+      if at < @segment.slots.size {
         @at += 1
-        return some(@run.slots[at] else panic("a run has no empty slots"))
+        return some(@segment.slots[at] else panic("a segment has no empty slots"))
       }
 
-      if at < @run.reversed.size {
+      if at < @segment.reversed.size {
         @at += 1
-        return some(@run.reversed[@run.reversed.size - 1 - at])
+        return some(@segment.reversed[@segment.reversed.size - 1 - at])
       }
 
       if @index == @end { return none }
-      @run = run_from(@storage, @index, @end)
-      @index += @run.items.size + @run.slots.size + @run.reversed.size
+      @segment = segment_from(@storage, @index, @end)
+      @index += @segment.items.size + @segment.slots.size + @segment.reversed.size
       @at = 0
     }
   }
 }
 
-fn run_from<T: Owned>(stored: Storage<T>, index: Size, end: Size) -> Run<T> {
+fn segment_from<T: Owned>(stored: Storage<T>, index: Size, end: Size) -> Segment<T> {
   proved require stored.is_valid() and index < end <= stored.length()
   claim never panics
   claim 0 < result.size() <= end - index and result.is_part_of(stored.items(), index)
 
   left = end - index
   match stored {
-    :array(items) => Run { items: items[index..end] }
-    :ring(ring) => Run { slots: ring.run_from(index).first_items(left) }
-    :gap_buffer(buffer) => Run { slots: buffer.run_from(index).first_items(left) }
-    :two_stacks(stacks) if index < stacks.gap() => Run {
+    :array(items) => Segment { items: items[index..end] }
+    :ring(ring) => Segment { slots: ring.segment_from(index).first_items(left) }
+    :gap_buffer(buffer) => Segment { slots: buffer.segment_from(index).first_items(left) }
+    :two_stacks(stacks) if index < stacks.gap() => Segment {
       items: stacks.before_gap()[index..].first_items(left),
     }
-    :two_stacks(stacks) => Run {
+    :two_stacks(stacks) => Segment {
       reversed: stacks.after_gap_reversed()[stacks.size() - end..stacks.size() - index],
     }
-    :tree(tree) => Run { items: tree.run_from(index).first_items(left) }
+    :tree(tree) => Segment { items: tree.segment_from(index).first_items(left) }
   }
 }

@@ -176,7 +176,7 @@ spec fn has_shape_of(span: Span, was: Span) -> Bool {
 // A new tree is finished up to its top level, whose nodes are these.
 pub spec fn Outline.is_built_up_to(self, level: [Child<NodeId>]) -> Bool {
   @is_linked()
-    and @branches.is_packed()
+    and @branches.has_no_vacancies()
     and is_level(level, @height + 1, @size + 1)
     and (every number in 0..@branches.spans.size { @branches.span(number).height <= @height })
     and (every at, node in level {

@@ -157,14 +157,14 @@ pub spec fn Pool.has_room_for(self, span: Span) -> Bool {
 }
 
 pub fn Pool.new(room: Size) -> Pool<C> {
-  claim result.spans.size == 0 and result.is_packed()
+  claim result.spans.size == 0 and result.has_no_vacancies()
 
   var nodes = List<Node<C>>()
   nodes.reserve_exact(room)
   Pool { nodes, vacant: [], spans: proof_only([]) }
 }
 
-pub spec fn Pool.is_packed(self) -> Bool { @vacant.is_empty() }
+pub spec fn Pool.has_no_vacancies(self) -> Bool { @vacant.is_empty() }
 
 pub inline fn Pool.at(self, id: NodeId) -> read Node<C> { @nodes[id.number] }
 
@@ -272,7 +272,9 @@ fn Pool.add_empty<C: Owned + Blank>(edit self, height: Size) -> NodeId {
   claim not (old self).span(result.number).is_used() and not @span(result.number).is_used()
   claim result.number < @nodes.size and not @vacant.has(result)
   claim @nodes[result.number].starts.nowhere() == nowhere_at(height)
-  claim if (old self).is_packed() { @is_packed() and result.number == old @nodes.size }
+  claim if (old self).has_no_vacancies() {
+    @has_no_vacancies() and result.number == old @nodes.size
+  }
 
   if @vacant.pop() is some(id) {
     @nodes[id.number].starts = Starts.new(height)
@@ -301,7 +303,9 @@ internal fn Pool.add_parent<C: Owned + Blank>(
   claim @differs_only_at(old self, result.number, result.number)
   claim not (old self).span(result.number).is_used() and @span(result.number) == span
   claim every at, child in old children { identical(@child(result.number, at), child.value) }
-  claim if (old self).is_packed() { @is_packed() and result.number == old @spans.size }
+  claim if (old self).has_no_vacancies() {
+    @has_no_vacancies() and result.number == old @spans.size
+  }
 
   id = @add_empty(height)
   fill(edit @nodes[id.number], edit children)
@@ -357,7 +361,7 @@ pub spec fn Pool.has_added_level(
   height: Int,
   end: Int,
 ) -> Bool {
-  @is_packed()
+  @has_no_vacancies()
     and @starts_with(was)
     and @spans.size == was.spans.size + parents.size
     and parents.size == max(children.size / branch_width, 1)
@@ -382,7 +386,7 @@ internal fn Pool.add_level<C: Owned + Blank>(
   spec level = old children
   spec added = old @spans.size
 
-  proved require @is_packed() and is_level(children, height, end)
+  proved require @has_no_vacancies() and is_level(children, height, end)
   proved require every number in 0..@spans.size { @span(number).height < height }
   claim never panics
   claim @has_added_level(old self, result, level, height, end)
@@ -390,7 +394,7 @@ internal fn Pool.add_level<C: Owned + Blank>(
   count = max(children.size / branch_width, 1)
   var parents = List<Child<NodeId>>()
   for next in 0..count {
-    invariant @is_packed() and @starts_with(old self) and @spans.size == added + next
+    invariant @has_no_vacancies() and @starts_with(old self) and @spans.size == added + next
     invariant parents.size == next and children.size == level.size
     invariant next == count
       or every at in next * branch_width..level.size { identical(children[at], level[at]) }

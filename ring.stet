@@ -4,7 +4,7 @@
 import ./moves { Moved, count_moves }
 import ./order { is_cut, is_insertion, is_overwrite, is_paste }
 import ./slots {
-  Fit, Packed, distance, growth_for, insert_empty, list_for, put_items, take_item, take_items,
+  Fit, SlotRow, distance, growth_for, insert_empty, list_for, put_items, take_item, take_items,
   wrapped,
 }
 
@@ -27,26 +27,26 @@ spec fn Ring.position_of(self, index: Int) -> Int {
   if @start + index < @slots.size { @start + index } else { @start + index - @slots.size }
 }
 
-internal fn Ring.of(take packed: Packed<T>) -> Ring<T> {
-  proved require packed.is_valid()
+internal fn Ring.of(take row: SlotRow<T>) -> Ring<T> {
+  proved require row.is_valid()
   claim never panics
-  claim identical(result.items(), (old packed).items())
+  claim identical(result.items(), (old row).items())
 
-  Packed { slots, size } = take packed
+  SlotRow { slots, size } = take row
   Ring { slots, start: 0, size }
 }
 
 pub fn Ring.slot_count(self) -> Size { @slots.size }
 
 // This moves the empty slots too, and a ring that was once long still has all of its slots.
-pub fn Ring.into_packed(take self, edit moved: Moved) -> Packed<T> {
+pub fn Ring.into_slot_row(take self, edit moved: Moved) -> SlotRow<T> {
   claim never panics
   claim result.is_valid() and identical(result.items(), old @items())
   claim moved.items == old moved.items + old @slot_count()
 
   @slots.rotate_left(@start)
   count_moves(edit moved, @slots.size)
-  Packed { size: @size, slots: take @slots }
+  SlotRow { size: @size, slots: take @slots }
 }
 
 pub fn Ring.into_list(take self, edit moved: Moved, fit: Fit = :roomy) -> List<T> {
@@ -76,7 +76,7 @@ pub inline fn Ring.at(self, index: Size) -> edit T {
 }
 
 // Returns an item's slot, and those of the items that are stored right after it.
-pub fn Ring.run_from(self, index: Size) -> [T?] {
+pub fn Ring.segment_from(self, index: Size) -> [T?] {
   @slots[@slot_of(index)..].first_items(@size - index)
 }
 

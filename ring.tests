@@ -3,7 +3,7 @@ import ./moves { no_moves }
 test "it agrees with a list wherever it starts and the edits are" {
   var moved = no_moves()
   var plain: List<Text> = ["a", "b", "c", "d", "e", "f"]
-  var ring = Ring<Text>.of(Packed.of(plain, edit moved))
+  var ring = Ring<Text>.of(SlotRow.of(plain, edit moved))
   for _ in 0..each(0..14) {
     first = ring.remove(0, edit moved)
     ring.insert(5, first, edit moved)
@@ -27,7 +27,7 @@ test "it agrees with a list wherever it starts and the edits are" {
 test "it agrees with a list wherever it starts and the blocks are" {
   var moved = no_moves()
   var plain: List<Text> = ["a", "b", "c", "d"]
-  var ring = Ring<Text>.of(Packed.of(plain, edit moved))
+  var ring = Ring<Text>.of(SlotRow.of(plain, edit moved))
   for _ in 0..each(0..12) {
     first = ring.remove_range(0, 1, edit moved)
     ring.insert_all(3, first, edit moved)

@@ -3,21 +3,21 @@
 import ./moves { Moved, count_moves }
 
 // The items in order, and then the empty slots.
-pub data Packed<T: Owned> { slots: List<T?>, size: Size }
+pub data SlotRow<T: Owned> { slots: List<T?>, size: Size }
 
-pub spec fn Packed.is_valid(self) -> Bool {
+pub spec fn SlotRow.is_valid(self) -> Bool {
   @slots.size > 0
     and @size <= @slots.size
     and every at in 0..@slots.size { (@slots[at] is none) == (at >= @size) }
 }
 
-pub spec fn Packed.holds(self, items: List<T>) -> Bool {
+pub spec fn SlotRow.holds(self, items: List<T>) -> Bool {
   @is_valid()
     and items.size == @size
     and every at in 0..@size { identical(@slots[at], some(items[at])) }
 }
 
-pub spec fn Packed.items(self) -> List<T> {
+pub spec fn SlotRow.items(self) -> List<T> {
   require @is_valid()
   claim @holds(result)
 
@@ -26,7 +26,7 @@ pub spec fn Packed.items(self) -> List<T> {
 
 const fewest_spare = 8
 
-pub fn Packed.of(take items: List<T>, edit moved: Moved) -> Packed<T> {
+pub fn SlotRow.of(take items: List<T>, edit moved: Moved) -> SlotRow<T> {
   claim never panics
   claim result.is_valid() and identical(result.items(), old items)
   claim moved.items == old moved.items + old items.size
@@ -43,7 +43,7 @@ pub fn Packed.of(take items: List<T>, edit moved: Moved) -> Packed<T> {
     count_moves(edit moved, 1)
   }
 
-  Packed { slots, size }
+  SlotRow { slots, size }
 }
 
 pub inline fn take_item<T: Owned>(edit slots: [T?], at: Int, edit moved: Moved) -> T {

@@ -15,7 +15,7 @@ import ./moves { Moved, count_moves, no_moves }
 import ./order { is_cut, is_insertion, is_overwrite, is_part, is_paste }
 import ./overflow { overflowed }
 import ./ring { Ring }
-import ./slots { Packed }
+import ./slots { SlotRow }
 import ./tree { Tree }
 import ./tree_limits { is_small, max_extra_moves }
 import ./two_stacks { TwoStacks }
@@ -45,10 +45,10 @@ pub fn Storage.of(take items: List<T>, layout: Layout, gap: Size, edit moved: Mo
 
   match layout {
     :array => :array(items)
-    :ring => :ring(Ring.of(Packed.of(items, edit moved)))
+    :ring => :ring(Ring.of(SlotRow.of(items, edit moved)))
     :gap_buffer if items.size > longest_in_slots =>
       :two_stacks(TwoStacks.of(items, gap, edit moved))
-    :gap_buffer => :gap_buffer(GapBuffer.of(Packed.of(items, edit moved), gap, edit moved))
+    :gap_buffer => :gap_buffer(GapBuffer.of(SlotRow.of(items, edit moved), gap, edit moved))
     :tree => :tree(Box.of(Tree.of(items, edit moved)))
   }
 }
@@ -91,8 +91,8 @@ internal fn Storage.convert(edit self, layout: Layout, gap: Size, edit moved: Mo
 
   self = match take replace(edit self, :array([])) {
     :ring(ring) if layout == :gap_buffer and ring.slot_count() <= longest_in_slots =>
-      :gap_buffer(GapBuffer.of(ring.into_packed(edit moved), gap, edit moved))
-    :gap_buffer(buffer) if layout == :ring => :ring(Ring.of(buffer.into_packed(edit moved)))
+      :gap_buffer(GapBuffer.of(ring.into_slot_row(edit moved), gap, edit moved))
+    :gap_buffer(buffer) if layout == :ring => :ring(Ring.of(buffer.into_slot_row(edit moved)))
     other => Storage.of(other.into_list(edit moved), layout, gap, edit moved)
   }
 }
@@ -167,7 +167,7 @@ internal fn Storage.peek(self, index: Size) -> read T {
     :ring(ring) => ring.at(index)
     :gap_buffer(buffer) => buffer.at(index)
     :two_stacks(stacks) => stacks.at(index)
-    :tree(tree) => tree.run_from(index)[0]
+    :tree(tree) => tree.segment_from(index)[0]
   }
 }
 

@@ -122,7 +122,7 @@ internal fn Tree.into_list(take self, edit moved: Moved) -> List<T> {
 }
 
 // Returns the item at an index, and those that are stored right after it.
-internal simd fn Tree.run_from(self, index: Size) -> [T] {
+internal simd fn Tree.segment_from(self, index: Size) -> [T] {
   proved require @is_valid() and index < @size
   claim never panics
   claim result.size > 0 and is_part(result, @items(), index, index + result.size)

@@ -357,7 +357,7 @@ proof fn twigs_are_built<T: Owned>(
   spec size = others.before.size
 
   require was.spans.size == 0 and twigs.has_added_level(was, level, leaves, 0, size + 1)
-  require branches.spans.size == 0 and branches.is_packed() and not others.has_finger
+  require branches.spans.size == 0 and branches.has_no_vacancies() and not others.has_finger
   require chunks.are_cut_from(leaves, others.before)
 
   claim Outline { root: 0, height: 0, size, twigs: twigs.spans, branches }.is_built_up_to(level)
