@@ -170,8 +170,6 @@ pub inline fn Pool.at(self, id: NodeId) -> read Node<C> { @nodes[id.number] }
 
 pub inline fn Pool.child_of(self, id: NodeId, at: Int) -> edit C { @nodes[id.number].children[at] }
 
-pub fn Pool.used(self) -> Size { @nodes.size - @vacant.size }
-
 // Returns which of a node's children holds an offset, and the offset within that child.
 internal inline fn Pool.find(self, id: NodeId, offset: Int) -> (Int, Int) {
   spec span = @span(id.number)

@@ -2,9 +2,8 @@
 // That covers a split, where the right one is new, and a join, where it may be left unused. The
 // last lemmas are for a change in a twig's chunks, and in the root.
 
-import ./outline { Outline, has_one_parent, node_is_wide, nodes_are_apart }
-import ./pool { Pool }
-import ./spans { Span, are_apart }
+import ./outline { Outline, has_one_parent, node_is_wide }
+import ./spans { are_apart }
 
 // The left neighbor is the parent's child at `at`, and `height` is the neighbors'. `regrouped` is
 // the tree before the parent has been told.

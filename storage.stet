@@ -5,19 +5,18 @@
 
 part storage_blocks, storage_specs
 
-import ./accounts { own_moves, shifts, splice_shifts }
 import ./array
 import ./costs { Cost }
-import ./estimates { Operation, Splice, conversion_overhead }
+import ./estimates { Operation, conversion_overhead }
 import ./gap_buffer { GapBuffer }
 import ./layouts { Layout }
 import ./moves { Moved, count_moves, no_moves }
-import ./order { is_cut, is_insertion, is_overwrite, is_part, is_paste }
+import ./order { is_insertion }
 import ./overflow { overflowed }
 import ./ring { Ring }
 import ./slots { SlotRow }
 import ./tree { Tree }
-import ./tree_limits { is_small, max_extra_moves }
+import ./tree_limits { is_small }
 import ./two_stacks { TwoStacks }
 
 // A gap buffer of up to this many items is kept in slots, and a longer one as two stacks. Putting

@@ -2,6 +2,9 @@
 
 part of storage
 
+import ./estimates { Splice }
+import ./order { is_cut, is_overwrite, is_part, is_paste }
+
 // Overwrites as much of a range as it can, and then inserts or removes the rest. Returns the old
 // items.
 internal fn Storage.replace_range(

@@ -2,6 +2,10 @@
 
 part of storage
 
+import ./accounts { own_moves, shifts, splice_shifts }
+import ./estimates { Splice }
+import ./tree_limits { max_extra_moves }
+
 pub spec fn Storage.items(self) -> List<T> {
   opaque
 

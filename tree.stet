@@ -7,27 +7,23 @@ part tree_block_proofs, tree_blocks, tree_proofs, tree_specs
 import ./array
 import ./chunks
 import ./costs { Cost }
-import ./moves { Moved, count_moves, no_moves }
+import ./moves { Moved, count_moves }
 import ./new_tree { branch_width, chunk_width }
 import ./nodes { NodeId }
-import ./order { is_cut, is_insertion, is_overwrite, is_part, is_paste }
+import ./order { is_insertion, is_part }
 import ./outline {
-  Outline, all_have_good_chunks, can_join, child_is_linked, chunk_size, chunks_are_apart,
-  has_good_chunks, has_one_parent, is_good_width, is_lone, is_mended, level_is_built,
-  chunk_is_between_cuts, counts_keep_balance, is_cut_at, keeps_cuts, node_is_narrow, node_is_wide,
-  node_survives, nodes_are_apart,
+  Outline, can_join, child_is_linked, chunk_size, chunks_are_apart, is_good_width, is_mended,
+  keeps_cuts, level_is_built,
 }
-import ./overflow { grown, overflowed, resized }
-import ./pool { Child, Pool, cut_at, is_level }
+import ./overflow { overflowed, resized }
+import ./pool { Child, Pool }
 import ./regrouping {
   Regrouping, pair_is_sound, regrouping_keeps_balance, regrouping_keeps_links, root_is_added,
-  root_is_removed, twig_keeps_links,
+  root_is_removed,
 }
-import ./spans { Span, are_apart, cut_after, is_level_moved, widest_child }
-import ./starts { Change, lanes, max_narrow_height, nowhere_at }
-import ./tree_limits {
-  is_small, max_chunk_moves, max_extra_moves, max_mend_moves, max_search_lookups,
-}
+import ./spans { Span }
+import ./starts { Change, lanes }
+import ./tree_limits { is_small, max_mend_moves, max_search_lookups }
 
 // Twigs are the nodes that hold chunks. `height` is the number of levels of branches above them.
 pub type Tree<T: Owned> {

@@ -1,5 +1,6 @@
 import random
 import ./moves { no_moves }
+import ./pool { nodes_in_use }
 
 // Checks the starts and widths under a node, and returns how many items it has.
 fn checked_size(tree: Tree<Int>, id: NodeId, height: Size) -> Int {
@@ -81,7 +82,7 @@ test "it stays balanced and in order as it grows to four levels and empties agai
   }
 
   expect tree.height == 0 and tree.twigs.at(tree.root).count == 1
-  expect tree.twigs.used() == 1 and tree.branches.used() == 0
+  expect nodes_in_use(tree.twigs) == 1 and nodes_in_use(tree.branches) == 0
 }
 
 test "the items that a split or a join moves are counted" {

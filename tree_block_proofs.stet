@@ -2,6 +2,8 @@
 
 part of tree
 
+import ./outline { all_have_good_chunks, chunk_is_between_cuts, is_cut_at, nodes_are_apart }
+
 // Every twig but one has the chunks that it had, and has moved along if it's after that one.
 spec fn are_moved_around<T: Owned>(
   twigs: Pool<List<T>>,

@@ -7,6 +7,13 @@
 
 part of tree
 
+import ./moves { no_moves }
+import ./order { is_cut, is_overwrite, is_paste }
+import ./outline { chunk_is_between_cuts, counts_keep_balance }
+import ./overflow { grown }
+import ./regrouping { twig_keeps_links }
+import ./tree_limits { max_chunk_moves, max_extra_moves }
+
 // Swaps a block's items with those from `start` on.
 internal fn Tree.overwrite(edit self, start: Size, edit block: [T], edit cost: Cost) {
   spec items = old @items()

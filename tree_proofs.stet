@@ -2,6 +2,11 @@
 
 part of tree
 
+import ./outline { all_have_good_chunks, has_good_chunks, is_cut_at, node_is_narrow, node_survives }
+import ./regrouping { twig_keeps_links }
+import ./spans { are_apart, cut_after, is_level_moved }
+import ./starts { max_narrow_height, nowhere_at }
+
 // What the tree's rules say of one chunk.
 proof fn chunk_is_sound<T: Owned>(tree: Tree<T>, number: Int, at: Int, loose: Int) {
   spec span = tree.twigs.span(number)

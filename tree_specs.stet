@@ -2,6 +2,8 @@
 
 part of tree
 
+import ./outline { has_good_chunks, is_cut_at, is_lone }
+
 // The items that come before and after the finger's chunk. If the finger is lifted, they all count
 // as before it. The chunk's own items are left out, because a caller of `at` can change them.
 spec data Others<T: Owned> { before: List<T>, after: List<T> = [], has_finger: Bool = false }

@@ -4,8 +4,8 @@
 // each call and layout gets straight-line code of its own.
 
 import ./accounts {
-  Accounts, Books, Estimates, Gain, Work, cost_of_converting, estimate, gain_of, is_edit,
-  splice_estimate, work_in,
+  Accounts, Estimates, Gain, Work, cost_of_converting, estimate, gain_of, is_edit, splice_estimate,
+  work_in,
 }
 import ./costs { Cost, Count }
 import ./estimates {
