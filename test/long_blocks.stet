@@ -2,7 +2,8 @@
 // tree up and down through its heights.
 
 import tuninglist { Layout }
-import ../tests/pair { Blocks, Pair, Spot }
+import ../tests/pair { Pair }
+import ../tests/steps { Blocks, Spot }
 
 fn main() {
   for layout in Layout.all {

@@ -1,6 +1,7 @@
 // Compares a list of a million items with its plain version, through every kind of use.
 
-import ../tests/pair { Calls, Pair, Spot }
+import ../tests/pair { Pair }
+import ../tests/steps { Calls, Spot }
 
 fn main() {
   var lists = Pair.new(1_000_000)

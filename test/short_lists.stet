@@ -3,7 +3,8 @@
 
 import random { Rng }
 import tuninglist { Layout, TuningList }
-import ../tests/pair { Calls, Manner, Pair, Spot, Step }
+import ../tests/pair { Manner, Pair }
+import ../tests/steps { Calls, Spot, Step }
 
 fn main() {
   var rng = random.new(1)

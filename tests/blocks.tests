@@ -175,9 +175,9 @@ test "an edit with nothing to do changes nothing, but removing everything is cou
   ]
 }
 
-type Call = insert_all | remove_range | replace_range | iter_range
+type RangeCall = insert_all | remove_range | replace_range | iter_range
 
-fn panics(layout: Layout, call: Call, start: Int, end: Int) -> Bool {
+fn panics(layout: Layout, call: RangeCall, start: Int, end: Int) -> Bool {
   tasks.isolated(() => {
     var list = numbers(10)
     list.lock(layout)
@@ -198,13 +198,13 @@ test "a range that isn't in the list panics, even if there's nothing to do" {
   sim.allow_panics(30)
   layout = each(Layout.all)
   for index in [-1, 11] { expect panics(layout, :insert_all, index, index) }
-  for call in [Call.remove_range, :replace_range, :iter_range] {
+  for call in [RangeCall.remove_range, :replace_range, :iter_range] {
     for (start, end) in [(5, 4), (-1, 2), (8, 11), (11, 11), (-1, -1), (0, Int.min_value())] {
       expect panics(layout, call, start, end)
     }
   }
 
-  for call in Call.all { expect not panics(layout, call, 10, 10) }
+  for call in RangeCall.all { expect not panics(layout, call, 10, 10) }
 }
 
 test "a tree moves little more than the block, however long that is" {

@@ -1,32 +1,25 @@
 // Runs generated steps on a list, and checks each against a plain list and an audit of its costs.
 
-import random
 import tuninglist { Layout, Switch, TuningList }
+import ./steps { BlockEdit, Call, Picker, Step, Steps, block_edits_per_step }
 
-type Spot = front | back | third | anywhere
-type Call = get | set | insert | remove
+type Event = call(Call, Int) | block_edit(BlockEdit) | lock(Layout) | unlock | clear | pack
 
-// Calls come in bursts, since a single one seldom causes a switch.
-type Step = burst(Call, Spot, u8) | lock(Layout) | unlock | start_from(Layout) | clear | pack
-type Steps = List<Step> where it.size <= 24
-
-type Event = call(Call, Int) | lock(Layout) | unlock | clear | pack
-
-fn events_of(steps: [Step], first_size: Int) -> List<Event> {
-  var events = List<Event>(), size = first_size, rng = random.new(3)
+// Each call and block edit among these is counted as one operation.
+fn events_of(steps: [Step], first_size: Size) -> List<Event> {
+  var events = List<Event>(), size = first_size, picker = Picker(3)
   for step in steps {
     match step {
-      :burst(call, spot, repeats) => for _ in 0..=Int(repeats) {
-        choices = if call == :insert { size + 1 } else { size }
-        if choices == 0 { break }
-        events.push(:call(call, match spot {
-          :front => 0
-          :back => choices - 1
-          :third => choices / 3
-          :anywhere => rng.below(choices)
-        }))
-
+      :burst(calls, spot, repeats) => for _ in 0..=Int(repeats) {
+        (call, index) = picker.call(calls, spot, size) else continue
+        events.push(:call(call, index))
         size += Int(call == :insert) - Int(call == :remove)
+      }
+      :blocks(blocks, spot, length) => for _ in 0..block_edits_per_step {
+        picked = picker.block_edit(blocks, spot, length.longest, size)
+        if picked.start == picked.end and picked.added == 0 { continue }
+        events.push(:block_edit(picked))
+        size += picked.added - (picked.end - picked.start)
       }
       :lock(layout) => events.push(:lock(layout))
       :unlock => events.push(:unlock)
@@ -42,33 +35,40 @@ fn events_of(steps: [Step], first_size: Int) -> List<Event> {
   events
 }
 
-// Returns the item that was read, replaced or removed.
-fn apply<T: Owned + Copy>(edit list: TuningList<T>, event: Event, take item: T) -> T? {
+// Returns the items that were read, replaced or removed.
+fn apply<T: Owned + Copy>(edit list: TuningList<T>, event: Event, take item: T) -> List<T> {
   match event {
-    :call(:get, index) => return list.get(index)
-    :call(:set, index) => return some(list.set(index, item))
+    :call(:get, index) => return [list.get(index) else panic("the index is in range")]
+    :call(:set, index) => return [list.set(index, item)]
     :call(:insert, index) => list.insert(index, item)
-    :call(:remove, index) => return some(list.remove(index))
+    :call(:remove, index) => return [list.remove(index)]
+    :block_edit(BlockEdit { start, end, added }) =>
+      return list.replace_range(start, end, List.filled(added, item))
     :lock(layout) => list.lock(layout)
     :unlock => list.unlock()
     :clear => list.clear()
     :pack => list.pack()
   }
 
-  none
+  []
 }
 
-fn apply_plainly(edit plain: List<Int>, event: Event, item: Int) -> Int? {
+fn apply_plainly(edit plain: List<Int>, event: Event, item: Int) -> List<Int> {
   match event {
-    :call(:get, index) => return plain[index]
-    :call(:set, index) => return replace(edit plain[index], item)
+    :call(:get, index) => return [plain[index]]
+    :call(:set, index) => return [replace(edit plain[index], item)]
     :call(:insert, index) => plain.insert(index, item)
-    :call(:remove, index) => return plain.remove(index)
+    :call(:remove, index) => return [plain.remove(index)]
+    :block_edit(BlockEdit { start, end, added }) => {
+      replaced = copy plain[start..end]
+      plain.replace_range(start, end, List.filled(added, item))
+      return replaced
+    }
     :lock(_) | :unlock | :pack => {}
     :clear => plain.clear()
   }
 
-  none
+  []
 }
 
 test "the items are always those of a plain list" (tens: u8, steps: Steps) {
@@ -147,7 +147,7 @@ test "it switches exactly when an audit of its costs says so" (tens: u8, steps: 
     source = list.layout()
     _ = apply(edit list, event, 0)
     match event {
-      :call(_, _) => audit.add(reading_of(list))
+      :call(_, _) | :block_edit(_) => audit.add(reading_of(list))
       :lock(layout) => locked = layout
       :unlock => locked = none
       :clear => {}
@@ -174,7 +174,7 @@ test "it switches exactly when an audit of its costs says so" (tens: u8, steps: 
     expect list.costs().switching <= list.costs().spent.total()
     for layout in Layout.all {
       expect list.savings(layout).amount() == audit.savings(layout)
-      if event is :call(_, _) and locked is none {
+      if event is :call(_, _) | :block_edit(_) and locked is none {
         expect audit.savings(layout) <= list.conversion_cost(layout)
       }
     }

@@ -1,29 +1,13 @@
 // Makes the same calls on a list and on its plain version, and panics if any answer differs.
 
-import random { Rng }
 import tuninglist { Layout, TuningList }
 import ./plain/plain_list { PlainList }
-
-pub type Spot = front | back | ends | cursor | anywhere
-pub type Calls = gets | sets | inserts | removals | edits | mixed
-pub type Blocks = pastes | cuts | overwrites | replacements
-pub type Length = short | medium | long
-
-pub type Step =
-  | burst(Calls, Spot, u8)
-  | blocks(Blocks, Spot, Length)
-  | lock(Layout)
-  | unlock
-  | start_from(Layout)
-  | clear
-  | pack
+import ./steps { BlockEdit, Blocks, Call, Calls, Picker, Spot, Step, block_edits_per_step }
 
 // How the list is called. An edit at an end can give its index, or be a push or a pop. One that's
 // `interrupted` goes by the ends, with calls that change nothing in between. One that goes
 // `by_blocks` is a block of one. The plain version is always just given the index.
 pub type Manner = either_way | by_index | by_ends | interrupted | by_blocks
-
-type Call = get | set | insert | remove
 
 type IdleCall =
   | restate_lock
@@ -38,20 +22,19 @@ pub type Pair {
   pub readonly tuned: TuningList<Int>,
   plain: PlainList<Int>,
   manner: Manner,
-  rng: Rng,
-  cursor: Int = 0,
+  picker: Picker,
 }
 
 pub fn Pair.new(size: Size, manner: Manner = :either_way) -> Pair {
   items = List.filled_by(size, index => index)
-  Pair { tuned: TuningList.of(items), plain: PlainList.of(items), manner, rng: random.new(size) }
+  Pair { tuned: TuningList.of(items), plain: PlainList.of(items), manner, picker: Picker(size) }
 }
 
 // Compares the accounts after every call.
 pub fn Pair.take_step(edit self, step: Step) {
   match step {
     :burst(calls, spot, repeats) => for _ in 0..=Int(repeats) { @run(calls, spot, 1) }
-    :blocks(blocks, spot, length) => @run_blocks(blocks, spot, [3, 150, 1500][Int(length)], 5)
+    :blocks(blocks, spot, length) => @run_blocks(blocks, spot, length.longest, block_edits_per_step)
     :lock(layout) => @lock(layout)
     :unlock => @unlock()
     :start_from(layout) => {
@@ -84,17 +67,7 @@ fn Pair.unlock(edit self) {
 // Only compares the accounts at the end.
 pub fn Pair.run(edit self, calls: Calls, spot: Spot, count: Int) {
   for _ in 0..count {
-    call: Call = match calls {
-      :gets => :get
-      :sets => :set
-      :inserts => :insert
-      :removals => :remove
-      :edits => if @rng.below(2) == 0 { :insert } else { :remove }
-      :mixed => Call.all[@rng.below(Call.all.size)]
-    }
-
-    choices = @plain.size() + Int(call == :insert)
-    if choices > 0 { @make_call(call, @pick_index(spot, choices)) }
+    if @picker.call(calls, spot, @plain.size()) is some((call, index)) { @make_call(call, index) }
   }
 
   @compare_accounts()
@@ -103,38 +76,18 @@ pub fn Pair.run(edit self, calls: Calls, spot: Spot, count: Int) {
 // Edits blocks of up to this many items, and compares the accounts after each.
 pub fn Pair.run_blocks(edit self, blocks: Blocks, spot: Spot, longest: Size, count: Int) {
   for _ in 0..count {
-    width = if blocks == :pastes { 0 } else { min(@rng.below(longest + 1), @plain.size()) }
-    added = match blocks {
-      :cuts => 0
-      :overwrites => width
-      :pastes | :replacements => @rng.below(longest + 1)
-    }
-
-    start = @pick_index(spot, @plain.size() - width + 1)
-    first_item = -@rng.below(1_000_000)
+    BlockEdit { start, end, added } = @picker.block_edit(blocks, spot, longest, @plain.size())
+    first_item = -@picker.rng.below(1_000_000)
     block = List.filled_by(added, at => first_item - at)
-    replaced = @plain.replace_range(start, start + width, block)
-    same("iter_range", @tuned.iter_range(start, start + width).map(item => Int(item)) == replaced)
-    same("replace_range", @tuned.replace_range(start, start + width, block) == replaced)
+    replaced = @plain.replace_range(start, end, block)
+    same("iter_range", @tuned.iter_range(start, end).map(item => Int(item)) == replaced)
+    same("replace_range", @tuned.replace_range(start, end, block) == replaced)
     @compare_accounts()
   }
 }
 
-fn Pair.pick_index(edit self, spot: Spot, choices: Int) -> Int {
-  match spot {
-    :front => 0
-    :back => choices - 1
-    :ends => @rng.below(2) * (choices - 1)
-    :anywhere => @rng.below(choices)
-    :cursor => {
-      @cursor = if @rng.below(200) == 0 { @rng.below(choices) } else { @cursor + @rng.below(3) - 1 }
-      @cursor.floor_mod(choices)
-    }
-  }
-}
-
 fn Pair.make_call(edit self, call: Call, index: Int) {
-  item = -@rng.below(1_000_000)
+  item = -@picker.rng.below(1_000_000)
   size = @plain.size()
   by_ends = match @manner {
     :either_way => item % 4 != 0
@@ -178,9 +131,11 @@ fn Pair.make_call(edit self, call: Call, index: Int) {
     }
   }
 
-  nearby = index + @rng.below(300) - 150
+  nearby = index + @picker.rng.below(300) - 150
   same("peek", @tuned.peek(nearby) == @plain.peek(nearby))
-  if @manner == :interrupted { @change_nothing(IdleCall.all[@rng.below(IdleCall.all.size)]) }
+  if @manner == :interrupted {
+    @change_nothing(IdleCall.all[@picker.rng.below(IdleCall.all.size)])
+  }
 }
 
 fn Pair.change_nothing(edit self, call: IdleCall) {
@@ -197,7 +152,7 @@ fn Pair.change_nothing(edit self, call: IdleCall) {
     }
     :clear_nothing => if list.is_empty() { list.clear() }
     :splice_nothing => {
-      index = @rng.below(list.size() + 1)
+      index = @picker.rng.below(list.size() + 1)
       same("replace_range", list.replace_range(index, index, []).is_empty())
     }
     :pack_in_place => if list.layout() == :array or list.is_locked() { list.pack() }

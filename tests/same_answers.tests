@@ -1,9 +1,8 @@
 // Every item, count and switch is what the plain version gives.
 
 import tuninglist { Layout }
-import ./pair { Blocks, Calls, Manner, Pair, Spot, Step }
-
-type Steps = List<Step> where it.size <= 24
+import ./pair { Manner, Pair }
+import ./steps { Blocks, Calls, Spot, Step, Steps }
 
 test "generated steps on a short list" (size: u8, steps: Steps) { compare(size, steps) }
 
