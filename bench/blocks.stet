@@ -2,6 +2,7 @@
 
 import random
 import tuninglist { Layout, TuningList }
+import ./timing { print_row, time_rounds }
 
 const size = 100_000
 const width = 1000
@@ -20,25 +21,20 @@ fn Workload.spots(self, edit rng: random.Rng) -> (Int, Int) {
 }
 
 // Returns the nanoseconds per round. Each round is given the block that the last one returned.
-fn time_rounds(workload: Workload, round: fn(Int, Int, take List<Int>) -> List<Int>) -> Int {
-  var rng = random.new(1), rounds = 0, block = List.filled(width, 1)
-  start = Clock.monotonic()
-  while Clock.monotonic() - start < time_per_run {
-    for _ in 0..=rounds {
-      (pasted, cut) = workload.spots(edit rng)
-      block = round(pasted, cut, block)
-    }
-
-    rounds += rounds + 1
-  }
+fn time_pasting(workload: Workload, round: fn(Int, Int, take List<Int>) -> List<Int>) -> Int {
+  var block = List.filled(width, 1)
+  timed = time_rounds(time_per_run, (edit rng) => {
+    (pasted, cut) = workload.spots(edit rng)
+    block = round(pasted, cut, block.take())
+  })
 
   if block.sum() != width { panic("every item is 1") }
-  (Clock.monotonic() - start).micros() * 1000 / rounds
+  timed.nanos_per_round
 }
 
 fn time_plain(workload: Workload) -> Int {
   var list = List.filled(size, 1)
-  time_rounds(workload, (pasted, cut, take block) => {
+  time_pasting(workload, (pasted, cut, take block) => {
     if workload == :overwriting {
       replaced = copy list[pasted..pasted + width]
       list.replace_range(pasted, pasted + width, block)
@@ -60,7 +56,7 @@ fn list_in(locked: Layout?) -> TuningList<Int> {
 
 fn time_blocks(workload: Workload, locked: Layout?) -> Int {
   var list = list_in(locked)
-  time_rounds(workload, (pasted, cut, take block) => {
+  time_pasting(workload, (pasted, cut, take block) => {
     if workload == :overwriting { return list.replace_range(pasted, pasted + width, block) }
     list.insert_all(pasted, block)
     list.remove_range(cut, cut + width)
@@ -69,7 +65,7 @@ fn time_blocks(workload: Workload, locked: Layout?) -> Int {
 
 fn time_loops(workload: Workload, locked: Layout?) -> Int {
   var list = list_in(locked)
-  time_rounds(workload, (pasted, cut, take block) => {
+  time_pasting(workload, (pasted, cut, take block) => {
     if workload == :overwriting {
       return List.filled_by(width, at => list.set(pasted + at, block[at]))
     }
@@ -77,10 +73,6 @@ fn time_loops(workload: Workload, locked: Layout?) -> Int {
     for at, item in block { list.insert(pasted + at, item) }
     List.filled_by(width, _ => list.remove(cut))
   })
-}
-
-fn print_row(label: Str, cells: [Text]) {
-  Console.print(label.pad_end(20) + cells.map(cell => cell.pad_start(13)).join(""))
 }
 
 fn main() {

@@ -3,6 +3,7 @@
 
 import random
 import tuninglist { Layout, TuningList }
+import ./timing { print_row, time_rounds }
 
 const time_per_run = 300ms
 
@@ -19,23 +20,19 @@ fn Workload.edits(self, size: Int, edit rng: random.Rng) -> (Int, Int)? {
   }
 }
 
-// Returns the nanoseconds per round. The batches double, so that the clock is seldom read.
-fn time_rounds(round: fn(edit random.Rng) -> Int) -> Int {
-  var rng = random.new(1), rounds = 0, sum = 0
-  start = Clock.monotonic()
-  while Clock.monotonic() - start < time_per_run {
-    for _ in 0..=rounds { sum += round(edit rng) }
-    rounds += rounds + 1
-  }
+// Returns the nanoseconds per round. Each round returns the item that it read or removed.
+fn time_items(round: fn(edit random.Rng) -> Int) -> Int {
+  var sum = 0
+  timed = time_rounds(time_per_run, (edit rng) => { sum += round(edit rng) })
 
   // Using the items keeps the compiler from dropping the reads.
-  if sum != rounds { panic("every item is 1") }
-  (Clock.monotonic() - start).micros() * 1000 / rounds
+  if sum != timed.rounds { panic("every item is 1") }
+  timed.nanos_per_round
 }
 
 fn time_plain(workload: Workload, size: Size) -> Int {
   var list = List.filled(size, 1)
-  time_rounds((edit rng) => {
+  time_items((edit rng) => {
     (added, removed) = workload.edits(size, edit rng) else return list[rng.below(size)]
     list.insert(added, 1)
     list.remove(removed)
@@ -45,7 +42,7 @@ fn time_plain(workload: Workload, size: Size) -> Int {
 fn time_tuning(workload: Workload, size: Size, locked: Layout?) -> Int {
   var list = TuningList.of(List.filled(size, 1))
   if locked is some(layout) { list.lock(layout) }
-  time_rounds((edit rng) => {
+  time_items((edit rng) => {
     (added, removed) = workload.edits(size, edit rng) else {
       return list.get(rng.below(size)) else panic("the index is in range")
     }
@@ -53,10 +50,6 @@ fn time_tuning(workload: Workload, size: Size, locked: Layout?) -> Int {
     list.insert(added, 1)
     list.remove(removed)
   })
-}
-
-fn print_row(label: Str, cells: [Text]) {
-  Console.print(label.pad_end(10) + cells.map(cell => cell.pad_start(13)).join(""))
 }
 
 fn main() -> u8 {
