@@ -6,14 +6,12 @@ set -eu
 cd "$(dirname "$0")/.."
 . tests/importer.sh
 
-cat > src/main.stet <<'END'
-import local/tuninglist { Layout, TuningList }
+# This can't use `every_call`, whose function reaches README.md's limit on long functions when one
+# program gives it these four kinds of item. This one is within the limit, and has to stay so.
+cat > src/main.stet <<END
+$(item_types)
 
-data Job { name: Text, weight: F64, tags: List<Text>, owners: Map<Text, Int> }
-type Shape = dot | line(Int) | group(List<Shape>)
-unique type Ticket { number: Int }
-
-fn use_every_call<T: Owned>(make: fn() -> T) {
+fn use_unlocked<T: Owned>(make: fn() -> T) {
   var list = TuningList.of(List.filled_by(300, _ => make()))
   for layout in Layout.all {
     list.lock(layout)
@@ -47,10 +45,10 @@ fn main() {
   var numbers = TuningList<Int>.new()
   push_twice(edit numbers)
 
-  use_every_call(() => Job { name: "a", weight: 1.0, tags: [], owners: Map() })
-  use_every_call(() => Shape.dot)
-  use_every_call(() => Ticket { number: 1 })
-  use_every_call(() => some(1.5))
+  use_unlocked(() => Job { name: "a", weight: 1.0, tags: [], owners: Map() })
+  use_unlocked(() => Shape.dot)
+  use_unlocked(() => Ticket { number: 1 })
+  use_unlocked(() => some(1.5))
 
   words = TuningList<Text>.of(["a"])
   Console.print("{words == TuningList.of(words.to_list())}")

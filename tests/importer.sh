@@ -39,11 +39,9 @@ fn triple(n: u8) -> Int {
 END
 }
 
-# Prints the start of a program: some kinds of item, and functions that make every call on a list.
-# An argument takes the place of the statement that changes an item in place.
-every_call() {
-  change=${1:-'if edit list.get(4) is some(item) { item = make() }'}
-  cat <<END
+# Prints the start of a program, with some kinds of item.
+item_types() {
+  cat <<'END'
 import local/tuninglist { Layout, TuningList }
 
 data Job { name: Text, weight: F64, tags: List<Text>, owners: Map<Text, Int> }
@@ -54,6 +52,15 @@ type Node { kids: TuningList<Node> }
 type Value = number(Int) | list(TuningList<Value>)
 
 fn double(n: Int) -> Int { n * 2 }
+END
+}
+
+# Prints that start, and then functions that make every call on a list.
+# An argument takes the place of the statement that changes an item in place.
+every_call() {
+  change=${1:-'if edit list.get(4) is some(item) { item = make() }'}
+  cat <<END
+$(item_types)
 
 fn use_every_call<T: Owned>(make: fn() -> T) {
   var list = TuningList.of(List.filled_by(300, _ => make()))
