@@ -34,8 +34,9 @@ pub type Items<T: Owned> = iteration.Items<T>
 pub type TuningList<T: Owned> {
   storage: Storage<T>,
   tuner: Tuner,
-  // What `wear` returned when the list was last packed, if it ever was.
-  wear_when_packed: i128? = none,
+  // The list may have spare room once its `wear` reaches this, so a new one may have some at once.
+  // An optional "wear when packed" would make every list 8 bytes larger, and a little slower.
+  roomy_from_wear: i128 = 0,
   // The items that the layouts have really moved, for operations and for conversions.
   moved: Moved = no_moves(),
   converted: Moved = no_moves(),
@@ -424,14 +425,14 @@ pub fn TuningList.pack(edit self) {
 
   if @layout() == :array {
     // A List doesn't tell whether it has spare room, and shrinking one always moves all its items.
-    if @wear_when_packed == @wear() { return }
+    if @wear() < @roomy_from_wear { return }
     @storage.pack(edit @converted)
   } else {
     if @is_locked() { return }
     @switch_to(:array, :packed)
   }
 
-  @wear_when_packed = @wear()
+  @roomy_from_wear = @wear().checked_add(1) else overflowed()
 }
 
 // This rises with each edit or conversion that could leave spare room, and never with a read. It
